@@ -1,0 +1,42 @@
+// Reads the CSV files that the program is given.
+import csv
+
+// A mistake in an input file.
+pub data Invalid { line: Int, problem: Text }
+
+// A mistake in the row that's being read.
+pub data BadRow { problem: Text }
+
+pub type Build = Int where it >= 0
+
+// Passes each row to `handle`. The header has to name all of `columns`, in any order and any case.
+pub fn each_row(text: Str, columns: [Str], handle: fn(csv.Reader) fails BadRow) {
+  {
+    var reader = csv.named_reader(text, ',')
+    reader.rename_columns(name => name.trim().lower_ascii())
+    for column in columns {
+      if not reader.names.any(name => name == column) {
+        fail Invalid { line: 1, problem: "the header has no column named {column}" }
+      }
+    }
+
+    while reader.next() {
+      handle(reader) catch e { fail Invalid { line: reader.line, problem: e.problem } }
+    }
+  } catch csv.ParseError(e) {
+    fail Invalid { line: e.line, problem: "{e.kind.message()}" }
+  }
+}
+
+// Returns a cell of a column that was named to `each_row`.
+pub fn cell(row: csv.Reader, column: Str) -> Str {
+  from row
+
+  (row.get(column) else panic("the header was checked")).trim()
+}
+
+pub fn build_of(row: csv.Reader) -> Build {
+  digits = cell(row, "build")
+  if digits.parse_digits(10) is some(number) and Build.of(number) is some(build) { return build }
+  fail BadRow { problem: "the build has to be a whole number from 0 up, not \"{digits}\"" }
+}
