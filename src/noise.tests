@@ -1,0 +1,32 @@
+import ./samples { history_of, noisy, steady, with_flips, with_strays }
+
+fn percent_at(speeds: [F64], at: Int, places: Int = 3) -> F64 {
+  F64(estimate(history_of(speeds, places).points)[at]) / 10_000.0
+}
+
+test "steps and strays don't count as noise" {
+  seed = each(0..10)
+  speeds = noisy(steady([(200, 100.0), (100, 150.0), (200, 90.0)]), 2.0, seed)
+  expect percent_at(with_strays(speeds, 0.05, seed), 250).is_near(2.0, 0.4)
+}
+
+test "flips don't count as noise" {
+  seed = each(0..10)
+  speeds = with_flips(steady([(500, 100.0)]), 1.25, each(0.1, 0.5, 1.0), seed)
+  expect percent_at(noisy(speeds, 2.0, seed), 250).is_near(2.0, 0.4)
+}
+
+test "the noise may change along a history" {
+  seed = each(0..10)
+  flat = steady([(200, 100.0)])
+  speeds = noisy(flat, 1.0, seed) + noisy(flat, 5.0, seed + 100)
+  expect percent_at(speeds, 180).is_near(1.0, 0.3) and percent_at(speeds, 220).is_near(5.0, 1.5)
+}
+
+test "a coarse timer's ticks count as noise, however they're written" {
+  speeds = noisy(steady([(300, 20.0)]), 3.0, each(0..10)).map(ms => ms.round())
+  expect 2.4 <= percent_at(speeds, 150, each(0, 3)) <= 6.0
+}
+
+expect percent_at(steady([(50, 100.0)]), 25) == 0.1
+expect percent_at([100.0], 0) == 0.1
