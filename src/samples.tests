@@ -42,3 +42,12 @@ pub fn history_of(speeds: [F64], places: Int = 3) -> History {
 
   histories[0]
 }
+
+// Adds noise that drifts: each build keeps `echo` of the one before's.
+pub fn wandering(speeds: [F64], percent: F64, echo: F64, seed: Int) -> List<F64> {
+  var rng = random.new(seed), offset = 0.0
+  speeds.map(ms => {
+    offset = echo * offset + (1.0 - echo * echo).sqrt() * rng.normal()
+    ms * (offset * percent / 100.0).exp()
+  })
+}

@@ -19,11 +19,11 @@ pub const full_score = band_width * band_width * score_unit
 // This is more than two results can score, so it takes at least three to start a level.
 pub const penalty = 20 * score_unit
 
-// The points from `start` up to `end`.
-pub data Piece { start: Size, end: Size }
+// The points from `start` up to `end`, and the level on the grid that fits them best.
+pub data Piece { start: Size, end: Size, level: LogTime }
 
-// The best division so far that ends in a certain way, and where its last piece starts.
-data Ending { score: Int = 0, start: Size = 0 }
+// The best division so far that ends in a certain way, and its last piece's start and level.
+data Ending { score: Int = 0, start: Size = 0, level: LogTime = 0 }
 
 pub fn score(distance: LogTime, noise: Noise) -> Int {
   // No result can pay for a step, even with another's help.
@@ -48,12 +48,13 @@ pub fn divide(times: [LogTime], noises: [Noise]) -> List<Piece> {
   for at, time in times {
     // No score is negative, so the latest restart is the best one, and a level that the results in
     // between didn't touch has missed nothing.
-    restart = Ending { score: best.score - penalty, start: at }
+    restart_score = best.score - penalty
     reach = band_width * noises[at]
     for line in (time - reach).ceil_div(spacing)..=(time + reach).floor_div(spacing) {
-      edit ending = by_level.get_or_insert(line, Ending {})
-      if restart.score > ending.score { ending = restart }
-      ending.score += score(time - line * spacing, noises[at])
+      level = line * spacing
+      edit ending = by_level.get_or_insert(level, Ending { level })
+      if restart_score > ending.score { ending = Ending { score: restart_score, start: at, level } }
+      ending.score += score(time - level, noises[at])
       if ending.score > best.score { best = ending }
     }
 
@@ -67,8 +68,8 @@ pub fn divide(times: [LogTime], noises: [Noise]) -> List<Piece> {
 fn trace_back(bests: [Ending]) -> List<Piece> {
   var pieces = List<Piece>(), end = bests.size
   while end > 0 {
-    start = bests[end - 1].start
-    pieces.push(Piece { start, end })
+    Ending { start, level, .. } = bests[end - 1]
+    pieces.push(Piece { start, end, level })
     end = start
   }
 

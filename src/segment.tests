@@ -47,7 +47,7 @@ test "no other division scores higher" (seed: u32) {
   }
 
   var found = 0, covered = 0
-  for Piece { start, end } in divide(times, noises) {
+  for Piece { start, end, .. } in divide(times, noises) {
     expect start == covered and start < end
     found += worth(times[start..end], noises[start..end], spacing) - 200_000
     covered = end

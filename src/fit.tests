@@ -1,0 +1,59 @@
+import ./samples { history_of, noisy, steady, wandering, with_strays }
+
+fn starts(speeds: [F64]) -> List<Int> {
+  levels(level.samples_of(history_of(speeds).points)).map(found => Int(found.start))
+}
+
+// Returns how many of 200 histories have a step.
+fn false_alarms(speeds: fn(Int) -> List<F64>) -> Int {
+  List.filled_by(200, seed => starts(speeds(seed)).size).count(size => size > 1)
+}
+
+expect starts([0.0]).is_empty()
+expect starts([100.0, 100.0]).is_empty()
+expect starts([100.0, 101.0, 99.0]) == [0]
+expect starts([100.0, 101.0, 99.0, 150.0, 151.0, 149.0]) == [0, 3]
+
+test "clear steps are found exactly" {
+  speeds = steady([(80, 100.0), (12, 112.0), (60, 90.0), (5, 300.0)])
+  expect starts(noisy(speeds, 1.0, each(0..20))) == [0, 80, 92, 152]
+}
+
+// Even with both levels known, about 1 in 20 such steps would be placed more than 11 builds off.
+test "a step no larger than the noise is found if it lasts" {
+  var near_count = 0
+  for seed in 0..40 {
+    found = starts(noisy(steady([(300, 100.0), (300, 102.0)]), 2.0, seed))
+    expect found.size == 2
+    if (found[1] - 300).abs() <= 11 { near_count += 1 }
+  }
+
+  expect near_count >= 34
+}
+
+test "one stray never becomes a step, wherever it is and however wild" {
+  size = each(3, 4, 6, 10, 40)
+  var speeds = noisy(steady([(size, 100.0)]), each(0.0, 1.0), size)
+  speeds[each(0..size)] = each(0.001, 95.0, 104.0, 200.0, 1e300)
+  expect starts(speeds).size <= 1
+}
+
+test "a brief excursion isn't a level" {
+  expect starts(noisy(steady([(50, 100.0), (4, 200.0), (50, 100.0)]), 1.0, each(0..10))) == [0]
+}
+
+test "noise alone makes no steps" {
+  flat = steady([(each(30, 100, 400), 100.0)])
+  expect false_alarms(seed => with_strays(noisy(flat, 2.0, seed), 0.05, seed)) == 0
+}
+
+test "noise seldom makes a step in a short history" {
+  flat = steady([(each(6, 8, 12, 20), 100.0)])
+  expect false_alarms(seed => noisy(flat, 2.0, seed)) <= 2
+}
+
+test "noise that wanders or grows seldom makes a step" {
+  flat = steady([(200, 100.0)])
+  expect false_alarms(seed => wandering(flat + flat, 2.0, 0.6, seed)) <= 10
+  expect false_alarms(seed => noisy(flat, 1.0, seed) + noisy(flat, 4.0, seed + 200)) <= 2
+}

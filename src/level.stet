@@ -1,0 +1,62 @@
+// A level is a stretch of a history in which a test's speed doesn't change.
+import ./history { Point }
+import ./noise
+import ./segment { Noise, band_width }
+import ./sheet { Build }
+import ./times { LogTime }
+
+// A build's time, and how noisy the test was around that build.
+pub data Sample { build: Build, time: LogTime, noise: Noise }
+
+// It covers the samples from `start` up to `end`. Those that it holds are its members, and the rest
+// are strays.
+pub data Level { start: Size, end: Size, speed: LogTime }
+
+const least_members = 3
+
+pub fn samples_of(points: [Point]) -> List<Sample> {
+  noises = noise.estimate(points)
+  List.filled_by(points.size, at => {
+    Sample { build: points[at].build, time: points[at].time, noise: noises[at] }
+  })
+}
+
+// Whether a sample is "at this level", which is to say inside its noise band.
+pub fn Level.holds(self, sample: Sample) -> Bool {
+  claim result == ((sample.time - @speed).abs() < 3 * sample.noise)
+
+  @residual(sample).abs() < band_width * sample.noise
+}
+
+pub fn Level.residual(self, sample: Sample) -> LogTime { sample.time - @speed }
+
+pub fn Level.members(self, samples: [Sample]) -> List<Sample> {
+  samples[@start..@end].filter(sample => @holds(sample))
+}
+
+pub fn Level.is_lasting(self, samples: [Sample]) -> Bool {
+  claim result == (samples[@start..@end].count(sample => @holds(sample)) >= 3)
+
+  samples[@start..@end].count(sample => @holds(sample)) >= least_members
+}
+
+// Moves the level to the mean of its members. That may change who they are, so it's done again.
+pub fn Level.centered(self, samples: [Sample]) -> Level {
+  var level = self
+  for _ in 0..2 {
+    if mean(level.members(samples)) is some(found) { level.speed = found.time }
+  }
+
+  level
+}
+
+// `weight` is one over the mean's variance.
+pub data Mean { time: LogTime, weight: F64 }
+
+// Weighs each sample by how quiet it is.
+pub fn mean(samples: [Sample]) -> Mean? {
+  if samples.is_empty() { return none }
+  weight = samples.sum(sample => F64(sample.noise).powi(-2))
+  total = samples.sum(sample => F64(sample.time) * F64(sample.noise).powi(-2))
+  Mean { time: (total / weight).round().to_int() else panic("a mean is among its times"), weight }
+}
