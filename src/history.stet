@@ -17,14 +17,25 @@ pub type History {
   // The median result of each build that has any, so that no build has more than one vote.
   pub readonly points: List<Point>,
 }
+  claim every at in 1..@points.size { @points[at - 1].build < @points[at].build }
 
 pub fn History.new(name: Str, take results: List<Point>) -> History {
   results.sort_by_int(result => result.build)
-  points = results.chunks_by(result => result.build).map(runs => Point {
-    build: runs[0].build,
-    time: median(runs.map(run => run.time)),
-    tick: median(runs.map(run => run.tick)),
-  })
+  var points = List<Point>(), start = 0
+  while start < results.size {
+    invariant every at in 1..points.size { points[at - 1].build < points[at].build }
+    invariant if points.size > 0 and start < results.size {
+      points[points.size - 1].build < results[start].build
+    }
+
+    build = results[start].build
+    var end = start + 1
+    while end < results.size and results[end].build == build { end += 1 }
+    runs = results[start..end]
+    time = median(runs.map(run => run.time))
+    points.push(Point { build, time, tick: median(runs.map(run => run.tick)) })
+    start = end
+  }
 
   History { name, results, points }
 }

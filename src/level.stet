@@ -15,6 +15,11 @@ pub data Level { start: Size, end: Size, speed: LogTime }
 const least_members = 3
 
 pub fn samples_of(points: [Point]) -> List<Sample> {
+  claim result.size == points.size
+  claim every at, point in points {
+    result[at].build == point.build and result[at].time == point.time
+  }
+
   noises = noise.estimate(points)
   List.filled_by(points.size, at => {
     Sample { build: points[at].build, time: points[at].time, noise: noises[at] }
@@ -35,9 +40,9 @@ pub fn Level.members(self, samples: [Sample]) -> List<Sample> {
 }
 
 pub fn Level.is_lasting(self, samples: [Sample]) -> Bool {
-  claim result == (samples[@start..@end].count(sample => @holds(sample)) >= 3)
+  claim result == (@members(samples).size >= 3)
 
-  samples[@start..@end].count(sample => @holds(sample)) >= least_members
+  @members(samples).size >= least_members
 }
 
 // Moves the level to the mean of its members. That may change who they are, so it's done again.

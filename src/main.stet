@@ -1,10 +1,12 @@
 // The command: it reads the files and prints the report. No other module uses a port.
 import cli
 import io
-import printf
+import parallel
 import system
+import ./analysis
 import ./history
 import ./sheet
+import ./summary
 
 // Finds the lasting shifts in noisy benchmark histories.
 data Options {
@@ -24,10 +26,10 @@ fn load<T: Owned>(file: cli.File, parse: fn(Str) -> T fails sheet.Invalid) -> T 
 }
 
 fn run(options: Options) {
-  for each in load(options.results, history.read) {
-    Console.print(
-      "{printf.replace_control_chars(each.name)}: {each.points.size.with_noun("build", "builds")}"
-    )
+  histories = load(options.results, history.read)
+  analyses = parallel.map(histories, analysis.analyze)
+  io.with_stdout(print => print(summary.text(analyses))) catch e {
+    fail Failure.write_failed("the summary is incomplete: {e.unquoted()}")
   }
 }
 

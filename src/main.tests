@@ -1,5 +1,6 @@
 // These tests run the real main on a simulated machine.
 import server/scenarios { CommandResult, run_command, write_file }
+import ./samples { rows, steady }
 
 fn with_results(results: Str, scene: fn()) {
   scenarios.run(main, autostart: false, () => {
@@ -8,9 +9,10 @@ fn with_results(results: Str, scene: fn()) {
   })
 }
 
-test "each test is listed" with scenarios {
-  with_results("build,test,ms\n1,b,5\n1,a,5\n2,a,6\n", () => {
-    expect run_command("in.csv") == CommandResult { stdout: "a: 2 builds\nb: 1 build\n" }
+test "each shift is listed with its suspects" with scenarios {
+  with_results("build,test,ms\n{rows("a", steady([(9, 50.0), (2, 0.0), (9, 60.0)]))}", () => {
+    expect run_command("in.csv")
+      == CommandResult { stdout: "  +20.0%  a, builds 9-11, 50.00 to 60.00 ms\n" }
   })
 }
 

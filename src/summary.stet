@@ -1,0 +1,17 @@
+// The report as plain text.
+import printf
+import ./analysis { Analysis }
+import ./words
+
+pub fn text(analyses: [Analysis]) -> Text {
+  var text = ""
+  for each in analyses {
+    name = printf.replace_control_chars(each.history.name)
+    for shift in each.shifts {
+      change = words.change(shift.change()).pad_start(8)
+      text.add("{change}  {name}, {words.builds(shift.suspects)}, {words.speeds(shift)}\n")
+    }
+  }
+
+  text
+}

@@ -1,0 +1,34 @@
+// The wording that the summary and the pages share.
+import ./shift { Range, Shift }
+import ./times { LogTime, value_of }
+
+// Shows about four significant digits.
+pub fn ms(time: LogTime) -> Text {
+  // This works on the logarithm, since the largest times round up to more than a float holds.
+  decade = times.log_of(10.0)
+  power = time.floor_div(decade)
+  if -4 <= power <= 8 { return value_of(time).to_fixed(max(3 - power, 0)) }
+  "{value_of(time.floor_mod(decade)).to_fixed(2)}e{power}"
+}
+
+pub fn change(size: LogTime) -> Text {
+  ratio = value_of(size)
+  if ratio >= 10.0 { return "×{ms(size)}" }
+  percent = (ratio - 1.0).abs() * 100.0
+  "{if size < 0 { "-" } else { "+" }}{percent.to_fixed(if percent < 1.0 { 2 } else { 1 })}%"
+}
+
+pub fn builds(range: Range) -> Text {
+  if range.first == range.last {
+    "build {range.first}"
+  } else {
+    "builds {range.first}-{range.last}"
+  }
+}
+
+pub fn speeds(shift: Shift) -> Text { "{ms(shift.before.speed)} to {ms(shift.after.speed)} ms" }
+
+expect ms(times.log_of(12.3456)) == "12.35" and ms(times.log_of(45678.0)) == "45678"
+expect ms(times.log_of(0.0123)) == "0.01230" and ms(times.log_of(2.5e300)) == "2.50e300"
+expect change(times.log_of(1.125)) == "+12.5%" and change(times.log_of(0.996)) == "-0.40%"
+expect change(times.log_of(25.0)) == "×25.00"
