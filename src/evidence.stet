@@ -2,6 +2,13 @@
 // known and that each result is independent, which flatters it on short or wandering histories.
 import ./level { Level, Mean, Sample }
 import ./segment
+import ./times { LogTime }
+
+// A speed that strays have landed on this many times is no surprise.
+const familiar_visits = 3
+
+// A visit of this many samples could be a level of its own.
+const long_visit = 8
 
 // Returns how much evidence a step in this history needs.
 pub fn needed(levels: [Level], samples: [Sample]) -> F64 {
@@ -30,11 +37,86 @@ fn for_wandering(levels: [Level], samples: [Sample]) -> F64 {
   max(squares / count, 1.0) * (1.0 + echo) / (1.0 - echo)
 }
 
-// Returns the square of how many standard errors apart two levels are.
+// Levels differ if they have no speed in common, or if either has a speed that the other lacks.
+// All evidence is on one scale: twice the logarithm of a likelihood ratio.
 pub fn of_step(before: Level, after: Level, samples: [Sample]) -> F64 {
-  apart(level.mean(before.members(samples)), level.mean(after.members(samples)))
+  var none_shared = F64.infinity(), one_lacking = 0.0
+  for (own, other) in [(before, after), (after, before)] {
+    for speed in own.speeds() {
+      rival = other.speed_nearest(speed)
+      members = own.members_at(speed, samples)
+      distance = apart(level.mean(members), level.mean(other.members_at(rival, samples)))
+      none_shared = min(none_shared, distance)
+      if share_a_band(speed, rival, members) {
+        one_lacking = max(one_lacking, distance)
+        continue
+      }
+
+      // A distant speed may have been there all along, among the other level's strays.
+      shares_apart = rates_apart(share(speed, own, samples), share(speed, other, samples))
+      is_familiar = visits(speed, other, samples).hits >= familiar_visits
+      if is_familiar { none_shared = min(none_shared, shares_apart) }
+      is_third_speed = own.flips() and other.flips() and not is_familiar
+      lacking = if is_third_speed { shares_apart } else { visits_apart(speed, own, other, samples) }
+      one_lacking = max(one_lacking, lacking)
+    }
+  }
+
+  max(none_shared, one_lacking)
 }
 
+// Whether two speeds are within each other's noise band, going by most of these samples.
+fn share_a_band(speed: LogTime, rival: LogTime, members: [Sample]) -> Bool {
+  2 * members.count(member => Sample { ..member, time: speed }.is_near(rival)) > members.size
+}
+
+// Returns the evidence that the test visits `speed` more often in one level than in the other.
+fn visits_apart(speed: LogTime, own: Level, other: Level, samples: [Sample]) -> F64 {
+  own_visits = visits(speed, own, samples)
+  evidence = rates_apart(own_visits, visits(speed, other, samples))
+
+  // A few long visits say little, and could hide a change that outlasts them all. So the stays
+  // between them count too, as they were as free to last.
+  do_visits_last = share(speed, own, samples).hits >= long_visit * own_visits.hits
+  if own.flips() and do_visits_last and other.size() > own.size() {
+    2.0 * evidence
+  } else {
+    evidence
+  }
+}
+
+data Rate { hits: Int, chances: Int }
+
+// Returns how often the test moved to `speed` when it was at another.
+fn visits(speed: LogTime, during: Level, samples: [Sample]) -> Rate {
+  var rate = Rate { hits: 0, chances: 0 }
+  for at in during.start + 1..during.end {
+    if samples[at - 1].is_near(speed) { continue }
+    rate.chances += 1
+    if samples[at].is_near(speed) { rate.hits += 1 }
+  }
+
+  rate
+}
+
+// Returns how much of its time the test spent at `speed`.
+fn share(speed: LogTime, during: Level, samples: [Sample]) -> Rate {
+  stretch = samples[during.start..during.end]
+  Rate { hits: stretch.count(sample => sample.is_near(speed)), chances: stretch.size }
+}
+
+fn rates_apart(a: Rate, b: Rate) -> F64 {
+  pooled = Rate { hits: a.hits + b.hits, chances: a.chances + b.chances }
+  2.0 * (a.log_likelihood() + b.log_likelihood() - pooled.log_likelihood())
+}
+
+fn Rate.log_likelihood(self) -> F64 {
+  [@hits, @chances - @hits].sum(count => {
+    if count == 0 { 0.0 } else { F64(count) * (F64(count) / F64(@chances)).ln() }
+  })
+}
+
+// Returns the square of how many standard errors apart two means are.
 fn apart(first: Mean?, second: Mean?) -> F64 {
   a = first else return 0.0
   b = second else return 0.0

@@ -1,29 +1,65 @@
 // Divides a history into levels. The segmentation proposes them, and then those that are too brief
 // are dropped, and those that are too alike are joined.
 import ./evidence
+import ./flips
 import ./level { Level, Sample }
 import ./segment
+import ./times { LogTime }
 
 // Returns the levels in order. There are none if no three results agree.
 pub fn levels(samples: [Sample]) -> List<Level> {
   // No level rests on one stray result, or on two.
   claim every each in result { each.is_lasting(samples) }
 
-  var found = propose(samples).filter(each => each.is_lasting(samples))
-  loop {
+  proposed = propose(samples, 0, samples.size, flips.likely_gaps(samples))
+  var found = proposed.filter(each => each.is_lasting(samples)), calm_rounds = 0
+
+  // A round may move a cut after it has judged that step, so one calm round isn't enough.
+  while calm_rounds < 2 {
     count = found.size
-    var joined = join_alike(found, samples)
+    var joined = join_alike(found.map(each => settled(each, samples)), samples)
+    if joined.size == count { joined = flips.join_chains(joined, samples) }
     place_cuts(edit joined, samples)
     found = joined.filter(each => each.is_lasting(samples))
-    if found.size == count { return found }
+    calm_rounds = if found.size == count { calm_rounds + 1 } else { 0 }
   }
+
+  found
 }
 
-fn propose(samples: [Sample]) -> List<Level> {
-  pieces = segment.divide(samples.map(sample => sample.time), samples.map(sample => sample.noise))
-  pieces.map(piece => {
-    Level { start: piece.start, end: piece.end, speed: piece.level }.centered(samples)
-  })
+fn propose(samples: [Sample], start: Size, end: Size, gaps: [LogTime]) -> List<Level> {
+  stretch = samples[start..end]
+  var proposed = List<Level>()
+  for piece in segment.divide(
+    stretch.map(each => each.time),
+    stretch.map(each => each.noise),
+    gaps,
+  ) {
+    candidate = Level {
+      start: start + piece.start,
+      end: start + piece.end,
+      fast: piece.fast,
+      slow: piece.slow,
+    }.centered(samples)
+
+    if candidate.flips() and not flips.is_convincing(candidate, samples) {
+      proposed.append(propose(samples, candidate.start, candidate.end, []))
+    } else {
+      proposed.push(candidate)
+    }
+  }
+
+  proposed
+}
+
+// Fits a level's speeds to the samples that it now covers. It only goes on flipping if its two
+// speeds still stand out.
+fn settled(moved: Level, samples: [Sample]) -> Level {
+  centered = moved.centered(samples)
+  if not centered.flips() or flips.has_valley(centered, samples) { return centered }
+  usual = centered.speeds().max_by(speed => centered.members_at(speed, samples).size)
+    else panic("a level has a speed")
+  Level { ..centered, fast: usual, slow: usual }.centered(samples)
 }
 
 // Joins each pair of neighbors whose step lacks evidence, unless the next step has even less.
@@ -36,10 +72,10 @@ fn join_alike(levels: [Level], samples: [Sample]) -> List<Level> {
   while at < levels.size {
     is_weak = at < steps.size and steps[at] < needed
     if is_weak and not (steps.get(at + 1) is some(next) and next < steps[at]) {
-      kept.push(join(levels[at], levels[at + 1]).centered(samples))
+      kept.push(join(levels[at], levels[at + 1]))
       at += 2
     } else {
-      kept.push(levels[at].centered(samples))
+      kept.push(levels[at])
       at += 1
     }
   }
@@ -47,9 +83,15 @@ fn join_alike(levels: [Level], samples: [Sample]) -> List<Level> {
   kept
 }
 
+// Keeps the speeds of the level that flips, or else of the longer.
 fn join(before: Level, after: Level) -> Level {
-  longer = if before.end - before.start >= after.end - after.start { before } else { after }
-  Level { ..longer, start: before.start, end: after.end }
+  main = if (before.flips(), before.size()) >= (after.flips(), after.size()) {
+    before
+  } else {
+    after
+  }
+
+  Level { ..main, start: before.start, end: after.end }
 }
 
 // Moves each boundary to where the samples on both sides fit best. Of two places that are equally
@@ -78,10 +120,13 @@ fn leaning(sample: Sample, before: Level, after: Level) -> Int {
   match (before.holds(sample), after.holds(sample)) {
     (true, false) => segment.full_score
     (false, true) => -segment.full_score
-    else => score(sample, before) - score(sample, after)
+    (true, true) => score(sample, before) - score(sample, after)
+    (false, false) => 0
   }
 }
 
+// A sample at a speed that both levels have leans a little toward the one that doesn't flip.
 fn score(sample: Sample, candidate: Level) -> Int {
-  segment.score(candidate.residual(sample), sample.noise)
+  toll = if candidate.flips() { segment.flip_toll / 4 } else { 0 }
+  segment.score(candidate.residual(sample), sample.noise) - toll
 }

@@ -1,4 +1,5 @@
-// A level is a stretch of a history in which a test's speed doesn't change.
+// A level is a stretch of a history in which a test keeps to one speed, or flips between the same
+// two.
 import ./history { Point }
 import ./noise
 import ./segment { Noise, band_width }
@@ -9,8 +10,8 @@ import ./times { LogTime }
 pub data Sample { build: Build, time: LogTime, noise: Noise }
 
 // It covers the samples from `start` up to `end`. Those that it holds are its members, and the rest
-// are strays.
-pub data Level { start: Size, end: Size, speed: LogTime }
+// are strays. Its two speeds are equal unless it flips.
+pub data Level { start: Size, end: Size, fast: LogTime, slow: LogTime }
 
 const least_members = 3
 
@@ -26,17 +27,38 @@ pub fn samples_of(points: [Point]) -> List<Sample> {
   })
 }
 
-// Whether a sample is "at this level", which is to say inside its noise band.
-pub fn Level.holds(self, sample: Sample) -> Bool {
-  claim result == ((sample.time - @speed).abs() < 3 * sample.noise)
+// Whether the sample is inside the noise band around a speed.
+pub fn Sample.is_near(self, speed: LogTime) -> Bool { (@time - speed).abs() < band_width * @noise }
 
-  @residual(sample).abs() < band_width * sample.noise
+pub fn Level.size(self) -> Int { @end - @start }
+
+pub fn Level.flips(self) -> Bool { @fast != @slow }
+
+pub fn Level.speeds(self) -> List<LogTime> {
+  if @flips() { [@fast, @slow] } else { [@fast] }
 }
 
-pub fn Level.residual(self, sample: Sample) -> LogTime { sample.time - @speed }
+pub fn Level.speed_nearest(self, time: LogTime) -> LogTime {
+  if (time - @fast).abs() <= (time - @slow).abs() { @fast } else { @slow }
+}
+
+// Whether a sample is "at this level".
+pub fn Level.holds(self, sample: Sample) -> Bool {
+  claim result
+    == ((sample.time - @fast).abs() < 3 * sample.noise
+      or (sample.time - @slow).abs() < 3 * sample.noise)
+
+  sample.is_near(@speed_nearest(sample.time))
+}
+
+pub fn Level.residual(self, sample: Sample) -> LogTime { sample.time - @speed_nearest(sample.time) }
 
 pub fn Level.members(self, samples: [Sample]) -> List<Sample> {
   samples[@start..@end].filter(sample => @holds(sample))
+}
+
+pub fn Level.members_at(self, speed: LogTime, samples: [Sample]) -> List<Sample> {
+  @members(samples).filter(member => @speed_nearest(member.time) == speed)
 }
 
 pub fn Level.is_lasting(self, samples: [Sample]) -> Bool {
@@ -45,11 +67,13 @@ pub fn Level.is_lasting(self, samples: [Sample]) -> Bool {
   @members(samples).size >= least_members
 }
 
-// Moves the level to the mean of its members. That may change who they are, so it's done again.
+// Moves each speed to the mean of its members. That may change who they are, so it's done again.
 pub fn Level.centered(self, samples: [Sample]) -> Level {
   var level = self
   for _ in 0..2 {
-    if mean(level.members(samples)) is some(found) { level.speed = found.time }
+    means = level.speeds().map(speed => mean(level.members_at(speed, samples))?.time else speed)
+    level.fast = means[0]
+    level.slow = means[means.size - 1]
   }
 
   level

@@ -12,21 +12,26 @@ const most_noise = 693_147
 // Looking this far back pairs up results of the same speed, even if a test strictly alternates.
 const neighbors = 4
 
-// A shorter stretch may look quiet by luck.
+// A shorter stretch says too little about its own noise.
 const trusted_size = 30
 
 // Returns the noise at each point. It changes along a history, as when a machine is replaced.
 pub fn estimate(points: [Point]) -> List<Noise> {
-  if points.is_empty() { return [] }
-  overall = steady_noise(points)
+  pieces = stretches(points).map(piece => points[piece.start..piece.end])
+  longest = pieces.max_by(stretch => stretch.size) else return []
+  usual = steady_noise(if longest.size < trusted_size { points } else { longest })
   var noises = List<Noise>()
-  for piece in stretches(points) {
-    stretch = points[piece.start..piece.end]
+  for stretch in pieces {
     own = steady_noise(stretch)
-    noises.grow_by(stretch.size, if stretch.size < trusted_size { max(own, overall) } else { own })
+    noises.grow_by(stretch.size, if may_be_luck(own, usual, stretch.size) { usual } else { own })
   }
 
   noises
+}
+
+// Whether a stretch could look quieter than usual just by luck.
+fn may_be_luck(own: Noise, usual: Noise, size: Size) -> Bool {
+  own < usual and (size < trusted_size or F64(own) * (1.0 + 6.0 / F64(size).sqrt()) > F64(usual))
 }
 
 // Divides a history where its noise changes, by segmenting the logarithms of its jumps.

@@ -19,11 +19,15 @@ pub const full_score = band_width * band_width * score_unit
 // This is more than two results can score, so it takes at least three to start a level.
 pub const penalty = 20 * score_unit
 
-// The points from `start` up to `end`, and the level on the grid that fits them best.
-pub data Piece { start: Size, end: Size, level: LogTime }
+// A piece with two speeds pays this for each result, or it would always beat a piece with one. The
+// second speed pays its way once about one result in eight is at it.
+pub const flip_toll = score_unit
 
-// The best division so far that ends in a certain way, and its last piece's start and level.
-data Ending { score: Int = 0, start: Size = 0, level: LogTime = 0 }
+// The points from `start` up to `end`, and the speeds that fit them best, which may be equal.
+pub data Piece { start: Size, end: Size, fast: LogTime, slow: LogTime }
+
+// The best division so far that ends in a certain way, and its last piece's start and speeds.
+data Ending { score: Int = 0, start: Size = 0, fast: LogTime = 0, slow: LogTime = 0 }
 
 pub fn score(distance: LogTime, noise: Noise) -> Int {
   // No result can pay for a step, even with another's help.
@@ -38,24 +42,44 @@ fn grid_spacing(noises: [Noise]) -> LogTime {
   (noises.min() else panic("there are times")).ceil_div(4)
 }
 
-// Divides `times`, each of which has its own noise, into pieces that cover them in order.
-pub fn divide(times: [LogTime], noises: [Noise]) -> List<Piece> {
+fn score_at(time: LogTime, noise: Noise, fast: LogTime, slow: LogTime) -> Int {
+  if fast == slow { return score(time - fast, noise) }
+  max(score(min((time - fast).abs(), (time - slow).abs()), noise) - flip_toll, 0)
+}
+
+// Divides `times`, each of which has its own noise, into pieces that cover them in order. A piece
+// has one speed, or two that are one of `gaps` apart.
+pub fn divide(times: [LogTime], noises: [Noise], gaps: [LogTime] = []) -> List<Piece> {
   require times.size == noises.size
 
   if times.is_empty() { return [] }
   spacing = grid_spacing(noises)
-  var by_level = Map<Int, Ending>(), best = Ending {}, bests = List<Ending>()
+  var shapes = List<(LogTime, Map<LogTime, Ending>)>(), best = Ending {}, bests = List<Ending>()
+  shapes.push((0, Map()))
+  for gap in gaps { shapes.push((gap, Map())) }
   for at, time in times {
     // No score is negative, so the latest restart is the best one, and a level that the results in
     // between didn't touch has missed nothing.
     restart_score = best.score - penalty
     reach = band_width * noises[at]
-    for line in (time - reach).ceil_div(spacing)..=(time + reach).floor_div(spacing) {
-      level = line * spacing
-      edit ending = by_level.get_or_insert(level, Ending { level })
-      if restart_score > ending.score { ending = Ending { score: restart_score, start: at, level } }
-      ending.score += score(time - level, noises[at])
-      if ending.score > best.score { best = ending }
+    for edit (gap, by_speed) in shapes {
+      // The result may be at the slow speed or at the fast one. No line is visited twice.
+      var next_line = Int.min_value()
+      for middle in [time - gap, time] {
+        first_line = max((middle - reach).ceil_div(spacing), next_line)
+        next_line = (middle + reach).floor_div(spacing) + 1
+        for line in first_line..next_line {
+          fast = line * spacing
+          edit ending = by_speed.get_or_insert(fast, Ending { fast, slow: fast + gap })
+          if restart_score > ending.score {
+            ending.score = restart_score
+            ending.start = at
+          }
+
+          ending.score += score_at(time, noises[at], ending.fast, ending.slow)
+          if ending.score > best.score { best = ending }
+        }
+      }
     }
 
     bests.push(best)
@@ -68,8 +92,8 @@ pub fn divide(times: [LogTime], noises: [Noise]) -> List<Piece> {
 fn trace_back(bests: [Ending]) -> List<Piece> {
   var pieces = List<Piece>(), end = bests.size
   while end > 0 {
-    Ending { start, level, .. } = bests[end - 1]
-    pieces.push(Piece { start, end, level })
+    Ending { start, fast, slow, .. } = bests[end - 1]
+    pieces.push(Piece { start, end, fast, slow })
     end = start
   }
 

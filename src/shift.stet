@@ -8,10 +8,12 @@ pub data Range { first: Build, last: Build } where first <= last
 
 pub fn Range.has(self, build: Build) -> Bool { @first <= build <= @last }
 
-pub data Shift { before: Level, after: Level, suspects: Range }
-
-// Positive for a slowdown.
-pub fn Shift.change(self) -> LogTime { @after.speed - @before.speed }
+pub data Shift {
+  before: Level,
+  after: Level,
+  suspects: Range,
+  change: LogTime,  // This is positive for a slowdown.
+}
 
 // Returns the shift between each level and the next.
 pub fn between(levels: [Level], samples: [Sample]) -> List<Shift> {
@@ -39,5 +41,17 @@ pub spec fn is_exact(shift: Shift, samples: [Sample]) -> Bool {
 fn locate(before: Level, after: Level, samples: [Sample]) -> Shift {
   last_old = before.members(samples).last() else panic("a level has members")
   first_new = after.members(samples).first() else panic("a level has members")
-  Shift { before, after, suspects: Range { first: last_old.build + 1, last: first_new.build } }
+  suspects = Range { first: last_old.build + 1, last: first_new.build }
+  Shift { before, after, suspects, change: change(before, after, samples) }
+}
+
+// If a test flips, the changes of its two speeds are weighed by how often it's at each. Both sides
+// share the weights, so that a lucky run of fast results isn't taken for part of the shift.
+fn change(before: Level, after: Level, samples: [Sample]) -> LogTime {
+  flipping = [before, after].filter(side => side.flips())
+  if flipping.is_empty() { return after.fast - before.fast }
+  fast_count = flipping.sum(side => side.members_at(side.fast, samples).size)
+  slow_count = flipping.sum(side => side.members_at(side.slow, samples).size)
+  total = fast_count * (after.fast - before.fast) + slow_count * (after.slow - before.slow)
+  total / (fast_count + slow_count)
 }

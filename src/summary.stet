@@ -8,8 +8,10 @@ pub fn text(analyses: [Analysis]) -> Text {
   for each in analyses {
     name = printf.replace_control_chars(each.history.name)
     for shift in each.shifts {
-      change = words.change(shift.change()).pad_start(8)
-      text.add("{change}  {name}, {words.builds(shift.suspects)}, {words.speeds(shift)}\n")
+      change = words.change(shift.change).pad_start(8)
+      text.add("{change}  {name}, {words.builds(shift.suspects)}, {words.from_and_to(shift)}")
+      if words.flip_change(shift) is some(note) { text.add(", {note}") }
+      text.add("\n")
     }
   }
 

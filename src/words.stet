@@ -1,4 +1,5 @@
 // The wording that the summary and the pages share.
+import ./level { Level }
 import ./shift { Range, Shift }
 import ./times { LogTime, value_of }
 
@@ -26,7 +27,18 @@ pub fn builds(range: Range) -> Text {
   }
 }
 
-pub fn speeds(shift: Shift) -> Text { "{ms(shift.before.speed)} to {ms(shift.after.speed)} ms" }
+pub fn speeds(level: Level) -> Text { level.speeds().map(ms).join("/") }
+
+pub fn from_and_to(shift: Shift) -> Text { "{speeds(shift.before)} to {speeds(shift.after)} ms" }
+
+// Says so if the test flips on only one side of the shift.
+pub fn flip_change(shift: Shift) -> Str? {
+  match (shift.before.flips(), shift.after.flips()) {
+    (false, true) => "starts flipping"
+    (true, false) => "stops flipping"
+    else => none
+  }
+}
 
 expect ms(times.log_of(12.3456)) == "12.35" and ms(times.log_of(45678.0)) == "45678"
 expect ms(times.log_of(0.0123)) == "0.01230" and ms(times.log_of(2.5e300)) == "2.50e300"

@@ -1,0 +1,109 @@
+// Recognizes tests that flip between two speeds.
+import ./evidence
+import ./level { Level, Sample }
+import ./times { LogTime, median }
+
+// With fewer changes of speed than this, they're steps or strays.
+const least_flips = 6
+
+// The segmentation only prefers two speeds where that many flips come within this many samples.
+const widest_span = 64
+
+data Jump { at: Size, size: LogTime, noise: LogTime }
+
+// Returns the sizes of the large jumps that the test makes over and over.
+pub fn likely_gaps(samples: [Sample]) -> List<LogTime> {
+  var jumps = List<Jump>(), gaps = List<LogTime>()
+  for at in 1..samples.size {
+    size = (samples[at].time - samples[at - 1].time).abs()
+    if size >= 4 * samples[at].noise { jumps.push(Jump { at, size, noise: samples[at].noise }) }
+  }
+
+  jumps.sort_by_int(jump => jump.size)
+  while jumps.map(jump => like(jump, jumps).size).find_max_by(count => count) is some(commonest) {
+    cluster = like(jumps[commonest], jumps)
+    if cluster.size < least_flips { break }
+    gap = median(cluster.map(jump => jump.size))
+    if are_frequent(cluster) { gaps.push(gap) }
+    reach = 6 * jumps[commonest].noise
+    jumps.retain(jump => (jump.size - gap).abs() > reach)
+  }
+
+  gaps
+}
+
+// Returns the jumps of about the same size as `model`, from a list that's in order of size.
+fn like(model: Jump, jumps: [Jump]) -> [Jump] {
+  from jumps
+
+  start = jumps.partition_point(jump => jump.size < model.size - 3 * model.noise)
+  jumps[start..jumps.partition_point(jump => jump.size <= model.size + 3 * model.noise)]
+}
+
+fn are_frequent(jumps: [Jump]) -> Bool {
+  places = jumps.map(jump => jump.at).sorted()
+  for last in least_flips - 1..places.size {
+    if places[last] - places[last + 1 - least_flips] <= widest_span { return true }
+  }
+
+  false
+}
+
+// Whether a level really goes back and forth between its speeds, and doesn't just step once.
+pub fn is_convincing(candidate: Level, samples: [Sample]) -> Bool {
+  stays = candidate.members(samples).chunks_by(member => candidate.speed_nearest(member.time))
+  stays.size > least_flips and has_valley(candidate, samples)
+}
+
+// Whether few results lie between a level's speeds. Noise with a long tail has no such valley.
+pub fn has_valley(candidate: Level, samples: [Sample]) -> Bool {
+  rarer = min(crowd(candidate.fast, candidate, samples), crowd(candidate.slow, candidate, samples))
+  2 * crowd((candidate.fast + candidate.slow) / 2, candidate, samples) < rarer
+}
+
+// Counts the samples in a strip around `time` that's a third as wide as the level's gap.
+fn crowd(time: LogTime, candidate: Level, samples: [Sample]) -> Int {
+  reach = (candidate.slow - candidate.fast) / 6
+  samples[candidate.start..candidate.end].count(sample => (sample.time - time).abs() <= reach)
+}
+
+// A test that stays at each speed for dozens of builds is first seen as many steady levels. This
+// joins each long chain of them that goes back and forth between the same two speeds. The levels at
+// a chain's ends are left out, since one may be a lasting change, and are judged like any other.
+pub fn join_chains(levels: [Level], samples: [Sample]) -> List<Level> {
+  if levels.is_empty() { return [] }
+  needed = evidence.needed(levels, samples)
+  var kept = List<Level>(), first = 0
+  while first < levels.size {
+    var last = first + 1
+    while last + 1 < levels.size and comes_back(levels[last - 1..last + 2], needed, samples) {
+      last += 1
+    }
+
+    kept.push(levels[first])
+    if last - first >= least_flips and as_one(levels[first + 1..last], samples) is some(joined) {
+      kept.push(joined)
+      first = last
+    } else {
+      first += 1
+    }
+  }
+
+  kept
+}
+
+// Whether the third of three levels is back at the first one's speed.
+fn comes_back(three: [Level], needed: F64, samples: [Sample]) -> Bool {
+  not three.any(each => each.flips()) and evidence.of_step(three[0], three[2], samples) < needed
+}
+
+fn as_one(chain: [Level], samples: [Sample]) -> Level? {
+  joined = Level {
+    start: chain[0].start,
+    end: chain[chain.size - 1].end,
+    fast: min(chain[0].fast, chain[1].fast),
+    slow: max(chain[0].fast, chain[1].fast),
+  }.centered(samples)
+
+  if has_valley(joined, samples) { joined } else { none }
+}

@@ -1,0 +1,78 @@
+import random
+import ./analysis { Analysis, analyze }
+import ./samples { history_of, noisy, steady, with_flips, with_strays }
+
+fn analyzed(speeds: [F64], seed: Int) -> Analysis {
+  analyze(history_of(with_strays(noisy(speeds, 1.0, seed), 0.01, seed)))
+}
+
+fn flipping(levels: [(Int, F64)], chance: F64, seed: Int) -> List<F64> {
+  with_flips(steady(levels), 1.3, chance, seed)
+}
+
+fn Analysis.pattern(self) -> List<Bool> { @levels.map(each => each.flips()) }
+
+fn is_about(time: LogTime, number: F64) -> Bool {
+  (times.value_of(time) / number).is_near(1.0, 0.01)
+}
+
+test "a test that flips has one level with two speeds" {
+  seed = each(0..20)
+  found = analyzed(flipping([(300, 100.0)], each(0.2, 0.5, 1.0), seed), seed)
+  expect found.levels is [only] and is_about(only.fast, 100.0) and is_about(only.slow, 130.0)
+}
+
+test "a shift of both speeds is found among the flips" {
+  seed = each(0..20)
+  found = analyzed(flipping([(150, 100.0), (150, 110.0)], each(0.2, 0.5, 1.0), seed), seed)
+  expect found.pattern() == [true, true]
+  expect found.shifts[0].suspects.has(150) and is_about(found.shifts[0].change, 1.1)
+}
+
+test "a shift of only the slow speed is found" {
+  seed = each(0..20)
+  later = with_flips(steady([(150, 100.0)]), 1.6, 0.5, seed + 100)
+  found = analyzed(flipping([(150, 100.0)], 0.5, seed) + later, seed)
+  expect found.levels is [_, last] and is_about(last.fast, 100.0) and is_about(last.slow, 160.0)
+}
+
+test "starting to flip is a shift, and so is staying slow" {
+  seed = each(0..20)
+  speeds = steady([(100, 100.0)]) + flipping([(100, 100.0)], 0.5, seed) + steady([(100, 130.0)])
+  found = analyzed(speeds, seed)
+  expect found.pattern() == [false, true, false]
+  expect found.shifts.all(shift => shift.change > 0)
+}
+
+test "a second speed that's rare, or a third, makes no steps" {
+  seed = each(0..20)
+  var rng = random.new(seed + 100)
+  share = each(0.05, 0.1, 0.15)
+  rare = steady([(400, 100.0)]).map(ms => if rng.chance(share) { 130.0 } else { ms })
+  expect analyzed(rare, seed).shifts.is_empty()
+  three = steady([(400, 100.0)]).map(ms => ms + 30.0 * F64(rng.below(3)))
+  expect analyzed(three, seed).shifts.is_empty()
+}
+
+test "noise with a long tail isn't flipping" {
+  var rng = random.new(each(0..20))
+  speeds = steady([(400, 100.0)]).map(ms => ms - 2.0 * (1.0 - rng.float()).ln())
+  expect analyze(history_of(speeds)).pattern() == [false]
+}
+
+test "a change that lands, is reverted and lands again is three steps" {
+  speeds = steady([(30, 100.0), (10, 130.0), (10, 100.0), (30, 130.0)])
+  expect analyzed(speeds, each(0..20)).pattern() == [false, false, false, false]
+}
+
+test "a test that stays at each speed for dozens of builds still flips" {
+  stays = [40, 55, 35, 60, 45, 38, 52, 41]
+  speeds = steady(List.filled_by(8, at => (stays[at], if at % 2 == 0 { 100.0 } else { 130.0 })))
+  expect analyzed(speeds, each(0..20)).pattern() == [true]
+}
+
+test "slow flips don't hide a slowdown that then lasts" {
+  flipped = steady(List.filled_by(8, at => (40, if at % 2 == 0 { 100.0 } else { 130.0 })))
+  found = analyzed(flipped + steady([(2_000, 130.0)]), each(0..5))
+  expect found.pattern() == [true, false] and found.shifts[0].change > 0
+}
