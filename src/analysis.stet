@@ -2,6 +2,7 @@
 import ./fit
 import ./history { History }
 import ./level { Level, Sample }
+import ./machine
 import ./shift { Shift }
 
 pub data Analysis {
@@ -9,10 +10,12 @@ pub data Analysis {
   samples: List<Sample>,
   levels: List<Level>,
   shifts: List<Shift>,
+  machine_changes: List<machine.Change>,  // These are the ones that affect this test.
 }
 
-pub fn analyze(history: History) -> Analysis {
+pub fn analyze(history: History, recorded: [machine.Change] = []) -> Analysis {
   claim result.history == history
+  claim result.machine_changes == recorded.filter(change => change.affects(history.name))
   claim every each in result.shifts {
     shift.is_exact(each, result.samples)
       and each.before.is_lasting(result.samples)
@@ -22,5 +25,17 @@ pub fn analyze(history: History) -> Analysis {
   samples = level.samples_of(history.points)
   levels = fit.levels(samples)
   shifts = shift.between(levels, samples)
-  Analysis { history, samples, levels, shifts }
+  machine_changes = recorded.filter(change => change.affects(history.name))
+  Analysis { history, samples, levels, shifts, machine_changes }
+}
+
+// Returns the machine changes that a shift of this test is labeled with.
+pub fn Analysis.coinciding(self, found: Shift) -> List<machine.Change> {
+  claim every change in @machine_changes {
+    result.has(change) == (found.suspects.first <= change.build <= found.suspects.last)
+  }
+
+  claim every change in result { @machine_changes.has(change) }
+
+  @machine_changes.filter(change => found.suspects.has(change.build))
 }

@@ -56,3 +56,18 @@ test "a clear shift's range includes the build that caused it" {
   expect suspects(noisy(steady([(100, 100.0), (100, 115.0)]), 1.0, each(0..100))) is [(first, last)]
     and first <= 100 <= last
 }
+
+test "a shift is labeled with the machine changes in its range, and no others" {
+  recorded = machine.read("""
+    build,change,tests
+    19,too early,
+    20,at the start,
+    21,in the gap,t
+    21,for another test,u
+    22,at the end,
+    23,too late,
+    """)
+  found = analyze(history_of(steady([(20, 100.0), (2, 0.0), (20, 150.0)])), recorded)
+  expect found.coinciding(found.shifts[0]).map(change => change.note)
+    == ["at the start", "in the gap", "at the end"]
+}

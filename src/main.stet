@@ -5,12 +5,14 @@ import parallel
 import system
 import ./analysis
 import ./history
+import ./machine
 import ./sheet
 import ./summary
 
 // Finds the lasting shifts in noisy benchmark histories.
 data Options {
-  results: cli.File,  // CSV with the columns build, test and ms
+  results: cli.File,    // CSV with the columns build, test and ms
+  machines: cli.File?,  // CSV of machine changes, with the columns build, change and maybe tests
 }
 
 Options is cli.Cli { results as "RESULTS" }
@@ -27,7 +29,8 @@ fn load<T: Owned>(file: cli.File, parse: fn(Str) -> T fails sheet.Invalid) -> T 
 
 fn run(options: Options) {
   histories = load(options.results, history.read)
-  analyses = parallel.map(histories, analysis.analyze)
+  recorded = if options.machines is some(file) { load(file, machine.read) } else { [] }
+  analyses = parallel.map(histories, each => analysis.analyze(each, recorded))
   io.with_stdout(print => print(summary.text(analyses))) catch e {
     fail Failure.write_failed("the summary is incomplete: {e.unquoted()}")
   }

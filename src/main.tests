@@ -13,6 +13,9 @@ test "each shift is listed with its suspects" with scenarios {
   with_results("build,test,ms\n{rows("a", steady([(9, 50.0), (2, 0.0), (9, 60.0)]))}", () => {
     expect run_command("in.csv")
       == CommandResult { stdout: "  +20.0%  a, builds 9-11, 50.00 to 60.00 ms\n" }
+    write_file("machines.csv", "build,change\n10,new kernel\n")
+    expect run_command("in.csv --machines machines.csv").stdout
+      .ends_with("ms, machine change: new kernel\n")
   })
 }
 

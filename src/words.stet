@@ -1,5 +1,6 @@
 // The wording that the summary and the pages share.
 import ./level { Level }
+import ./machine
 import ./shift { Range, Shift }
 import ./times { LogTime, value_of }
 
@@ -38,6 +39,11 @@ pub fn flip_change(shift: Shift) -> Str? {
     (true, false) => "stops flipping"
     else => none
   }
+}
+
+pub fn machine_label(changes: [machine.Change]) -> Text? {
+  if changes.is_empty() { return none }
+  "machine change: {changes.map(each => each.note).join("; ")}"
 }
 
 expect ms(times.log_of(12.3456)) == "12.35" and ms(times.log_of(45678.0)) == "45678"
