@@ -29,6 +29,8 @@ pub fn analyze(history: History, recorded: [machine.Change] = []) -> Analysis {
   Analysis { history, samples, levels, shifts, machine_changes }
 }
 
+pub fn Analysis.flips(self) -> Bool { @levels.any(each => each.flips()) }
+
 // Returns the machine changes that a shift of this test is labeled with.
 pub fn Analysis.coinciding(self, found: Shift) -> List<machine.Change> {
   claim every change in @machine_changes {

@@ -6,6 +6,7 @@ import system
 import ./analysis
 import ./history
 import ./machine
+import ./report { Report }
 import ./sheet
 import ./summary
 
@@ -30,8 +31,8 @@ fn load<T: Owned>(file: cli.File, parse: fn(Str) -> T fails sheet.Invalid) -> T 
 fn run(options: Options) {
   histories = load(options.results, history.read)
   recorded = if options.machines is some(file) { load(file, machine.read) } else { [] }
-  analyses = parallel.map(histories, each => analysis.analyze(each, recorded))
-  io.with_stdout(print => print(summary.text(analyses))) catch e {
+  report = Report.new(parallel.map(histories, each => analysis.analyze(each, recorded)))
+  io.with_stdout(print => print(summary.text(report))) catch e {
     fail Failure.write_failed("the summary is incomplete: {e.unquoted()}")
   }
 }

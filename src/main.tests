@@ -1,6 +1,6 @@
 // These tests run the real main on a simulated machine.
 import server/scenarios { CommandResult, run_command, write_file }
-import ./samples { rows, steady }
+import ./samples { rows, steady, with_flips }
 
 fn with_results(results: Str, scene: fn()) {
   scenarios.run(main, autostart: false, () => {
@@ -9,13 +9,35 @@ fn with_results(results: Str, scene: fn()) {
   })
 }
 
-test "each shift is listed with its suspects" with scenarios {
-  with_results("build,test,ms\n{rows("a", steady([(9, 50.0), (2, 0.0), (9, 60.0)]))}", () => {
-    expect run_command("in.csv")
-      == CommandResult { stdout: "  +20.0%  a, builds 9-11, 50.00 to 60.00 ms\n" }
-    write_file("machines.csv", "build,change\n10,new kernel\n")
-    expect run_command("in.csv --machines machines.csv").stdout
-      .ends_with("ms, machine change: new kernel\n")
+test "the summary lists each group of shifts, and the tests that flip or have too few results"
+    with scenarios {
+  results = [
+    "build,test,ms\n1,new\u{1b}[2J,5\n",
+    rows("parse", steady([(9, 50.0), (2, 0.0), (19, 60.0)])),
+    rows("sort", steady([(10, 8.0), (10, 6.0), (10, 9.0)])),
+    rows("splay", with_flips(steady([(30, 100.0)]), 1.3, 1.0, 0)),
+  ]
+  with_results(results.join(""), () => {
+    write_file("machines.csv", "build,change,tests\n10,new kernel,p*\n")
+    expect run_command("in.csv --machines machines.csv") == CommandResult {
+      stdout: """
+        4 tests, 2 slowdowns, 1 speedup, 2 groups
+
+        Group 1: build 20
+          +50.0%  sort, build 20, 6.000 to 9.000 ms
+
+        Group 2: build 10
+          +20.0%  parse, builds 9-11, 50.00 to 60.00 ms, machine change: new kernel
+          -25.0%  sort, build 10, 8.000 to 6.000 ms
+
+        Tests that flip between two speeds:
+          splay, 100.0/130.0 ms
+
+        Tests with too few steady results to judge:
+          new\u{fffd}[2J
+
+        """,
+    }
   })
 }
 

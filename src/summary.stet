@@ -1,23 +1,47 @@
 // The report as plain text.
 import printf
-import ./analysis { Analysis }
+import ./group { Finding }
+import ./report { Report }
 import ./words
 
-pub fn text(analyses: [Analysis]) -> Text {
-  var text = ""
-  for each in analyses {
-    name = printf.replace_control_chars(each.history.name)
-    for shift in each.shifts {
-      change = words.change(shift.change).pad_start(8)
-      text.add("{change}  {name}, {words.builds(shift.suspects)}, {words.from_and_to(shift)}")
-      if words.flip_change(shift) is some(note) { text.add(", {note}") }
-      if words.machine_label(each.coinciding(shift)) is some(label) {
-        text.add(", {printf.replace_control_chars(label)}")
-      }
-
-      text.add("\n")
-    }
+pub fn text(report: Report) -> Text {
+  var lines: List<Text> = [words.totals(report)]
+  for index, group in report.groups {
+    lines.append(["", "Group {index + 1}: {words.builds(group.builds)}"])
+    for member in group.members { lines.push(shift_line(member, report)) }
   }
 
-  text
+  flipping = report.tests.filter_map(each => {
+    level = try each.levels.last_where(level => level.flips())
+    "  {each.history.name}, {words.speeds(level)} ms"
+  })
+
+  unfitted = report.tests.filter_map(each => if each.levels.is_empty() {
+    "  {each.history.name}"
+  } else {
+    none
+  })
+
+  add_section(edit lines, "Tests that flip between two speeds:", flipping)
+  add_section(edit lines, "Tests with too few steady results to judge:", unfitted)
+  lines.map(line => printf.replace_control_chars(line) + "\n").join("")
+}
+
+fn shift_line(finding: Finding, report: Report) -> Text {
+  analysis = report.tests[finding.rank]
+  shift = finding.shift
+  var parts: List<Text> = [
+    analysis.history.name,
+    words.builds(shift.suspects),
+    words.from_and_to(shift),
+  ]
+  if words.flip_change(shift) is some(note) { parts.push(note) }
+  if words.machine_label(analysis.coinciding(shift)) is some(label) { parts.push(label) }
+  "{words.change(shift.change).pad_start(8)}  {parts.join(", ")}"
+}
+
+fn add_section(edit lines: List<Text>, heading: Str, items: [Text]) {
+  if items.is_empty() { return }
+  lines.append(["", heading])
+  lines.extend(items)
 }

@@ -1,6 +1,7 @@
 // The wording that the summary and the pages share.
 import ./level { Level }
 import ./machine
+import ./report { Report }
 import ./shift { Range, Shift }
 import ./times { LogTime, value_of }
 
@@ -44,6 +45,18 @@ pub fn flip_change(shift: Shift) -> Str? {
 pub fn machine_label(changes: [machine.Change]) -> Text? {
   if changes.is_empty() { return none }
   "machine change: {changes.map(each => each.note).join("; ")}"
+}
+
+pub fn totals(report: Report) -> Text {
+  shifts = report.groups.flat_map(group => group.members)
+  slowdowns = shifts.count(finding => finding.shift.change > 0)
+  counts = [
+    report.tests.size.with_noun("test", "tests"),
+    slowdowns.with_noun("slowdown", "slowdowns"),
+    (shifts.size - slowdowns).with_noun("speedup", "speedups"),
+    report.groups.size.with_noun("group", "groups"),
+  ]
+  counts.join(", ")
 }
 
 expect ms(times.log_of(12.3456)) == "12.35" and ms(times.log_of(45678.0)) == "45678"

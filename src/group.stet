@@ -1,0 +1,75 @@
+// Groups the shifts that happened together. A group's ranges all have a build in common, so a long
+// gap in one test can't chain unrelated shifts.
+import ./sheet { Build }
+import ./shift { Range, Shift }
+
+// A shift, and its test's position in the report.
+pub data Finding { rank: Size, shift: Shift }
+
+pub type Group { pub readonly builds: Range, pub readonly members: List<Finding> }
+  // Any one of the group's builds could have caused all of its shifts.
+  claim every member in @members {
+    member.shift.suspects.first <= @builds.first and @builds.last <= member.shift.suspects.last
+  }
+
+fn Group.add(edit self, member: Finding) {
+  claim @members == old @members + [member]
+
+  suspects = member.shift.suspects
+  @builds = Range {
+    first: max(@builds.first, suspects.first),
+    last: min(@builds.last, suspects.last),
+  }
+
+  @members.push(member)
+}
+
+// Members keep their order, and the groups are in the order of their first members.
+pub fn gather(findings: [Finding]) -> List<Group> {
+  // Every shift is in a group, and none is added.
+  claim every finding in findings { result.any(group => group.members.has(finding)) }
+  claim result.sum(group => group.members.size) == findings.size
+
+  builds = shared_builds(findings.map(finding => finding.shift.suspects))
+  var groups = List<Group>(), by_build = Map<Build, Size>()
+  for at, finding in findings {
+    invariant every done in findings[..at] { groups.any(group => group.members.has(done)) }
+    invariant groups.sum(group => group.members.size) == at
+
+    if by_build.get(builds[at]) is some(position) {
+      groups[position].add(finding)
+    } else {
+      by_build[builds[at]] = groups.size
+      groups.push(Group { builds: finding.shift.suspects, members: [finding] })
+    }
+  }
+
+  groups
+}
+
+// Picks a build from each range. The build that's in the most ranges takes them all, then the one
+// that's in the most of the rest, and so on. Only the ranges' last builds need to be tried.
+fn shared_builds(ranges: [Range]) -> List<Build> {
+  var picks = ranges.map(range => range.last), candidates = picks.sorted()
+  candidates.dedup()
+  var crowds = List.filled(candidates.size, 0), waiting = List.filled_by(ranges.size, at => at)
+  for range in ranges { tally(edit crowds, candidates, range, 1) }
+  while crowds.find_max_by(crowd => crowd) is some(busiest) and crowds[busiest] > 1 {
+    build = candidates[busiest]
+    for at in waiting {
+      if not ranges[at].has(build) { continue }
+      picks[at] = build
+      tally(edit crowds, candidates, ranges[at], -1)
+    }
+
+    waiting.retain(at => not ranges[at].has(build))
+  }
+
+  picks
+}
+
+// Adds `amount` to the crowd of each candidate that's in the range.
+fn tally(edit crowds: [Int], candidates: [Build], range: Range, amount: Int) {
+  start = candidates.partition_point(build => build < range.first)
+  for at in start..candidates.partition_point(build => build <= range.last) { crowds[at] += amount }
+}

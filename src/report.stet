@@ -1,0 +1,69 @@
+// Puts the tests and their shifts in the order that a reader should see them.
+import ./analysis { Analysis }
+import ./group { Finding, Group }
+import ./times { LogTime }
+
+pub data Report { tests: List<Analysis>, groups: List<Group> }
+
+pub fn Report.new(take tests: List<Analysis>) -> Report {
+  claim is_permutation(result.tests, old tests)
+
+  // No test comes before one that has a larger slowdown than any of its own.
+  claim every later, second in result.tests {
+    every first in result.tests[..later] {
+      every slowdown in second.shifts {
+        if slowdown.change > 0 { first.shifts.any(shift => shift.change >= slowdown.change) }
+      }
+    }
+  }
+
+  // Every shift is in a group, and none is added.
+  claim every rank, each in result.tests {
+    every shift in each.shifts {
+      result.groups.any(found => found.members.has(Finding { rank, shift }))
+    }
+  }
+
+  claim result.groups.sum(found => found.members.size) == result.tests.sum(each => each.shifts.size)
+
+  tests.sort_by(test_key)
+  groups = group.gather(findings_of(tests))
+  Report { tests, groups }
+}
+
+fn findings_of(tests: [Analysis]) -> List<Finding> {
+  claim every rank, each in tests {
+    every shift in each.shifts { result.has(Finding { rank, shift }) }
+  }
+
+  claim result.size == tests.sum(each => each.shifts.size)
+
+  var findings = List<Finding>()
+  for rank, each in tests {
+    invariant every done, earlier in tests[..rank] {
+      every shift in earlier.shifts { findings.has(Finding { rank: done, shift }) }
+    }
+
+    findings.append(each.shifts.map(shift => Finding { rank, shift }))
+  }
+
+  findings.sort_by(finding => shift_key(finding.shift.change))
+  findings
+}
+
+// Slowdowns come first, and then speedups, each with the largest first.
+fn shift_key(change: LogTime) -> (Int, Int) {
+  if change > 0 { (0, -change) } else { (1, change) }
+}
+
+// A test is as urgent as its worst shift. Of those that have none, the ones that flip come first.
+fn test_key(each: Analysis) -> (Int, Int) {
+  worst = each.shifts.min_by(shift => shift_key(shift.change))
+  if worst is some(shift) {
+    shift_key(shift.change)
+  } else if each.flips() {
+    (2, 0)
+  } else {
+    (3, 0)
+  }
+}
