@@ -57,6 +57,12 @@ test "a clear shift's range includes the build that caused it" {
     and first <= 100 <= last
 }
 
+test "two strays just before a shift aren't taken for noise, and so for the new level" {
+  seed = each(0..30)
+  before = noisy(steady([(150, 75.0)]), 2.5, seed) + [149.7, 76.0, 132.8, 74.0]
+  expect suspects(before + noisy(steady([(200, 87.0)]), 1.0, seed + 100)) == [(154, 154)]
+}
+
 test "a shift is labeled with the machine changes in its range, and no others" {
   recorded = machine.read("""
     build,change,tests

@@ -57,3 +57,10 @@ test "noise that wanders or grows seldom makes a step" {
   expect false_alarms(seed => wandering(flat + flat, 2.0, 0.6, seed)) <= 10
   expect false_alarms(seed => noisy(flat, 1.0, seed) + noisy(flat, 4.0, seed + 200)) <= 2
 }
+
+test "a step to a quieter machine doesn't make steps in the noise before it" {
+  for seed in 0..200 {
+    speeds = noisy(steady([(150, 75.0)]), 2.5, seed) + noisy(steady([(150, 95.0)]), 1.0, seed + 200)
+    expect starts(speeds).size == 2
+  }
+}

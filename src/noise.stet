@@ -12,26 +12,68 @@ const most_noise = 693_147
 // Looking this far back pairs up results of the same speed, even if a test strictly alternates.
 const neighbors = 4
 
-// A shorter stretch says too little about its own noise.
+// A shorter stretch says too little about its own noise, and may just be a few strays.
 const trusted_size = 30
+
+// Too low an estimate makes false steps, so the higher one reaches this far past a change.
+const margin = 4
 
 // Returns the noise at each point. It changes along a history, as when a machine is replaced.
 pub fn estimate(points: [Point]) -> List<Noise> {
-  pieces = stretches(points).map(piece => points[piece.start..piece.end])
-  longest = pieces.max_by(stretch => stretch.size) else return []
-  usual = steady_noise(if longest.size < trusted_size { points } else { longest })
+  if points.is_empty() { return [] }
+  pieces = stretches(points).filter(piece => piece.end - piece.start >= trusted_size)
+  longest = pieces.max_by(piece => piece.end - piece.start)
+    else return List.filled(points.size, steady_noise(points))
+
+  usual = steady_noise(points[longest.start..longest.end])
+  by_piece = pieces.map(piece => {
+    own = steady_noise(points[piece.start..piece.end])
+    if may_be_luck(own, usual, piece.end - piece.start) { usual } else { own }
+  })
+
   var noises = List<Noise>()
-  for stretch in pieces {
-    own = steady_noise(stretch)
-    noises.grow_by(stretch.size, if may_be_luck(own, usual, stretch.size) { usual } else { own })
+  for next in 1..pieces.size {
+    (before, after) = (by_piece[next - 1], by_piece[next])
+    start = max(noises.size, pieces[next - 1].start)
+    cut = start + change_of_noise(points[start..pieces[next].end], before, after)
+    noises.grow_to(
+      min(if before > after { cut + margin } else { max(cut - margin, 0) }, pieces[next].end),
+      before,
+    )
   }
 
+  noises.grow_to(points.size, by_piece[by_piece.size - 1])
   noises
 }
 
 // Whether a stretch could look quieter than usual just by luck.
-fn may_be_luck(own: Noise, usual: Noise, size: Size) -> Bool {
-  own < usual and (size < trusted_size or F64(own) * (1.0 + 6.0 / F64(size).sqrt()) > F64(usual))
+fn may_be_luck(own: Noise, usual: Noise, size: Int) -> Bool {
+  own < usual and F64(own) * (1.0 + 6.0 / F64(size).sqrt()) > F64(usual)
+}
+
+// Returns the likeliest point for the noise to change at. A jump that's too large for either noise
+// may be a step, and whatever moves the level often changes the noise too, so it gets a head start.
+fn change_of_noise(points: [Point], before: Noise, after: Noise) -> Size {
+  var total = 0.0, best = 0.0, cut = 0
+  for at, jump in jumps(points, 1) {
+    may_be_step = jump > 4 * max(before, after)
+    if not may_be_step {
+      total += log_likelihood(jump, before) - log_likelihood(jump, after)
+    }
+
+    merit = if may_be_step { total + 8.0 } else { total }
+    if merit > best {
+      best = merit
+      cut = at + 1
+    }
+  }
+
+  cut
+}
+
+// The cap keeps one stray from deciding.
+fn log_likelihood(jump: LogTime, noise: Noise) -> F64 {
+  -F64(noise).ln() - min((F64(jump) / F64(noise)).powi(2) / 4.0, 5.0)
 }
 
 // Divides a history where its noise changes, by segmenting the logarithms of its jumps.
@@ -58,7 +100,7 @@ fn steady_noise(points: [Point]) -> Noise {
   sizes.sort()
 
   // A normal jump's lower quartile is 0.45 of the noise. Of those within 2.83 times the noise,
-  // the median is 0.90 of it.
+  // the median is 0.90 of it. Of those within 4 times, the mean square is 1.92 of its square.
   var noise = least
   if not sizes.is_empty() {
     noise = max(sizes[sizes.size / 4] * 100 / 45, least)
@@ -66,6 +108,11 @@ fn steady_noise(points: [Point]) -> Noise {
       small_count = sizes.partition_point(size => size * 100 <= noise * 283)
       noise = max(sizes[small_count / 2] * 100 / 90, least)
     }
+
+    // Now that the cluster is found, its mean square gives a steadier estimate than its median.
+    small = sizes[..sizes.partition_point(size => size <= 4 * noise)]
+    variance = small.sum(size => F64(size).powi(2)) / F64(small.size) / 1.92
+    noise = max(variance.sqrt().to_int() else panic("a jump is less than the largest float"), least)
   }
 
   min(noise, most_noise)
