@@ -1,7 +1,8 @@
 #!/bin/sh
-# Runs the built program, $PROGRAM, in an empty folder.
+# Runs the built program, $PROGRAM, on the sample, and checks that it finds just the planted shifts.
 set -eu
+examples=$(dirname "$0")/../examples
 
-printf 'build,test,ms\n1,a,50\n2,a,50\n3,a,50\n6,a,75\n7,a,75\n8,a,75\n' > in.csv
-"$PROGRAM" in.csv | grep -qF '+50.0%  a, builds 4-6'
-"$PROGRAM" --help | grep -q usage
+awk -f "$examples/sample.awk" > results.csv
+"$PROGRAM" results.csv --machines "$examples/machines.csv" > summary
+diff "$examples/summary.txt" summary

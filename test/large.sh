@@ -1,0 +1,20 @@
+#!/bin/sh
+# Runs the built program, $PROGRAM, on 480 tests over 2,000 builds, which is 40 copies of the sample.
+set -eu
+examples=$(dirname "$0")/../examples
+
+awk -v tests=480 -v builds=2000 -f "$examples/sample.awk" > results.csv
+"$PROGRAM" results.csv --machines "$examples/machines.csv" > summary
+
+# Each copy has nine shifts, and two tests that flip. Noise may add a small shift to 1 test in 100.
+# Of the 80 shifts that the new Mac causes, gc-churn-35's goes unlabeled: its first result on that
+# machine is a wild one that lands on the old level, which clears the builds up to it.
+awk '
+  $1 ~ /^[-+][0-9.]+%$/ { if ($1 + 0 >= 4 || $1 + 0 <= -4) planted++; else small++ }
+  /machine change: Mac mini replaced/ { machine++ }
+  /^  linux/ { flipping++ }
+  END {
+    print planted " planted, " small + 0 " small, " machine " by the machine, " flipping " flipping"
+    exit !(planted == 360 && small <= 4 && machine == 79 && flipping == 80)
+  }
+' summary
