@@ -1,4 +1,4 @@
-// The command: it reads the files and prints the report. No other module uses a port.
+// The command: it reads the files, saves the pages and prints the summary.
 import cli
 import io
 import parallel
@@ -6,17 +6,19 @@ import system
 import ./analysis
 import ./history
 import ./machine
+import ./pages
 import ./report { Report }
 import ./sheet
 import ./summary
 
-// Finds the lasting shifts in noisy benchmark histories.
+// Charts the lasting shifts in noisy benchmark histories.
 data Options {
   results: cli.File,    // CSV with the columns build, test and ms
+  folder: cli.File,     // where to save the SVG pages
   machines: cli.File?,  // CSV of machine changes, with the columns build, change and maybe tests
 }
 
-Options is cli.Cli { results as "RESULTS" }
+Options is cli.Cli { results as "RESULTS", folder as "FOLDER" }
 
 // Each holds the message for the user.
 type Failure = invalid_input(Text) | read_failed(Text) | write_failed(Text)
@@ -28,10 +30,25 @@ fn load<T: Owned>(file: cli.File, parse: fn(Str) -> T fails sheet.Invalid) -> T 
   }
 }
 
+// Also removes the pages that are left over from a longer report, which would pass for this one's.
+fn save_pages(folder: Path, drawn: [pages.Page]) {
+  io.make_folders(folder)
+  for page in drawn { io.save("{folder}/{page.name}", page.source, durable: false) }
+  for name in io.list_names(folder) {
+    if pages.is_page_name(name) and not drawn.any(page => page.name == name) {
+      io.remove("{folder}/{name}", durable: false)
+    }
+  }
+}
+
 fn run(options: Options) {
   histories = load(options.results, history.read)
   recorded = if options.machines is some(file) { load(file, machine.read) } else { [] }
   report = Report.new(parallel.map(histories, each => analysis.analyze(each, recorded)))
+  save_pages(options.folder.path(), pages.draw(report)) catch e {
+    fail Failure.write_failed(e.unquoted())
+  }
+
   io.with_stdout(print => print(summary.text(report))) catch e {
     fail Failure.write_failed("the summary is incomplete: {e.unquoted()}")
   }

@@ -10,8 +10,15 @@ pub fn ms(time: LogTime) -> Text {
   // This works on the logarithm, since the largest times round up to more than a float holds.
   decade = times.log_of(10.0)
   power = time.floor_div(decade)
-  if -4 <= power <= 8 { return value_of(time).to_fixed(max(3 - power, 0)) }
+  if -4 <= power <= 4 { return value_of(time).to_fixed(max(3 - power, 0)) }
   "{value_of(time.floor_mod(decade)).to_fixed(2)}e{power}"
+}
+
+// Leaves off the zeros after a round number's point.
+pub fn round_ms(time: LogTime) -> Text {
+  (digits, exponent) = ms(time).cut('e')
+  short = if digits.has('.') { digits.trim_end_chars("0").trim_suffix(".") } else { digits }
+  if exponent is some(power) { "{short}e{power}" } else { short }
 }
 
 pub fn change(size: LogTime) -> Text {
@@ -63,3 +70,6 @@ expect ms(times.log_of(12.3456)) == "12.35" and ms(times.log_of(45678.0)) == "45
 expect ms(times.log_of(0.0123)) == "0.01230" and ms(times.log_of(2.5e300)) == "2.50e300"
 expect change(times.log_of(1.125)) == "+12.5%" and change(times.log_of(0.996)) == "-0.40%"
 expect change(times.log_of(25.0)) == "×25.00"
+
+expect [50.0, 0.25, 1200.0, 1e6].map(each => round_ms(times.log_of(each)))
+  == ["50", "0.25", "1200", "1e6"]

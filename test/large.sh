@@ -4,7 +4,7 @@ set -eu
 examples=$(dirname "$0")/../examples
 
 awk -v tests=480 -v builds=2000 -f "$examples/sample.awk" > results.csv
-"$PROGRAM" results.csv --machines "$examples/machines.csv" > summary
+"$PROGRAM" results.csv charts --machines "$examples/machines.csv" > summary
 
 # Each copy has nine shifts, and two tests that flip. Noise may add a small shift to 1 test in 100.
 # Of the 80 shifts that the new Mac causes, gc-churn-35's goes unlabeled: its first result on that

@@ -4,5 +4,5 @@ set -eu
 examples=$(dirname "$0")/../examples
 
 awk -f "$examples/sample.awk" > results.csv
-"$PROGRAM" results.csv --machines "$examples/machines.csv" > summary
+"$PROGRAM" results.csv charts --machines "$examples/machines.csv" > summary
 diff "$examples/summary.txt" summary
