@@ -19,18 +19,19 @@ pub fn is_page_name(name: Str) -> Bool {
 
 pub fn draw(report: Report) -> List<Page> {
   across = svg.build_axis(all_builds(report))
+  group_positions = report.group_positions()
   count = report.tests.size.ceil_div(tests_per_page)
   List.filled_by(count, index => {
     first = index * tests_per_page
     cards = List.filled_by(
       min(tests_per_page, report.tests.size - first),
-      at => test_card.draw(report, first + at, across),
+      at => test_card.draw(report, first + at, group_positions, across),
     )
     subtitle = "Milliseconds by build, largest slowdowns first"
     source = svg.page(
       "Tests {first + 1} to {first + cards.size} of {report.tests.size}",
       subtitle,
-      "",
+      test_card.legend(560.0, 70.0),
       cards,
     )
     Page { name: file_name(index + 1), source }

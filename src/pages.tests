@@ -1,9 +1,12 @@
 import ./analysis
 import ./history
+import ./machine
 import ./samples { noisy, rows, steady }
 
 fn drawn(results: Str) -> List<Page> {
-  draw(Report.new(history.read("build,test,ms\n{results}").map(each => analysis.analyze(each))))
+  recorded = machine.read("build,change,tests\n11,new disk,b\n")
+  histories = history.read("build,test,ms\n{results}")
+  draw(Report.new(histories.map(each => analysis.analyze(each, recorded))))
 }
 
 fn source_of(name: Str, pages: [Page]) -> Text {
@@ -19,11 +22,22 @@ test "the pages have every test once, with the largest slowdown first" {
   expect source_of("tests-002.svg", pages).contains(">9. t0<")
 }
 
+test "each shift's flag has its size, its suspects, its group and any machine change" {
+  a = rows("a", steady([(10, 100.0), (2, 0.0), (10, 120.0), (10, 90.0)]))
+  b = rows("b", steady([(11, 100.0), (21, 110.0)]))
+  [_, first, second] = source_of("tests-001.svg", drawn(a + b)).split_text("class='name'").list()
+    else panic("there are two tests")
+  expect first.contains(">+20.0% in builds 10-12<") and first.contains(">group 1 with 1 other<")
+  expect first.contains(">-25.0% in build 22<") and not first.contains("machine change")
+  expect second.contains(">+10.0% in build 11<") and second.contains(">machine change: new disk<")
+}
+
 test "every result is drawn, and a wild one doesn't flatten the chart" {
   var speeds = noisy(steady([(40, 100.0)]), 1.0, 1)
   speeds[7] = 5000.0
   source = source_of("tests-001.svg", drawn(rows("t", speeds) + "3,t,100.5\n"))
-  expect source.count("h0") + source.count("a2.5") == 40
+  plot = source.cut_text("class='card'").1 else panic("there's a card")
+  expect plot.count("h0") + plot.count("a2.5") == 40
   expect source.contains("<title>build 7: 5000 ms</title>") and source.contains(">102<")
 }
 

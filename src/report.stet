@@ -31,6 +31,16 @@ pub fn Report.new(take tests: List<Analysis>) -> Report {
   Report { tests, groups }
 }
 
+// Maps each shift to its group's position.
+pub fn Report.group_positions(self) -> Map<Finding, Size> {
+  var positions = Map<Finding, Size>()
+  for position, each in @groups {
+    for member in each.members { positions[member] = position }
+  }
+
+  positions
+}
+
 fn findings_of(tests: [Analysis]) -> List<Finding> {
   claim every rank, each in tests {
     every shift in each.shifts { result.has(Finding { rank, shift }) }

@@ -19,8 +19,9 @@
   .faster { color: #0b7d6c }
   .machine { color: #7444b8 }
   .ink { fill: currentColor }
-  .wash { fill: currentColor; fill-opacity: .16 }
+  .wash { fill: currentColor; fill-opacity: .2 }
   .line { fill: none; stroke: currentColor }
   .dashed { stroke-dasharray: 3 3 }
+  .faint { stroke-opacity: .45 }
   .flag { fill: #fff; stroke: currentColor }
 </style>

@@ -30,6 +30,11 @@ pub fn box(class: Str, x: F64, top: F64, end_x: F64, bottom: F64) -> Html {
   "<rect class='{class}' x='{px(x)}' y='{px(top)}' width='{px(end_x - x)}' height='{px(bottom - top)}'/>"
 }
 
+// Returns the class that colors a shift.
+pub fn color(change: Int, is_machine_change: Bool) -> Str {
+  if is_machine_change { "machine" } else if change > 0 { "slower" } else { "faster" }
+}
+
 // A generous guess at the width of text at the usual size, since the viewer chooses the font.
 pub fn text_width(words: Str) -> F64 {
   var total = 0.0
