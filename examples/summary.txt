@@ -7,7 +7,7 @@ Group 1: build 4112
 
 Group 2: builds 4157-4163
   +16.1%  mac/raytrace, builds 4157-4164, 74.92 to 87.00 ms, machine change: Mac mini replaced
-  -19.8%  mac/gc-churn, builds 4157-4163, 539.5 to 432.5 ms, machine change: Mac mini replaced
+  -19.8%  mac/gc-churn, builds 4157-4163, 539.5 to 432.4 ms, machine change: Mac mini replaced
 
 Group 3: build 4236
   +11.3%  linux/splay, build 4236, 259.9/317.4 to 290.0/351.4 ms

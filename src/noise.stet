@@ -15,7 +15,8 @@ const neighbors = 4
 // A shorter stretch says too little about its own noise, and may just be a few strays.
 const trusted_size = 30
 
-// Too low an estimate makes false steps, so the higher one reaches this far past a change.
+// Too low an estimate makes false steps, so the higher one reaches this far past a change,
+// unless a step shows just where that is.
 const margin = 4
 
 // Returns the noise at each point. It changes along a history, as when a machine is replaced.
@@ -35,11 +36,7 @@ pub fn estimate(points: [Point]) -> List<Noise> {
   for next in 1..pieces.size {
     (before, after) = (by_piece[next - 1], by_piece[next])
     start = max(noises.size, pieces[next - 1].start)
-    cut = start + change_of_noise(points[start..pieces[next].end], before, after)
-    noises.grow_to(
-      min(if before > after { cut + margin } else { max(cut - margin, 0) }, pieces[next].end),
-      before,
-    )
+    noises.grow_to(start + change_of_noise(points[start..pieces[next].end], before, after), before)
   }
 
   noises.grow_to(points.size, by_piece[by_piece.size - 1])
@@ -54,7 +51,7 @@ fn may_be_luck(own: Noise, usual: Noise, size: Int) -> Bool {
 // Returns the likeliest point for the noise to change at. A jump that's too large for either noise
 // may be a step, and whatever moves the level often changes the noise too, so it gets a head start.
 fn change_of_noise(points: [Point], before: Noise, after: Noise) -> Size {
-  var total = 0.0, best = 0.0, cut = 0
+  var total = 0.0, best = 0.0, cut = 0, is_at_step = false
   for at, jump in jumps(points, 1) {
     may_be_step = jump > 4 * max(before, after)
     if not may_be_step {
@@ -65,10 +62,12 @@ fn change_of_noise(points: [Point], before: Noise, after: Noise) -> Size {
     if merit > best {
       best = merit
       cut = at + 1
+      is_at_step = may_be_step
     }
   }
 
-  cut
+  if is_at_step { return cut }
+  if before > after { min(cut + margin, points.size) } else { max(cut - margin, 0) }
 }
 
 // The cap keeps one stray from deciding.

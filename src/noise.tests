@@ -23,6 +23,12 @@ test "the noise may change along a history" {
   expect percent_at(speeds, 180).is_near(1.0, 0.3) and percent_at(speeds, 220).is_near(5.0, 1.5)
 }
 
+test "noise that changes at a step changes exactly there" {
+  seed = each(0..10)
+  speeds = noisy(steady([(200, 100.0)]), 4.0, seed) + noisy(steady([(200, 150.0)]), 1.0, seed + 100)
+  expect percent_at(speeds, 199) > 3.0 and percent_at(speeds, 200) < 1.5
+}
+
 test "a coarse timer's ticks count as noise, however they're written" {
   speeds = noisy(steady([(300, 20.0)]), 3.0, each(0..10)).map(ms => ms.round())
   expect 2.4 <= percent_at(speeds, 150, each(0, 3)) <= 6.0
