@@ -6,6 +6,7 @@ import system
 import ./analysis
 import ./history
 import ./machine
+import ./page_names
 import ./pages
 import ./report { Report }
 import ./sheet
@@ -35,7 +36,7 @@ fn save_pages(folder: Path, drawn: [pages.Page]) {
   io.make_folders(folder)
   for page in drawn { io.save("{folder}/{page.name}", page.source, durable: false) }
   for name in io.list_names(folder) {
-    if pages.is_page_name(name) and not drawn.any(page => page.name == name) {
+    if page_names.is_page_name(name) and not drawn.any(page => page.name == name) {
       io.remove("{folder}/{name}", durable: false)
     }
   }

@@ -1,41 +1,85 @@
 // Lays the report out as SVG pages.
+import markup
+import ./overview
+import ./page_names { Series }
 import ./report { Report }
 import ./shift { Range }
-import ./svg { Card }
+import ./svg
 import ./test_card
-
-const tests_per_page = 8
+import ./words
 
 pub data Page { name: Text, source: Text }
 
-fn file_name(number: Int) -> Text { "tests-{number.zero_pad(3)}.svg" }
-
-// Whether this is a name that `draw` gives to some page.
-pub fn is_page_name(name: Str) -> Bool {
-  name.strip_prefix("tests-")?.strip_suffix(".svg")?.parse_digits(10) is some(number)
-    and number > 0
-    and name == file_name(number)
-}
-
 pub fn draw(report: Report) -> List<Page> {
   across = svg.build_axis(all_builds(report))
+  var pages = List<Page>()
+  for page in 0..page_count(:overview, report) {
+    var cards = List<svg.Card>()
+    if page == 0 { cards.push(overview.timeline(report, across)) }
+    cards.append(items_on(page, :overview, report).map(at => overview.group_card(report, at)))
+    source =
+      svg.page("Benchmark steps", words.totals(report), navigation(page, :overview, report), cards)
+    pages.push(Page { name: Series.overview.file_name(page), source })
+  }
+
   group_positions = report.group_positions()
-  count = report.tests.size.ceil_div(tests_per_page)
-  List.filled_by(count, index => {
-    first = index * tests_per_page
-    cards = List.filled_by(
-      min(tests_per_page, report.tests.size - first),
-      at => test_card.draw(report, first + at, group_positions, across),
-    )
-    subtitle = "Milliseconds by build, largest slowdowns first"
-    source = svg.page(
-      "Tests {first + 1} to {first + cards.size} of {report.tests.size}",
-      subtitle,
-      test_card.legend(560.0, 70.0),
-      cards,
-    )
-    Page { name: file_name(index + 1), source }
-  })
+  for page in 0..page_count(:tests, report) {
+    ranks = items_on(page, :tests, report)
+    cards = ranks.map(rank => test_card.draw(report, rank, group_positions, across))
+    title = "Tests {ranks[0] + 1} to {ranks[0] + ranks.size} of {report.tests.size}"
+    extras = Html.join([navigation(page, :tests, report), test_card.legend(560.0, 70.0)])
+    source = svg.page(title, "Milliseconds by build, largest slowdowns first", extras, cards)
+    pages.push(Page { name: Series.tests.file_name(page), source })
+  }
+
+  pages
+}
+
+fn item_count(series: Series, report: Report) -> Size {
+  match series {
+    :overview => report.groups.size
+    :tests => report.tests.size
+  }
+}
+
+// There's an overview even if nothing shifted.
+fn page_count(series: Series, report: Report) -> Int {
+  full = item_count(series, report).ceil_div(series.per_page)
+  if series is :overview { max(full, 1) } else { full }
+}
+
+fn items_on(page: Int, series: Series, report: Report) -> List<Size> {
+  first = page * series.per_page
+  List.filled_by(min(series.per_page, item_count(series, report) - first), at => Size(first + at))
+}
+
+// Links to the neighboring pages, and to the start of the other series.
+fn navigation(page: Int, series: Series, report: Report) -> Html {
+  (other, other_name) = if series is :overview {
+    (Series.tests, "Charts")
+  } else {
+    (Series.overview, "Overview")
+  }
+
+  count = page_count(series, report)
+  var links = List<Html>()
+  if page_count(other, report) > 0 {
+    links.push(other.link(0, svg.text(1176.0, 38.0, "link end", other_name)))
+  }
+
+  if count > 1 {
+    links.push(svg.text(990.0, 38.0, "muted middle", "page {page + 1} of {count}"))
+  }
+
+  if page > 0 {
+    links.push(series.link(page - 1, svg.text(930.0, 38.0, "link end", "‹ Previous")))
+  }
+
+  if page + 1 < count {
+    links.push(series.link(page + 1, svg.text(1050.0, 38.0, "link", "Next ›")))
+  }
+
+  Html.join(links)
 }
 
 // Every chart covers the same builds, so that shifts which happened together line up.

@@ -16,7 +16,7 @@ fn source_of(name: Str, pages: [Page]) -> Text {
 test "the pages have every test once, with the largest slowdown first" {
   results = List.filled_by(9, at => rows("t{at}", steady([(10, 100.0), (10, 110.0 + F64(at))])))
   pages = drawn(results.join(""))
-  expect pages.all(page => is_page_name(page.name))
+  expect pages.all(page => page_names.is_page_name(page.name))
   expect source_of("tests-001.svg", pages).count("class='name'") == 8
   expect source_of("tests-001.svg", pages).contains(">1. t8<")
   expect source_of("tests-002.svg", pages).contains(">9. t0<")
@@ -46,8 +46,22 @@ test "a name can't add markup" {
   expect source.contains("&lt;script&gt;&amp;\u{fffd}") and not source.contains("<script")
 }
 
-test "only the program's own names are taken for pages" {
-  expect not is_page_name(
-    each("tests-1.svg", "tests-000.svg", "tests-001.svg.bak", "tests-old.svg", "a.svg")
-  )
+test "the overview lists each group, and says when there's none" {
+  source = source_of("overview-001.svg", drawn(rows("b", steady([(11, 100.0), (21, 110.0)]))))
+  expect source.contains(">Group 1: build 11<") and source.contains(">+10.0%<")
+  expect source.contains(">build 11, 100.0 to 110.0 ms, machine change: new disk<")
+  expect drawn("") is [only] and only.source.contains("No lasting shifts were found")
+}
+
+test "every link leads to a page, and to a place on it" {
+  results = List.filled_by(25, at => rows("t{at}", steady([(10 + at, 100.0), (10, 120.0)])))
+  pages = drawn(results.join(""))
+  expect pages.size == 2 + 4
+  for page in pages {
+    for link in page.source.split_text("href='./").list()[1..] {
+      (name, place) = link.cut('\'').0.cut('#')
+      target = source_of(name, pages)
+      if place is some(id) { expect target.contains("id='{id}'") }
+    }
+  }
 }

@@ -11,6 +11,7 @@
   .paper { fill: #f2f4f7 }
   .card { fill: #fff; stroke: #dde2e8 }
   .grid { fill: none; stroke: #e9ecf0 }
+  .baseline { fill: none; stroke: #9aa5b1 }
   .band { fill: #7fa6d6; fill-opacity: .22 }
   .dots { fill: none; stroke: #55677d; stroke-opacity: .65; stroke-width: 3.2; stroke-linecap: round }
   .strays { fill: none; stroke: #b7791f; stroke-width: 1.2 }
