@@ -36,7 +36,7 @@ fn Label.width(self) -> F64 {
 pub fn Label.color(self) -> Str { svg.color(@shift.change, @machine_label is not none) }
 
 // Puts each flag in the lowest lane that has room. Flags fly to the right, so starting from the
-// right keeps poles from crossing the flags below. The labels are in order of build.
+// right keeps most poles clear of the flags below. The labels are in order of build.
 pub fn arrange(labels: [Label], across: BuildAxis) -> List<Flag> {
   var flags = List<Flag>(), free_up_to = List<F64>()
   for label in reverse labels {

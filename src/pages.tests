@@ -65,3 +65,31 @@ test "every link leads to a page, and to a place on it" {
     }
   }
 }
+
+table Ms | text: Str {
+  gap    | ""
+  tiny   | "5e-324"
+  coarse | "1"
+  usual  | "100.0"
+  near   | "100.4"
+  slow   | "130.0"
+  huge   | "1.79e308"
+}
+
+type Length = Int where 1 <= it <= 12
+
+// Each stay repeats one time, or alternates two. Builds run up to the largest number allowed.
+test "any history can be charted" (stays: List<(Ms, Ms, Length, Bool)>, is_at_the_end: Bool) {
+  cells = stays.flat_map(((first, second, length, alternates)) => {
+    List.filled_by(length, at => if alternates and at % 2 == 1 { second } else { first })
+  })
+
+  var results = ""
+  for at, cell in cells {
+    results.add("{if is_at_the_end { Int.max_value() - at } else { at }},t,{cell.text}\n")
+  }
+
+  for page in drawn(results) {
+    expect not page.source.contains("NaN") and not page.source.contains("inf")
+  }
+}

@@ -114,7 +114,8 @@ fn dots(analysis: Analysis, across: BuildAxis, up: TimeAxis) -> Html {
     }
   }
 
-  Html.join([svg.path("dots", plain), svg.path("strays", rings), Html.join(arrows)])
+  dot_class = if analysis.history.results.size < 150 { "dots large" } else { "dots" }
+  Html.join([svg.path(dot_class, plain), svg.path("strays", rings), Html.join(arrows)])
 }
 
 // Returns whether each sample is outside its band. With no levels, there's nothing to stray from.

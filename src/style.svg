@@ -14,6 +14,7 @@
   .baseline { fill: none; stroke: #9aa5b1 }
   .band { fill: #7fa6d6; fill-opacity: .22 }
   .dots { fill: none; stroke: #55677d; stroke-opacity: .65; stroke-width: 3.2; stroke-linecap: round }
+  .large { stroke-width: 5.5 }
   .strays { fill: none; stroke: #b7791f; stroke-width: 1.2 }
   .level { fill: none; stroke: #12305a; stroke-width: 2 }
   .slower { color: #c8321e }

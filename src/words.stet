@@ -9,9 +9,10 @@ import ./times { LogTime, value_of }
 pub fn ms(time: LogTime) -> Text {
   // This works on the logarithm, since the largest times round up to more than a float holds.
   decade = times.log_of(10.0)
-  power = time.floor_div(decade)
+  rounding = 50  // From 9.9995 up, it's shown as 10.
+  power = (time + rounding).floor_div(decade)
   if -4 <= power <= 4 { return value_of(time).to_fixed(max(3 - power, 0)) }
-  "{value_of(time.floor_mod(decade)).to_fixed(2)}e{power}"
+  "{value_of(time - power * decade).to_fixed(2)}e{power}"
 }
 
 // Leaves off the zeros after a round number's point.
@@ -73,3 +74,5 @@ expect change(times.log_of(25.0)) == "×25.00"
 
 expect [50.0, 0.25, 1200.0, 1e6].map(each => round_ms(times.log_of(each)))
   == ["50", "0.25", "1200", "1e6"]
+
+expect ms(times.log_of(9.9999)) == "10.00" and ms(times.log_of(1e-300)) == "1.00e-300"
