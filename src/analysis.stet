@@ -16,6 +16,13 @@ pub data Analysis {
 pub fn analyze(history: History, recorded: [machine.Change] = []) -> Analysis {
   claim result.history == history
   claim result.machine_changes == recorded.filter(change => change.affects(history.name))
+  claim result.samples.size == history.points.size
+  claim every at, point in history.points {
+    result.samples[at].build == point.build and result.samples[at].time == point.time
+  }
+
+  // Every step between two levels is reported, with an exact range, and no step rests on a stray.
+  claim result.shifts.size == max(result.levels.size - 1, 0)
   claim every each in result.shifts {
     shift.is_exact(each, result.samples)
       and each.before.is_lasting(result.samples)

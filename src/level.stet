@@ -54,6 +54,12 @@ pub fn Level.holds(self, sample: Sample) -> Bool {
 pub fn Level.residual(self, sample: Sample) -> LogTime { sample.time - @speed_nearest(sample.time) }
 
 pub fn Level.members(self, samples: [Sample]) -> List<Sample> {
+  claim every at in @start..@end {
+    if @holds(samples[at]) { result.has(samples[at]) }
+  }
+
+  claim every member in result { @holds(member) and samples[@start..@end].has(member) }
+
   samples[@start..@end].filter(sample => @holds(sample))
 }
 
