@@ -13,3 +13,18 @@
 5. A test that flips between two speeds isn't blamed on a build for each flip.
 6. Shifts are grouped only if one build could have caused them all, and every shift is in one group.
 7. A clear, lasting slowdown is found, despite gaps and wild results.
+
+## Other rules
+- A build that was run several times counts once, by its median, which is the lower of two in the middle. Every run is drawn, but the band describes the medians.
+- Shifts are sized and ranked by ratio. There's no least size, apart from what the noise hides.
+- Tests with only speedups follow the slowdowns, largest first. Then come those that flip, and then the rest. Ties go by name.
+- A slowdown that was later undone keeps its rank.
+- A stray is at neither level, so it clears no build. Where a result could be either the last at the old level or a stray, it's taken as the last.
+- A slow drift is shown as a series of small steps.
+- Noise is taken to be at least 0.1%, at least half of the timer's tick, and at most a factor of two.
+- A test flips if it changes between the same two speeds at least six times, with few results between them. A second speed that's rarer than about one result in eight may be shown as strays.
+- Starting or stopping flipping is a shift. Its range ends at the first result at the new speed, or starts after the last at the lost one, so the cause may be a few builds outside it.
+- The size of a shift in a test that flips weighs its two speeds by how often it's at each.
+- The build that's in the most suspect ranges makes a group first, of slowdowns and speedups alike. A lone shift is a group too.
+- The overview lists eight shifts of each group, and the summary lists them all.
+- Charts share one range of builds. Times are on a logarithmic scale that fits the bands, and a result that's far outside them is an arrow at the edge.
