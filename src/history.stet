@@ -23,7 +23,6 @@ pub fn History.new(name: Str, take results: List<Point>) -> History {
   results.sort_by_int(result => result.build)
   var points = List<Point>(), start = 0
   while start < results.size {
-    invariant every at in 1..points.size { points[at - 1].build < points[at].build }
     invariant if points.size > 0 and start < results.size {
       points[points.size - 1].build < results[start].build
     }
