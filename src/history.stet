@@ -52,6 +52,8 @@ fn parse_result(build: Build, ms: Str) -> Point? {
 
 // The digits of 12.30 make 1230, so its last digit is worth one part in 1230.
 fn tick_of(number: Str) -> LogTime {
+  require number.to_float() is some(value) and value > 0.0
+
   var digits = 0.0
   for byte in number.bytes {
     if byte is 'e' | 'E' { break }
