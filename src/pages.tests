@@ -93,3 +93,22 @@ test "any history can be charted" (stays: List<(Ms, Ms, Length, Bool)>, is_at_th
     expect not page.source.contains("NaN") and not page.source.contains("inf")
   }
 }
+
+// Returns the heights of each band's rectangles, in pixels.
+fn band_heights(source: Str) -> List<List<F64>> {
+  plot = source.cut_text("class='card'").1 else panic("there's a card")
+  plot.split_text("class='band' d='").list()[1..].map(rest => {
+    rest.cut('\'').0.split('M').list()[1..].map(box => {
+      top = box.cut(' ').1?.cut('H').0.to_float() else panic("a box starts at its top")
+      bottom = box.cut('V').1?.cut('H').0.to_float() else panic("a box goes down to its bottom")
+      bottom - top
+    })
+  })
+}
+
+test "a noisier level is drawn with a wider band, and none of its results is off the scale" {
+  speeds = noisy(steady([(40, 120.0)]), 0.5, 1) + noisy(steady([(10, 180.0)]), 7.0, 2)
+  source = source_of("tests-001.svg", drawn(rows("t", speeds)))
+  expect source.contains("now steady at") and not source.contains("<title>build 4")
+  expect band_heights(source) is [[quiet], [wide]] and wide > 5.0 * quiet
+}

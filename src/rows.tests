@@ -1,0 +1,88 @@
+import random
+import ./analysis { Analysis, analyze }
+import ./samples { history_of, noisy, steady }
+import ./times
+
+fn quiet(count: Int, seed: Int) -> List<F64> { noisy(steady([(count, 120.0)]), 0.3, seed) }
+
+fn ranges(found: Analysis) -> List<(Int, Int)> {
+  found.shifts.map(shift => (Int(shift.suspects.first), Int(shift.suspects.last)))
+}
+
+// Draws results that are all clear of 120 ms on one side, and within a factor of two.
+fn draw_row(count: Int, edit rng: random.Rng) -> List<F64> {
+  nearest = 1.04 * (1.0 + rng.float()).powi(2)
+  spread = 1.0 + 0.99 * rng.float()
+  power = if rng.chance(0.5) { 1.0 } else { -1.0 }
+  List.filled_by(count, _ => 120.0 * (nearest * spread.pow(rng.float())).pow(power))
+}
+
+test "a clear row of any length and scatter is a shift each way, wherever it is" {
+  seed = each(0..150)
+  (has_before, has_after) = each((true, false), (false, true), (true, true))
+  var rng = random.new(seed)
+  row = draw_row(if rng.chance(0.5) { 8 } else { rng.between(9, 60) }, edit rng)
+  var speeds = if has_before { quiet(rng.between(12, 80), seed) } else { [] }
+  first = speeds.size
+  for at, ms in row {
+    if at > 0 and rng.chance(0.2) { speeds.push(0.0) }
+    speeds.push(ms)
+  }
+
+  end = speeds.size
+  if has_after { speeds.append(quiet(rng.between(12, 80), seed + 1_000)) }
+  shifts = analyze(history_of(speeds)).shifts
+  is_slower = row[0] > 120.0
+  if has_before {
+    expect shifts.any(shift => shift.suspects.has(first) and (shift.change > 0) == is_slower)
+  }
+
+  if has_after {
+    expect shifts.any(shift => shift.suspects.has(end) and (shift.change < 0) == is_slower)
+  }
+}
+
+// These span a factor of exactly two, and the first is far nearer to 120 ms than to their mean.
+const widest_row = [125.0, 250.0, 161.0, 205.0, 140.0, 232.0, 183.0, 150.0]
+
+test "a row is a level at its geometric mean, with a band as wide as its scatter" {
+  found = analyze(history_of(quiet(40, 1) + widest_row + quiet(40, 2)))
+  expect ranges(found) == [(40, 40), (48, 48)]
+  members = found.levels[1].members(found.samples)
+  mean = (widest_row.sum(ms => ms.ln()) / 8.0).exp()
+  expect times.value_of(found.levels[1].fast).is_near(mean, 0.001)
+  expect members.size == 8 and members.all(member => 240_000 < member.noise < 250_000)
+}
+
+test "a row is found after a few quiet builds, whose noise it swamps" {
+  size = each(5, 10, 20)
+  expect ranges(analyze(history_of(quiet(size, 3) + widest_row + widest_row))) == [(size, size)]
+}
+
+test "a wild result beside a row is at neither level" {
+  expect ranges(analyze(history_of(quiet(40, 1) + [900.0] + widest_row))) == [(40, 41)]
+}
+
+test "a row is found after a test that flips" {
+  flipped = noisy(samples.with_flips(steady([(80, 80.0)]), 1.3, 0.5, 1), 0.3, 1)
+  found = analyze(history_of(flipped + widest_row))
+  expect ranges(found) == [(80, 80)] and not found.levels[1].flips()
+}
+
+test "results that are too few, too wild or on both sides aren't a row" {
+  burst: List<F64> = each(
+    copy widest_row[1..],
+    [150.0, 700.0, 260.0, 420.0, 190.0, 980.0, 330.0, 560.0],
+    [150.0, 95.0, 133.0, 104.0, 160.0, 88.0, 141.0, 110.0],
+  )
+  expect analyze(history_of(quiet(40, 1) + burst + quiet(each(0, 40), 2))).shifts.is_empty()
+}
+
+test "eight builds at the next tick of a coarse timer aren't a row" {
+  expect analyze(history_of(steady([(40, 12.0), (8, 13.0), (40, 12.0)]), 0)).shifts.is_empty()
+}
+
+test "two brief steps in a quiet test stay two steps" {
+  speeds = noisy(steady([(60, 100.0), (4, 110.0), (4, 120.0)]), 1.0, each(0..20))
+  expect analyze(history_of(speeds)).shifts.size == 2
+}
