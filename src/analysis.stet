@@ -1,7 +1,7 @@
 // All that's found out about one test.
 import ./fit
 import ./history { History }
-import ./level { Level, Sample }
+import ./level { Fit, Level, Sample }
 import ./machine
 import ./shift { Shift }
 
@@ -29,8 +29,7 @@ pub fn analyze(history: History, recorded: [machine.Change] = []) -> Analysis {
       and each.after.is_lasting(result.samples)
   }
 
-  samples = level.samples_of(history.points)
-  levels = fit.levels(samples)
+  Fit { samples, levels } = take fit.of(history.points)
   shifts = shift.between(levels, samples)
   machine_changes = recorded.filter(change => change.affects(history.name))
   Analysis { history, samples, levels, shifts, machine_changes }

@@ -2,16 +2,33 @@
 // are dropped, and those that are too alike are joined.
 import ./evidence
 import ./flips
-import ./level { Level, Sample }
+import ./history { Point }
+import ./level { Fit, Level, Sample }
+import ./noise
 import ./segment
 import ./times { LogTime }
 
-// Returns the levels in order. There are none if no three results agree.
-pub fn levels(samples: [Sample]) -> List<Level> {
-  // No level rests on one stray result, or on two.
-  claim every each in result { each.is_lasting(samples) }
+// There are no levels if no three results agree.
+pub fn of(points: [Point]) -> Fit {
+  claim result.samples.size == points.size
+  claim every at, point in points {
+    result.samples[at].build == point.build and result.samples[at].time == point.time
+  }
 
-  proposed = propose(samples, 0, samples.size, flips.likely_gaps(samples))
+  // No level rests on one stray result, or on two.
+  claim every each in result.levels { each.is_lasting(result.samples) }
+
+  draft = with_noise_given(level.samples_of(points, noise.estimate(points)))
+  samples = level.samples_of(points, draft.samples.map(sample => sample.noise))
+  Fit { samples, levels: draft.levels.filter(each => each.is_lasting(samples)) }
+}
+
+fn with_noise_given(take samples: List<Sample>) -> Fit {
+  levels = refined(propose(samples, 0, samples.size, flips.likely_gaps(samples)), samples)
+  Fit { samples, levels }
+}
+
+fn refined(proposed: [Level], samples: [Sample]) -> List<Level> {
   var found = proposed.filter(each => each.is_lasting(samples)), calm_rounds = 0
 
   // A round may move a cut after it has judged that step, so one calm round isn't enough.

@@ -1,7 +1,7 @@
 import ./samples { history_of, noisy, steady, wandering, with_strays }
 
 fn starts(speeds: [F64]) -> List<Int> {
-  levels(level.samples_of(history_of(speeds).points)).map(found => Int(found.start))
+  of(history_of(speeds).points).levels.map(found => Int(found.start))
 }
 
 // Returns how many of 200 histories have a step.

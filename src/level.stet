@@ -1,7 +1,6 @@
 // A level is a stretch of a history in which a test keeps to one speed, or flips between the same
 // two.
 import ./history { Point }
-import ./noise
 import ./segment { Noise, band_width }
 import ./sheet { Build }
 import ./times { LogTime }
@@ -13,15 +12,18 @@ pub data Sample { build: Build, time: LogTime, noise: Noise }
 // are strays. Its two speeds are equal unless it flips.
 pub data Level { start: Size, end: Size, fast: LogTime, slow: LogTime }
 
+// A history's samples, and its levels in order.
+pub data Fit { samples: List<Sample>, levels: List<Level> }
+
 const least_members = 3
 
-pub fn samples_of(points: [Point]) -> List<Sample> {
+pub fn samples_of(points: [Point], noises: [Noise]) -> List<Sample> {
+  require noises.size == points.size
   claim result.size == points.size
   claim every at, point in points {
     result[at].build == point.build and result[at].time == point.time
   }
 
-  noises = noise.estimate(points)
   List.filled_by(points.size, at => {
     Sample { build: points[at].build, time: points[at].time, noise: noises[at] }
   })
