@@ -5,6 +5,7 @@ import ./flips
 import ./history { Point }
 import ./level { Fit, Level, Sample }
 import ./noise
+import ./rows
 import ./segment
 import ./times { LogTime }
 
@@ -18,7 +19,8 @@ pub fn of(points: [Point]) -> Fit {
   // No level rests on one stray result, or on two.
   claim every each in result.levels { each.is_lasting(result.samples) }
 
-  draft = with_noise_given(level.samples_of(points, noise.estimate(points)))
+  var draft = with_noise_given(level.samples_of(points, noise.estimate(points)))
+  rows.separate(edit draft)
   samples = level.samples_of(points, draft.samples.map(sample => sample.noise))
   Fit { samples, levels: draft.levels.filter(each => each.is_lasting(samples)) }
 }

@@ -1,6 +1,7 @@
 // A level is a stretch of a history in which a test keeps to one speed, or flips between the same
 // two.
 import ./history { Point }
+import ./noise { least_noise }
 import ./segment { Noise, band_width }
 import ./sheet { Build }
 import ./times { LogTime }
@@ -67,6 +68,20 @@ pub fn Level.members(self, samples: [Sample]) -> List<Sample> {
 
 pub fn Level.members_at(self, speed: LogTime, samples: [Sample]) -> List<Sample> {
   @members(samples).filter(member => @speed_nearest(member.time) == speed)
+}
+
+// Returns the usual noise of the members at a speed, which is the least if there are none.
+pub fn Level.noise_at(self, speed: LogTime, samples: [Sample]) -> Noise {
+  noises = @members_at(speed, samples).map(member => member.noise)
+  if noises.is_empty() { least_noise } else { times.median(noises) }
+}
+
+// Returns the positions of the first member and the last.
+pub fn Level.ends(self, samples: [Sample]) -> (Size, Size) {
+  stretch = samples[@start..@end]
+  first = stretch.find_where(sample => @holds(sample)) else panic("a level has members")
+  last = stretch.find_last_where(sample => @holds(sample)) else panic("a level has members")
+  (@start + first, @start + last)
 }
 
 pub fn Level.is_lasting(self, samples: [Sample]) -> Bool {
