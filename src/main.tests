@@ -171,3 +171,38 @@ test "brief bursts of wild results make no step" with scenarios {
 
     """)
 }
+
+const eighty_quiet = """
+  119.97 120.04 120.00 119.97 120.02 120.03 120.27 120.09 119.94 119.50 120.13 120.15 120.22
+  119.90 119.72 119.81 119.77 119.92 120.07 119.90 120.06 119.79 120.50 120.12 119.82 119.89
+  119.91 119.76 120.08 120.14 120.60 119.94 119.40 120.34 119.59 119.84 119.75 120.38 119.88
+  120.17 119.78 119.64 119.86 119.70 119.80 120.18 120.41 120.36 120.19 119.62 120.16 120.10
+  120.24 119.85 120.45 120.20 120.23 119.68 120.32 120.05 119.87 119.93 120.21 120.10 120.30
+  119.73 120.11 119.83 120.26 119.95 119.67 120.28 120.06 119.55 120.01 119.96 119.98 120.00
+  120.03 119.99
+  """
+
+test "a noisier level's scatter makes no further shifts" with scenarios {
+  times = """
+    179.5 179.1 180.5 189.5 183.5 180.0 173.1 182.9 181.9 184.9 176.6 174.3 180.9 185.9 182.4
+    177.7 175.9 171.0 184.2 177.1 178.2 187.1 175.2 178.6 181.4
+    """
+  expect_summary(eighty_quiet + " " + times, """
+    1 test, 1 slowdown, 0 speedups, 1 group
+
+    Group 1: build 81
+      +50.0%  parse, build 81, 120.0 to 180.0 ms
+
+    """)
+}
+
+test "more scatter around the same speed is no shift" with scenarios {
+  times = """
+    118.5 122.6 119.5 121.3 117.0 125.0 121.9 115.2 122.2 120.0 117.4 116.3 121.6 120.5 117.8
+    118.2 120.7 119.8 119.0 123.8 123.1 118.7 119.3 121.0 120.2
+    """
+  expect_summary(eighty_quiet + " " + times, """
+    1 test, 0 slowdowns, 0 speedups, 0 groups
+
+    """)
+}
