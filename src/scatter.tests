@@ -1,0 +1,72 @@
+import random
+import ./analysis { Analysis, analyze }
+import ./samples { history_of, noisy, steady }
+import ./times
+
+// Analyzes 200 histories, and counts those that `is_wrong` rejects. Each has these stretches of a
+// count, a speed and a noise in percent.
+fn mistakes(stretches: [(Int, F64, F64)], is_wrong: fn(Analysis) -> Bool) -> Int {
+  var count = 0
+  for seed in 0..200 {
+    var speeds = List<F64>()
+    for at, (size, ms, percent) in stretches {
+      speeds.append(noisy(steady([(size, ms)]), percent, 10 * seed + at))
+    }
+
+    if is_wrong(analyze(history_of(speeds))) { count += 1 }
+  }
+
+  count
+}
+
+fn is_steady(found: Analysis) -> Bool { found.shifts.is_empty() and not found.flips() }
+
+test "more scatter alone is seldom a shift or flipping, wherever it is" {
+  (size, most) = each((8, 14), (12, 12), (20, 6), (28, 6))
+  scattered = (size, 120.0, each(1.5, 3.0, 10.0))
+  quiet = (60, 120.0, 0.5)
+  stretches: List<(Int, F64, F64)> =
+    each([quiet, scattered], [scattered, quiet], [quiet, scattered, quiet])
+  expect mistakes(stretches, found => not is_steady(found)) <= most
+}
+
+test "a slowdown to a noisier level is nearly always just one shift" {
+  stretches = [(60, 120.0, 0.5), (each(8, 13, 20, 28), 180.0, each(3.0, 5.0, 10.0))]
+  expect mistakes(stretches, found => {
+    not (found.shifts is [only] and only.suspects.has(60) and not found.flips())
+  }) <= 6
+}
+
+test "a noisier level may be followed by another, or by a brief one" {
+  stretches = [(40, 120.0, 0.3), (12, 180.0, 4.0), (each(5, 12), 270.0, 4.0)]
+  expect mistakes(stretches, found => {
+    not (found.shifts is [first, second] and first.suspects.has(40) and second.suspects.has(52))
+  }) <= 6
+}
+
+test "a wild result doesn't break a noisier level, or count toward its speed" {
+  before = [182.5, 172.4, 195.8, 169.4, 191.3, 187.9]
+  after = [175.1, 165.5, 159.0, 203.7, 185.1, 177.6]
+  quiet = noisy(steady([(40, 120.0)]), 0.3, 1)
+  found = analyze(history_of(quiet + before + [each(700.0, 30.0)] + after))
+  expect found.shifts is [only] and only.suspects.first == 40 and only.suspects.last == 40
+  expect times.value_of(found.levels[1].fast).is_near(180.0, 0.05)
+}
+
+test "a quiet stretch keeps its narrow band, and its speed, beside a longer noisy one" {
+  seed = each(0..20)
+  speeds = noisy(steady([(15, 120.0)]), 0.2, seed) + noisy(steady([(20, 120.0)]), 10.0, seed + 100)
+  found = analyze(history_of(noisy(steady([(15, 120.0)]), 0.2, seed + 200) + speeds))
+  expect found.levels is [only] and times.value_of(only.fast).is_near(120.0, 0.2)
+  expect found.samples[10].noise < 4_000 and found.samples[45].noise > 40_000
+}
+
+test "bursts of wild results don't add up to a level" {
+  var rng = random.new(each(0..20)), speeds = List<F64>()
+  for burst in 0..2 {
+    speeds.append(noisy(steady([(12, 120.0)]), 0.3, burst))
+    for at in 0..5 { speeds.push(150.0 + 20.0 * F64(at) + 10.0 * rng.float()) }
+  }
+
+  expect is_steady(analyze(history_of(speeds)))
+}
