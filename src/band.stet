@@ -2,7 +2,7 @@
 // holds more results than a narrow one, but makes each of them less likely.
 import ./level { Fit, Sample }
 import ./noise { least_noise }
-import ./segment { Noise }
+import ./segment { Noise, band_width }
 import ./times { LogTime }
 
 // Results that scatter normally around a speed.
@@ -33,6 +33,8 @@ pub fn Band.cautious(samples: [Sample]) -> Band {
   own = Band.of(samples)
   Band { ..own, noise: own.noise + 4 * own.noise / samples.size }
 }
+
+pub fn Band.holds(self, time: LogTime) -> Bool { (time - @speed).abs() < band_width * @noise }
 
 // Returns the evidence that a result belongs to this band, or 0 if it's likelier to be a stray.
 pub fn Band.merit(self, time: LogTime) -> F64 {

@@ -6,6 +6,7 @@ import ./history { Point }
 import ./level { Fit, Level, Sample }
 import ./noise
 import ./rows
+import ./scatter
 import ./segment
 import ./times { LogTime }
 
@@ -20,9 +21,25 @@ pub fn of(points: [Point]) -> Fit {
   claim every each in result.levels { each.is_lasting(result.samples) }
 
   var draft = with_noise_given(level.samples_of(points, noise.estimate(points)))
+
+  // With some bands widened, the new levels may show that others need it too.
+  if widen(edit draft) { _ = widen(edit draft) }
   rows.separate(edit draft)
   samples = level.samples_of(points, draft.samples.map(sample => sample.noise))
   Fit { samples, levels: draft.levels.filter(each => each.is_lasting(samples)) }
+}
+
+// Fits the levels again if some results are noisier than was supposed, and returns whether it did.
+fn widen(edit fit: Fit) -> Bool {
+  clouds = scatter.find(fit).map(cloud => cloud.confirmed(fit))
+  samples = scatter.widened(fit.samples, clouds)
+  has_changed = samples != fit.samples
+  if has_changed { fit = with_noise_given(samples) }
+
+  rest = scatter.left_out(fit)
+  if rest.is_empty() { return has_changed }
+  fit = with_noise_given(scatter.widened(fit.samples, rest))
+  true
 }
 
 fn with_noise_given(take samples: List<Sample>) -> Fit {
@@ -91,7 +108,7 @@ fn join_alike(levels: [Level], samples: [Sample]) -> List<Level> {
   while at < levels.size {
     is_weak = at < steps.size and steps[at] < needed
     if is_weak and not (steps.get(at + 1) is some(next) and next < steps[at]) {
-      kept.push(join(levels[at], levels[at + 1]))
+      kept.push(join(levels[at], levels[at + 1], samples))
       at += 2
     } else {
       kept.push(levels[at])
@@ -102,14 +119,11 @@ fn join_alike(levels: [Level], samples: [Sample]) -> List<Level> {
   kept
 }
 
-// Keeps the speeds of the level that flips, or else of the longer.
-fn join(before: Level, after: Level) -> Level {
-  main = if (before.flips(), before.size()) >= (after.flips(), after.size()) {
-    before
-  } else {
-    after
-  }
-
+// Keeps the speeds of the level that flips, or else of the one whose speed is better known.
+fn join(before: Level, after: Level, samples: [Sample]) -> Level {
+  main = [before, after].max_by(
+    each => (each.flips(), level.mean(each.members(samples))?.weight else 0.0)
+  ) else panic("there are two")
   Level { ..main, start: before.start, end: after.end }
 }
 

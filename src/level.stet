@@ -67,7 +67,7 @@ pub fn Level.members(self, samples: [Sample]) -> List<Sample> {
 }
 
 pub fn Level.members_at(self, speed: LogTime, samples: [Sample]) -> List<Sample> {
-  @members(samples).filter(member => @speed_nearest(member.time) == speed)
+  samples[@start..@end].filter(each => @speed_nearest(each.time) == speed and each.is_near(speed))
 }
 
 // Returns the usual noise of the members at a speed, which is the least if there are none.
@@ -94,12 +94,20 @@ pub fn Level.is_lasting(self, samples: [Sample]) -> Bool {
 pub fn Level.centered(self, samples: [Sample]) -> Level {
   var level = self
   for _ in 0..2 {
-    means = level.speeds().map(speed => mean(level.members_at(speed, samples))?.time else speed)
+    means = level.speeds().map(speed => middle(level.members_at(speed, samples)) else speed)
     level.fast = means[0]
     level.slow = means[means.size - 1]
   }
 
   level
+}
+
+// Returns the mean time. Samples count the same, unless some are so much noisier than others that
+// they could pull the band off the quiet ones.
+fn middle(take members: List<Sample>) -> LogTime? {
+  alike = 2 * (try members.min_by(member => member.noise)).noise
+  for edit member in members { member.noise = max(member.noise, alike) }
+  mean(members)?.time
 }
 
 // `weight` is one over the mean's variance.

@@ -7,7 +7,7 @@ import ./times { LogTime, log_of, median }
 // The estimate stays between 0.1%, for a test that repeats exactly, and a factor of two, beyond
 // which results are simply wild.
 pub const least_noise = 1_000
-const most_noise = 693_147
+pub const most_noise = 693_147
 
 // Looking this far back pairs up results of the same speed, even if a test strictly alternates.
 const neighbors = 4

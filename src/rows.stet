@@ -7,7 +7,7 @@ import ./segment { Noise }
 import ./times { LogTime, log_of, median }
 
 // This many results in a row are more than a burst of strays, if they're within a factor of two.
-const row_size = 8
+pub const row_size = 8
 const widest_spread = log_of(2.0) + 1  // Each logarithm was rounded.
 
 // A result is well clear of a band if it's this many standard deviations from its speed.
@@ -20,6 +20,11 @@ const nearby_count = 30
 data Row { start: Size, neighbors: List<Band> }
 
 fn Row.end(self) -> Size { @start + row_size }
+
+pub fn is_compact(row: [Sample]) -> Bool {
+  (low, high) = extremes(row)
+  high - low <= widest_spread
+}
 
 fn extremes(row: [Sample]) -> (LogTime, LogTime) {
   var low = row[0].time, high = low

@@ -1,0 +1,175 @@
+// Finds results that scatter more widely than the estimate of the noise allowed for. That estimate
+// needs a long stretch to go by.
+//
+// This is a second penalized segmentation. Wider bands are tried on a grid, and each scores for how
+// much better it accounts for its results than the levels that were found.
+import ./band { Band, Rival }
+import ./level { Fit, Sample }
+import ./noise { most_noise }
+import ./rows { row_size }
+import ./segment { Noise }
+
+// A band pays this for each result that it passes over, so it needs about one result in eight.
+const toll = 1.2
+
+// Results that scatter by more than this, which is 25%, are simply wild.
+const wild_noise = 250_000
+
+// The positions of some samples, in order.
+type Places = List<Size>
+
+// Results that scatter around one speed, and how much.
+pub data Cloud { places: Places, noise: Noise }
+
+// The best account so far whose last band is this one, from `start` up to `end`.
+data Trial { gain: F64, band: Band, start: Size, end: Size }
+
+pub fn find(fit: Fit) -> List<Cloud> {
+  rivals = band.rivals(fit)
+  var groups = List<Places>()
+  for trial in search(rivals, fit.samples) {
+    places = places_of(trial, rivals, fit.samples)
+    if places.size < 2 or band.show_steps(places.map(at => rivals[at])) { continue }
+    groups.push(places)
+  }
+
+  groups.filter_map(places => {
+    if places.size < row_size { return none }
+    noise = Band.of(picked(places, fit.samples)).noise
+    wider_count = places.count(at => is_wider(noise, fit.samples[at]))
+    if 2 * wider_count < row_size or noise > wild_noise { none } else { Cloud { places, noise } }
+  })
+}
+
+pub fn widened(take samples: List<Sample>, clouds: [Cloud]) -> List<Sample> {
+  for cloud in clouds {
+    for at in cloud.places { samples[at].noise = cloud.noise }
+  }
+
+  samples
+}
+
+// Whether `noise` is higher than a sample's by enough to matter.
+fn is_wider(noise: Noise, sample: Sample) -> Bool { 2 * noise >= 3 * sample.noise }
+
+fn picked(places: [Size], samples: [Sample]) -> List<Sample> { places.map(at => samples[at]) }
+
+fn span(start: Size, end: Size) -> Places { List.filled_by(end - start, at => Size(start + at)) }
+
+// Returns the bands of the best account, in order. A band only starts at a stray or with a level,
+// and is dropped once starting afresh would beat it, so few are open along a quiet history.
+fn search(rivals: [Rival], samples: [Sample]) -> List<Trial> {
+  var open = Map<Band, Trial>(), bests = List<Trial>(), best_gain = 0.0
+  for at, sample in samples {
+    rival = rivals[at]
+    if rival.is_first or not rival.is_held {
+      for wide in bands_around(sample) {
+        _ = open.get_or_insert(wide, Trial {
+          gain: best_gain - band.cost,
+          band: wide,
+          start: at,
+          end: at,
+        })
+      }
+    }
+
+    for wide, edit trial in open {
+      trial.end = at + 1
+      trial.gain += if takes(wide, sample, rival) {
+        wide.merit(sample.time) - rival.merit
+      } else {
+        -toll
+      }
+
+      if trial.gain - rival.exit_cost > best_gain {
+        best_gain = trial.gain - rival.exit_cost
+        bests.push(trial)
+      }
+    }
+
+    open.retain((_, trial) => trial.gain > best_gain - band.cost)
+  }
+
+  var chosen = List<Trial>()
+  for trial in reverse bests {
+    if not (chosen.last() is some(later) and trial.end > later.start) { chosen.push(trial) }
+  }
+
+  chosen.reversed()
+}
+
+fn bands_around(sample: Sample) -> List<Band> {
+  var bands = List<Band>(), noise = 2 * sample.noise
+  while noise <= most_noise {
+    below = sample.time.floor_div(noise)
+    for line in below - 2..=below + 3 { bands.push(Band { speed: line * noise, noise }) }
+    noise += noise / 2
+  }
+
+  bands
+}
+
+// A band leaves a result on its fringe to the level that holds it.
+fn takes(wide: Band, sample: Sample, rival: Rival) -> Bool {
+  if rival.is_held { wide.holds(sample.time) } else { wide.merit(sample.time) > 0.0 }
+}
+
+// The grid is coarse, so the strays in and beside a trial are judged again by its results' own
+// band.
+fn places_of(trial: Trial, rivals: [Rival], samples: [Sample]) -> Places {
+  var start = trial.start, end = trial.end
+  if start > 0 and not rivals[start - 1].is_held { start -= 1 }
+  if end < samples.size and not rivals[end].is_held { end += 1 }
+  taken = span(start, end).filter(at => takes(trial.band, samples[at], rivals[at]))
+  if taken.size < 2 { return taken }
+  own = Band.cautious(picked(taken, samples))
+  span(start, end).filter(at => {
+    takes(if rivals[at].is_held { trial.band } else { own }, samples[at], rivals[at])
+  })
+}
+
+// Leaves out the brief stays, which are just bursts of strays.
+pub fn Cloud.confirmed(self, fit: Fit) -> Cloud {
+  Cloud { ..self, places: @stays().filter(stay => has_row(picked(stay, fit.samples))).flatten() }
+}
+
+// Divides the places where the test went elsewhere. One stray doesn't end a stay.
+fn Cloud.stays(self) -> List<Places> {
+  var stays = List<Places>()
+  for index, at in @places {
+    if index == 0 or at - @places[index - 1] > 2 { stays.push([]) }
+    stays[stays.size - 1].push(at)
+  }
+
+  stays
+}
+
+fn has_row(stay: [Sample]) -> Bool {
+  for end in row_size..=stay.size {
+    if rows.is_compact(stay[end - row_size..end]) { return true }
+  }
+
+  false
+}
+
+// Returns the brief runs in a noisy level that no cloud took, with that level's noise. A few of its
+// results may have agreed by chance, and a few more may have moved on to another level.
+pub fn left_out(fit: Fit) -> List<Cloud> {
+  var clouds = List<Cloud>()
+  for each in fit.levels {
+    for speed in each.speeds() {
+      usual = Band { speed, noise: each.noise_at(speed, fit.samples) }
+      nearest =
+        span(each.start, each.end).filter(at => each.speed_nearest(fit.samples[at].time) == speed)
+      for run in nearest.chunks_by(at => is_wider(usual.noise, fit.samples[at])) {
+        if run.size >= row_size or not is_wider(usual.noise, fit.samples[run[0]]) { continue }
+
+        // One or two that are outside the band stay strays, or another level might hold them.
+        places = run.filter(at => run.size >= 3 or usual.holds(fit.samples[at].time))
+        if not places.is_empty() { clouds.push(Cloud { places, noise: usual.noise }) }
+      }
+    }
+  }
+
+  clouds
+}
