@@ -76,3 +76,64 @@ test "slow flips don't hide a slowdown that then lasts" {
   found = analyzed(flipped + steady([(2_000, 130.0)]), each(0..5))
   expect found.pattern() == [true, false] and found.shifts[0].change > 0
 }
+
+// Gives the results at 120 ms one noise, and those at 180 ms another.
+fn unevenly(speeds: [F64], fast_percent: F64, slow_percent: F64, seed: Int) -> List<F64> {
+  (fast, slow) = (noisy(speeds, fast_percent, seed), noisy(speeds, slow_percent, seed + 1_000))
+  List.filled_by(speeds.size, at => if speeds[at] < 150.0 { fast[at] } else { slow[at] })
+}
+
+// Returns `count` stays that alternate between 120 and 180 ms, each of a length in that range.
+fn stays(count: Int, shortest: Int, longest: Int, seed: Int) -> List<F64> {
+  var rng = random.stream(seed, 3)
+  steady(List.filled_by(count, at => {
+    (rng.between(shortest, longest), if at % 2 == 0 { 120.0 } else { 180.0 })
+  }))
+}
+
+fn just_flips(speeds: [F64]) -> Bool {
+  analyze(history_of(speeds)).levels is [only]
+    and (times.value_of(only.fast) / 120.0).is_near(1.0, 0.03)
+    and (times.value_of(only.slow) / 180.0).is_near(1.0, 0.03)
+}
+
+test "a test nearly always just flips, whichever speed is noisier and however long it stays" {
+  (fast_percent, slow_percent) = each((0.5, 2.0), (2.0, 0.5), (0.3, 5.0), (5.0, 0.3))
+  (count, shortest, longest) = each((80, 1, 3), (19, 4, 22), (8, 8, 14), (8, 30, 60))
+  right_count = List
+    .filled_by(50, seed => {
+      just_flips(unevenly(stays(count, shortest, longest, seed), fast_percent, slow_percent, seed))
+    })
+    .count(is_right => is_right)
+  expect right_count >= 47
+}
+
+test "a second speed whose results reach past the middle is seldom blamed on builds" {
+  shift_counts = List.filled_by(50, seed => {
+    var rng = random.new(seed)
+    speeds = noisy(stays(12, 8, 20, seed), 0.4, seed)
+      .map(ms => if ms < 150.0 { ms } else { 135.0 * 1.78.pow(rng.float()) })
+    analyze(history_of(speeds)).shifts.size
+  })
+
+  expect shift_counts.count(count => count == 0) >= 44
+}
+
+test "a test goes on flipping when both of its speeds get noisier" {
+  right_count = List
+    .filled_by(50, seed => {
+      just_flips(
+        noisy(stays(50, 1, 3, seed), 0.5, seed) + noisy(stays(14, 1, 3, seed), 3.0, seed + 100)
+      )
+    })
+    .count(is_right => is_right)
+  expect right_count >= 47
+}
+
+test "a shift is found among flips with a noisier speed" {
+  seed = each(0..20)
+  (before, after) = (stays(40, 1, 6, seed), stays(40, 1, 6, seed + 100))
+  later = unevenly(after, 0.5, 2.0, seed + 100).map(ms => 1.2 * ms)
+  found = analyze(history_of(unevenly(before, 0.5, 2.0, seed) + later))
+  expect found.pattern() == [true, true] and found.shifts[0].suspects.has(before.size)
+}

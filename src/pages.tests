@@ -112,3 +112,10 @@ test "a noisier level is drawn with a wider band, and none of its results is off
   expect source.contains("now steady at") and not source.contains("<title>build 4")
   expect band_heights(source) is [[quiet], [wide]] and wide > 5.0 * quiet
 }
+
+test "each speed of a test that flips has its own band" {
+  (fast, slow) = (noisy(steady([(60, 120.0)]), 0.5, 1), noisy(steady([(60, 180.0)]), 4.0, 2))
+  speeds = List.filled_by(60, at => if at % 6 < 3 { fast[at] } else { slow[at] })
+  expect band_heights(source_of("tests-001.svg", drawn(rows("t", speeds)))) is [[quiet], [wide]]
+    and wide > 4.0 * quiet
+}
