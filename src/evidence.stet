@@ -1,8 +1,8 @@
 // Weighs the evidence that two levels really differ. The segmentation supposes that the noise is
 // known and that each result is independent, which flatters it on short or wandering histories.
+import ./band { Band }
 import ./level { Level, Mean, Sample }
 import ./segment
-import ./times { LogTime }
 
 // A speed that strays have landed on this many times is no surprise.
 const familiar_visits = 3
@@ -47,17 +47,21 @@ pub fn of_step(before: Level, after: Level, samples: [Sample]) -> F64 {
       members = own.members_at(speed, samples)
       distance = apart(level.mean(members), level.mean(other.members_at(rival, samples)))
       none_shared = min(none_shared, distance)
-      if share_a_band(speed, rival, members) {
+
+      // Each speed is within the other's noise band.
+      band = Band { speed, noise: own.noise_at(speed, samples) }
+      if band.holds(rival)
+          and Band { speed: rival, noise: other.noise_at(rival, samples) }.holds(speed) {
         one_lacking = max(one_lacking, distance)
         continue
       }
 
       // A distant speed may have been there all along, among the other level's strays.
-      shares_apart = rates_apart(share(speed, own, samples), share(speed, other, samples))
-      is_familiar = visits(speed, other, samples).hits >= familiar_visits
+      shares_apart = rates_apart(share(band, own, samples), share(band, other, samples))
+      is_familiar = visits(band, other, samples).hits >= familiar_visits
       if is_familiar { none_shared = min(none_shared, shares_apart) }
       is_third_speed = own.flips() and other.flips() and not is_familiar
-      lacking = if is_third_speed { shares_apart } else { visits_apart(speed, own, other, samples) }
+      lacking = if is_third_speed { shares_apart } else { visits_apart(band, own, other, samples) }
       one_lacking = max(one_lacking, lacking)
     }
   }
@@ -65,19 +69,14 @@ pub fn of_step(before: Level, after: Level, samples: [Sample]) -> F64 {
   max(none_shared, one_lacking)
 }
 
-// Whether two speeds are within each other's noise band, going by most of these samples.
-fn share_a_band(speed: LogTime, rival: LogTime, members: [Sample]) -> Bool {
-  2 * members.count(member => Sample { ..member, time: speed }.is_near(rival)) > members.size
-}
-
-// Returns the evidence that the test visits `speed` more often in one level than in the other.
-fn visits_apart(speed: LogTime, own: Level, other: Level, samples: [Sample]) -> F64 {
-  own_visits = visits(speed, own, samples)
-  evidence = rates_apart(own_visits, visits(speed, other, samples))
+// Returns the evidence that the test visits `band` more often in one level than in the other.
+fn visits_apart(band: Band, own: Level, other: Level, samples: [Sample]) -> F64 {
+  own_visits = visits(band, own, samples)
+  evidence = rates_apart(own_visits, visits(band, other, samples))
 
   // A few long visits say little, and could hide a change that outlasts them all. So the stays
   // between them count too, as they were as free to last.
-  do_visits_last = share(speed, own, samples).hits >= long_visit * own_visits.hits
+  do_visits_last = share(band, own, samples).hits >= long_visit * own_visits.hits
   if own.flips() and do_visits_last and other.size() > own.size() {
     2.0 * evidence
   } else {
@@ -85,24 +84,29 @@ fn visits_apart(speed: LogTime, own: Level, other: Level, samples: [Sample]) -> 
   }
 }
 
+// A noisy result isn't at a quiet speed just because its own band reaches that far.
+fn is_in(band: Band, sample: Sample) -> Bool {
+  sample.is_near(band.speed) and band.holds(sample.time)
+}
+
 data Rate { hits: Int, chances: Int }
 
-// Returns how often the test moved to `speed` when it was at another.
-fn visits(speed: LogTime, during: Level, samples: [Sample]) -> Rate {
+// Returns how often the test moved into `band` when it was outside.
+fn visits(band: Band, during: Level, samples: [Sample]) -> Rate {
   var rate = Rate { hits: 0, chances: 0 }
   for at in during.start + 1..during.end {
-    if samples[at - 1].is_near(speed) { continue }
+    if is_in(band, samples[at - 1]) { continue }
     rate.chances += 1
-    if samples[at].is_near(speed) { rate.hits += 1 }
+    if is_in(band, samples[at]) { rate.hits += 1 }
   }
 
   rate
 }
 
-// Returns how much of its time the test spent at `speed`.
-fn share(speed: LogTime, during: Level, samples: [Sample]) -> Rate {
+// Returns how much of its time the test spent in `band`.
+fn share(band: Band, during: Level, samples: [Sample]) -> Rate {
   stretch = samples[during.start..during.end]
-  Rate { hits: stretch.count(sample => sample.is_near(speed)), chances: stretch.size }
+  Rate { hits: stretch.count(sample => is_in(band, sample)), chances: stretch.size }
 }
 
 fn rates_apart(a: Rate, b: Rate) -> F64 {

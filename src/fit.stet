@@ -25,16 +25,30 @@ pub fn of(points: [Point]) -> Fit {
   // With some bands widened, the new levels may show that others need it too.
   if widen(edit draft) { _ = widen(edit draft) }
   rows.separate(edit draft)
+
+  // The rows may be the stays of a test that flips.
+  chained = flips.join_chains(draft.levels, draft.samples)
+  if chained.size < draft.levels.size {
+    draft.levels = refined(chained, draft.samples)
+    rows.separate(edit draft)
+  }
+
   samples = level.samples_of(points, draft.samples.map(sample => sample.noise))
   Fit { samples, levels: draft.levels.filter(each => each.is_lasting(samples)) }
 }
 
 // Fits the levels again if some results are noisier than was supposed, and returns whether it did.
 fn widen(edit fit: Fit) -> Bool {
-  clouds = scatter.find(fit).map(cloud => cloud.confirmed(fit))
-  samples = scatter.widened(fit.samples, clouds)
-  has_changed = samples != fit.samples
-  if has_changed { fit = with_noise_given(samples) }
+  var has_changed = false
+  clouds = scatter.find(fit)
+  if not clouds.is_empty() {
+    trial = with_noise_given(scatter.widened(fit.samples, clouds))
+    samples = scatter.widened(fit.samples, clouds.map(cloud => cloud.confirmed(trial)))
+    has_changed = samples != fit.samples
+    if has_changed {
+      fit = if samples == trial.samples { trial } else { with_noise_given(samples) }
+    }
+  }
 
   rest = scatter.left_out(fit)
   if rest.is_empty() { return has_changed }

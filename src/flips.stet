@@ -1,6 +1,7 @@
 // Recognizes tests that flip between two speeds.
 import ./evidence
 import ./level { Level, Sample }
+import ./segment { band_width }
 import ./times { LogTime, median }
 
 // With fewer changes of speed than this, they're steps or strays.
@@ -16,7 +17,8 @@ pub fn likely_gaps(samples: [Sample]) -> List<LogTime> {
   var jumps = List<Jump>(), gaps = List<LogTime>()
   for at in 1..samples.size {
     size = (samples[at].time - samples[at - 1].time).abs()
-    if size >= 4 * samples[at].noise { jumps.push(Jump { at, size, noise: samples[at].noise }) }
+    noise = max(samples[at - 1].noise, samples[at].noise)
+    if size >= 4 * noise { jumps.push(Jump { at, size, noise }) }
   }
 
   jumps.sort_by_int(jump => jump.size)
@@ -55,16 +57,34 @@ pub fn is_convincing(candidate: Level, samples: [Sample]) -> Bool {
   stays.size > least_flips and has_valley(candidate, samples)
 }
 
-// Whether few results lie between a level's speeds. Noise with a long tail has no such valley.
+// Whether few results lie between a level's speeds. Noise with a long tail has no such valley. It's
+// in the middle, unless one speed is so much noisier that its results reach past there.
 pub fn has_valley(candidate: Level, samples: [Sample]) -> Bool {
-  rarer = min(crowd(candidate.fast, candidate, samples), crowd(candidate.slow, candidate, samples))
-  2 * crowd((candidate.fast + candidate.slow) / 2, candidate, samples) < rarer
+  stretch = samples[candidate.start..candidate.end]
+  (fast, slow) = (candidate.fast, candidate.slow)
+  width = (slow - fast) / 3
+  rarer = min(crowd(fast, width, stretch), crowd(slow, width, stretch))
+  if 2 * crowd((fast + slow) / 2, width, stretch) < rarer { return true }
+
+  (fast_noise, slow_noise) = (candidate.noise_at(fast, samples), candidate.noise_at(slow, samples))
+  if max(fast_noise, slow_noise) < 3 * min(fast_noise, slow_noise) { return false }
+
+  // Then it's just outside the quiet speed's band, and may be no wider than that band.
+  edge = band_width * min(fast_noise, slow_noise)
+  strip = min(width / 2, 2 * edge)
+  offset = edge + strip / 2
+  (beside, noisy) = if fast_noise < slow_noise {
+    (fast + offset, slow)
+  } else {
+    (slow - offset, fast)
+  }
+
+  2 * crowd(beside, strip, stretch) * width < crowd(noisy, width, stretch) * strip
 }
 
-// Counts the samples in a strip around `time` that's a third as wide as the level's gap.
-fn crowd(time: LogTime, candidate: Level, samples: [Sample]) -> Int {
-  reach = (candidate.slow - candidate.fast) / 6
-  samples[candidate.start..candidate.end].count(sample => (sample.time - time).abs() <= reach)
+// Counts the samples in a strip around `time`.
+fn crowd(time: LogTime, width: LogTime, samples: [Sample]) -> Int {
+  samples.count(sample => (sample.time - time).abs() <= width / 2)
 }
 
 // A test that stays at each speed for dozens of builds is first seen as many steady levels. This

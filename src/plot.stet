@@ -17,7 +17,7 @@ pub fn draw(analysis: Analysis, across: BuildAxis, top: F64, bottom: F64) -> Htm
   for each in analysis.levels {
     members = each.members(analysis.samples)
     for speed in each.speeds() {
-      parts.push(svg.path("band", band(members, speed, across, up)))
+      parts.push(svg.path("band", band(with_noise_of(speed, each, members), speed, across, up)))
       start = across.left_of(members[0].build)
       lines.add(
         "M{px(start)} {px(up.y(speed))}H{px(across.right_of(members[members.size - 1].build))}"
@@ -61,6 +61,16 @@ fn time_grid(across: BuildAxis, up: TimeAxis) -> Html {
       svg.text(across.left - 8.0, up.y(time) + 4.0, "muted end", words.round_ms(time)),
     ])
   }))
+}
+
+// Each speed of a test that flips has its own noise, which it keeps while the test is at the other.
+fn with_noise_of(speed: LogTime, level: Level, members: [Sample]) -> List<Sample> {
+  first = members.first_where(member => level.speed_nearest(member.time) == speed) else members[0]
+  var noise = first.noise
+  members.map(member => {
+    if level.speed_nearest(member.time) == speed { noise = member.noise }
+    Sample { ..member, noise }
+  })
 }
 
 // Returns a rectangle for each stretch of members that have the same noise.

@@ -1,5 +1,5 @@
 // Finds results that scatter more widely than the estimate of the noise allowed for. That estimate
-// needs a long stretch to go by.
+// needs a long stretch to go by, and is the same for both speeds of a test that flips.
 //
 // This is a second penalized segmentation. Wider bands are tried on a grid, and each scores for how
 // much better it accounts for its results than the levels that were found.
@@ -14,6 +14,9 @@ const toll = 1.2
 
 // Results that scatter by more than this, which is 25%, are simply wild.
 const wild_noise = 250_000
+
+// Frequent strays can pass for brief stays at a second speed that has more noise than this.
+const most_flip_noise = 140_000
 
 // The positions of some samples, in order.
 type Places = List<Size>
@@ -30,10 +33,14 @@ pub fn find(fit: Fit) -> List<Cloud> {
   for trial in search(rivals, fit.samples) {
     places = places_of(trial, rivals, fit.samples)
     if places.size < 2 or band.show_steps(places.map(at => rivals[at])) { continue }
-    groups.push(places)
+    if edit groups.last() is some(last) and share_a_speed(last, places, fit.samples) {
+      last.append(places)
+    } else {
+      groups.push(places)
+    }
   }
 
-  groups.filter_map(places => {
+  groups.flat_map(places => by_speed(places, fit.samples)).filter_map(places => {
     if places.size < row_size { return none }
     noise = Band.of(picked(places, fit.samples)).noise
     wider_count = places.count(at => is_wider(noise, fit.samples[at]))
@@ -128,9 +135,59 @@ fn places_of(trial: Trial, rivals: [Rival], samples: [Sample]) -> Places {
   })
 }
 
-// Leaves out the brief stays, which are just bursts of strays.
+// Whether one band would do for both, as when a test comes back to a speed after a long stay at its
+// other. Brief bursts don't add up to a speed.
+fn share_a_speed(first: Places, second: Places, samples: [Sample]) -> Bool {
+  max(first.size, second.size) >= row_size
+    and merit(first, samples) + merit(second, samples) - merit(first + second, samples) < band.cost
+}
+
+fn merit(places: [Size], samples: [Sample]) -> F64 {
+  own = Band.of(picked(places, samples))
+  places.sum(at => own.merit(samples[at].time))
+}
+
+// One wide band may have covered several speeds of a test that flips. This divides it where a
+// faster and a slower band fit best, if they pay their way.
+fn by_speed(places: Places, samples: [Sample]) -> List<Places> {
+  if places.size < row_size { return [places] }
+  order = places.sorted_by(at => samples[at].time)
+  below = running_likelihoods(picked(order, samples))
+  above = running_likelihoods(picked(order, samples).reversed()).reversed()
+  cut = span(3, order.size - 2).max_by(at => below[at] + above[at]) else panic("a row has a middle")
+  if below[cut] + above[cut] <= below[order.size] + band.cost { return [places] }
+  by_speed(order[..cut].sorted(), samples) + by_speed(order[cut..].sorted(), samples)
+}
+
+// Returns how well one band fits the first n samples, for each n from 0, counting the chance that a
+// sample is in that band. It leaves out a constant for each sample.
+fn running_likelihoods(samples: [Sample]) -> List<F64> {
+  least = samples.map(sample => sample.noise).min() else panic("there are samples")
+  var likelihoods: List<F64> = [0.0], sum = 0.0, squares = 0.0
+  for at, sample in samples {
+    (count, offset) = (F64(at + 1), F64(sample.time - samples[0].time))
+    sum += offset
+    squares += offset * offset
+    variance = max((squares - sum * sum / count) / count, F64(least).powi(2))
+    likelihoods.push(count * (count * count / variance).ln())
+  }
+
+  likelihoods
+}
+
+// Leaves out the brief stays, which are just bursts of strays unless the test flips there. `fit`
+// has the levels that are found if all the stays count.
 pub fn Cloud.confirmed(self, fit: Fit) -> Cloud {
-  Cloud { ..self, places: @stays().filter(stay => has_row(picked(stay, fit.samples))).flatten() }
+  stays = @stays()
+  is_long = stays.map(stay => has_row(picked(stay, fit.samples)))
+  may_flip = @noise <= most_flip_noise or is_long.has(true)
+  var places = Places()
+  for index, stay in stays {
+    flips = fit.levels.any(each => each.flips() and each.start <= stay[0] < each.end)
+    if is_long[index] or (may_flip and flips) { places.extend(stay) }
+  }
+
+  Cloud { ..self, places }
 }
 
 // Divides the places where the test went elsewhere. One stray doesn't end a stay.
