@@ -1,9 +1,8 @@
 # Notes
 
 ## Open questions
-- SPEC.md gives no input format. The program reads CSV, with whole build numbers and times in milliseconds. Every number is taken to be a build, even if no test measured it.
-- SPEC.md doesn't say how long "lasting" is. A level needs results from at least three builds, and a change that's undone within about five is taken for stray results.
-- Should a slowdown that coincides with a machine change rank lower? It keeps its place, since the code may still be at fault.
+- Should a level's speed be the plain geometric mean even where its noise changes along it? It is if no build is over twice as noisy as the quietest. Noisier ones count for less, or they could pull the band off the quiet ones.
+- Is a clear row of eight still a level if the results after it go on scattering on both sides of the old speed? It's taken as more scatter, unless their mean has moved too.
 
 ## Rules that must always hold
 1. A suspect range runs exactly from the build after the last measurement at the old level through the first at the new.
@@ -12,17 +11,24 @@
 4. The largest slowdowns come first, and no test is left out.
 5. A test that flips between two speeds isn't blamed on a build for each flip.
 6. Shifts are grouped only if one build could have caused them all, and every shift is in one group.
-7. A clear, lasting slowdown is found, despite gaps and wild results.
+7. A clear, lasting slowdown is found, despite gaps and wild results, and even if the test became noisier with it.
+8. Eight or more measured builds in a row that are well clear of the neighboring level's band, on the same side and within a factor of two of one another, are never just strays. They're a level, with a band as wide as their own scatter.
 
 ## Other rules
+- Every whole number is taken to be a build, even if no test measured it.
+- A level needs results from at least three builds, and a change that's undone within about five is taken for stray results.
+- "Well clear" of a band is five standard deviations from its speed, or more if the results beside the row wander.
+- More scatter alone is neither a shift nor flipping. The band widens where it starts.
+- Two brief levels in a row stay two steps if at most one of their results is a stray.
 - A build that was run several times counts once, by its median, which is the lower of two in the middle. Every run is drawn, but the band describes the medians.
 - Shifts are sized and ranked by ratio. There's no least size, apart from what the noise hides.
 - Tests with only speedups follow the slowdowns, largest first. Then come those that flip, and then the rest. Ties go by name.
-- A slowdown that was later undone keeps its rank.
+- A slowdown keeps its rank if it was later undone, or coincides with a machine change.
 - A stray is at neither level, so it clears no build. Where a result could be either the last at the old level or a stray, it's taken as the last.
 - A slow drift is shown as a series of small steps.
 - Noise is taken to be at least 0.1%, at least half of the timer's tick, and at most a factor of two.
 - A test flips if it changes between the same two speeds at least six times, with few results between them. A second speed that's rarer than about one result in eight may be shown as strays.
+- Each speed of a test that flips has its own band. One with over 14% of noise is shown as strays, unless the test once stays there for eight builds.
 - Starting or stopping flipping is a shift. Its range ends at the first result at the new speed, or starts after the last at the lost one, so the cause may be a few builds outside it.
 - The size of a shift in a test that flips weighs its two speeds by how often it's at each.
 - The build that's in the most suspect ranges makes a group first, of slowdowns and speedups alike. A lone shift is a group too.
