@@ -105,7 +105,8 @@ fn rows_after(before: Level, limit: Size, samples: [Sample]) -> List<Row> {
       }
     }
 
-    if start < before.end and before.residual(row[0]).abs() <= clearance * row[0].noise {
+    // A level that the row has pulled its way may leave its own results well outside its band.
+    if start < before.end and before.residual(row[0]).abs() <= 2 * clearance * row[0].noise {
       near.push(row[0])
     }
   }

@@ -59,6 +59,11 @@ test "a row is found after a few quiet builds, whose noise it swamps" {
   expect ranges(analyze(history_of(quiet(size, 3) + widest_row + widest_row))) == [(size, size)]
 }
 
+test "a row is found after three quiet builds that were taken for its strays" {
+  speeds = [119.7, 119.4, 120.2, 219.5, 217.5, 234.5, 200.6, 212.4, 139.0, 170.1, 170.2]
+  expect ranges(analyze(history_of(speeds))) == [(3, 3)]
+}
+
 test "a wild result beside a row is at neither level" {
   expect ranges(analyze(history_of(quiet(40, 1) + [900.0] + widest_row))) == [(40, 41)]
 }
