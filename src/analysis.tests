@@ -1,5 +1,5 @@
 import random
-import ./samples { history_of, noisy, steady }
+import ./samples { history_of, noisy, steady, written }
 
 fn suspects(speeds: [F64]) -> List<(Int, Int)> {
   analyze(history_of(speeds)).shifts
@@ -29,6 +29,29 @@ test "a stray that lands on the new level doesn't move the range" {
 
 test "a stray that lands on the old level doesn't move the range" {
   expect around([150.0, 150.0, 100.0]) == [(20, 20)]
+}
+
+test "results that are back at the old level after a wild burst clear the builds up to them" {
+  times = """
+    325.17 120.28 158.09 101.84 101.59 150.01 164.23 152.32 160.14 206.69 662.70 373.72 525.21
+    244.65 435.49 396.70 137.92 137.12 135.81 134.96 63.44 63.60 63.77 63.64 45.31 63.65 45.32
+    45.32 45.41 63.81 63.72 45.05 45.41 63.63
+    """
+
+  // Builds 16 to 19 have the noise of the quiet level after them, which leaves the last a stray.
+  expect suspects(written(times)) == [(19, 20)]
+}
+
+test "a result between two levels doesn't end the old one if more of its own follow" {
+  times = """
+    101.23 100.19 101.83 99.07 99.66 100.69 98.98 97.35 99.60 99.72 98.74 99.57 98.93 100.54 99.10
+    100.25 100.60 99.85 100.24 100.33 100.90 100.11 101.74 99.36 100.26 98.58 100.31 109.67 109.38
+    110.13 111.92 109.82 109.21 108.08 108.99 114.05 112.76 113.83 114.50 115.36 112.94 113.56
+    114.61 113.93 112.07 114.81 114.08 112.16 111.94 114.03 114.69 114.44 111.39 111.88 113.29
+    115.83 114.29 112.04 111.76 113.55 112.74 113.71 113.42 114.13 113.13 111.84 113.66 114.40
+    114.94 114.60 115.23 115.64 113.66
+    """
+  expect suspects(written(times)) == [(27, 27), (35, 35)]
 }
 
 // The model knows which results it spoiled, and works out the range from SPEC.md's words.

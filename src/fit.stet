@@ -1,5 +1,6 @@
 // Divides a history into levels. The segmentation proposes them, and then those that are too brief
 // are dropped, and those that are too alike are joined.
+import ./cuts
 import ./evidence
 import ./flips
 import ./history { Point }
@@ -34,7 +35,7 @@ pub fn of(points: [Point]) -> Fit {
   }
 
   samples = level.samples_of(points, draft.samples.map(sample => sample.noise))
-  Fit { samples, levels: draft.levels.filter(each => each.is_lasting(samples)) }
+  Fit { samples, levels: cuts.settle(draft.levels, samples) }
 }
 
 // Fits the levels again if some results are noisier than was supposed, and returns whether it did.

@@ -51,3 +51,28 @@ pub fn wandering(speeds: [F64], percent: F64, echo: F64, seed: Int) -> List<F64>
     ms * (offset * percent / 100.0).exp()
   })
 }
+
+// Reads times that are separated by spaces.
+pub fn written(times: Str) -> List<F64> {
+  times.words().map(word => word.to_float() else panic("that's not a time"))
+}
+
+pub fn one_of<T: Copy>(items: [T], edit rng: random.Rng) -> T { items[rng.below(items.size)] }
+
+// Strings together stretches of every kind: brief and long, quiet and wild, flipping and drifting.
+// There's no right answer to these, so they're for the rules that hold whatever is found.
+pub fn jumbled(seed: Int) -> List<F64> {
+  var rng = random.new(seed), speeds = List<F64>(), ms = 1_000.0
+  for _ in 0..rng.between(1, 6) {
+    ms *= one_of([0.33, 0.67, 0.9, 1.0, 1.02, 1.1, 1.5, 3.0], edit rng)
+    size = if rng.chance(0.5) { rng.between(1, 9) } else { rng.between(8, 60) }
+    drift = if rng.chance(0.2) { 1.01 } else { 1.0 }
+    own_seed = rng.below(1 << 32)
+    var stretch = List.filled_by(size, at => ms * drift.pow(F64(at)))
+    if rng.chance(0.2) { stretch = with_flips(stretch, 1.4, 0.5, own_seed) }
+    stretch = noisy(stretch, one_of([0.0, 0.3, 1.0, 3.0, 10.0, 30.0, 80.0], edit rng), own_seed)
+    speeds.append(with_strays(stretch, one_of([0.0, 0.0, 0.05, 0.3], edit rng), own_seed))
+  }
+
+  speeds.map(each => if rng.chance(0.1) { 0.0 } else { each })
+}

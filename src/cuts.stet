@@ -1,0 +1,60 @@
+// Has the last word on the cut between each level and the next, which decides the suspect builds.
+// A level that was dropped, cut back or moved to another speed may have left results in no level,
+// or on the wrong side of a cut.
+import ./level { Level, Sample }
+
+// Drops the levels that don't last, has the rest cover all the samples, and mends their cuts.
+pub fn settle(take levels: List<Level>, samples: [Sample]) -> List<Level> {
+  claim every each in result { each.is_lasting(samples) }
+
+  // This ends, because each move leaves fewer strays, and no level is added.
+  loop {
+    levels = stretched(levels.filter(each => each.is_lasting(samples)), samples.size)
+    has_moved = move_cuts(edit levels, samples)
+    if not has_moved and levels.all(each => each.is_lasting(samples)) { return levels }
+  }
+}
+
+// Runs each level on to the next, and the outer ones to the ends of the history.
+fn stretched(levels: [Level], size: Size) -> List<Level> {
+  List.filled_by(levels.size, at => Level {
+    ..levels[at],
+    start: if at == 0 { 0 } else { levels[at].start },
+    end: if at + 1 == levels.size { size } else { levels[at + 1].start },
+  })
+}
+
+// Returns whether any cut moved.
+fn move_cuts(edit levels: [Level], samples: [Sample]) -> Bool {
+  var has_moved = false
+  for next in 1..levels.size {
+    cut = better_cut(levels[next - 1], levels[next], samples) else continue
+    levels[next - 1].end = cut
+    levels[next].start = cut
+    has_moved = true
+  }
+
+  has_moved
+}
+
+fn better_cut(before: Level, after: Level, samples: [Sample]) -> Size? {
+  later = owed(after, before, samples[after.start..after.end])
+  if later > 0 { return Size(after.start + later) }
+  earlier = owed(before, after, samples[before.start..before.end].reversed())
+  if earlier > 0 { Size(before.end - earlier) } else { none }
+}
+
+// Returns how many samples `owner` should hand over to its neighbor, which has to gain more members
+// among the strays than the owner loses. `inward` is the owner's samples, starting from their cut.
+fn owed(owner: Level, neighbor: Level, inward: [Sample]) -> Size {
+  var gain = 0, best_gain = 0, best_count = 0
+  for at, sample in inward {
+    if owner.holds(sample) { gain -= 1 } else if neighbor.holds(sample) { gain += 1 }
+    if gain > best_gain {
+      best_gain = gain
+      best_count = at + 1
+    }
+  }
+
+  best_count
+}
