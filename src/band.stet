@@ -50,6 +50,9 @@ pub data Rival {
   exit_cost: F64 = 0.0,  // A band that ends here pays this for the rest of the level to resume.
 }
 
+// Whether a band that ended here would cut a level's members in two.
+pub fn Rival.goes_on(self) -> Bool { @exit_cost > 0.0 }
+
 pub fn rivals(fit: Fit) -> List<Rival> {
   var found = List.filled(fit.samples.size, Rival {})
   for each in fit.levels {

@@ -34,6 +34,10 @@ pub fn of(points: [Point]) -> Fit {
     rows.separate(edit draft)
   }
 
+  // Results that are only strays because of a misplaced cut mustn't count against their row.
+  draft.levels = cuts.settle(draft.levels, draft.samples)
+  rows.take_in_strays(edit draft)
+
   samples = level.samples_of(points, draft.samples.map(sample => sample.noise))
   Fit { samples, levels: cuts.settle(draft.levels, samples) }
 }

@@ -1,6 +1,8 @@
 // Makes a level of each long row of results that's well clear of the level beside it. The
 // segmentation goes by an estimate of the noise, so it can miss a row that scatters widely, or put
 // its edge in the wrong place.
+part row_strays
+
 import ./band { Band, Rival }
 import ./level { Fit, Level, Sample }
 import ./segment { Noise }
@@ -45,11 +47,16 @@ pub fn separate(edit fit: Fit) {
       index += 1
     }
 
-    size = fit.samples.size
-    fit.samples.reverse()
-    fit.levels = fit.levels.reversed()
-      .map(each => Level { ..each, start: size - each.end, end: size - each.start })
+    mirror(edit fit)
   }
+}
+
+// Turns the history around.
+fn mirror(edit fit: Fit) {
+  size = fit.samples.size
+  fit.samples.reverse()
+  fit.levels = fit.levels.reversed()
+    .map(each => Level { ..each, start: size - each.end, end: size - each.start })
 }
 
 // Ends the level at `index` where the first row after its members starts, and returns whether that
@@ -70,13 +77,11 @@ fn end_at_row(index: Size, rivals: [Rival], edit fit: Fit) -> Bool {
     ahead = fit.samples[row.start..limit]
     (own, size) =
       as_level(row, fit.levels[index], ahead, copy rivals[row.start..limit]) else continue
-    end = row.start + size
-    for edit sample in fit.samples[row.start..end] { sample.noise = own.noise }
 
     // The row may have pulled the level off its own results.
     fit.levels[index].fast = row.neighbors[0].speed
     fit.levels[index].slow = row.neighbors[row.neighbors.size - 1].speed
-    make_room(Level { start: row.start, end, fast: own.speed, slow: own.speed }, edit fit)
+    add_level(own, row.start, row.start + size, edit fit)
     return true
   }
 
@@ -86,7 +91,7 @@ fn end_at_row(index: Size, rivals: [Rival], edit fit: Fit) -> Bool {
 // Returns the rows that start before `limit`, and are well clear of the results of `before` that
 // precede them.
 fn rows_after(before: Level, limit: Size, samples: [Sample]) -> List<Row> {
-  bands = before.speeds().map(speed => Band { speed, noise: before.noise_at(speed, samples) })
+  bands = bands_of(before, samples)
   var rows = List<Row>(), near = List<Sample>()
   for start in before.start..min(limit, samples.size + 1 - row_size) {
     row = samples[start..start + row_size]
@@ -100,9 +105,7 @@ fn rows_after(before: Level, limit: Size, samples: [Sample]) -> List<Row> {
       nearby = near.last_items(nearby_count)
       flips = before.flips() and nearby.any(sample => before.holds(sample))
       neighbors = if flips { copy bands } else { [band_beside(row, before, nearby)] }
-      if neighbors.all(each => max(low - each.speed, each.speed - high) > clearance * each.noise) {
-        rows.push(Row { start, neighbors })
-      }
+      if is_clear(low, high, neighbors) { rows.push(Row { start, neighbors }) }
     }
 
     // A level that the row has pulled its way may leave its own results well outside its band.
@@ -112,6 +115,15 @@ fn rows_after(before: Level, limit: Size, samples: [Sample]) -> List<Row> {
   }
 
   rows
+}
+
+fn bands_of(level: Level, samples: [Sample]) -> List<Band> {
+  level.speeds().map(speed => Band { speed, noise: level.noise_at(speed, samples) })
+}
+
+// Whether the times from `low` to `high` are well clear of each band, and all on one side of it.
+fn is_clear(low: LogTime, high: LogTime, bands: [Band]) -> Bool {
+  bands.all(each => max(low - each.speed, each.speed - high) > clearance * each.noise)
 }
 
 // Returns the band that a row has to clear, going by the results just before it. They may wander
@@ -203,6 +215,12 @@ fn scatters_around(speed: LogTime, own: Band, results: [Sample]) -> Bool {
   (low, high) = extremes(results)
   standard_error = F64(own.noise) / F64(results.size).sqrt()
   low < speed < high and F64((own.speed - speed).abs()) < 3.0 * standard_error
+}
+
+// Makes a level of the samples from `start` up to `end`, and gives them its band.
+fn add_level(own: Band, start: Size, end: Size, edit fit: Fit) {
+  for edit sample in fit.samples[start..end] { sample.noise = own.noise }
+  make_room(Level { start, end, fast: own.speed, slow: own.speed }, edit fit)
 }
 
 // Adds a level, and cuts back or drops those that it overlaps.

@@ -1,6 +1,6 @@
 import random
 import ./analysis { Analysis, analyze }
-import ./samples { history_of, noisy, steady }
+import ./samples { history_of, noisy, one_of, steady, wobbly, written }
 import ./times
 
 fn quiet(count: Int, seed: Int) -> List<F64> { noisy(steady([(count, 120.0)]), 0.3, seed) }
@@ -40,6 +40,90 @@ test "a clear row of any length and scatter is a shift each way, wherever it is"
   if has_after {
     expect shifts.any(shift => shift.suspects.has(end) and (shift.change < 0) == is_slower)
   }
+}
+
+// A row's analysis, and the builds that the row has.
+data Placed { found: Analysis, first: Size, end: Size }
+
+// Puts quiet builds before the row, after it or both.
+fn placed(row: [F64], edit rng: random.Rng) -> Placed {
+  (has_before, has_after) = one_of([(true, false), (false, true), (true, true)], edit rng)
+  [before, after] = [has_before, has_after].map(is_there => {
+    wobbly(steady([(if is_there { rng.between(12, 60) } else { 0 }, 120.0)]), 0.2, edit rng)
+  }) else panic("there are two sides")
+
+  Placed {
+    found: analyze(history_of(before + row + after)),
+    first: before.size,
+    end: before.size + row.size,
+  }
+}
+
+fn Placed.stray_count(self) -> Int {
+  members = @found.levels.flat_map(each => each.members(@found.samples))
+  @end - @first - members.count(member => @first <= member.build < @end)
+}
+
+fn Placed.has_exact_edges(self) -> Bool {
+  [Int(@first), Int(@end)].all(edge => {
+    edge == 0 or edge == @found.samples.size or ranges(@found).has((edge, edge))
+  })
+}
+
+// Whether the row is one level at its geometric mean, whose noise is about its own scatter.
+fn Placed.is_one_level(self) -> Bool {
+  only =
+    @found.levels.first_where(each => each.start == @first and each.end == @end) else return false
+  logs = @found.history.points[@first..@end].map(point => F64(point.time))
+  mean = logs.sum() / F64(logs.size)
+  scatter = max((logs.sum(log => (log - mean).powi(2)) / F64(logs.size - 1)).sqrt(), 1_000.0)
+  noise = F64(only.noise_at(only.fast, @found.samples))
+  not only.flips() and F64(only.fast).is_near(mean, scatter / 4.0) and 0.5 < noise / scatter < 2.0
+}
+
+test "at most a quarter of a clear row is strays, even if some results agree" (seed: u32) {
+  var rng = random.new(seed), row = draw_row(rng.between(8, 40), edit rng)
+  (usual, share) = (row[0], one_of([0.0, 0.3, 0.5], edit rng))
+  for edit ms in row {
+    if rng.chance(share) { ms = usual * (1.0 + 0.002 * rng.float()) }
+  }
+
+  expect 4 * placed(row, edit rng).stray_count() <= row.size
+}
+
+// A row's results may fall by chance like two steps, like flips, or like a level and a wild result.
+test "a clear row nearly always has exact edges and no strays, and is one level at its mean" {
+  set_time_limit(120s)
+  var inexact = 0, with_strays = 0, divided = 0
+  for seed in 0..3_000 {
+    var rng = random.new(seed)
+    row = placed(draw_row(rng.between(8, 30), edit rng), edit rng)
+    if not row.has_exact_edges() { inexact += 1 }
+    if row.stray_count() > 0 { with_strays += 1 }
+    if not row.is_one_level() { divided += 1 }
+  }
+
+  expect inexact <= 1
+  expect with_strays <= 3
+  expect divided <= 20
+}
+
+test "a row is one level even if eight of its results, or half, agree by chance" {
+  times = each(
+    """
+      449.2 458.2 447.8 470.2 471.6 475.8 482.9 492.5 451.1 451.7 447.1 449.5 470.9 448.8 496.0
+      492.5 498.5 450.3 463.3
+      """,
+    """
+      45.6 46.3 47.7 45.9 47.7 46.8 46.4 47.6 48.0 48.0 47.5 45.6 47.0 47.2 46.2 46.9 47.6 47.6
+      48.0 45.8 46.3 48.0 46.3 46.5 47.6
+      """,
+    "263.5 210.0 311.2 210.3 210.8 349.5 209.8 215.2",
+  )
+  row = written(times)
+  found = analyze(history_of(quiet(50, 1) + row + quiet(50, 2)))
+  whole = Placed { found, first: 50, end: 50 + row.size }
+  expect whole.has_exact_edges() and whole.stray_count() == 0 and whole.is_one_level()
 }
 
 // These span a factor of exactly two, and the first is far nearer to 120 ms than to their mean.

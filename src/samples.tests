@@ -13,6 +13,11 @@ pub fn noisy(speeds: [F64], percent: F64, seed: Int) -> List<F64> {
   speeds.map(ms => ms * (rng.normal() * percent / 100.0).exp())
 }
 
+// Adds noise of at most `percent`. It has no tails, so no result is a stray by chance.
+pub fn wobbly(speeds: [F64], percent: F64, edit rng: random.Rng) -> List<F64> {
+  speeds.map(ms => ms * ((rng.float() - rng.float()) * percent / 100.0).exp())
+}
+
 // Makes about `share` of the speeds wild, by factors from 1/2 to 4.
 pub fn with_strays(speeds: [F64], share: F64, seed: Int) -> List<F64> {
   var rng = random.stream(seed, 1)

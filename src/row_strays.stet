@@ -1,0 +1,120 @@
+// Some of a row's results may agree by chance, and get narrow levels that leave the rest as strays.
+// This makes one level of such a row.
+part of rows
+
+// Some of a row's samples, from `start` up to `end`.
+data Part { start: Size, end: Size, stray_count: Int = 0 }
+
+// Looks after each level, and then before each.
+pub fn take_in_strays(edit fit: Fit) {
+  if fit.levels.size < 2 { return }
+  for _ in 0..2 {
+    var index = 0, rivals = band.rivals(fit)
+    while index + 1 < fit.levels.size {
+      if mend_row(index, rivals, edit fit) { rivals = band.rivals(fit) }
+      index += 1
+    }
+
+    mirror(edit fit)
+  }
+}
+
+// Mends the row after the level at `index`, and returns whether that changed anything.
+fn mend_row(index: Size, rivals: [Rival], edit fit: Fit) -> Bool {
+  row = next_row(index, fit) else return false
+  parts = parts_of(row, rivals, fit.samples)
+  var joined_count = 0
+  for count in reverse 1..joinable_count(parts) + 1 {
+    end = parts[count - 1].end
+    stray_count = parts[..count].sum(each => each.stray_count)
+    whole = Part { start: row.start, end, stray_count }
+    if whole.has_many_strays() or whole.fits_one_band(rivals, fit.samples) {
+      whole.make_level(edit fit)
+      joined_count = count
+      break
+    }
+  }
+
+  rest = parts[joined_count..].filter(each => each.has_many_strays())
+  for each in rest { each.make_level(edit fit) }
+  joined_count > 0 or not rest.is_empty()
+}
+
+// Returns the first row that starts after a level's members, and no later than the next level's.
+fn next_row(index: Size, fit: Fit) -> Row? {
+  (before, after) = (fit.levels[index], fit.levels[index + 1])
+  members = before.members(fit.samples)
+  latest = min(after.ends(fit.samples).0, fit.samples.size - row_size)
+  for start in before.ends(fit.samples).1 + 1..=latest {
+    row = fit.samples[start..start + row_size]
+    (low, high) = extremes(row)
+    if not is_compact(row) or low <= members[members.size - 1].time <= high { continue }
+    neighbors = if before.flips() {
+      bands_of(before, fit.samples)
+    } else {
+      [band_beside(row, before, members.last_items(nearby_count))]
+    }
+
+    if is_clear(low, high, neighbors) { return Row { start, neighbors } }
+  }
+
+  none
+}
+
+// Follows a row for as long as it's clear and compact, and returns a part for each level that's
+// wholly inside it. Strays go with the level before them, if there is one.
+fn parts_of(row: Row, rivals: [Rival], samples: [Sample]) -> List<Part> {
+  var (low, high) = extremes(samples[row.start..row.end()])
+  var parts = List<Part>(), open = Part { start: row.start, end: row.start }
+  for at in row.start..samples.size {
+    low = min(low, samples[at].time)
+    high = max(high, samples[at].time)
+    if high - low > widest_spread or not is_clear(low, high, row.neighbors) { break }
+    if rivals[at].is_first and open.member_count() > 0 {
+      parts.push(replace(edit open, Part { start: at, end: at }))
+    }
+
+    open.end = at + 1
+    if not rivals[at].is_held { open.stray_count += 1 }
+  }
+
+  if not rivals[open.end - 1].goes_on() { parts.push(open) }
+  parts
+}
+
+// The first parts may be joined, up to the second that has as many members as a row. Two of those
+// make a real step.
+fn joinable_count(parts: [Part]) -> Size {
+  var solid_count = 0
+  for at, each in parts {
+    if each.member_count() >= row_size { solid_count += 1 }
+    if solid_count == 2 { return at }
+  }
+
+  parts.size
+}
+
+fn Part.size(self) -> Int { @end - @start }
+
+fn Part.member_count(self) -> Int { @size() - @stray_count }
+
+// Up to a quarter of a row may be wild results, but more than that are its scatter.
+fn Part.has_many_strays(self) -> Bool { @size() >= row_size and 4 * @stray_count > @size() }
+
+// Whether one wider band would hold the strays too, and be the better account.
+fn Part.fits_one_band(self, rivals: [Rival], samples: [Sample]) -> Bool {
+  if @size() < row_size or @stray_count == 0 { return false }
+  results = samples[@start..@end]
+  own = Band.of(results)
+  results.all(each => own.holds(each.time))
+    and results.any(each => each.noise < own.noise)
+    and results.sum(each => own.merit(each.time)) - band.cost
+      > rivals[@start..@end].sum(rival => rival.merit)
+}
+
+fn Part.make_level(self, edit fit: Fit) {
+  results = fit.samples[@start..@end]
+  own = Band.of(results)
+  least = results.map(each => each.noise).min() else panic("a part has results")
+  add_level(Band { ..own, noise: max(own.noise, least) }, @start, @end, edit fit)
+}
