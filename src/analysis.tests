@@ -37,9 +37,7 @@ test "results that are back at the old level after a wild burst clear the builds
     244.65 435.49 396.70 137.92 137.12 135.81 134.96 63.44 63.60 63.77 63.64 45.31 63.65 45.32
     45.32 45.41 63.81 63.72 45.05 45.41 63.63
     """
-
-  // Builds 16 to 19 have the noise of the quiet level after them, which leaves the last a stray.
-  expect suspects(written(times)) == [(19, 20)]
+  expect suspects(written(times)) == [(20, 20)]
 }
 
 test "a result between two levels doesn't end the old one if more of its own follow" {

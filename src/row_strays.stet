@@ -1,5 +1,5 @@
 // Some of a row's results may agree by chance, and get narrow levels that leave the rest as strays.
-// This makes one level of such a row.
+// This makes one level of such a row, and gives a noisy level the strays at its edges that fit it.
 part of rows
 
 // Some of a row's samples, from `start` up to `end`.
@@ -11,7 +11,10 @@ pub fn take_in_strays(edit fit: Fit) {
   for _ in 0..2 {
     var index = 0, rivals = band.rivals(fit)
     while index + 1 < fit.levels.size {
-      if mend_row(index, rivals, edit fit) { rivals = band.rivals(fit) }
+      if mend_row(index, rivals, edit fit) or take_in_edge(index, edit fit) {
+        rivals = band.rivals(fit)
+      }
+
       index += 1
     }
 
@@ -117,4 +120,23 @@ fn Part.make_level(self, edit fit: Fit) {
   own = Band.of(results)
   least = results.map(each => each.noise).min() else panic("a part has results")
   add_level(Band { ..own, noise: max(own.noise, least) }, @start, @end, edit fit)
+}
+
+// The strays just before a noisy level may only be strays because they were given the noise of the
+// quiet one at `index`. The noisy level takes them over, as far back as at least half of them fit
+// it and are well clear of the quiet one. Returns whether it took any.
+fn take_in_edge(index: Size, edit fit: Fit) -> Bool {
+  (before, after) = (fit.levels[index], fit.levels[index + 1])
+  last_old = before.ends(fit.samples).1
+  noise = opening(after, fit.samples).1
+  var start: Size? = none, lead = 0
+  for at in reverse last_old + 1..after.ends(fit.samples).0 {
+    sample = fit.samples[at]
+    fits = after.holds(Sample { ..sample, noise })
+      and before.residual(sample).abs() > clearance * fit.samples[last_old].noise
+    lead += if fits { 1 } else { -1 }
+    if fits and lead >= 0 { start = at }
+  }
+
+  start is some(first) and extend_back(index + 1, first, edit fit)
 }

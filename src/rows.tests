@@ -152,6 +152,20 @@ test "a wild result beside a row is at neither level" {
   expect ranges(analyze(history_of(quiet(40, 1) + [900.0] + widest_row))) == [(40, 41)]
 }
 
+test "a wild result doesn't cut a noisy level off from its first results, or its last" {
+  times = """
+    120.14 120.10 119.94 119.81 120.09 119.92 119.97 119.94 120.16 120.03 120.01 119.79 119.98
+    119.95 120.10 120.01 120.18 119.80 120.05 120.05 119.94 120.18 120.12 761.08 120.05 119.78
+    119.89 120.07 119.97 119.82 120.11 120.04 120.14 120.04 120.09 119.98 119.90 120.05 120.12
+    120.13 119.87 120.19 120.13 120.06 194.51 174.25 1304.22 180.48 193.44 172.98 181.59 187.09
+    186.42 198.40 186.86 189.59 195.75 196.59 190.20 178.27 187.34 191.66 203.36 193.74 189.34
+    207.49 190.16 183.08 177.12 193.02 197.08 17.74 184.47 193.23 188.61 197.22 201.42 196.08
+    184.06 183.86 179.00
+    """
+  expect ranges(analyze(history_of(written(times)))) == [(44, 44)]
+  expect ranges(analyze(history_of(written(times).reversed()))) == [(37, 37)]
+}
+
 test "a row is found after a test that flips" {
   flipped = noisy(samples.with_flips(steady([(80, 80.0)]), 1.3, 0.5, 1), 0.3, 1)
   found = analyze(history_of(flipped + widest_row))
