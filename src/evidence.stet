@@ -3,6 +3,7 @@
 import ./band { Band }
 import ./level { Level, Mean, Sample }
 import ./segment
+import ./times { LogTime }
 
 // A speed that strays have landed on this many times is no surprise.
 const familiar_visits = 3
@@ -37,9 +38,27 @@ fn for_wandering(levels: [Level], samples: [Sample]) -> F64 {
   max(squares / count, 1.0) * (1.0 + echo) / (1.0 - echo)
 }
 
+// Returns the evidence for the step from each level to the next.
+pub fn of_steps(levels: [Level], samples: [Sample]) -> List<F64> {
+  List.filled_by(levels.size - 1, at => {
+    (before, after) = (levels[at], levels[at + 1])
+
+    // A step that undoes the last one, or that the next one undoes, may be one of many flips.
+    undoes = levels.get(at - 1) is some(earlier) and is_back_at(after, before, earlier)
+    is_undone = levels.get(at + 2) is some(later) and is_back_at(before, after, later)
+    may_flip = undoes or is_undone or before.flips() or after.flips()
+    of_step(before, after, samples, is_one_way: not may_flip)
+  })
+}
+
+// Whether `third` is less than half as far from `first` as `second` is.
+fn is_back_at(first: Level, second: Level, third: Level) -> Bool {
+  2 * (third.speed_nearest(first.fast) - first.fast).abs() < (second.fast - first.fast).abs()
+}
+
 // Levels differ if they have no speed in common, or if either has a speed that the other lacks.
 // All evidence is on one scale: twice the logarithm of a likelihood ratio.
-pub fn of_step(before: Level, after: Level, samples: [Sample]) -> F64 {
+pub fn of_step(before: Level, after: Level, samples: [Sample], is_one_way: Bool = false) -> F64 {
   var none_shared = F64.infinity(), one_lacking = 0.0
   for (own, other) in [(before, after), (after, before)] {
     for speed in own.speeds() {
@@ -57,8 +76,10 @@ pub fn of_step(before: Level, after: Level, samples: [Sample]) -> F64 {
       }
 
       // A distant speed may have been there all along, among the other level's strays.
-      shares_apart = rates_apart(share(band, own, samples), share(band, other, samples))
-      is_familiar = visits(band, other, samples).hits >= familiar_visits
+      has_lasted = is_one_way and members.size >= long_visit
+      target = if has_lasted { short_of(rival, band) } else { band }
+      shares_apart = rates_apart(share(band, own, samples), share(target, other, samples))
+      is_familiar = visits(target, other, samples).hits >= familiar_visits
       if is_familiar { none_shared = min(none_shared, shares_apart) }
       is_third_speed = own.flips() and other.flips() and not is_familiar
       lacking = if is_third_speed { shares_apart } else { visits_apart(band, own, other, samples) }
@@ -67,6 +88,13 @@ pub fn of_step(before: Level, after: Level, samples: [Sample]) -> F64 {
   }
 
   max(none_shared, one_lacking)
+}
+
+// Narrows a band so that it reaches at most halfway to `rival`. Where two bands overlap, the
+// rival's own results would otherwise pass for strays that had landed here, and so hide the step.
+fn short_of(rival: LogTime, band: Band) -> Band {
+  halfway = (band.speed - rival).abs() / 2
+  Band { ..band, noise: (halfway / segment.band_width).clamp(1, band.noise) }
 }
 
 // Returns the evidence that the test visits `band` more often in one level than in the other.

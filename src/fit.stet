@@ -121,8 +121,7 @@ fn settled(moved: Level, samples: [Sample]) -> Level {
 fn join_alike(levels: [Level], samples: [Sample]) -> List<Level> {
   if levels.is_empty() { return [] }
   needed = evidence.needed(levels, samples)
-  steps =
-    List.filled_by(levels.size - 1, at => evidence.of_step(levels[at], levels[at + 1], samples))
+  steps = evidence.of_steps(levels, samples)
   var kept = List<Level>(), at = 0
   while at < levels.size {
     is_weak = at < steps.size and steps[at] < needed

@@ -1,4 +1,4 @@
-import ./samples { history_of, noisy, steady, wandering, with_strays }
+import ./samples { history_of, noisy, steady, wandering, with_strays, written }
 
 fn starts(speeds: [F64]) -> List<Int> {
   of(history_of(speeds).points).levels.map(found => Int(found.start))
@@ -29,6 +29,23 @@ test "a step no larger than the noise is found if it lasts" {
   }
 
   expect near_count >= 34
+}
+
+test "a lasting step is nearly always found, even if the two bands overlap" {
+  speeds = steady([(60, 100.0), (12, each(103.0, 103.5, 104.0, 104.5, 105.0, 96.5))])
+  ordered = if each(false, true) { speeds.reversed() } else { speeds }
+  sizes = List.filled_by(100, seed => starts(noisy(ordered, 1.0, seed)).size)
+  expect sizes.count(size => size == 2) >= 97
+}
+
+test "a large slowdown is found though its scatter reaches toward the old level" {
+  times = """
+    122.40 118.33 115.91 123.14 121.15 121.03 121.34 115.99 123.27 118.94 117.43 118.53 120.56
+    404.04 169.64 130.44 197.15 177.36 175.44 182.82 152.04 152.13 175.81 185.88 184.11 214.77
+    186.43 188.72 162.31 178.95 158.85 205.64 153.52 170.90 185.90 169.80 154.71 187.76 174.60
+    156.90 165.57 181.91 158.27 172.80 181.08 150.72
+    """
+  expect starts(written(times)) == [0, 14]
 }
 
 test "one stray never becomes a step, wherever it is and however wild" {

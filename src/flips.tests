@@ -108,6 +108,15 @@ test "a test nearly always just flips, whichever speed is noisier and however lo
   expect right_count >= 47
 }
 
+test "a test whose two bands overlap is seldom blamed on builds" {
+  shift_counts = List.filled_by(400, seed => {
+    speeds = stays(20, 4, 18, seed).map(ms => if ms < 150.0 { 100.0 } else { 104.0 })
+    analyze(history_of(noisy(speeds, 1.0, seed))).shifts.size
+  })
+
+  expect shift_counts.count(count => count > 0) <= 8
+}
+
 test "a second speed whose results reach past the middle is seldom blamed on builds" {
   shift_counts = List.filled_by(50, seed => {
     var rng = random.new(seed)
