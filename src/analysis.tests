@@ -1,5 +1,6 @@
 import random
-import ./samples { history_of, noisy, steady, written }
+import ./samples { history_of, interrupted, noisy, one_of, steady, wobbly, written }
+import ./times
 
 fn suspects(speeds: [F64]) -> List<(Int, Int)> {
   analyze(history_of(speeds)).shifts
@@ -71,6 +72,21 @@ test "a planted shift is found with its exact range, among gaps and strays" (see
   }
 
   expect suspects(speeds) == [(last_old + 1, first_new)]
+}
+
+test "a lasting slowdown of any size and noise is found, among gaps and wild results" (seed: u32) {
+  var rng = random.new(seed)
+  ratio = 1.3 + 2.0 * rng.float()
+  old_percent = one_of([0.2, 0.5, 1.0, 2.0], edit rng)
+  new_percent = one_of([old_percent, 2.0, 5.0, 10.0], edit rng)
+  before = wobbly(steady([(rng.between(12, 120), 120.0)]), old_percent, edit rng)
+  after = wobbly(steady([(rng.between(8, 60), 120.0 * ratio)]), new_percent, edit rng)
+  speeds = interrupted(before + after, edit rng)
+  first_new = speeds.find(after[0]) else panic("no result is lost")
+  worst = analyze(history_of(speeds)).shifts.max_by(each => each.change)
+  expect worst is some(found)
+    and found.suspects.has(first_new)
+    and (times.value_of(found.change) / ratio).is_near(1.0, (old_percent + new_percent) / 100.0)
 }
 
 test "a clear shift's range includes the build that caused it" {

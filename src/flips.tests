@@ -1,6 +1,6 @@
 import random
 import ./analysis { Analysis, analyze }
-import ./samples { history_of, noisy, steady, with_flips, with_strays }
+import ./samples { history_of, interrupted, noisy, one_of, steady, with_flips, with_strays, wobbly }
 
 fn analyzed(speeds: [F64], seed: Int) -> Analysis {
   analyze(history_of(with_strays(noisy(speeds, 1.0, seed), 0.01, seed)))
@@ -106,6 +106,21 @@ test "a test nearly always just flips, whichever speed is noisier and however lo
     })
     .count(is_right => is_right)
   expect right_count >= 47
+}
+
+test "no test is blamed for each flip, among gaps and wild results" (seed: u32) {
+  var rng = random.new(seed)
+  count = rng.between(16, 40)
+  (shortest, longest) = one_of([(1, 1), (1, 3), (1, 12), (4, 22), (8, 14), (30, 40)], edit rng)
+  flipped = stays(count, shortest, longest, seed)
+  slow_ms = 156.0 + 200.0 * rng.float()
+  [fast, slow] = [120.0, slow_ms].map(ms => {
+    wobbly(steady([(flipped.size, ms)]), one_of([0.5, 1.0, 2.0, 5.0], edit rng), edit rng)
+  }) else panic("there are two speeds")
+
+  speeds = List.filled_by(flipped.size, at => if flipped[at] < 150.0 { fast[at] } else { slow[at] })
+  found = analyze(history_of(interrupted(speeds, edit rng)))
+  expect found.flips() and 2 * found.shifts.size < count
 }
 
 test "a test whose two bands overlap is seldom blamed on builds" {

@@ -24,6 +24,21 @@ pub fn with_strays(speeds: [F64], share: F64, seed: Int) -> List<F64> {
   speeds.map(ms => if rng.chance(share) { ms * (0.5 + 3.5 * rng.float()) } else { ms })
 }
 
+// Puts gaps and wild results between the speeds. A wild one is 3 to 30 times outside their range.
+pub fn interrupted(speeds: [F64], edit rng: random.Rng) -> List<F64> {
+  low = speeds.min() else return []
+  high = speeds.max() else return []
+  var mixed = List<F64>()
+  for ms in speeds {
+    while rng.chance(0.2) { mixed.push(0.0) }
+    factor = 3.0 * F64(10).pow(rng.float())
+    if rng.chance(0.03) { mixed.push(one_of([low / factor, high * factor], edit rng)) }
+    mixed.push(ms)
+  }
+
+  mixed
+}
+
 // Multiplies by `ratio` while the test is slow. It changes speed at each build with that `chance`.
 pub fn with_flips(speeds: [F64], ratio: F64, chance: F64, seed: Int) -> List<F64> {
   var rng = random.stream(seed, 2), is_slow = false

@@ -1,6 +1,6 @@
 import random
 import ./analysis { Analysis, analyze }
-import ./samples { history_of, noisy, steady }
+import ./samples { history_of, noisy, one_of, steady, wobbly }
 import ./times
 
 // Analyzes 200 histories, and counts those that `is_wrong` rejects. Each has these stretches of a
@@ -69,4 +69,36 @@ test "bursts of wild results don't add up to a level" {
   }
 
   expect is_steady(analyze(history_of(speeds)))
+}
+
+// Draws results around 120 ms, with a noisier stretch somewhere among them.
+fn partly_scattered(edit rng: random.Rng) -> List<F64> {
+  percent = one_of([2.0, 5.0, 15.0, 30.0], edit rng)
+  stretches = [(rng.between(12, 60), 0.5), (rng.between(8, 40), percent), (rng.between(0, 40), 0.5)]
+  speeds = stretches.flat_map(((size, most)) => wobbly(steady([(size, 120.0)]), most, edit rng))
+  if rng.chance(0.5) { speeds.reversed() } else { speeds }
+}
+
+test "no band is widened to hold one wild result, and no level moves toward it" (seed: u32) {
+  var rng = random.new(seed), speeds = partly_scattered(edit rng)
+  at = rng.below(speeds.size)
+  speeds[at] *= one_of([0.001, 0.2, 5.0, 30.0, 1e6], edit rng)
+  found = analyze(history_of(speeds))
+  expect not found.levels.is_empty() and not found.levels.any(each => each.holds(found.samples[at]))
+}
+
+// A stray is at no level, but it nudges the noise, and so may tip a step that was nearly made
+// anyway.
+test "one stray hardly ever makes a step that a gap in its place wouldn't" {
+  var tipped = 0
+  for seed in 0..1_000 {
+    var rng = random.new(seed), speeds = partly_scattered(edit rng)
+    at = rng.below(speeds.size)
+    speeds[at] *= one_of([0.001, 0.5, 0.9, 1.05, 1.5, 3.0], edit rng)
+    if analyze(history_of(speeds)).shifts.is_empty() { continue }
+    speeds[at] = 0.0
+    if analyze(history_of(speeds)).shifts.is_empty() { tipped += 1 }
+  }
+
+  expect tipped <= 3
 }
