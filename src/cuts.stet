@@ -1,14 +1,18 @@
 // Has the last word on the cut between each level and the next, which decides the suspect builds.
 // A level that was dropped, cut back or moved to another speed may have left results in no level,
 // or on the wrong side of a cut.
-import ./level { Level, Sample }
+import ./level { Level, Sample, cover, in_order }
 
 // Drops the levels that don't last, has the rest cover all the samples, and mends their cuts.
 pub fn settle(take levels: List<Level>, samples: [Sample]) -> List<Level> {
+  proved require in_order(levels, samples.size)
+  claim in_order(result, samples.size) and cover(result, samples.size)
   claim every each in result { each.is_lasting(samples) }
 
   // This ends, because each move leaves fewer strays, and no level is added.
   loop {
+    invariant in_order(levels, samples.size)
+
     levels = stretched(levels.filter(each => each.is_lasting(samples)), samples.size)
     has_moved = move_cuts(edit levels, samples)
     if not has_moved and levels.all(each => each.is_lasting(samples)) { return levels }
@@ -17,6 +21,9 @@ pub fn settle(take levels: List<Level>, samples: [Sample]) -> List<Level> {
 
 // Runs each level on to the next, and the outer ones to the ends of the history.
 fn stretched(levels: [Level], size: Size) -> List<Level> {
+  proved require in_order(levels, size)
+  claim in_order(result, size) and cover(result, size)
+
   List.filled_by(levels.size, at => Level {
     ..levels[at],
     start: if at == 0 { 0 } else { levels[at].start },
@@ -26,8 +33,13 @@ fn stretched(levels: [Level], size: Size) -> List<Level> {
 
 // Returns whether any cut moved.
 fn move_cuts(edit levels: [Level], samples: [Sample]) -> Bool {
+  proved require in_order(levels, samples.size) and cover(levels, samples.size)
+  claim in_order(levels, samples.size) and cover(levels, samples.size)
+
   var has_moved = false
   for next in 1..levels.size {
+    invariant in_order(levels, samples.size) and cover(levels, samples.size)
+
     cut = better_cut(levels[next - 1], levels[next], samples) else continue
     levels[next - 1].end = cut
     levels[next].start = cut
@@ -38,6 +50,11 @@ fn move_cuts(edit levels: [Level], samples: [Sample]) -> Bool {
 }
 
 fn better_cut(before: Level, after: Level, samples: [Sample]) -> Size? {
+  proved require before.start <= before.end
+    and before.end == after.start
+    and after.start <= after.end
+  claim if result is some(cut) { before.start <= cut <= after.end }
+
   later = owed(after, before, samples[after.start..after.end])
   if later > 0 { return Size(after.start + later) }
   earlier = owed(before, after, samples[before.start..before.end].reversed())
@@ -47,6 +64,8 @@ fn better_cut(before: Level, after: Level, samples: [Sample]) -> Size? {
 // Returns how many samples `owner` should hand over to its neighbor, which has to gain more members
 // among the strays than the owner loses. `inward` is the owner's samples, starting from their cut.
 fn owed(owner: Level, neighbor: Level, inward: [Sample]) -> Size {
+  claim result <= inward.size
+
   var gain = 0, best_gain = 0, best_count = 0
   for at, sample in inward {
     if owner.holds(sample) { gain -= 1 } else if neighbor.holds(sample) { gain += 1 }

@@ -4,7 +4,7 @@ import ./cuts
 import ./evidence
 import ./flips
 import ./history { Point }
-import ./level { Fit, Level, Sample }
+import ./level { Fit, Level, Sample, cover, in_order }
 import ./noise
 import ./rows
 import ./scatter
@@ -17,6 +17,8 @@ pub fn of(points: [Point]) -> Fit {
   claim every at, point in points {
     result.samples[at].build == point.build and result.samples[at].time == point.time
   }
+
+  claim result.is_in_order() and cover(result.levels, points.size)
 
   // No level rests on one stray result, or on two.
   claim every each in result.levels { each.is_lasting(result.samples) }
@@ -44,6 +46,9 @@ pub fn of(points: [Point]) -> Fit {
 
 // Fits the levels again if some results are noisier than was supposed, and returns whether it did.
 fn widen(edit fit: Fit) -> Bool {
+  proved require fit.is_in_order()
+  claim fit.is_in_order() and fit.samples.size == old fit.samples.size
+
   var has_changed = false
   clouds = scatter.find(fit)
   if not clouds.is_empty() {
@@ -62,15 +67,22 @@ fn widen(edit fit: Fit) -> Bool {
 }
 
 fn with_noise_given(take samples: List<Sample>) -> Fit {
+  claim result.is_in_order() and result.samples == old samples
+
   levels = refined(propose(samples, 0, samples.size, flips.likely_gaps(samples)), samples)
   Fit { samples, levels }
 }
 
 fn refined(proposed: [Level], samples: [Sample]) -> List<Level> {
+  proved require in_order(proposed, samples.size)
+  claim in_order(result, samples.size)
+
   var found = proposed.filter(each => each.is_lasting(samples)), calm_rounds = 0
 
   // A round may move a cut after it has judged that step, so one calm round isn't enough.
   while calm_rounds < 2 {
+    invariant in_order(found, samples.size)
+
     count = found.size
     var joined = join_alike(found.map(each => settled(each, samples)), samples)
     if joined.size == count { joined = flips.join_chains(joined, samples) }
@@ -83,13 +95,15 @@ fn refined(proposed: [Level], samples: [Sample]) -> List<Level> {
 }
 
 fn propose(samples: [Sample], start: Size, end: Size, gaps: [LogTime]) -> List<Level> {
+  claim in_order(result, end) and every each in result { start <= each.start }
+
   stretch = samples[start..end]
   var proposed = List<Level>()
-  for piece in segment.divide(
-    stretch.map(each => each.time),
-    stretch.map(each => each.noise),
-    gaps,
-  ) {
+  pieces = segment.divide(stretch.map(each => each.time), stretch.map(each => each.noise), gaps)
+  for at, piece in pieces {
+    invariant in_order(proposed, if at == 0 { start } else { start + pieces[at - 1].end })
+    invariant every each in proposed { start <= each.start }
+
     candidate = Level {
       start: start + piece.start,
       end: start + piece.end,
@@ -110,6 +124,8 @@ fn propose(samples: [Sample], start: Size, end: Size, gaps: [LogTime]) -> List<L
 // Fits a level's speeds to the samples that it now covers. It only goes on flipping if its two
 // speeds still stand out.
 fn settled(moved: Level, samples: [Sample]) -> Level {
+  claim result.start == moved.start and result.end == moved.end
+
   centered = moved.centered(samples)
   if not centered.flips() or flips.has_valley(centered, samples) { return centered }
   usual = centered.speeds().max_by(speed => centered.members_at(speed, samples).size)
@@ -119,11 +135,17 @@ fn settled(moved: Level, samples: [Sample]) -> Level {
 
 // Joins each pair of neighbors whose step lacks evidence, unless the next step has even less.
 fn join_alike(levels: [Level], samples: [Sample]) -> List<Level> {
+  proved require in_order(levels, samples.size)
+  claim in_order(result, samples.size)
+
   if levels.is_empty() { return [] }
   needed = evidence.needed(levels, samples)
   steps = evidence.of_steps(levels, samples)
   var kept = List<Level>(), at = 0
   while at < levels.size {
+    invariant 0 <= at <= levels.size
+    invariant in_order(kept, if at < levels.size { levels[at].start } else { samples.size })
+
     is_weak = at < steps.size and steps[at] < needed
     if is_weak and not (steps.get(at + 1) is some(next) and next < steps[at]) {
       kept.push(join(levels[at], levels[at + 1], samples))
@@ -148,11 +170,18 @@ fn join(before: Level, after: Level, samples: [Sample]) -> Level {
 // Moves each boundary to where the samples on both sides fit best. Of two places that are equally
 // good it takes the later, so that an old level runs through its last measurement.
 fn place_cuts(edit levels: [Level], samples: [Sample]) {
+  proved require in_order(levels, samples.size)
+  claim in_order(levels, samples.size)
+
   for next in 1..levels.size {
+    invariant in_order(levels, samples.size)
+
     before = levels[next - 1]
     after = levels[next]
     var total = 0, best_total = 0, cut = before.start
     for at in before.start..after.end {
+      invariant before.start <= cut <= after.end
+
       total += leaning(samples[at], before, after)
       if total >= best_total {
         best_total = total

@@ -1,6 +1,6 @@
 // Recognizes tests that flip between two speeds.
 import ./evidence
-import ./level { Level, Sample }
+import ./level { Level, Sample, in_order }
 import ./segment { band_width }
 import ./times { LogTime, median }
 
@@ -91,12 +91,20 @@ fn crowd(time: LogTime, width: LogTime, samples: [Sample]) -> Int {
 // joins each long chain of them that goes back and forth between the same two speeds. The levels at
 // a chain's ends are left out, since one may be a lasting change, and are judged like any other.
 pub fn join_chains(levels: [Level], samples: [Sample]) -> List<Level> {
+  proved require in_order(levels, samples.size)
+  claim in_order(result, samples.size)
+
   if levels.is_empty() { return [] }
   needed = evidence.needed(levels, samples)
   var kept = List<Level>(), first = 0
   while first < levels.size {
+    invariant 0 <= first <= levels.size
+    invariant in_order(kept, if first < levels.size { levels[first].start } else { samples.size })
+
     var last = first + 1
     while last + 1 < levels.size and comes_back(levels[last - 1..last + 2], needed, samples) {
+      invariant last == first + 1 or first < last < levels.size
+
       last += 1
     }
 
@@ -118,6 +126,10 @@ fn comes_back(three: [Level], needed: F64, samples: [Sample]) -> Bool {
 }
 
 fn as_one(chain: [Level], samples: [Sample]) -> Level? {
+  claim if result is some(joined) {
+    joined.start == chain[0].start and joined.end == chain[chain.size - 1].end
+  }
+
   joined = Level {
     start: chain[0].start,
     end: chain[chain.size - 1].end,

@@ -18,6 +18,28 @@ pub data Fit { samples: List<Sample>, levels: List<Level> }
 
 const least_members = 3
 
+// The levels are within a history of this size, and each ends before the later ones start.
+pub spec fn in_order(levels: [Level], size: Int) -> Bool {
+  (every each in levels { each.start <= each.end <= size }) and every later in 0..levels.size {
+    every earlier in 0..later { levels[earlier].end <= levels[later].start }
+  }
+}
+
+// Each level starts where the last one ended, and they run from the first sample through the last.
+pub spec fn cover(levels: [Level], size: Int) -> Bool {
+  levels.size == 0
+    or (levels[0].start == 0
+      and levels[levels.size - 1].end == size
+      and every next in 1..levels.size { levels[next - 1].end == levels[next].start })
+}
+
+pub spec fn Fit.is_in_order(self) -> Bool { in_order(@levels, @samples.size) }
+
+// The sample is within three standard deviations of one of the level's speeds.
+pub spec fn Sample.is_at(self, level: Level) -> Bool {
+  (@time - level.fast).abs() < 3 * @noise or (@time - level.slow).abs() < 3 * @noise
+}
+
 pub fn samples_of(points: [Point], noises: [Noise]) -> List<Sample> {
   require noises.size == points.size
   claim result.size == points.size
@@ -47,9 +69,7 @@ pub fn Level.speed_nearest(self, time: LogTime) -> LogTime {
 
 // Whether a sample is "at this level".
 pub fn Level.holds(self, sample: Sample) -> Bool {
-  claim result
-    == ((sample.time - @fast).abs() < 3 * sample.noise
-      or (sample.time - @slow).abs() < 3 * sample.noise)
+  claim result == sample.is_at(self)
 
   sample.is_near(@speed_nearest(sample.time))
 }
@@ -92,6 +112,8 @@ pub fn Level.is_lasting(self, samples: [Sample]) -> Bool {
 
 // Moves each speed to the mean of its members. That may change who they are, so it's done again.
 pub fn Level.centered(self, samples: [Sample]) -> Level {
+  claim result.start == @start and result.end == @end
+
   var level = self
   for _ in 0..2 {
     means = level.speeds().map(speed => middle(level.members_at(speed, samples)) else speed)

@@ -7,6 +7,9 @@ data Part { start: Size, end: Size, stray_count: Int = 0 }
 
 // Looks after each level, and then before each.
 pub fn take_in_strays(edit fit: Fit) {
+  proved require fit.is_in_order()
+  claim fit.is_in_order() and fit.samples.size == old fit.samples.size
+
   if fit.levels.size < 2 { return }
   for _ in 0..2 {
     var index = 0, rivals = band.rivals(fit)
@@ -24,6 +27,9 @@ pub fn take_in_strays(edit fit: Fit) {
 
 // Mends the row after the level at `index`, and returns whether that changed anything.
 fn mend_row(index: Size, rivals: [Rival], edit fit: Fit) -> Bool {
+  proved require fit.is_in_order()
+  claim fit.is_in_order() and fit.samples.size == old fit.samples.size
+
   row = next_row(index, fit) else return false
   parts = parts_of(row, rivals, fit.samples)
   var joined_count = 0
@@ -116,6 +122,9 @@ fn Part.fits_one_band(self, rivals: [Rival], samples: [Sample]) -> Bool {
 }
 
 fn Part.make_level(self, edit fit: Fit) {
+  proved require fit.is_in_order()
+  claim fit.is_in_order() and fit.samples.size == old fit.samples.size
+
   results = fit.samples[@start..@end]
   own = Band.of(results)
   least = results.map(each => each.noise).min() else panic("a part has results")
@@ -126,6 +135,9 @@ fn Part.make_level(self, edit fit: Fit) {
 // quiet one at `index`. The noisy level takes them over, as far back as at least half of them fit
 // it and are well clear of the quiet one. Returns whether it took any.
 fn take_in_edge(index: Size, edit fit: Fit) -> Bool {
+  proved require fit.is_in_order()
+  claim fit.is_in_order() and fit.samples.size == old fit.samples.size
+
   (before, after) = (fit.levels[index], fit.levels[index + 1])
   last_old = before.ends(fit.samples).1
   noise = opening(after, fit.samples).1

@@ -4,7 +4,7 @@
 part row_strays
 
 import ./band { Band, Rival }
-import ./level { Fit, Level, Sample }
+import ./level { Fit, Level, Sample, in_order }
 import ./segment { Noise }
 import ./times { LogTime, log_of, median }
 
@@ -40,6 +40,9 @@ fn extremes(row: [Sample]) -> (LogTime, LogTime) {
 
 // Finds where each row starts, and then where each ends, by looking at the history backward.
 pub fn separate(edit fit: Fit) {
+  proved require fit.is_in_order()
+  claim fit.is_in_order() and fit.samples.size == old fit.samples.size
+
   for _ in 0..2 {
     var index = 0, rivals = band.rivals(fit)
     while index < fit.levels.size {
@@ -53,6 +56,9 @@ pub fn separate(edit fit: Fit) {
 
 // Turns the history around.
 fn mirror(edit fit: Fit) {
+  proved require fit.is_in_order()
+  claim fit.is_in_order() and fit.samples.size == old fit.samples.size
+
   size = fit.samples.size
   fit.samples.reverse()
   fit.levels = fit.levels.reversed()
@@ -62,6 +68,9 @@ fn mirror(edit fit: Fit) {
 // Ends the level at `index` where the first row after its members starts, and returns whether that
 // changed anything.
 fn end_at_row(index: Size, rivals: [Rival], edit fit: Fit) -> Bool {
+  proved require fit.is_in_order()
+  claim fit.is_in_order() and fit.samples.size == old fit.samples.size
+
   // A level with fewer members than a row may just be some of its results that happen to agree.
   later = fit.levels[index + 1..].first_where(each => each.members(fit.samples).size >= row_size)
   limit = if later is some(solid) { opening(solid, fit.samples).0 } else { fit.samples.size }
@@ -156,6 +165,9 @@ fn opening(solid: Level, samples: [Sample]) -> (Size, Noise) {
 // A row runs on into the level at `index`, which takes over its first results, and lends its noise
 // to those that fit. Returns false if they're at no level, or are well clear of this one too.
 fn extend_back(index: Size, start: Size, edit fit: Fit) -> Bool {
+  proved require fit.is_in_order()
+  claim fit.is_in_order() and fit.samples.size == old fit.samples.size
+
   (before, after) = (fit.levels[index - 1], fit.levels[index])
   (end, noise) = opening(after, fit.samples)
   held = fit.samples[start..end].filter(sample => before.holds(sample))
@@ -219,19 +231,28 @@ fn scatters_around(speed: LogTime, own: Band, results: [Sample]) -> Bool {
 
 // Makes a level of the samples from `start` up to `end`, and gives them its band.
 fn add_level(own: Band, start: Size, end: Size, edit fit: Fit) {
+  proved require fit.is_in_order()
+  claim fit.is_in_order() and fit.samples.size == old fit.samples.size
+
   for edit sample in fit.samples[start..end] { sample.noise = own.noise }
   make_room(Level { start, end, fast: own.speed, slow: own.speed }, edit fit)
 }
 
 // Adds a level, and cuts back or drops those that it overlaps.
 fn make_room(added: Level, edit fit: Fit) {
+  proved require fit.is_in_order() and added.start <= added.end <= fit.samples.size
+  claim fit.is_in_order() and fit.samples.size == old fit.samples.size
+
   earlier = fit.levels
     .filter(each => each.start < added.start)
     .map(each => Level { ..each, end: min(each.end, added.start) })
   later = fit.levels
     .filter(each => each.end > added.end)
     .map(each => Level { ..each, start: max(each.start, added.end) })
-  fit.levels = (earlier + [added] + later)
-    .map(each => each.centered(fit.samples))
-    .filter(each => each.is_lasting(fit.samples))
+  prove in_order(earlier, added.start)
+  prove in_order(later, fit.samples.size) and every each in later { added.end <= each.start }
+  prove in_order(earlier + [added] + later, fit.samples.size)
+  centered = (earlier + [added] + later).map(each => each.centered(fit.samples))
+  prove in_order(centered, fit.samples.size)
+  fit.levels = centered.filter(each => each.is_lasting(fit.samples))
 }

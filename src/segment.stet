@@ -26,6 +26,13 @@ pub const flip_toll = score_unit
 // The points from `start` up to `end`, and the speeds that fit them best, which may be equal.
 pub data Piece { start: Size, end: Size, fast: LogTime, slow: LogTime }
 
+// The pieces are within this many points, and each ends before the later ones start.
+pub spec fn in_order(pieces: [Piece], size: Int) -> Bool {
+  (every each in pieces { each.start <= each.end <= size }) and every later in 0..pieces.size {
+    every earlier in 0..later { pieces[earlier].end <= pieces[later].start }
+  }
+}
+
 // The best division so far that ends in a certain way, and its last piece's start and speeds.
 data Ending { score: Int = 0, start: Size = 0, fast: LogTime = 0, slow: LogTime = 0 }
 
@@ -51,6 +58,7 @@ fn score_at(time: LogTime, noise: Noise, fast: LogTime, slow: LogTime) -> Int {
 // has one speed, or two that are one of `gaps` apart.
 pub fn divide(times: [LogTime], noises: [Noise], gaps: [LogTime] = []) -> List<Piece> {
   require times.size == noises.size
+  claim in_order(result, times.size)
 
   if times.is_empty() { return [] }
   spacing = grid_spacing(noises)
@@ -58,6 +66,8 @@ pub fn divide(times: [LogTime], noises: [Noise], gaps: [LogTime] = []) -> List<P
   shapes.push((0, Map()))
   for gap in gaps { shapes.push((gap, Map())) }
   for at, time in times {
+    invariant bests.size == at
+
     // No score is negative, so the latest restart is the best one, and a level that the results in
     // between didn't touch has missed nothing.
     restart_score = best.score - penalty
@@ -90,8 +100,17 @@ pub fn divide(times: [LogTime], noises: [Noise], gaps: [LogTime] = []) -> List<P
 
 // `bests[i]` is the best division of the first i + 1 points.
 fn trace_back(bests: [Ending]) -> List<Piece> {
+  require every at, best in bests { best.start <= at }
+  claim in_order(result, bests.size)
+
   var pieces = List<Piece>(), end = bests.size
   while end > 0 {
+    invariant 0 <= end <= bests.size
+    invariant every each in pieces { end <= each.start <= each.end <= bests.size }
+    invariant every j in 0..pieces.size {
+      every i in 0..j { pieces[j].end <= pieces[i].start }
+    }
+
     Ending { start, fast, slow, .. } = bests[end - 1]
     pieces.push(Piece { start, end, fast, slow })
     end = start
