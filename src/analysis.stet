@@ -1,7 +1,8 @@
 // All that's found out about one test.
+import ./cuts
 import ./fit
 import ./history { History }
-import ./level { Fit, Level, Sample }
+import ./level { Fit, Level, Sample, cover, in_order }
 import ./machine
 import ./shift { Shift }
 
@@ -21,12 +22,21 @@ pub fn analyze(history: History, recorded: [machine.Change] = []) -> Analysis {
     result.samples[at].build == point.build and result.samples[at].time == point.time
   }
 
+  // Every build is in the stretch of exactly one level, if there are any.
+  claim in_order(result.levels, history.points.size) and cover(result.levels, history.points.size)
+
   // Every step between two levels is reported, with an exact range, and no step rests on a stray.
   claim result.shifts.size == max(result.levels.size - 1, 0)
+  claim every at, each in result.shifts {
+    each.before == result.levels[at] and each.after == result.levels[at + 1]
+  }
+
   claim every each in result.shifts {
     shift.is_exact(each, result.samples)
-      and each.before.is_lasting(result.samples)
-      and each.after.is_lasting(result.samples)
+      and shift.is_tight(each, result.samples)
+      and cuts.is_settled(each.before, each.after, result.samples)
+      and each.before.results(result.samples).size >= 3
+      and each.after.results(result.samples).size >= 3
   }
 
   Fit { samples, levels } = take fit.of(history.points)

@@ -3,19 +3,46 @@
 // or on the wrong side of a cut.
 import ./level { Level, Sample, cover, in_order }
 
+// Going away from the cut in either direction, the strays that are at the level across it never
+// outnumber the results that are at their own. So none comes before the first of those.
+pub spec fn is_settled(before: Level, after: Level, samples: [Sample]) -> Bool {
+  owes_nothing(after, before, samples[after.start..after.end])
+    and owes_nothing(before, after, samples[before.start..before.end].reversed())
+}
+
+spec fn owes_nothing(owner: Level, neighbor: Level, inward: [Sample]) -> Bool {
+  every count in 0..=inward.size { surplus(owner, neighbor, inward[..count]) <= 0 }
+}
+
+spec fn surplus(owner: Level, neighbor: Level, samples: [Sample]) -> Int {
+  samples.count(each => each.is_at(neighbor) and not each.is_at(owner))
+    - samples.count(each => each.is_at(owner))
+}
+
+// The strays between a settled cut and a level's nearest member aren't at the other level either.
+pub proof fn strays_are_at_neither(owner: Level, neighbor: Level, inward: [Sample], count: Int) {
+  require 0 <= count <= inward.size and owes_nothing(owner, neighbor, inward)
+  require every at in 0..count { not inward[at].is_at(owner) }
+  claim every at in 0..count { not inward[at].is_at(neighbor) }
+
+  prove surplus(owner, neighbor, inward[..count]) <= 0
+  prove inward[..count].count(each => each.is_at(owner)) == 0
+  prove every each in inward[..count] { not each.is_at(neighbor) }
+}
+
 // Drops the levels that don't last, has the rest cover all the samples, and mends their cuts.
 pub fn settle(take levels: List<Level>, samples: [Sample]) -> List<Level> {
   proved require in_order(levels, samples.size)
   claim in_order(result, samples.size) and cover(result, samples.size)
-  claim every each in result { each.is_lasting(samples) }
+  claim every each in result { each.results(samples).size >= 3 }
+  claim every next in 1..result.size { is_settled(result[next - 1], result[next], samples) }
 
   // This ends, because each move leaves fewer strays, and no level is added.
   loop {
     invariant in_order(levels, samples.size)
 
     levels = stretched(levels.filter(each => each.is_lasting(samples)), samples.size)
-    has_moved = move_cuts(edit levels, samples)
-    if not has_moved and levels.all(each => each.is_lasting(samples)) { return levels }
+    if not move_cuts(edit levels, samples) { return levels }
   }
 }
 
@@ -35,10 +62,18 @@ fn stretched(levels: [Level], size: Size) -> List<Level> {
 fn move_cuts(edit levels: [Level], samples: [Sample]) -> Bool {
   proved require in_order(levels, samples.size) and cover(levels, samples.size)
   claim in_order(levels, samples.size) and cover(levels, samples.size)
+  claim if not result {
+    levels == old levels
+      and every next in 1..levels.size { is_settled(levels[next - 1], levels[next], samples) }
+  }
 
   var has_moved = false
   for next in 1..levels.size {
     invariant in_order(levels, samples.size) and cover(levels, samples.size)
+    invariant if not has_moved {
+      levels == old levels
+        and every done in 1..next { is_settled(levels[done - 1], levels[done], samples) }
+    }
 
     cut = better_cut(levels[next - 1], levels[next], samples) else continue
     levels[next - 1].end = cut
@@ -54,6 +89,7 @@ fn better_cut(before: Level, after: Level, samples: [Sample]) -> Size? {
     and before.end == after.start
     and after.start <= after.end
   claim if result is some(cut) { before.start <= cut <= after.end }
+  claim (result is none) == is_settled(before, after, samples)
 
   later = owed(after, before, samples[after.start..after.end])
   if later > 0 { return Size(after.start + later) }
@@ -65,9 +101,15 @@ fn better_cut(before: Level, after: Level, samples: [Sample]) -> Size? {
 // among the strays than the owner loses. `inward` is the owner's samples, starting from their cut.
 fn owed(owner: Level, neighbor: Level, inward: [Sample]) -> Size {
   claim result <= inward.size
+  claim (result == 0) == owes_nothing(owner, neighbor, inward)
 
   var gain = 0, best_gain = 0, best_count = 0
   for at, sample in inward {
+    invariant gain == surplus(owner, neighbor, inward[..at])
+    invariant 0 <= best_count <= at and best_gain == surplus(owner, neighbor, inward[..best_count])
+    invariant (best_count > 0) == (best_gain > 0)
+    invariant every count in 0..=at { surplus(owner, neighbor, inward[..count]) <= best_gain }
+
     if owner.holds(sample) { gain -= 1 } else if neighbor.holds(sample) { gain += 1 }
     if gain > best_gain {
       best_gain = gain

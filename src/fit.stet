@@ -19,9 +19,12 @@ pub fn of(points: [Point]) -> Fit {
   }
 
   claim result.is_in_order() and cover(result.levels, points.size)
+  claim every next in 1..result.levels.size {
+    cuts.is_settled(result.levels[next - 1], result.levels[next], result.samples)
+  }
 
   // No level rests on one stray result, or on two.
-  claim every each in result.levels { each.is_lasting(result.samples) }
+  claim every each in result.levels { each.results(result.samples).size >= 3 }
 
   var draft = with_noise_given(level.samples_of(points, noise.estimate(points)))
 

@@ -35,9 +35,20 @@ pub spec fn cover(levels: [Level], size: Int) -> Bool {
 
 pub spec fn Fit.is_in_order(self) -> Bool { in_order(@levels, @samples.size) }
 
+pub spec fn by_build(samples: [Sample]) -> Bool {
+  every later in 0..samples.size {
+    every earlier in 0..later { samples[earlier].build < samples[later].build }
+  }
+}
+
 // The sample is within three standard deviations of one of the level's speeds.
 pub spec fn Sample.is_at(self, level: Level) -> Bool {
   (@time - level.fast).abs() < 3 * @noise or (@time - level.slow).abs() < 3 * @noise
+}
+
+// The samples in a level's stretch that are at it.
+pub spec fn Level.results(self, samples: [Sample]) -> [Sample] {
+  samples[@start..@end].filter(each => each.is_at(self))
 }
 
 pub fn samples_of(points: [Point], noises: [Noise]) -> List<Sample> {
@@ -77,6 +88,7 @@ pub fn Level.holds(self, sample: Sample) -> Bool {
 pub fn Level.residual(self, sample: Sample) -> LogTime { sample.time - @speed_nearest(sample.time) }
 
 pub fn Level.members(self, samples: [Sample]) -> List<Sample> {
+  claim result == @results(samples)
   claim every at in @start..@end {
     if @holds(samples[at]) { result.has(samples[at]) }
   }
@@ -98,6 +110,15 @@ pub fn Level.noise_at(self, speed: LogTime, samples: [Sample]) -> Noise {
 
 // Returns the positions of the first member and the last.
 pub fn Level.ends(self, samples: [Sample]) -> (Size, Size) {
+  claim @start <= result.0 <= result.1 < @end <= samples.size
+  claim samples[result.0].is_at(self) and samples[result.1].is_at(self)
+  claim every at in @start..@end {
+    if samples[at].is_at(self) { result.0 <= at <= result.1 }
+  }
+
+  claim @results(samples).first() == samples[result.0]
+    and @results(samples).last() == samples[result.1]
+
   stretch = samples[@start..@end]
   first = stretch.find_where(sample => @holds(sample)) else panic("a level has members")
   last = stretch.find_last_where(sample => @holds(sample)) else panic("a level has members")
@@ -105,7 +126,7 @@ pub fn Level.ends(self, samples: [Sample]) -> (Size, Size) {
 }
 
 pub fn Level.is_lasting(self, samples: [Sample]) -> Bool {
-  claim result == (@members(samples).size >= 3)
+  claim result == (@results(samples).size >= 3)
 
   @members(samples).size >= least_members
 }

@@ -1,5 +1,6 @@
 // A shift is the change from one level to the next, and the builds that may have caused it.
-import ./level { Level, Sample }
+import ./cuts
+import ./level { Level, Sample, by_build, cover, in_order }
 import ./sheet { Build }
 import ./times { LogTime }
 
@@ -17,10 +18,19 @@ pub data Shift {
 
 // Returns the shift between each level and the next.
 pub fn between(levels: [Level], samples: [Sample]) -> List<Shift> {
+  proved require by_build(samples)
+    and in_order(levels, samples.size)
+    and cover(levels, samples.size)
+  proved require every next in 1..levels.size {
+    cuts.is_settled(levels[next - 1], levels[next], samples)
+  }
+
   claim result.size == max(levels.size - 1, 0)
   claim every at, shift in result {
     shift.before == levels[at] and shift.after == levels[at + 1] and is_exact(shift, samples)
   }
+
+  claim every shift in result { is_tight(shift, samples) }
 
   var shifts = List<Shift>()
   for next in 1..levels.size { shifts.push(locate(levels[next - 1], levels[next], samples)) }
@@ -30,18 +40,51 @@ pub fn between(levels: [Level], samples: [Sample]) -> List<Shift> {
 // The range runs from the build after the last measurement at the old level through the first at
 // the new. The samples are in order of build.
 pub spec fn is_exact(shift: Shift, samples: [Sample]) -> Bool {
-  old_members = shift.before.members(samples)
-  new_members = shift.after.members(samples)
+  old_members = shift.before.results(samples)
+  new_members = shift.after.results(samples)
   old_members.size > 0
     and new_members.size > 0
     and shift.suspects.first == old_members[old_members.size - 1].build + 1
     and shift.suspects.last == new_members[0].build
 }
 
+// The same rule, without trusting where the levels are said to start and end. The build before the
+// range is at the old level, its last is at the new, and no other build in it is at either.
+pub spec fn is_tight(shift: Shift, samples: [Sample]) -> Bool {
+  Range { first, last } = shift.suspects
+  (any each in samples { each.build == first - 1 and each.is_at(shift.before) })
+    and (any each in samples { each.build == last and each.is_at(shift.after) })
+    and every each in samples {
+      if first <= each.build < last { not each.is_at(shift.before) and not each.is_at(shift.after) }
+    }
+}
+
 fn locate(before: Level, after: Level, samples: [Sample]) -> Shift {
-  last_old = before.members(samples).last() else panic("a level has members")
-  first_new = after.members(samples).first() else panic("a level has members")
-  suspects = Range { first: last_old.build + 1, last: first_new.build }
+  proved require by_build(samples) and before.end == after.start
+  proved require before.start <= before.end <= after.end <= samples.size
+  proved require cuts.is_settled(before, after, samples)
+  claim result.before == before and result.after == after
+  claim is_exact(result, samples) and is_tight(result, samples)
+
+  (last_old, first_new) = (before.ends(samples).1, after.ends(samples).0)
+  proof cuts.strays_are_at_neither(
+    after,
+    before,
+    samples[after.start..after.end],
+    first_new - after.start,
+  )
+  proof cuts.strays_are_at_neither(
+    before,
+    after,
+    samples[before.start..before.end].reversed(),
+    before.end - 1 - last_old,
+  )
+  prove every at in after.start..first_new { not samples[at].is_at(before) }
+  prove every at in last_old + 1..before.end { not samples[at].is_at(after) } by {
+    prove samples[at] == samples[before.start..before.end].reversed()[before.end - 1 - at]
+  }
+
+  suspects = Range { first: samples[last_old].build + 1, last: samples[first_new].build }
   Shift { before, after, suspects, change: change(before, after, samples) }
 }
 
