@@ -4,6 +4,7 @@ import ./fit
 import ./history { History }
 import ./level { Fit, Level, Sample, cover, in_order }
 import ./machine
+import ./noise
 import ./shift { Shift }
 
 pub data Analysis {
@@ -37,6 +38,12 @@ pub fn analyze(history: History, recorded: [machine.Change] = []) -> Analysis {
       and cuts.is_settled(each.before, each.after, result.samples)
       and each.before.results(result.samples).size >= 3
       and each.after.results(result.samples).size >= 3
+  }
+
+  // No noise is raised past 37.1% or the highest estimate, and none is over a factor of two.
+  claim every each in result.samples { each.noise <= 693_147 }
+  claim every each in result.samples {
+    each.noise <= 371_000 or any first in noise.estimate(history.points) { each.noise <= first }
   }
 
   Fit { samples, levels } = take fit.of(history.points)

@@ -4,7 +4,7 @@ import ./cuts
 import ./evidence
 import ./flips
 import ./history { Point }
-import ./level { Fit, Level, Sample, cover, in_order }
+import ./level { Fit, Level, Sample, ceiling, cover, in_order }
 import ./noise
 import ./rows
 import ./scatter
@@ -25,6 +25,11 @@ pub fn of(points: [Point]) -> Fit {
 
   // No level rests on one stray result, or on two.
   claim every each in result.levels { each.results(result.samples).size >= 3 }
+
+  // Nor is a band widened until it holds them.
+  claim every each in result.samples {
+    each.noise <= 371_000 or any first in noise.estimate(points) { each.noise <= first }
+  }
 
   var draft = with_noise_given(level.samples_of(points, noise.estimate(points)))
 
@@ -51,6 +56,7 @@ pub fn of(points: [Point]) -> Fit {
 fn widen(edit fit: Fit) -> Bool {
   proved require fit.is_in_order()
   claim fit.is_in_order() and fit.samples.size == old fit.samples.size
+  claim ceiling(fit.samples) <= ceiling(old fit.samples)
 
   var has_changed = false
   clouds = scatter.find(fit)

@@ -41,6 +41,15 @@ pub spec fn by_build(samples: [Sample]) -> Bool {
   }
 }
 
+// The most noise that a pass may give any sample: 37.1%, or as much as one of them already has.
+pub spec fn ceiling(samples: [Sample]) -> Int {
+  claim result >= 371_000 and every each in samples { each.noise <= result }
+  claim result == 371_000 or any each in samples { each.noise == result }
+
+  last = samples.last() else return 371_000
+  max(ceiling(samples[..samples.size - 1]), Int(last.noise))
+}
+
 // The sample is within three standard deviations of one of the level's speeds.
 pub spec fn Sample.is_at(self, level: Level) -> Bool {
   (@time - level.fast).abs() < 3 * @noise or (@time - level.slow).abs() < 3 * @noise
@@ -55,7 +64,9 @@ pub fn samples_of(points: [Point], noises: [Noise]) -> List<Sample> {
   require noises.size == points.size
   claim result.size == points.size
   claim every at, point in points {
-    result[at].build == point.build and result[at].time == point.time
+    result[at].build == point.build
+      and result[at].time == point.time
+      and result[at].noise == noises[at]
   }
 
   List.filled_by(points.size, at => {
@@ -104,6 +115,8 @@ pub fn Level.members_at(self, speed: LogTime, samples: [Sample]) -> List<Sample>
 
 // Returns the usual noise of the members at a speed, which is the least if there are none.
 pub fn Level.noise_at(self, speed: LogTime, samples: [Sample]) -> Noise {
+  claim result <= ceiling(samples)
+
   noises = @members_at(speed, samples).map(member => member.noise)
   if noises.is_empty() { least_noise } else { times.median(noises) }
 }

@@ -9,6 +9,10 @@ import ./times { LogTime, log_of, median }
 pub const least_noise = 1_000
 pub const most_noise = 693_147
 
+// Later passes may raise the noise only this far, or to the highest estimate. It's the most that
+// eight results within a factor of two can have, and its band reaches about a factor of three.
+pub const most_raised_noise = 371_000
+
 // Looking this far back pairs up results of the same speed, even if a test strictly alternates.
 const neighbors = 4
 
@@ -21,6 +25,8 @@ const margin = 4
 
 // Returns the noise at each point. It changes along a history, as when a machine is replaced.
 pub fn estimate(points: [Point]) -> List<Noise> {
+  claim every noise in result { noise <= 693_147 }
+
   if points.is_empty() { return [] }
   pieces = stretches(points).filter(piece => piece.end - piece.start >= trusted_size)
   longest = pieces.max_by(piece => piece.end - piece.start)
@@ -34,6 +40,8 @@ pub fn estimate(points: [Point]) -> List<Noise> {
 
   var noises = List<Noise>()
   for next in 1..pieces.size {
+    invariant every noise in noises { noise <= most_noise }
+
     (before, after) = (by_piece[next - 1], by_piece[next])
     start = max(noises.size, pieces[next - 1].start)
     noises.grow_to(start + change_of_noise(points[start..pieces[next].end], before, after), before)
@@ -92,6 +100,8 @@ fn jumps(points: [Point], lag: Int) -> List<LogTime> {
 }
 
 fn steady_noise(points: [Point]) -> Noise {
+  claim result <= most_noise
+
   tick = max(median(points.map(point => point.tick)), hidden_tick(points))
   least = max(tick / 2, least_noise)
   var sizes = List<LogTime>()

@@ -9,6 +9,7 @@ data Part { start: Size, end: Size, stray_count: Int = 0 }
 pub fn take_in_strays(edit fit: Fit) {
   proved require fit.is_in_order()
   claim fit.is_in_order() and fit.samples.size == old fit.samples.size
+  claim ceiling(fit.samples) <= ceiling(old fit.samples)
 
   if fit.levels.size < 2 { return }
   for _ in 0..2 {
@@ -29,6 +30,7 @@ pub fn take_in_strays(edit fit: Fit) {
 fn mend_row(index: Size, rivals: [Rival], edit fit: Fit) -> Bool {
   proved require fit.is_in_order()
   claim fit.is_in_order() and fit.samples.size == old fit.samples.size
+  claim ceiling(fit.samples) <= ceiling(old fit.samples)
 
   row = next_row(index, fit) else return false
   parts = parts_of(row, rivals, fit.samples)
@@ -124,6 +126,7 @@ fn Part.fits_one_band(self, rivals: [Rival], samples: [Sample]) -> Bool {
 fn Part.make_level(self, edit fit: Fit) {
   proved require fit.is_in_order()
   claim fit.is_in_order() and fit.samples.size == old fit.samples.size
+  claim ceiling(fit.samples) <= ceiling(old fit.samples)
 
   results = fit.samples[@start..@end]
   own = Band.of(results)
@@ -137,6 +140,7 @@ fn Part.make_level(self, edit fit: Fit) {
 fn take_in_edge(index: Size, edit fit: Fit) -> Bool {
   proved require fit.is_in_order()
   claim fit.is_in_order() and fit.samples.size == old fit.samples.size
+  claim ceiling(fit.samples) <= ceiling(old fit.samples)
 
   (before, after) = (fit.levels[index], fit.levels[index + 1])
   last_old = before.ends(fit.samples).1

@@ -4,7 +4,8 @@
 part row_strays
 
 import ./band { Band, Rival }
-import ./level { Fit, Level, Sample, in_order }
+import ./level { Fit, Level, Sample, ceiling, in_order }
+import ./noise { most_raised_noise }
 import ./segment { Noise }
 import ./times { LogTime, log_of, median }
 
@@ -42,6 +43,7 @@ fn extremes(row: [Sample]) -> (LogTime, LogTime) {
 pub fn separate(edit fit: Fit) {
   proved require fit.is_in_order()
   claim fit.is_in_order() and fit.samples.size == old fit.samples.size
+  claim ceiling(fit.samples) <= ceiling(old fit.samples)
 
   for _ in 0..2 {
     var index = 0, rivals = band.rivals(fit)
@@ -58,6 +60,7 @@ pub fn separate(edit fit: Fit) {
 fn mirror(edit fit: Fit) {
   proved require fit.is_in_order()
   claim fit.is_in_order() and fit.samples.size == old fit.samples.size
+  claim ceiling(fit.samples) <= ceiling(old fit.samples)
 
   size = fit.samples.size
   fit.samples.reverse()
@@ -70,6 +73,7 @@ fn mirror(edit fit: Fit) {
 fn end_at_row(index: Size, rivals: [Rival], edit fit: Fit) -> Bool {
   proved require fit.is_in_order()
   claim fit.is_in_order() and fit.samples.size == old fit.samples.size
+  claim ceiling(fit.samples) <= ceiling(old fit.samples)
 
   // A level with fewer members than a row may just be some of its results that happen to agree.
   later = fit.levels[index + 1..].first_where(each => each.members(fit.samples).size >= row_size)
@@ -155,6 +159,8 @@ fn band_beside(row: [Sample], before: Level, nearby: [Sample]) -> Band {
 // Returns where a level's results start, and their noise there. It leaves out any first few that
 // are only members because they were taken to be far noisier.
 fn opening(solid: Level, samples: [Sample]) -> (Size, Noise) {
+  claim result.1 <= ceiling(samples)
+
   noise = median(solid.members(samples).first_items(row_size).map(member => member.noise))
   offset = samples[solid.start..solid.end].find_where(
     each => solid.holds(each) and solid.holds(Sample { ..each, noise })
@@ -167,6 +173,7 @@ fn opening(solid: Level, samples: [Sample]) -> (Size, Noise) {
 fn extend_back(index: Size, start: Size, edit fit: Fit) -> Bool {
   proved require fit.is_in_order()
   claim fit.is_in_order() and fit.samples.size == old fit.samples.size
+  claim ceiling(fit.samples) <= ceiling(old fit.samples)
 
   (before, after) = (fit.levels[index - 1], fit.levels[index])
   (end, noise) = opening(after, fit.samples)
@@ -233,8 +240,9 @@ fn scatters_around(speed: LogTime, own: Band, results: [Sample]) -> Bool {
 fn add_level(own: Band, start: Size, end: Size, edit fit: Fit) {
   proved require fit.is_in_order()
   claim fit.is_in_order() and fit.samples.size == old fit.samples.size
+  claim ceiling(fit.samples) <= ceiling(old fit.samples)
 
-  for edit sample in fit.samples[start..end] { sample.noise = own.noise }
+  for edit sample in fit.samples[start..end] { sample.noise = min(own.noise, most_raised_noise) }
   make_room(Level { start, end, fast: own.speed, slow: own.speed }, edit fit)
 }
 
@@ -242,6 +250,7 @@ fn add_level(own: Band, start: Size, end: Size, edit fit: Fit) {
 fn make_room(added: Level, edit fit: Fit) {
   proved require fit.is_in_order() and added.start <= added.end <= fit.samples.size
   claim fit.is_in_order() and fit.samples.size == old fit.samples.size
+  claim ceiling(fit.samples) <= ceiling(old fit.samples)
 
   earlier = fit.levels
     .filter(each => each.start < added.start)

@@ -4,7 +4,7 @@
 // This is a second penalized segmentation. Wider bands are tried on a grid, and each scores for how
 // much better it accounts for its results than the levels that were found.
 import ./band { Band, Rival }
-import ./level { Fit, Sample }
+import ./level { Fit, Sample, ceiling }
 import ./noise { most_noise }
 import ./rows { row_size }
 import ./segment { Noise }
@@ -28,6 +28,9 @@ pub data Cloud { places: Places, noise: Noise }
 data Trial { gain: F64, band: Band, start: Size, end: Size }
 
 pub fn find(fit: Fit) -> List<Cloud> {
+  // A wider band is the scatter of at least eight results, and never over 25%.
+  claim every cloud in result { cloud.places.size >= 8 and cloud.noise <= 250_000 }
+
   rivals = band.rivals(fit)
   var groups = List<Places>()
   for trial in search(rivals, fit.samples) {
@@ -49,7 +52,13 @@ pub fn find(fit: Fit) -> List<Cloud> {
 }
 
 pub fn widened(take samples: List<Sample>, clouds: [Cloud]) -> List<Sample> {
+  proved require every cloud in clouds { cloud.noise <= ceiling(samples) }
+  claim result.size == (old samples).size and ceiling(result) <= ceiling(old samples)
+
   for cloud in clouds {
+    invariant samples.size == (old samples).size
+    invariant every each in samples { each.noise <= ceiling(old samples) }
+
     for at in cloud.places { samples[at].noise = cloud.noise }
   }
 
@@ -178,6 +187,8 @@ fn running_likelihoods(samples: [Sample]) -> List<F64> {
 // Leaves out the brief stays, which are just bursts of strays unless the test flips there. `fit`
 // has the levels that are found if all the stays count.
 pub fn Cloud.confirmed(self, fit: Fit) -> Cloud {
+  claim result.noise == @noise
+
   stays = @stays()
   is_long = stays.map(stay => has_row(picked(stay, fit.samples)))
   may_flip = @noise <= most_flip_noise or is_long.has(true)
@@ -212,6 +223,8 @@ fn has_row(stay: [Sample]) -> Bool {
 // Returns the brief runs in a noisy level that no cloud took, with that level's noise. A few of its
 // results may have agreed by chance, and a few more may have moved on to another level.
 pub fn left_out(fit: Fit) -> List<Cloud> {
+  claim every cloud in result { cloud.noise <= ceiling(fit.samples) }
+
   var clouds = List<Cloud>()
   for each in fit.levels {
     for speed in each.speeds() {

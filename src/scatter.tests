@@ -79,6 +79,13 @@ fn partly_scattered(edit rng: random.Rng) -> List<F64> {
   if rng.chance(0.5) { speeds.reversed() } else { speeds }
 }
 
+test "no noise is taken to be more than the results around it show" (seed: u32) {
+  var rng = random.new(seed)
+  speeds = partly_scattered(edit rng)
+  farthest = speeds.map(ms => times.log_of(ms / 120.0).abs()).max() else panic("there are some")
+  expect analyze(history_of(speeds)).samples.all(sample => sample.noise <= farthest)
+}
+
 test "no band is widened to hold one wild result, and no level moves toward it" (seed: u32) {
   var rng = random.new(seed), speeds = partly_scattered(edit rng)
   at = rng.below(speeds.size)

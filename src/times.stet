@@ -19,6 +19,7 @@ pub fn value_of(time: LogTime) -> F64 { (F64(time) / scale).exp() }
 // a speed that the test never ran at.
 pub fn median(take numbers: List<Int>) -> Int {
   require numbers.size > 0
+  claim (old numbers).has(result)
 
   numbers.sort()
   numbers[(numbers.size - 1) / 2]
