@@ -26,7 +26,7 @@ pub fn analyze(history: History, recorded: [machine.Change] = []) -> Analysis {
   // Every build is in the stretch of exactly one level, if there are any.
   claim in_order(result.levels, history.points.size) and cover(result.levels, history.points.size)
 
-  // Every step between two levels is reported, with an exact range, and no step rests on a stray.
+  // Every step between two levels is reported, with its range and size, and none rests on a stray.
   claim result.shifts.size == max(result.levels.size - 1, 0)
   claim every at, each in result.shifts {
     each.before == result.levels[at] and each.after == result.levels[at + 1]
@@ -35,6 +35,7 @@ pub fn analyze(history: History, recorded: [machine.Change] = []) -> Analysis {
   claim every each in result.shifts {
     shift.is_exact(each, result.samples)
       and shift.is_tight(each, result.samples)
+      and shift.is_sized(each)
       and cuts.is_settled(each.before, each.after, result.samples)
       and each.before.results(result.samples).size >= 3
       and each.after.results(result.samples).size >= 3

@@ -12,6 +12,28 @@ pub type Group { pub readonly builds: Range, pub readonly members: List<Finding>
     member.shift.suspects.first <= @builds.first and @builds.last <= member.shift.suspects.last
   }
 
+// Whether it's right for `first` to come before `second`, as far as slowdowns go.
+spec fn may_precede(first: Finding, second: Finding) -> Bool {
+  second.shift.change <= 0 or first.shift.change >= second.shift.change
+}
+
+// No shift comes before a larger slowdown.
+pub spec fn is_ranked(findings: [Finding]) -> Bool {
+  every later in 0..findings.size {
+    every earlier in 0..later { may_precede(findings[earlier], findings[later]) }
+  }
+}
+
+// So it is in each group, and no group has a larger slowdown than the first of an earlier one.
+pub spec fn are_ranked(groups: [Group]) -> Bool {
+  (every group in groups { group.members.size > 0 and is_ranked(group.members) })
+    and every later in 0..groups.size {
+      every earlier in 0..later {
+        may_precede(groups[earlier].members[0], groups[later].members[0])
+      }
+    }
+}
+
 fn Group.add(edit self, member: Finding) {
   claim @members == old @members + [member]
 
@@ -29,12 +51,20 @@ pub fn gather(findings: [Finding]) -> List<Group> {
   // Every shift is in a group, and none is added.
   claim every finding in findings { result.any(group => group.members.has(finding)) }
   claim result.sum(group => group.members.size) == findings.size
+  claim if is_ranked(findings) { are_ranked(result) }
 
   builds = shared_builds(findings.map(finding => finding.shift.suspects))
   var groups = List<Group>(), by_build = Map<Build, Size>()
   for at, finding in findings {
     invariant every done in findings[..at] { groups.any(group => group.members.has(done)) }
     invariant groups.sum(group => group.members.size) == at
+    invariant if is_ranked(findings) {
+      are_ranked(groups) and every group in groups {
+        every member in group.members {
+          every next in at..findings.size { may_precede(member, findings[next]) }
+        }
+      }
+    }
 
     if by_build.get(builds[at]) is some(position) {
       groups[position].add(finding)

@@ -17,6 +17,8 @@ pub fn Report.new(take tests: List<Analysis>) -> Report {
     }
   }
 
+  claim group.are_ranked(result.groups)
+
   // Every shift is in a group, and none is added.
   claim every rank, each in result.tests {
     every shift in each.shifts {
@@ -47,6 +49,7 @@ fn findings_of(tests: [Analysis]) -> List<Finding> {
   }
 
   claim result.size == tests.sum(each => each.shifts.size)
+  claim group.is_ranked(result)
 
   var findings = List<Finding>()
   for rank, each in tests {

@@ -30,7 +30,7 @@ pub fn between(levels: [Level], samples: [Sample]) -> List<Shift> {
     shift.before == levels[at] and shift.after == levels[at + 1] and is_exact(shift, samples)
   }
 
-  claim every shift in result { is_tight(shift, samples) }
+  claim every shift in result { is_tight(shift, samples) and is_sized(shift) }
 
   var shifts = List<Shift>()
   for next in 1..levels.size { shifts.push(locate(levels[next - 1], levels[next], samples)) }
@@ -59,12 +59,20 @@ pub spec fn is_tight(shift: Shift, samples: [Sample]) -> Bool {
     }
 }
 
+// The size is the ratio of the two levels' speeds. If either flips, it's from the ratio of their
+// fast speeds to that of their slow ones.
+pub spec fn is_sized(shift: Shift) -> Bool {
+  of_fast = shift.after.fast - shift.before.fast
+  of_slow = shift.after.slow - shift.before.slow
+  min(of_fast, of_slow) <= shift.change <= max(of_fast, of_slow)
+}
+
 fn locate(before: Level, after: Level, samples: [Sample]) -> Shift {
   proved require by_build(samples) and before.end == after.start
   proved require before.start <= before.end <= after.end <= samples.size
   proved require cuts.is_settled(before, after, samples)
   claim result.before == before and result.after == after
-  claim is_exact(result, samples) and is_tight(result, samples)
+  claim is_exact(result, samples) and is_tight(result, samples) and is_sized(result)
 
   (last_old, first_new) = (before.ends(samples).1, after.ends(samples).0)
   proof cuts.strays_are_at_neither(
