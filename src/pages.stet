@@ -13,18 +13,17 @@ pub data Page { name: Text, source: Text }
 pub fn draw(report: Report) -> List<Page> {
   across = svg.build_axis(all_builds(report))
   var pages = List<Page>()
-  for page in 0..page_count(:overview, report) {
+  for page, positions in paginate(:overview, report) {
     var cards = List<svg.Card>()
     if page == 0 { cards.push(overview.timeline(report, across)) }
-    cards.append(items_on(page, :overview, report).map(at => overview.group_card(report, at)))
+    cards.append(positions.map(at => overview.group_card(report, at)))
     source =
       svg.page("Benchmark steps", words.totals(report), navigation(page, :overview, report), cards)
     pages.push(Page { name: Series.overview.file_name(page), source })
   }
 
   group_positions = report.group_positions()
-  for page in 0..page_count(:tests, report) {
-    ranks = items_on(page, :tests, report)
+  for page, ranks in paginate(:tests, report) {
     cards = ranks.map(rank => test_card.draw(report, rank, group_positions, across))
     title = "Tests {ranks[0] + 1} to {ranks[0] + ranks.size} of {report.tests.size}"
     extras = Html.join([navigation(page, :tests, report), test_card.legend(560.0, 70.0)])
@@ -48,9 +47,27 @@ fn page_count(series: Series, report: Report) -> Int {
   if series is :overview { max(full, 1) } else { full }
 }
 
-fn items_on(page: Int, series: Series, report: Report) -> List<Size> {
-  first = page * series.per_page
-  List.filled_by(min(series.per_page, item_count(series, report) - first), at => Size(first + at))
+// Returns the positions in the report of each page's groups or tests.
+fn paginate(series: Series, report: Report) -> List<List<Size>> {
+  // Taken in turn, the pages have each of them once, in the report's order.
+  claim result.size == page_count(series, report)
+  claim counts_up(result.flat_map(page => page), item_count(series, report))
+
+  count = item_count(series, report)
+  var pages = List<List<Size>>()
+  for page in 0..page_count(series, report) {
+    invariant pages.size == page
+    invariant counts_up(pages.flat_map(each => each), min(page * series.per_page, count))
+
+    first = page * series.per_page
+    pages.push(List.filled_by(min(series.per_page, count - first), at => Size(first + at)))
+  }
+
+  pages
+}
+
+spec fn counts_up(positions: [Size], count: Int) -> Bool {
+  positions.size == count and every at, position in positions { position == at }
 }
 
 // Links to the neighboring pages, and to the start of the other series.

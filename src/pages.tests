@@ -1,7 +1,9 @@
+import random
 import ./analysis
 import ./history
 import ./machine
 import ./samples { noisy, rows, steady }
+import ./summary
 
 fn drawn(results: Str) -> List<Page> {
   recorded = machine.read("build,change,tests\n11,new disk,b\n")
@@ -20,6 +22,77 @@ test "the pages have every test once, with the largest slowdown first" {
   expect source_of("tests-001.svg", pages).count("class='name'") == 8
   expect source_of("tests-001.svg", pages).contains(">1. t8<")
   expect source_of("tests-002.svg", pages).contains(">9. t0<")
+}
+
+// A test that gets `percent` slower at `build`.
+data Planted { name: Text, build: Int, percent: Int }
+
+fn Planted.rows(self) -> Text {
+  // Milliseconds would rank these wrongly. Equal slowdowns have equal times, since each logarithm
+  // is rounded to a millionth, which would otherwise break their tie.
+  ms = F64(70 - @percent).powi(2)
+  rows(@name, steady([(@build, ms), (10, ms * F64(100 + @percent) / 100.0)]))
+}
+
+// Returns the groups, given the tests with the largest slowdown first.
+fn by_build(ranked: [Planted]) -> List<List<Planted>> {
+  ranked.group_by(each => each.build).values()
+}
+
+// Returns every label on a series of pages, from the first page to the last.
+fn labels_of(series: Str, pages: [Page]) -> List<Text> {
+  pages
+    .filter(page => page.name.starts_with(series))
+    .sorted_by(page => page.name[..])
+    .flat_map(page => page.source.split('>').filter_map(part => {
+      (label, tag) = part.cut('<')
+      if tag == "/text" or tag == "/tspan" { "{label}" } else { none }
+    }))
+}
+
+// There are enough tests and groups to fill several pages of each, and some slowdowns tie.
+test "the pages and the summary put any slowdowns in order" (seed: u32) {
+  var rng = random.new(seed)
+  planted = List.filled_by(rng.between(1, 45), at => {
+    Planted { name: "t/{at}", build: rng.between(10, 50), percent: rng.between(5, 60) }
+  })
+
+  histories = history.read("build,test,ms\n{planted.map(each => each.rows()).join("")}")
+  report = Report.new(histories.map(each => analysis.analyze(each)))
+  pages = draw(report)
+  ranked = planted.sorted_by(each => (-each.percent, each.name[..]))
+  var charts = List<Text>(), cards = List<Text>(), lines = List<Text>()
+  for at, each in ranked {
+    charts.append(["{at + 1}. {each.name}", "+{each.percent}.0% in build {each.build}"])
+  }
+
+  for at, group in by_build(ranked) {
+    heading = "Group {at + 1}: build {group[0].build}"
+    cards.push(heading)
+    lines.push(heading)
+    for each in group {
+      cards.append([each.name, "+{each.percent}.0%"])
+      lines.push("+{each.percent}.0%  {each.name}")
+    }
+  }
+
+  expect labels_of("tests", pages).filter(label => names_a_finding(label)) == charts
+  expect labels_of("overview", pages).filter(label => names_a_finding(label)) == cards
+  expect summary.text(report)
+      .lines()
+      .filter(names_a_finding)
+      .map(line => "{line.trim().cut(',').0}")
+    == lines
+  for page in pages {
+    tops = page.source.split_text("<g transform='translate(0 ")
+      .list()[1..]
+      .map(rest => rest.cut(')').0.to_float() else panic("a card has a top"))
+    for at in 1..tops.size { expect tops[at - 1] < tops[at] }
+  }
+}
+
+fn names_a_finding(label: Str) -> Bool {
+  label.contains("t/") or label.contains("%") or label.starts_with("Group")
 }
 
 test "each shift's flag has its size, its suspects, its group and any machine change" {

@@ -51,6 +51,8 @@ pub fn flip_change(shift: Shift) -> Str? {
 }
 
 pub fn machine_label(changes: [machine.Change]) -> Text? {
+  claim (result is none) == changes.is_empty()
+
   if changes.is_empty() { return none }
   "machine change: {changes.map(each => each.note).join("; ")}"
 }
