@@ -24,10 +24,6 @@ pub proof fn strays_are_at_neither(owner: Level, neighbor: Level, inward: [Sampl
   require 0 <= count <= inward.size and owes_nothing(owner, neighbor, inward)
   require every at in 0..count { not inward[at].is_at(owner) }
   claim every at in 0..count { not inward[at].is_at(neighbor) }
-
-  prove surplus(owner, neighbor, inward[..count]) <= 0
-  prove inward[..count].count(each => each.is_at(owner)) == 0
-  prove every each in inward[..count] { not each.is_at(neighbor) }
 }
 
 // Drops the levels that don't last, has the rest cover all the samples, and mends their cuts.
@@ -107,8 +103,6 @@ fn owed(owner: Level, neighbor: Level, inward: [Sample]) -> Size {
   for at, sample in inward {
     invariant gain == surplus(owner, neighbor, inward[..at])
     invariant 0 <= best_count <= at and best_gain == surplus(owner, neighbor, inward[..best_count])
-    invariant (best_count > 0) == (best_gain > 0)
-    invariant every count in 0..=at { surplus(owner, neighbor, inward[..count]) <= best_gain }
 
     if owner.holds(sample) { gain -= 1 } else if neighbor.holds(sample) { gain += 1 }
     if gain > best_gain {

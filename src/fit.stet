@@ -90,8 +90,6 @@ fn refined(proposed: [Level], samples: [Sample]) -> List<Level> {
 
   // A round may move a cut after it has judged that step, so one calm round isn't enough.
   while calm_rounds < 2 {
-    invariant in_order(found, samples.size)
-
     count = found.size
     var joined = join_alike(found.map(each => settled(each, samples)), samples)
     if joined.size == count { joined = flips.join_chains(joined, samples) }
@@ -111,7 +109,6 @@ fn propose(samples: [Sample], start: Size, end: Size, gaps: [LogTime]) -> List<L
   pieces = segment.divide(stretch.map(each => each.time), stretch.map(each => each.noise), gaps)
   for at, piece in pieces {
     invariant in_order(proposed, if at == 0 { start } else { start + pieces[at - 1].end })
-    invariant every each in proposed { start <= each.start }
 
     candidate = Level {
       start: start + piece.start,
@@ -152,7 +149,6 @@ fn join_alike(levels: [Level], samples: [Sample]) -> List<Level> {
   steps = evidence.of_steps(levels, samples)
   var kept = List<Level>(), at = 0
   while at < levels.size {
-    invariant 0 <= at <= levels.size
     invariant in_order(kept, if at < levels.size { levels[at].start } else { samples.size })
 
     is_weak = at < steps.size and steps[at] < needed

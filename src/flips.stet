@@ -98,13 +98,10 @@ pub fn join_chains(levels: [Level], samples: [Sample]) -> List<Level> {
   needed = evidence.needed(levels, samples)
   var kept = List<Level>(), first = 0
   while first < levels.size {
-    invariant 0 <= first <= levels.size
     invariant in_order(kept, if first < levels.size { levels[first].start } else { samples.size })
 
     var last = first + 1
     while last + 1 < levels.size and comes_back(levels[last - 1..last + 2], needed, samples) {
-      invariant last == first + 1 or first < last < levels.size
-
       last += 1
     }
 

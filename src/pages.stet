@@ -56,7 +56,6 @@ fn paginate(series: Series, report: Report) -> List<List<Size>> {
   count = item_count(series, report)
   var pages = List<List<Size>>()
   for page in 0..page_count(series, report) {
-    invariant pages.size == page
     invariant counts_up(pages.flat_map(each => each), min(page * series.per_page, count))
 
     first = page * series.per_page

@@ -56,7 +56,6 @@ pub fn widened(take samples: List<Sample>, clouds: [Cloud]) -> List<Sample> {
   claim result.size == (old samples).size and ceiling(result) <= ceiling(old samples)
 
   for cloud in clouds {
-    invariant samples.size == (old samples).size
     invariant every each in samples { each.noise <= ceiling(old samples) }
 
     for at in cloud.places { samples[at].noise = cloud.noise }

@@ -66,8 +66,6 @@ pub fn divide(times: [LogTime], noises: [Noise], gaps: [LogTime] = []) -> List<P
   shapes.push((0, Map()))
   for gap in gaps { shapes.push((gap, Map())) }
   for at, time in times {
-    invariant bests.size == at
-
     // No score is negative, so the latest restart is the best one, and a level that the results in
     // between didn't touch has missed nothing.
     restart_score = best.score - penalty
@@ -105,7 +103,6 @@ fn trace_back(bests: [Ending]) -> List<Piece> {
 
   var pieces = List<Piece>(), end = bests.size
   while end > 0 {
-    invariant 0 <= end <= bests.size
     invariant every each in pieces { end <= each.start <= each.end <= bests.size }
     invariant every j in 0..pieces.size {
       every i in 0..j { pieces[j].end <= pieces[i].start }
