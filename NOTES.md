@@ -3,6 +3,7 @@
 ## Open questions
 - Should a level's speed be the plain geometric mean even where its noise changes along it? It is if no build is over twice as noisy as the quietest. Noisier ones count for less, or they could pull the band off the quiet ones.
 - Is a clear row of eight still a level if the results after it go on scattering on both sides of the old speed? It's taken as more scatter, unless their mean has moved too.
+- May a clear row have any strays? Rule 8 could mean none, but then one wild result would widen a quiet level's band, against rule 7. So up to a quarter of a row may stay strays, if the rest agree closely. More than that are taken as its scatter.
 
 ## Rules that must always hold
 1. A suspect range runs exactly from the build after the last measurement at the old level through the first at the new.
@@ -25,8 +26,9 @@
 - Tests with only speedups follow the slowdowns, largest first. Then come those that flip, and then the rest. Ties go by name.
 - A slowdown keeps its rank if it was later undone, or coincides with a machine change.
 - A stray is at neither level, so it clears no build. Where a result could be either the last at the old level or a stray, it's taken as the last.
+- Strays just beside a noisier level are at it if they fit its band and are well clear of the quiet one's, even with a wild result in between.
 - A slow drift is shown as a series of small steps.
-- Noise is taken to be at least 0.1%, at least half of the timer's tick, and at most a factor of two.
+- Noise is taken to be at least 0.1%, at least half of the timer's tick, and at most a factor of two. The level that's made of a row has at most 37.1%, even if it runs on into wilder results.
 - A test flips if it changes between the same two speeds at least six times, with few results between them. A second speed that's rarer than about one result in eight may be shown as strays.
 - Each speed of a test that flips has its own band. One with over 14% of noise is shown as strays, unless the test once stays there for eight builds.
 - Starting or stopping flipping is a shift. Its range ends at the first result at the new speed, or starts after the last at the lost one, so the cause may be a few builds outside it.
