@@ -109,3 +109,8 @@ test "one stray hardly ever makes a step that a gap in its place wouldn't" {
 
   expect tipped <= 3
 }
+
+test "a very quiet test that gets very noisy hasn't shifted" {
+  flat = steady([(200, 100.0)])
+  expect is_steady(analyze(history_of(noisy(flat, 0.1, 1) + noisy(flat, 30.0, 2))))
+}
