@@ -23,6 +23,17 @@ test "the noise may change along a history" {
   expect percent_at(speeds, 180).is_near(1.0, 0.3) and percent_at(speeds, 220).is_near(5.0, 1.5)
 }
 
+test "each long stretch has its own noise, however much they differ" {
+  seed = each(0..3)
+  flat = steady([(200, 100.0)])
+  quiet = each(0.1, 0.3, 1.0)
+  loud = each(5.0, 10.0, 20.0, 30.0, 50.0)
+  (first, second) = each((quiet, loud), (loud, quiet))
+  speeds = noisy(flat, first, seed) + noisy(flat, second, seed + 100)
+  expect (percent_at(speeds, 180) / first).is_near(1.0, 0.3)
+  expect (percent_at(speeds, 220) / second).is_near(1.0, 0.3)
+}
+
 test "noise that changes at a step changes exactly there" {
   seed = each(0..10)
   speeds = noisy(steady([(200, 100.0)]), 4.0, seed) + noisy(steady([(200, 150.0)]), 1.0, seed + 100)
