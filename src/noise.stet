@@ -59,11 +59,13 @@ fn may_be_luck(own: Noise, usual: Noise, size: Int) -> Bool {
 // Returns the likeliest point for the noise to change at. A jump that's too large for either noise
 // may be a step, and whatever moves the level often changes the noise too, so it gets a head start.
 fn change_of_noise(points: [Point], before: Noise, after: Noise) -> Size {
+  // The cap keeps one stray from deciding, but a large jump still has to favor the higher noise.
+  cap = max(5.0, (F64(before) / F64(after)).ln().abs() + 2.0)
   var total = 0.0, best = 0.0, cut = 0, is_at_step = false
   for at, jump in jumps(points, 1) {
     may_be_step = jump > 4 * max(before, after)
     if not may_be_step {
-      total += log_likelihood(jump, before) - log_likelihood(jump, after)
+      total += log_likelihood(jump, before, cap) - log_likelihood(jump, after, cap)
     }
 
     merit = if may_be_step { total + 8.0 } else { total }
@@ -78,9 +80,8 @@ fn change_of_noise(points: [Point], before: Noise, after: Noise) -> Size {
   if before > after { min(cut + margin, points.size) } else { max(cut - margin, 0) }
 }
 
-// The cap keeps one stray from deciding.
-fn log_likelihood(jump: LogTime, noise: Noise) -> F64 {
-  -F64(noise).ln() - min((F64(jump) / F64(noise)).powi(2) / 4.0, 5.0)
+fn log_likelihood(jump: LogTime, noise: Noise, cap: F64) -> F64 {
+  -F64(noise).ln() - min((F64(jump) / F64(noise)).powi(2) / 4.0, cap)
 }
 
 // Divides a history where its noise changes, by segmenting the logarithms of its jumps.
