@@ -123,6 +123,14 @@ test "no test is blamed for each flip, among gaps and wild results" (seed: u32) 
   expect found.flips() and 2 * found.shifts.size < count
 }
 
+test "a short history flips, though a few of its results happen to agree closely" {
+  speeds = samples.written("""
+    120.1 264.3 119.9 261.9 120.0 274.1 119.4 267.4 119.5 268.9 119.4 13.1 260.8 120.8 268.0 120.8
+    271.8
+    """)
+  expect analyze(history_of(speeds)).pattern() == [true]
+}
+
 test "a test whose two bands overlap is seldom blamed on builds" {
   shift_counts = List.filled_by(400, seed => {
     speeds = stays(20, 4, 18, seed).map(ms => if ms < 150.0 { 100.0 } else { 104.0 })
