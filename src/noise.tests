@@ -16,6 +16,16 @@ test "flips don't count as noise" {
   expect percent_at(noisy(speeds, 2.0, seed), 250).is_near(2.0, 0.4)
 }
 
+test "a few results that agree by chance don't set a short history's noise" {
+  var too_low = 0
+  for seed in 0..5_000 {
+    speeds = noisy(with_flips(steady([(12 + seed % 9, 100.0)]), 2.0, 1.0, seed), 2.0, seed)
+    if percent_at(speeds, 0) < 0.6 { too_low += 1 }
+  }
+
+  expect too_low == 0
+}
+
 test "the noise may change along a history" {
   seed = each(0..10)
   flat = steady([(200, 100.0)])
