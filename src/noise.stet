@@ -114,9 +114,12 @@ fn steady_noise(points: [Point]) -> Noise {
   var noise = least
   if not sizes.is_empty() {
     noise = max(sizes[sizes.size / 4] * 100 / 45, least)
+
+    // A few jumps may be tiny by chance, and the cluster mustn't shrink to those.
+    least_count = min(trusted_size, sizes.size / 2)
     for _ in 0..8 {
       small_count = sizes.partition_point(size => size * 100 <= noise * 283)
-      noise = max(sizes[small_count / 2] * 100 / 90, least)
+      noise = max(sizes[max(small_count, least_count) / 2] * 100 / 90, least)
     }
 
     // Now that the cluster is found, its mean square gives a steadier estimate than its median.
