@@ -81,3 +81,8 @@ test "a step to a quieter machine doesn't make steps in the noise before it" {
     expect starts(speeds).size == 2
   }
 }
+
+test "a step is found after a time that was too short for its timer" {
+  found = of(history_of(steady([(200, 2.0), (30, 100.0), (30, 120.0)]), 0).points)
+  expect found.levels.map(each => Int(each.start)) == [0, 200, 230]
+}
