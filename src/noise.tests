@@ -55,5 +55,14 @@ test "a coarse timer's ticks count as noise, however they're written" {
   expect 2.4 <= percent_at(speeds, 150, each(0, 3)) <= 6.0
 }
 
+test "a timer's tick counts for less at a longer time" {
+  (short, long) = (each(1.0, 2.0, 5.0, 10.0), each(100.0, 250.0, 500.0))
+  (first, second) = each((short, long), (long, short))
+  speeds = steady([(each(40, 200), first), (each(40, 200), second)])
+  for at in [0, speeds.size - 1] {
+    expect percent_at(speeds, at, 0).is_near(50.0 * (1.0 + 1.0 / speeds[at]).ln(), 0.01)
+  }
+}
+
 expect percent_at(steady([(50, 100.0)]), 25) == 0.1
 expect percent_at([100.0], 0) == 0.1
