@@ -88,12 +88,15 @@ fn log_likelihood(jump: LogTime, noise: Noise, cap: F64) -> F64 {
 fn stretches(points: [Point]) -> List<segment.Piece> {
   sizes = List.filled_by(points.size, at => {
     jump = (points[at].time - points[max(at - 1, 0)].time).abs()
-    log_of(F64(max(jump, least_noise)))
+    log_of(F64(max(jump, least_for(points[at].tick))))
   })
 
   // The logarithm of a normal variable's size varies this much, whatever its scale.
   segment.divide(sizes, List.filled(sizes.size, Noise(1_200_000)))
 }
+
+// A timer can't show less noise than half of its tick.
+fn least_for(tick: LogTime) -> Noise { max(tick / 2, least_noise) }
 
 // Returns how far each time is from the one `lag` before it.
 fn jumps(points: [Point], lag: Int) -> List<LogTime> {
@@ -104,7 +107,7 @@ fn steady_noise(points: [Point]) -> Noise {
   claim result <= most_noise
 
   tick = max(median(points.map(point => point.tick)), hidden_tick(points))
-  least = max(tick / 2, least_noise)
+  least = least_for(tick)
   var sizes = List<LogTime>()
   for lag in 1..=neighbors { sizes.append(jumps(points, lag)) }
   sizes.sort()
