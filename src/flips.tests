@@ -77,6 +77,12 @@ test "slow flips don't hide a slowdown that then lasts" {
   expect found.pattern() == [true, false] and found.shifts[0].change > 0
 }
 
+test "a slowdown that lasts isn't hidden by three reverts on the way" {
+  reverts = steady(List.filled_by(6, at => (10, if at % 2 == 0 { 130.0 } else { 100.0 })))
+  found = analyze(history_of(steady([(200, 100.0)]) + reverts + steady([(200, 130.0)])))
+  expect found.pattern() == [false, true, false] and found.shifts.all(shift => shift.change > 0)
+}
+
 // Gives the results at 120 ms one noise, and those at 180 ms another.
 fn unevenly(speeds: [F64], fast_percent: F64, slow_percent: F64, seed: Int) -> List<F64> {
   (fast, slow) = (noisy(speeds, fast_percent, seed), noisy(speeds, slow_percent, seed + 1_000))
