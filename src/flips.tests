@@ -97,6 +97,23 @@ fn stays(count: Int, shortest: Int, longest: Int, seed: Int) -> List<F64> {
   }))
 }
 
+test "a test that ends up slower for good is reported, however it flipped on the way" {
+  var missed = 0
+  for seed in 0..200 {
+    var rng = random.new(seed)
+    (shortest, longest) = one_of([(1, 3), (2, 8), (8, 14), (20, 40)], edit rng)
+    flipped = stays(2 * rng.between(1, 6), shortest, longest, seed).reversed()
+    [before, after] = [120.0, 180.0].map(ms => {
+      steady([(2 * flipped.size + rng.between(30, 100), ms)])
+    }) else panic("there are two ends")
+
+    found = analyzed(before + flipped + after, seed)
+    if not is_about(found.shifts.sum(shift => shift.change), 1.5) { missed += 1 }
+  }
+
+  expect missed <= 2
+}
+
 fn just_flips(speeds: [F64]) -> Bool {
   analyze(history_of(speeds)).levels is [only]
     and (times.value_of(only.fast) / 120.0).is_near(1.0, 0.03)
