@@ -32,6 +32,7 @@
 - A test flips if it changes between the same two speeds at least six times, with few results between them. A second speed that's rarer than about one result in eight may be shown as strays.
 - Each speed of a test that flips has its own band. One with over 14% of noise is shown as strays, unless the test once stays there for eight builds.
 - Starting or stopping flipping is a shift. Its range ends at the first result at the new speed, or starts after the last at the lost one, so the cause may be a few builds outside it.
+- Flips that lead from one steady speed to the other, where each lasts longer than all the flips, are two shifts: starting to flip, and stopping. They share the change between them.
 - The size of a shift in a test that flips weighs its two speeds by how often it's at each.
 - The build that's in the most suspect ranges makes a group first, of slowdowns and speedups alike. A lone shift is a group too.
 - The overview lists eight shifts of each group, and the summary lists them all.

@@ -41,6 +41,7 @@ fn for_wandering(levels: [Level], samples: [Sample]) -> F64 {
 // Returns the evidence for the step from each level to the next.
 pub fn of_steps(levels: [Level], samples: [Sample]) -> List<F64> {
   List.filled_by(levels.size - 1, at => {
+    if is_passage(at, levels) or is_passage(at + 1, levels) { return F64.infinity() }
     (before, after) = (levels[at], levels[at + 1])
 
     // A step that undoes the last one, or that the next one undoes, may be one of many flips.
@@ -49,6 +50,16 @@ pub fn of_steps(levels: [Level], samples: [Sample]) -> List<F64> {
     may_flip = undoes or is_undone or before.flips() or after.flips()
     of_step(before, after, samples, is_one_way: not may_flip)
   })
+}
+
+// Whether the level at `at` flips only on the way from one of its speeds to the other, each of
+// which lasts longer than all the flipping. One such stay may be luck, but one at each end isn't.
+fn is_passage(at: Int, levels: [Level]) -> Bool {
+  before = levels.get(at - 1) else return false
+  after = levels.get(at + 1) else return false
+  middle = levels[at]
+  middle.speed_nearest(before.fast) != middle.speed_nearest(after.fast)
+    and [before, after].all(end => not end.flips() and end.size() > middle.size())
 }
 
 // Whether `third` is less than half as far from `first` as `second` is.
