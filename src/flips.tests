@@ -71,6 +71,12 @@ test "a test that stays at each speed for dozens of builds still flips" {
   expect analyzed(speeds, each(0..20)).pattern() == [true]
 }
 
+test "six changes are flipping, though one stay is too brief to be a level" {
+  lengths = [30, 25, 35, 3, 30, 28, 32]
+  speeds = steady(List.filled_by(7, at => (lengths[at], if at % 2 == 0 { 100.0 } else { 130.0 })))
+  expect analyze(history_of(speeds)).pattern() == [true]
+}
+
 test "slow flips don't hide a slowdown that then lasts" {
   flipped = steady(List.filled_by(8, at => (40, if at % 2 == 0 { 100.0 } else { 130.0 })))
   found = analyzed(flipped + steady([(2_000, 130.0)]), each(0..5))
