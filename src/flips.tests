@@ -120,6 +120,27 @@ test "a test that ends up slower for good is reported, however it flipped on the
   expect missed <= 2
 }
 
+test "a test with just enough changes flips, wherever its brief stay is" {
+  count = each(7, 8)
+  (brief, length) = (each(0..count), each(2..6))
+  usual = each(15, 40)
+  speeds = steady(List.filled_by(count, at => {
+    (if at == brief { length } else { usual }, if at % 2 == 0 { 120.0 } else { 180.0 })
+  }))
+
+  expect just_flips(noisy(speeds, 1.0, brief))
+}
+
+test "lone strays at the other speed don't turn steps into flips" {
+  count = each(2..=6)
+  var speeds = stays(count, 40, 40, 0)
+  for stay in 0..count {
+    speeds[40 * stay + 20] = if stay % 2 == 0 { 180.0 } else { 120.0 }
+  }
+
+  expect analyze(history_of(speeds)).pattern() == List.filled(count, false)
+}
+
 fn just_flips(speeds: [F64]) -> Bool {
   analyze(history_of(speeds)).levels is [only]
     and (times.value_of(only.fast) / 120.0).is_near(1.0, 0.03)
