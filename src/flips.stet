@@ -12,6 +12,9 @@ const widest_span = 64
 
 data Jump { at: Size, size: LogTime, noise: LogTime }
 
+// Some of a level's members in a row that are at the same one of its speeds.
+data Stay { speed: LogTime, size: Size }
+
 // Returns the sizes of the large jumps that the test makes over and over.
 pub fn likely_gaps(samples: [Sample]) -> List<LogTime> {
   var jumps = List<Jump>(), gaps = List<LogTime>()
@@ -53,8 +56,12 @@ fn are_frequent(jumps: [Jump]) -> Bool {
 
 // Whether a level really goes back and forth between its speeds, and doesn't just step once.
 pub fn is_convincing(candidate: Level, samples: [Sample]) -> Bool {
-  stays = candidate.members(samples).chunks_by(member => candidate.speed_nearest(member.time))
-  stays.size > least_flips and has_valley(candidate, samples)
+  stays_of(candidate, samples).size > least_flips and has_valley(candidate, samples)
+}
+
+fn stays_of(during: Level, samples: [Sample]) -> List<Stay> {
+  speeds = during.members(samples).map(member => during.speed_nearest(member.time))
+  speeds.chunks_by(speed => speed).map(run => Stay { speed: run[0], size: run.size })
 }
 
 // Whether few results lie between a level's speeds. Noise with a long tail has no such valley. It's
@@ -106,7 +113,8 @@ pub fn join_chains(levels: [Level], samples: [Sample]) -> List<Level> {
     }
 
     kept.push(levels[first])
-    if last - first >= least_flips and as_one(levels[first + 1..last], samples) is some(joined) {
+    is_long = last < levels.size and has_enough_flips(levels[first..last + 1], samples)
+    if is_long and as_one(levels[first + 1..last], samples) is some(joined) {
       kept.push(joined)
       first = last
     } else {
@@ -120,6 +128,19 @@ pub fn join_chains(levels: [Level], samples: [Sample]) -> List<Level> {
 // Whether the third of three levels is back at the first one's speed.
 fn comes_back(three: [Level], needed: F64, samples: [Sample]) -> Bool {
   not three.any(each => each.flips()) and evidence.of_step(three[0], three[2], samples) < needed
+}
+
+// A chain may be two flips short because one stay was too brief to be a level. It has to be more
+// than a lone stray.
+fn has_enough_flips(chain: [Level], samples: [Sample]) -> Bool {
+  claim if result { chain.size >= 5 }
+
+  if chain.size > least_flips { return true }
+  if chain.size + 2 <= least_flips { return false }
+  whole = as_one(chain, samples) else return false
+  var stays = stays_of(whole, samples).filter(stay => stay.size > 1)
+  stays.dedup_by(stay => stay.speed)
+  stays.size > least_flips
 }
 
 fn as_one(chain: [Level], samples: [Sample]) -> Level? {
