@@ -29,6 +29,12 @@ test "a shift of both speeds is found among the flips" {
   expect found.shifts[0].suspects.has(150) and is_about(found.shifts[0].change, 1.1)
 }
 
+test "a recent slowdown of both speeds isn't a speedup" {
+  recent = [110.0, 110.0, 110.0, 143.0, 110.0, 110.0, 110.0, 143.0, 143.0, 110.0]
+  found = analyze(history_of(flipping([(200, 100.0)], 0.5, 1) + recent))
+  expect found.shifts is [only] and is_about(only.change, 1.1) and only.after.flips()
+}
+
 test "a shift of only the slow speed is found" {
   seed = each(0..20)
   later = with_flips(steady([(150, 100.0)]), 1.6, 0.5, seed + 100)
