@@ -35,6 +35,25 @@ test "a recent slowdown of both speeds isn't a speedup" {
   expect found.shifts is [only] and is_about(only.change, 1.1) and only.after.flips()
 }
 
+test "a brief shift of both speeds is nearly always one shift of that size, at either end" {
+  (ratio, size, is_first) = (each(0.5, 0.9, 1.1, 2.0), each(8, 12, 20), each(false, true))
+  var wrong = 0
+  for seed in 0..50 {
+    speeds = noisy(flipping([(150, 100.0), (size, 100.0 * ratio)], 0.5, seed), 1.0, seed)
+    found = analyze(history_of(if is_first { speeds.reversed() } else { speeds }))
+    expected = times.log_of(if is_first { 1.0 / ratio } else { ratio })
+    if not (found.shifts is [only] and (only.change - expected).abs() < 20_000) { wrong += 1 }
+  }
+
+  expect wrong <= 2
+}
+
+test "a test that has stopped flipping can step by as much as it used to flip" {
+  size = each(40, 200)
+  speeds = stays(12, 10, 30, each(0..5)) + steady([(size, 60.0), (size, 90.0)])
+  expect analyze(history_of(speeds)).pattern() == [true, false, false]
+}
+
 test "a shift of only the slow speed is found" {
   seed = each(0..20)
   later = with_flips(steady([(150, 100.0)]), 1.6, 0.5, seed + 100)
