@@ -30,6 +30,7 @@
 - A slow drift is shown as a series of small steps.
 - Noise is taken to be at least 0.1%, at least half of the timer's tick, and at most a factor of two. The level that's made of a row has at most 37.1%, even if it runs on into wilder results.
 - A test flips if it changes between the same two speeds at least six times, with few results between them. Where its stays are long, two of those changes may be a visit of only two to five builds, but a lone result doesn't count. A second speed that's rarer than about one result in eight may be shown as strays.
+- When both speeds shift by the same ratio, the test still flips without six more changes, if each new speed has one result in eight and no stay of over eight builds outlasts the old ones. Until it has been at both, it's said to stop flipping, and the shift's sign may be wrong.
 - Each speed of a test that flips has its own band. One with over 14% of noise is shown as strays, unless the test once stays there for eight builds.
 - Starting or stopping flipping is a shift. Its range ends at the first result at the new speed, or starts after the last at the lost one, so the cause may be a few builds outside it.
 - Flips that lead from one steady speed to the other, where each lasts longer than all the flips, are two shifts: starting to flip, and stopping. They share the change between them.

@@ -37,9 +37,9 @@ pub fn of(points: [Point]) -> Fit {
   if widen(edit draft) { _ = widen(edit draft) }
   rows.separate(edit draft)
 
-  // The rows may be the stays of a test that flips.
-  chained = flips.join_chains(draft.levels, draft.samples)
-  if chained.size < draft.levels.size {
+  // The rows, and the brief levels beside flips, may be the stays of a test that flips.
+  chained = flips.join_chains(flips.carry_on(draft.levels, draft.samples), draft.samples)
+  if chained != draft.levels {
     draft.levels = refined(chained, draft.samples)
     rows.separate(edit draft)
   }

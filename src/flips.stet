@@ -10,6 +10,9 @@ const least_flips = 6
 // The segmentation only prefers two speeds where that many flips come within this many samples.
 const widest_span = 64
 
+// A stay of up to this many builds is no surprise in any test that flips.
+const brief_stay = 8
+
 data Jump { at: Size, size: LogTime, noise: LogTime }
 
 // Some of a level's members in a row that are at the same one of its speeds.
@@ -156,4 +159,65 @@ fn as_one(chain: [Level], samples: [Sample]) -> Level? {
   }.centered(samples)
 
   if has_valley(joined, samples) { joined } else { none }
+}
+
+// When both speeds shift, the test may not have flipped enough at the new ones to be convincing.
+// This joins each run of steady levels that's the flipping beside it, carried on at other speeds.
+pub fn carry_on(levels: [Level], samples: [Sample]) -> List<Level> {
+  proved require in_order(levels, samples.size)
+  claim in_order(result, samples.size)
+
+  var kept = List<Level>(), first = 0
+  while first < levels.size {
+    invariant in_order(kept, if first < levels.size { levels[first].start } else { samples.size })
+
+    var end = first
+    while end < levels.size and not levels[end].flips() { end += 1 }
+
+    // The strays after the last level may be at the run's other speed.
+    start = if kept.last() is some(last) { last.ends(samples).1 + 1 } else { 0 }
+    models = [first - 1, end].filter_map(at => copy levels.get(at)).filter(each => each.flips())
+    if end > first and as_flipping(levels[first..end], start, models, samples) is some(joined) {
+      if not kept.is_empty() { kept[kept.size - 1].end = start }
+      kept.push(joined)
+      first = end
+    } else {
+      kept.push(levels[first])
+      first += 1
+    }
+  }
+
+  kept
+}
+
+// Returns the run as one level whose speeds are as far apart as a model's, if that fits.
+fn as_flipping(run: [Level], start: Size, models: [Level], samples: [Sample]) -> Level? {
+  claim if result is some(joined) {
+    joined.start == start and joined.end == run[run.size - 1].end
+  }
+
+  end = run[run.size - 1].end
+  for model in models {
+    gap = model.slow - model.fast
+    for fast in [run[0].fast, run[0].fast - gap] {
+      joined = Level { start, end, fast, slow: fast + gap }.centered(samples)
+      has_each = run.all(each => mostly_holds(joined, each.members(samples)))
+      if has_each and flips_like(model, joined, samples) { return joined }
+    }
+  }
+
+  none
+}
+
+fn mostly_holds(candidate: Level, samples: [Sample]) -> Bool {
+  2 * samples.count(sample => candidate.holds(sample)) > samples.size
+}
+
+// Neither speed may be rare enough to be strays, and a long stay that outlasts the model's is a
+// step.
+fn flips_like(model: Level, candidate: Level, samples: [Sample]) -> Bool {
+  longest = stays_of(model, samples).map(stay => stay.size).max() else panic("a level has members")
+  candidate.speeds().all(speed => 8 * candidate.members_at(speed, samples).size >= candidate.size())
+    and stays_of(candidate, samples).all(stay => stay.size <= max(longest, brief_stay))
+    and has_valley(candidate, samples)
 }
