@@ -172,6 +172,15 @@ test "a row is found after a test that flips" {
   expect ranges(found) == [(80, 80)] and not found.levels[1].flips()
 }
 
+test "a row is found after a test that was drifting" {
+  times = """
+    100.3 102.6 105.9 109.4 112.2 115.9 119.5 122.7 126.2 130.6 134.8 138.2 142.4 147.6 151.0
+    155.6 161.6 164.5 170.7 174.3 180.3 186.9 192.3 196.8 203.0 209.4 214.8 222.5 230.3 234.7
+    360.6 506.9 476.9 636.3 473.9 481.8 471.8 418.4
+    """
+  expect ranges(analyze(history_of(written(times)))).has((30, 30))
+}
+
 test "results that are too few, too wild or on both sides aren't a row" {
   burst: List<F64> = each(
     copy widest_row[1..],
