@@ -181,6 +181,21 @@ test "a row is found after a test that was drifting" {
   expect ranges(analyze(history_of(written(times)))).has((30, 30))
 }
 
+test "a doubling or halving is nearly always found, whatever drift is beside it" {
+  (drift, ratio, is_first) =
+    (each(0.97, 0.99, 1.005, 1.02, 1.03), each(0.5, 2.0), each(false, true))
+  slope = List.filled_by(30, at => 120.0 * drift.pow(F64(at)))
+  edge = (if ratio > 1.0 { slope.max() } else { slope.min() }) else panic("there are 30")
+  var missed = 0
+  for seed in 0..50 {
+    speeds = noisy(slope, 0.3, seed) + noisy(steady([(8, edge * ratio)]), 10.0, seed + 100)
+    shifts = analyze(history_of(if is_first { speeds.reversed() } else { speeds })).shifts
+    if not shifts.any(shift => shift.suspects.has(if is_first { 8 } else { 30 })) { missed += 1 }
+  }
+
+  expect missed <= 2
+}
+
 test "results that are too few, too wild or on both sides aren't a row" {
   burst: List<F64> = each(
     copy widest_row[1..],
