@@ -27,7 +27,7 @@
 - A slowdown keeps its rank if it was later undone, or coincides with a machine change.
 - A stray is at neither level, so it clears no build. Where a result could be either the last at the old level or a stray, it's taken as the last.
 - Strays just beside a noisier level are at it if they fit its band and are well clear of the quiet one's, even with a wild result in between.
-- A slow drift is shown as a series of small steps.
+- A slow drift is shown as a series of small steps. One that fills a short history, of 30 builds or so, is taken for noise around one level.
 - Noise is taken to be at least 0.1%, at least half of the timer's tick, and at most a factor of two. The level that's made of a row has at most 37.1%, even if it runs on into wilder results.
 - A test flips if it changes between the same two speeds at least six times, with few results between them. Where its stays are long, two of those changes may be a visit of only two to five builds, but a lone result doesn't count. A second speed that's rarer than about one result in eight may be shown as strays.
 - When both speeds shift by the same ratio, the test still flips without six more changes, if each new speed has one result in eight and no stay of over eight builds outlasts the old ones. Until it has been at both, it's said to stop flipping, and the shift's sign may be wrong.

@@ -48,6 +48,7 @@ pub fn of_steps(levels: [Level], samples: [Sample]) -> List<F64> {
     undoes = levels.get(at - 1) is some(earlier) and is_back_at(after, before, earlier)
     is_undone = levels.get(at + 2) is some(later) and is_back_at(before, after, later)
     may_flip = undoes or is_undone or before.flips() or after.flips()
+    if not may_flip and are_separate(before, after, samples) { return F64.infinity() }
     of_step(before, after, samples, is_one_way: not may_flip)
   })
 }
@@ -60,6 +61,18 @@ fn is_passage(at: Int, levels: [Level]) -> Bool {
   middle = levels[at]
   middle.speed_nearest(before.fast) != middle.speed_nearest(after.fast)
     and [before, after].all(end => not end.flips() and end.size() > middle.size())
+}
+
+// Whether two steady levels both last, and keep out of each other's bands. No allowance for
+// wandering explains that away.
+fn are_separate(before: Level, after: Level, samples: [Sample]) -> Bool {
+  [(before, after), (after, before)].all(((own, other)) => {
+    band = Band { speed: own.fast, noise: own.noise_at(own.fast, samples) }
+    members = other.members(samples)
+    members.size >= long_visit
+      and not members.any(member => band.holds(member.time))
+      and visits(band, other, samples).hits < familiar_visits
+  })
 }
 
 // Whether `third` is less than half as far from `first` as `second` is.
