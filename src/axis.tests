@@ -24,3 +24,7 @@ test "every build has a place on the axis" (a: Build, b: Build) {
   expect 100.0 <= axis.middle_of(a) <= 900.001
   expect 1 <= axis.ticks().size <= 11 and axis.ticks().all(tick => builds.has(tick))
 }
+
+test "the axis of a test that takes two minutes has the right numbers" {
+  expect time_ticks(119_400.0, 121_100.0) == "1.195e5 1.200e5 1.205e5 1.210e5"
+}
