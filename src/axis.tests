@@ -1,3 +1,4 @@
+import random
 import ./words
 
 fn build_ticks(first: Build, last: Build) -> Text {
@@ -27,4 +28,17 @@ test "every build has a place on the axis" (a: Build, b: Build) {
 
 test "the axis of a test that takes two minutes has the right numbers" {
   expect time_ticks(119_400.0, 121_100.0) == "1.195e5 1.200e5 1.205e5 1.210e5"
+}
+
+test "each number on a time axis is where it says, at any size" (seed: u32) {
+  var rng = random.new(seed)
+  low = log_of(F64(10).pow(24.0 * rng.float() - 12.0))
+
+  // The plot pads its axis to at least 0.4%.
+  span = (4_000.0 * F64(10).pow(3.5 * rng.float())).to_int() else panic("that's small")
+  axis = TimeAxis { low, high: low + span, top: 0.0, bottom: 150.0 }
+  for tick in axis.ticks() {
+    expect words.round_ms(tick).to_float() is some(ms)
+      and axis.y(log_of(ms)).is_near(axis.y(tick), 0.5)
+  }
 }
