@@ -12,7 +12,7 @@ pub fn ms(time: LogTime) -> Text {
   rounding = 50  // From 9.9995 up, it's shown as 10.
   power = (time + rounding).floor_div(decade)
   if -4 <= power <= 4 { return value_of(time).to_fixed(max(3 - power, 0)) }
-  "{value_of(time - power * decade).to_fixed(2)}e{power}"
+  "{value_of(time - power * decade).to_fixed(3)}e{power}"
 }
 
 // Leaves off the zeros after a round number's point.
@@ -70,11 +70,11 @@ pub fn totals(report: Report) -> Text {
 }
 
 expect ms(times.log_of(12.3456)) == "12.35" and ms(times.log_of(45678.0)) == "45678"
-expect ms(times.log_of(0.0123)) == "0.01230" and ms(times.log_of(2.5e300)) == "2.50e300"
+expect ms(times.log_of(0.0123)) == "0.01230" and ms(times.log_of(2.5e300)) == "2.500e300"
 expect change(times.log_of(1.125)) == "+12.5%" and change(times.log_of(0.996)) == "-0.40%"
 expect change(times.log_of(25.0)) == "×25.00"
 
 expect [50.0, 0.25, 1200.0, 1e6].map(each => round_ms(times.log_of(each)))
   == ["50", "0.25", "1200", "1e6"]
 
-expect ms(times.log_of(9.9999)) == "10.00" and ms(times.log_of(1e-300)) == "1.00e-300"
+expect ms(times.log_of(9.9999)) == "10.00" and ms(times.log_of(1e-300)) == "1.000e-300"
