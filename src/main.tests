@@ -62,6 +62,14 @@ test "pages from a longer report are removed, and other files are left alone" wi
   })
 }
 
+test "results that have a page's name aren't removed" with scenarios {
+  with_results("", () => {
+    write_file("out/tests-009.svg", "build,test,ms\n1,a,5\n")
+    _ = run_command("out/tests-009.svg out")
+    expect read_file("out/tests-009.svg") == "build,test,ms\n1,a,5\n"
+  })
+}
+
 test "a folder that can't be made exits with 3" with scenarios {
   with_results("build,test,ms\n1,a,5\n", () => {
     expect run_command("in.csv in.csv").exit_code == 3
