@@ -70,6 +70,25 @@ test "results that have a page's name aren't removed" with scenarios {
   })
 }
 
+test "no input is lost, wherever it is, and only one that's in a page's place is refused"
+    with scenarios {
+  (path, exit_code) = each(
+    ("out/tests-001.svg", 3),
+    ("out/overview-001.svg", 3),
+    ("./out/overview-002.svg", 3),
+    ("out/input.csv", 0),
+    ("tests-001.svg", 0),
+  )
+  command = each("{path} out", "in.csv out --machines {path}")
+  either_input = "build,test,ms,change\n1,a,5,new disk\n"
+  with_results(either_input, () => {
+    write_file(path, either_input)
+    outcome = run_command(command)
+    expect read_file(path) == either_input
+    expect Int(outcome.exit_code) == exit_code
+  })
+}
+
 test "a folder that can't be made exits with 3" with scenarios {
   with_results("build,test,ms\n1,a,5\n", () => {
     expect run_command("in.csv in.csv").exit_code == 3
