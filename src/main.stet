@@ -32,21 +32,33 @@ fn load<T: Owned>(file: cli.File, parse: fn(Str) -> T fails sheet.Invalid) -> T 
 }
 
 // Also removes the pages that are left over from a longer report, which would pass for this one's.
-fn save_pages(folder: Path, drawn: [pages.Page]) {
+fn save_pages(folder: Path, drawn: [pages.Page], inputs: [cli.File]) {
   io.make_folders(folder)
-  for page in drawn { io.save("{folder}/{page.name}", page.source, durable: false) }
-  for name in io.list_names(folder) {
-    if page_names.is_page_name(name) and not drawn.any(page => page.name == name) {
-      io.remove("{folder}/{name}", durable: false)
+  old_names = io.list_names(folder).filter(name => page_names.is_page_name(name))
+  for input in inputs {
+    if old_names.any(name => leads_to(input, "{folder}/{name}")) {
+      fail Failure.write_failed("{input.text()}: saving the pages would replace or remove it")
     }
   }
+
+  for page in drawn { io.save("{folder}/{page.name}", page.source, durable: false) }
+  for name in old_names {
+    if not drawn.any(page => page.name == name) { io.remove("{folder}/{name}", durable: false) }
+  }
+}
+
+fn leads_to(input: cli.File, page: Path) -> Bool {
+  // A link out of the folder is denied, and saving or removing the page won't follow it either.
+  io.is_same_file(input.path(), page) catch io.Error { reason: :denied, .. } { false }
 }
 
 fn run(options: Options) {
   histories = load(options.results, history.read)
   recorded = if options.machines is some(file) { load(file, machine.read) } else { [] }
   report = Report.new(parallel.map(histories, each => analysis.analyze(each, recorded)))
-  save_pages(options.folder.path(), pages.draw(report)) catch e {
+  var inputs: List<cli.File> = [options.results]
+  if options.machines is some(file) { inputs.push(file) }
+  save_pages(options.folder.path(), pages.draw(report), inputs) catch io.Error(e) {
     fail Failure.write_failed(e.unquoted())
   }
 
