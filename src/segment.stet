@@ -36,6 +36,12 @@ pub spec fn in_order(pieces: [Piece], size: Int) -> Bool {
 // The best division so far that ends in a certain way, and its last piece's start and speeds.
 data Ending { score: Int = 0, start: Size = 0, fast: LogTime = 0, slow: LogTime = 0 }
 
+// An ending for each line of the grid, whose two speeds are `gap` apart. A noisy result touches
+// thousands of lines if another is quiet, so they're looked up a block at a time.
+data Grid { spacing: LogTime, gap: LogTime, blocks: Map<Int, List<Ending>> = Map() }
+
+const block_size = 32
+
 pub fn score(distance: LogTime, noise: Noise) -> Int {
   // No result can pay for a step, even with another's help.
   claim 0 <= result and 2 * result < penalty
@@ -62,23 +68,20 @@ pub fn divide(times: [LogTime], noises: [Noise], gaps: [LogTime] = []) -> List<P
 
   if times.is_empty() { return [] }
   spacing = grid_spacing(noises)
-  var shapes = List<(LogTime, Map<LogTime, Ending>)>(), best = Ending {}, bests = List<Ending>()
-  shapes.push((0, Map()))
-  for gap in gaps { shapes.push((gap, Map())) }
+  var grids: List<Grid> = [Grid { spacing, gap: 0 }], best = Ending {}, bests = List<Ending>()
+  for gap in gaps { grids.push(Grid { spacing, gap }) }
   for at, time in times {
     // No score is negative, so the latest restart is the best one, and a level that the results in
     // between didn't touch has missed nothing.
     restart_score = best.score - penalty
     reach = band_width * noises[at]
-    for edit (gap, by_speed) in shapes {
+    for edit grid in grids {
       // The result may be at the slow speed or at the fast one. No line is visited twice.
       var next_line = Int.min_value()
-      for middle in [time - gap, time] {
+      for middle in [time - grid.gap, time] {
         first_line = max((middle - reach).ceil_div(spacing), next_line)
         next_line = (middle + reach).floor_div(spacing) + 1
-        for line in first_line..next_line {
-          fast = line * spacing
-          edit ending = by_speed.get_or_insert(fast, Ending { fast, slow: fast + gap })
+        grid.visit(first_line, next_line, (edit ending) => {
           if restart_score > ending.score {
             ending.score = restart_score
             ending.start = at
@@ -86,7 +89,7 @@ pub fn divide(times: [LogTime], noises: [Noise], gaps: [LogTime] = []) -> List<P
 
           ending.score += score_at(time, noises[at], ending.fast, ending.slow)
           if ending.score > best.score { best = ending }
-        }
+        })
       }
     }
 
@@ -94,6 +97,22 @@ pub fn divide(times: [LogTime], noises: [Noise], gaps: [LogTime] = []) -> List<P
   }
 
   trace_back(bests)
+}
+
+// Passes `update` the ending of each line from `first` up to `end`.
+fn Grid.visit(edit self, first: Int, end: Int, update: fn(edit Ending)) {
+  (spacing, gap) = (@spacing, @gap)
+  for index in first.floor_div(block_size)..end.ceil_div(block_size) {
+    base = index * block_size
+    edit block = @blocks.get_or_insert_by(index, () => List.filled_by(block_size, offset => {
+      fast = (base + offset) * spacing
+      Ending { fast, slow: fast + gap }
+    }))
+
+    for edit ending in block[max(first - base, 0)..min(end - base, block_size)] {
+      update(edit ending)
+    }
+  }
 }
 
 // `bests[i]` is the best division of the first i + 1 points.
