@@ -148,6 +148,14 @@ test "a row is found after three quiet builds that were taken for its strays" {
   expect ranges(analyze(history_of(speeds))) == [(3, 3)]
 }
 
+test "a row isn't taken for flips with the few quiet builds before it" {
+  times = """
+    119.8 119.9 119.9 119.7 120.2 212.0 140.2 244.2 229.0 134.7 196.1 145.4 178.2 225.4 139.2
+    145.3 131.5
+    """
+  expect ranges(analyze(history_of(written(times)))) == [(5, 5)]
+}
+
 test "a wild result beside a row is at neither level" {
   expect ranges(analyze(history_of(quiet(40, 1) + [900.0] + widest_row))) == [(40, 41)]
 }
