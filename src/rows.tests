@@ -156,6 +156,19 @@ test "a row isn't taken for flips with the few quiet builds before it" {
   expect ranges(analyze(history_of(written(times)))) == [(5, 5)]
 }
 
+test "a wide row is nearly always a shift beside only a few quiet builds" {
+  (count, size, is_first) = (each(4, 5, 7), each(12, 20), each(false, true))
+  var missed = 0
+  for seed in 0..150 {
+    var rng = random.new(seed)
+    speeds = quiet(count, seed + 1_000) + List.filled_by(size, _ => 128.0 * F64(2).pow(rng.float()))
+    found = analyze(history_of(if is_first { speeds.reversed() } else { speeds }))
+    if not found.shifts.any(shift => (shift.change < 0) == is_first) { missed += 1 }
+  }
+
+  expect missed <= 1
+}
+
 test "a wild result beside a row is at neither level" {
   expect ranges(analyze(history_of(quiet(40, 1) + [900.0] + widest_row))) == [(40, 41)]
 }
