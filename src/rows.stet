@@ -116,8 +116,15 @@ fn rows_after(before: Level, limit: Size, samples: [Sample]) -> List<Row> {
         and high - low <= widest_spread
         and not near.last_items(3).any(sample => low <= sample.time <= high) {
       nearby = near.last_items(nearby_count)
-      flips = before.flips() and nearby.any(sample => before.holds(sample))
-      neighbors = if flips { copy bands } else { [band_beside(row, before, nearby)] }
+      beside = band_beside(row, before, nearby)
+
+      // A few results that the test never comes back to aren't a stay among its flips.
+      is_left_for_good = near.size < row_size
+        and samples[start..max(start + row_size, before.end)].all(
+          each => is_clear(each.time, each.time, [beside])
+        )
+      flips = before.flips() and nearby.any(sample => before.holds(sample)) and not is_left_for_good
+      neighbors = if flips { copy bands } else { [beside] }
       if is_clear(low, high, neighbors) { rows.push(Row { start, neighbors }) }
     }
 
