@@ -4,6 +4,12 @@
 - Should a level's speed be the plain geometric mean even where its noise changes along it? It is if no build is over twice as noisy as the quietest. Noisier ones count for less, or they could pull the band off the quiet ones.
 - Is a clear row of eight still a level if the results after it go on scattering on both sides of the old speed? It's taken as more scatter, unless their mean has moved too.
 - May a clear row have any strays? Rule 8 could mean none, but then one wild result would widen a quiet level's band, against rule 7. So up to a quarter of a row may stay strays, if the rest agree closely. More than that are taken as its scatter.
+- Should a wild result count as the eighth of a row? Rule 8 says so, and so it does, but seven results at +10% and one at +87% are then sized as +17%, and a wild result can complete a row that would have been no step. The alternative is to leave it out and wait for another build.
+- Does rule 2 forbid a stray from tipping a doubtful step between other results? It does so in about 1 in 1,000 partly noisy histories, and removes one about as often. The alternative is to drop wild results before the noise is estimated, which needs a fixed size for "wild".
+- Is it a shift if a test keeps its two speeds, but is at the slow one far more often? It isn't reported, even from 20% of the time to 80%. The alternative blames a build for it, with a vague range, and may mistake long stays for it.
+- Should a test that has stopped flipping stay in the summary's list of those that flip? It does, with its old speeds.
+- Should the machines file refuse a column named `test`? Unknown columns are ignored, so that slip for `tests` applies each change to every test.
+- Should `-nan`, as C prints it, be a gap? It's reported as a mistake.
 
 ## Rules that must always hold
 1. A suspect range runs exactly from the build after the last measurement at the old level through the first at the new.
