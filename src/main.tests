@@ -96,14 +96,21 @@ test "a folder that can't be made exits with 3" with scenarios {
   })
 }
 
-// Runs the command on a test named parse, whose builds start at 1. A time of "-" has no row.
-fn expect_summary(times: Str, stdout: Str, machines: Str = "") {
+// Writes each test's times as a file whose builds start at 1. A time of "-" has no row.
+fn results_of(tests: [(Str, Str)]) -> Text {
   var results = "build,test,ms\n"
-  for at, ms in times.words().list() {
-    if ms != "-" { results.add("{at + 1},parse,{ms}\n") }
+  for (name, times) in tests {
+    for at, ms in times.words().list() {
+      if ms != "-" { results.add("{at + 1},{name},{ms}\n") }
+    }
   }
 
-  with_results(results, () => {
+  results
+}
+
+// Runs the command on a test named parse.
+fn expect_summary(times: Str, stdout: Str, machines: Str = "") {
+  with_results(results_of([("parse", times)]), () => {
     write_file("machines.csv", "build,change\n{machines}")
     expect run_command("in.csv out --machines machines.csv") == CommandResult { stdout }
   })
@@ -257,6 +264,50 @@ test "a test flips even if one of its speeds is noisier" with scenarios {
 
     Tests that flip between two speeds:
       parse, 120.0/180.0 ms
+
+    """)
+}
+
+test "a wild result in a row of eight doesn't put it ahead of a larger slowdown" with scenarios {
+  parse = """
+    98.5 97.9 100.7 99.4 98.9 100.7 100.2 100.0 101.1 99.8 99.2 100.4 99.2 99.5 100.2 100.5 100.4
+    100.4 99.0 98.3 100.9 100.6 101.4 98.7 101.1 100.1 100.2 99.5 101.2 98.6 99.6 99.2 101.0 101.2
+    100.6 100.6 99.8 98.0 100.1 100.3 112.6 110.5 106.7 110.5 195.1 108.4 111.1 106.9
+    """
+  splay = "200.0 ".repeat(20) + "226.0 ".repeat(28)
+  with_results(results_of([("parse", parse), ("splay", splay)]), () => {
+    expect run_command("in.csv out") == CommandResult {
+      stdout: """
+        2 tests, 2 slowdowns, 0 speedups, 2 groups
+
+        Group 1: build 21
+          +13.0%  splay, build 21, 200.0 to 226.0 ms
+
+        Group 2: build 41
+           +9.6%  parse, build 41, 99.92 to 109.5 ms
+
+        """,
+    }
+
+    expect read_file("out/tests-001.svg") is some(page)
+      and page.contains("<title>build 45: 195.1 ms</title>")
+  })
+}
+
+test "a wild result is in neither shift of a row in the middle of a history" with scenarios {
+  times = """
+    100.1 99.4 101.3 100.6 100.2 99.6 99.3 99.7 98.6 99.3 99.9 100.3 99.9 100.0 100.2 100.5 100.2
+    99.6 99.7 99.3 107.6 108.1 195.2 109.0 111.5 111.0 112.2 108.1 99.6 100.8 98.3 100.2 99.8
+    102.5 99.3 99.6 100.8 99.6 100.5 99.5 99.3 101.2 100.7 97.9 99.4 100.2 98.1 100.3
+    """
+  expect_summary(times, """
+    1 test, 1 slowdown, 1 speedup, 2 groups
+
+    Group 1: build 21
+       +9.8%  parse, build 21, 99.88 to 109.6 ms
+
+    Group 2: build 29
+       -8.9%  parse, build 29, 109.6 to 99.87 ms
 
     """)
 }
