@@ -45,11 +45,11 @@ test "a clear row of any length and scatter is a shift each way, wherever it is"
 // A row's analysis, and the builds that the row has.
 data Placed { found: Analysis, first: Size, end: Size }
 
-// Puts quiet builds before the row, after it or both.
-fn placed(row: [F64], edit rng: random.Rng) -> Placed {
+// Puts quiet builds before the row, after it or both. They wobble by up to `percent`.
+fn placed(row: [F64], edit rng: random.Rng, percent: F64 = 0.2) -> Placed {
   (has_before, has_after) = one_of([(true, false), (false, true), (true, true)], edit rng)
   [before, after] = [has_before, has_after].map(is_there => {
-    wobbly(steady([(if is_there { rng.between(12, 60) } else { 0 }, 120.0)]), 0.2, edit rng)
+    wobbly(steady([(if is_there { rng.between(12, 60) } else { 0 }, 120.0)]), percent, edit rng)
   }) else panic("there are two sides")
 
   Placed {
@@ -233,4 +233,83 @@ test "eight builds at the next tick of a coarse timer aren't a row" {
 test "two brief steps in a quiet test stay two steps" {
   speeds = noisy(steady([(60, 100.0), (4, 110.0), (4, 120.0)]), 1.0, each(0..20))
   expect analyze(history_of(speeds)).shifts.size == 2
+}
+
+// A clear row, and the position of its lone wild result.
+data Spoiled { speeds: List<F64>, wild: Size }
+
+// The wild result is anywhere in the row, above or below the others, and often only just far enough
+// from them. The row is clear of builds at 120 ms that wobble by `percent`.
+fn draw_spoiled(count: Int, percent: F64, edit rng: random.Rng) -> Spoiled {
+  spread = one_of([1.0, 1.004, 1.015, 1.037, 1.06, 1.12], edit rng)
+  nearest = 1.0005 * spread * max(1.2, spread.powi(5))
+  ratio = nearest * (1.99 / nearest).pow(if rng.chance(0.3) { 0.0 } else { rng.float() })
+  wild = rng.below(count)
+  var ratios = List.filled_by(count - 1, _ => spread.pow(rng.float()))
+  ratios.insert(wild, ratio)
+  if rng.chance(0.5) { ratios = ratios.map(each => ratio / each) }
+  margin = (1.02 + 0.05 * percent) * one_of([1.0, 1.1, 2.5], edit rng).pow(rng.float())
+  power = one_of([1.0, -1.0], edit rng)
+  Spoiled { speeds: ratios.map(each => 120.0 * (margin * each).pow(power)), wild }
+}
+
+// Returns the row's samples, apart from the one at `wild`.
+fn Placed.others(self, wild: Size) -> List<Sample> {
+  @found.samples[@first..@end].filter(sample => sample.build != @first + wild)
+}
+
+fn Placed.levels_with(self, results: [Sample]) -> List<Level> {
+  @found.levels.filter(each => each.members(@found.samples).any(member => results.has(member)))
+}
+
+test "a lone wild result has no part in the speed or band of a clear row" (seed: u32) {
+  var rng = random.new(seed)
+  percent = one_of([0.0, 0.2, 1.0, 2.5, 5.0, 20.0], edit rng)
+  spoiled = draw_spoiled(one_of([8, 8, 9, 10, 12, 30], edit rng), percent, edit rng)
+  row = placed(spoiled.speeds, edit rng, percent)
+  (wild, others) = (row.found.samples[row.first + spoiled.wild], row.others(spoiled.wild))
+  (low, high) = extremes(others)
+  levels = row.levels_with(others)
+  expect not levels.is_empty()
+  for each in levels {
+    expect low <= each.fast and each.slow <= high and not each.holds(wild)
+    expect not each.holds(Sample { ..wild, noise: each.noise_at(each.fast, row.found.samples) })
+  }
+}
+
+// The seven may fall by chance like two steps, as they may without a wild result.
+test "a row that a wild result completes holds the other seven, nearly always at their mean" {
+  var divided = 0
+  for seed in 0..1_500 {
+    var rng = random.new(seed)
+    percent = one_of([0.0, 0.2, 1.0, 2.5, 5.0, 20.0], edit rng)
+    spoiled = draw_spoiled(8, percent, edit rng)
+    row = placed(spoiled.speeds, edit rng, percent)
+    others = row.others(spoiled.wild)
+    levels = row.levels_with(others)
+    expect levels.flat_map(each => each.members(row.found.samples)) == others
+    if levels is [only] {
+      expect not only.flips() and (only.fast - others.sum(each => each.time) / 7).abs() <= 1
+    } else {
+      divided += 1
+    }
+  }
+
+  expect divided <= 5
+}
+
+test "a result is wild from exactly 20% away, and five times the spread" {
+  (usual, other, ms) = each(
+    (150.0, 150.0, 180.0),
+    (180.0, 180.0, 150.0),
+    (85.0, 85.0, 102.0),
+    (200.0, 220.0, 354.3122),
+    (354.3122, 322.102, 200.0),
+  )
+  wild = each(0..8)
+  var row: List<F64> = [usual, other, other, usual, usual, other, usual]
+  row.insert(wild, ms)
+  found = analyze(history_of(quiet(40, 1) + row, 4))
+  whole = Placed { found, first: 40, end: 48 }
+  expect found.levels is [_, last] and last.members(found.samples) == whole.others(wild)
 }
