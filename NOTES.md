@@ -1,10 +1,10 @@
 # Notes
 
 ## Open questions
+- Is a lone result wild if it's just where a test that flips would have its second speed? After flips between 100 and 130 ms, seven results of 200 and one of 260 meet rule 9's numbers. They're taken as both speeds doubling, since calling the 260 a stray would understate the slowdown and say that the flips had stopped.
 - Should a level's speed be the plain geometric mean even where its noise changes along it? It is if no build is over twice as noisy as the quietest. Noisier ones count for less, or they could pull the band off the quiet ones.
 - Is a clear row of eight still a level if the results after it go on scattering on both sides of the old speed? It's taken as more scatter, unless their mean has moved too.
 - May a clear row have any strays? Rule 8 could mean none, but then one wild result would widen a quiet level's band, against rule 7. So up to a quarter of a row may stay strays, if the rest agree closely. More than that are taken as its scatter.
-- Should a wild result count as the eighth of a row? Rule 8 says so, and so it does, but seven results at +10% and one at +87% are then sized as +17%, and a wild result can complete a row that would have been no step. The alternative is to leave it out and wait for another build.
 - Does rule 2 forbid a stray from tipping a doubtful step between other results? It does so in about 1 in 1,000 partly noisy histories, and removes one about as often. The alternative is to drop wild results before the noise is estimated, which needs a fixed size for "wild".
 - Is it a shift if a test keeps its two speeds, but is at the slow one far more often? It isn't reported, even from 20% of the time to 80%. The alternative blames a build for it, with a vague range, and may mistake long stays for it.
 - Should a test that has stopped flipping stay in the summary's list of those that flip? It does, with its old speeds.
@@ -19,12 +19,14 @@
 5. A test that flips between two speeds isn't blamed on a build for each flip.
 6. Shifts are grouped only if one build could have caused them all, and every shift is in one group.
 7. A clear, lasting slowdown is found, despite gaps and wild results, and even if the test became noisier with it.
-8. Eight or more measured builds in a row that are well clear of the neighboring level's band, on the same side and within a factor of two of one another, are never just strays. They're a level, with a band as wide as their own scatter.
+8. Eight or more measured builds in a row that are well clear of the neighboring level's band, on the same side and within a factor of two of one another, are never just strays. They're a level, with a band as wide as their own scatter. A wild result may complete the eight.
+9. A lone wild result in a clear row is never counted in its level's speed or band. It's one that's at least 20% from the nearest of the others, and at least five times as far from it as they're spread, both by ratio. It's a stray wherever it is in the row, and the level of a row of eight holds the other seven.
 
 ## Other rules
 - Every whole number is taken to be a build, even if no test measured it.
 - A level needs results from at least three builds, and a change that's undone within about five is taken for stray results.
 - "Well clear" of a band is five standard deviations from its speed, or more if the results beside the row wander.
+- Rule 9 goes by the whole row, however long, and holds even if 20% is one tick of the timer. The row's noise is then at most 6.1%, whatever the tick or the noise beside it.
 - More scatter alone is neither a shift nor flipping. The band widens where it starts.
 - Two brief levels in a row stay two steps if at most one of their results is a stray.
 - A build that was run several times counts once, by its median, which is the lower of two in the middle. Every run is drawn, but the band describes the medians.

@@ -39,14 +39,14 @@ fn mend_row(index: Size, rivals: [Rival], edit fit: Fit) -> Bool {
     end = parts[count - 1].end
     stray_count = parts[..count].sum(each => each.stray_count)
     whole = Part { start: row.start, end, stray_count }
-    if whole.has_many_strays() or whole.fits_one_band(rivals, fit.samples) {
+    if whole.needs_new_band(rivals, fit.samples) or whole.fits_one_band(rivals, fit.samples) {
       whole.make_level(edit fit)
       joined_count = count
       break
     }
   }
 
-  rest = parts[joined_count..].filter(each => each.has_many_strays())
+  rest = parts[joined_count..].filter(each => each.needs_new_band(rivals, fit.samples))
   for each in rest { each.make_level(edit fit) }
   joined_count > 0 or not rest.is_empty()
 }
@@ -109,13 +109,21 @@ fn Part.size(self) -> Int { @end - @start }
 
 fn Part.member_count(self) -> Int { @size() - @stray_count }
 
-// Up to a quarter of a row may be wild results, but more than that are its scatter.
-fn Part.has_many_strays(self) -> Bool { @size() >= row_size and 4 * @stray_count > @size() }
+fn Part.needs_new_band(self, rivals: [Rival], samples: [Sample]) -> Bool {
+  // Up to a quarter of a row may be wild results, but more than that are its scatter.
+  if @size() >= row_size and 4 * @stray_count > @size() { return true }
 
-// Whether one wider band would hold the strays too, and be the better account.
+  // A lone wild result has to be a stray, unless it's at the second speed of a test that flips. If
+  // it completes the row, none of the others may be one.
+  at = find_wild(samples[@start..@end]) else return false
+  wild = rivals[@start + at]
+  (wild.is_held and not wild.flips) or @member_count() < row_size - 1
+}
+
+// Whether one wider band would hold all but a wild result, and be the better account.
 fn Part.fits_one_band(self, rivals: [Rival], samples: [Sample]) -> Bool {
-  if @size() < row_size or @stray_count == 0 { return false }
-  results = samples[@start..@end]
+  results = without_wild(samples[@start..@end])
+  if @size() < row_size or @member_count() >= results.size { return false }
   own = Band.of(results)
   results.all(each => own.holds(each.time))
     and results.any(each => each.noise < own.noise)
@@ -129,9 +137,8 @@ fn Part.make_level(self, edit fit: Fit) {
   claim ceiling(fit.samples) <= ceiling(old fit.samples)
 
   results = fit.samples[@start..@end]
-  own = Band.of(results)
   least = results.map(each => each.noise).min() else panic("a part has results")
-  add_level(Band { ..own, noise: max(own.noise, least) }, @start, @end, edit fit)
+  add_level(row_band(results, least), @start, @end, edit fit)
 }
 
 // The strays just before a noisy level may only be strays because they were given the noise of the

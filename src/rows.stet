@@ -1,12 +1,12 @@
 // Makes a level of each long row of results that's well clear of the level beside it. The
 // segmentation goes by an estimate of the noise, so it can miss a row that scatters widely, or put
 // its edge in the wrong place.
-part row_strays
+part row_strays, row_wild
 
 import ./band { Band, Rival }
 import ./level { Fit, Level, Sample, ceiling, in_order }
-import ./noise { most_raised_noise }
-import ./segment { Noise }
+import ./noise { least_noise, most_raised_noise }
+import ./segment { Noise, band_width }
 import ./times { LogTime, log_of, median }
 
 // This many results in a row are more than a burst of strays, if they're within a factor of two.
@@ -30,6 +30,9 @@ pub fn is_compact(row: [Sample]) -> Bool {
 }
 
 fn extremes(row: [Sample]) -> (LogTime, LogTime) {
+  claim every each in row { result.0 <= each.time <= result.1 }
+  claim row.any(each => each.time == result.0) and row.any(each => each.time == result.1)
+
   var low = row[0].time, high = low
   for sample in row {
     low = min(low, sample.time)
@@ -215,7 +218,7 @@ fn as_level(row: Row, before: Level, ahead: [Sample], take rivals: List<Rival>) 
   first = ahead[..row_size]
 
   // The band decides how far the level goes, and that decides the band.
-  var own = Band.of(first), size = row_size, gain = 0.0
+  var results = copy first, own = row_band(first), size = row_size, gain = 0.0
   for _ in 0..3 {
     var total = 0.0
     for at, rival in rivals {
@@ -226,14 +229,15 @@ fn as_level(row: Row, before: Level, ahead: [Sample], take rivals: List<Rival>) 
       }
     }
 
-    own = Band.of(first + ahead[row_size..size].filter(each => own.merit(each.time) > 0.0))
+    results = first + ahead[row_size..size].filter(each => own.merit(each.time) > 0.0)
+    own = row_band(results)
   }
 
   if row.neighbors.any(each => scatters_around(each.speed, own, ahead[..size])) { return none }
   has_rival = gain < band.cost or band.show_steps(rivals[..row_size])
   if has_rival and not first.any(each => before.holds(each)) { return none }
   least = row.neighbors.map(each => each.noise).min() else panic("a level has a speed")
-  (Band { ..own, noise: max(own.noise, least) }, size)
+  (row_band(results, least), size)
 }
 
 // Results that scatter on both sides of a speed may start with a row on one side, by chance.

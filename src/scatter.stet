@@ -43,7 +43,8 @@ pub fn find(fit: Fit) -> List<Cloud> {
     }
   }
 
-  groups.flat_map(places => by_speed(places, fit.samples)).filter_map(places => {
+  groups.flat_map(places => by_speed(places, fit.samples)).filter_map(group => {
+    places = without_wild(group, fit.samples)
     if places.size < row_size { return none }
     noise = Band.of(picked(places, fit.samples)).noise
     wider_count = places.count(at => is_wider(noise, fit.samples[at]))
@@ -68,6 +69,11 @@ pub fn widened(take samples: List<Sample>, clouds: [Cloud]) -> List<Sample> {
 fn is_wider(noise: Noise, sample: Sample) -> Bool { 2 * noise >= 3 * sample.noise }
 
 fn picked(places: [Size], samples: [Sample]) -> List<Sample> { places.map(at => samples[at]) }
+
+fn without_wild(take places: Places, samples: [Sample]) -> Places {
+  if rows.find_wild(picked(places, samples)) is some(wild) { _ = places.remove(wild) }
+  places
+}
 
 fn span(start: Size, end: Size) -> Places { List.filled_by(end - start, at => Size(start + at)) }
 
