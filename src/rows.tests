@@ -313,3 +313,8 @@ test "a result is wild from exactly 20% away, and five times the spread" {
   whole = Placed { found, first: 40, end: 48 }
   expect found.levels is [_, last] and last.members(found.samples) == whole.others(wild)
 }
+
+test "a wild result that starts a row isn't taken for the last of the quiet builds" {
+  row = [126.8, 238.3, 238.7, 227.0, 239.4, 243.6, 231.2, 245.7]
+  expect ranges(analyze(history_of(quiet(40, 1) + row))) == [(40, 41)]
+}
