@@ -318,3 +318,17 @@ test "a wild result that starts a row isn't taken for the last of the quiet buil
   row = [126.8, 238.3, 238.7, 227.0, 239.4, 243.6, 231.2, 245.7]
   expect ranges(analyze(history_of(quiet(40, 1) + row))) == [(40, 41)]
 }
+
+test "a row's wild result is at no level, so at its edge it widens the range" (seed: u32) {
+  var rng = random.new(seed)
+  percent = one_of([0.0, 0.2, 1.0, 5.0], edit rng)
+  var spoiled = draw_spoiled(one_of([8, 8, 12, 30], edit rng), percent, edit rng)
+  wild = one_of([0, spoiled.wild, spoiled.speeds.size - 1], edit rng)
+  spoiled.speeds.swap(wild, spoiled.wild)
+  row = placed(spoiled.speeds, edit rng, percent)
+  build = row.first + wild
+  expect row.levels_with([row.found.samples[build]]).is_empty()
+  if wild == 0 and row.first > 0 {
+    expect ranges(row.found).any(((first, last)) => first <= build < last)
+  }
+}
