@@ -48,6 +48,10 @@ pub fn of(points: [Point]) -> Fit {
   draft.levels = cuts.settle(draft.levels, draft.samples)
   rows.take_in_strays(edit draft)
 
+  // It's only once the cuts are mended that a row's wild result can be seen on the wrong side.
+  draft.levels = cuts.settle(draft.levels, draft.samples)
+  rows.drop_wild_edges(edit draft)
+
   samples = level.samples_of(points, draft.samples.map(sample => sample.noise))
   Fit { samples, levels: cuts.settle(draft.levels, samples) }
 }

@@ -57,19 +57,24 @@ fn next_row(index: Size, fit: Fit) -> Row? {
   members = before.members(fit.samples)
   latest = min(after.ends(fit.samples).0, fit.samples.size - row_size)
   for start in before.ends(fit.samples).1 + 1..=latest {
-    row = fit.samples[start..start + row_size]
-    (low, high) = extremes(row)
-    if not is_compact(row) or low <= members[members.size - 1].time <= high { continue }
-    neighbors = if before.flips() {
-      bands_of(before, fit.samples)
-    } else {
-      [band_beside(row, before, members.last_items(nearby_count))]
-    }
-
-    if is_clear(low, high, neighbors) { return Row { start, neighbors } }
+    if row_at(start, before, members, fit.samples) is some(row) { return row }
   }
 
   none
+}
+
+// Returns the row at `start`, if it's well clear of these members of the level before it.
+fn row_at(start: Size, before: Level, members: [Sample], samples: [Sample]) -> Row? {
+  row = samples[start..start + row_size]
+  (low, high) = extremes(row)
+  if not is_compact(row) or low <= members[members.size - 1].time <= high { return none }
+  neighbors = if before.flips() {
+    bands_of(before, samples)
+  } else {
+    [band_beside(row, before, members.last_items(nearby_count))]
+  }
+
+  if is_clear(low, high, neighbors) { Row { start, neighbors } } else { none }
 }
 
 // Follows a row for as long as it's clear and compact, and returns a part for each level that's

@@ -63,3 +63,34 @@ fn row_band(results: [Sample], least: Noise = least_noise) -> Band {
   floor = if others.size < results.size { min(least, wild_gap / band_width) } else { least }
   Band { ..own, noise: max(own.noise, floor) }
 }
+
+// A wild result at a row's edge may have been given the row's noise, and so seem to be at the
+// quieter level beside it. This gives it that level's noise, which makes it a stray.
+pub fn drop_wild_edges(edit fit: Fit) {
+  proved require fit.is_in_order()
+  claim fit.is_in_order() and fit.samples.size == old fit.samples.size
+  claim ceiling(fit.samples) <= ceiling(old fit.samples)
+
+  if fit.levels.size < 2 { return }
+  for _ in 0..2 {
+    for index in 0..fit.levels.size - 1 { drop_wild_edge(index, edit fit) }
+    mirror(edit fit)
+  }
+}
+
+// Drops the last member of the level at `index`, if it's the wild result of a row that it starts.
+fn drop_wild_edge(index: Size, edit fit: Fit) {
+  proved require fit.is_in_order()
+  claim fit.is_in_order() and fit.samples.size == old fit.samples.size
+  claim ceiling(fit.samples) <= ceiling(old fit.samples)
+
+  before = fit.levels[index]
+  last = before.ends(fit.samples).1
+  rest = Level { ..before, end: last }
+  is_wild = find_wild(fit.samples[last..].first_items(row_size)) == 0
+  if not is_wild or not rest.is_lasting(fit.samples) { return }
+  row = row_at(last, rest, rest.members(fit.samples), fit.samples) else return
+  least = row.neighbors.map(each => each.noise).min() else panic("a level has a speed")
+  fit.samples[last].noise = min(fit.samples[last].noise, least)
+  fit.levels[index] = before.centered(fit.samples)
+}
