@@ -332,3 +332,13 @@ test "a row's wild result is at no level, so at its edge it widens the range" (s
     expect ranges(row.found).any(((first, last)) => first <= build < last)
   }
 }
+
+test "a row's wild result isn't a second speed in a test that flips nowhere else" {
+  times = """
+    54.26 43.62 44.80 43.95 44.25 44.58 44.15 44.21 110.54 102.51 120.39 120.01 117.40 102.58
+    110.63 130.76 138.78 108.30 116.63 137.04 136.03 118.41 107.73 120.80 139.31 107.36 111.55
+    118.73 116.12 119.87
+    """
+  found = analyze(history_of(written(times)))
+  expect found.levels is [row, _] and row.members(found.samples) == found.samples[1..8]
+}
