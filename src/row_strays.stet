@@ -118,11 +118,12 @@ fn Part.needs_new_band(self, rivals: [Rival], samples: [Sample]) -> Bool {
   // Up to a quarter of a row may be wild results, but more than that are its scatter.
   if @size() >= row_size and 4 * @stray_count > @size() { return true }
 
-  // A lone wild result has to be a stray, unless it's at the second speed of a test that flips. If
-  // it completes the row, none of the others may be one.
+  // A lone wild result has to be a stray, unless it carries on the flips beside the row. If it
+  // completes the row, none of the others may be one.
   at = find_wild(samples[@start..@end]) else return false
   wild = rivals[@start + at]
-  (wild.is_held and not wild.flips) or @member_count() < row_size - 1
+  is_flip = wild.flips and [@start - 1, @end].any(beside => rivals.get(beside)?.flips == true)
+  (wild.is_held and not is_flip) or @member_count() < row_size - 1
 }
 
 // Whether one wider band would hold all but a wild result, and be the better account.
