@@ -348,3 +348,9 @@ test "a row's wild result isn't a second speed in a test that flips nowhere else
   found = analyze(history_of(written(times)))
   expect found.levels is [row, _] and row.members(found.samples) == found.samples[1..8]
 }
+
+test "a row is a level though its wild result lands on the next one" {
+  row = [131.4, 131.9, 136.2, 124.2, 239.0, 135.5, 129.4, 137.5]
+  later = noisy(steady([(30, 239.0)]), 0.3, 2)
+  expect ranges(analyze(history_of(quiet(40, 1) + row + later))) == [(40, 40), (48, 48)]
+}
