@@ -354,3 +354,19 @@ test "a row is a level though its wild result lands on the next one" {
   later = noisy(steady([(30, 239.0)]), 0.3, 2)
   expect ranges(analyze(history_of(quiet(40, 1) + row + later))) == [(40, 40), (48, 48)]
 }
+
+test "a row of eight keeps its seven results, whichever neighbor its wild one lands on" {
+  (seed, is_reversed) = (each(0..200), each(false, true))
+  var rng = random.new(seed), spoiled = draw_spoiled(8, 0.2, edit rng)
+
+  // At the very edge, it would simply be that neighbor's first result.
+  wild = rng.below(7)
+  spoiled.speeds.swap(wild, spoiled.wild)
+  speeds = wobbly(steady([(30, 120.0)]), 0.2, edit rng)
+    + spoiled.speeds
+    + wobbly(steady([(30, spoiled.speeds[wild])]), 0.2, edit rng)
+  found = analyze(history_of(if is_reversed { speeds.reversed() } else { speeds }))
+  members = found.levels.flat_map(each => each.members(found.samples))
+  others = Placed { found, first: 30, end: 38 }.others(if is_reversed { 7 - wild } else { wild })
+  expect members.filter(member => 30 <= member.build < 38) == others
+}
