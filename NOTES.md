@@ -27,6 +27,7 @@
 - A level needs results from at least three builds, and a change that's undone within about five is taken for stray results.
 - "Well clear" of a band is five standard deviations from its speed, or more if the results beside the row wander.
 - Rule 9 goes by the whole row, however long, and holds even if 20% is one tick of the timer. The row's noise is then at most 6.1%, whatever the tick or the noise beside it.
+- A row's wild result is a stray even if it lands on the next level, unless it's the row's last. Then it's that level's first.
 - More scatter alone is neither a shift nor flipping. The band widens where it starts.
 - Two brief levels in a row stay two steps if at most one of their results is a stray.
 - A build that was run several times counts once, by its median, which is the lower of two in the middle. Every run is drawn, but the band describes the medians.

@@ -33,6 +33,11 @@ fn mend_row(index: Size, rivals: [Rival], edit fit: Fit) -> Bool {
   claim ceiling(fit.samples) <= ceiling(old fit.samples)
 
   row = next_row(index, fit) else return false
+  if cut_short_by_wild(row, fit.levels[index + 1..], fit.samples) is some(whole) {
+    whole.make_level(edit fit)
+    return true
+  }
+
   parts = parts_of(row, rivals, fit.samples)
   var joined_count = 0
   for count in reverse 1..joinable_count(parts) + 1 {

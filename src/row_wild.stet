@@ -64,6 +64,17 @@ fn row_band(results: [Sample], least: Noise = least_noise) -> Band {
   Band { ..own, noise: max(own.noise, floor) }
 }
 
+// A wild result that lands on the next lasting level may pass for its start, which leaves the rest
+// of the row as that level's strays. Returns the whole row if so.
+fn cut_short_by_wild(row: Row, later: [Level], samples: [Sample]) -> Part? {
+  solid = try later.first_where(each => each.members(samples).size >= row_size)
+  first = solid.ends(samples).0
+  second = Level { ..solid, start: first + 1 }.ends(samples).0
+  if second == first + 1 { return none }
+  wild = try find_wild(samples[row.start..second])
+  if row.start + wild == first { Part { start: row.start, end: second } } else { none }
+}
+
 // A wild result at a row's edge may have been given the row's noise, and so seem to be at the
 // quieter level beside it. This gives it that level's noise, which makes it a stray.
 pub fn drop_wild_edges(edit fit: Fit) {
