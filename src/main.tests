@@ -311,3 +311,36 @@ test "a wild result is in neither shift of a row in the middle of a history" wit
 
     """)
 }
+
+fn ten_then_ten(before: Str, after: Str) -> Text { "{before} ".repeat(10) + "{after} ".repeat(10) }
+
+test "a machines column named test is a mistake, and no page is saved or removed" with scenarios {
+  with_results(results_of([("linux/parse", ten_then_ten("100.0", "150.0"))]), () => {
+    write_file("machines.csv", "build,change,test\n11,Mac replaced,mac/*\n")
+    for name in ["tests-001.svg", "tests-002.svg"] { write_file("out/{name}", "old") }
+    expect run_command("in.csv out --machines machines.csv") == CommandResult {
+      exit_code: 1,
+      stderr: "benchsteps: machines.csv:1: the column test has to be named tests\n",
+    }
+
+    expect read_file("out/tests-001.svg") == "old" and read_file("out/tests-002.svg") == "old"
+    expect read_file("out/overview-001.svg") is none
+  })
+}
+
+test "a machines column named test is ignored beside tests" with scenarios {
+  (linux, mac) = (ten_then_ten("100.0", "150.0"), ten_then_ten("100.0", "120.0"))
+  with_results(results_of([("linux/parse", linux), ("mac/parse", mac)]), () => {
+    write_file("machines.csv", "build,change,test,tests,ticket\n11,Mac replaced,passed,mac/*,77\n")
+    expect run_command("in.csv out --machines machines.csv") == CommandResult {
+      stdout: """
+        2 tests, 2 slowdowns, 0 speedups, 1 group
+
+        Group 1: build 11
+          +50.0%  linux/parse, build 11, 100.0 to 150.0 ms
+          +20.0%  mac/parse, build 11, 100.0 to 120.0 ms, machine change: Mac replaced
+
+        """,
+    }
+  })
+}
