@@ -8,7 +8,6 @@
 - Does rule 2 forbid a stray from tipping a doubtful step between other results? It does so in about 1 in 1,000 partly noisy histories, and removes one about as often. The alternative is to drop wild results before the noise is estimated, which needs a fixed size for "wild".
 - Is it a shift if a test keeps its two speeds, but is at the slow one far more often? It isn't reported, even from 20% of the time to 80%. The alternative blames a build for it, with a vague range, and may mistake long stays for it.
 - Should a test that has stopped flipping stay in the summary's list of those that flip? It does, with its old speeds.
-- Should the machines file refuse a column named `test`? Unknown columns are ignored, so that slip for `tests` applies each change to every test.
 - Should `-nan`, as C prints it, be a gap? It's reported as a mistake.
 
 ## Rules that must always hold

@@ -80,7 +80,7 @@ test "no input is lost, wherever it is, and only one that's in a page's place is
     ("tests-001.svg", 0),
   )
   command = each("{path} out", "in.csv out --machines {path}")
-  either_input = "build,test,ms,change\n1,a,5,new disk\n"
+  either_input = "build,test,ms,change,tests\n1,a,5,new disk,*\n"
   with_results(either_input, () => {
     write_file(path, either_input)
     outcome = run_command(command)

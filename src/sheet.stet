@@ -9,11 +9,25 @@ pub data BadRow { problem: Text }
 
 pub type Build = Int where it >= 0
 
+// A likely wrong name for an optional column. It's only ignored if the right one is there too.
+pub data Slip { wrong: Text, right: Text }
+
 // Passes each row to `handle`. The header has to name all of `columns`, in any order and any case.
-pub fn each_row(text: Str, columns: [Str], handle: fn(csv.Reader) fails BadRow) {
+pub fn each_row(
+  text: Str,
+  columns: [Str],
+  handle: fn(csv.Reader) fails BadRow,
+  slips: [Slip] = [],
+) {
   {
     var reader = csv.named_reader(text, ',')
     reader.rename_columns(name => name.trim().lower_ascii())
+    for slip in slips {
+      if reader.names.has(slip.wrong) and not reader.names.has(slip.right) {
+        fail Invalid { line: 1, problem: "the column {slip.wrong} has to be named {slip.right}" }
+      }
+    }
+
     for column in columns {
       if not reader.names.any(name => name == column) {
         fail Invalid { line: 1, problem: "the header has no column named {column}" }
