@@ -344,3 +344,33 @@ test "a machines column named test is ignored beside tests" with scenarios {
     }
   })
 }
+
+const stopped_flipping = "100.0 130.0 ".repeat(20) + "100.0 ".repeat(60)
+
+test "a test that stopped flipping isn't listed as flipping" with scenarios {
+  expect_summary(stopped_flipping, """
+    1 test, 0 slowdowns, 1 speedup, 1 group
+
+    Group 1: build 41
+      -12.3%  parse, build 41, 100.0/130.0 to 100.0 ms, stops flipping
+
+    """)
+}
+
+test "a test that still flips is listed, beside one that stopped" with scenarios {
+  results = results_of([("parse", stopped_flipping), ("splay", "200.0 260.0 ".repeat(50))])
+  with_results(results, () => {
+    expect run_command("in.csv out") == CommandResult {
+      stdout: """
+        2 tests, 0 slowdowns, 1 speedup, 1 group
+
+        Group 1: build 41
+          -12.3%  parse, build 41, 100.0/130.0 to 100.0 ms, stops flipping
+
+        Tests that flip between two speeds:
+          splay, 200.0/260.0 ms
+
+        """,
+    }
+  })
+}
