@@ -2,7 +2,7 @@ import random
 import ./analysis
 import ./history
 import ./machine
-import ./samples { noisy, rows, steady }
+import ./samples { jumbled, noisy, rows, steady, with_flips }
 import ./summary
 
 fn drawn(results: Str) -> List<Page> {
@@ -191,4 +191,39 @@ test "each speed of a test that flips has its own band" {
   speeds = List.filled_by(60, at => if at % 6 < 3 { fast[at] } else { slow[at] })
   expect band_heights(source_of("tests-001.svg", drawn(rows("t", speeds)))) is [[quiet], [wide]]
     and wide > 4.0 * quiet
+}
+
+// Some of the stretches flip, so a test may start, stop, start again or change both its speeds.
+fn on_and_off(edit rng: random.Rng) -> List<F64> {
+  var speeds = List<F64>()
+  for _ in 0..rng.between(1, 4) {
+    stretch = steady([(40, if rng.chance(0.5) { 100.0 } else { 200.0 })])
+    speeds.append(if rng.chance(0.5) { with_flips(stretch, 1.3, 1.0, 0) } else { stretch })
+  }
+
+  speeds
+}
+
+test "the summary lists a test as flipping exactly when its chart's heading says so" (seed: u32) {
+  var rng = random.new(seed)
+  results = List.filled_by(rng.between(1, 4), at => {
+    rows("t/{at}", if rng.chance(0.2) { jumbled(rng.below(1 << 32)) } else { on_and_off(edit rng) })
+  })
+
+  histories = history.read("build,test,ms\n{results.join("")}")
+  report = Report.new(histories.map(each => analysis.analyze(each)))
+
+  // A heading is two labels: the rank and name, and then the status.
+  labels = labels_of("tests", draw(report))
+  var listed = ""
+  for at, label in labels {
+    speeds = label.cut_text("flips between two speeds, ").1 else continue
+    name = labels[at - 1].cut(' ').1 else panic("a name follows its rank")
+    listed.add("  {name}, {speeds}\n")
+  }
+
+  text = summary.text(report)
+  section = text.cut_text("Tests that flip between two speeds:\n").1
+  expect (section is none) == listed.is_empty()
+  if section is some(rest) { expect rest.cut_text("\nTests with").0 == listed }
 }
