@@ -7,7 +7,6 @@
 - May a clear row have any strays? Rule 8 could mean none, but then one wild result would widen a quiet level's band, against rule 7. So up to a quarter of a row may stay strays, if the rest agree closely. More than that are taken as its scatter.
 - Does rule 2 forbid a stray from tipping a doubtful step between other results? It does so in about 1 in 1,000 partly noisy histories, and removes one about as often. The alternative is to drop wild results before the noise is estimated, which needs a fixed size for "wild".
 - Is it a shift if a test keeps its two speeds, but is at the slow one far more often? It isn't reported, even from 20% of the time to 80%. The alternative blames a build for it, with a vague range, and may mistake long stays for it.
-- Should a test that has stopped flipping stay in the summary's list of those that flip? It does, with its old speeds.
 - Should `-nan`, as C prints it, be a gap? It's reported as a mistake.
 
 ## Rules that must always hold
@@ -20,6 +19,7 @@
 7. A clear, lasting slowdown is found, despite gaps and wild results, and even if the test became noisier with it.
 8. Eight or more measured builds in a row that are well clear of the neighboring level's band, on the same side and within a factor of two of one another, are never just strays. They're a level, with a band as wide as their own scatter. A wild result may complete the eight.
 9. A lone wild result in a clear row is never counted in its level's speed or band. It's one that's at least 20% from the nearest of the others, and at least five times as far from it as they're spread, both by ratio. It's a stray wherever it is in the row, and the level of a row of eight holds the other seven.
+10. The summary lists a test as flipping exactly when the heading of its chart says that it flips, which is when its latest level does.
 
 ## Other rules
 - Every whole number is taken to be a build, even if no test measured it.

@@ -12,8 +12,8 @@ pub fn text(report: Report) -> Text {
   }
 
   flipping = report.tests.filter_map(each => {
-    level = try each.levels.last_where(level => level.flips())
-    "  {each.history.name}, {words.speeds(level)} ms"
+    latest = try each.levels.last()
+    if latest.flips() { "  {each.history.name}, {words.speeds(latest)} ms" } else { none }
   })
 
   unfitted = report.tests.filter_map(each => if each.levels.is_empty() {
