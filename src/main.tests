@@ -374,3 +374,13 @@ test "a test that still flips is listed, beside one that stopped" with scenarios
     }
   })
 }
+
+test "NaN with a sign is a gap" with scenarios {
+  expect_summary("100.0 ".repeat(10) + "-nan +NaN " + "150.0 ".repeat(10), """
+    1 test, 1 slowdown, 0 speedups, 1 group
+
+    Group 1: builds 11-13
+      +50.0%  parse, builds 11-13, 100.0 to 150.0 ms
+
+    """)
+}
