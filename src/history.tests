@@ -16,6 +16,16 @@ test "a blank, 0 or NaN is a gap, and a test with only gaps is kept" {
   expect histories[1].points.is_empty()
 }
 
+test "NaN is a gap with one sign or none, in any letter case" {
+  ms = "{each("", "-", "+", " -")}{each("n", "N")}{each("a", "A")}{each("n", "N")}"
+  expect builds_and_ms(read("build,test,ms\n1,a,{ms}\n2,a,5\n")[0].points) == [(2, 5.0)]
+}
+
+test "a sign makes a gap of nothing else" {
+  ms = "{each("", "-", "+")}{each("inf", "INF", "Infinity", "-5", "-", "--nan", "+-nan", "nan1")}"
+  expect read("build,test,ms\n1,a,{ms}\n") fails sheet.Invalid { line: 2, .. }
+}
+
 test "a build that was run several times counts once, by its median" {
   history = read("build,test,ms\n1,a,900\n2,a,12\n1,a,10\n1,a,11\n")[0]
   expect history.results.size == 4
