@@ -7,7 +7,6 @@
 - May a clear row have any strays? Rule 8 could mean none, but then one wild result would widen a quiet level's band, against rule 7. So up to a quarter of a row may stay strays, if the rest agree closely. More than that are taken as its scatter.
 - Does rule 2 forbid a stray from tipping a doubtful step between other results? It does so in about 1 in 1,000 partly noisy histories, and removes one about as often. The alternative is to drop wild results before the noise is estimated, which needs a fixed size for "wild".
 - Is it a shift if a test keeps its two speeds, but is at the slow one far more often? It isn't reported, even from 20% of the time to 80%. The alternative blames a build for it, with a vague range, and may mistake long stays for it.
-- Should `-nan`, as C prints it, be a gap? It's reported as a mistake.
 
 ## Rules that must always hold
 1. A suspect range runs exactly from the build after the last measurement at the old level through the first at the new.

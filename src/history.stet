@@ -41,7 +41,10 @@ pub fn History.new(name: Str, take results: List<Point>) -> History {
 
 // Returns none for a run that gave no time, which harnesses record as a blank, 0 or NaN.
 fn parse_result(build: Build, ms: Str) -> Point? {
-  if ms.is_empty() or ms.equals_no_case_ascii("nan") { return none }
+  if ms.is_empty() or ["nan", "-nan", "+nan"].any(nan => ms.equals_no_case_ascii(nan)) {
+    return none
+  }
+
   if ms.to_float() is some(number) and number >= 0.0 {
     if number == 0.0 { return none }
     return Point { build, time: log_of(number), tick: tick_of(ms) }
