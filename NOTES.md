@@ -2,15 +2,10 @@
 
 ## Open questions
 - Is a lone result wild if it's just where a test that flips would have its second speed? After flips between 100 and 130 ms, seven results of 200 and one of 260 meet rule 9's numbers. They're taken as both speeds doubling, since calling the 260 a stray would understate the slowdown and say that the flips had stopped.
-- Should a level's speed be the plain geometric mean even where its noise changes along it? It is if no build is over twice as noisy as the quietest. Noisier ones count for less, or they could pull the band off the quiet ones.
-- Is a clear row of eight still a level if the results after it go on scattering on both sides of the old speed? It's taken as more scatter, unless their mean has moved too.
-- May a clear row have any strays? Rule 8 could mean none, but then one wild result would widen a quiet level's band, against rule 7. So up to a quarter of a row may stay strays, if the rest agree closely. More than that are taken as its scatter.
-- Does rule 2 forbid a stray from tipping a doubtful step between other results? It does so in about 1 in 1,000 partly noisy histories, and removes one about as often. The alternative is to drop wild results before the noise is estimated, which needs a fixed size for "wild".
-- Is it a shift if a test keeps its two speeds, but is at the slow one far more often? It isn't reported, even from 20% of the time to 80%. The alternative blames a build for it, with a vague range, and may mistake long stays for it.
 
 ## Rules that must always hold
 1. A suspect range runs exactly from the build after the last measurement at the old level through the first at the new.
-2. One stray result never becomes a step.
+2. One stray result never becomes a step, which means that no level rests on one. It may tip a doubtful step between other results.
 3. A shift is labeled as a machine change if, and only if, one was recorded for that test within its suspect range.
 4. The largest slowdowns come first, and no test is left out.
 5. A test that flips between two speeds isn't blamed on a build for each flip.
@@ -24,10 +19,13 @@
 - Every whole number is taken to be a build, even if no test measured it.
 - A level needs results from at least three builds, and a change that's undone within about five is taken for stray results.
 - "Well clear" of a band is five standard deviations from its speed, or more if the results beside the row wander.
-- Rule 9 goes by the whole row, however long, and holds even if 20% is one tick of the timer. The row's noise is then at most 6.1%, whatever the tick or the noise beside it.
+- A level's speed is the geometric mean of the builds at it, but those that are over twice as noisy as its quietest count for less.
+- A row that goes on scattering on both sides of the old speed is only scatter, unless its mean has moved too.
+- Up to a quarter of a clear row may stay strays, if the rest agree closely. More than that are taken as its scatter.
+- Rule 9 goes by the whole row, however long. If the timer's tick or the noise beside the row would put its wild result in the band, the band is narrowed. So one 5 ms in a clear row of 4 ms is a stray.
 - A row's wild result is a stray even if it lands on the next level, unless it's the row's last. Then it's that level's first.
 - More scatter alone is neither a shift nor flipping. The band widens where it starts.
-- Two brief levels in a row stay two steps if at most one of their results is a stray.
+- Two brief levels in a row stay two steps if at most one of their results is a stray, even if they make a clear row with it.
 - A build that was run several times counts once, by its median, which is the lower of two in the middle. Every run is drawn, but the band describes the medians.
 - Shifts are sized and ranked by ratio. There's no least size, apart from what the noise hides.
 - Tests with only speedups follow the slowdowns, largest first. Then come those that flip, and then the rest. Ties go by name.
@@ -39,6 +37,7 @@
 - A test flips if it changes between the same two speeds at least six times, with few results between them. Where its stays are long, two of those changes may be a visit of only two to five builds, but a lone result doesn't count. A second speed that's rarer than about one result in eight may be shown as strays.
 - When both speeds shift by the same ratio, the test still flips without six more changes, if each new speed has one result in eight and no stay of over eight builds outlasts the old ones. Until it has been at both, it's said to stop flipping, and the shift's sign may be wrong.
 - Each speed of a test that flips has its own band. One with over 14% of noise is shown as strays, unless the test once stays there for eight builds.
+- Being at one of the same two speeds more often isn't a shift.
 - Starting or stopping flipping is a shift. Its range ends at the first result at the new speed, or starts after the last at the lost one, so the cause may be a few builds outside it.
 - Flips that lead from one steady speed to the other, where each lasts longer than all the flips, are two shifts: starting to flip, and stopping. They share the change between them.
 - The size of a shift in a test that flips weighs its two speeds by how often it's at each.
