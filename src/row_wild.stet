@@ -98,8 +98,8 @@ fn drop_wild_edge(index: Size, edit fit: Fit) {
   before = fit.levels[index]
   last = before.ends(fit.samples).1
   rest = Level { ..before, end: last }
-  is_wild = find_wild(fit.samples[last..].first_items(row_size)) == 0
-  if not is_wild or not rest.is_lasting(fit.samples) { return }
+  starts_wild = find_wild(fit.samples[last..].first_items(row_size)) == 0
+  if not starts_wild or not rest.is_lasting(fit.samples) { return }
   row = row_at(last, rest, rest.members(fit.samples), fit.samples) else return
   least = row.neighbors.map(each => each.noise).min() else panic("a level has a speed")
   fit.samples[last].noise = min(fit.samples[last].noise, least)
