@@ -1,7 +1,7 @@
 # Notes
 
 ## Open questions
-- Is a lone result wild if it's just where a test that flips would have its second speed? After flips between 100 and 130 ms, seven results of 200 and one of 260 meet rule 9's numbers. They're taken as both speeds doubling, since calling the 260 a stray would understate the slowdown and say that the flips had stopped.
+- What does "never as many in a row" count, for a test with no recent result? It's taken as the number that the test has missed now, and not ten. So one that once missed 12 builds is watched when it has missed 13. The other reading would never watch it again.
 
 ## Rules that must always hold
 1. A suspect range runs exactly from the build after the last measurement at the old level through the first at the new.
@@ -12,8 +12,12 @@
 6. Shifts are grouped only if one build could have caused them all, and every shift is in one group.
 7. A clear, lasting slowdown is found, despite gaps and wild results, and even if the test became noisier with it.
 8. Eight or more measured builds in a row that are well clear of the neighboring level's band, on the same side and within a factor of two of one another, are never just strays. They're a level, with a band as wide as their own scatter. A wild result may complete the eight.
-9. A lone wild result in a clear row is never counted in its level's speed or band. It's one that's at least 20% from the nearest of the others, and at least five times as far from it as they're spread, both by ratio. It's a stray wherever it is in the row, and the level of a row of eight holds the other seven.
+9. A lone wild result in a clear row is never counted in its level's speed or band. It's one that's at least 20% from the nearest of the others, and at least five times as far from it as they're spread, both by ratio. It's a stray wherever it is in the row, and the level of a row of eight holds the other seven. A result that's just where a test that flips would have its second speed is that speed, and isn't wild: after flips between 100 and 130 ms, seven results of 200 and one of 260 are both speeds doubling.
 10. The summary lists a test as flipping exactly when the heading of its chart says that it flips, which is when its latest level does.
+11. With `--known`, a slowdown is new exactly when it has no machine label, isn't known and hasn't recovered.
+12. A run that doesn't fail exits with 4 exactly when it lists a new slowdown.
+13. The summary and the pages agree on every mark, and no mark is lost or runs off a page.
+14. `--known` changes no shift or group, nor their order.
 
 ## Other rules
 - Every whole number is taken to be a build, even if no test measured it.
@@ -44,3 +48,9 @@
 - The build that's in the most suspect ranges makes a group first, of slowdowns and speedups alike. A lone shift is a group too.
 - The overview lists eight shifts of each group, and the summary lists them all.
 - Charts share one range of builds. Times are on a logarithmic scale that fits the bands, and a result that's far outside them is an arrow at the edge.
+- A slowdown's recovery allows five millionths for rounding, so that one which comes back exactly to its limit has recovered.
+- New slowdowns tie if their ratios are within a millionth, so 100 to 150 ms ties with 4 to 6 ms.
+- A known row matches a slowdown even if that has a machine label or has recovered. A range in the file has no spaces in it.
+- A build that was run several times is a slow stray if its median is. A result between the two speeds of a test that flips isn't slow.
+- A watched test that flips is still said to flip, in the summary and in its heading.
+- The pages shorten a slowdown's notes together, by cutting out their middle. Pointing at the label or the mark shows them whole.
