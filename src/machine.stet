@@ -1,6 +1,6 @@
 // The record of changes to the machines that run the tests.
-import glob
-import ./sheet { BadRow, Build, Slip }
+import ./pattern
+import ./sheet { BadRow, Build }
 
 pub data Change {
   build: Build,  // This is the first build that ran on the changed machine.
@@ -18,20 +18,12 @@ pub fn read(text: Str) -> List<Change> {
       build = sheet.build_of(row)
       note = sheet.cell(row, "change")
       if note.is_empty() { fail BadRow { problem: "the change has no description" } }
-      pattern = (row.get("tests") else "").trim()
-      tests = if pattern.is_empty() { "*" } else { pattern }
-      _ = glob.fnmatch(tests, "", glob.Options {}) catch e {
-        fail BadRow { problem: "the tests pattern is invalid: {e.kind.message}" }
-      }
-
-      changes.push(Change { build, note, tests })
+      changes.push(Change { build, note, tests: pattern.of(row) })
     },
-    slips: [Slip { wrong: "test", right: "tests" }],
+    slips: [pattern.slip],
   )
 
   changes
 }
 
-pub fn Change.affects(self, test_name: Str) -> Bool {
-  glob.fnmatch(@tests, test_name, glob.Options {}) catch _ { panic("the pattern was checked") }
-}
+pub fn Change.affects(self, test_name: Str) -> Bool { pattern.matches(@tests, test_name) }

@@ -5,6 +5,7 @@ import parallel
 import system
 import ./analysis
 import ./history
+import ./known
 import ./machine
 import ./page_names
 import ./pages
@@ -17,6 +18,7 @@ data Options {
   results: cli.File,    // CSV with the columns build, test and ms
   folder: cli.File,     // where to save the SVG pages
   machines: cli.File?,  // CSV of machine changes, with the columns build, change and maybe tests
+  known: cli.File?,     // CSV of known slowdowns, with the columns build, note and maybe tests
 }
 
 Options is cli.Cli { results as "RESULTS", folder as "FOLDER" }
@@ -55,9 +57,11 @@ fn leads_to(input: cli.File, page: Path) -> Bool {
 fn run(options: Options) {
   histories = load(options.results, history.read)
   recorded = if options.machines is some(file) { load(file, machine.read) } else { [] }
+  if options.known is some(file) { _ = load(file, known.read) }
   report = Report.new(parallel.map(histories, each => analysis.analyze(each, recorded)))
   var inputs: List<cli.File> = [options.results]
   if options.machines is some(file) { inputs.push(file) }
+  if options.known is some(file) { inputs.push(file) }
   save_pages(options.folder.path(), pages.draw(report), inputs) catch io.Error(e) {
     fail Failure.write_failed(e.unquoted())
   }

@@ -79,8 +79,8 @@ test "no input is lost, wherever it is, and only one that's in a page's place is
     ("out/input.csv", 0),
     ("tests-001.svg", 0),
   )
-  command = each("{path} out", "in.csv out --machines {path}")
-  either_input = "build,test,ms,change,tests\n1,a,5,new disk,*\n"
+  command = each("{path} out", "in.csv out --machines {path}", "in.csv out --known {path}")
+  either_input = "build,test,ms,change,note,tests\n1,a,5,new disk,bug 12,*\n"
   with_results(either_input, () => {
     write_file(path, either_input)
     outcome = run_command(command)
@@ -383,4 +383,36 @@ test "NaN with a sign is a gap" with scenarios {
       +50.0%  parse, builds 11-13, 100.0 to 150.0 ms
 
     """)
+}
+
+// Writes out a test's times, given how many builds each lasts for.
+fn stays(times: [(Int, Str)]) -> Text { times.map(((count, ms)) => "{ms} ".repeat(count)).join("") }
+
+fn three_slowdowns() -> Text {
+  results_of([
+    ("parse", stays([(10, "100.0"), (30, "150.0")])),
+    ("splay", stays([(10, "200.0"), (10, "240.0"), (2, "-"), (18, "200.0")])),
+    ("regexp", stays([(30, "100.0"), (10, "108.0")])),
+  ])
+}
+
+test "a mistake in the known file exits with 1, and no page is saved or removed" with scenarios {
+  (rows_text, problem) = each(
+    ("build,note\n11,bug 12\n15-12,bug 13\n", "3: the range 15-12 runs backward"),
+    ("build,note,test\n11,bug 12,parse\n", "1: the column test has to be named tests"),
+  )
+  with_results(three_slowdowns(), () => {
+    write_file("known.csv", rows_text)
+    write_file("out/tests-002.svg", "old")
+    expect run_command("in.csv out --known known.csv")
+      == CommandResult { exit_code: 1, stderr: "benchsteps: known.csv:{problem}\n" }
+    expect read_file("out/tests-002.svg") == "old" and read_file("out/overview-001.svg") is none
+  })
+}
+
+test "a missing known file exits with 2" with scenarios {
+  with_results(three_slowdowns(), () => {
+    expect run_command("in.csv out --known x")
+      == CommandResult { exit_code: 2, stderr: "benchsteps: x: no such file or folder\n" }
+  })
 }

@@ -51,6 +51,8 @@ pub fn cell(row: csv.Reader, column: Str) -> Str {
 
 pub fn build_of(row: csv.Reader) -> Build {
   digits = cell(row, "build")
-  if digits.parse_digits(10) is some(number) and Build.of(number) is some(build) { return build }
-  fail BadRow { problem: "the build has to be a whole number from 0 up, not \"{digits}\"" }
+  parse_build(digits)
+    else fail BadRow { problem: "the build has to be a whole number from 0 up, not \"{digits}\"" }
 }
+
+pub fn parse_build(digits: Str) -> Build? { Build.of(try digits.parse_digits(10)) }
