@@ -37,3 +37,10 @@ fn parse_builds(text: Str) -> Range {
   if first > last { fail BadRow { problem: "the range {text} runs backward" } }
   Range { first, last }
 }
+
+// Whether the row is about a slowdown of this test, with these suspects.
+pub fn Row.covers(self, test_name: Str, suspects: Range) -> Bool {
+  @builds.first <= suspects.last
+    and suspects.first <= @builds.last
+    and pattern.matches(@tests, test_name)
+}

@@ -57,8 +57,8 @@ fn leads_to(input: cli.File, page: Path) -> Bool {
 fn run(options: Options) {
   histories = load(options.results, history.read)
   recorded = if options.machines is some(file) { load(file, machine.read) } else { [] }
-  if options.known is some(file) { _ = load(file, known.read) }
-  report = Report.new(parallel.map(histories, each => analysis.analyze(each, recorded)))
+  known_rows = options.known.map(file => load(file, known.read))
+  report = Report.new(parallel.map(histories, each => analysis.analyze(each, recorded)), known_rows)
   var inputs: List<cli.File> = [options.results]
   if options.machines is some(file) { inputs.push(file) }
   if options.known is some(file) { inputs.push(file) }

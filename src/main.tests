@@ -416,3 +416,16 @@ test "a missing known file exits with 2" with scenarios {
       == CommandResult { exit_code: 2, stderr: "benchsteps: x: no such file or folder\n" }
   })
 }
+
+test "a slowdown's line ends with its marks, after any machine label" with scenarios {
+  with_results(three_slowdowns(), () => {
+    write_file("known.csv", "build,note,tests\n11,bug 12,splay\n")
+    write_file("machines.csv", "build,change\n11,new disk\n")
+    stdout = run_command("in.csv out --known known.csv --machines machines.csv").stdout
+    expect stdout.contains("to 150.0 ms, machine change: new disk\n")
+    expect stdout.contains(
+      " ms, machine change: new disk, known: bug 12, recovered in builds 21-23\n"
+    )
+    expect stdout.contains("to 108.0 ms, new\n") and stdout.contains("240.0 to 200.0 ms\n")
+  })
+}

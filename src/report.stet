@@ -1,11 +1,15 @@
 // Puts the tests and their shifts in the order that a reader should see them.
 import ./analysis { Analysis }
 import ./group { Finding, Group }
+import ./known
+import ./marks { Marks }
 import ./times { LogTime }
+import ./triage { Triage }
 
-pub data Report { tests: List<Analysis>, groups: List<Group> }
+// There's a triage only if a file of known slowdowns was given.
+pub data Report { tests: List<Analysis>, groups: List<Group>, triage: Triage? }
 
-pub fn Report.new(take tests: List<Analysis>) -> Report {
+pub fn Report.new(take tests: List<Analysis>, known_rows: List<known.Row>? = none) -> Report {
   claim is_permutation(result.tests, old tests)
 
   // No test comes before one that has a larger slowdown than any of its own.
@@ -30,7 +34,13 @@ pub fn Report.new(take tests: List<Analysis>) -> Report {
 
   tests.sort_by(test_key)
   groups = group.gather(findings_of(tests))
-  Report { tests, groups }
+  Report { tests, groups, triage: known_rows.map(rows => Triage.new(rows)) }
+}
+
+// The summary and the pages all get their marks here.
+pub fn Report.marks_of(self, finding: Finding) -> Marks {
+  given = @triage else return Marks {}
+  marks.of(@tests[finding.rank], finding.shift, given.rows)
 }
 
 // Maps each shift to its group's position.

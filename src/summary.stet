@@ -8,7 +8,9 @@ pub fn text(report: Report) -> Text {
   var lines: List<Text> = [words.totals(report)]
   for index, group in report.groups {
     lines.append(["", "Group {index + 1}: {words.builds(group.builds)}"])
-    for member in group.members { lines.push(shift_line(member, report)) }
+    for member in group.members {
+      lines.push(shift_line(member, report, words.marks(report.marks_of(member))))
+    }
   }
 
   flipping = report.tests.filter_map(each => {
@@ -27,7 +29,7 @@ pub fn text(report: Report) -> Text {
   lines.map(line => printf.replace_control_chars(line) + "\n").join("")
 }
 
-fn shift_line(finding: Finding, report: Report) -> Text {
+fn shift_line(finding: Finding, report: Report, ending: [Text]) -> Text {
   analysis = report.tests[finding.rank]
   shift = finding.shift
   var parts: List<Text> = [
@@ -37,6 +39,7 @@ fn shift_line(finding: Finding, report: Report) -> Text {
   ]
   if words.flip_change(shift) is some(note) { parts.push(note) }
   if words.machine_label(analysis.coinciding(shift)) is some(label) { parts.push(label) }
+  parts.extend(ending)
   "{words.change(shift.change).pad_start(8)}  {parts.join(", ")}"
 }
 

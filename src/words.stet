@@ -1,6 +1,7 @@
 // The wording that the summary and the pages share.
 import ./level { Level }
 import ./machine
+import ./marks { Marks }
 import ./report { Report }
 import ./shift { Range, Shift }
 import ./times { LogTime, value_of }
@@ -55,6 +56,14 @@ pub fn machine_label(changes: [machine.Change]) -> Text? {
 
   if changes.is_empty() { return none }
   "machine change: {changes.map(each => each.note).join("; ")}"
+}
+
+pub fn marks(given: Marks) -> List<Text> {
+  var parts = List<Text>()
+  if not given.notes.is_empty() { parts.push("known: {given.notes.join("; ")}") }
+  if given.recovery is some(range) { parts.push("recovered in {builds(range)}") }
+  if given.is_new { parts.push("new") }
+  parts
 }
 
 pub fn totals(report: Report) -> Text {

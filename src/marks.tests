@@ -1,0 +1,77 @@
+import random
+import ./analysis { analyze }
+import ./machine
+import ./samples { history_of, one_of, steady }
+import ./words
+
+// Returns each shift's marks. Each speed lasts ten builds, so the shifts are at 10, 20 and so on.
+fn marked(speeds: [F64], rows: Str = "", changes: Str = "") -> List<Text> {
+  history = history_of(steady(speeds.map(ms => (10, ms))), 6)
+  found = analyze(history, machine.read("build,change\n{changes}"))
+  known_rows = known.read("build,note,tests\n{rows}")
+  found.shifts.map(each => words.marks(of(found, each, known_rows)).join(", "))
+}
+
+test "a slowdown that comes back exactly to its limit has recovered, and one just over hasn't" {
+  (slow, limit) = each((1.5, 1.02), (1.1, 1.02), (1.08, 1.016), (1.05, 1.01), (1.02, 1.004))
+  ms = 7.0 * F64(each(1..30))
+  expect marked([ms, ms * slow, ms * limit]) == ["recovered in build 20", ""]
+  expect marked([ms, ms * slow, ms * (limit + 0.000_02)]) == ["new", ""]
+}
+
+test "a slowdown may recover in steps, and a later one is judged separately" {
+  expect marked([100.0, 150.0, 120.0, 90.0, 80.0]) == ["recovered in build 30", "", "", ""]
+  expect marked([100.0, 150.0, 200.0, 150.0]) == ["new", "recovered in build 30", ""]
+  expect marked([100.0, 150.0, 100.0, 150.0]) == ["recovered in build 20", "", "new"]
+}
+
+test "an earlier speedup is no recovery" { expect marked([150.0, 100.0, 150.0]) == ["", "new"] }
+
+test "a machine change neither mends a slowdown nor hides its recovery" {
+  expect marked([100.0, 150.0, 90.0], changes: "20,faster\n") == ["new", ""]
+  expect marked([100.0, 150.0, 300.0, 200.0], changes: "20,slower\n")
+    == ["recovered in build 30", "", ""]
+}
+
+test "notes keep the file's order, each once, and a speedup gets none" {
+  rows = "5-25,b,\n10,a,t\n10,b,t*\n10,other test,u\n9,early,\n11,late,\n"
+  expect marked([100.0, 150.0, 100.0], rows) == ["known: b; a, recovered in build 20", ""]
+}
+
+expect allowance(log_of(1e300) - log_of(1e-300)) == allowance(log_of(1.5))
+
+// The model works from the ticket's words, with ratios and not logarithms.
+test "the marks agree with a plain model" (seed: u32) {
+  var rng = random.new(seed), speeds: List<F64> = [100.0]
+  for _ in 0..rng.between(1, 8) {
+    speeds.push(one_of([80.0, 100.0, 101.0, 102.0, 105.0, 110.0, 150.0, 153.0], edit rng))
+  }
+
+  speeds.dedup()
+  is_machine = speeds.map(_ => rng.chance(0.2))
+  is_known = speeds.map(_ => rng.chance(0.2))
+  var rows = "", changes = "", expected = List<Text>()
+  for at in 1..speeds.size {
+    if is_machine[at] { changes.add("{10 * at},swap\n") }
+    if is_known[at] {
+      rows.add("{10 * at - rng.below(9)}-{10 * at + rng.below(9)},bug {at},\n")
+    }
+
+    ratio = speeds[at] / speeds[at - 1]
+    var parts = List<Text>(), left = ratio
+    if is_known[at] { parts.push("known: bug {at}") }
+    for later in at + 1..speeds.size {
+      if is_machine[later] { continue }
+      left *= speeds[later] / speeds[later - 1]
+      if left - 1.0 <= min(0.02, (ratio - 1.0) / 5.0) + 1e-9 {
+        parts.push("recovered in build {10 * later}")
+        break
+      }
+    }
+
+    if parts.is_empty() and not is_machine[at] { parts.push("new") }
+    expected.push(if ratio > 1.0 { parts.join(", ") } else { "" })
+  }
+
+  expect marked(speeds, rows, changes) == expected
+}
