@@ -54,7 +54,8 @@ fn leads_to(input: cli.File, page: Path) -> Bool {
   io.is_same_file(input.path(), page) catch io.Error { reason: :denied, .. } { false }
 }
 
-fn run(options: Options) {
+// Returns the exit code of a run that doesn't fail.
+fn run(options: Options) -> u8 {
   histories = load(options.results, history.read)
   recorded = if options.machines is some(file) { load(file, machine.read) } else { [] }
   known_rows = options.known.map(file => load(file, known.read))
@@ -69,6 +70,8 @@ fn run(options: Options) {
   io.with_stdout(print => print(summary.text(report))) catch e {
     fail Failure.write_failed("the summary is incomplete: {e.unquoted()}")
   }
+
+  if report.has_new_slowdowns() { 4 } else { 0 }
 }
 
 fn report_error(exit_code: u8, message: Str) -> u8 {
@@ -78,12 +81,10 @@ fn report_error(exit_code: u8, message: Str) -> u8 {
 fn main() -> u8 {
   options = cli.read<Options>("benchsteps") catch e { return cli.report(e) }
   run(options) catch failure {
-    return match failure {
+    match failure {
       :invalid_input(message) => report_error(1, message)
       :read_failed(message) => report_error(2, message)
       :write_failed(message) => report_error(3, message)
     }
   }
-
-  0
 }

@@ -429,3 +429,122 @@ test "a slowdown's line ends with its marks, after any machine label" with scena
     expect stdout.contains("to 108.0 ms, new\n") and stdout.contains("240.0 to 200.0 ms\n")
   })
 }
+
+fn expect_triage(results: Str, known_rows: Str, expected: CommandResult, machines: Str = "") {
+  with_results(results, () => {
+    write_file("known.csv", known_rows)
+    write_file("machines.csv", machines)
+    option = if machines.is_empty() { "" } else { " --machines machines.csv" }
+    expect run_command("in.csv out --known known.csv{option}") == expected
+    expect read_file("out/overview-001.svg") is not none
+  })
+}
+
+test "a new slowdown is listed first, and the run exits with 4" with scenarios {
+  rows_text = "build,note,tests\n11,bug 12,parse\n"
+  stdout = """
+    3 tests, 3 slowdowns, 1 speedup, 3 groups
+
+    New slowdowns: 1
+       +8.0%  regexp, build 31, 100.0 to 108.0 ms, group 2
+
+    Group 1: build 11
+      +50.0%  parse, build 11, 100.0 to 150.0 ms, known: bug 12
+      +20.0%  splay, build 11, 200.0 to 240.0 ms, recovered in builds 21-23
+
+    Group 2: build 31
+       +8.0%  regexp, build 31, 100.0 to 108.0 ms, new
+
+    Group 3: builds 21-23
+      -16.7%  splay, builds 21-23, 240.0 to 200.0 ms
+
+    """
+  expect_triage(three_slowdowns(), rows_text, CommandResult { exit_code: 4, stdout })
+}
+
+test "a slowdown has recovered only if little enough of it is left" with scenarios {
+  results = results_of([
+    ("a", stays([(12, "100.0"), (12, "150.0"), (24, "101.5")])),
+    ("b", stays([(12, "100.0"), (12, "160.0"), (24, "103.0")])),
+    ("c", stays([(12, "100.0"), (12, "105.0"), (24, "101.5")])),
+    ("d", stays([(12, "100.0"), (12, "170.0"), (12, "120.0"), (12, "90.0")])),
+    ("e", stays([(12, "100.0"), (12, "130.0"), (12, "100.0"), (12, "140.0")])),
+  ])
+  rows_text = "build,note\n"
+  stdout = """
+    5 tests, 6 slowdowns, 6 speedups, 3 groups
+
+    New slowdowns: 3
+      +60.0%  b, build 13, 100.0 to 160.0 ms, group 1
+      +40.0%  e, build 37, 100.0 to 140.0 ms, group 2
+       +5.0%  c, build 13, 100.0 to 105.0 ms, group 1
+
+    Group 1: build 13
+      +70.0%  d, build 13, 100.0 to 170.0 ms, recovered in build 37
+      +60.0%  b, build 13, 100.0 to 160.0 ms, new
+      +50.0%  a, build 13, 100.0 to 150.0 ms, recovered in build 25
+      +30.0%  e, build 13, 100.0 to 130.0 ms, recovered in build 25
+       +5.0%  c, build 13, 100.0 to 105.0 ms, new
+
+    Group 2: build 37
+      +40.0%  e, build 37, 100.0 to 140.0 ms, new
+      -25.0%  d, build 37, 120.0 to 90.00 ms
+
+    Group 3: build 25
+      -35.6%  b, build 25, 160.0 to 103.0 ms
+      -32.3%  a, build 25, 150.0 to 101.5 ms
+      -29.4%  d, build 25, 170.0 to 120.0 ms
+      -23.1%  e, build 25, 130.0 to 100.0 ms
+       -3.3%  c, build 25, 105.0 to 101.5 ms
+
+    """
+  expect_triage(results, rows_text, CommandResult { exit_code: 4, stdout })
+}
+
+test "a faster machine mends no slowdown" with scenarios {
+  results = results_of([
+    ("mac/parse", stays([(12, "100.0"), (12, "150.0"), (24, "90.0")])),
+    ("mac/splay", stays([(12, "100.0"), (12, "125.0"), (12, "150.0"), (12, "120.0")])),
+    ("linux/parse", stays([(12, "100.0"), (12, "140.0"), (24, "100.0")])),
+  ])
+  rows_text = "build,note\n"
+  stdout = """
+    3 tests, 4 slowdowns, 3 speedups, 3 groups
+
+    New slowdowns: 1
+      +50.0%  mac/parse, build 13, 100.0 to 150.0 ms, group 1
+
+    Group 1: build 13
+      +50.0%  mac/parse, build 13, 100.0 to 150.0 ms, new
+      +40.0%  linux/parse, build 13, 100.0 to 140.0 ms, recovered in build 25
+      +25.0%  mac/splay, build 13, 100.0 to 125.0 ms, recovered in build 37
+
+    Group 2: build 25
+      +20.0%  mac/splay, build 25, 125.0 to 150.0 ms, machine change: Mac replaced, recovered in build 37
+      -40.0%  mac/parse, build 25, 150.0 to 90.00 ms, machine change: Mac replaced
+      -28.6%  linux/parse, build 25, 140.0 to 100.0 ms
+
+    Group 3: build 37
+      -20.0%  mac/splay, build 37, 150.0 to 120.0 ms
+
+    """
+  expect_triage(
+    results,
+    rows_text,
+    CommandResult { exit_code: 4, stdout },
+    machines: "build,change,tests\n25,Mac replaced,mac/*\n",
+  )
+}
+
+test "with no new slowdown the list is empty, and the run exits with 0" with scenarios {
+  stdout = "0 tests, 0 slowdowns, 0 speedups, 0 groups\n\nNew slowdowns: 0\n"
+  expect_triage("build,test,ms\n", "build,note\n", CommandResult { stdout })
+}
+
+test "a failure keeps its code, even if a slowdown is new" with scenarios {
+  with_results(three_slowdowns(), () => {
+    write_file("known.csv", "build,note\n")
+    outcome = run_command("in.csv in.csv --known known.csv")
+    expect outcome.exit_code == 3 and outcome.stdout == ""
+  })
+}

@@ -34,13 +34,18 @@ pub fn Report.new(take tests: List<Analysis>, known_rows: List<known.Row>? = non
 
   tests.sort_by(test_key)
   groups = group.gather(findings_of(tests))
-  Report { tests, groups, triage: known_rows.map(rows => Triage.new(rows)) }
+  triaged = known_rows.map(rows => Triage.new(tests, rows))
+  Report { tests, groups, triage: triaged }
 }
 
 // The summary and the pages all get their marks here.
 pub fn Report.marks_of(self, finding: Finding) -> Marks {
   given = @triage else return Marks {}
   marks.of(@tests[finding.rank], finding.shift, given.rows)
+}
+
+pub fn Report.has_new_slowdowns(self) -> Bool {
+  @triage is some(given) and not given.new_slowdowns.is_empty()
 }
 
 // Maps each shift to its group's position.

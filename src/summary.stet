@@ -6,6 +6,7 @@ import ./words
 
 pub fn text(report: Report) -> Text {
   var lines: List<Text> = [words.totals(report)]
+  if report.triage is some(triage) { lines.append(new_section(triage.new_slowdowns, report)) }
   for index, group in report.groups {
     lines.append(["", "Group {index + 1}: {words.builds(group.builds)}"])
     for member in group.members {
@@ -27,6 +28,17 @@ pub fn text(report: Report) -> Text {
   add_section(edit lines, "Tests that flip between two speeds:", flipping)
   add_section(edit lines, "Tests with too few steady results to judge:", unfitted)
   lines.map(line => printf.replace_control_chars(line) + "\n").join("")
+}
+
+fn new_section(slowdowns: [Finding], report: Report) -> List<Text> {
+  positions = report.group_positions()
+  var lines: List<Text> = ["", "New slowdowns: {slowdowns.size}"]
+  for found in slowdowns {
+    position = positions.get(found) else panic("every shift is in a group")
+    lines.push(shift_line(found, report, ["group {position + 1}"]))
+  }
+
+  lines
 }
 
 fn shift_line(finding: Finding, report: Report, ending: [Text]) -> Text {

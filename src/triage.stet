@@ -1,6 +1,70 @@
 // What a run with a file of known slowdowns adds to the report.
+import ./analysis { Analysis }
+import ./group { Finding }
 import ./known
+import ./marks
 
-pub data Triage { rows: List<known.Row> }
+pub data Triage {
+  rows: List<known.Row>,
+  new_slowdowns: List<Finding>,  // The largest is first.
+}
 
-pub fn Triage.new(rows: [known.Row]) -> Triage { Triage { rows } }
+// The tests are in the report's order.
+pub fn Triage.new(tests: [Analysis], rows: [known.Row]) -> Triage {
+  claim result.rows == rows
+  claim lists_the_new(result.new_slowdowns, tests, rows) and are_ranked(result.new_slowdowns)
+
+  Triage { rows, new_slowdowns: ranked(new_findings(tests, rows), tests) }
+}
+
+// The list has every new slowdown, and nothing else.
+pub spec fn lists_the_new(listed: [Finding], tests: [Analysis], rows: [known.Row]) -> Bool {
+  (every rank, each in tests {
+    every shift in each.shifts {
+      if marks.is_new(each, shift, rows) { listed.has(Finding { rank, shift }) }
+    }
+  })
+    and every found in listed {
+      found.rank < tests.size
+        and tests[found.rank].shifts.has(found.shift)
+        and marks.is_new(tests[found.rank], found.shift, rows)
+    }
+}
+
+// None comes before one that's larger by more than a millionth.
+pub spec fn are_ranked(listed: [Finding]) -> Bool {
+  every later in 0..listed.size {
+    every earlier in 0..later {
+      listed[earlier].shift.change + 1 >= listed[later].shift.change
+    }
+  }
+}
+
+fn new_findings(tests: [Analysis], rows: [known.Row]) -> List<Finding> {
+  claim lists_the_new(result, tests, rows)
+
+  var findings = List<Finding>()
+  for rank, each in tests {
+    invariant lists_the_new(findings, tests[..rank], rows)
+
+    shifts = each.shifts.filter(shift => marks.of(each, shift, rows).is_new)
+    findings.append(shifts.map(shift => Finding { rank, shift }))
+  }
+
+  findings
+}
+
+// Puts the largest first, with ties by name and then build. Rounding can leave the logarithms of
+// two equal ratios 1 apart, so those are given the same size.
+fn ranked(take findings: List<Finding>, tests: [Analysis]) -> List<Finding> {
+  claim is_permutation(result, old findings) and are_ranked(result)
+
+  sizes = Set.of(findings.map(found => found.shift.change))
+  findings.sort_by(found => {
+    change = found.shift.change
+    size = if sizes.has(change + 1) { change + 1 } else { change }
+    (-size, tests[found.rank].history.name[..], found.shift.suspects.first)
+  })
+
+  findings
+}
