@@ -548,3 +548,58 @@ test "a failure keeps its code, even if a slowdown is new" with scenarios {
     expect outcome.exit_code == 3 and outcome.stdout == ""
   })
 }
+
+test "known slowdowns aren't new, and rows that match no slowdown are listed" with scenarios {
+  rows_text = "build,note,tests\n9-11,bug 12,\n11,accepted,parse\n11,bug 12,p*\n31-35,bug 14,regexp\n5-6,bug 9,mac/*\n23,a speedup,\n"
+  stdout = """
+    3 tests, 3 slowdowns, 1 speedup, 3 groups
+
+    New slowdowns: 0
+
+    Group 1: build 11
+      +50.0%  parse, build 11, 100.0 to 150.0 ms, known: bug 12; accepted
+      +20.0%  splay, build 11, 200.0 to 240.0 ms, known: bug 12, recovered in builds 21-23
+
+    Group 2: build 31
+       +8.0%  regexp, build 31, 100.0 to 108.0 ms, known: bug 14
+
+    Group 3: builds 21-23
+      -16.7%  splay, builds 21-23, 240.0 to 200.0 ms
+
+    Known rows that match no slowdown:
+      builds 5-6, mac/*, bug 9
+      build 23, *, a speedup
+
+    """
+  expect_triage(three_slowdowns(), rows_text, CommandResult { exit_code: 0, stdout })
+}
+
+test "a known row has to share a build with the suspect range" with scenarios {
+  results = results_of([
+    ("parse", stays([(10, "100.0"), (3, "-"), (10, "150.0")])),
+    ("splay", stays([(10, "100.0"), (3, "-"), (10, "150.0")])),
+    ("json", stays([(10, "100.0"), (3, "-"), (10, "150.0")])),
+    ("regexp", stays([(10, "100.0"), (3, "-"), (10, "120.0")])),
+  ])
+  rows_text = "build,note,tests\n10,too early,parse\n15-20,too late,json\n12,bug 3,regexp\n"
+  stdout = """
+    4 tests, 4 slowdowns, 0 speedups, 1 group
+
+    New slowdowns: 3
+      +50.0%  json, builds 11-14, 100.0 to 150.0 ms, group 1
+      +50.0%  parse, builds 11-14, 100.0 to 150.0 ms, group 1
+      +50.0%  splay, builds 11-14, 100.0 to 150.0 ms, group 1
+
+    Group 1: builds 11-14
+      +50.0%  json, builds 11-14, 100.0 to 150.0 ms, new
+      +50.0%  parse, builds 11-14, 100.0 to 150.0 ms, new
+      +50.0%  splay, builds 11-14, 100.0 to 150.0 ms, new
+      +20.0%  regexp, builds 11-14, 100.0 to 120.0 ms, known: bug 3
+
+    Known rows that match no slowdown:
+      build 10, parse, too early
+      builds 15-20, json, too late
+
+    """
+  expect_triage(results, rows_text, CommandResult { exit_code: 4, stdout })
+}

@@ -27,6 +27,11 @@ pub fn text(report: Report) -> Text {
 
   add_section(edit lines, "Tests that flip between two speeds:", flipping)
   add_section(edit lines, "Tests with too few steady results to judge:", unfitted)
+  if report.triage is some(triage) {
+    unmatched = triage.unmatched.map(row => "  {words.builds(row.builds)}, {row.tests}, {row.note}")
+    add_section(edit lines, "Known rows that match no slowdown:", unmatched)
+  }
+
   lines.map(line => printf.replace_control_chars(line) + "\n").join("")
 }
 

@@ -7,6 +7,7 @@ import ./marks
 pub data Triage {
   rows: List<known.Row>,
   new_slowdowns: List<Finding>,  // The largest is first.
+  unmatched: List<known.Row>,
 }
 
 // The tests are in the report's order.
@@ -14,7 +15,17 @@ pub fn Triage.new(tests: [Analysis], rows: [known.Row]) -> Triage {
   claim result.rows == rows
   claim lists_the_new(result.new_slowdowns, tests, rows) and are_ranked(result.new_slowdowns)
 
-  Triage { rows, new_slowdowns: ranked(new_findings(tests, rows), tests) }
+  Triage {
+    rows,
+    new_slowdowns: ranked(new_findings(tests, rows), tests),
+    unmatched: rows.filter(row => not matches_a_slowdown(row, tests)),
+  }
+}
+
+fn matches_a_slowdown(row: known.Row, tests: [Analysis]) -> Bool {
+  tests.any(each => {
+    each.shifts.any(shift => shift.change > 0 and row.covers(each.history.name, shift.suspects))
+  })
 }
 
 // The list has every new slowdown, and nothing else.
