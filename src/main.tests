@@ -603,3 +603,59 @@ test "a known row has to share a build with the suspect range" with scenarios {
     """
   expect_triage(results, rows_text, CommandResult { exit_code: 4, stdout })
 }
+
+test "tests that end in slow strays or have stopped reporting are watched" with scenarios {
+  results = results_of([
+    ("parse", stays([(38, "100.0"), (1, "200.0"), (1, "260.0")])),
+    ("regexp", stays([(39, "100.0"), (1, "200.0")])),
+    ("splay", stays([(30, "100.0")])),
+    ("crypto", stays([(31, "100.0")])),
+    ("nightly", stays([(8, "100.0"), (12, "-"), (8, "100.0")])),
+    ("deltablue", stays([(18, "100.0"), (1, "180.0"), (1, "250.0")])),
+    ("json", stays([(38, "100.0"), (1, "50.0"), (1, "40.0")])),
+  ])
+  rows_text = "build,note\n"
+  stdout = """
+    7 tests, 0 slowdowns, 0 speedups, 0 groups
+
+    New slowdowns: 0
+
+    Tests to watch:
+      deltablue, slow since build 19, no result since build 20
+      parse, slow since build 39
+      splay, no result since build 30
+
+    """
+  expect_triage(results, rows_text, CommandResult { exit_code: 0, stdout })
+}
+
+test "the two new sections end the summary, and watched tests go by name" with scenarios {
+  results = results_of([
+    ("a", "100.0 130.0 ".repeat(15)),
+    ("a b", stays([(10, "100.0"), (30, "150.0"), (1, "300.0"), (1, "400.0")])),
+    ("c", "5"),
+  ])
+  stdout = """
+    3 tests, 1 slowdown, 0 speedups, 1 group
+
+    New slowdowns: 0
+
+    Group 1: build 11
+      +50.0%  a b, build 11, 100.0 to 150.0 ms, known: two\u{fffd}lines
+
+    Tests that flip between two speeds:
+      a, 100.0/130.0 ms
+
+    Tests with too few steady results to judge:
+      c
+
+    Tests to watch:
+      a, no result since build 30
+      a b, slow since build 41
+
+    Known rows that match no slowdown:
+      build 5, *, bug 9
+
+    """
+  expect_triage(results, "build,note\n11,\"two\nlines\"\n5-5,bug 9\n", CommandResult { stdout })
+}

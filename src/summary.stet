@@ -2,6 +2,7 @@
 import printf
 import ./group { Finding }
 import ./report { Report }
+import ./watch { Remarks }
 import ./words
 
 pub fn text(report: Report) -> Text {
@@ -28,6 +29,7 @@ pub fn text(report: Report) -> Text {
   add_section(edit lines, "Tests that flip between two speeds:", flipping)
   add_section(edit lines, "Tests with too few steady results to judge:", unfitted)
   if report.triage is some(triage) {
+    add_section(edit lines, "Tests to watch:", watched(triage.remarks, report))
     unmatched = triage.unmatched.map(row => "  {words.builds(row.builds)}, {row.tests}, {row.note}")
     add_section(edit lines, "Known rows that match no slowdown:", unmatched)
   }
@@ -44,6 +46,14 @@ fn new_section(slowdowns: [Finding], report: Report) -> List<Text> {
   }
 
   lines
+}
+
+fn watched(remarks: [Remarks], report: Report) -> List<Text> {
+  ranks = List.filled_by(report.tests.size, rank => rank)
+  ranks.sorted_by(rank => report.tests[rank].history.name[..]).filter_map(rank => {
+    said = try words.remarks(remarks[rank])
+    "  {report.tests[rank].history.name}, {said}"
+  })
 }
 
 fn shift_line(finding: Finding, report: Report, ending: [Text]) -> Text {

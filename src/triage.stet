@@ -3,10 +3,12 @@ import ./analysis { Analysis }
 import ./group { Finding }
 import ./known
 import ./marks
+import ./watch
 
 pub data Triage {
   rows: List<known.Row>,
   new_slowdowns: List<Finding>,  // The largest is first.
+  remarks: List<watch.Remarks>,  // Each test has its own, by rank.
   unmatched: List<known.Row>,
 }
 
@@ -18,6 +20,7 @@ pub fn Triage.new(tests: [Analysis], rows: [known.Row]) -> Triage {
   Triage {
     rows,
     new_slowdowns: ranked(new_findings(tests, rows), tests),
+    remarks: watch.remarks(tests),
     unmatched: rows.filter(row => not matches_a_slowdown(row, tests)),
   }
 }

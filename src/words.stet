@@ -5,6 +5,7 @@ import ./marks { Marks }
 import ./report { Report }
 import ./shift { Range, Shift }
 import ./times { LogTime, value_of }
+import ./watch { Remarks }
 
 // Shows about four significant digits.
 pub fn ms(time: LogTime) -> Text {
@@ -64,6 +65,14 @@ pub fn marks(given: Marks) -> List<Text> {
   if given.recovery is some(range) { parts.push("recovered in {builds(range)}") }
   if given.is_new { parts.push("new") }
   parts
+}
+
+// Returns none for a test that isn't watched.
+pub fn remarks(given: Remarks) -> Text? {
+  var parts = List<Text>()
+  if given.slow_since is some(build) { parts.push("slow since build {build}") }
+  if given.no_result_since is some(build) { parts.push("no result since build {build}") }
+  if parts.is_empty() { none } else { parts.join(", ") }
 }
 
 pub fn totals(report: Report) -> Text {
