@@ -1,6 +1,7 @@
 import random
 import ./analysis
 import ./history
+import ./known
 import ./machine
 import ./samples { jumbled, noisy, rows, steady, with_flips }
 import ./summary
@@ -226,4 +227,26 @@ test "the summary lists a test as flipping exactly when its chart's heading says
   section = text.cut_text("Tests that flip between two speeds:\n").1
   expect (section is none) == listed.is_empty()
   if section is some(rest) { expect rest.cut_text("\nTests with").0 == listed }
+}
+
+fn triaged(results: Str, known_rows: Str, changes: Str = "") -> Report {
+  recorded = machine.read("build,change,tests\n{changes}")
+  found = history.read("build,test,ms\n{results}").map(each => analysis.analyze(each, recorded))
+  Report.new(found, known.read("build,note,tests\n{known_rows}"))
+}
+
+fn is_mark(label: Str) -> Bool {
+  label == "new" or label.starts_with("known: ") or label.starts_with("recovered in ")
+}
+
+test "a chart's labels have their marks, and only a long note is shortened" {
+  results = rows("t", steady([(10, 100.0), (10, 150.0), (10, 100.0), (10, 120.0)]))
+  note = "<start> {"and so on ".repeat(50)}end"
+  pages = draw(triaged(results, "10,{note},\n"))
+  expect labels_of("tests", pages).filter(is_mark) is [last, first]
+    and last == "new"
+    and first.starts_with("known: &lt;start&gt; and so on")
+    and first.ends_with("on end, recovered in build 20")
+    and first.size < 120
+  expect source_of("tests-001.svg", pages).contains("and so on ".repeat(50))
 }

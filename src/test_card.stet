@@ -4,6 +4,7 @@ import ./analysis { Analysis }
 import ./axis { BuildAxis }
 import ./flags
 import ./group { Finding }
+import ./marks { Marks }
 import ./plot
 import ./report { Report }
 import ./shift { Shift }
@@ -20,12 +21,14 @@ pub fn draw(
 ) -> Card {
   analysis = report.tests[rank]
   labels = analysis.shifts.map(shift => {
-    position = group_positions.get(Finding { rank, shift }) else panic("every shift is in a group")
-    label(analysis, shift, position, report.groups[position].members.size - 1)
+    finding = Finding { rank, shift }
+    position = group_positions.get(finding) else panic("every shift is in a group")
+    companions = report.groups[position].members.size - 1
+    label(analysis, shift, report.marks_of(finding), position, companions)
   })
 
   arranged = flags.arrange(labels, across)
-  lanes = arranged.map(flag => flag.lane + 1).max() else 0
+  lanes = arranged.map(flag => flag.end_lane).max() else 0
   top = 42.0 + F64(lanes) * flags.lane_height
   bottom = top + plot_height
   var parts: List<Html> = [heading(analysis, rank), machine_marks(analysis, across, top, bottom)]
@@ -35,14 +38,25 @@ pub fn draw(
   Card { height: bottom + 32.0, contents: Html.join(parts) }
 }
 
-fn label(analysis: Analysis, shift: Shift, group_position: Size, companions: Int) -> flags.Label {
+fn label(
+  analysis: Analysis,
+  shift: Shift,
+  marks: Marks,
+  group_position: Size,
+  companions: Int,
+) -> flags.Label {
   var details = "group {group_position + 1}"
   if companions > 0 {
     details.add(" with {companions.with_noun("other", "others")}")
   }
 
   if words.flip_change(shift) is some(note) { details.add(", {note}") }
-  flags.Label { shift, details, machine_label: words.machine_label(analysis.coinciding(shift)) }
+  flags.Label {
+    shift,
+    details,
+    machine_label: words.machine_label(analysis.coinciding(shift)),
+    marks,
+  }
 }
 
 // Marks every change to this test's machine, whether or not it made a difference.
