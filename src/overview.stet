@@ -2,9 +2,11 @@
 import markup
 import ./axis { BuildAxis }
 import ./group { Finding, Group }
+import ./marks { Marks }
 import ./page_names
 import ./report { Report }
 import ./svg { Card, px }
+import ./tags
 import ./times
 import ./words
 
@@ -74,7 +76,7 @@ pub fn group_card(report: Report, position: Size) -> Card {
   parts.push(svg.text(svg.right, 27.0, "muted end", counts))
   for member in shown.members.first_items(listed_members) {
     y += row_height
-    parts.push(member_row(member, report, y))
+    parts.push(member_row(member, report, edit y))
   }
 
   if shown.members.size > listed_members {
@@ -92,7 +94,8 @@ pub fn group_card(report: Report, position: Size) -> Card {
   Card { height: y + 16.0, contents: Html.join(parts) }
 }
 
-fn member_row(member: Finding, report: Report, y: F64) -> Html {
+// Moves `y` down if the marks need a line of their own.
+fn member_row(member: Finding, report: Report, edit y: F64) -> Html {
   name = report.tests[member.rank].history.name
   shift = member.shift
   machine = machine_label(member, report)
@@ -108,10 +111,22 @@ fn member_row(member: Finding, report: Report, y: F64) -> Html {
   }
 
   link = svg.text(svg.left, y, "link", svg.shorten(name, 330.0))
-  Html.join([
+  row = Html.join([
     page_names.link_to_test(member.rank, "<title>{name}</title>{link}"),
     svg.text(430.0, y, "ink strong end {color}", words.change(shift.change)),
     svg.box("ink {color}", 438.0, y - 9.0, 438.0 + length, y),
     svg.text(570.0, y, "muted", details),
   ])
+
+  given = report.marks_of(member)
+  if given == Marks {} { return row }
+  top = y - 14.0
+  if 580.0 + svg.text_width(details) + tags.width(given) > svg.right { y += row_height }
+  tint: Html = if given.is_new {
+    svg.box("wash slower", svg.left - 6.0, top, svg.right + 6.0, y + 6.0)
+  } else {
+    ""
+  }
+
+  Html.join([tint, row, tags.draw(given, svg.right, y)])
 }

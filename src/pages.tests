@@ -3,7 +3,7 @@ import ./analysis
 import ./history
 import ./known
 import ./machine
-import ./samples { jumbled, noisy, rows, steady, with_flips }
+import ./samples { jumbled, noisy, one_of, rows, steady, with_flips }
 import ./summary
 
 fn drawn(results: Str) -> List<Page> {
@@ -249,4 +249,109 @@ test "a chart's labels have their marks, and only a long note is shortened" {
     and first.ends_with("on end, recovered in build 20")
     and first.size < 120
   expect source_of("tests-001.svg", pages).contains("and so on ".repeat(50))
+}
+
+// Returns the marks that end a line of the summary.
+fn marks_in(line: Str) -> Text? {
+  start = try (line.find_bytes(", known: ")
+    else line.find_bytes(", recovered in ")
+    else line.find_bytes(", new"))
+  "{line[start + 2..]}"
+}
+
+// Returns the marks among the labels, each after its test's name and its shift's size and suspects.
+fn marks_on_charts(pages: [Page]) -> List<Text> {
+  var found = List<Text>(), name = "", headline = ""
+  for label in labels_of("tests", pages) {
+    if label.contains("t/") {
+      name = label.cut(' ').1 else panic("a name follows its rank")
+    }
+
+    if label.contains(" in build") and not is_mark(label) { headline = label }
+    if is_mark(label) { found.push("{name} {headline}: {label}") }
+  }
+
+  found.sorted()
+}
+
+// The same for the groups' rows, which start with a name, a size and the suspects.
+fn marks_on_rows(pages: [Page]) -> List<Text> {
+  labels = labels_of("overview", pages)
+  var found = List<Text>(), row = ""
+  for at in (labels.find_where(label => label.starts_with("Group")) else labels.size)..labels.size {
+    if labels[at].starts_with("t/") {
+      row = "{labels[at]} {labels[at + 1]} in {labels[at + 2].cut(',').0}"
+    }
+
+    if is_mark(labels[at]) { found.push("{row}: {labels[at]}") }
+  }
+
+  found.sorted()
+}
+
+// Any of the histories will do, but no group has more shifts than the overview lists.
+fn any_triaged(edit rng: random.Rng) -> Report {
+  results = List.filled_by(rng.between(1, 8), at => {
+    stays = List.filled_by(6, _ => (rng.between(8, 12), one_of([100.0, 101.0, 150.0], edit rng)))
+    rows("t/{at}", if rng.chance(0.3) { jumbled(rng.below(1 << 32)) } else { steady(stays) })
+  })
+
+  known_rows = List.filled_by(rng.below(6), _ => {
+    first = rng.below(60)
+    "{first}-{first + rng.below(12)},bug {rng.below(3)},{one_of(["", "t/[0-3]"], edit rng)}\n"
+  })
+
+  triaged(
+    results.join(""),
+    known_rows.join(""),
+    "{rng.below(60)},disk,\n{rng.below(60)},rack,t/1\n",
+  )
+}
+
+test "the summary, the charts and the overview agree on every mark" (seed: u32) {
+  var rng = random.new(seed)
+  report = any_triaged(edit rng)
+  printed = summary.text(report).lines().filter_map(line => {
+    marks = try marks_in(line)
+    [size, name, ..] = line.words().list() else panic("a line starts with a size and a name")
+    suspects = line.split(',').get(1) else panic("the suspects follow the name")
+    "{name.trim_suffix(",")} {size} in{suspects}: {marks}"
+  })
+
+  pages = draw(report)
+  expect marks_on_charts(pages) == printed.sorted() and marks_on_rows(pages) == printed.sorted()
+  expect summary.text(report)
+    .contains("\nNew slowdowns: {printed.count(line => line.ends_with(": new"))}\n")
+}
+
+test "--known only adds to the summary" (seed: u32) {
+  var rng = random.new(seed)
+  report = any_triaged(edit rng)
+  added = ["New slowdowns", "Tests to watch", "Known rows"]
+  var kept = List<Text>()
+  for section in summary.text(report).split_text("\n\n") {
+    if added.any(heading => section.starts_with(heading)) { continue }
+    lines = section.lines().map(line => {
+      if marks_in(line) is some(marks) { "{line.trim_suffix(", {marks}")}" } else { "{line}" }
+    })
+
+    kept.push(lines.join("\n"))
+  }
+
+  expect kept.join("\n\n") + "\n" == summary.text(Report.new(report.tests))
+}
+
+// Returns the height at which a label is drawn, within its card.
+fn height_of(label_start: Str, source: Str) -> F64 {
+  tag = source.cut_text("'>{label_start}").0.cut_last('<').1 else panic("a label has a tag")
+  tag.cut_text("y='").1?.cut('\'').0.to_float() else panic("a label has a height")
+}
+
+test "a row's marks get a line of their own if they don't fit beside its details" {
+  results = rows("t", steady([(10, 100.0), (10, 150.0), (10, 100.0)]))
+  (change, drop) = each(("disk", 0.0), ("a much larger disk, ".repeat(9), 22.0))
+  report = triaged(results, "10,bug 12,\n", "10,\"{change}\",\n")
+  source = source_of("overview-001.svg", draw(report))
+  expect source.contains(">known: bug 12, recovered in build 20</text>")
+  expect height_of("known: ", source) == height_of("build 10, ", source) + drop
 }
