@@ -11,6 +11,7 @@ import ./times
 import ./words
 
 const listed_members = 8
+const listed_new = 20
 const row_height = 22.0
 const tallest_bar = 56.0
 
@@ -72,30 +73,56 @@ pub fn group_card(report: Report, position: Size) -> Card {
   shown = report.groups[position]
   heading = svg.text(svg.left, 27.0, "name", "Group {position + 1}: {words.builds(shown.builds)}")
   counts = "{slowdowns(shown)} slower, {shown.members.size - slowdowns(shown)} faster"
-  var parts: List<Html> = ["<g id='group-{position + 1}'>{heading}</g>"], y = 30.0
-  parts.push(svg.text(svg.right, 27.0, "muted end", counts))
-  for member in shown.members.first_items(listed_members) {
-    y += row_height
-    parts.push(member_row(member, report, edit y))
+  header = Html.join([
+    "<g id='group-{position + 1}'>{heading}</g>",
+    svg.text(svg.right, 27.0, "muted end", counts),
+  ])
+  list_card(header, shown.members, listed_members, report, _ => none)
+}
+
+// Lists the largest new slowdowns, each with its group's number.
+pub fn new_card(
+  report: Report,
+  new_slowdowns: [Finding],
+  group_positions: Map<Finding, Size>,
+) -> Card {
+  title = if new_slowdowns.is_empty() {
+    "No new slowdowns"
+  } else {
+    "New slowdowns: {new_slowdowns.size}"
   }
 
-  if shown.members.size > listed_members {
+  list_card(svg.text(svg.left, 27.0, "name", title), new_slowdowns, listed_new, report, found => {
+    position = group_positions.get(found) else panic("every shift is in a group")
+    "group {position + 1}"
+  })
+}
+
+// Gives a row to each of the first `most`, and counts the rest.
+fn list_card(
+  header: Html,
+  members: [Finding],
+  most: Size,
+  report: Report,
+  ending: fn(Finding) -> Text?,
+) -> Card {
+  var parts: List<Html> = [header], y = 30.0
+  for member in members.first_items(most) {
     y += row_height
-    parts.push(
-      svg.text(
-        svg.left,
-        y,
-        "muted",
-        "and {shown.members.size - listed_members} more, which the printed summary lists",
-      )
-    )
+    parts.push(member_row(member, report, ending(member), edit y))
+  }
+
+  if members.size > most {
+    y += row_height
+    rest = "and {members.size - most} more, which the printed summary lists"
+    parts.push(svg.text(svg.left, y, "muted", rest))
   }
 
   Card { height: y + 16.0, contents: Html.join(parts) }
 }
 
 // Moves `y` down if the marks need a line of their own.
-fn member_row(member: Finding, report: Report, edit y: F64) -> Html {
+fn member_row(member: Finding, report: Report, ending: Text?, edit y: F64) -> Html {
   name = report.tests[member.rank].history.name
   shift = member.shift
   machine = machine_label(member, report)
@@ -110,6 +137,7 @@ fn member_row(member: Finding, report: Report, edit y: F64) -> Html {
     details.add(", {svg.shorten(label, max(svg.right - 580.0 - svg.text_width(details), 220.0))}")
   }
 
+  if ending is some(last) { details.add(", {last}") }
   link = svg.text(svg.left, y, "link", svg.shorten(name, 330.0))
   row = Html.join([
     page_names.link_to_test(member.rank, "<title>{name}</title>{link}"),

@@ -12,9 +12,14 @@ pub data Page { name: Text, source: Text }
 
 pub fn draw(report: Report) -> List<Page> {
   across = svg.build_axis(all_builds(report))
+  group_positions = report.group_positions()
   var pages = List<Page>()
   for page, positions in paginate(:overview, report) {
     var cards = List<svg.Card>()
+    if page == 0 and report.triage is some(triage) {
+      cards.push(overview.new_card(report, triage.new_slowdowns, group_positions))
+    }
+
     if page == 0 { cards.push(overview.timeline(report, across)) }
     cards.append(positions.map(at => overview.group_card(report, at)))
     source =
@@ -22,7 +27,6 @@ pub fn draw(report: Report) -> List<Page> {
     pages.push(Page { name: Series.overview.file_name(page), source })
   }
 
-  group_positions = report.group_positions()
   for page, ranks in paginate(:tests, report) {
     cards = ranks.map(rank => test_card.draw(report, rank, group_positions, across))
     title = "Tests {ranks[0] + 1} to {ranks[0] + ranks.size} of {report.tests.size}"

@@ -355,3 +355,36 @@ test "a row's marks get a line of their own if they don't fit beside its details
   expect source.contains(">known: bug 12, recovered in build 20</text>")
   expect height_of("known: ", source) == height_of("build 10, ", source) + drop
 }
+
+test "the first overview page opens with the twenty largest new slowdowns, and counts the rest" {
+  count = each(1, 20, 21, 25)
+  results = List.filled_by(count + 1, at => {
+    rows("t/{at}", steady([(10 + at, 100.0), (10, 190.0 - F64(at))]))
+  })
+
+  pages = draw(triaged(results.join(""), "10,bug 12,\n"))
+  card = source_of("overview-001.svg", pages).split_text("class='card'").get(1)
+    else panic("there's a card")
+  var expected: List<Text> = ["New slowdowns: {count}"]
+  for at in 1..=min(count, 20) {
+    details = "build {10 + at}, 100.0 to {190 - at}.0 ms, group {at + 1}"
+    expected.append(["t/{at}", "+{90 - at}.0%", details, "new"])
+    chart = "tests-00{at / 8 + 1}.svg"
+    expect card.contains("href='./{chart}#test-{at + 1}'><title>t/{at}<")
+    expect source_of(chart, pages).contains("id='test-{at + 1}'><title>t/{at}<")
+  }
+
+  if count > 20 {
+    expected.push("and {count - 20} more, which the printed summary lists")
+  }
+
+  expect labels_of("card", [Page { name: "card", source: card }]) == expected
+  expect pages.count(page => page.source.contains("ew slowdowns")) == 1
+}
+
+test "the overview says if no slowdown is new, but only with a known file" {
+  results = rows("t", steady([(10, 100.0), (10, 150.0)]))
+  expect source_of("overview-001.svg", draw(triaged(results, "10,bug 12,\n")))
+    .contains(">No new slowdowns<")
+  expect drawn(results).all(page => not page.source.contains("new"))
+}
