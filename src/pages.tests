@@ -388,3 +388,19 @@ test "the overview says if no slowdown is new, but only with a known file" {
     .contains(">No new slowdowns<")
   expect drawn(results).all(page => not page.source.contains("new"))
 }
+
+test "a watched test's heading gives its remarks, and says that it flips but not that it's steady" {
+  results = [
+    rows("t/a", steady([(20, 100.0), (1, 200.0), (1, 260.0)])),
+    rows("t/b", steady([(20, 100.0), (20, 150.0), (1, 300.0), (1, 400.0)])),
+    rows("t/c", with_flips(steady([(30, 100.0)]), 1.3, 1.0, 0)),
+    rows("t/d", steady([(42, 100.0)])),
+  ].join("")
+  expect labels_of("tests", draw(triaged(results, ""))).filter(label => label.ends_with(" ms")) == [
+    "slow since build 40; was at 150.0 ms",
+    "no result since build 29; flips between two speeds, 100.0/130.0 ms",
+    "slow since build 20, no result since build 21; was at 100.0 ms",
+    "steady at 100.0 ms",
+  ]
+  expect drawn(results).all(page => not page.source.contains("since"))
+}

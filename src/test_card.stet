@@ -31,7 +31,11 @@ pub fn draw(
   lanes = arranged.map(flag => flag.end_lane).max() else 0
   top = 42.0 + F64(lanes) * flags.lane_height
   bottom = top + plot_height
-  var parts: List<Html> = [heading(analysis, rank), machine_marks(analysis, across, top, bottom)]
+  remarks = if report.triage is some(triage) { words.remarks(triage.remarks[rank]) } else { none }
+  var parts: List<Html> = [
+    heading(analysis, rank, remarks),
+    machine_marks(analysis, across, top, bottom),
+  ]
   parts.append(arranged.map(flag => flag.draw_range(across, top, bottom)))
   parts.push(plot.draw(analysis, across, top, bottom))
   parts.append(arranged.map(flag => flag.draw_label(top)))
@@ -99,14 +103,29 @@ pub fn legend(start: F64, y: F64) -> Html {
   Html.join(parts)
 }
 
-fn heading(analysis: Analysis, rank: Size) -> Html {
+// `remarks` is none unless the test is watched.
+fn heading(analysis: Analysis, rank: Size, remarks: Text?) -> Html {
   name = analysis.history.name
-  title = svg.text(svg.left, 27.0, "name", "{rank + 1}. {svg.shorten(name, 480.0)}")
-  "<g id='test-{rank + 1}'><title>{name}</title>{title}</g>{svg.text(svg.right, 27.0, "muted end", status(analysis))}"
+  said = status(analysis, remarks)
+  (class, room) = if remarks is none {
+    ("muted end", 480.0)
+  } else {
+    // The name gives way to the remarks. Both are in wider type than the usual.
+    ("strong end", min((svg.right - svg.left - 1.07 * svg.text_width(said) - 60.0) / 1.4, 480.0))
+  }
+
+  title = svg.text(svg.left, 27.0, "name", "{rank + 1}. {svg.shorten(name, room)}")
+  "<g id='test-{rank + 1}'><title>{name}</title>{title}</g>{svg.text(svg.right, 27.0, class, said)}"
 }
 
-fn status(analysis: Analysis) -> Text {
+fn status(analysis: Analysis, remarks: Text?) -> Text {
   latest = analysis.levels.last() else return "too few steady results to judge"
-  state = if latest.flips() { "flips between two speeds," } else { "steady at" }
-  "{if analysis.shifts.is_empty() { "" } else { "now " }}{state} {words.speeds(latest)} ms"
+  speeds = "{words.speeds(latest)} ms"
+  flipping = "flips between two speeds, {speeds}"
+  if remarks is some(said) {
+    return "{said}; {if latest.flips() { flipping } else { "was at {speeds}" }}"
+  }
+
+  state = if latest.flips() { flipping } else { "steady at {speeds}" }
+  "{if analysis.shifts.is_empty() { "" } else { "now " }}{state}"
 }
