@@ -17,7 +17,11 @@ fn short_text(given: Marks) -> Text {
 
 // It's 0 if there are no marks.
 pub fn width(given: Marks) -> F64 {
-  if given.is_new { badge_width } else { svg.text_width(short_text(given)) }
+  if given.is_new { return badge_width }
+
+  // The usual guess is too narrow for the capitals of other alphabets.
+  shown = short_text(given)
+  svg.text_width(shown) + 3.0 * F64(shown.char_list().count(char => Int(char) > 127))
 }
 
 // The marks end at `right`, so that a wider font can't push them off the page.
