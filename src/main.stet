@@ -56,6 +56,15 @@ fn leads_to(input: cli.File, page: Path) -> Bool {
 
 // Returns the exit code of a run that doesn't fail.
 fn run(options: Options) -> u8 {
+  // It's 4 just if the report that was drawn and printed has a new slowdown.
+  claim if succeeds {
+    any summary.text(printed) returned _ {
+      result == if printed.triage is some(given) and given.new_slowdowns.size > 0 { 4 } else { 0 }
+    }
+  }
+
+  claim if succeeds { save_pages returned _ and io.with_stdout returned _ }
+
   histories = load(options.results, history.read)
   recorded = if options.machines is some(file) { load(file, machine.read) } else { [] }
   known_rows = options.known.map(file => load(file, known.read))

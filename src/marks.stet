@@ -17,6 +17,18 @@ const rounding = 5
 pub fn of(analysis: Analysis, found: Shift, rows: [known.Row]) -> Marks {
   claim if found.change <= 0 { result == Marks {} }
   claim result.is_new == is_new(analysis, found, rows)
+
+  // No slowdown goes by in silence, and none that's been explained raises the alarm.
+  claim if found.change > 0 {
+    result.is_new
+      != (result.notes.size > 0
+        or result.recovery is not none
+        or has_machine_label(analysis, found))
+  }
+
+  // No note and no recovery comes from nowhere, or from before the slowdown.
+  claim if rows.is_empty() { result.notes.is_empty() }
+  claim if result.recovery is some(builds) { builds.first > found.suspects.last }
   claim if found.change > 0 {
     result.notes == notes_on(analysis, found, rows)
       and result.recovery == recovery_of(analysis, found)

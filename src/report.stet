@@ -32,6 +32,13 @@ pub fn Report.new(take tests: List<Analysis>, known_rows: List<known.Row>? = non
 
   claim result.groups.sum(found => found.members.size) == result.tests.sum(each => each.shifts.size)
 
+  // With a file of known slowdowns, the new ones are all listed, and with none, nothing is.
+  claim result.triage?.rows == known_rows
+  claim if result.triage is some(given) {
+    triage.lists_the_new(given.new_slowdowns, result.tests, given.rows)
+      and triage.are_ranked(given.new_slowdowns)
+  }
+
   tests.sort_by(test_key)
   groups = group.gather(findings_of(tests))
   triaged = known_rows.map(rows => Triage.new(tests, rows))
@@ -40,6 +47,9 @@ pub fn Report.new(take tests: List<Analysis>, known_rows: List<known.Row>? = non
 
 // The summary and the pages all get their marks here.
 pub fn Report.marks_of(self, finding: Finding) -> Marks {
+  claim result.is_new
+    == (@triage is some(given) and marks.is_new(@tests[finding.rank], finding.shift, given.rows))
+
   given = @triage else return Marks {}
   marks.of(@tests[finding.rank], finding.shift, given.rows)
 }

@@ -16,6 +16,7 @@ pub data Triage {
 pub fn Triage.new(tests: [Analysis], rows: [known.Row]) -> Triage {
   claim result.rows == rows
   claim lists_the_new(result.new_slowdowns, tests, rows) and are_ranked(result.new_slowdowns)
+  claim every row in rows { result.unmatched.has(row) == not is_matched(row, tests) }
 
   Triage {
     rows,
@@ -25,7 +26,15 @@ pub fn Triage.new(tests: [Analysis], rows: [known.Row]) -> Triage {
   }
 }
 
+spec fn is_matched(row: known.Row, tests: [Analysis]) -> Bool {
+  any each in tests {
+    any shift in each.shifts { shift.change > 0 and marks.is_about(row, each, shift) }
+  }
+}
+
 fn matches_a_slowdown(row: known.Row, tests: [Analysis]) -> Bool {
+  claim result == is_matched(row, tests)
+
   tests.any(each => {
     each.shifts.any(shift => shift.change > 0 and row.covers(each.history.name, shift.suspects))
   })
