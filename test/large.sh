@@ -18,3 +18,12 @@ awk '
     exit !(planted == 360 && small <= 4 && machine == 79 && flipping == 80)
   }
 ' summary
+
+# With a known row for each of the 2,000 builds, every slowdown is known, so the run exits with 0.
+awk 'BEGIN { print "build,note"; for (at = 0; at < 2000; at++) print 4000 + at ",bug " at }' > known.csv
+"$PROGRAM" results.csv charts --machines "$examples/machines.csv" --known known.csv > daily
+test "$(grep -c '^ *+.*, known: bug' daily)" = "$(grep -c '^ *+' summary)"
+
+# Each copy's string-concat recovers, and no other planted slowdown does.
+test "$(awk '$1 + 0 >= 4 && /recovered in/ { print substr($2, 1, 19) }' daily | uniq -c | tr -s ' ')" \
+  = " 40 linux/string-concat"

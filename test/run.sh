@@ -7,6 +7,14 @@ awk -f "$examples/sample.awk" > results.csv
 "$PROGRAM" results.csv charts --machines "$examples/machines.csv" > summary
 diff "$examples/summary.txt" summary
 
+status=0
+"$PROGRAM" results.csv daily --machines "$examples/machines.csv" --known "$examples/known.csv" \
+  > summary || status=$?
+diff "$examples/daily.txt" summary
+test "$status" = 4
+
 for page in overview-001 tests-001 tests-002; do
-  python3 -c 'import sys, xml.dom.minidom as dom; dom.parse(sys.argv[1])' "charts/$page.svg"
+  for folder in charts daily; do
+    python3 -c 'import sys, xml.dom.minidom as dom; dom.parse(sys.argv[1])' "$folder/$page.svg"
+  done
 done
