@@ -49,8 +49,8 @@
 - The overview lists eight shifts of each group, and the summary lists them all.
 - Charts share one range of builds. Times are on a logarithmic scale that fits the bands, and a result that's far outside them is an arrow at the edge.
 - A slowdown's recovery allows five millionths for rounding, so that one which comes back exactly to its limit has recovered.
-- New slowdowns tie if their ratios are within a millionth, so 100 to 150 ms ties with 4 to 6 ms.
+- New slowdowns tie if their ratios are within a millionth, so 100 to 150 ms ties with 4 to 6 ms. In a group, rounding may still break such a tie.
 - A known row matches a slowdown even if that has a machine label or has recovered. A range in the file has no spaces in it.
 - A build that was run several times is a slow stray if its median is. A result between the two speeds of a test that flips isn't slow.
 - A watched test that flips is still said to flip, in the summary and in its heading.
-- The pages shorten a slowdown's notes together, by cutting out their middle. Pointing at the label or the mark shows them whole.
+- The pages shorten a slowdown's notes together, by cutting out their middle. Pointing at the mark shows them whole. Marks that don't fit beside the rest of a row or a flag go on a second line.
