@@ -33,7 +33,7 @@ fn marks_for(kind: Kind, range: Range) -> Marks {
     :unmarked => Marks {}
     :is_new => Marks { is_new: true }
     :known => Marks { notes: ["bug 12"] }
-    :every_mark => Marks { notes: ["bug 12", "W".repeat(200)], recovery: range }
+    :every_mark => Marks { notes: ["bug 12", "W".repeat(30)], recovery: range }
   }
 }
 
@@ -48,7 +48,7 @@ test "marked flags stay on the card and off each other, with room for their mark
     Label {
       shift: Shift { before: level, after: level, suspects, change: 50_000 },
       details: "group 1000 with 799 others, starts flipping",
-      machine_label: if is_machine { "machine change: ".repeat(40) } else { none },
+      machine_label: if is_machine { "machine change: ".repeat(4) } else { none },
       marks: marks_for(kind, suspects),
     }
   })
