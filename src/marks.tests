@@ -1,5 +1,6 @@
 import random
 import ./analysis { analyze }
+import ./level { Level }
 import ./machine
 import ./samples { history_of, one_of, steady }
 import ./words
@@ -7,7 +8,10 @@ import ./words
 // Returns each shift's marks. Each speed lasts ten builds, so the shifts are at 10, 20 and so on.
 fn marked(speeds: [F64], rows: Str = "", changes: Str = "") -> List<Text> {
   history = history_of(steady(speeds.map(ms => (10, ms))), 6)
-  found = analyze(history, machine.read("build,change\n{changes}"))
+  marks_of_each(analyze(history, machine.read("build,change\n{changes}")), rows)
+}
+
+fn marks_of_each(found: Analysis, rows: Str) -> List<Text> {
   known_rows = known.read("build,note,tests\n{rows}")
   found.shifts.map(each => words.marks(of(found, each, known_rows)).join(", "))
 }
@@ -39,6 +43,24 @@ test "notes keep the file's order, each once, and a speedup gets none" {
 }
 
 expect allowance(log_of(1e300) - log_of(1e-300)) == allowance(log_of(1.5))
+
+test "flips between two speeds aren't marked one by one" {
+  speeds = [100.0, 102.0, 150.0, 102.0, 150.0, 102.0, 150.0, 102.0, 110.0]
+  expect marked(speeds) == ["new", ""]
+}
+
+// Makes a shift of every change of speed, even those that a fit would take for flips.
+fn planted(speeds: [F64], changes: Str) -> Analysis {
+  unused = Level { start: 0, end: 0, fast: 0, slow: 0 }
+  shifts = List.filled_by(speeds.size - 1, at => Shift {
+    before: unused,
+    after: unused,
+    suspects: Range { first: 10 * (at + 1), last: 10 * (at + 1) },
+    change: log_of(speeds[at + 1]) - log_of(speeds[at]),
+  })
+
+  Analysis { ..analyze(history_of([100.0]), machine.read("build,change\n{changes}")), shifts }
+}
 
 // The model works from the ticket's words, with ratios and not logarithms.
 test "the marks agree with a plain model" (seed: u32) {
@@ -73,5 +95,5 @@ test "the marks agree with a plain model" (seed: u32) {
     expected.push(if ratio > 1.0 { parts.join(", ") } else { "" })
   }
 
-  expect marked(speeds, rows, changes) == expected
+  expect marks_of_each(planted(speeds, changes), rows) == expected
 }
