@@ -1,7 +1,7 @@
 # Notes
 
 ## Open questions
-- What does "never as many in a row" count, for a test with no recent result? It's taken as the number that the test has missed now, and not ten. So one that once missed 12 builds is watched when it has missed 13. The other reading would never watch it again.
+- Did a shift happen before `--since BUILD` if its suspect range starts before BUILD and ends at or after it? The results can't say. It's kept, and can give exit code 4, since dropping it would let a gap hide a recent slowdown (rule 7). So with `--since 21`, a slowdown in builds 19-23 is listed, though 19 or 20 may have caused it.
 
 ## Rules that must always hold
 1. A suspect range runs exactly from the build after the last measurement at the old level through the first at the new.
@@ -18,6 +18,8 @@
 12. A run that doesn't fail exits with 4 exactly when it lists a new slowdown.
 13. The summary and the pages agree on every mark, and no mark is lost or runs off a page.
 14. `--known` changes no shift or group, nor their order.
+15. With `--since BUILD`, no shift that happened before BUILD is listed or counted, or makes the run exit with 4. That's one whose whole suspect range is before BUILD.
+16. No dot, step or band is drawn outside its chart.
 
 ## Other rules
 - Every whole number is taken to be a build, even if no test measured it.
@@ -52,5 +54,12 @@
 - New slowdowns tie if their ratios are within a millionth, so 100 to 150 ms ties with 4 to 6 ms. In a group, rounding may still break such a tie.
 - A known row matches a slowdown even if that has a machine label or has recovered. A range in the file has no spaces in it.
 - A build that was run several times is a slow stray if its median is. A result between the two speeds of a test that flips isn't slow.
+- For a test with no recent result, "never as many in a row" means the number of builds that it has missed now. So one that once missed 12 is watched when it has missed 13.
 - A watched test that flips is still said to flip, in the summary and in its heading.
 - The pages shorten a slowdown's notes together, by cutting out their middle. Pointing at the mark shows them whole. Marks that don't fit beside the rest of a row or a flag go on a second line.
+- With `--since`, a suspect range that starts before BUILD is given whole (rule 1), and so is its group's. A machine change or a known row in the earlier part still labels the shift (rules 3 and 11). Only the part from BUILD on is shaded, and a step from a level that's off the chart starts at the chart's edge.
+- A test with no result at a level from BUILD on is still counted and has a chart (rule 4), with no band. Its heading says what it "was at", or that it flips if its latest level does (rule 10).
+- A test that stopped flipping before BUILD is ranked with the steady ones.
+- A watched test's remarks may name a build before BUILD, but it isn't called slow if all of its results are before BUILD.
+- A known row that reaches BUILD, and matches only a slowdown from before it, isn't listed as matching no slowdown.
+- BUILD is written in digits alone, as in the files. If it's past the last result and a file has a mistake too, the mistake is what's reported.
