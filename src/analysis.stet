@@ -5,6 +5,7 @@ import ./history { History }
 import ./level { Fit, Level, Sample, cover, in_order }
 import ./machine
 import ./noise
+import ./sheet { Build }
 import ./shift { Shift }
 
 pub data Analysis {
@@ -53,7 +54,11 @@ pub fn analyze(history: History, recorded: [machine.Change] = []) -> Analysis {
   Analysis { history, samples, levels, shifts, machine_changes }
 }
 
-pub fn Analysis.flips(self) -> Bool { @levels.any(each => each.flips()) }
+// Keeps just the shifts that `start` or a later build may have caused.
+pub fn Analysis.since(take self, start: Build) -> Analysis {
+  @shifts.retain(each => each.suspects.last >= start)
+  self
+}
 
 // Returns the machine changes that a shift of this test is labeled with.
 pub fn Analysis.coinciding(self, found: Shift) -> List<machine.Change> {

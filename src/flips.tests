@@ -195,7 +195,7 @@ test "no test is blamed for each flip, among gaps and wild results" (seed: u32) 
 
   speeds = List.filled_by(flipped.size, at => if flipped[at] < 150.0 { fast[at] } else { slow[at] })
   found = analyze(history_of(interrupted(speeds, edit rng)))
-  expect found.flips() and 2 * found.shifts.size < count
+  expect found.levels.any(each => each.flips()) and 2 * found.shifts.size < count
 }
 
 test "a short history flips, though a few of its results happen to agree closely" {

@@ -4,13 +4,13 @@ import io
 import parallel
 import system
 import ./analysis
-import ./history
+import ./history { History }
 import ./known
 import ./machine
 import ./page_names
 import ./pages
 import ./report { Report }
-import ./sheet
+import ./sheet { Build }
 import ./summary
 
 // Charts the lasting shifts in noisy benchmark histories.
@@ -19,17 +19,32 @@ data Options {
   folder: cli.File,     // where to save the SVG pages
   machines: cli.File?,  // CSV of machine changes, with the columns build, change and maybe tests
   known: cli.File?,     // CSV of known slowdowns, with the columns build, note and maybe tests
+  since: Text?,         // report on just the builds from this one on
 }
 
-Options is cli.Cli { results as "RESULTS", folder as "FOLDER" }
+Options is cli.Cli {
+  results as "RESULTS", folder as "FOLDER", since as "--since BUILD"
+}
 
 // Each holds the message for the user.
-type Failure = invalid_input(Text) | read_failed(Text) | write_failed(Text)
+type Failure = invalid_input(Text) | wrong_option(Text) | read_failed(Text) | write_failed(Text)
 
 fn load<T: Owned>(file: cli.File, parse: fn(Str) -> T fails sheet.Invalid) -> T {
   text = io.read_text(file.path()) catch e { fail Failure.read_failed(e.unquoted()) }
   parse(text) catch e {
     fail Failure.invalid_input("{file.text()}:{e.line}: {e.problem}")
+  }
+}
+
+// It's written as a build is in the files, so it has no sign.
+fn parse_since(digits: Str) -> Build {
+  sheet.parse_build(digits)
+    else fail Failure.wrong_option("--since has to be a whole number from 0 up, not \"{digits}\"")
+}
+
+fn check_since(since: Build, histories: [History]) {
+  if not histories.any(each => each.points.any(point => point.build >= since)) {
+    fail Failure.wrong_option("--since: no test has a result at or after build {since}")
   }
 }
 
@@ -65,10 +80,15 @@ fn run(options: Options) -> u8 {
 
   claim if succeeds { save_pages returned _ and io.with_stdout returned _ }
 
+  since = options.since.map(digits => parse_since(digits))
   histories = load(options.results, history.read)
   recorded = if options.machines is some(file) { load(file, machine.read) } else { [] }
   known_rows = options.known.map(file => load(file, known.read))
-  report = Report.new(parallel.map(histories, each => analysis.analyze(each, recorded)), known_rows)
+  if since is some(build) { check_since(build, histories) }
+
+  // All of a history is fitted, or a shift soon after --since would have no old level.
+  tests = parallel.map(histories, each => analysis.analyze(each, recorded))
+  report = Report.new(tests, known_rows, since)
   var inputs: List<cli.File> = [options.results]
   if options.machines is some(file) { inputs.push(file) }
   if options.known is some(file) { inputs.push(file) }
@@ -92,7 +112,7 @@ fn main() -> u8 {
   run(options) catch failure {
     match failure {
       :invalid_input(message) => report_error(1, message)
-      :read_failed(message) => report_error(2, message)
+      :wrong_option(message) | :read_failed(message) => report_error(2, message)
       :write_failed(message) => report_error(3, message)
     }
   }

@@ -659,3 +659,106 @@ test "the two new sections end the summary, and watched tests go by name" with s
     """
   expect_triage(results, "build,note\n11,\"two\nlines\"\n5-5,bug 9\n", CommandResult { stdout })
 }
+
+test "--since counts, groups and ranks by the shifts that remain" with scenarios {
+  results = results_of([
+    ("parse", stays([(10, "100.0"), (30, "200.0"), (10, "220.0")])),
+    ("regexp", stays([(30, "50.0"), (20, "60.0")])),
+    ("splay", stays([(10, "80.0"), (40, "40.0")])),
+  ])
+  with_results(results, () => {
+    expect run_command("in.csv out --since 21") == CommandResult {
+      stdout: """
+        3 tests, 2 slowdowns, 0 speedups, 2 groups, since build 21
+
+        Group 1: build 31
+          +20.0%  regexp, build 31, 50.00 to 60.00 ms
+
+        Group 2: build 41
+          +10.0%  parse, build 41, 200.0 to 220.0 ms
+
+        """,
+    }
+
+    expect read_file("out/overview-001.svg") is some(overview)
+      and overview.contains(">3 tests, 2 slowdowns, 0 speedups, 2 groups, since build 21<")
+    expect read_file("out/tests-001.svg") is some(charts) and charts.contains(">1. regexp<")
+  })
+}
+
+fn slower_at_11() -> Text {
+  results_of([("parse", stays([(10, "100.0"), (20, "150.0")]))])
+}
+
+test "--since keeps a shift that's at its build, or however soon after it" with scenarios {
+  since = each(0, 9, 10, 11)
+  with_results(slower_at_11(), () => {
+    expect run_command("in.csv out --since {since}") == CommandResult {
+      stdout: """
+        1 test, 1 slowdown, 0 speedups, 1 group, since build {since}
+
+        Group 1: build 11
+          +50.0%  parse, build 11, 100.0 to 150.0 ms
+
+        """,
+    }
+  })
+}
+
+test "--since leaves out a shift that's before its build, however little" with scenarios {
+  since = each(12, 30)
+  with_results(slower_at_11(), () => {
+    stdout = "1 test, 0 slowdowns, 0 speedups, 0 groups, since build {since}\n"
+    expect run_command("in.csv out --since {since}") == CommandResult { stdout }
+  })
+}
+
+test "a shift whose suspects straddle --since keeps its whole range and its machine label"
+    with scenarios {
+  since = each(12, 14)
+  with_results(results_of([("parse", stays([(10, "100.0"), (3, "-"), (10, "150.0")]))]), () => {
+    write_file("machines.csv", "build,change\n11,new disk\n")
+    expect run_command("in.csv out --since {since} --machines machines.csv") == CommandResult {
+      stdout: """
+        1 test, 1 slowdown, 0 speedups, 1 group, since build {since}
+
+        Group 1: builds 11-14
+          +50.0%  parse, builds 11-14, 100.0 to 150.0 ms, machine change: new disk
+
+        """,
+    }
+  })
+}
+
+test "a wrong --since exits with 2, and no page is saved or removed" with scenarios {
+  since = each("31", "10-20", "-1", "+5", "1.5", "1e1", "0x10", "last", "", "9223372036854775808")
+  with_results(slower_at_11() + "31,parse,NaN\n", () => {
+    write_file("out/tests-002.svg", "old")
+    outcome = run_command("in.csv out --since {since}")
+    expect outcome.exit_code == 2 and outcome.stdout == "" and outcome.stderr.contains("--since")
+    expect read_file("out/tests-002.svg") == "old" and read_file("out/overview-001.svg") is none
+  })
+}
+
+test "even --since 0 needs a result" with scenarios {
+  with_results(each("build,test,ms\n", "build,test,ms\n1,a,\n"), () => {
+    stderr = "benchsteps: --since: no test has a result at or after build 0\n"
+    expect run_command("in.csv out --since 0") == CommandResult { exit_code: 2, stderr }
+  })
+}
+
+test "a mistake in any file is refused, even if it's before --since" with scenarios {
+  (name, text) = each(
+    ("in.csv", slower_at_11().replace("\n2,parse,100.0", "\n2,parse,fast")),
+    ("machines.csv", "build,change\n1,new disk\n2,\n"),
+    ("known.csv", "build,note\n1,bug 7\n2,\n"),
+  )
+  since = each(20, 99)
+  with_results(slower_at_11(), () => {
+    write_file("machines.csv", "build,change\n")
+    write_file("known.csv", "build,note\n")
+    write_file(name, text)
+    outcome = run_command("in.csv out --since {since} --machines machines.csv --known known.csv")
+    expect outcome.exit_code == 1 and outcome.stdout == "" and outcome.stderr.contains("{name}:3")
+  })
+}

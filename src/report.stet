@@ -3,14 +3,23 @@ import ./analysis { Analysis }
 import ./group { Finding, Group }
 import ./known
 import ./marks { Marks }
+import ./sheet { Build }
 import ./times { LogTime }
 import ./triage { Triage }
 
-// There's a triage only if a file of known slowdowns was given.
-pub data Report { tests: List<Analysis>, groups: List<Group>, triage: Triage? }
+pub data Report {
+  tests: List<Analysis>,
+  groups: List<Group>,
+  triage: Triage?,  // There's one only if a file of known slowdowns was given.
+  since: Build?,    // This is where the report was asked to start.
+}
 
-pub fn Report.new(take tests: List<Analysis>, known_rows: List<known.Row>? = none) -> Report {
-  claim is_permutation(result.tests, old tests)
+pub fn Report.new(
+  take analyses: List<Analysis>,
+  known_rows: List<known.Row>? = none,
+  since: Build? = none,
+) -> Report {
+  claim is_permutation(result.tests, (old analyses).map(each => each.since(since else 0)))
 
   // No test comes before one that has a larger slowdown than any of its own.
   claim every later, second in result.tests {
@@ -39,10 +48,13 @@ pub fn Report.new(take tests: List<Analysis>, known_rows: List<known.Row>? = non
       and triage.are_ranked(given.new_slowdowns)
   }
 
+  start = since else 0
+  var tests = List<Analysis>()
+  for each in take analyses { tests.push(each.since(start)) }
   tests.sort_by(test_key)
   groups = group.gather(findings_of(tests))
   triaged = known_rows.map(rows => Triage.new(tests, rows))
-  Report { tests, groups, triage: triaged }
+  Report { tests, groups, triage: triaged, since }
 }
 
 // The summary and the pages all get their marks here.
@@ -99,7 +111,7 @@ fn test_key(each: Analysis) -> (Int, Int) {
   worst = each.shifts.min_by(shift => shift_key(shift.change))
   if worst is some(shift) {
     shift_key(shift.change)
-  } else if each.flips() {
+  } else if each.levels.last() is some(latest) and latest.flips() {
     (2, 0)
   } else {
     (3, 0)

@@ -20,3 +20,15 @@ test "slowdowns come first by ratio, then speedups, flipping tests and the rest"
   expect "{report.groups.map(each => each.members.map(member => member.rank))}"
     == "[[0, 1, 3, 2, 4, 5], [2]]"
 }
+
+test "a test that stopped flipping before the report starts is ranked with the steady ones" {
+  flipping = with_flips(steady([(40, 100.0)]), 1.3, 1.0, 0)
+  csv = [
+    "build,test,ms\n",
+    rows("a steady", steady([(80, 100.0)])),
+    rows("b stopped", flipping + steady([(60, 100.0)])),
+    rows("c flips", flipping + flipping),
+  ].join("")
+  report = Report.new(history.read(csv).map(each => analysis.analyze(each)), since: 60)
+  expect report.tests.map(each => each.history.name.first_bytes(1)).join("") == "cab"
+}

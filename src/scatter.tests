@@ -19,6 +19,8 @@ fn mistakes(stretches: [(Int, F64, F64)], is_wrong: fn(Analysis) -> Bool) -> Int
   count
 }
 
+fn Analysis.flips(self) -> Bool { @levels.any(each => each.flips()) }
+
 fn is_steady(found: Analysis) -> Bool { found.shifts.is_empty() and not found.flips() }
 
 test "more scatter alone is seldom a shift or flipping, wherever it is" {

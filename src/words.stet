@@ -78,13 +78,14 @@ pub fn remarks(given: Remarks) -> Text? {
 pub fn totals(report: Report) -> Text {
   shifts = report.groups.flat_map(group => group.members)
   slowdowns = shifts.count(finding => finding.shift.change > 0)
-  counts = [
+  var parts: List<Text> = [
     report.tests.size.with_noun("test", "tests"),
     slowdowns.with_noun("slowdown", "slowdowns"),
     (shifts.size - slowdowns).with_noun("speedup", "speedups"),
     report.groups.size.with_noun("group", "groups"),
   ]
-  counts.join(", ")
+  if report.since is some(build) { parts.push("since build {build}") }
+  parts.join(", ")
 }
 
 expect ms(times.log_of(12.3456)) == "12.35" and ms(times.log_of(45678.0)) == "45678"
