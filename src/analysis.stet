@@ -13,6 +13,7 @@ pub data Analysis {
   samples: List<Sample>,
   levels: List<Level>,
   shifts: List<Shift>,
+  earlier_shifts: List<Shift> = [],       // These are from before the report starts.
   machine_changes: List<machine.Change>,  // These are the ones that affect this test.
 }
 
@@ -56,6 +57,7 @@ pub fn analyze(history: History, recorded: [machine.Change] = []) -> Analysis {
 
 // Keeps just the shifts that `start` or a later build may have caused.
 pub fn Analysis.since(take self, start: Build) -> Analysis {
+  @earlier_shifts.append(@shifts.filter(each => each.suspects.last < start))
   @shifts.retain(each => each.suspects.last >= start)
   self
 }

@@ -762,3 +762,64 @@ test "a mistake in any file is refused, even if it's before --since" with scenar
     expect outcome.exit_code == 1 and outcome.stdout == "" and outcome.stderr.contains("{name}:3")
   })
 }
+
+test "a slowdown before --since isn't new, and a known row that ends before it isn't listed"
+    with scenarios {
+  with_results(slower_at_11(), () => {
+    write_file("known.csv", "build,note\n3-5,bug 7\n")
+    stdout = "1 test, 0 slowdowns, 0 speedups, 0 groups, since build 20\n\nNew slowdowns: 0\n"
+    expect run_command("in.csv out --since 20 --known known.csv") == CommandResult { stdout }
+  })
+}
+
+test "a known row that reaches --since is still matched by a slowdown from before it"
+    with scenarios {
+  with_results(slower_at_11(), () => {
+    write_file("known.csv", "build,note\n11-20,bug 7\n12-20,bug 8\n")
+    expect run_command("in.csv out --since 20 --known known.csv").stdout
+      .ends_with("\nKnown rows that match no slowdown:\n  builds 12-20, *, bug 8\n")
+  })
+}
+
+test "a slowdown whose suspects straddle --since is new, unless any of them is known"
+    with scenarios {
+  (build, exit_code) = each((10, 4), (11, 0))
+  with_results(results_of([("parse", stays([(10, "100.0"), (3, "-"), (10, "150.0")]))]), () => {
+    write_file("known.csv", "build,note\n{build},bug 7\n")
+    outcome = run_command("in.csv out --since 13 --known known.csv")
+    expect Int(outcome.exit_code) == exit_code and not outcome.stdout.contains("Known rows")
+  })
+}
+
+test "the marks, the new slowdowns and the exit code go by the shifts since a build"
+    with scenarios {
+  results = results_of([
+    ("parse", stays([(10, "100.0"), (9, "200.0"), (3, "-"), (18, "200.0"), (10, "220.0")])),
+    ("regexp", stays([(19, "50.0"), (3, "-"), (10, "50.0"), (2, "-"), (16, "60.0")])),
+    ("splay", stays([(10, "80.0"), (9, "40.0"), (3, "-"), (18, "40.0"), (10, "52.0")])),
+  ])
+  stdout = """
+    3 tests, 3 slowdowns, 0 speedups, 2 groups, since build 21
+
+    New slowdowns: 1
+      +10.0%  parse, build 41, 200.0 to 220.0 ms, group 1
+
+    Group 1: build 41
+      +30.0%  splay, build 41, 40.00 to 52.00 ms, machine change: new kernel
+      +10.0%  parse, build 41, 200.0 to 220.0 ms, new
+
+    Group 2: builds 33-35
+      +20.0%  regexp, builds 33-35, 50.00 to 60.00 ms, known: bug 12
+
+    Known rows that match no slowdown:
+      build 21, *, bug 9
+
+    """
+  rows_text = "build,note,tests\n11,bug 3,parse\n18-20,bug 8,\n21,bug 9,\n34,bug 12,regexp\n"
+  with_results(results, () => {
+    write_file("machines.csv", "build,change,tests\n11,new disk,splay\n41,new kernel,splay\n")
+    write_file("known.csv", rows_text)
+    expect run_command("in.csv out --since 21 --machines machines.csv --known known.csv")
+      == CommandResult { exit_code: 4, stdout }
+  })
+}

@@ -53,7 +53,7 @@ pub fn Report.new(
   for each in take analyses { tests.push(each.since(start)) }
   tests.sort_by(test_key)
   groups = group.gather(findings_of(tests))
-  triaged = known_rows.map(rows => Triage.new(tests, rows))
+  triaged = known_rows.map(rows => Triage.new(tests, rows, start))
   Report { tests, groups, triage: triaged, since }
 }
 

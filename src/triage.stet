@@ -3,6 +3,8 @@ import ./analysis { Analysis }
 import ./group { Finding }
 import ./known
 import ./marks
+import ./sheet { Build }
+import ./shift { Shift }
 import ./watch
 
 pub data Triage {
@@ -12,32 +14,43 @@ pub data Triage {
   unmatched: List<known.Row>,
 }
 
-// The tests are in the report's order.
-pub fn Triage.new(tests: [Analysis], rows: [known.Row]) -> Triage {
+// The tests are in the report's order, and it starts at `start`.
+pub fn Triage.new(tests: [Analysis], rows: [known.Row], start: Build = 0) -> Triage {
   claim result.rows == rows
   claim lists_the_new(result.new_slowdowns, tests, rows) and are_ranked(result.new_slowdowns)
-  claim every row in rows { result.unmatched.has(row) == not is_matched(row, tests) }
+  claim every row in rows {
+    result.unmatched.has(row) == (row.builds.last >= start and not is_matched(row, tests))
+  }
 
   Triage {
     rows,
     new_slowdowns: ranked(new_findings(tests, rows), tests),
-    remarks: watch.remarks(tests),
-    unmatched: rows.filter(row => not matches_a_slowdown(row, tests)),
+    remarks: watch.remarks(tests, start),
+    unmatched: rows.filter(row => row.builds.last >= start and not matches_a_slowdown(row, tests)),
   }
 }
 
+// A slowdown from before the report counts too, since a longer report still needs its row.
 spec fn is_matched(row: known.Row, tests: [Analysis]) -> Bool {
   any each in tests {
-    any shift in each.shifts { shift.change > 0 and marks.is_about(row, each, shift) }
+    is_about_any(row, each, each.shifts) or is_about_any(row, each, each.earlier_shifts)
   }
+}
+
+spec fn is_about_any(row: known.Row, analysis: Analysis, shifts: [Shift]) -> Bool {
+  any shift in shifts { shift.change > 0 and marks.is_about(row, analysis, shift) }
 }
 
 fn matches_a_slowdown(row: known.Row, tests: [Analysis]) -> Bool {
   claim result == is_matched(row, tests)
 
   tests.any(each => {
-    each.shifts.any(shift => shift.change > 0 and row.covers(each.history.name, shift.suspects))
+    covers_any(row, each, each.shifts) or covers_any(row, each, each.earlier_shifts)
   })
+}
+
+fn covers_any(row: known.Row, analysis: Analysis, shifts: [Shift]) -> Bool {
+  shifts.any(shift => shift.change > 0 and row.covers(analysis.history.name, shift.suspects))
 }
 
 // The list has every new slowdown, and nothing else.

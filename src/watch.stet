@@ -7,15 +7,15 @@ pub data Remarks { slow_since: Build? = none, no_result_since: Build? = none }
 const least_slow_builds = 2
 const least_missed_builds = 10
 
-// Returns each test's remarks.
-pub fn remarks(tests: [Analysis]) -> List<Remarks> {
+// Returns each test's remarks, for a report that starts at `start`.
+pub fn remarks(tests: [Analysis], start: Build = 0) -> List<Remarks> {
   claim result.size == tests.size
 
   builds = measured_builds(tests)
   tests.map(each => if each.levels.is_empty() {
     Remarks {}
   } else {
-    Remarks { slow_since: slow_since(each), no_result_since: no_result_since(each, builds) }
+    Remarks { slow_since: slow_since(each, start), no_result_since: no_result_since(each, builds) }
   })
 }
 
@@ -29,7 +29,8 @@ fn measured_builds(tests: [Analysis]) -> List<Build> {
   builds.keys().sorted()
 }
 
-fn slow_since(analysis: Analysis) -> Build? {
+fn slow_since(analysis: Analysis, start: Build) -> Build? {
+  if (try analysis.samples.last()).build < start { return none }
   latest = try analysis.levels.last()
   last_other = analysis.samples.find_last_where(sample => {
     latest.holds(sample) or sample.time <= max(latest.fast, latest.slow)

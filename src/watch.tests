@@ -4,10 +4,10 @@ import ./samples { one_of, rows, steady, with_flips }
 import ./words
 
 // Returns each test's remarks in words.
-fn remarks_on(tests: [List<F64>]) -> List<Text> {
+fn remarks_on(tests: [List<F64>], start: Build = 0) -> List<Text> {
   results = List.filled_by(tests.size, at => rows("t{at}", tests[at]))
   found = history.read("build,test,ms\n{results.join("")}").map(each => analysis.analyze(each))
-  remarks(found).map(each => words.remarks(each) else "")
+  remarks(found, start).map(each => words.remarks(each) else "")
 }
 
 fn after_thirty(ending: [F64]) -> Text { remarks_on([steady([(30, 100.0)]) + ending])[0] }
@@ -39,6 +39,12 @@ test "a test that once missed twelve builds is watched when it has missed thirte
   patchy = steady([(8, 100.0), (12, 0.0), (8, 100.0)])
   expect remarks_on([patchy, steady([(40, 100.0)])])[0] == ""
   expect remarks_on([patchy, steady([(41, 100.0)])])[0] == "no result since build 27"
+}
+
+test "slow strays are left out once they're all before the report, but a silent test isn't" {
+  tests = [steady([(18, 100.0), (1, 180.0), (1, 250.0)]), steady([(40, 100.0)])]
+  expect remarks_on(tests, 19)[0] == "slow since build 18, no result since build 19"
+  expect remarks_on(tests, each(20, 39))[0] == "no result since build 19"
 }
 
 // The model writes a letter for each build that either test measured, and looks for runs of them.
