@@ -14,8 +14,11 @@ pub fn BuildAxis.middle_of(self, build: Build) -> F64 { @left_of(build) + @slot(
 
 pub fn BuildAxis.right_of(self, build: Build) -> F64 { @left_of(build) + @slot() }
 
+// A range that begins before the axis is cut off at its edge.
+pub fn BuildAxis.start_of(self, range: Range) -> F64 { @left_of(max(range.first, @builds.first)) }
+
 pub fn BuildAxis.center(self, range: Range) -> F64 {
-  (@left_of(range.first) + @right_of(range.last)) / 2.0
+  (@start_of(range) + @right_of(range.last)) / 2.0
 }
 
 pub fn BuildAxis.ticks(self) -> List<Build> {

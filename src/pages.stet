@@ -11,7 +11,7 @@ import ./words
 pub data Page { name: Text, source: Text }
 
 pub fn draw(report: Report) -> List<Page> {
-  across = svg.build_axis(all_builds(report))
+  across = svg.build_axis(shown_builds(report))
   group_positions = report.group_positions()
   var pages = List<Page>()
   for page, positions in paginate(:overview, report) {
@@ -103,8 +103,8 @@ fn navigation(page: Int, series: Series, report: Report) -> Html {
 }
 
 // Every chart covers the same builds, so that shifts which happened together line up.
-fn all_builds(report: Report) -> Range {
+fn shown_builds(report: Report) -> Range {
   first = report.tests.filter_map(each => each.samples.first()?.build).min()
   last = report.tests.filter_map(each => each.samples.last()?.build).max()
-  Range { first: first else 0, last: last else 0 }
+  Range { first: max(first else 0, report.since else 0), last: last else 0 }
 }

@@ -3,13 +3,14 @@ import ./analysis
 import ./history
 import ./known
 import ./machine
-import ./samples { jumbled, noisy, one_of, rows, steady, with_flips }
+import ./samples { interrupted, jumbled, noisy, one_of, rows, steady, with_flips }
+import ./sheet { Build }
 import ./summary
 
-fn drawn(results: Str) -> List<Page> {
+fn drawn(results: Str, since: Build? = none) -> List<Page> {
   recorded = machine.read("build,change,tests\n11,new disk,b\n")
   histories = history.read("build,test,ms\n{results}")
-  draw(Report.new(histories.map(each => analysis.analyze(each, recorded))))
+  draw(Report.new(histories.map(each => analysis.analyze(each, recorded)), since: since))
 }
 
 fn source_of(name: Str, pages: [Page]) -> Text {
@@ -403,4 +404,88 @@ test "a watched test's heading gives its remarks, and says that it flips but not
     "steady at 100.0 ms",
   ]
   expect drawn(results).all(page => not page.source.contains("since"))
+}
+
+// Returns each test's card, in order.
+fn charts_of(pages: [Page]) -> List<Text> {
+  pages
+    .filter(page => page.name.starts_with("tests"))
+    .flat_map(page => page.source.split_text("class='card'").list()[1..].map(card => "{card}"))
+}
+
+fn number_in(text: Str?) -> F64 { text?.to_float() else panic("that's not a number") }
+
+// Returns the places that a card's paths of one class move or draw to, apart from relative ones.
+fn points_of(class: Str, card: Str) -> List<(F64, F64)> {
+  var points = List<(F64, F64)>(), x = 0.0, y = 0.0
+  for rest in card.split_text("<path class='{class}'").list()[1..] {
+    outline = rest.cut_text(" d='").1?.cut('\'').0 else panic("a path has an outline")
+    operands = outline.split_in(letters).list()
+    for at, command in outline.bytes.filter(byte => letters.has(byte)) {
+      if command is not 'M' | 'L' | 'H' | 'V' { continue }
+      (first, second) = operands[at + 1].cut(' ')
+      if command == 'V' { y = number_in(first) } else { x = number_in(first) }
+      if second is not none { y = number_in(second) }
+      points.push((x, y))
+    }
+  }
+
+  points
+}
+
+const letters = ascii_set_where(byte => byte.is_letter())
+
+// Returns the left and right edges of a card's boxes of one class.
+fn edges_of(class: Str, card: Str) -> List<(F64, F64)> {
+  card.split_text("<rect class='{class}' x='").list()[1..].map(rest => {
+    left = number_in(rest.cut('\'').0)
+    (left, left + number_in(rest.cut_text("width='").1?.cut('\'').0))
+  })
+}
+
+test "a chart since a build is that of the recent results alone, if they have the same levels" {
+  recent = steady([(10, 100.0), (1, 900.0), (10, 100.0), (10, 110.0)])
+  earlier = steady([(20, 5.0), (1, 900.0), (140, 5.0), (19, 100.0)])
+  expect charts_of(drawn(rows("b", earlier + recent), 180))
+    == charts_of(drawn(rows("b", steady([(180, 0.0)]) + recent)))
+}
+
+test "the charts start at the earliest result if that's later than --since" {
+  results = rows("b", steady([(5, 0.0), (10, 100.0), (10, 150.0)]))
+  expect charts_of(drawn(results, each(0, 5))) == charts_of(drawn(results))
+}
+
+test "a chart's scale leaves out a level's earlier noise" {
+  speeds = noisy(steady([(60, 100.0)]), 5.0, 1) + noisy(steady([(100, 100.0)]), 0.3, 2)
+  expect band_heights(source_of("tests-001.svg", drawn(rows("t", speeds), 130))) is [heights]
+    and heights.all(height => height > 90.0)
+}
+
+// The eight builds from 12 through 19 have 133 pixels each, from 96 to 1160.
+test "the chart and the timeline start at --since, even in the gap of a suspect range" {
+  pages = drawn(rows("b", steady([(10, 100.0), (3, 0.0), (7, 150.0)])), 12)
+  [chart] = charts_of(pages) else panic("there's one test")
+  expect chart.contains(">+50.0% in builds 10-13<") and chart.contains(">machine change: new disk<")
+  expect not chart.contains("build 11: new disk")
+  expect edges_of("wash", chart) == [(96.0, 362.0)]
+  expect points_of("level dashed", chart) == [(96.0, 216.0), (229.0, 141.0)]
+  expect points_of("level", chart) == [(229.0, 141.0), (1160.0, 141.0)]
+  expect edges_of("ink machine", source_of("overview-001.svg", pages))[0] == (226.5, 231.5)
+}
+
+test "each chart has just the results since a build, and nothing is drawn outside it" (seed: u32) {
+  var rng = random.new(seed)
+  speeds = [jumbled(rng.below(1 << 32)), interrupted(on_and_off(edit rng), edit rng)]
+  since = Build(rng.below(speeds[1].size))
+  for chart in charts_of(drawn(rows("a", speeds[0], 9) + rows("b", speeds[1]), since)) {
+    own = speeds[if chart.contains("<title>a<") { 0 } else { 1 }]
+    dots = ["dots", "dots large", "strays"].flat_map(class => points_of(class, chart))
+    expect dots.size == own[min(since, own.size)..].count(ms => ms > 0.0)
+
+    bottom = number_in(chart.cut_text("height='").1?.cut('\'').0) - 32.0
+    lines = ["band", "level", "level dashed"].flat_map(class => points_of(class, chart))
+    for (x, y) in dots + lines { expect 96.0 <= x <= 1160.0 and bottom - 150.0 <= y <= bottom }
+    for (left, _) in edges_of("wash", chart) { expect left >= 96.0 }
+    for (left, _) in edges_of("flag", chart) { expect left >= svg.left }
+  }
 }

@@ -2,49 +2,68 @@
 import markup
 import ./analysis { Analysis }
 import ./axis { BuildAxis, TimeAxis }
+import ./history { Point }
 import ./level { Level, Sample }
 import ./segment { band_width }
+import ./shift { Range }
 import ./svg { px }
 import ./times { LogTime }
 import ./words
 
+// The part of a level that's on the chart, at one of its speeds.
+data Strip { speed: LogTime, left: F64, right: F64, members: List<Sample> }
+
 pub fn draw(analysis: Analysis, across: BuildAxis, top: F64, bottom: F64) -> Html {
-  up = time_axis(analysis, top, bottom)
+  all_results = analysis.history.results
+  results = all_results[all_results.partition_point(each => each.build < across.builds.first)..]
+  levels = analysis.levels.filter_map(each => strips_of(each, analysis.samples, across))
+  up = time_axis(levels, results, top, bottom)
     else return svg.text(svg.width / 2.0, (top + bottom) / 2.0, "muted middle", "no results")
 
   var parts: List<Html> = [svg.build_grid(across, top, bottom), time_grid(across, up)]
   var lines = ""
-  for each in analysis.levels {
-    members = each.members(analysis.samples)
-    for speed in each.speeds() {
-      parts.push(svg.path("band", band(with_noise_of(speed, each, members), speed, across, up)))
-      start = across.left_of(members[0].build)
-      lines.add(
-        "M{px(start)} {px(up.y(speed))}H{px(across.right_of(members[members.size - 1].build))}"
-      )
+  for strips in levels {
+    for strip in strips {
+      parts.push(svg.path("band", band(strip, across, up)))
+      lines.add("M{px(strip.left)} {px(up.y(strip.speed))}H{px(strip.right)}")
     }
   }
 
-  parts.append([dots(analysis, across, up), svg.path("level", lines)])
+  parts.append([dots(results, strays(analysis, across), across, up), svg.path("level", lines)])
   parts.push(svg.path("level dashed", risers(analysis, across, up)))
   Html.join(parts)
 }
 
+// Returns a strip for each speed, fastest first, or none if the level ends before the chart.
+fn strips_of(level: Level, samples: [Sample], across: BuildAxis) -> List<Strip>? {
+  members = level.members(samples)
+  first_shown = try members.find_where(member => across.builds.has(member.build))
+  builds = Range { first: members[0].build, last: members[members.size - 1].build }
+  level.speeds().map(speed => Strip {
+    speed,
+    left: across.start_of(builds),
+    right: across.right_of(builds.last),
+    members: with_noise_of(speed, level, members)[first_shown..],
+  })
+}
+
 // The axis fits the bands and the results near them, so that a wild one can't flatten the chart.
-fn time_axis(analysis: Analysis, top: F64, bottom: F64) -> TimeAxis? {
+fn time_axis(levels: [List<Strip>], results: [Point], top: F64, bottom: F64) -> TimeAxis? {
   var shown = List<LogTime>()
-  for each in analysis.levels {
-    noise = each.members(analysis.samples).map(member => member.noise).max()
-      else panic("a level has members")
-    shown.append([each.fast - band_width * noise, each.slow + band_width * noise])
+  for strips in levels {
+    noise = strips.flat_map(strip => strip.members.map(member => member.noise)).max()
+      else panic("a strip has members")
+    for strip in strips {
+      shown.append([strip.speed - band_width * noise, strip.speed + band_width * noise])
+    }
   }
 
-  results = analysis.history.results.map(result => result.time)
+  measured = results.map(result => result.time)
   if shown.min() is some(low) and shown.max() is some(high) {
     reach = (high - low) / 3
-    shown.append(results.filter(time => low - reach <= time <= high + reach))
+    shown.append(measured.filter(time => low - reach <= time <= high + reach))
   } else {
-    shown = results
+    shown = measured
   }
 
   low = try shown.min()
@@ -74,14 +93,13 @@ fn with_noise_of(speed: LogTime, level: Level, members: [Sample]) -> List<Sample
 }
 
 // Returns a rectangle for each stretch of members that have the same noise.
-fn band(members: [Sample], speed: LogTime, across: BuildAxis, up: TimeAxis) -> Text {
-  var outline = "", start = across.left_of(members[0].build)
-  for stretch in members.chunks_by(member => member.noise) {
+fn band(strip: Strip, across: BuildAxis, up: TimeAxis) -> Text {
+  var outline = "", start = strip.left
+  for stretch in strip.members.chunks_by(member => member.noise) {
     end = across.right_of(stretch[stretch.size - 1].build)
     reach = band_width * stretch[0].noise
-    outline.add(
-      "M{px(start)} {px(up.y(speed + reach))}H{px(end)}V{px(up.y(speed - reach))}H{px(start)}Z"
-    )
+    (top, bottom) = (up.y(strip.speed + reach), up.y(strip.speed - reach))
+    outline.add("M{px(start)} {px(top)}H{px(end)}V{px(bottom)}H{px(start)}Z")
     start = end
   }
 
@@ -92,22 +110,31 @@ fn band(members: [Sample], speed: LogTime, across: BuildAxis, up: TimeAxis) -> T
 fn risers(analysis: Analysis, across: BuildAxis, up: TimeAxis) -> Text {
   var outline = ""
   for shift in analysis.shifts {
-    start = px(across.left_of(shift.suspects.first))
-    end = px(across.left_of(shift.suspects.last))
-    outline.add("M{start} {px(up.y(shift.before.fast))}L{end} {px(up.y(shift.after.fast))}")
+    outline.add(riser(shift.suspects, shift.before.fast, shift.after.fast, across, up))
     if shift.before.flips() or shift.after.flips() {
-      outline.add("M{start} {px(up.y(shift.before.slow))}L{end} {px(up.y(shift.after.slow))}")
+      outline.add(riser(shift.suspects, shift.before.slow, shift.after.slow, across, up))
     }
   }
 
   outline
 }
 
+fn riser(
+  suspects: Range,
+  before: LogTime,
+  after: LogTime,
+  across: BuildAxis,
+  up: TimeAxis,
+) -> Text {
+  // A level that ends before the chart may be off the scale, and then the step starts at the edge.
+  start = "{px(across.start_of(suspects))} {px(up.y(before.clamp(up.low, up.high)))}"
+  "M{start}L{px(across.left_of(suspects.last))} {px(up.y(after))}"
+}
+
 // Draws every result: as an arrow if it's off the scale, a ring if it's a stray, or else a dot.
-fn dots(analysis: Analysis, across: BuildAxis, up: TimeAxis) -> Html {
+fn dots(results: [Point], is_stray: [Bool], across: BuildAxis, up: TimeAxis) -> Html {
   var plain = "", rings = "", arrows = List<Html>()
-  is_stray = strays(analysis)
-  for at, runs in analysis.history.results.chunks_by(result => result.build) {
+  for at, runs in results.chunks_by(result => result.build) {
     x = px(across.middle_of(runs[0].build))
     for run in runs {
       if run.time < up.low or run.time > up.high {
@@ -124,16 +151,17 @@ fn dots(analysis: Analysis, across: BuildAxis, up: TimeAxis) -> Html {
     }
   }
 
-  dot_class = if analysis.history.results.size < 150 { "dots large" } else { "dots" }
+  dot_class = if results.size < 150 { "dots large" } else { "dots" }
   Html.join([svg.path(dot_class, plain), svg.path("strays", rings), Html.join(arrows)])
 }
 
-// Returns whether each sample is outside its band. With no levels, there's nothing to stray from.
-fn strays(analysis: Analysis) -> List<Bool> {
+// Returns whether each sample on the chart is outside its band. With no levels, there's nothing to
+// stray from.
+fn strays(analysis: Analysis, across: BuildAxis) -> List<Bool> {
   var is_stray = List.filled(analysis.samples.size, not analysis.levels.is_empty())
   for each in analysis.levels {
     for at in each.start..each.end { is_stray[at] = not each.holds(analysis.samples[at]) }
   }
 
-  is_stray
+  is_stray.split_off(analysis.samples.partition_point(each => each.build < across.builds.first))
 }
