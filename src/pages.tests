@@ -489,3 +489,21 @@ test "each chart has just the results since a build, and nothing is drawn outsid
     for (left, _) in edges_of("flag", chart) { expect left >= svg.left }
   }
 }
+
+test "a test whose level ends before --since keeps its chart, but isn't called steady" {
+  results = [
+    rows("t/a", steady([(20, 100.0)])),
+    rows("t/b", steady([(20, 100.0), (1, 300.0)])),
+    rows("t/c", with_flips(steady([(20, 100.0)]), 1.3, 1.0, 0)),
+    rows("t/d", steady([(10, 100.0), (11, 150.0)])),
+  ]
+  pages = drawn(results.join(""), 20)
+  expect labels_of("tests", pages).filter(label => label.ends_with(" ms")) == [
+    "flips between two speeds, 100.0/130.0 ms",
+    "was at 100.0 ms",
+    "was at 100.0 ms",
+    "steady at 150.0 ms",
+  ]
+  expect charts_of(pages).map(chart => chart.contains(">no results<")) == [true, true, false, false]
+  expect charts_of(pages).map(chart => chart.count("class='band'")) == [0, 0, 0, 1]
+}

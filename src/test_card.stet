@@ -33,7 +33,7 @@ pub fn draw(
   bottom = top + plot_height
   remarks = if report.triage is some(triage) { words.remarks(triage.remarks[rank]) } else { none }
   var parts: List<Html> = [
-    heading(analysis, rank, remarks),
+    heading(analysis, rank, remarks, across),
     machine_marks(analysis, across, top, bottom),
   ]
   parts.append(arranged.map(flag => flag.draw_range(across, top, bottom)))
@@ -104,9 +104,9 @@ pub fn legend(start: F64, y: F64) -> Html {
 }
 
 // `remarks` is none unless the test is watched.
-fn heading(analysis: Analysis, rank: Size, remarks: Text?) -> Html {
+fn heading(analysis: Analysis, rank: Size, remarks: Text?, across: BuildAxis) -> Html {
   name = analysis.history.name
-  said = status(analysis, remarks)
+  said = status(analysis, remarks, across)
   (class, room) = if remarks is none {
     ("muted end", 480.0)
   } else {
@@ -118,7 +118,7 @@ fn heading(analysis: Analysis, rank: Size, remarks: Text?) -> Html {
   "<g id='test-{rank + 1}'><title>{name}</title>{title}</g>{svg.text(svg.right, 27.0, class, said)}"
 }
 
-fn status(analysis: Analysis, remarks: Text?) -> Text {
+fn status(analysis: Analysis, remarks: Text?, across: BuildAxis) -> Text {
   latest = analysis.levels.last() else return "too few steady results to judge"
   speeds = "{words.speeds(latest)} ms"
   flipping = "flips between two speeds, {speeds}"
@@ -126,6 +126,8 @@ fn status(analysis: Analysis, remarks: Text?) -> Text {
     return "{said}; {if latest.flips() { flipping } else { "was at {speeds}" }}"
   }
 
+  last_member = analysis.samples[latest.ends(analysis.samples).1]
+  if not latest.flips() and last_member.build < across.builds.first { return "was at {speeds}" }
   state = if latest.flips() { flipping } else { "steady at {speeds}" }
   "{if analysis.shifts.is_empty() { "" } else { "now " }}{state}"
 }
