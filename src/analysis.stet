@@ -57,6 +57,12 @@ pub fn analyze(history: History, recorded: [machine.Change] = []) -> Analysis {
 
 // Keeps just the shifts that `start` or a later build may have caused.
 pub fn Analysis.since(take self, start: Build) -> Analysis {
+  claim result.shifts == (old @shifts).filter(each => each.suspects.last >= start)
+  claim result.earlier_shifts
+    == old @earlier_shifts + (old @shifts).filter(each => each.suspects.last < start)
+  claim result
+    == Analysis { ..old self, shifts: result.shifts, earlier_shifts: result.earlier_shifts }
+
   @earlier_shifts.append(@shifts.filter(each => each.suspects.last < start))
   @shifts.retain(each => each.suspects.last >= start)
   self

@@ -50,6 +50,10 @@ fn Group.add(edit self, member: Finding) {
 pub fn gather(findings: [Finding]) -> List<Group> {
   // Every shift is in a group, and none is added.
   claim every finding in findings { result.any(group => group.members.has(finding)) }
+  claim every group in result {
+    every member in group.members { findings.has(member) }
+  }
+
   claim result.sum(group => group.members.size) == findings.size
   claim if is_ranked(findings) { are_ranked(result) }
 

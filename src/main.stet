@@ -69,6 +69,13 @@ fn leads_to(input: cli.File, page: Path) -> Bool {
   io.is_same_file(input.path(), page) catch io.Error { reason: :denied, .. } { false }
 }
 
+spec fn starts_as_asked(report: Report, options: Options) -> Bool {
+  digits = options.since else return report.since is none
+  report.since is some(build)
+    and digits.parse_digits(10) == build
+    and report.has_nothing_before(build)
+}
+
 // Returns the exit code of a run that doesn't fail.
 fn run(options: Options) -> u8 {
   // It's 4 just if the report that was drawn and printed has a new slowdown.
@@ -77,6 +84,10 @@ fn run(options: Options) -> u8 {
       result == if printed.triage is some(given) and given.new_slowdowns.size > 0 { 4 } else { 0 }
     }
   }
+
+  // That report has no shift from before --since.
+  claim before summary.text(printed) { starts_as_asked(printed, options) }
+  claim before pages.draw(drawn) { starts_as_asked(drawn, options) }
 
   claim if succeeds { save_pages returned _ and io.with_stdout returned _ }
 

@@ -21,6 +21,10 @@ pub fn Report.new(
 ) -> Report {
   claim is_permutation(result.tests, (old analyses).map(each => each.since(since else 0)))
 
+  // Nothing that's listed, counted or called new is from before `since`.
+  claim result.since == since
+  claim if since is some(build) { result.has_nothing_before(build) }
+
   // No test comes before one that has a larger slowdown than any of its own.
   claim every later, second in result.tests {
     every first in result.tests[..later] {
@@ -57,6 +61,18 @@ pub fn Report.new(
   Report { tests, groups, triage: triaged, since }
 }
 
+pub spec fn Report.has_nothing_before(self, build: Int) -> Bool {
+  (every each in @tests {
+    every shift in each.shifts { shift.suspects.last >= build }
+  })
+    and (every each in @groups { are_since(each.members, build) })
+    and (if @triage is some(given) { are_since(given.new_slowdowns, build) } else { true })
+}
+
+spec fn are_since(findings: [Finding], build: Int) -> Bool {
+  every found in findings { found.shift.suspects.last >= build }
+}
+
 // The summary and the pages all get their marks here.
 pub fn Report.marks_of(self, finding: Finding) -> Marks {
   claim result.is_new
@@ -83,6 +99,10 @@ pub fn Report.group_positions(self) -> Map<Finding, Size> {
 fn findings_of(tests: [Analysis]) -> List<Finding> {
   claim every rank, each in tests {
     every shift in each.shifts { result.has(Finding { rank, shift }) }
+  }
+
+  claim every found in result {
+    found.rank < tests.size and tests[found.rank].shifts.has(found.shift)
   }
 
   claim result.size == tests.sum(each => each.shifts.size)
