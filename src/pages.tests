@@ -164,7 +164,13 @@ test "any history can be charted" (stays: List<(Ms, Ms, Length, Bool)>, is_at_th
     results.add("{if is_at_the_end { Int.max_value() - at } else { at }},t,{cell.text}\n")
   }
 
-  for page in drawn(results) {
+  var pages = drawn(results)
+  measured = List.filled_by(cells.size, at => at).filter(at => cells[at] is not :gap)
+  if measured.get(measured.size / 2) is some(middle) {
+    pages.append(drawn(results, if is_at_the_end { Int.max_value() - middle } else { middle }))
+  }
+
+  for page in pages {
     expect not page.source.contains("NaN") and not page.source.contains("inf")
   }
 }
@@ -311,7 +317,10 @@ fn any_triaged(edit rng: random.Rng) -> Report {
 
 test "the summary, the charts and the overview agree on every mark" (seed: u32) {
   var rng = random.new(seed)
-  report = any_triaged(edit rng)
+  expect_same_marks(any_triaged(edit rng))
+}
+
+fn expect_same_marks(report: Report) {
   printed = summary.text(report).lines().filter_map(line => {
     marks = try marks_in(line)
     [size, name, ..] = line.words().list() else panic("a line starts with a size and a name")
@@ -506,4 +515,32 @@ test "a test whose level ends before --since keeps its chart, but isn't called s
   ]
   expect charts_of(pages).map(chart => chart.contains(">no results<")) == [true, true, false, false]
   expect charts_of(pages).map(chart => chart.count("class='band'")) == [0, 0, 0, 1]
+}
+
+// Returns the summary's line for each shift in a group.
+fn shift_lines(report: Report) -> List<Text> {
+  summary.text(report)
+    .split_text("\n\n")
+    .filter(section => section.starts_with("Group"))
+    .flat_map(section => section.lines()[1..].map(line => "{line}"))
+    .sorted()
+}
+
+fn last_suspect(line: Str) -> Int {
+  suspects = line.split(',').get(1) else panic("the suspects follow the name")
+  suspects.replace("-", " ").words().last()?.to_int() else panic("they end with a build")
+}
+
+test "--since only removes shifts, and the rest keep their ranges, sizes, labels and marks" (
+  seed: u32,
+) {
+  var rng = random.new(seed)
+  whole = any_triaged(edit rng)
+  latest = whole.tests.filter_map(each => each.samples.last()?.build).max() else return
+  since = Build(rng.below(latest + 1))
+  recent = Report.new(whole.tests, whole.triage?.rows, since)
+  kept = shift_lines(whole).filter(line => last_suspect(line) >= since)
+  expect shift_lines(recent) == kept and recent.tests.size == whole.tests.size
+  expect recent.has_new_slowdowns() == kept.any(line => line.ends_with(", new"))
+  expect_same_marks(recent)
 }

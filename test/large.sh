@@ -27,3 +27,8 @@ test "$(grep -c '^ *+.*, known: bug' daily)" = "$(grep -c '^ *+' summary)"
 # Each copy's string-concat recovers, and no other planted slowdown does.
 test "$(awk '$1 + 0 >= 4 && /recovered in/ { print substr($2, 1, 19) }' daily | uniq -c | tr -s ' ')" \
   = " 40 linux/string-concat"
+
+# Since build 4200, each copy has two planted slowdowns. Every line is as it is in the whole report.
+"$PROGRAM" results.csv charts --machines "$examples/machines.csv" --since 4200 > recent
+test "$(awk '$1 ~ /%$/ && ($1 + 0 >= 4 || $1 + 0 <= -4)' recent | wc -l)" -eq 80
+test -z "$(grep '^ ' recent | grep -vxFf summary)"

@@ -13,8 +13,11 @@ status=0
 diff "$examples/daily.txt" summary
 test "$status" = 4
 
+"$PROGRAM" results.csv recent --machines "$examples/machines.csv" --since 4200 > summary
+diff "$examples/recent.txt" summary
+
 for page in overview-001 tests-001 tests-002; do
-  for folder in charts daily; do
+  for folder in charts daily recent; do
     python3 -c 'import sys, xml.dom.minidom as dom; dom.parse(sys.argv[1])' "$folder/$page.svg"
   done
 done
