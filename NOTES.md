@@ -49,7 +49,7 @@
 - The size of a shift in a test that flips weighs its two speeds by how often it's at each.
 - The build that's in the most suspect ranges makes a group first, of slowdowns and speedups alike. A lone shift is a group too.
 - The overview lists eight shifts of each group, and the summary lists them all.
-- Charts share one range of builds. Times are on a logarithmic scale that fits the bands, and a result that's far outside them is an arrow at the edge.
+- Charts share one range of builds. Times are on a logarithmic scale that fits the bands, and a result that's far outside them is an arrow at the edge. A dot or a ring is placed by its center, so its rim may overlap the edge.
 - A slowdown's recovery allows five millionths for rounding, so that one which comes back exactly to its limit has recovered.
 - New slowdowns tie if their ratios are within a millionth, so 100 to 150 ms ties with 4 to 6 ms. In a group, rounding may still break such a tie.
 - A known row matches a slowdown even if that has a machine label or has recovered. A range in the file has no spaces in it.

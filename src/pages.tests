@@ -444,6 +444,13 @@ fn points_of(class: Str, card: Str) -> List<(F64, F64)> {
 
 const letters = ascii_set_where(byte => byte.is_letter())
 
+// Returns the center of each dot and ring, and the tip of each arrow. A ring is drawn from its top.
+fn results_on(chart: Str) -> List<(F64, F64)> {
+  card = chart.replace("class='strays' d=", "class='rings' d=")
+  ["dots", "dots large", "strays"].flat_map(class => points_of(class, card))
+    + points_of("rings", card).map(((x, top)) => (x, top + 2.5))
+}
+
 // Returns the left and right edges of a card's boxes of one class.
 fn edges_of(class: Str, card: Str) -> List<(F64, F64)> {
   card.split_text("<rect class='{class}' x='").list()[1..].map(rest => {
@@ -483,12 +490,20 @@ test "the chart and the timeline start at --since, even in the gap of a suspect 
 }
 
 test "each chart has just the results since a build, and nothing is drawn outside it" (seed: u32) {
+  expect_inside_charts(seed)
+}
+
+test "a ring at the very top of the scale is centered on its chart" {
+  expect_inside_charts(each(2072, 3354502053))
+}
+
+fn expect_inside_charts(seed: Int) {
   var rng = random.new(seed)
   speeds = [jumbled(rng.below(1 << 32)), interrupted(on_and_off(edit rng), edit rng)]
   since = Build(rng.below(speeds[1].size))
   for chart in charts_of(drawn(rows("a", speeds[0], 9) + rows("b", speeds[1]), since)) {
     own = speeds[if chart.contains("<title>a<") { 0 } else { 1 }]
-    dots = ["dots", "dots large", "strays"].flat_map(class => points_of(class, chart))
+    dots = results_on(chart)
     expect dots.size == own[min(since, own.size)..].count(ms => ms > 0.0)
 
     bottom = number_in(chart.cut_text("height='").1?.cut('\'').0) - 32.0
