@@ -104,6 +104,10 @@ fn navigation(page: Int, series: Series, report: Report) -> Html {
 
 // Every chart covers the same builds, so that shifts which happened together line up.
 fn shown_builds(report: Report) -> Range {
+  require if report.since is some(start) {
+    report.tests.any(each => each.samples.last() is some(last) and last.build >= start)
+  }
+
   first = report.tests.filter_map(each => each.samples.first()?.build).min()
   last = report.tests.filter_map(each => each.samples.last()?.build).max()
   Range { first: max(first else 0, report.since else 0), last: last else 0 }
