@@ -823,3 +823,67 @@ test "the marks, the new slowdowns and the exit code go by the shifts since a bu
       == CommandResult { exit_code: 4, stdout }
   })
 }
+
+// Replaces the times of some builds, which start at 1.
+fn except(times: Str, strays: [(Int, Str)]) -> Text {
+  var all = times.words().list()
+  for (build, ms) in strays { all[build - 1] = ms }
+  all.join(" ")
+}
+
+// Expects that a test named parse has just one shift, which is a new slowdown.
+fn expect_new_slowdown(times: Str, size: Str, build: Int, speeds: Str) {
+  line = "{size}  parse, build {build}, {speeds}"
+  stdout = """
+    1 test, 1 slowdown, 0 speedups, 1 group
+
+    New slowdowns: 1
+      {line}, group 1
+
+    Group 1: build {build}
+      {line}, new
+
+    """
+  results = results_of([("parse", times)])
+  expect_triage(results, "build,note\n", CommandResult { exit_code: 4, stdout })
+}
+
+test "four strays don't hide a slowdown in whole milliseconds" with scenarios {
+  parse =
+    except(stays([(40, "100"), (30, "150")]), [(5, "900"), (12, "1700"), (46, "3000"), (53, "350")])
+  splay = except(stays([(40, "20"), (30, "26")]), [(3, "31"), (29, "31"), (43, "44"), (49, "69")])
+  stdout = """
+    2 tests, 2 slowdowns, 0 speedups, 1 group
+
+    New slowdowns: 2
+      +50.0%  parse, build 41, 100.0 to 150.0 ms, group 1
+      +30.0%  splay, build 41, 20.00 to 26.00 ms, group 1
+
+    Group 1: build 41
+      +50.0%  parse, build 41, 100.0 to 150.0 ms, new
+      +30.0%  splay, build 41, 20.00 to 26.00 ms, new
+
+    """
+  results = results_of([("parse", parse), ("splay", splay)])
+  expect_triage(results, "build,note\n", CommandResult { exit_code: 4, stdout })
+}
+
+test "old strays don't hide a recent slowdown in whole milliseconds" with scenarios {
+  strays = [(9, "116"), (46, "57"), (61, "117"), (62, "80"), (64, "60"), (99, "59")]
+  times = except(stays([(100, "40"), (8, "53")]), strays)
+  expect_new_slowdown(times, "+32.5%", 101, "40.00 to 53.00 ms")
+}
+
+test "one stray doesn't make a test that flips steady" with scenarios {
+  results = results_of([("parse", except("20 30 30 20 ".repeat(50), [(100, "45")]))])
+  stdout = """
+    1 test, 0 slowdowns, 0 speedups, 0 groups
+
+    New slowdowns: 0
+
+    Tests that flip between two speeds:
+      parse, 20.00/30.00 ms
+
+    """
+  expect_triage(results, "build,note\n", CommandResult { stdout })
+}
