@@ -86,3 +86,9 @@ test "a step is found after a time that was too short for its timer" {
   found = of(history_of(steady([(200, 2.0), (30, 100.0), (30, 120.0)]), 0).points)
   expect found.levels.map(each => Int(each.start)) == [0, 200, 230]
 }
+
+test "a coarse timer's jitter seldom makes a step" {
+  (tick, ticks) = (each(1.0, 15.625), each(3.0, 5.3, 20.5))
+  flat = steady([(100, ticks)])
+  expect false_alarms(seed => noisy(flat, 50.0 / ticks, seed).map(each => tick * each.round())) <= 2
+}

@@ -1,4 +1,5 @@
-import ./samples { history_of, noisy, steady, with_flips, with_strays }
+import random
+import ./samples { history_of, noisy, one_of, steady, with_flips, with_strays }
 
 fn percent_at(speeds: [F64], at: Int, places: Int = 3) -> F64 {
   F64(estimate(history_of(speeds, places).points)[at]) / 10_000.0
@@ -66,3 +67,33 @@ test "a timer's tick counts for less at a longer time" {
 
 expect percent_at(steady([(50, 100.0)]), 25) == 0.1
 expect percent_at([100.0], 0) == 0.1
+
+test "a few strays add no noise to whole milliseconds that step or flip" {
+  var inflated = 0
+  for seed in 0..3_000 {
+    var rng = random.new(seed)
+    (fast, slow) = one_of([(20.0, 26.0), (20.0, 30.0), (40.0, 53.0), (100.0, 150.0)], edit rng)
+    var speeds = if rng.chance(0.5) {
+      steady([(rng.between(40, 100), fast), (rng.between(8, 40), slow)])
+    } else {
+      with_flips(steady([(rng.between(100, 200), fast)]), slow / fast, 0.5, seed)
+    }
+
+    for _ in 0..rng.between(1, 7) {
+      speeds[rng.below(speeds.size)] = fast * (0.5 + 2.5 * rng.float())
+    }
+
+    half_a_millisecond = log_of(1.0 + 1.0 / fast) / 2
+    noises = estimate(history_of(speeds, 0).points)
+    if noises.any(noise => noise > 2 * half_a_millisecond) { inflated += 1 }
+  }
+
+  expect inflated == 0
+}
+
+test "strays that are all alike aren't a timer's next tick" {
+  var speeds = with_flips(steady([(200, 20.0)]), 1.5, 0.5, each(0..3))
+  ms = each(13.0, 40.0, 45.0)
+  for at in 0..each(1, 3, 8) { speeds[10 + 23 * at] = ms }
+  expect percent_at(speeds, 100, 0) < 2.5
+}
