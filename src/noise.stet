@@ -2,7 +2,7 @@
 // results. Steps, flips and strays make large jumps, so only the cluster of small ones counts.
 import ./history { Point }
 import ./segment { Noise }
-import ./times { LogTime, log_of, median }
+import ./times { LogTime, log_of, median, value_of }
 
 // The estimate stays between 0.1%, for a test that repeats exactly, and a factor of two, beyond
 // which results are simply wild.
@@ -23,6 +23,9 @@ const trusted_size = 30
 // unless a step shows just where that is.
 const margin = 4
 
+// From this many ticks up, a result that's one tick away is too near to pass for a wild one.
+const fine_ticks = 12.0
+
 // Returns the noise at each point. It changes along a history, as when a machine is replaced.
 pub fn estimate(points: [Point]) -> List<Noise> {
   claim every noise in result { noise <= 693_147 }
@@ -30,11 +33,11 @@ pub fn estimate(points: [Point]) -> List<Noise> {
   if points.is_empty() { return [] }
   pieces = stretches(points).filter(piece => piece.end - piece.start >= trusted_size)
   longest = pieces.max_by(piece => piece.end - piece.start)
-    else return List.filled(points.size, steady_noise(points))
+    else return List.filled(points.size, steady_noise(points, points))
 
-  usual = steady_noise(points[longest.start..longest.end])
+  usual = steady_noise(points[longest.start..longest.end], points)
   by_piece = pieces.map(piece => {
-    own = steady_noise(points[piece.start..piece.end])
+    own = steady_noise(points[piece.start..piece.end], points)
     if may_be_luck(own, usual, piece.end - piece.start) { usual } else { own }
   })
 
@@ -103,10 +106,11 @@ fn jumps(points: [Point], lag: Int) -> List<LogTime> {
   List.filled_by(max(points.size - lag, 0), at => (points[at + lag].time - points[at].time).abs())
 }
 
-fn steady_noise(points: [Point]) -> Noise {
+// Returns the noise of `points`, which are a stretch of the `whole` history.
+fn steady_noise(points: [Point], whole: [Point]) -> Noise {
   claim result <= most_noise
 
-  tick = max(median(points.map(point => point.tick)), hidden_tick(points))
+  tick = max(median(points.map(point => point.tick)), hidden_tick(points, whole))
   least = least_for(tick)
   var sizes = List<LogTime>()
   for lag in 1..=neighbors { sizes.append(jumps(points, lag)) }
@@ -137,7 +141,7 @@ fn steady_noise(points: [Point]) -> Noise {
 // A coarse timer's results may be written with more digits than it has, as in 12.000 and 13.000.
 // They give it away by often repeating, and otherwise moving among evenly spaced values. Returns
 // that spacing, or 0.
-fn hidden_tick(points: [Point]) -> LogTime {
+fn hidden_tick(points: [Point], whole: [Point]) -> LogTime {
   moves = jumps(points, 1).filter(jump => jump > 0).sorted()
   if moves.size < max(8, points.size / 10) or moves.size > points.size * 9 / 10 { return 0 }
   tick = moves[moves.size / 4]
@@ -148,8 +152,40 @@ fn hidden_tick(points: [Point]) -> LogTime {
   })
 
   for at in 1..is_one_tick.size {
-    if is_one_tick[at - 1] and is_one_tick[at] { return tick }
+    are_even = is_one_tick[at - 1] and is_one_tick[at]
+    if are_even and is_jitter(values[at - 1..at + 2], points, whole) { return tick }
   }
 
   0
+}
+
+// Whether the test keeps moving between the middle one of three evenly spaced values and each of
+// the others. Strays may be evenly spaced too, so the less the values look like a timer's, the more
+// moves it takes. A step makes one move, and a stray at most two.
+fn is_jitter(three: [LogTime], points: [Point], whole: [Point]) -> Bool {
+  match whole_ticks(three) {
+    some(count) => has_moves(three, if count >= fine_ticks { 2 } else { 3 }, whole)
+    none => has_moves(three, max(6, points.size / 8), points)
+  }
+}
+
+fn has_moves(three: [LogTime], count: Int, points: [Point]) -> Bool {
+  [three[0], three[2]].all(outer => {
+    var moves = 0
+    for at in 1..points.size {
+      pair = (points[at - 1].time, points[at].time)
+      if pair == (three[1], outer) or pair == (outer, three[1]) { moves += 1 }
+      if moves == count { return true }
+    }
+
+    false
+  })
+}
+
+// If three times are one tick's multiples in a row, as 30, 40 and 50 ms are, returns how many ticks
+// the middle one has. They may have been rounded by a sixteenth of a tick.
+fn whole_ticks(three: [LogTime]) -> F64? {
+  (below, above) = (1.0 - value_of(three[0] - three[1]), value_of(three[2] - three[1]) - 1.0)
+  count = (2.0 / (below + above)).round()
+  if [below, above].all(step => (step * count).is_near(1.0, 1.0 / 16.0)) { count } else { none }
 }
