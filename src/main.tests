@@ -887,3 +887,24 @@ test "one stray doesn't make a test that flips steady" with scenarios {
     """
   expect_triage(results, "build,note\n", CommandResult { stdout })
 }
+
+test "timeouts don't turn a slowdown into a speedup, or the reverse" with scenarios {
+  timeouts: List<(Int, Str)> = [4, 11, 17, 35, 52].map(build => (build, "60000"))
+  parse = except(stays([(20, "100"), (40, "150")]), timeouts)
+  splay = parse.words().list().reversed().join(" ")
+  stdout = """
+    2 tests, 1 slowdown, 1 speedup, 2 groups
+
+    New slowdowns: 1
+      +50.0%  parse, build 21, 100.0 to 150.0 ms, group 1
+
+    Group 1: build 21
+      +50.0%  parse, build 21, 100.0 to 150.0 ms, new
+
+    Group 2: build 41
+      -33.3%  splay, build 41, 150.0 to 100.0 ms
+
+    """
+  results = results_of([("parse", parse), ("splay", splay)])
+  expect_triage(results, "build,note\n", CommandResult { exit_code: 4, stdout })
+}
