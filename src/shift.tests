@@ -1,6 +1,6 @@
 import random
 import ./analysis { analyze }
-import ./samples { history_of, interrupted, steady, wobbly }
+import ./samples { history_of, interrupted, noisy, one_of, steady, wobbly }
 import ./times
 import ./words
 
@@ -30,4 +30,37 @@ test "a shift is the ratio of the geometric means, without the wild results" (se
   expected = geometric_mean(after) / geometric_mean(before)
   expect analyze(history_of(interrupted(before + after, edit rng), 6)).shifts is [only]
     and (times.value_of(only.change) / expected).is_near(1.0, 0.000_01)
+}
+
+// Puts `ms` in place of one speed in every `period`, at random, but not of the first or last two.
+fn with_timeouts(take speeds: List<F64>, ms: F64, period: Int, edit rng: random.Rng) -> List<F64> {
+  var places = List.filled_by(speeds.size - 4, at => at + 2)
+  rng.shuffle(edit places)
+  for at in places[..speeds.size / period] { speeds[at] = ms }
+  speeds
+}
+
+// Now and then most of them fall together, and can't be told from a spell of flipping.
+test "wild results that are all alike hardly ever change a shift's sign or size" {
+  var changed = 0
+  for seed in 0..2_000 {
+    var rng = random.new(seed)
+    ratio = one_of([0.67, 0.83, 1.2, 1.5], edit rng)
+    step = steady([(rng.between(20, 100), 100.0), (rng.between(20, 100), 100.0 * ratio)])
+    (ms, period) = (one_of([60_000.0, 300.0, 30.0], edit rng), rng.between(12, 20))
+    speeds = noisy(with_timeouts(step, ms, period, edit rng), one_of([0.0, 1.0], edit rng), seed)
+    is_right = analyze(history_of(speeds)).shifts is [only]
+      and (times.value_of(only.change) / ratio).is_near(1.0, 0.012)
+    if not is_right { changed += 1 }
+  }
+
+  expect changed <= 10
+}
+
+test "a test that really starts or stops flipping is reported so, among timeouts" {
+  var rng = random.new(each(0..20))
+  starting = steady([(60, each(100.0, 115.0))]) + flipping(100.0, each(130.0, 300.0))
+  speeds = with_timeouts(starting, 60_000.0, 15, edit rng)
+  (ordered, said) = each((copy speeds, "starts flipping"), (speeds.reversed(), "stops flipping"))
+  expect analyze(history_of(ordered)).shifts is [only] and words.flip_change(only) == said
 }
