@@ -1,6 +1,6 @@
 // Compares accounts of the same results that differ in how noisy they take them to be. A wide band
 // holds more results than a narrow one, but makes each of them less likely.
-import ./level { Fit, Sample }
+import ./level { Fit, Level, Sample }
 import ./noise { least_noise }
 import ./segment { Noise, band_width }
 import ./times { LogTime }
@@ -32,6 +32,11 @@ pub fn Band.of(samples: [Sample]) -> Band {
 pub fn Band.cautious(samples: [Sample]) -> Band {
   own = Band.of(samples)
   Band { ..own, noise: own.noise + 4 * own.noise / samples.size }
+}
+
+// Returns a level's band around one of its speeds.
+pub fn Band.at(speed: LogTime, own: Level, samples: [Sample]) -> Band {
+  Band { speed, noise: own.noise_at(speed, samples) }
 }
 
 pub fn Band.holds(self, time: LogTime) -> Bool { (time - @speed).abs() < band_width * @noise }

@@ -11,6 +11,9 @@ const familiar_visits = 3
 // A visit of this many samples could be a level of its own.
 const long_visit = 8
 
+// This much evidence, three standard deviations, settles a question that's only asked once.
+pub const significant = 9.0
+
 // Returns how much evidence a step in this history needs.
 pub fn needed(levels: [Level], samples: [Sample]) -> F64 {
   for_independent_results = F64(segment.penalty / segment.score_unit)
@@ -67,7 +70,7 @@ fn is_passage(at: Int, levels: [Level]) -> Bool {
 // wandering explains that away.
 fn are_separate(before: Level, after: Level, samples: [Sample]) -> Bool {
   [(before, after), (after, before)].all(((own, other)) => {
-    band = Band { speed: own.fast, noise: own.noise_at(own.fast, samples) }
+    band = Band.at(own.fast, own, samples)
     members = other.members(samples)
     members.size >= long_visit
       and not members.any(member => band.holds(member.time))
@@ -92,9 +95,8 @@ pub fn of_step(before: Level, after: Level, samples: [Sample], is_one_way: Bool 
       none_shared = min(none_shared, distance)
 
       // Each speed is within the other's noise band.
-      band = Band { speed, noise: own.noise_at(speed, samples) }
-      if band.holds(rival)
-          and Band { speed: rival, noise: other.noise_at(rival, samples) }.holds(speed) {
+      band = Band.at(speed, own, samples)
+      if band.holds(rival) and Band.at(rival, other, samples).holds(speed) {
         one_lacking = max(one_lacking, distance)
         continue
       }
@@ -141,7 +143,13 @@ fn is_in(band: Band, sample: Sample) -> Bool {
   sample.is_near(band.speed) and band.holds(sample.time)
 }
 
-data Rate { hits: Int, chances: Int }
+pub data Rate { hits: Int, chances: Int }
+
+pub fn Rate.plus(self, other: Rate) -> Rate {
+  Rate { hits: @hits + other.hits, chances: @chances + other.chances }
+}
+
+pub fn Rate.is_under_one_in(self, period: Int) -> Bool { period * @hits < @chances }
 
 // Returns how often the test moved into `band` when it was outside.
 fn visits(band: Band, during: Level, samples: [Sample]) -> Rate {
@@ -156,14 +164,13 @@ fn visits(band: Band, during: Level, samples: [Sample]) -> Rate {
 }
 
 // Returns how much of its time the test spent in `band`.
-fn share(band: Band, during: Level, samples: [Sample]) -> Rate {
+pub fn share(band: Band, during: Level, samples: [Sample]) -> Rate {
   stretch = samples[during.start..during.end]
   Rate { hits: stretch.count(sample => is_in(band, sample)), chances: stretch.size }
 }
 
-fn rates_apart(a: Rate, b: Rate) -> F64 {
-  pooled = Rate { hits: a.hits + b.hits, chances: a.chances + b.chances }
-  2.0 * (a.log_likelihood() + b.log_likelihood() - pooled.log_likelihood())
+pub fn rates_apart(a: Rate, b: Rate) -> F64 {
+  2.0 * (a.log_likelihood() + b.log_likelihood() - a.plus(b).log_likelihood())
 }
 
 fn Rate.log_likelihood(self) -> F64 {

@@ -6,6 +6,7 @@ import ./flips
 import ./history { Point }
 import ./level { Fit, Level, Sample, ceiling, cover, in_order }
 import ./noise
+import ./rare
 import ./rows
 import ./scatter
 import ./segment
@@ -37,8 +38,11 @@ pub fn of(points: [Point]) -> Fit {
   if widen(edit draft) { _ = widen(edit draft) }
   rows.separate(edit draft)
 
+  // A level that has grown may have too few results at its second speed.
+  pruned = rare.drop_speeds(draft.levels, draft.samples)
+
   // The rows, and the brief levels beside flips, may be the stays of a test that flips.
-  chained = flips.join_chains(flips.carry_on(draft.levels, draft.samples), draft.samples)
+  chained = flips.join_chains(flips.carry_on(pruned, draft.samples), draft.samples)
   if chained != draft.levels {
     draft.levels = refined(chained, draft.samples)
     rows.separate(edit draft)
@@ -82,7 +86,8 @@ fn widen(edit fit: Fit) -> Bool {
 fn with_noise_given(take samples: List<Sample>) -> Fit {
   claim result.is_in_order() and result.samples == old samples
 
-  levels = refined(propose(samples, 0, samples.size, flips.likely_gaps(samples)), samples)
+  proposed = propose(samples, 0, samples.size, flips.likely_gaps(samples))
+  levels = refined(rare.drop_speeds(proposed, samples), samples)
   Fit { samples, levels }
 }
 
@@ -138,9 +143,7 @@ fn settled(moved: Level, samples: [Sample]) -> Level {
 
   centered = moved.centered(samples)
   if not centered.flips() or flips.has_valley(centered, samples) { return centered }
-  usual = centered.speeds().max_by(speed => centered.members_at(speed, samples).size)
-    else panic("a level has a speed")
-  Level { ..centered, fast: usual, slow: usual }.centered(samples)
+  centered.steady_at(centered.usual_speed(samples)).centered(samples)
 }
 
 // Joins each pair of neighbors whose step lacks evidence, unless the next step has even less.

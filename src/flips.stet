@@ -16,7 +16,7 @@ const brief_stay = 8
 data Jump { at: Size, size: LogTime, noise: LogTime }
 
 // Some of a level's members in a row that are at the same one of its speeds.
-data Stay { speed: LogTime, size: Size }
+pub data Stay { speed: LogTime, size: Size }
 
 // Returns the sizes of the large jumps that the test makes over and over.
 pub fn likely_gaps(samples: [Sample]) -> List<LogTime> {
@@ -62,7 +62,7 @@ pub fn is_convincing(candidate: Level, samples: [Sample]) -> Bool {
   stays_of(candidate, samples).size > least_flips and has_valley(candidate, samples)
 }
 
-fn stays_of(during: Level, samples: [Sample]) -> List<Stay> {
+pub fn stays_of(during: Level, samples: [Sample]) -> List<Stay> {
   speeds = during.members(samples).map(member => during.speed_nearest(member.time))
   speeds.chunks_by(speed => speed).map(run => Stay { speed: run[0], size: run.size })
 }

@@ -113,6 +113,13 @@ pub fn Level.members_at(self, speed: LogTime, samples: [Sample]) -> List<Sample>
   samples[@start..@end].filter(each => @speed_nearest(each.time) == speed and each.is_near(speed))
 }
 
+// Returns the speed that has the most members.
+pub fn Level.usual_speed(self, samples: [Sample]) -> LogTime {
+  @speeds().max_by(speed => @members_at(speed, samples).size) else panic("a level has a speed")
+}
+
+pub fn Level.steady_at(self, speed: LogTime) -> Level { Level { ..self, fast: speed, slow: speed } }
+
 // Returns the usual noise of the members at a speed, which is the least if there are none.
 pub fn Level.noise_at(self, speed: LogTime, samples: [Sample]) -> Noise {
   claim result <= ceiling(samples)

@@ -140,8 +140,8 @@ fn rows_after(before: Level, limit: Size, samples: [Sample]) -> List<Row> {
   rows
 }
 
-fn bands_of(level: Level, samples: [Sample]) -> List<Band> {
-  level.speeds().map(speed => Band { speed, noise: level.noise_at(speed, samples) })
+pub fn bands_of(level: Level, samples: [Sample]) -> List<Band> {
+  level.speeds().map(speed => Band.at(speed, level, samples))
 }
 
 // Whether the times from `low` to `high` are well clear of each band, and all on one side of it.

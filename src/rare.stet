@@ -1,0 +1,55 @@
+// Wild results that are all alike, as timeouts are, can pass for a second speed wherever a few of
+// them fall close together. This tells them apart by how rare they are, there and elsewhere.
+import ./band { Band }
+import ./evidence { Rate }
+import ./flips
+import ./level { Level, Sample, in_order }
+import ./rows { row_size }
+import ./times { LogTime }
+
+// A speed with fewer than one result in this many is always taken for wild results.
+const rare_period = 9
+
+// So is one with fewer than one in this many, if its cluster may be luck.
+const doubtful_period = 6
+
+// Makes each level steady whose second speed is just wild results.
+pub fn drop_speeds(levels: [Level], samples: [Sample]) -> List<Level> {
+  proved require in_order(levels, samples.size)
+  claim in_order(result, samples.size)
+
+  levels.map(each => without_wild_speed(each, levels, samples))
+}
+
+fn without_wild_speed(own: Level, levels: [Level], samples: [Sample]) -> Level {
+  claim result.start == own.start and result.end == own.end
+
+  if not own.flips() { return own }
+  usual = own.usual_speed(samples)
+  second = if usual == own.fast { own.slow } else { own.fast }
+  if is_wild(second, own, levels, samples) { own.steady_at(usual).centered(samples) } else { own }
+}
+
+fn is_wild(speed: LogTime, own: Level, levels: [Level], samples: [Sample]) -> Bool {
+  stays = flips.stays_of(own, samples)
+  if stays.any(stay => stay.speed == speed and stay.size >= row_size) { return false }
+  band = Band.at(speed, own, samples)
+  here = evidence.share(band, own, samples)
+  if here.is_under_one_in(rare_period) { return true }
+
+  // Wild results stay put when the test moves on to another speed.
+  bands = rows.bands_of(own, samples)
+  var elsewhere = Rate { hits: 0, chances: 0 }
+  for other in levels {
+    if other.speeds().any(each => not bands.any(known => known.holds(each))) {
+      elsewhere = elsewhere.plus(evidence.share(band, other, samples))
+    }
+  }
+
+  overall = if elsewhere.hits > 0 { here.plus(elsewhere) } else { here }
+  if elsewhere.chances == 0 or not overall.is_under_one_in(doubtful_period) { return false }
+
+  // If most of them are elsewhere, this may just be the densest of many stretches.
+  needed = evidence.significant * if elsewhere.hits >= here.hits { 2.0 } else { 1.0 }
+  evidence.rates_apart(here, elsewhere) < needed
+}
