@@ -114,6 +114,12 @@ test "a slowdown that lasts isn't hidden by three reverts on the way" {
   expect found.pattern() == [false, true, false] and found.shifts.all(shift => shift.change > 0)
 }
 
+test "a test starts flipping and stops, between two long stays that its flips outlast" {
+  flipped = steady(List.filled_by(10, at => (20, if at % 2 == 0 { 130.0 } else { 100.0 })))
+  found = analyzed(steady([(150, 100.0)]) + flipped + steady([(150, 130.0)]), each(0..5))
+  expect found.pattern() == [false, true, false] and found.shifts.all(shift => shift.change > 0)
+}
+
 // Gives the results at 120 ms one noise, and those at 180 ms another.
 fn unevenly(speeds: [F64], fast_percent: F64, slow_percent: F64, seed: Int) -> List<F64> {
   (fast, slow) = (noisy(speeds, fast_percent, seed), noisy(speeds, slow_percent, seed + 1_000))

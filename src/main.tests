@@ -908,3 +908,33 @@ test "timeouts don't turn a slowdown into a speedup, or the reverse" with scenar
   results = results_of([("parse", parse), ("splay", splay)])
   expect_triage(results, "build,note\n", CommandResult { exit_code: 4, stdout })
 }
+
+test "old reverts don't hide a lasting slowdown" with scenarios {
+  reverted = stays([(10, "130"), (490, "100")])
+  times = stays([(500, "100")]) + reverted.repeat(3) + stays([(500, "130")])
+  stdout = """
+    1 test, 1 slowdown, 0 speedups, 1 group, since build 1900
+
+    New slowdowns: 1
+      +30.0%  parse, build 2001, 100.0 to 130.0 ms, group 1
+
+    Group 1: build 2001
+      +30.0%  parse, build 2001, 100.0 to 130.0 ms, new
+
+    """
+  with_results(results_of([("parse", times)]), () => {
+    write_file("known.csv", "build,note\n")
+    expect run_command("in.csv out --known known.csv --since 1900")
+      == CommandResult { exit_code: 4, stdout }
+    whole = run_command("in.csv out --known known.csv").stdout
+    expect whole.starts_with("1 test, 4 slowdowns, 3 speedups, 7 groups\n\nNew slowdowns: 1\n")
+    for build in [501, 1_001, 1_501] {
+      expect whole.contains("build {build}, 100.0 to 130.0 ms, recovered in build {build + 10}\n")
+    }
+  })
+}
+
+test "a long stay after slow flips is a slowdown" with scenarios {
+  times = stays([(30, "100"), (30, "150")]).repeat(3) + stays([(30, "100"), (300, "150")])
+  expect_new_slowdown(times, "+26.1%", 211, "100.0/150.0 to 150.0 ms, stops flipping")
+}
