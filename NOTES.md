@@ -20,6 +20,7 @@
 14. `--known` changes no shift or group, nor their order.
 15. With `--since BUILD`, no shift that happened before BUILD is listed or counted, or makes the run exit with 4. That's one whose whole suspect range is before BUILD.
 16. No dot, step or band is drawn outside its chart.
+17. A stay of 100 or more measured builds at one of two speeds is a level of its own, and no part of any flipping, if it's at least five times as long as every finished stay of under 100 at either. What's left flips only if it qualifies by itself.
 
 ## Other rules
 - Every whole number is taken to be a build, even if no test measured it.

@@ -250,3 +250,43 @@ test "a shift is found among flips with a noisier speed" {
   found = analyze(history_of(unevenly(before, 0.5, 2.0, seed) + later))
   expect found.pattern() == [true, true] and found.shifts[0].suspects.has(before.size)
 }
+
+// Rule 17 in NOTES.md, for stays of these lengths. The last isn't finished.
+fn is_own_level(at: Int, lengths: [Int]) -> Bool {
+  lengths[at] >= 100
+    and lengths[..lengths.size - 1].all(other => other >= 100 or lengths[at] >= 5 * other)
+}
+
+test "each long stay is a level, and the rest flip only if they change often enough" (seed: u32) {
+  var rng = random.new(seed)
+  longest = one_of([12, 20, 30, 99], edit rng)
+  lengths = List.filled_by(rng.between(2, 20), _ => if rng.chance(0.25) {
+    one_of([100, 5 * longest - 1, 5 * longest, 500], edit rng)
+  } else {
+    one_of([longest, rng.between(8, longest)], edit rng)
+  })
+
+  speeds = steady(List.filled_by(lengths.size, at => (lengths[at], 100.0 + 30.0 * F64(at % 2))))
+  levels = analyze(history_of(wobbly(speeds, one_of([0.0, 0.2], edit rng), edit rng))).levels
+  var start = 0
+  places = List.filled_by(lengths.size, at => at)
+  for run in places.chunks_by(at => is_own_level(at, lengths)) {
+    end = start + run.sum(at => lengths[at])
+    found = levels.filter(each => each.start < end and start < each.end)
+    if is_own_level(run[0], lengths) or run.size <= 6 {
+      expect found.map(each => each.size()) == run.map(at => lengths[at])
+      expect not found.any(each => each.flips())
+    } else {
+      expect found.any(each => each.flips()) and found.size < run.size
+    }
+
+    start = end
+  }
+}
+
+test "gaps, wild results and lone results at the other speed don't end a long stay" {
+  var rng = random.new(each(0..20)), lasting = steady([(160, 180.0)])
+  for at in [45, 48, 110] { lasting[at] = 120.0 }
+  found = analyze(history_of(interrupted(stays(9, 20, 25, 0) + lasting, edit rng)))
+  expect found.pattern() == [true, false] and found.shifts[0].change > 0
+}
