@@ -47,7 +47,9 @@
 - Each speed of a test that flips has its own band. One with over 14% of noise is shown as strays, unless the test once stays there for eight builds.
 - Being at one of the same two speeds more often isn't a shift.
 - Starting or stopping flipping is a shift. Its range ends at the first result at the new speed, or starts after the last at the lost one, so the cause may be a few builds outside it.
-- Flips that lead from one steady speed to the other, where each lasts longer than all the flips, are two shifts: starting to flip, and stopping. They share the change between them.
+- Flips that lead from one steady speed to the other, where each is a long stay (rule 17) or lasts longer than all the flips, are two shifts: starting to flip, and stopping. They share the change between them.
+- What's left by rule 17 qualifies with seven stays, since the changes into and out of a long stay don't count. Fewer are steps.
+- Rule 17 compares a stay with those around it, as far as a level at some third speed. Only a history's last stay is unfinished. The strays inside a stay count as its builds, and so does a lone result at the other speed, unless the flips there average under eight builds.
 - The size of a shift in a test that flips weighs its two speeds by how often it's at each.
 - The build that's in the most suspect ranges makes a group first, of slowdowns and speedups alike. A lone shift is a group too.
 - The overview lists eight shifts of each group, and the summary lists them all.

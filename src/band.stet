@@ -41,6 +41,11 @@ pub fn Band.at(speed: LogTime, own: Level, samples: [Sample]) -> Band {
 
 pub fn Band.holds(self, time: LogTime) -> Bool { (time - @speed).abs() < band_width * @noise }
 
+// Whether each of a level's speeds is in one of the bands.
+pub fn cover(bands: [Band], other: Level) -> Bool {
+  other.speeds().all(speed => bands.any(each => each.holds(speed)))
+}
+
 // Returns the evidence that a result belongs to this band, or 0 if it's likelier to be a stray.
 pub fn Band.merit(self, time: LogTime) -> F64 {
   max(2.0 * (stray_noise / F64(@noise)).ln() - (F64(time - @speed) / F64(@noise)).powi(2), 0.0)

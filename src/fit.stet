@@ -10,6 +10,7 @@ import ./rare
 import ./rows
 import ./scatter
 import ./segment
+import ./stays
 import ./times { LogTime }
 
 // There are no levels if no three results agree.
@@ -47,6 +48,8 @@ pub fn of(points: [Point]) -> Fit {
     draft.levels = refined(chained, draft.samples)
     rows.separate(edit draft)
   }
+
+  draft.levels = stays.separate_long(draft.levels, draft.samples)
 
   // Results that are only strays because of a misplaced cut mustn't count against their row.
   draft.levels = cuts.settle(draft.levels, draft.samples)

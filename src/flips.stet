@@ -2,10 +2,8 @@
 import ./evidence
 import ./level { Level, Sample, in_order }
 import ./segment { band_width }
+import ./stays { least_flips }
 import ./times { LogTime, median }
-
-// With fewer changes of speed than this, they're steps or strays.
-const least_flips = 6
 
 // The segmentation only prefers two speeds where that many flips come within this many samples.
 const widest_span = 64
@@ -14,9 +12,6 @@ const widest_span = 64
 const brief_stay = 8
 
 data Jump { at: Size, size: LogTime, noise: LogTime }
-
-// Some of a level's members in a row that are at the same one of its speeds.
-pub data Stay { speed: LogTime, size: Size }
 
 // Returns the sizes of the large jumps that the test makes over and over.
 pub fn likely_gaps(samples: [Sample]) -> List<LogTime> {
@@ -59,12 +54,7 @@ fn are_frequent(jumps: [Jump]) -> Bool {
 
 // Whether a level really goes back and forth between its speeds, and doesn't just step once.
 pub fn is_convincing(candidate: Level, samples: [Sample]) -> Bool {
-  stays_of(candidate, samples).size > least_flips and has_valley(candidate, samples)
-}
-
-pub fn stays_of(during: Level, samples: [Sample]) -> List<Stay> {
-  speeds = during.members(samples).map(member => during.speed_nearest(member.time))
-  speeds.chunks_by(speed => speed).map(run => Stay { speed: run[0], size: run.size })
+  stays.of(candidate, samples).size > least_flips and has_valley(candidate, samples)
 }
 
 // Whether few results lie between a level's speeds. Noise with a long tail has no such valley. It's
@@ -134,16 +124,15 @@ fn comes_back(three: [Level], needed: F64, samples: [Sample]) -> Bool {
 }
 
 // A chain may be two flips short because one stay was too brief to be a level. It has to be more
-// than a lone stray.
+// than a lone stray. Long stays are no part of any flipping.
 fn has_enough_flips(chain: [Level], samples: [Sample]) -> Bool {
   claim if result { chain.size >= 5 }
 
-  if chain.size > least_flips { return true }
   if chain.size + 2 <= least_flips { return false }
-  whole = as_one(chain, samples) else return false
-  var stays = stays_of(whole, samples).filter(stay => stay.size > 1)
-  stays.dedup_by(stay => stay.speed)
-  stays.size > least_flips
+  whole = as_one(chain, samples) else return chain.size > least_flips
+  if not stays.leave_flips(whole, samples) { return false }
+  if chain.size > least_flips { return true }
+  stays.joined(stays.of(whole, samples).filter(stay => stay.size > 1)).size > least_flips
 }
 
 fn as_one(chain: [Level], samples: [Sample]) -> Level? {
@@ -216,8 +205,8 @@ fn mostly_holds(candidate: Level, samples: [Sample]) -> Bool {
 // Neither speed may be rare enough to be strays, and a long stay that outlasts the model's is a
 // step.
 fn flips_like(model: Level, candidate: Level, samples: [Sample]) -> Bool {
-  longest = stays_of(model, samples).map(stay => stay.size).max() else panic("a level has members")
+  longest = stays.of(model, samples).map(stay => stay.size).max() else panic("a level has members")
   candidate.speeds().all(speed => 8 * candidate.members_at(speed, samples).size >= candidate.size())
-    and stays_of(candidate, samples).all(stay => stay.size <= max(longest, brief_stay))
+    and stays.of(candidate, samples).all(stay => stay.size <= max(longest, brief_stay))
     and has_valley(candidate, samples)
 }

@@ -111,7 +111,8 @@ test "slow flips don't hide a slowdown that then lasts" {
 test "a slowdown that lasts isn't hidden by three reverts on the way" {
   reverts = steady(List.filled_by(6, at => (10, if at % 2 == 0 { 130.0 } else { 100.0 })))
   found = analyze(history_of(steady([(200, 100.0)]) + reverts + steady([(200, 130.0)])))
-  expect found.pattern() == [false, true, false] and found.shifts.all(shift => shift.change > 0)
+  expect found.pattern() == List.filled(8, false)
+  expect found.shifts[6].suspects.first == 260 and is_about(found.shifts[6].change, 1.3)
 }
 
 test "a test starts flipping and stops, between two long stays that its flips outlast" {

@@ -2,9 +2,9 @@
 // them fall close together. This tells them apart by how rare they are, there and elsewhere.
 import ./band { Band }
 import ./evidence { Rate }
-import ./flips
 import ./level { Level, Sample, in_order }
-import ./rows { row_size }
+import ./rows
+import ./stays
 import ./times { LogTime }
 
 // A speed with fewer than one result in this many is always taken for wild results.
@@ -31,18 +31,18 @@ fn without_wild_speed(own: Level, levels: [Level], samples: [Sample]) -> Level {
 }
 
 fn is_wild(speed: LogTime, own: Level, levels: [Level], samples: [Sample]) -> Bool {
-  stays = flips.stays_of(own, samples)
-  if stays.any(stay => stay.speed == speed and stay.size >= row_size) { return false }
-  band = Band.at(speed, own, samples)
-  here = evidence.share(band, own, samples)
+  visits = stays.of(own, samples).filter(stay => stay.speed == speed)
+  if visits.any(stay => stay.size > stays.longest_blip) { return false }
+  target = Band.at(speed, own, samples)
+  here = evidence.share(target, own, samples)
   if here.is_under_one_in(rare_period) { return true }
 
   // Wild results stay put when the test moves on to another speed.
   bands = rows.bands_of(own, samples)
   var elsewhere = Rate { hits: 0, chances: 0 }
   for other in levels {
-    if other.speeds().any(each => not bands.any(known => known.holds(each))) {
-      elsewhere = elsewhere.plus(evidence.share(band, other, samples))
+    if not band.cover(bands, other) {
+      elsewhere = elsewhere.plus(evidence.share(target, other, samples))
     }
   }
 
