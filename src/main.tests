@@ -938,3 +938,21 @@ test "a long stay after slow flips is a slowdown" with scenarios {
   times = stays([(30, "100"), (30, "150")]).repeat(3) + stays([(30, "100"), (300, "150")])
   expect_new_slowdown(times, "+26.1%", 211, "100.0/150.0 to 150.0 ms, stops flipping")
 }
+
+test "results at a speed that didn't shift clear no build, so a machine change is labeled"
+    with scenarios {
+  results = results_of([("parse", "100 100 130 130 ".repeat(25) + "100 100 200 200 ".repeat(25))])
+  stdout = """
+    1 test, 1 slowdown, 0 speedups, 1 group
+
+    New slowdowns: 0
+
+    Group 1: builds 101-103
+      +24.0%  parse, builds 101-103, 100.0/130.0 to 100.0/200.0 ms, machine change: New disk
+
+    Tests that flip between two speeds:
+      parse, 100.0/200.0 ms
+
+    """
+  expect_triage(results, "build,note\n", CommandResult { stdout }, "build,change\n101,New disk\n")
+}
