@@ -64,3 +64,27 @@ test "a test that really starts or stops flipping is reported so, among timeouts
   (ordered, said) = each((copy speeds, "starts flipping"), (speeds.reversed(), "stops flipping"))
   expect analyze(history_of(ordered)).shifts is [only] and words.flip_change(only) == said
 }
+
+test "if one of two speeds shifts, the suspects run from its last old result to its first new" {
+  var wrong = 0
+  for seed in 0..600 {
+    var rng = random.new(seed), three: List<F64> = [100.0, 130.0, one_of([169.0, 200.0], edit rng)]
+    rng.shuffle(edit three)
+    (kept, lost, gained) = (three[0], three[1], three[2])
+    (culprit, chance) = (rng.between(150, 250), one_of([0.2, 0.5], edit rng))
+    var speeds = List<F64>(), is_at_kept = true
+    for build in 0..400 {
+      if rng.chance(chance) { is_at_kept = not is_at_kept }
+      ms = if is_at_kept { kept } else if build < culprit { lost } else { gained }
+      speeds.push(if rng.chance(0.1) { 0.0 } else if rng.chance(0.02) { 900.0 } else { ms })
+    }
+
+    last_old = speeds.find_last_where(ms => ms == lost) else panic("it was at that speed")
+    first_new = speeds.find(gained) else panic("it's at that speed")
+    shifts = analyze(history_of(wobbly(speeds, one_of([0.0, 0.2], edit rng), edit rng))).shifts
+    ranges = shifts.map(found => (Int(found.suspects.first), Int(found.suspects.last)))
+    if ranges != [(last_old + 1, Int(first_new))] { wrong += 1 }
+  }
+
+  expect wrong == 0
+}
