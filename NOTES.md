@@ -4,7 +4,7 @@
 - Did a shift happen before `--since BUILD` if its suspect range starts before BUILD and ends at or after it? The results can't say. It's kept, and can give exit code 4, since dropping it would let a gap hide a recent slowdown (rule 7). So with `--since 21`, a slowdown in builds 19-23 is listed, though 19 or 20 may have caused it.
 
 ## Rules that must always hold
-1. A suspect range runs exactly from the build after the last measurement at the old level through the first at the new.
+1. A suspect range runs exactly from the build after the last measurement at the old level through the first at the new. When a test flips on both sides of a shift, a result at a speed that both levels share clears no build. The range then runs from the build after the last result at the lost speed through the first at the gained one.
 2. One stray result never becomes a step, which means that no level rests on one. It may tip a doubtful step between other results.
 3. A shift is labeled as a machine change if, and only if, one was recorded for that test within its suspect range.
 4. The largest slowdowns come first, and no test is left out.
@@ -45,6 +45,7 @@
 - A test flips if it changes between the same two speeds at least six times, with few results between them. Where its stays are long, two of those changes may be a visit of only two to five builds, but a lone result doesn't count.
 - When both speeds shift by the same ratio, the test still flips without six more changes, if each new speed has one result in eight and no stay of over eight builds outlasts the old ones. Until it has been at both, it's said to stop flipping, and the shift's sign may be wrong.
 - Each speed of a test that flips has its own band. One with over 14% of noise is shown as strays, unless the test once stays there for eight builds.
+- Two levels that flip share a speed if each has one inside the other's band. If both speeds are like that, only one whose mean hasn't clearly moved is shared. If that leaves both or neither, any result clears its build.
 - Being at one of the same two speeds more often isn't a shift.
 - Starting or stopping flipping is a shift. Its range ends at the first result at the new speed, or starts after the last at the lost one, so the cause may be a few builds outside it.
 - Flips that lead from one steady speed to the other, where each is a long stay (rule 17) or lasts longer than all the flips, are two shifts: starting to flip, and stopping. They share the change between them.

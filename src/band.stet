@@ -41,6 +41,9 @@ pub fn Band.at(speed: LogTime, own: Level, samples: [Sample]) -> Band {
 
 pub fn Band.holds(self, time: LogTime) -> Bool { (time - @speed).abs() < band_width * @noise }
 
+// Whether each band holds the other's speed.
+pub fn Band.is_like(self, other: Band) -> Bool { @holds(other.speed) and other.holds(@speed) }
+
 // Whether each of a level's speeds is in one of the bands.
 pub fn cover(bands: [Band], other: Level) -> Bool {
   other.speeds().all(speed => bands.any(each => each.holds(speed)))

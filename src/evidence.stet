@@ -94,9 +94,8 @@ pub fn of_step(before: Level, after: Level, samples: [Sample], is_one_way: Bool 
       distance = apart(level.mean(members), level.mean(other.members_at(rival, samples)))
       none_shared = min(none_shared, distance)
 
-      // Each speed is within the other's noise band.
       band = Band.at(speed, own, samples)
-      if band.holds(rival) and Band.at(rival, other, samples).holds(speed) {
+      if band.is_like(Band.at(rival, other, samples)) {
         one_lacking = max(one_lacking, distance)
         continue
       }
@@ -180,7 +179,7 @@ fn Rate.log_likelihood(self) -> F64 {
 }
 
 // Returns the square of how many standard errors apart two means are.
-fn apart(first: Mean?, second: Mean?) -> F64 {
+pub fn apart(first: Mean?, second: Mean?) -> F64 {
   a = first else return 0.0
   b = second else return 0.0
   F64(a.time - b.time).powi(2) / (1.0 / a.weight + 1.0 / b.weight)

@@ -85,6 +85,10 @@ pub fn Level.speeds(self) -> List<LogTime> {
   if @flips() { [@fast, @slow] } else { [@fast] }
 }
 
+pub fn Level.other_speed(self, speed: LogTime) -> LogTime {
+  if speed == @fast { @slow } else { @fast }
+}
+
 pub fn Level.speed_nearest(self, time: LogTime) -> LogTime {
   if (time - @fast).abs() <= (time - @slow).abs() { @fast } else { @slow }
 }
@@ -109,8 +113,16 @@ pub fn Level.members(self, samples: [Sample]) -> List<Sample> {
   samples[@start..@end].filter(sample => @holds(sample))
 }
 
+pub fn Level.holds_at(self, speed: LogTime, sample: Sample) -> Bool {
+  claim if result {
+    sample.is_at(self) and (sample.time - speed).abs() < 3 * sample.noise
+  }
+
+  @speed_nearest(sample.time) == speed and sample.is_near(speed)
+}
+
 pub fn Level.members_at(self, speed: LogTime, samples: [Sample]) -> List<Sample> {
-  samples[@start..@end].filter(each => @speed_nearest(each.time) == speed and each.is_near(speed))
+  samples[@start..@end].filter(each => @holds_at(speed, each))
 }
 
 // Returns the speed that has the most members.

@@ -26,7 +26,7 @@ fn without_wild_speed(own: Level, levels: [Level], samples: [Sample]) -> Level {
 
   if not own.flips() { return own }
   usual = own.usual_speed(samples)
-  second = if usual == own.fast { own.slow } else { own.fast }
+  second = own.other_speed(usual)
   if is_wild(second, own, levels, samples) { own.steady_at(usual).centered(samples) } else { own }
 }
 

@@ -1,5 +1,7 @@
 // A shift is the change from one level to the next, and the builds that may have caused it.
+import ./band { Band }
 import ./cuts
+import ./evidence
 import ./level { Level, Sample, by_build, cover, in_order }
 import ./sheet { Build }
 import ./times { LogTime }
@@ -9,11 +11,15 @@ pub data Range { first: Build, last: Build } where first <= last
 
 pub fn Range.has(self, build: Build) -> Bool { @first <= build <= @last }
 
+// One of a test's two speeds gave way to another, while the other stayed the same.
+pub data Swap { lost: LogTime, gained: LogTime }
+
 pub data Shift {
   before: Level,
   after: Level,
   suspects: Range,
   change: LogTime,  // This is positive for a slowdown.
+  swap: Swap? = none,
 }
 
 // Returns the shift between each level and the next.
@@ -38,8 +44,10 @@ pub fn between(levels: [Level], samples: [Sample]) -> List<Shift> {
 }
 
 // The range runs from the build after the last measurement at the old level through the first at
-// the new. The samples are in order of build.
+// the new, unless the test flips on both sides and swaps a speed. The samples are in order of
+// build.
 pub spec fn is_exact(shift: Shift, samples: [Sample]) -> Bool {
+  if shift.swap is not none { return shift.before.flips() and shift.after.flips() }
   old_members = shift.before.results(samples)
   new_members = shift.after.results(samples)
   old_members.size > 0
@@ -52,11 +60,22 @@ pub spec fn is_exact(shift: Shift, samples: [Sample]) -> Bool {
 // range is at the old level, its last is at the new, and no other build in it is at either.
 pub spec fn is_tight(shift: Shift, samples: [Sample]) -> Bool {
   Range { first, last } = shift.suspects
-  (any each in samples { each.build == first - 1 and each.is_at(shift.before) })
-    and (any each in samples { each.build == last and each.is_at(shift.after) })
+  (any each in samples { each.build == first - 1 and is_old(each, shift) })
+    and (any each in samples { each.build == last and is_new(each, shift) })
     and every each in samples {
-      if first <= each.build < last { not each.is_at(shift.before) and not each.is_at(shift.after) }
+      if first <= each.build < last { not is_old(each, shift) and not is_new(each, shift) }
     }
+}
+
+// In a swap, only the lost speed counts as the old level, and only the gained one as the new.
+spec fn is_old(sample: Sample, shift: Shift) -> Bool {
+  swap = shift.swap else return sample.is_at(shift.before)
+  shift.before.holds_at(swap.lost, sample)
+}
+
+spec fn is_new(sample: Sample, shift: Shift) -> Bool {
+  swap = shift.swap else return sample.is_at(shift.after)
+  shift.after.holds_at(swap.gained, sample)
 }
 
 // The size is the ratio of the two levels' speeds. If either flips, it's from the ratio of their
@@ -73,6 +92,12 @@ fn locate(before: Level, after: Level, samples: [Sample]) -> Shift {
   proved require cuts.is_settled(before, after, samples)
   claim result.before == before and result.after == after
   claim is_exact(result, samples) and is_tight(result, samples) and is_sized(result)
+
+  size = change(before, after, samples)
+  if swap_of(before, after, samples) is some(swap)
+      and swap.suspects(before, after, samples) is some(builds) {
+    return Shift { before, after, suspects: builds, change: size, swap }
+  }
 
   (last_old, first_new) = (before.ends(samples).1, after.ends(samples).0)
   proof cuts.strays_are_at_neither(
@@ -93,7 +118,51 @@ fn locate(before: Level, after: Level, samples: [Sample]) -> Shift {
   }
 
   suspects = Range { first: samples[last_old].build + 1, last: samples[first_new].build }
-  Shift { before, after, suspects, change: change(before, after, samples) }
+  Shift { before, after, suspects, change: size }
+}
+
+// Returns none unless both levels flip, and have just one speed in common.
+fn swap_of(before: Level, after: Level, samples: [Sample]) -> Swap? {
+  claim if result is not none { before.flips() and after.flips() }
+
+  if not before.flips() or not after.flips() { return none }
+  var shared = before.speeds()
+    .map(speed => (speed, after.speed_nearest(speed)))
+    .filter(((was, now)) => Band.at(was, before, samples).is_like(Band.at(now, after, samples)))
+
+  // A small shift leaves both speeds inside their old bands.
+  if shared.size == 2 {
+    shared.retain(((was, now)) => {
+      (earlier, later) = (before.members_at(was, samples), after.members_at(now, samples))
+      evidence.apart(level.mean(earlier), level.mean(later)) < evidence.significant
+    })
+  }
+
+  [(kept_before, kept_after)] = shared else return none
+  Swap { lost: before.other_speed(kept_before), gained: after.other_speed(kept_after) }
+}
+
+// Returns the builds after the last result at the lost speed, through the first at the gained one.
+// The cut between the levels could be anywhere among them.
+fn Swap.suspects(self, before: Level, after: Level, samples: [Sample]) -> Range? {
+  proved require by_build(samples)
+  proved require before.start <= after.start <= after.end <= samples.size
+  claim if result is some(suspects) {
+    is_tight(Shift { before, after, suspects, change: 0, swap: self }, samples)
+  }
+
+  arrival = after.start
+    + try samples[after.start..after.end].find_where(each => after.holds_at(@gained, each))
+  last_old = try samples[..arrival].find_last_where(each => before.holds_at(@lost, each))
+  var first_new = last_old + 1
+  while not after.holds_at(@gained, samples[first_new]) {
+    invariant last_old < first_new <= arrival
+    invariant every at in last_old + 1..first_new { not after.holds_at(@gained, samples[at]) }
+
+    first_new += 1
+  }
+
+  Range { first: samples[last_old].build + 1, last: samples[first_new].build }
 }
 
 // If a test flips, the changes of its two speeds are weighed by how often it's at each. Both sides
