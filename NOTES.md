@@ -41,7 +41,7 @@
 - Strays just beside a noisier level are at it if they fit its band and are well clear of the quiet one's, even with a wild result in between.
 - A slow drift is shown as a series of small steps. One that fills a short history, of 30 builds or so, is taken for noise around one level.
 - Noise is taken to be at least 0.1%, at least half of the timer's tick, and at most a factor of two. The level that's made of a row has at most 37.1%, even if it runs on into wilder results.
-- Three evenly spaced times that aren't one tick's multiples are a timer's jitter only if the test moves between the middle one and each other at least six times, and once in eight builds.
+- Three evenly spaced times that aren't one tick's multiples are a timer's jitter only if the test changes from one side of the middle one to the other at least six times, and once in eight builds.
 - A test flips if it changes between the same two speeds at least six times, with few results between them. Where its stays are long, two of those changes may be a visit of only two to five builds, but a lone result doesn't count.
 - When both speeds shift by the same ratio, the test still flips without six more changes, if each new speed has one result in eight and no stay of over eight builds outlasts the old ones. Until it has been at both, it's said to stop flipping, and the shift's sign may be wrong.
 - Each speed of a test that flips has its own band. One with over 14% of noise is shown as strays, unless the test once stays there for eight builds.

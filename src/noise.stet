@@ -159,27 +159,29 @@ fn hidden_tick(points: [Point], whole: [Point]) -> LogTime {
   0
 }
 
-// Whether the test keeps moving between the middle one of three evenly spaced values and each of
-// the others. Strays may be evenly spaced too, so the less the values look like a timer's, the more
-// moves it takes. A step makes one move, and a stray at most two.
+// Whether the test keeps moving to either side of the middle one of three evenly spaced values.
+// Strays may be evenly spaced too, so the less the values look like a timer's, the more often it
+// has to change sides. A step changes sides at most once, and a stray twice.
 fn is_jitter(three: [LogTime], points: [Point], whole: [Point]) -> Bool {
   match whole_ticks(three) {
-    some(count) => has_moves(three, if count >= fine_ticks { 2 } else { 3 }, whole)
-    none => has_moves(three, max(6, points.size / 8), points)
+    some(count) => changes_sides(three, if count >= fine_ticks { 2 } else { 3 }, whole)
+    none => changes_sides(three, max(6, points.size / 8), points)
   }
 }
 
-fn has_moves(three: [LogTime], count: Int, points: [Point]) -> Bool {
-  [three[0], three[2]].all(outer => {
-    var moves = 0
-    for at in 1..points.size {
-      pair = (points[at - 1].time, points[at].time)
-      if pair == (three[1], outer) or pair == (outer, three[1]) { moves += 1 }
-      if moves == count { return true }
+// Whether the moves to and from the middle value change sides `count` times.
+fn changes_sides(three: [LogTime], count: Int, points: [Point]) -> Bool {
+  var sides = List<LogTime>()
+  for at in 1..points.size {
+    pair = [points[at - 1].time, points[at].time]
+    for side in [three[0], three[2]] {
+      if pair.has(three[1]) and pair.has(side) and sides.last() != side { sides.push(side) }
     }
 
-    false
-  })
+    if sides.size > count { return true }
+  }
+
+  false
 }
 
 // If three times are one tick's multiples in a row, as 30, 40 and 50 ms are, returns how many ticks

@@ -97,3 +97,8 @@ test "strays that are all alike aren't a timer's next tick" {
   for at in 0..each(1, 3, 8) { speeds[10 + 23 * at] = ms }
   expect percent_at(speeds, 100, 0) < 2.5
 }
+
+test "flips on one side of a speed, and later on the other, aren't a timer's jitter" {
+  speeds = with_flips(steady([(100, 100.0), (100, 130.0)]), 1.3, 0.5, each(0..10))
+  expect percent_at(speeds, 50, 0) < 0.5
+}
