@@ -956,3 +956,9 @@ test "results at a speed that didn't shift clear no build, so a machine change i
     """
   expect_triage(results, "build,note\n", CommandResult { stdout }, "build,change\n101,New disk\n")
 }
+
+test "a noisy spell doesn't hide the next slowdown" with scenarios {
+  spell = "80.0 125.0 90.0 111.1 70.0 142.9 95.0 105.3 133.3 75.0 ".repeat(4)
+  times = stays([(100, "100.0")]) + spell + stays([(each(12, 20), "120.0")])
+  expect_new_slowdown(times, "+20.0%", 141, "100.0 to 120.0 ms")
+}
