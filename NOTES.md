@@ -1,8 +1,5 @@
 # Notes
 
-## Open questions
-- Did a shift happen before `--since BUILD` if its suspect range starts before BUILD and ends at or after it? The results can't say. It's kept, and can give exit code 4, since dropping it would let a gap hide a recent slowdown (rule 7). So with `--since 21`, a slowdown in builds 19-23 is listed, though 19 or 20 may have caused it.
-
 ## Rules that must always hold
 1. A suspect range runs exactly from the build after the last measurement at the old level through the first at the new. When a test flips on both sides of a shift, a result at a speed that both levels share clears no build. The range then runs from the build after the last result at the lost speed through the first at the gained one.
 2. One stray result never becomes a step, which means that no level rests on one. It may tip a doubtful step between other results.
@@ -10,7 +7,7 @@
 4. The largest slowdowns come first, and no test is left out.
 5. A test that flips between two speeds isn't blamed on a build for each flip.
 6. Shifts are grouped only if one build could have caused them all, and every shift is in one group.
-7. A clear, lasting slowdown is found, despite gaps and wild results, and even if the test became noisier with it.
+7. A clear, lasting slowdown is reported as one, despite gaps, occasional wild results, old reverts or an earlier noisy spell, and even if the test became noisier with it.
 8. Eight or more measured builds in a row that are well clear of the neighboring level's band, on the same side and within a factor of two of one another, are never just strays. They're a level, with a band as wide as their own scatter. A wild result may complete the eight.
 9. A lone wild result in a clear row is never counted in its level's speed or band. It's one that's at least 20% from the nearest of the others, and at least five times as far from it as they're spread, both by ratio. It's a stray wherever it is in the row, and the level of a row of eight holds the other seven. A result that's just where a test that flips would have its second speed is that speed, and isn't wild: after flips between 100 and 130 ms, seven results of 200 and one of 260 are both speeds doubling.
 10. The summary lists a test as flipping exactly when the heading of its chart says that it flips, which is when its latest level does.
@@ -18,7 +15,7 @@
 12. A run that doesn't fail exits with 4 exactly when it lists a new slowdown.
 13. The summary and the pages agree on every mark, and no mark is lost or runs off a page.
 14. `--known` changes no shift or group, nor their order.
-15. With `--since BUILD`, no shift that happened before BUILD is listed or counted, or makes the run exit with 4. That's one whose whole suspect range is before BUILD.
+15. With `--since BUILD`, no shift that happened before BUILD is listed or counted, or makes the run exit with 4. That's one whose whole suspect range is before BUILD. A range that reaches BUILD is kept whole, and can give exit code 4.
 16. No dot, step or band is drawn outside its chart.
 17. A stay of 100 or more measured builds at one of two speeds is a level of its own, and no part of any flipping, if it's at least five times as long as every finished stay of under 100 at either. What's left flips only if it qualifies by itself.
 
@@ -32,6 +29,7 @@
 - Rule 9 goes by the whole row, however long. If the timer's tick or the noise beside the row would put its wild result in the band, the band is narrowed. So one 5 ms in a clear row of 4 ms is a stray.
 - A row's wild result is a stray even if it lands on the next level, unless it's the row's last. Then it's that level's first.
 - More scatter alone is neither a shift nor flipping. The band widens where it starts.
+- After a noisy spell, ten of twelve builds are enough for a level if they're as quiet as those before it, and their mean is well clear of those builds' band. The spell stays with the old level, and so clears its builds, unless its own results show that it had shifted.
 - Two brief levels in a row stay two steps if at most one of their results is a stray, even if they make a clear row with it.
 - A build that was run several times counts once, by its median, which is the lower of two in the middle. Every run is drawn, but the band describes the medians.
 - Shifts are sized and ranked by ratio. There's no least size, apart from what the noise hides.

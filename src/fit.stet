@@ -5,6 +5,7 @@ import ./evidence
 import ./flips
 import ./history { Point }
 import ./level { Fit, Level, Sample, ceiling, cover, in_order }
+import ./lulls
 import ./noise
 import ./rare
 import ./rows
@@ -37,6 +38,12 @@ pub fn of(points: [Point]) -> Fit {
 
   // With some bands widened, the new levels may show that others need it too.
   if widen(edit draft) { _ = widen(edit draft) }
+
+  // Others may have stayed wide after the test went quiet again.
+  var narrowed = copy draft.samples
+  found_lulls = lulls.narrow(edit narrowed, points)
+  if narrowed != draft.samples { draft = with_noise_given(narrowed) }
+  lulls.place_cuts(found_lulls, edit draft)
   rows.separate(edit draft)
 
   // A level that has grown may have too few results at its second speed.
@@ -46,6 +53,7 @@ pub fn of(points: [Point]) -> Fit {
   chained = flips.join_chains(flips.carry_on(pruned, draft.samples), draft.samples)
   if chained != draft.levels {
     draft.levels = refined(chained, draft.samples)
+    lulls.place_cuts(found_lulls, edit draft)
     rows.separate(edit draft)
   }
 

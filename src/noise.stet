@@ -99,7 +99,7 @@ fn stretches(points: [Point]) -> List<segment.Piece> {
 }
 
 // A timer can't show less noise than half of its tick.
-fn least_for(tick: LogTime) -> Noise { max(tick / 2, least_noise) }
+pub fn least_for(tick: LogTime) -> Noise { max(tick / 2, least_noise) }
 
 // Returns how far each time is from the one `lag` before it.
 fn jumps(points: [Point], lag: Int) -> List<LogTime> {

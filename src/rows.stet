@@ -14,10 +14,10 @@ pub const row_size = 8
 const widest_spread = log_of(2.0) + 1  // Each logarithm was rounded.
 
 // A result is well clear of a band if it's this many standard deviations from its speed.
-const clearance = 5
+pub const clearance = 5
 
 // The noise beside a row is measured from up to this many results.
-const nearby_count = 30
+pub const nearby_count = 30
 
 // The `row_size` samples from `start` on. They're all on one side of each band of the level before.
 data Row { start: Size, neighbors: List<Band> }
@@ -241,7 +241,7 @@ fn as_level(row: Row, before: Level, ahead: [Sample], take rivals: List<Rival>) 
 }
 
 // Results that scatter on both sides of a speed may start with a row on one side, by chance.
-fn scatters_around(speed: LogTime, own: Band, results: [Sample]) -> Bool {
+pub fn scatters_around(speed: LogTime, own: Band, results: [Sample]) -> Bool {
   (low, high) = extremes(results)
   standard_error = F64(own.noise) / F64(results.size).sqrt()
   low < speed < high and F64((own.speed - speed).abs()) < 3.0 * standard_error

@@ -13,7 +13,7 @@ import ./segment { Noise }
 const toll = 1.2
 
 // Results that scatter by more than this, which is 25%, are simply wild.
-const wild_noise = 250_000
+pub const wild_noise = 250_000
 
 // Frequent strays can pass for brief stays at a second speed that has more noise than this.
 const most_flip_noise = 140_000

@@ -1,0 +1,223 @@
+// A lull is where a test goes quiet again, at a new speed, after a noisy spell. The estimate of the
+// noise takes about 30 builds to come back down, and until then its wide band would hide the shift.
+import ./band { Band }
+import ./evidence
+import ./history { Point }
+import ./level { Fit, Level, Sample, ceiling, in_order }
+import ./noise
+import ./rows { clearance, nearby_count, row_size }
+import ./scatter { wild_noise }
+import ./segment { Noise }
+import ./times { LogTime, median }
+
+// A lull shows in this many builds, even if two of them are strays. Results that would be wild
+// even in the spell aren't counted.
+const lull_size = 12
+const least_agreeing = lull_size - 2
+
+// They agree within this many standard deviations, which allows for a low estimate of the noise.
+const tolerance = 4
+
+// A coarse timer has a wide band too, but a spell has at least this many different values.
+const least_values = 6
+
+// One of a spell's last results may land on the lull by chance, and mustn't outweigh one that
+// doesn't.
+const most_gain = 6.0
+
+// The noisy samples from `start` on, and the band of the quiet ones before them.
+data Spell { start: Size, noise: Noise, quiet: Band }
+
+pub data Lull { spell_start: Size, start: Size }
+
+// The highest noise in the row of samples that ends at `end`.
+data Peak { end: Size, noise: Noise }
+
+// Returns the lulls, after giving each its own narrow band, and a brief spell before it a wide one.
+pub fn narrow(edit samples: [Sample], points: [Point]) -> List<Lull> {
+  claim ceiling(samples) <= ceiling(old samples)
+
+  if points.size < 2 * lull_size { return [] }
+
+  // The builds before the first spell may be too few to have had their own estimate.
+  opening = tight_band(samples[..lull_size], noise.estimate(points[..lull_size])[0])
+
+  // Each of these is lower than all that came after it.
+  var peaks = List<Peak>()
+  var lulls = List<Lull>(), resume = lull_size, has_quiet_opening = false
+  for start in row_size..=samples.size - least_agreeing {
+    invariant every each in samples { each.noise <= ceiling(old samples) }
+
+    peak = Peak { end: start, noise: peak_noise(samples[start - row_size..start]) }
+    while peaks.last() is some(last) and last.noise >= peak.noise { _ = peaks.pop() }
+    peaks.push(peak)
+    if start < resume { continue }
+    spell = latest_spell(peaks, opening, samples) else continue
+    own = lull_band(spell, samples[start..], points[start].tick) else continue
+    if not starts_lull(own, spell, samples[spell.start..start], samples[start..]) { continue }
+    even_out(spell, start, edit samples)
+    resume = narrow_from(start, own.noise, edit samples)
+    if spell.quiet == opening { has_quiet_opening = true }
+    lulls.push(Lull { spell_start: spell.start, start })
+  }
+
+  if has_quiet_opening and opening is some(quiet) { _ = narrow_from(0, quiet.noise, edit samples) }
+  lulls
+}
+
+// Lowers the noise from `start` on, for as long as the test is quiet, and returns where that ends.
+fn narrow_from(start: Size, quiet: Noise, edit samples: [Sample]) -> Int {
+  claim every at, each in samples { each.noise <= (old samples)[at].noise }
+
+  end = start + quiet_size(samples[start..], quiet)
+  for edit each in samples[start..end] {
+    if is_far_quieter(quiet, each.noise) { each.noise = quiet }
+  }
+
+  end
+}
+
+// A brief spell's results may have fallen by chance like steps or flips, and been given bands to
+// match. If they keep crossing the old speed, this gives them one band, up to `end`.
+fn even_out(spell: Spell, end: Size, edit samples: [Sample]) {
+  claim every at, each in samples { each.noise <= max((old samples)[at].noise, 371_000) }
+
+  widest = Band { ..spell.quiet, noise: wild_noise }
+  results = samples[spell.start..end].filter(each => widest.holds(each.time))
+  if results.size < row_size or results.size > 2 * nearby_count { return }
+  off = results.filter(each => not spell.quiet.holds(each.time))
+  crossings = off.chunks_by(each => each.time > spell.quiet.speed).size - 1
+  if 5 * crossings < results.size { return }
+  own = Band.of(results)
+  if not rows.scatters_around(spell.quiet.speed, own, results) { return }
+  for edit each in samples[spell.start..end] {
+    each.noise = max(each.noise, min(own.noise, wild_noise))
+  }
+}
+
+// Returns the band of nearly all of these samples, if they're about as quiet as `least`.
+fn tight_band(samples: [Sample], least: Noise) -> Band? {
+  middle = median(samples.map(each => each.time))
+  agreeing = samples.filter(each => (each.time - middle).abs() <= tolerance * least)
+  if agreeing.size < least_agreeing { return none }
+  own = Band.of(agreeing)
+  Band { ..own, noise: max(own.noise, least) }
+}
+
+// Returns the highest noise in a row. A brief spell may have been too wild to get a band at all.
+fn peak_noise(row: [Sample]) -> Noise {
+  highest = (row.max_by(each => each.noise) else panic("a row has samples")).noise
+  if is_strewn(row, clearance * highest) { max(highest, wild_noise) } else { highest }
+}
+
+// Whether half of a row's times are over `gap` from the next faster one, which flips never are.
+fn is_strewn(row: [Sample], gap: LogTime) -> Bool {
+  // This is only a quick way to rule out most rows.
+  if 2 * row.count(each => (each.time - row[0].time).abs() > gap) < row.size { return false }
+  order = row.map(each => each.time).sorted()
+  steps = List.filled_by(row.size - 1, at => order[at + 1] - order[at])
+  2 * steps.count(step => step > gap) >= row.size
+}
+
+fn is_far_quieter(quiet: Noise, noisy: Noise) -> Bool { 5 * quiet <= 2 * noisy }
+
+// Returns the spell that the last peak is in, if the test was ever far quieter.
+fn latest_spell(peaks: [Peak], opening: Band?, samples: [Sample]) -> Spell? {
+  high = peaks[peaks.size - 1].noise
+  if peaks.last_where(each => is_far_quieter(each.noise, high)) is some(low) {
+    speed = median(samples[..low.end].last_items(nearby_count).map(each => each.time))
+    last_quiet = samples[..low.end].find_last_where(each => each.is_near(speed))
+      else panic("the median is a sample's time")
+    return Spell { start: last_quiet + 1, noise: high, quiet: Band { speed, noise: low.noise } }
+  }
+
+  quiet = try opening
+  if is_far_quieter(quiet.noise, high) {
+    Spell { start: lull_size, noise: high, quiet }
+  } else {
+    none
+  }
+}
+
+// Returns the band of a lull's first results, if they're as quiet as those before the spell and
+// well clear of them.
+fn lull_band(spell: Spell, ahead: [Sample], tick: LogTime) -> Band? {
+  quiet = spell.quiet
+  reach = tolerance * spell.noise
+  tame = ahead.first_items(2 * lull_size).filter(each => (each.time - ahead[0].time).abs() <= reach)
+  own = try tight_band(tame.first_items(lull_size), max(quiet.noise, noise.least_for(tick)))
+  is_clear = (own.speed - quiet.speed).abs() > clearance * quiet.noise
+  if is_clear and is_far_quieter(own.noise, spell.noise) { own } else { none }
+}
+
+// Whether the spell's `scattered` samples give way to this band just where those `ahead` start.
+fn starts_lull(own: Band, spell: Spell, scattered: [Sample], ahead: [Sample]) -> Bool {
+  values = Set.of(scattered.last_items(2 * nearby_count).map(each => each.time))
+  if values.size < least_values { return false }
+  has_moved = shows_shift(scattered, spell.quiet.speed, own.speed)
+  rival = Band { speed: if has_moved { own.speed } else { spell.quiet.speed }, noise: spell.noise }
+  var gain = 0.0
+  for each in ahead.first_items(nearby_count) {
+    gain += min(own.merit(each.time) - rival.merit(each.time), most_gain)
+    if gain <= 0.0 { return false }
+
+    // Some of a long spell's results will agree by luck, so it costs more than other bands do.
+    if gain >= band.cost + evidence.significant { return true }
+  }
+
+  false
+}
+
+// Whether a spell had already moved from one speed to the other. Its last results often lean that
+// way by chance, so unless the whole spell does, they need the evidence of a step.
+fn shows_shift(scattered: [Sample], before: LogTime, after: LogTime) -> Bool {
+  var gain = 0
+  for each in reverse scattered {
+    gain += segment.score(each.time - after, each.noise)
+      - segment.score(each.time - before, each.noise)
+    if gain >= segment.penalty { return true }
+  }
+
+  F64(gain / segment.score_unit) >= evidence.significant
+}
+
+// Returns how long a lull stays quiet. That goes by its jumps, since it may shift again.
+fn quiet_size(ahead: [Sample], quiet: Noise) -> Size {
+  var size = min(lull_size, ahead.size), lead = 0.0
+  for at in size..ahead.size {
+    if not is_far_quieter(quiet, ahead[at].noise) { return at }
+
+    // A jump varies about 1.4 times as much as a result does.
+    jump = (ahead[at].time - ahead[at - 1].time) * 10 / 14
+    lead += Band { speed: 0, noise: quiet }.merit(jump)
+      - Band { speed: 0, noise: ahead[at].noise }.merit(jump)
+    if lead >= 0.0 {
+      lead = 0.0
+      size = at + 1
+    }
+
+    // Two strays can't cost this much.
+    if lead < -3.0 * band.cost { return size }
+  }
+
+  ahead.size
+}
+
+// A spell's wide band fits both levels, so a cut may have fallen anywhere in it. This moves it to
+// the lull's start, unless the spell itself shows the shift.
+pub fn place_cuts(lulls: [Lull], edit fit: Fit) {
+  proved require fit.is_in_order()
+  claim fit.is_in_order() and fit.samples == old fit.samples
+
+  for next in 1..fit.levels.size {
+    invariant fit.is_in_order()
+
+    (before, after) = (fit.levels[next - 1], fit.levels[next])
+    lull = lulls.first_where(each => each.spell_start <= after.start < each.start < after.end)
+      else continue
+    if shows_shift(fit.samples[lull.spell_start..lull.start], before.fast, after.fast) { continue }
+    if before.flips() or after.flips() { continue }
+    fit.levels[next] = Level { ..after, start: lull.start }.centered(fit.samples)
+    fit.levels[next - 1] = Level { ..before, end: lull.start }.centered(fit.samples)
+  }
+}
