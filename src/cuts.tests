@@ -32,8 +32,8 @@ test stretches {
   "xaabbx", 3, 3      => ""
 }
 
-fn expect_covered_with_tight_ranges(speeds: [F64]) {
-  found = analyze(history_of(speeds))
+fn expect_covered_with_tight_ranges(speeds: [F64], places: Int = 3) {
+  found = analyze(history_of(speeds, places))
   expect found.levels.is_empty()
     or found.levels.flat_map(each => copy found.samples[each.start..each.end]) == found.samples
   for shift in found.shifts {
@@ -54,4 +54,13 @@ test "a level that's dropped to make room for a row leaves no hole" {
     """
   expect_covered_with_tight_ranges(written(times))
   expect analyze(history_of(written(times))).shifts is [only] and only.suspects.last == 18
+}
+
+test "a level that loses all of its results to a noisy spell leaves no hole" {
+  times = """
+    173 100 304 100 355 100 106 100 365 100 341 100 100 101 103 81 123 147 106 157 60000 106 60000
+    114 134 60000 60000 111 150 150 150 150 150 150 150 150 150 150 248 210 173 150 150 411 163
+    150 186 150 150 150 150 150 141
+    """
+  expect_covered_with_tight_ranges(written(times), places: 0)
 }

@@ -220,4 +220,8 @@ pub fn place_cuts(lulls: [Lull], edit fit: Fit) {
     fit.levels[next] = Level { ..after, start: lull.start }.centered(fit.samples)
     fit.levels[next - 1] = Level { ..before, end: lull.start }.centered(fit.samples)
   }
+
+  if not lulls.is_empty() {
+    fit.levels = fit.levels.filter(each => each.is_lasting(fit.samples))
+  }
 }
