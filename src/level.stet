@@ -55,6 +55,12 @@ pub spec fn Sample.is_at(self, level: Level) -> Bool {
   (@time - level.fast).abs() < 3 * @noise or (@time - level.slow).abs() < 3 * @noise
 }
 
+// It's at the level, and this is the nearer of the level's speeds, or the fast one in a tie.
+pub spec fn Sample.is_at_speed(self, speed: LogTime, level: Level) -> Bool {
+  is_fast = (@time - level.fast).abs() <= (@time - level.slow).abs()
+  @is_at(level) and speed == if is_fast { level.fast } else { level.slow }
+}
+
 // The samples in a level's stretch that are at it.
 pub spec fn Level.results(self, samples: [Sample]) -> [Sample] {
   samples[@start..@end].filter(each => each.is_at(self))
@@ -114,9 +120,7 @@ pub fn Level.members(self, samples: [Sample]) -> List<Sample> {
 }
 
 pub fn Level.holds_at(self, speed: LogTime, sample: Sample) -> Bool {
-  claim if result {
-    sample.is_at(self) and (sample.time - speed).abs() < 3 * sample.noise
-  }
+  claim result == sample.is_at_speed(speed, self)
 
   @speed_nearest(sample.time) == speed and sample.is_near(speed)
 }

@@ -70,12 +70,12 @@ pub spec fn is_tight(shift: Shift, samples: [Sample]) -> Bool {
 // In a swap, only the lost speed counts as the old level, and only the gained one as the new.
 spec fn is_old(sample: Sample, shift: Shift) -> Bool {
   swap = shift.swap else return sample.is_at(shift.before)
-  shift.before.holds_at(swap.lost, sample)
+  sample.is_at_speed(swap.lost, shift.before)
 }
 
 spec fn is_new(sample: Sample, shift: Shift) -> Bool {
   swap = shift.swap else return sample.is_at(shift.after)
-  shift.after.holds_at(swap.gained, sample)
+  sample.is_at_speed(swap.gained, shift.after)
 }
 
 // The size is the ratio of the two levels' speeds. If either flips, it's from the ratio of their
@@ -154,14 +154,12 @@ fn Swap.suspects(self, before: Level, after: Level, samples: [Sample]) -> Range?
   arrival = after.start
     + try samples[after.start..after.end].find_where(each => after.holds_at(@gained, each))
   last_old = try samples[..arrival].find_last_where(each => before.holds_at(@lost, each))
-  var first_new = last_old + 1
-  while not after.holds_at(@gained, samples[first_new]) {
-    invariant last_old < first_new <= arrival
-    invariant every at in last_old + 1..first_new { not after.holds_at(@gained, samples[at]) }
-
-    first_new += 1
-  }
-
+  passed = samples[last_old + 1..arrival].find_where(each => after.holds_at(@gained, each))
+  first_new = if passed is some(count) { last_old + 1 + count } else { arrival }
+  prove samples[last_old].is_at_speed(@lost, before)
+  prove samples[first_new].is_at_speed(@gained, after)
+  prove every at in last_old + 1..arrival { not samples[at].is_at_speed(@lost, before) }
+  prove every at in last_old + 1..first_new { not samples[at].is_at_speed(@gained, after) }
   Range { first: samples[last_old].build + 1, last: samples[first_new].build }
 }
 
