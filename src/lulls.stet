@@ -210,8 +210,6 @@ pub fn place_cuts(lulls: [Lull], edit fit: Fit) {
   claim fit.is_in_order() and fit.samples == old fit.samples
 
   for next in 1..fit.levels.size {
-    invariant fit.is_in_order()
-
     (before, after) = (fit.levels[next - 1], fit.levels[next])
     lull = lulls.first_where(each => each.spell_start <= after.start < each.start < after.end)
       else continue

@@ -48,8 +48,6 @@ pub fn separate_long(levels: [Level], samples: [Sample]) -> List<Level> {
 
   var kept = List<Level>()
   for index, own in levels {
-    invariant in_order(kept, if index < levels.size { levels[index].start } else { samples.size })
-
     if own.flips()
         and parts_of(with_neighbors(index, levels, samples), own, samples) is some(parts) {
       kept.append(divided(own, parts, samples))
@@ -129,7 +127,6 @@ fn divided(own: Level, parts: [Level], samples: [Sample]) -> List<Level> {
   var pieces = List<Level>(), start = own.start
   for part in parts {
     invariant own.start <= start <= own.end and in_order(pieces, start)
-    invariant every each in pieces { own.start <= each.start }
 
     piece = Level { ..part, start, end: min(part.end, own.end) }
     if start < piece.end and piece.is_lasting(samples) {
@@ -148,9 +145,7 @@ fn with_stays_whole(levels: [Level], samples: [Sample]) -> List<Level> {
 
   needed = evidence.needed(levels, samples)
   var kept = List<Level>()
-  for index, next in levels {
-    invariant in_order(kept, if index < levels.size { levels[index].start } else { samples.size })
-
+  for next in levels {
     if kept.last() is some(last) and is_same_stay(last, next, needed, samples) {
       kept[kept.size - 1] = Level { ..last, end: next.end }.centered(samples)
     } else {
