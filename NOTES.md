@@ -1,5 +1,8 @@
 # Notes
 
+## Open questions
+- Should a test that changes speed many times, but always stays for 100 builds or more, be said to flip? Rule 17 makes each of those stays a level, since there's no shorter one to compare it with. So it's taken not to flip (rule 5), and has a shift for each change.
+
 ## Rules that must always hold
 1. A suspect range runs exactly from the build after the last measurement at the old level through the first at the new. When a test flips on both sides of a shift, a result at a speed that both levels share clears no build. The range then runs from the build after the last result at the lost speed through the first at the gained one.
 2. One stray result never becomes a step, which means that no level rests on one. It may tip a doubtful step between other results.
@@ -40,10 +43,11 @@
 - A slow drift is shown as a series of small steps. One that fills a short history, of 30 builds or so, is taken for noise around one level.
 - Noise is taken to be at least 0.1%, at least half of the timer's tick, and at most a factor of two. The level that's made of a row has at most 37.1%, even if it runs on into wilder results.
 - Three evenly spaced times that aren't one tick's multiples are a timer's jitter only if the test changes from one side of the middle one to the other at least six times, and once in eight builds.
-- A test flips if it changes between the same two speeds at least six times, with few results between them. Where its stays are long, two of those changes may be a visit of only two to five builds, but a lone result doesn't count.
+- A test flips if it changes between the same two speeds at least six times, with few results between them, and neither is rare enough to be strays. Where its stays are long, two of those changes may be a visit of only two to five builds, but a lone result doesn't count.
 - When both speeds shift by the same ratio, the test still flips without six more changes, if each new speed has one result in eight and no stay of over eight builds outlasts the old ones. Until it has been at both, it's said to stop flipping, and the shift's sign may be wrong.
 - Each speed of a test that flips has its own band. One with over 14% of noise is shown as strays, unless the test once stays there for eight builds.
 - Two levels that flip share a speed if each has one inside the other's band. If both speeds are like that, only one whose mean hasn't clearly moved is shared. If that leaves both or neither, any result clears its build.
+- Where one of two speeds shifts, the chart's lines change over somewhere in the shaded range, which says nothing about the cause.
 - Being at one of the same two speeds more often isn't a shift.
 - Starting or stopping flipping is a shift. Its range ends at the first result at the new speed, or starts after the last at the lost one, so the cause may be a few builds outside it.
 - Flips that lead from one steady speed to the other, where each is a long stay (rule 17) or lasts longer than all the flips, are two shifts: starting to flip, and stopping. They share the change between them.

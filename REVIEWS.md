@@ -1,5 +1,7 @@
 # Reviews
 
+Bugs 3 and 6 are open. Bugs 1, 2, 4 and 5 are fixed, as are the second review's first three points for the owner, and the question on `--since` is settled.
+
 ## 2027-01-08, at 7803f0f
 
 Three bugs. The first two hide a large, lasting slowdown from a daily run. Each input below is a list of one test's times, from build 1 on. To run one, pipe it into `try`:
