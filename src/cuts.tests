@@ -38,12 +38,24 @@ fn expect_covered_with_tight_ranges(speeds: [F64], places: Int = 3) {
     or found.levels.flat_map(each => copy found.samples[each.start..each.end]) == found.samples
   for shift in found.shifts {
     passed = found.samples.filter(each => shift.suspects.first <= each.build < shift.suspects.last)
-    expect not passed.any(each => shift.before.holds(each) or shift.after.holds(each))
+
+    // It may pass over those at a speed that both levels share.
+    expect not passed.any(each => match shift.swap {
+      some(swap) =>
+        shift.before.holds_at(swap.lost, each) or shift.after.holds_at(swap.gained, each)
+      none => shift.before.holds(each) or shift.after.holds(each)
+    })
   }
 }
 
 test "the levels cover any history, and no range passes over their results" (seed: u32) {
   expect_covered_with_tight_ranges(jumbled(seed))
+}
+
+test "the same holds of a history in which one of two speeds shifts" {
+  speeds = jumbled(254_309_161)
+  expect analyze(history_of(speeds)).shifts.any(shift => shift.swap is not none)
+  expect_covered_with_tight_ranges(speeds)
 }
 
 test "a level that's dropped to make room for a row leaves no hole" {
