@@ -258,7 +258,7 @@ fn is_own_level(at: Int, lengths: [Int]) -> Bool {
     and lengths[..lengths.size - 1].all(other => other >= 100 or lengths[at] >= 5 * other)
 }
 
-test "each long stay is a level, and the rest flip only if they change often enough" (seed: u32) {
+fn expect_levels_by_stays(seed: u32) {
   var rng = random.new(seed)
   longest = one_of([12, 20, 30, 99], edit rng)
   lengths = List.filled_by(rng.between(2, 20), _ => if rng.chance(0.25) {
@@ -285,9 +285,23 @@ test "each long stay is a level, and the rest flip only if they change often eno
   }
 }
 
+test "each long stay is a level, and the rest flip only if they change often enough" (seed: u32) {
+  expect_levels_by_stays(seed)
+}
+
+test "a long stay keeps its first build, though the flips before it had taken that one" {
+  expect_levels_by_stays(50_030_089)
+}
+
 test "gaps, wild results and lone results at the other speed don't end a long stay" {
   var rng = random.new(each(0..20)), lasting = steady([(160, 180.0)])
   for at in [45, 48, 110] { lasting[at] = 120.0 }
   found = analyze(history_of(interrupted(stays(9, 20, 25, 0) + lasting, edit rng)))
   expect found.pattern() == [true, false] and found.shifts[0].change > 0
+}
+
+test "quick flips aren't a long stay, though they're beside others at nearly the same speeds" {
+  speeds =
+    List.filled_by(240, at => if at % 4 == 2 { 150.0 } else if at < 120 { 100.0 } else { 102.3 })
+  expect analyze(history_of(noisy(speeds, 1.0, each(0..40)))).pattern() == [true, true]
 }

@@ -49,7 +49,7 @@ pub fn separate_long(levels: [Level], samples: [Sample]) -> List<Level> {
   var kept = List<Level>()
   for index, own in levels {
     if own.flips()
-        and parts_of(with_neighbors(index, levels, samples), own, samples) is some(parts) {
+        and parts_of(own, with_neighbors(index, levels, samples), samples) is some(parts) {
       kept.append(divided(own, parts, samples))
     } else {
       kept.push(own)
@@ -61,14 +61,18 @@ pub fn separate_long(levels: [Level], samples: [Sample]) -> List<Level> {
 
 // Whether any of a level still flips, apart from its long stays.
 pub fn leave_flips(own: Level, samples: [Sample]) -> Bool {
-  parts = parts_of(own, own, samples) else return true
+  parts = parts_of(own, [own], samples) else return true
   parts.any(part => part.flips())
 }
 
-// Returns the levels that the stays in `whole` call for, or none if no stay is long. `own` is the
-// part of it that was found to flip.
-fn parts_of(whole: Level, own: Level, samples: [Sample]) -> List<Level>? {
-  stays = without_lone(of(whole, samples), own, samples)
+// Returns the levels that the stays call for, or none if no stay is long. `around` is the level
+// that flips, along with any beside it whose stays count too.
+fn parts_of(own: Level, around: [Level], samples: [Sample]) -> List<Level>? {
+  whole = Level { ..own, start: around[0].start, end: around[around.size - 1].end }
+
+  // Any other lone result is a stray, and ends no stay.
+  flips = Set.of(around.flat_map(each => sure_flips(each, samples)).map(stay => stay.start))
+  stays = joined(of(whole, samples).filter(stay => stay.size > 1 or flips.has(stay.start)))
   finished = stays.filter(stay => whole.end < samples.size or stay != stays[stays.size - 1])
   longest_brief = finished.map(stay => stay.builds()).filter(builds => builds < long_stay).max()
   least = max(long_stay, long_factor * (longest_brief else 0))
@@ -91,32 +95,26 @@ fn parts_of(whole: Level, own: Level, samples: [Sample]) -> List<Level>? {
   parts
 }
 
-// Stretches the level at `index` over those beside it that have no other speed.
-fn with_neighbors(index: Size, levels: [Level], samples: [Sample]) -> Level {
+// Returns the level at `index`, with those beside it that have no other speed.
+fn with_neighbors(index: Size, levels: [Level], samples: [Sample]) -> List<Level> {
   bands = rows.bands_of(levels[index], samples)
-  var first = index, last = index
+  var first = index, end = index + 1
   while first > 0 and band.cover(bands, levels[first - 1]) { first -= 1 }
-  while last + 1 < levels.size and band.cover(bands, levels[last + 1]) { last += 1 }
-  Level {
-    ..levels[index],
-    start: levels[first].start,
-    end: levels.get(last + 1)?.start else samples.size,
-  }
+  while end < levels.size and band.cover(bands, levels[end]) { end += 1 }
+  copy levels[first..end]
 }
 
-// A lone result is a stray, and ends no stay, unless the test flips quickly there. One that comes
-// just before or after the rest of the flips is still their first or last.
-fn without_lone(stays: [Stay], flipping: Level, samples: [Sample]) -> List<Stay> {
-  own = of(flipping, samples)
-  is_quick = flipping.size() < row_size * own.size
+// Returns the stays that count even if they're lone results. That's all of them if the level flips
+// quickly, and otherwise its first and last, if they're near the rest.
+fn sure_flips(during: Level, samples: [Sample]) -> List<Stay> {
+  stays = of(during, samples)
+  if during.size() < row_size * stays.size { return stays }
   var edges = List<Stay>()
-  for inward in [copy own, own.reversed()] {
+  for inward in [copy stays, stays.reversed()] {
     if inward is [edge, next, ..] and long_factor * next.builds() <= long_stay { edges.push(edge) }
   }
 
-  joined(stays.filter(stay => {
-    stay.size > 1 or edges.has(stay) or (is_quick and flipping.start <= stay.start < flipping.end)
-  }))
+  edges
 }
 
 // Divides a level's stretch among the parts that reach into it.
@@ -129,7 +127,7 @@ fn divided(own: Level, parts: [Level], samples: [Sample]) -> List<Level> {
     invariant own.start <= start <= own.end and in_order(pieces, start)
 
     piece = Level { ..part, start, end: min(part.end, own.end) }
-    if start < piece.end and piece.is_lasting(samples) {
+    if start < piece.end and not piece.members(samples).is_empty() {
       pieces.push(piece.centered(samples))
       start = piece.end
     }
