@@ -76,7 +76,13 @@ fn row_at(start: Size, before: Level, members: [Sample], samples: [Sample]) -> R
   neighbors = if before.flips() {
     bands_of(before, samples)
   } else {
-    [band_beside(row, before, members.last_items(nearby_count))]
+    [
+      band_beside(
+        samples[start..].first_items(nearby_count),
+        before,
+        members.last_items(nearby_count),
+      ),
+    ]
   }
 
   if is_clear(low, high, neighbors) { Row { start, neighbors } } else { none }

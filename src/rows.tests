@@ -325,7 +325,7 @@ test "a wild result that starts a row isn't taken for the last of the quiet buil
   expect ranges(analyze(history_of(quiet(40, 1) + row))) == [(40, 41)]
 }
 
-test "a row's wild result is at no level, so at its edge it widens the range" (seed: u32) {
+fn expect_wild_edge_at_no_level(seed: u32) {
   var rng = random.new(seed)
   percent = one_of([0.0, 0.2, 1.0, 5.0], edit rng)
   var spoiled = draw_spoiled(one_of([8, 8, 12, 30], edit rng), percent, edit rng)
@@ -337,6 +337,14 @@ test "a row's wild result is at no level, so at its edge it widens the range" (s
   if wild == 0 and row.first > 0 {
     expect ranges(row.found).any(((first, last)) => first <= build < last)
   }
+}
+
+test "a row's wild result is at no level, so at its edge it widens the range" (seed: u32) {
+  expect_wild_edge_at_no_level(seed)
+}
+
+test "that holds though the row's first eight results are spaced like a coarse timer's" {
+  expect_wild_edge_at_no_level(3_527_438_615)
 }
 
 test "a row's wild result isn't a second speed in a test that flips nowhere else" {
