@@ -125,7 +125,9 @@ fn is_far_quieter(quiet: Noise, noisy: Noise) -> Bool { 5 * quiet <= 2 * noisy }
 fn latest_spell(peaks: [Peak], opening: Band?, samples: [Sample]) -> Spell? {
   high = peaks[peaks.size - 1].noise
   if peaks.last_where(each => is_far_quieter(each.noise, high)) is some(low) {
-    speed = median(samples[..low.end].last_items(nearby_count).map(each => each.time))
+    nearby = samples[..low.end].last_items(nearby_count)
+    speed = median(nearby.map(each => each.time))
+    if nearby.count(each => each.is_near(speed)) < row_size { return none }
     last_quiet = samples[..low.end].find_last_where(each => each.is_near(speed))
       else panic("the median is a sample's time")
     return Spell { start: last_quiet + 1, noise: high, quiet: Band { speed, noise: low.noise } }

@@ -262,7 +262,7 @@ fn Placed.levels_with(self, results: [Sample]) -> List<Level> {
   @found.levels.filter(each => each.members(@found.samples).any(member => results.has(member)))
 }
 
-test "a lone wild result has no part in the speed or band of a clear row" (seed: u32) {
+fn expect_wild_left_out(seed: u32) {
   var rng = random.new(seed)
   percent = one_of([0.0, 0.2, 1.0, 2.5, 5.0, 20.0], edit rng)
   spoiled = draw_spoiled(one_of([8, 8, 9, 10, 12, 30], edit rng), percent, edit rng)
@@ -281,6 +281,14 @@ test "a lone wild result has no part in the speed or band of a clear row" (seed:
     is_beside = each.end <= row.first + 1 or each.start >= row.end - 1
     expect is_beside or (low <= each.fast and each.slow <= high)
   }
+}
+
+test "a lone wild result has no part in the speed or band of a clear row" (seed: u32) {
+  expect_wild_left_out(seed)
+}
+
+test "a row whose first few results agree isn't a quiet stretch and then a noisy spell" {
+  expect_wild_left_out(2_621_195_453)
 }
 
 // The seven may fall by chance like two steps, as they may without a wild result.
