@@ -1,8 +1,5 @@
 # Notes
 
-## Open questions
-- Should a test that changes speed many times, but always stays for 100 builds or more, be said to flip? Rule 17 makes each of those stays a level, since there's no shorter one to compare it with. So it's taken not to flip (rule 5), and has a shift for each change.
-
 ## Rules that must always hold
 1. A suspect range runs exactly from the build after the last measurement at the old level through the first at the new. When a test flips on both sides of a shift, a result at a speed that both levels share clears no build. The range then runs from the build after the last result at the lost speed through the first at the gained one.
 2. One stray result never becomes a step, which means that no level rests on one. It may tip a doubtful step between other results.
@@ -20,7 +17,7 @@
 14. `--known` changes no shift or group, nor their order.
 15. With `--since BUILD`, no shift that happened before BUILD is listed or counted, or makes the run exit with 4. That's one whose whole suspect range is before BUILD. A range that reaches BUILD is kept whole, and can give exit code 4.
 16. No dot, step or band is drawn outside its chart.
-17. A stay of 100 or more measured builds at one of two speeds is a level of its own, and no part of any flipping, if it's at least five times as long as every finished stay of under 100 at either. What's left flips only if it qualifies by itself.
+17. A stay of 100 or more measured builds at one of two speeds is a level of its own, and no part of any flipping, if it's at least five times as long as every finished stay of under 100 at either. What's left flips only if it qualifies by itself. So a test whose every stay is 100 builds or more has a shift for each change.
 
 ## Other rules
 - Every whole number is taken to be a build, even if no test measured it.
