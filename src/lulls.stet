@@ -207,7 +207,7 @@ fn quiet_size(ahead: [Sample], quiet: Noise) -> Size {
 
 // A spell's wide band fits both levels, so a cut may have fallen anywhere in it. This moves it to
 // the lull's start, unless the spell itself shows the shift.
-pub fn place_cuts(lulls: [Lull], edit fit: Fit) {
+pub fn start_levels(lulls: [Lull], edit fit: Fit) {
   proved require fit.is_in_order()
   claim fit.is_in_order() and fit.samples == old fit.samples
 
