@@ -1,13 +1,22 @@
 // Has the last word on the cut between each level and the next, which decides the suspect builds.
 // A level that was dropped, cut back or moved to another speed may have left results in no level,
 // or on the wrong side of a cut.
-import ./level { Level, Sample, cover, in_order }
+import ./level { Fit, Level, Sample, cover, in_order }
 
 // Going away from the cut in either direction, the strays that are at the level across it never
 // outnumber the results that are at their own. So none comes before the first of those.
 pub spec fn is_settled(before: Level, after: Level, samples: [Sample]) -> Bool {
   owes_nothing(after, before, samples[after.start..after.end])
     and owes_nothing(before, after, samples[before.start..before.end].reversed())
+}
+
+// The levels cover the samples, each has three results or more, and every cut is settled.
+pub spec fn are_settled(fit: Fit) -> Bool {
+  cover(fit.levels, fit.samples.size)
+    and (every each in fit.levels { each.results(fit.samples).size >= 3 })
+    and every next in 1..fit.levels.size {
+      is_settled(fit.levels[next - 1], fit.levels[next], fit.samples)
+    }
 }
 
 spec fn owes_nothing(owner: Level, neighbor: Level, inward: [Sample]) -> Bool {
@@ -27,18 +36,18 @@ pub proof fn strays_are_at_neither(owner: Level, neighbor: Level, inward: [Sampl
 }
 
 // Drops the levels that don't last, has the rest cover all the samples, and mends their cuts.
-pub fn settle(take levels: List<Level>, samples: [Sample]) -> List<Level> {
-  proved require in_order(levels, samples.size)
-  claim in_order(result, samples.size) and cover(result, samples.size)
-  claim every each in result { each.results(samples).size >= 3 }
-  claim every next in 1..result.size { is_settled(result[next - 1], result[next], samples) }
+pub fn settle(edit fit: Fit) {
+  proved require fit.is_in_order()
+  claim fit.is_in_order() and fit.samples == old fit.samples
+  claim are_settled(fit)
 
   // This ends, because each move leaves fewer strays, and no level is added.
   loop {
-    invariant in_order(levels, samples.size)
+    invariant fit.is_in_order()
 
-    levels = stretched(levels.filter(each => each.is_lasting(samples)), samples.size)
-    if not move_cuts(edit levels, samples) { return levels }
+    fit.drop_brief_levels()
+    fit.levels = stretched(fit.levels, fit.samples.size)
+    if not move_cuts(edit fit.levels, fit.samples) { return }
   }
 }
 

@@ -14,9 +14,13 @@ fn level_at(letter: u8, start: Size, end: Size) -> Level {
 
 // Settles a level at a that ends at `end`, and one at b that starts at `start`.
 fn stretches(letters: Str, end: Size, start: Size) -> Text {
-  settle([level_at('a', 1, end), level_at('b', start, letters.size - 1)], spelled(letters))
-    .map(each => letters[each.start..each.end])
-    .join(" ")
+  var fit = Fit {
+    samples: spelled(letters),
+    levels: [level_at('a', 1, end), level_at('b', start, letters.size - 1)],
+  }
+
+  settle(edit fit)
+  fit.levels.map(each => letters[each.start..each.end]).join(" ")
 }
 
 test stretches {

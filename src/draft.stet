@@ -10,28 +10,30 @@ import ./times { LogTime }
 pub fn of(take samples: List<Sample>) -> Fit {
   claim result.is_in_order() and result.samples == old samples
 
-  proposed = propose(samples, 0, samples.size, flips.likely_gaps(samples))
-  levels = refined(rare.drop_speeds(proposed, samples), samples)
-  Fit { samples, levels }
+  levels = propose(samples, 0, samples.size, flips.likely_gaps(samples))
+  var fit = Fit { samples, levels }
+  rare.drop_speeds(edit fit)
+  refine(edit fit)
+  fit
 }
 
-pub fn refined(proposed: [Level], samples: [Sample]) -> List<Level> {
-  proved require in_order(proposed, samples.size)
-  claim in_order(result, samples.size)
+// Drops and joins levels, and moves their cuts, until their number stays the same.
+pub fn refine(edit fit: Fit) {
+  proved require fit.is_in_order()
+  claim fit.is_in_order() and fit.samples == old fit.samples
 
-  var found = proposed.filter(each => each.is_lasting(samples)), calm_rounds = 0
+  fit.drop_brief_levels()
 
   // A round may move a cut after it has judged that step, so one calm round isn't enough.
+  var calm_rounds = 0
   while calm_rounds < 2 {
-    count = found.size
-    var joined = join_alike(found.map(each => refitted(each, samples)), samples)
-    if joined.size == count { joined = flips.join_chains(joined, samples) }
-    place_cuts(edit joined, samples)
-    found = joined.filter(each => each.is_lasting(samples))
-    calm_rounds = if found.size == count { calm_rounds + 1 } else { 0 }
+    count = fit.levels.size
+    fit.levels = join_alike(fit.levels.map(each => refitted(each, fit.samples)), fit.samples)
+    if fit.levels.size == count { flips.join_chains(edit fit) }
+    place_cuts(edit fit.levels, fit.samples)
+    fit.drop_brief_levels()
+    calm_rounds = if fit.levels.size == count { calm_rounds + 1 } else { 0 }
   }
-
-  found
 }
 
 fn propose(samples: [Sample], start: Size, end: Size, gaps: [LogTime]) -> List<Level> {

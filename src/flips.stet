@@ -1,6 +1,6 @@
 // Recognizes tests that flip between two speeds.
 import ./evidence
-import ./level { Level, Sample, in_order }
+import ./level { Fit, Level, Sample, in_order }
 import ./segment { band_width }
 import ./stays { least_flips }
 import ./times { LogTime, median }
@@ -90,11 +90,12 @@ fn crowd(time: LogTime, width: LogTime, samples: [Sample]) -> Int {
 // A test that stays at each speed for dozens of builds is first seen as many steady levels. This
 // joins each long chain of them that goes back and forth between the same two speeds. The levels at
 // a chain's ends are left out, since one may be a lasting change, and are judged like any other.
-pub fn join_chains(levels: [Level], samples: [Sample]) -> List<Level> {
-  proved require in_order(levels, samples.size)
-  claim in_order(result, samples.size)
+pub fn join_chains(edit fit: Fit) {
+  proved require fit.is_in_order()
+  claim fit.is_in_order() and fit.samples == old fit.samples
 
-  if levels.is_empty() { return [] }
+  Fit { samples, levels } = fit
+  if levels.is_empty() { return }
   needed = evidence.needed(levels, samples)
   var kept = List<Level>(), first = 0
   while first < levels.size {
@@ -115,7 +116,7 @@ pub fn join_chains(levels: [Level], samples: [Sample]) -> List<Level> {
     }
   }
 
-  kept
+  fit.levels = kept
 }
 
 // Whether the third of three levels is back at the first one's speed.
@@ -152,10 +153,11 @@ fn as_one(chain: [Level], samples: [Sample]) -> Level? {
 
 // When both speeds shift, the test may not have flipped enough at the new ones to be convincing.
 // This joins each run of steady levels that's the flipping beside it, carried on at other speeds.
-pub fn carry_on(levels: [Level], samples: [Sample]) -> List<Level> {
-  proved require in_order(levels, samples.size)
-  claim in_order(result, samples.size)
+pub fn carry_on(edit fit: Fit) {
+  proved require fit.is_in_order()
+  claim fit.is_in_order() and fit.samples == old fit.samples
 
+  Fit { samples, levels } = fit
   var kept = List<Level>(), first = 0
   while first < levels.size {
     invariant in_order(kept, if first < levels.size { levels[first].start } else { samples.size })
@@ -176,7 +178,7 @@ pub fn carry_on(levels: [Level], samples: [Sample]) -> List<Level> {
     }
   }
 
-  kept
+  fit.levels = kept
 }
 
 // Returns the run as one level whose speeds are as far apart as a model's, if that fits.

@@ -50,6 +50,20 @@ pub spec fn ceiling(samples: [Sample]) -> Int {
   max(ceiling(samples[..samples.size - 1]), Int(last.noise))
 }
 
+// Only the noise has changed, and none was raised past the ceiling.
+pub spec fn keep_results(samples: [Sample], earlier: [Sample]) -> Bool {
+  samples.size == earlier.size
+    and ceiling(samples) <= ceiling(earlier)
+    and every at, each in samples {
+      each.build == earlier[at].build and each.time == earlier[at].time
+    }
+}
+
+// This is what every pass has to keep to, however it changes the levels and the noise.
+pub spec fn Fit.revises(self, earlier: Fit) -> Bool {
+  @is_in_order() and keep_results(@samples, earlier.samples)
+}
+
 // The sample is within three standard deviations of one of the level's speeds.
 pub spec fn Sample.is_at(self, level: Level) -> Bool {
   (@time - level.fast).abs() < 3 * @noise or (@time - level.slow).abs() < 3 * @noise
@@ -165,6 +179,10 @@ pub fn Level.is_lasting(self, samples: [Sample]) -> Bool {
   claim result == (@results(samples).size >= 3)
 
   @members(samples).size >= least_members
+}
+
+pub fn Fit.drop_brief_levels(edit self) {
+  @levels = @levels.filter(each => each.is_lasting(@samples))
 }
 
 // Moves each speed to the mean of its members. That may change who they are, so it's done again.

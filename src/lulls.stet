@@ -3,7 +3,7 @@
 import ./band { Band }
 import ./evidence
 import ./history { Point }
-import ./level { Fit, Level, Sample, ceiling, in_order }
+import ./level { Fit, Level, Sample, ceiling, keep_results }
 import ./noise
 import ./rows { clearance, nearby_count, row_size }
 import ./scatter { wild_noise }
@@ -35,7 +35,7 @@ data Peak { end: Size, noise: Noise }
 
 // Returns the lulls, after giving each its own narrow band, and a brief spell before it a wide one.
 pub fn narrow(edit samples: [Sample], points: [Point]) -> List<Lull> {
-  claim ceiling(samples) <= ceiling(old samples)
+  claim keep_results(samples, old samples)
 
   if points.size < 2 * lull_size { return [] }
 
@@ -221,7 +221,5 @@ pub fn start_levels(lulls: [Lull], edit fit: Fit) {
     fit.levels[next - 1] = Level { ..before, end: lull.start }.centered(fit.samples)
   }
 
-  if not lulls.is_empty() {
-    fit.levels = fit.levels.filter(each => each.is_lasting(fit.samples))
-  }
+  if not lulls.is_empty() { fit.drop_brief_levels() }
 }

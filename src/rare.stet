@@ -2,7 +2,7 @@
 // them fall close together. This tells them apart by how rare they are, there and elsewhere.
 import ./band { Band }
 import ./evidence { Rate }
-import ./level { Level, Sample, in_order }
+import ./level { Fit, Level, Sample }
 import ./rows
 import ./stays
 import ./times { LogTime }
@@ -14,11 +14,11 @@ const rare_period = 9
 const doubtful_period = 6
 
 // Makes each level steady whose second speed is just wild results.
-pub fn drop_speeds(levels: [Level], samples: [Sample]) -> List<Level> {
-  proved require in_order(levels, samples.size)
-  claim in_order(result, samples.size)
+pub fn drop_speeds(edit fit: Fit) {
+  proved require fit.is_in_order()
+  claim fit.is_in_order() and fit.samples == old fit.samples
 
-  levels.map(each => without_wild_speed(each, levels, samples))
+  fit.levels = fit.levels.map(each => without_wild_speed(each, fit.levels, fit.samples))
 }
 
 fn without_wild_speed(own: Level, levels: [Level], samples: [Sample]) -> Level {

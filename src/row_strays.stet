@@ -8,29 +8,35 @@ data Part { start: Size, end: Size, stray_count: Int = 0 }
 // Looks after each level, and then before each.
 pub fn take_in_strays(edit fit: Fit) {
   proved require fit.is_in_order()
-  claim fit.is_in_order() and fit.samples.size == old fit.samples.size
-  claim ceiling(fit.samples) <= ceiling(old fit.samples)
+  claim fit.revises(old fit)
 
+  // Results that are only strays because of a misplaced cut mustn't count against their row.
+  cuts.settle(edit fit)
   if fit.levels.size < 2 { return }
-  for _ in 0..2 {
-    var index = 0, rivals = band.rivals(fit)
-    while index + 1 < fit.levels.size {
-      if mend_row(index, rivals, edit fit) or take_in_edge(index, edit fit) {
-        rivals = band.rivals(fit)
-      }
+  take_in_after_levels(edit fit)
+  mirror(edit fit)
+  take_in_after_levels(edit fit)
+  mirror(edit fit)
+}
 
-      index += 1
+fn take_in_after_levels(edit fit: Fit) {
+  proved require fit.is_in_order()
+  claim fit.revises(old fit)
+
+  var index = 0, rivals = band.rivals(fit)
+  while index + 1 < fit.levels.size {
+    if mend_row(index, rivals, edit fit) or take_in_edge(index, edit fit) {
+      rivals = band.rivals(fit)
     }
 
-    mirror(edit fit)
+    index += 1
   }
 }
 
 // Mends the row after the level at `index`, and returns whether that changed anything.
 fn mend_row(index: Size, rivals: [Rival], edit fit: Fit) -> Bool {
   proved require fit.is_in_order()
-  claim fit.is_in_order() and fit.samples.size == old fit.samples.size
-  claim ceiling(fit.samples) <= ceiling(old fit.samples)
+  claim fit.revises(old fit)
 
   row = next_row(index, fit) else return false
   if cut_short_by_wild(row, fit.levels[index + 1..], fit.samples) is some(whole) {
@@ -150,8 +156,7 @@ fn Part.fits_one_band(self, rivals: [Rival], samples: [Sample]) -> Bool {
 
 fn Part.make_level(self, edit fit: Fit) {
   proved require fit.is_in_order()
-  claim fit.is_in_order() and fit.samples.size == old fit.samples.size
-  claim ceiling(fit.samples) <= ceiling(old fit.samples)
+  claim fit.revises(old fit)
 
   results = fit.samples[@start..@end]
   least = results.map(each => each.noise).min() else panic("a part has results")
@@ -163,8 +168,7 @@ fn Part.make_level(self, edit fit: Fit) {
 // it and are well clear of the quiet one. Returns whether it took any.
 fn take_in_edge(index: Size, edit fit: Fit) -> Bool {
   proved require fit.is_in_order()
-  claim fit.is_in_order() and fit.samples.size == old fit.samples.size
-  claim ceiling(fit.samples) <= ceiling(old fit.samples)
+  claim fit.revises(old fit)
 
   (before, after) = (fit.levels[index], fit.levels[index + 1])
   last_old = before.ends(fit.samples).1

@@ -79,21 +79,28 @@ fn cut_short_by_wild(row: Row, later: [Level], samples: [Sample]) -> Part? {
 // quieter level beside it. This gives it that level's noise, which makes it a stray.
 pub fn drop_wild_edges(edit fit: Fit) {
   proved require fit.is_in_order()
-  claim fit.is_in_order() and fit.samples.size == old fit.samples.size
-  claim ceiling(fit.samples) <= ceiling(old fit.samples)
+  claim fit.revises(old fit)
 
+  // It's only once the cuts are mended that a row's wild result can be seen on the wrong side.
+  cuts.settle(edit fit)
   if fit.levels.size < 2 { return }
-  for _ in 0..2 {
-    for index in 0..fit.levels.size - 1 { drop_wild_edge(index, edit fit) }
-    mirror(edit fit)
-  }
+  drop_wild_ends(edit fit)
+  mirror(edit fit)
+  drop_wild_ends(edit fit)
+  mirror(edit fit)
+}
+
+fn drop_wild_ends(edit fit: Fit) {
+  proved require fit.is_in_order()
+  claim fit.revises(old fit)
+
+  for index in 0..fit.levels.size - 1 { drop_wild_end(index, edit fit) }
 }
 
 // Drops the last member of the level at `index`, if it's the wild result of a row that it starts.
-fn drop_wild_edge(index: Size, edit fit: Fit) {
+fn drop_wild_end(index: Size, edit fit: Fit) {
   proved require fit.is_in_order()
-  claim fit.is_in_order() and fit.samples.size == old fit.samples.size
-  claim ceiling(fit.samples) <= ceiling(old fit.samples)
+  claim fit.revises(old fit)
 
   before = fit.levels[index]
   last = before.ends(fit.samples).1

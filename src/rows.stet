@@ -4,6 +4,7 @@
 part row_strays, row_wild
 
 import ./band { Band, Rival }
+import ./cuts
 import ./level { Fit, Level, Sample, ceiling, in_order }
 import ./noise { least_noise, most_raised_noise }
 import ./segment { Noise, band_width }
@@ -45,24 +46,29 @@ fn extremes(row: [Sample]) -> (LogTime, LogTime) {
 // Finds where each row starts, and then where each ends, by looking at the history backward.
 pub fn separate(edit fit: Fit) {
   proved require fit.is_in_order()
-  claim fit.is_in_order() and fit.samples.size == old fit.samples.size
-  claim ceiling(fit.samples) <= ceiling(old fit.samples)
+  claim fit.revises(old fit)
 
-  for _ in 0..2 {
-    var index = 0, rivals = band.rivals(fit)
-    while index < fit.levels.size {
-      if end_at_row(index, rivals, edit fit) { rivals = band.rivals(fit) }
-      index += 1
-    }
+  end_levels_at_rows(edit fit)
+  mirror(edit fit)
+  end_levels_at_rows(edit fit)
+  mirror(edit fit)
+}
 
-    mirror(edit fit)
+fn end_levels_at_rows(edit fit: Fit) {
+  proved require fit.is_in_order()
+  claim fit.revises(old fit)
+
+  var index = 0, rivals = band.rivals(fit)
+  while index < fit.levels.size {
+    if end_at_row(index, rivals, edit fit) { rivals = band.rivals(fit) }
+    index += 1
   }
 }
 
 // Turns the history around.
 fn mirror(edit fit: Fit) {
   proved require fit.is_in_order()
-  claim fit.is_in_order() and fit.samples.size == old fit.samples.size
+  claim fit.is_in_order() and fit.samples == (old fit.samples).reversed()
   claim ceiling(fit.samples) <= ceiling(old fit.samples)
 
   size = fit.samples.size
@@ -75,8 +81,7 @@ fn mirror(edit fit: Fit) {
 // changed anything.
 fn end_at_row(index: Size, rivals: [Rival], edit fit: Fit) -> Bool {
   proved require fit.is_in_order()
-  claim fit.is_in_order() and fit.samples.size == old fit.samples.size
-  claim ceiling(fit.samples) <= ceiling(old fit.samples)
+  claim fit.revises(old fit)
 
   // A level with fewer members than a row may just be some of its results that happen to agree.
   later = fit.levels[index + 1..].first_where(each => each.members(fit.samples).size >= row_size)
@@ -182,8 +187,7 @@ fn opening(solid: Level, samples: [Sample]) -> (Size, Noise) {
 // to those that fit. Returns false if they're at no level, or are well clear of this one too.
 fn extend_back(index: Size, start: Size, edit fit: Fit) -> Bool {
   proved require fit.is_in_order()
-  claim fit.is_in_order() and fit.samples.size == old fit.samples.size
-  claim ceiling(fit.samples) <= ceiling(old fit.samples)
+  claim fit.revises(old fit)
 
   (before, after) = (fit.levels[index - 1], fit.levels[index])
   (end, noise) = opening(after, fit.samples)
@@ -250,8 +254,7 @@ pub fn scatters_around(speed: LogTime, own: Band, results: [Sample]) -> Bool {
 // Makes a level of the samples from `start` up to `end`, and gives them its band.
 fn add_level(own: Band, start: Size, end: Size, edit fit: Fit) {
   proved require fit.is_in_order()
-  claim fit.is_in_order() and fit.samples.size == old fit.samples.size
-  claim ceiling(fit.samples) <= ceiling(old fit.samples)
+  claim fit.revises(old fit)
 
   for edit sample in fit.samples[start..end] { sample.noise = min(own.noise, most_raised_noise) }
   make_room(Level { start, end, fast: own.speed, slow: own.speed }, edit fit)

@@ -4,7 +4,7 @@
 // This is a second penalized segmentation. Wider bands are tried on a grid, and each scores for how
 // much better it accounts for its results than the levels that were found.
 import ./band { Band, Rival }
-import ./level { Fit, Sample, ceiling }
+import ./level { Fit, Sample, ceiling, keep_results }
 import ./noise { most_noise }
 import ./rows { row_size }
 import ./segment { Noise }
@@ -54,7 +54,7 @@ pub fn find(fit: Fit) -> List<Cloud> {
 
 pub fn widened(take samples: List<Sample>, clouds: [Cloud]) -> List<Sample> {
   proved require every cloud in clouds { cloud.noise <= ceiling(samples) }
-  claim result.size == (old samples).size and ceiling(result) <= ceiling(old samples)
+  claim keep_results(result, old samples)
 
   for cloud in clouds {
     invariant every each in samples { each.noise <= ceiling(old samples) }

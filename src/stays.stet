@@ -2,7 +2,7 @@
 // lasting change, however often the test has been at that speed before.
 import ./band
 import ./evidence
-import ./level { Level, Sample, in_order }
+import ./level { Fit, Level, Sample, in_order }
 import ./rows { row_size }
 import ./times { LogTime }
 
@@ -42,10 +42,11 @@ pub fn joined(stays: [Stay]) -> List<Stay> {
 }
 
 // Takes each long stay out of the levels that flip, along with whatever then changes too seldom.
-pub fn separate_long(levels: [Level], samples: [Sample]) -> List<Level> {
-  proved require in_order(levels, samples.size)
-  claim in_order(result, samples.size)
+pub fn separate_long(edit fit: Fit) {
+  proved require fit.is_in_order()
+  claim fit.is_in_order() and fit.samples == old fit.samples
 
+  Fit { samples, levels } = fit
   var kept = List<Level>()
   for index, own in levels {
     if own.flips()
@@ -56,7 +57,7 @@ pub fn separate_long(levels: [Level], samples: [Sample]) -> List<Level> {
     }
   }
 
-  if kept == levels { kept } else { with_stays_whole(kept, samples) }
+  if kept != levels { fit.levels = with_stays_whole(kept, samples) }
 }
 
 // Whether any of a level still flips, apart from its long stays.
