@@ -18,6 +18,15 @@ pub const cost = step_cost + 3.0
 // That's so if about 1 result in 40 is one, and they're spread over a factor of five.
 const stray_noise = 27_000_000.0
 
+// A result is well clear of a band if it's this many standard deviations from its speed.
+pub const clearance = 5
+
+// The noise beside a row or a noisy spell is measured from up to this many results.
+pub const nearby_count = 30
+
+// Results that scatter by more than this, which is 25%, are simply wild.
+pub const wild_noise = 250_000
+
 // Returns the samples' mean and standard deviation.
 pub fn Band.of(samples: [Sample]) -> Band {
   require samples.size >= 2
@@ -39,13 +48,18 @@ pub fn Band.at(speed: LogTime, own: Level, samples: [Sample]) -> Band {
   Band { speed, noise: own.noise_at(speed, samples) }
 }
 
+// Returns a band for each of a level's speeds.
+pub fn of_level(own: Level, samples: [Sample]) -> List<Band> {
+  own.speeds().map(speed => Band.at(speed, own, samples))
+}
+
 pub fn Band.holds(self, time: LogTime) -> Bool { (time - @speed).abs() < band_width * @noise }
 
 // Whether each band holds the other's speed.
 pub fn Band.is_like(self, other: Band) -> Bool { @holds(other.speed) and other.holds(@speed) }
 
 // Whether each of a level's speeds is in one of the bands.
-pub fn cover(bands: [Band], other: Level) -> Bool {
+pub fn hold_speeds(bands: [Band], other: Level) -> Bool {
   other.speeds().all(speed => bands.any(each => each.holds(speed)))
 }
 

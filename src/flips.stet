@@ -11,6 +11,9 @@ const widest_span = 64
 // A stay of up to this many builds is no surprise in any test that flips.
 const brief_stay = 8
 
+// Flips only carry on at new speeds if each speed has at least one result in this many.
+const common_period = 8
+
 data Jump { at: Size, size: LogTime, noise: LogTime }
 
 // Returns the sizes of the large jumps that the test makes over and over.
@@ -208,7 +211,8 @@ fn mostly_holds(candidate: Level, samples: [Sample]) -> Bool {
 // step.
 fn flips_like(model: Level, candidate: Level, samples: [Sample]) -> Bool {
   longest = stays.of(model, samples).map(stay => stay.size).max() else panic("a level has members")
-  candidate.speeds().all(speed => 8 * candidate.members_at(speed, samples).size >= candidate.size())
+  counts = candidate.speeds().map(speed => candidate.members_at(speed, samples).size)
+  counts.all(count => common_period * count >= candidate.size())
     and stays.of(candidate, samples).all(stay => stay.size <= max(longest, brief_stay))
     and has_valley(candidate, samples)
 }

@@ -39,6 +39,11 @@ pub fn History.new(name: Str, take results: List<Point>) -> History {
   History { name, results, points }
 }
 
+// Returns how far each time is from the one `lag` before it.
+pub fn jumps(points: [Point], lag: Int) -> List<LogTime> {
+  List.filled_by(max(points.size - lag, 0), at => (points[at + lag].time - points[at].time).abs())
+}
+
 // Returns none for a run that gave no time, which harnesses record as a blank, 0 or NaN.
 fn parse_result(build: Build, ms: Str) -> Point? {
   if ms.is_empty() or ["nan", "-nan", "+nan"].any(nan => ms.equals_no_case_ascii(nan)) {

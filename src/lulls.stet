@@ -1,12 +1,11 @@
 // A lull is where a test goes quiet again, at a new speed, after a noisy spell. The estimate of the
 // noise takes about 30 builds to come back down, and until then its wide band would hide the shift.
-import ./band { Band }
+import ./band { Band, clearance, nearby_count, wild_noise }
 import ./evidence
 import ./history { Point }
 import ./level { Fit, Level, Sample, ceiling, keep_results }
 import ./noise
-import ./rows { clearance, nearby_count, row_size }
-import ./scatter { wild_noise }
+import ./rows { row_size }
 import ./segment { Noise }
 import ./times { LogTime, median }
 

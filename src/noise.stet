@@ -1,8 +1,9 @@
 // Estimates how noisy a history is, before any level is known, from the jumps between nearby
 // results. Steps, flips and strays make large jumps, so only the cluster of small ones counts.
-import ./history { Point }
+import ./history { Point, jumps }
 import ./segment { Noise }
-import ./times { LogTime, log_of, median, value_of }
+import ./timer
+import ./times { LogTime, log_of, median }
 
 // The estimate stays between 0.1%, for a test that repeats exactly, and a factor of two, beyond
 // which results are simply wild.
@@ -22,9 +23,6 @@ const trusted_size = 30
 // Too low an estimate makes false steps, so the higher one reaches this far past a change,
 // unless a step shows just where that is.
 const margin = 4
-
-// From this many ticks up, a result that's one tick away is too near to pass for a wild one.
-const fine_ticks = 12.0
 
 // Returns the noise at each point. It changes along a history, as when a machine is replaced.
 pub fn estimate(points: [Point]) -> List<Noise> {
@@ -101,17 +99,11 @@ fn stretches(points: [Point]) -> List<segment.Piece> {
 // A timer can't show less noise than half of its tick.
 pub fn least_for(tick: LogTime) -> Noise { max(tick / 2, least_noise) }
 
-// Returns how far each time is from the one `lag` before it.
-fn jumps(points: [Point], lag: Int) -> List<LogTime> {
-  List.filled_by(max(points.size - lag, 0), at => (points[at + lag].time - points[at].time).abs())
-}
-
 // Returns the noise of `points`, which are a stretch of the `whole` history.
 fn steady_noise(points: [Point], whole: [Point]) -> Noise {
   claim result <= most_noise
 
-  tick = max(median(points.map(point => point.tick)), hidden_tick(points, whole))
-  least = least_for(tick)
+  least = least_for(timer.tick_of(points, whole))
   var sizes = List<LogTime>()
   for lag in 1..=neighbors { sizes.append(jumps(points, lag)) }
   sizes.sort()
@@ -136,58 +128,4 @@ fn steady_noise(points: [Point], whole: [Point]) -> Noise {
   }
 
   min(noise, most_noise)
-}
-
-// A coarse timer's results may be written with more digits than it has, as in 12.000 and 13.000.
-// They give it away by often repeating, and otherwise moving among evenly spaced values. Returns
-// that spacing, or 0.
-fn hidden_tick(points: [Point], whole: [Point]) -> LogTime {
-  moves = jumps(points, 1).filter(jump => jump > 0).sorted()
-  if moves.size < max(8, points.size / 10) or moves.size > points.size * 9 / 10 { return 0 }
-  tick = moves[moves.size / 4]
-  var values = points.map(point => point.time).sorted()
-  values.dedup()
-  is_one_tick = List.filled_by(values.size - 1, at => {
-    (values[at + 1] - values[at] - tick).abs() <= tick / 4
-  })
-
-  for at in 1..is_one_tick.size {
-    are_even = is_one_tick[at - 1] and is_one_tick[at]
-    if are_even and is_jitter(values[at - 1..at + 2], points, whole) { return tick }
-  }
-
-  0
-}
-
-// Whether the test keeps moving to either side of the middle one of three evenly spaced values.
-// Strays may be evenly spaced too, so the less the values look like a timer's, the more often it
-// has to change sides. A step changes sides at most once, and a stray twice.
-fn is_jitter(three: [LogTime], points: [Point], whole: [Point]) -> Bool {
-  match whole_ticks(three) {
-    some(count) => changes_sides(three, if count >= fine_ticks { 2 } else { 3 }, whole)
-    none => changes_sides(three, max(6, points.size / 8), points)
-  }
-}
-
-// Whether the moves to and from the middle value change sides `count` times.
-fn changes_sides(three: [LogTime], count: Int, points: [Point]) -> Bool {
-  var sides = List<LogTime>()
-  for at in 1..points.size {
-    pair = [points[at - 1].time, points[at].time]
-    for side in [three[0], three[2]] {
-      if pair.has(three[1]) and pair.has(side) and sides.last() != side { sides.push(side) }
-    }
-
-    if sides.size > count { return true }
-  }
-
-  false
-}
-
-// If three times are one tick's multiples in a row, as 30, 40 and 50 ms are, returns how many ticks
-// the middle one has. They may have been rounded by a sixteenth of a tick.
-fn whole_ticks(three: [LogTime]) -> F64? {
-  (below, above) = (1.0 - value_of(three[0] - three[1]), value_of(three[2] - three[1]) - 1.0)
-  count = (2.0 / (below + above)).round()
-  if [below, above].all(step => (step * count).is_near(1.0, 1.0 / 16.0)) { count } else { none }
 }

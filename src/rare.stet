@@ -3,7 +3,6 @@
 import ./band { Band }
 import ./evidence { Rate }
 import ./level { Fit, Level, Sample }
-import ./rows
 import ./stays
 import ./times { LogTime }
 
@@ -18,19 +17,23 @@ pub fn drop_speeds(edit fit: Fit) {
   proved require fit.is_in_order()
   claim fit.is_in_order() and fit.samples == old fit.samples
 
-  fit.levels = fit.levels.map(each => without_wild_speed(each, fit.levels, fit.samples))
+  fit.levels = fit.levels.map(each => without_rare_speed(each, fit.levels, fit.samples))
 }
 
-fn without_wild_speed(own: Level, levels: [Level], samples: [Sample]) -> Level {
+fn without_rare_speed(own: Level, levels: [Level], samples: [Sample]) -> Level {
   claim result.start == own.start and result.end == own.end
 
   if not own.flips() { return own }
   usual = own.usual_speed(samples)
   second = own.other_speed(usual)
-  if is_wild(second, own, levels, samples) { own.steady_at(usual).centered(samples) } else { own }
+  if is_too_rare(second, own, levels, samples) {
+    own.steady_at(usual).centered(samples)
+  } else {
+    own
+  }
 }
 
-fn is_wild(speed: LogTime, own: Level, levels: [Level], samples: [Sample]) -> Bool {
+fn is_too_rare(speed: LogTime, own: Level, levels: [Level], samples: [Sample]) -> Bool {
   visits = stays.of(own, samples).filter(stay => stay.speed == speed)
   if visits.any(stay => stay.size > stays.longest_blip) { return false }
   target = Band.at(speed, own, samples)
@@ -38,10 +41,10 @@ fn is_wild(speed: LogTime, own: Level, levels: [Level], samples: [Sample]) -> Bo
   if here.is_under_one_in(rare_period) { return true }
 
   // Wild results stay put when the test moves on to another speed.
-  bands = rows.bands_of(own, samples)
+  bands = band.of_level(own, samples)
   var elsewhere = Rate { hits: 0, chances: 0 }
   for other in levels {
-    if not band.cover(bands, other) {
+    if not band.hold_speeds(bands, other) {
       elsewhere = elsewhere.plus(evidence.share(target, other, samples))
     }
   }

@@ -80,7 +80,7 @@ fn row_at(start: Size, before: Level, members: [Sample], samples: [Sample]) -> R
   (low, high) = extremes(row)
   if not is_compact(row) or low <= members[members.size - 1].time <= high { return none }
   neighbors = if before.flips() {
-    bands_of(before, samples)
+    band.of_level(before, samples)
   } else {
     [
       band_beside(

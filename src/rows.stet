@@ -3,7 +3,7 @@
 // its edge in the wrong place.
 part row_strays, row_wild
 
-import ./band { Band, Rival }
+import ./band { Band, Rival, clearance, nearby_count }
 import ./cuts
 import ./level { Fit, Level, Sample, ceiling, in_order }
 import ./noise { least_noise, most_raised_noise }
@@ -13,12 +13,6 @@ import ./times { LogTime, log_of, median }
 // This many results in a row are more than a burst of strays, if they're within a factor of two.
 pub const row_size = 8
 const widest_spread = log_of(2.0) + 1  // Each logarithm was rounded.
-
-// A result is well clear of a band if it's this many standard deviations from its speed.
-pub const clearance = 5
-
-// The noise beside a row is measured from up to this many results.
-pub const nearby_count = 30
 
 // The `row_size` samples from `start` on. They're all on one side of each band of the level before.
 data Row { start: Size, neighbors: List<Band> }
@@ -112,7 +106,7 @@ fn end_at_row(index: Size, rivals: [Rival], edit fit: Fit) -> Bool {
 // Returns the rows that start before `limit`, and are well clear of the results of `before` that
 // precede them.
 fn rows_after(before: Level, limit: Size, samples: [Sample]) -> List<Row> {
-  bands = bands_of(before, samples)
+  bands = band.of_level(before, samples)
   var rows = List<Row>(), near = List<Sample>()
   for start in before.start..min(limit, samples.size + 1 - row_size) {
     row = samples[start..start + row_size]
@@ -143,10 +137,6 @@ fn rows_after(before: Level, limit: Size, samples: [Sample]) -> List<Row> {
   }
 
   rows
-}
-
-pub fn bands_of(level: Level, samples: [Sample]) -> List<Band> {
-  level.speeds().map(speed => Band.at(speed, level, samples))
 }
 
 // Whether the times from `low` to `high` are well clear of each band, and all on one side of it.

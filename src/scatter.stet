@@ -3,7 +3,7 @@
 //
 // This is a second penalized segmentation. Wider bands are tried on a grid, and each scores for how
 // much better it accounts for its results than the levels that were found.
-import ./band { Band, Rival }
+import ./band { Band, Rival, wild_noise }
 import ./level { Fit, Sample, ceiling, keep_results }
 import ./noise { most_noise }
 import ./rows { row_size }
@@ -11,9 +11,6 @@ import ./segment { Noise }
 
 // A band pays this for each result that it passes over, so it needs about one result in eight.
 const toll = 1.2
-
-// Results that scatter by more than this, which is 25%, are simply wild.
-pub const wild_noise = 250_000
 
 // Frequent strays can pass for brief stays at a second speed that has more noise than this.
 const most_flip_noise = 140_000

@@ -3,7 +3,6 @@
 import ./band
 import ./evidence
 import ./level { Fit, Level, Sample, in_order }
-import ./rows { row_size }
 import ./times { LogTime }
 
 // With fewer changes of speed than this, they're steps or strays.
@@ -15,6 +14,13 @@ const long_factor = 5
 
 // A change that's undone within this many builds is taken for stray results.
 pub const longest_blip = 5
+
+// A level flips quickly if its stays average fewer builds than this.
+const quick_stay = 8
+
+// A level's first or last stay is near the rest of its flips if the stay that parts them has at
+// most this many builds.
+const edge_reach = 20
 
 // Some of a level's members in a row, `size` of them, that are at the same one of its speeds. They
 // run from `start` up to `end`, perhaps with strays in between.
@@ -50,7 +56,7 @@ pub fn separate_long(edit fit: Fit) {
   var kept = List<Level>()
   for index, own in levels {
     if own.flips()
-        and parts_of(own, with_neighbors(index, levels, samples), samples) is some(parts) {
+        and levels_by_stays(own, with_neighbors(index, levels, samples), samples) is some(parts) {
       kept.append(divided(own, parts, samples))
     } else {
       kept.push(own)
@@ -62,13 +68,13 @@ pub fn separate_long(edit fit: Fit) {
 
 // Whether any of a level still flips, apart from its long stays.
 pub fn leave_flips(own: Level, samples: [Sample]) -> Bool {
-  parts = parts_of(own, [own], samples) else return true
+  parts = levels_by_stays(own, [own], samples) else return true
   parts.any(part => part.flips())
 }
 
 // Returns the levels that the stays call for, or none if no stay is long. `around` is the level
 // that flips, along with any beside it whose stays count too.
-fn parts_of(own: Level, around: [Level], samples: [Sample]) -> List<Level>? {
+fn levels_by_stays(own: Level, around: [Level], samples: [Sample]) -> List<Level>? {
   whole = Level { ..own, start: around[0].start, end: around[around.size - 1].end }
 
   // Any other lone result is a stray, and ends no stay.
@@ -98,10 +104,10 @@ fn parts_of(own: Level, around: [Level], samples: [Sample]) -> List<Level>? {
 
 // Returns the level at `index`, with those beside it that have no other speed.
 fn with_neighbors(index: Size, levels: [Level], samples: [Sample]) -> List<Level> {
-  bands = rows.bands_of(levels[index], samples)
+  bands = band.of_level(levels[index], samples)
   var first = index, end = index + 1
-  while first > 0 and band.cover(bands, levels[first - 1]) { first -= 1 }
-  while end < levels.size and band.cover(bands, levels[end]) { end += 1 }
+  while first > 0 and band.hold_speeds(bands, levels[first - 1]) { first -= 1 }
+  while end < levels.size and band.hold_speeds(bands, levels[end]) { end += 1 }
   copy levels[first..end]
 }
 
@@ -109,10 +115,10 @@ fn with_neighbors(index: Size, levels: [Level], samples: [Sample]) -> List<Level
 // quickly, and otherwise its first and last, if they're near the rest.
 fn sure_flips(during: Level, samples: [Sample]) -> List<Stay> {
   stays = of(during, samples)
-  if during.size() < row_size * stays.size { return stays }
+  if during.size() < quick_stay * stays.size { return stays }
   var edges = List<Stay>()
   for inward in [copy stays, stays.reversed()] {
-    if inward is [edge, next, ..] and long_factor * next.builds() <= long_stay { edges.push(edge) }
+    if inward is [edge, next, ..] and next.builds() <= edge_reach { edges.push(edge) }
   }
 
   edges
@@ -158,6 +164,6 @@ fn with_stays_whole(levels: [Level], samples: [Sample]) -> List<Level> {
 fn is_same_stay(before: Level, after: Level, needed: F64, samples: [Sample]) -> Bool {
   not before.flips()
     and not after.flips()
-    and band.cover(rows.bands_of(before, samples), after)
+    and band.hold_speeds(band.of_level(before, samples), after)
     and evidence.of_step(before, after, samples) < needed
 }
