@@ -113,9 +113,7 @@ fn peak_noise(row: [Sample]) -> Noise {
 fn is_strewn(row: [Sample], gap: LogTime) -> Bool {
   // This is only a quick way to rule out most rows.
   if 2 * row.count(each => (each.time - row[0].time).abs() > gap) < row.size { return false }
-  order = row.map(each => each.time).sorted()
-  steps = List.filled_by(row.size - 1, at => order[at + 1] - order[at])
-  2 * steps.count(step => step > gap) >= row.size
+  2 * times.spacings(row.map(each => each.time)).count(each => each.size() > gap) >= row.size
 }
 
 fn is_far_quieter(quiet: Noise, noisy: Noise) -> Bool { 5 * quiet <= 2 * noisy }

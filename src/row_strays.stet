@@ -65,33 +65,13 @@ fn mend_row(index: Size, rivals: [Rival], edit fit: Fit) -> Bool {
 // Returns the first row that starts after a level's members, and no later than the next level's.
 fn next_row(index: Size, fit: Fit) -> Row? {
   (before, after) = (fit.levels[index], fit.levels[index + 1])
-  members = before.members(fit.samples)
+  lead = Lead(before, before.members(fit.samples), fit.samples)
   latest = min(after.ends(fit.samples).0, fit.samples.size - row_size)
   for start in before.ends(fit.samples).1 + 1..=latest {
-    if row_at(start, before, members, fit.samples) is some(row) { return row }
+    if row_at(start, lead, :at_step, fit.samples) is some(row) { return row }
   }
 
   none
-}
-
-// Returns the row at `start`, if it's well clear of these members of the level before it.
-fn row_at(start: Size, before: Level, members: [Sample], samples: [Sample]) -> Row? {
-  row = samples[start..start + row_size]
-  (low, high) = extremes(row)
-  if not is_compact(row) or low <= members[members.size - 1].time <= high { return none }
-  neighbors = if before.flips() {
-    band.of_level(before, samples)
-  } else {
-    [
-      band_beside(
-        samples[start..].first_items(nearby_count),
-        before,
-        members.last_items(nearby_count),
-      ),
-    ]
-  }
-
-  if is_clear(low, high, neighbors) { Row { start, neighbors } } else { none }
 }
 
 // Follows a row for as long as it's clear and compact, and returns a part for each level that's
@@ -173,13 +153,13 @@ fn take_in_edge(index: Size, edit fit: Fit) -> Bool {
   (before, after) = (fit.levels[index], fit.levels[index + 1])
   last_old = before.ends(fit.samples).1
   noise = opening(after, fit.samples).1
-  var start: Size? = none, lead = 0
+  var start: Size? = none, balance = 0
   for at in reverse last_old + 1..after.ends(fit.samples).0 {
     sample = fit.samples[at]
     fits = after.holds(Sample { ..sample, noise })
       and before.residual(sample).abs() > clearance * fit.samples[last_old].noise
-    lead += if fits { 1 } else { -1 }
-    if fits and lead >= 0 { start = at }
+    balance += if fits { 1 } else { -1 }
+    if fits and balance >= 0 { start = at }
   }
 
   start is some(first) and extend_back(index + 1, first, edit fit)

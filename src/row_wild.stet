@@ -107,7 +107,8 @@ fn drop_wild_end(index: Size, edit fit: Fit) {
   rest = Level { ..before, end: last }
   starts_wild = find_wild(fit.samples[last..].first_items(row_size)) == 0
   if not starts_wild or not rest.is_lasting(fit.samples) { return }
-  row = row_at(last, rest, rest.members(fit.samples), fit.samples) else return
+  lead = Lead(rest, rest.members(fit.samples), fit.samples)
+  row = row_at(last, lead, :at_step, fit.samples) else return
   least = row.neighbors.map(each => each.noise).min() else panic("a level has a speed")
   fit.samples[last].noise = min(fit.samples[last].noise, least)
   fit.levels[index] = before.centered(fit.samples)

@@ -1,7 +1,7 @@
 // Makes a level of each long row of results that's well clear of the level beside it. The
 // segmentation goes by an estimate of the noise, so it can miss a row that scatters widely, or put
 // its edge in the wrong place.
-part row_strays, row_wild
+part row_clear, row_strays, row_wild
 
 import ./band { Band, Rival, clearance, nearby_count }
 import ./cuts
@@ -101,64 +101,6 @@ fn end_at_row(index: Size, rivals: [Rival], edit fit: Fit) -> Bool {
   }
 
   false
-}
-
-// Returns the rows that start before `limit`, and are well clear of the results of `before` that
-// precede them.
-fn rows_after(before: Level, limit: Size, samples: [Sample]) -> List<Row> {
-  bands = band.of_level(before, samples)
-  var rows = List<Row>(), near = List<Sample>()
-  for start in before.start..min(limit, samples.size + 1 - row_size) {
-    row = samples[start..start + row_size]
-    (low, high) = extremes(row)
-
-    // The last test is only a quick way to rule out most places.
-    has_neighbor = near.size >= 3 and 2 * near.size > start - before.start
-    if has_neighbor
-        and high - low <= widest_spread
-        and not near.last_items(3).any(sample => low <= sample.time <= high) {
-      nearby = near.last_items(nearby_count)
-      beside = band_beside(row, before, nearby)
-
-      // A few results that the test never comes back to aren't a stay among its flips.
-      is_left_for_good = near.size < row_size
-        and samples[start..max(start + row_size, before.end)].all(
-          each => is_clear(each.time, each.time, [beside])
-        )
-      flips = before.flips() and nearby.any(sample => before.holds(sample)) and not is_left_for_good
-      neighbors = if flips { copy bands } else { [beside] }
-      if is_clear(low, high, neighbors) { rows.push(Row { start, neighbors }) }
-    }
-
-    // A level that the row has pulled its way may leave its own results well outside its band.
-    if start < before.end and before.residual(row[0]).abs() <= 2 * clearance * row[0].noise {
-      near.push(row[0])
-    }
-  }
-
-  rows
-}
-
-// Whether the times from `low` to `high` are well clear of each band, and all on one side of it.
-fn is_clear(low: LogTime, high: LogTime, bands: [Band]) -> Bool {
-  bands.all(each => max(low - each.speed, each.speed - high) > clearance * each.noise)
-}
-
-// Returns the band that a row has to clear, going by the results just before it. They may wander
-// more than their estimated noise suggests. Or they may be quieter, if the row's own scatter
-// inflated that estimate and moved the level, unless a coarse timer just makes them all alike.
-fn band_beside(row: [Sample], before: Level, nearby: [Sample]) -> Band {
-  own = Band.cautious(nearby)
-  estimate = nearby[nearby.size - 1].noise
-  if own.noise >= estimate {
-    return Band { speed: before.fast, noise: Band.of(nearby).noise.clamp(estimate, 3 * estimate) }
-  }
-
-  var values = (nearby + row).map(sample => sample.time).sorted()
-  values.dedup()
-  tick = List.filled_by(values.size - 1, at => values[at + 1] - values[at]).min()
-    else panic("the row differs from the results beside it")
-  Band { ..own, noise: max(own.noise, min(tick / 2, estimate)) }
 }
 
 // Returns where a level's results start, and their noise there. It leaves out any first few that

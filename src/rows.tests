@@ -230,6 +230,11 @@ test "eight builds at the next tick of a coarse timer aren't a row" {
   expect analyze(history_of(steady([(40, 12.0), (8, 13.0), (40, 12.0)]), 0)).shifts.is_empty()
 }
 
+test "slower results soon after them don't make a coarse timer's next tick a row" {
+  speeds = steady([(40, 12.0), (8, 13.0), (10, 12.0), (1, 100.0), (1, 101.0), (30, 12.0)])
+  expect analyze(history_of(speeds, 0)).shifts.is_empty()
+}
+
 test "two brief steps in a quiet test stay two steps" {
   speeds = noisy(steady([(60, 100.0), (4, 110.0), (4, 120.0)]), 1.0, each(0..20))
   expect analyze(history_of(speeds)).shifts.size == 2

@@ -17,15 +17,12 @@ fn hidden_tick(points: [Point], whole: [Point]) -> LogTime {
   moves = jumps(points, 1).filter(jump => jump > 0).sorted()
   if moves.size < max(8, points.size / 10) or moves.size > points.size * 9 / 10 { return 0 }
   tick = moves[moves.size / 4]
-  var values = points.map(point => point.time).sorted()
-  values.dedup()
-  is_one_tick = List.filled_by(values.size - 1, at => {
-    (values[at + 1] - values[at] - tick).abs() <= tick / 4
-  })
-
-  for at in 1..is_one_tick.size {
-    are_even = is_one_tick[at - 1] and is_one_tick[at]
-    if are_even and is_jitter(values[at - 1..at + 2], points, whole) { return tick }
+  spacings = times.spacings(points.map(point => point.time))
+  for at in 1..spacings.size {
+    (below, above) = (spacings[at - 1], spacings[at])
+    are_even = [below, above].all(each => (each.size() - tick).abs() <= tick / 4)
+    three = [below.faster, below.slower, above.slower]
+    if are_even and is_jitter(three, points, whole) { return tick }
   }
 
   0

@@ -25,6 +25,21 @@ pub fn median(take numbers: List<Int>) -> Int {
   numbers[(numbers.size - 1) / 2]
 }
 
+// Two times that have no other between them.
+pub data Spacing { faster: LogTime, slower: LogTime }
+
+pub fn Spacing.size(self) -> LogTime { @slower - @faster }
+
+// Pairs each distinct time with the next slower one, fastest first.
+pub fn spacings(take times: List<LogTime>) -> List<Spacing> {
+  require times.size > 0
+
+  times.sort()
+  times.dedup()
+  List.filled_by(times.size - 1, at => Spacing { faster: times[at], slower: times[at + 1] })
+}
+
 expect log_of(1.0) == 0 and log_of(1.01) == 9_950
 expect value_of(log_of(250.0)).is_near(250.0, 0.001)
 expect median([9, 1, 5]) == 5 and median([9, 1, 5, 7]) == 5
+expect spacings([9, 1, 4, 1]).map(each => each.size()) == [3, 5] and spacings([7, 7]).is_empty()
