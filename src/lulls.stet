@@ -3,10 +3,11 @@
 import ./band { Band, clearance, nearby_count, wild_noise }
 import ./evidence
 import ./history { Point }
-import ./level { Fit, Level, Sample, ceiling, keep_results }
+import ./level { Fit, Level, Sample, keep_results }
 import ./noise
 import ./rows { row_size }
 import ./segment { Noise }
+import ./spells { Spell, is_far_quieter }
 import ./times { LogTime, median }
 
 // A lull shows in this many builds, even if two of them are strays. Results that would be wild
@@ -24,44 +25,54 @@ const least_values = 6
 // doesn't.
 const most_gain = 6.0
 
-// The noisy samples from `start` on, and the band of the quiet ones before them.
-data Spell { start: Size, noise: Noise, quiet: Band }
-
-pub data Lull { spell_start: Size, start: Size }
-
-// The highest noise in the row of samples that ends at `end`.
-data Peak { end: Size, noise: Noise }
+// The spell gives way at `start` to results with only this much noise.
+pub data Lull { spell: Spell, start: Size, noise: Noise }
 
 // Returns the lulls, after giving each its own narrow band, and a brief spell before it a wide one.
 pub fn narrow(edit samples: [Sample], points: [Point]) -> List<Lull> {
   claim keep_results(samples, old samples)
 
   if points.size < 2 * lull_size { return [] }
-
-  // The builds before the first spell may be too few to have had their own estimate.
   opening = tight_band(samples[..lull_size], noise.estimate(points[..lull_size])[0])
 
-  // Each of these is lower than all that came after it.
-  var peaks = List<Peak>()
-  var lulls = List<Lull>(), resume = lull_size, has_quiet_opening = false
-  for start in row_size..=samples.size - least_agreeing {
-    invariant every each in samples { each.noise <= ceiling(old samples) }
-
-    peak = Peak { end: start, noise: peak_noise(samples[start - row_size..start]) }
-    while peaks.last() is some(last) and last.noise >= peak.noise { _ = peaks.pop() }
-    peaks.push(peak)
-    if start < resume { continue }
-    spell = latest_spell(peaks, opening, samples) else continue
-    own = lull_band(spell, samples[start..], points[start].tick) else continue
-    if not starts_lull(own, spell, samples[spell.start..start], samples[start..]) { continue }
-    even_out(spell, start, edit samples)
-    resume = narrow_from(start, own.noise, edit samples)
-    if spell.quiet == opening { has_quiet_opening = true }
-    lulls.push(Lull { spell_start: spell.start, start })
+  // Each lull's noise is rewritten before the search goes on, since the next spell is judged by it.
+  var lulls = List<Lull>(), tracker = spells.Tracker(opening, lull_size), resume = lull_size
+  while next_lull(resume, edit tracker, samples, points) is some(lull) {
+    even_out(lull.spell, lull.start, edit samples)
+    resume = narrow_from(lull.start, lull.noise, edit samples)
+    lulls.push(lull)
   }
 
-  if has_quiet_opening and opening is some(quiet) { _ = narrow_from(0, quiet.noise, edit samples) }
+  if opening is some(quiet) { narrow_opening(quiet, lulls, edit samples) }
   lulls
+}
+
+// Returns the first lull that starts at `earliest` or later.
+fn next_lull(
+  earliest: Size,
+  edit tracker: spells.Tracker,
+  samples: [Sample],
+  points: [Point],
+) -> Lull? {
+  for start in earliest..=samples.size - least_agreeing {
+    spell = tracker.spell_before(start, samples) else continue
+    own = lull_band(spell, samples[start..], points[start].tick) else continue
+    if starts_lull(own, spell, samples[spell.start..start], samples[start..]) {
+      return Lull { spell, start, noise: own.noise }
+    }
+  }
+
+  none
+}
+
+// The history's first builds may still have a spell's noise. They get their own narrow band if any
+// lull was judged by it, or by a later stretch that has just the same band.
+fn narrow_opening(opening: Band, lulls: [Lull], edit samples: [Sample]) {
+  claim keep_results(samples, old samples)
+
+  if lulls.any(lull => lull.spell.quiet == opening) {
+    _ = narrow_from(0, opening.noise, edit samples)
+  }
 }
 
 // Lowers the noise from `start` on, for as long as the test is quiet, and returns where that ends.
@@ -101,41 +112,6 @@ fn tight_band(samples: [Sample], least: Noise) -> Band? {
   if agreeing.size < least_agreeing { return none }
   own = Band.of(agreeing)
   Band { ..own, noise: max(own.noise, least) }
-}
-
-// Returns the highest noise in a row. A brief spell may have been too wild to get a band at all.
-fn peak_noise(row: [Sample]) -> Noise {
-  highest = (row.max_by(each => each.noise) else panic("a row has samples")).noise
-  if is_strewn(row, clearance * highest) { max(highest, wild_noise) } else { highest }
-}
-
-// Whether half of a row's times are over `gap` from the next faster one, which flips never are.
-fn is_strewn(row: [Sample], gap: LogTime) -> Bool {
-  // This is only a quick way to rule out most rows.
-  if 2 * row.count(each => (each.time - row[0].time).abs() > gap) < row.size { return false }
-  2 * times.spacings(row.map(each => each.time)).count(each => each.size() > gap) >= row.size
-}
-
-fn is_far_quieter(quiet: Noise, noisy: Noise) -> Bool { 5 * quiet <= 2 * noisy }
-
-// Returns the spell that the last peak is in, if the test was ever far quieter.
-fn latest_spell(peaks: [Peak], opening: Band?, samples: [Sample]) -> Spell? {
-  high = peaks[peaks.size - 1].noise
-  if peaks.last_where(each => is_far_quieter(each.noise, high)) is some(low) {
-    nearby = samples[..low.end].last_items(nearby_count)
-    speed = median(nearby.map(each => each.time))
-    if nearby.count(each => each.is_near(speed)) < row_size { return none }
-    last_quiet = samples[..low.end].find_last_where(each => each.is_near(speed))
-      else panic("the median is a sample's time")
-    return Spell { start: last_quiet + 1, noise: high, quiet: Band { speed, noise: low.noise } }
-  }
-
-  quiet = try opening
-  if is_far_quieter(quiet.noise, high) {
-    Spell { start: lull_size, noise: high, quiet }
-  } else {
-    none
-  }
 }
 
 // Returns the band of a lull's first results, if they're as quiet as those before the spell and
@@ -210,9 +186,9 @@ pub fn start_levels(lulls: [Lull], edit fit: Fit) {
 
   for next in 1..fit.levels.size {
     (before, after) = (fit.levels[next - 1], fit.levels[next])
-    lull = lulls.first_where(each => each.spell_start <= after.start < each.start < after.end)
+    lull = lulls.first_where(each => each.spell.start <= after.start < each.start < after.end)
       else continue
-    if shows_shift(fit.samples[lull.spell_start..lull.start], before.fast, after.fast) { continue }
+    if shows_shift(fit.samples[lull.spell.start..lull.start], before.fast, after.fast) { continue }
     if before.flips() or after.flips() { continue }
     fit.levels[next] = Level { ..after, start: lull.start }.centered(fit.samples)
     fit.levels[next - 1] = Level { ..before, end: lull.start }.centered(fit.samples)
