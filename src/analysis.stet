@@ -68,6 +68,12 @@ pub fn Analysis.since(take self, start: Build) -> Analysis {
   self
 }
 
+// A test flips now if its latest level does. Returns that level if so.
+pub fn Analysis.flipping_now(self) -> Level? {
+  latest = try @levels.last()
+  if latest.flips() { latest } else { none }
+}
+
 // Returns the machine changes that a shift of this test is labeled with.
 pub fn Analysis.coinciding(self, found: Shift) -> List<machine.Change> {
   claim every change in @machine_changes {

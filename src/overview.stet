@@ -39,7 +39,7 @@ pub fn timeline(report: Report, across: BuildAxis) -> Card {
     x = across.center(each.builds)
     top = middle - bar_height(slowdowns(each), most)
     foot = middle + bar_height(each.members.size - slowdowns(each), most)
-    is_machine = each.members.all(member => machine_label(member, report) is not none)
+    is_machine = each.members.all(member => words.machine_label(member, report) is not none)
     var marks: List<Html> = [
       svg.box("ink {svg.color(1, is_machine)}", x - 2.5, top, x + 2.5, middle),
       svg.box("ink {svg.color(-1, is_machine)}", x - 2.5, middle, x + 2.5, foot),
@@ -65,10 +65,6 @@ fn bar_height(count: Int, most: Int) -> F64 {
   if count == 0 { 0.0 } else { max(tallest_bar * F64(count) / F64(most), 3.0) }
 }
 
-fn machine_label(finding: Finding, report: Report) -> Text? {
-  words.machine_label(report.tests[finding.rank].coinciding(finding.shift))
-}
-
 pub fn group_card(report: Report, position: Size) -> Card {
   shown = report.groups[position]
   heading = svg.text(svg.left, 27.0, "name", "Group {position + 1}: {words.builds(shown.builds)}")
@@ -81,11 +77,7 @@ pub fn group_card(report: Report, position: Size) -> Card {
 }
 
 // Lists the largest new slowdowns, each with its group's number.
-pub fn new_card(
-  report: Report,
-  new_slowdowns: [Finding],
-  group_positions: Map<Finding, Size>,
-) -> Card {
+pub fn new_card(report: Report, new_slowdowns: [Finding]) -> Card {
   title = if new_slowdowns.is_empty() {
     "No new slowdowns"
   } else {
@@ -93,8 +85,7 @@ pub fn new_card(
   }
 
   list_card(svg.text(svg.left, 27.0, "name", title), new_slowdowns, listed_new, report, found => {
-    position = group_positions.get(found) else panic("every shift is in a group")
-    "group {position + 1}"
+    "group {report.group_of(found) + 1}"
   })
 }
 
@@ -125,7 +116,7 @@ fn list_card(
 fn member_row(member: Finding, report: Report, ending: Text?, edit y: F64) -> Html {
   name = report.tests[member.rank].history.name
   shift = member.shift
-  machine = machine_label(member, report)
+  machine = words.machine_label(member, report)
   color = svg.color(shift.change, machine is not none)
 
   // A doubling fills the bar's column.

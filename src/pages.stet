@@ -12,12 +12,11 @@ pub data Page { name: Text, source: Text }
 
 pub fn draw(report: Report) -> List<Page> {
   across = svg.build_axis(shown_builds(report))
-  group_positions = report.group_positions()
   var pages = List<Page>()
   for page, positions in paginate(:overview, report) {
     var cards = List<svg.Card>()
     if page == 0 and report.triage is some(triage) {
-      cards.push(overview.new_card(report, triage.new_slowdowns, group_positions))
+      cards.push(overview.new_card(report, triage.new_slowdowns))
     }
 
     if page == 0 { cards.push(overview.timeline(report, across)) }
@@ -28,7 +27,7 @@ pub fn draw(report: Report) -> List<Page> {
   }
 
   for page, ranks in paginate(:tests, report) {
-    cards = ranks.map(rank => test_card.draw(report, rank, group_positions, across))
+    cards = ranks.map(rank => test_card.draw(report, rank, across))
     title = "Tests {ranks[0] + 1} to {ranks[0] + ranks.size} of {report.tests.size}"
     extras = Html.join([navigation(page, :tests, report), test_card.legend(560.0, 70.0)])
     source = svg.page(title, "Milliseconds by build, largest slowdowns first", extras, cards)

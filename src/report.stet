@@ -10,6 +10,7 @@ import ./triage { Triage }
 pub data Report {
   tests: List<Analysis>,
   groups: List<Group>,
+  group_positions: Map<Finding, Size>,
   triage: Triage?,  // There's one only if a file of known slowdowns was given.
   since: Build?,    // This is where the report was asked to start.
 }
@@ -58,7 +59,8 @@ pub fn Report.new(
   tests.sort_by(test_key)
   groups = group.gather(findings_of(tests))
   triaged = known_rows.map(rows => Triage.new(tests, rows, start))
-  Report { tests, groups, triage: triaged, since }
+  group_positions = positions_in(groups)
+  Report { tests, groups, group_positions, triage: triaged, since }
 }
 
 pub spec fn Report.has_nothing_before(self, build: Int) -> Bool {
@@ -86,10 +88,15 @@ pub fn Report.has_new_slowdowns(self) -> Bool {
   @triage is some(given) and not given.new_slowdowns.is_empty()
 }
 
+// Returns the position of a shift's group.
+pub fn Report.group_of(self, finding: Finding) -> Size {
+  @group_positions.get(finding) else panic("every shift is in a group")
+}
+
 // Maps each shift to its group's position.
-pub fn Report.group_positions(self) -> Map<Finding, Size> {
+fn positions_in(groups: [Group]) -> Map<Finding, Size> {
   var positions = Map<Finding, Size>()
-  for position, each in @groups {
+  for position, each in groups {
     for member in each.members { positions[member] = position }
   }
 
@@ -131,7 +138,7 @@ fn test_key(each: Analysis) -> (Int, Int) {
   worst = each.shifts.min_by(shift => shift_key(shift.change))
   if worst is some(shift) {
     shift_key(shift.change)
-  } else if each.levels.last() is some(latest) and latest.flips() {
+  } else if each.flipping_now() is not none {
     (2, 0)
   } else {
     (3, 0)

@@ -16,8 +16,8 @@ pub fn text(report: Report) -> Text {
   }
 
   flipping = report.tests.filter_map(each => {
-    latest = try each.levels.last()
-    if latest.flips() { "  {each.history.name}, {words.speeds(latest)} ms" } else { none }
+    latest = try each.flipping_now()
+    "  {each.history.name}, {words.speeds(latest)} ms"
   })
 
   unfitted = report.tests.filter_map(each => if each.levels.is_empty() {
@@ -38,11 +38,9 @@ pub fn text(report: Report) -> Text {
 }
 
 fn new_section(slowdowns: [Finding], report: Report) -> List<Text> {
-  positions = report.group_positions()
   var lines: List<Text> = ["", "New slowdowns: {slowdowns.size}"]
   for found in slowdowns {
-    position = positions.get(found) else panic("every shift is in a group")
-    lines.push(shift_line(found, report, ["group {position + 1}"]))
+    lines.push(shift_line(found, report, ["group {report.group_of(found) + 1}"]))
   }
 
   lines
@@ -57,15 +55,14 @@ fn watched(remarks: [Remarks], report: Report) -> List<Text> {
 }
 
 fn shift_line(finding: Finding, report: Report, ending: [Text]) -> Text {
-  analysis = report.tests[finding.rank]
   shift = finding.shift
   var parts: List<Text> = [
-    analysis.history.name,
+    report.tests[finding.rank].history.name,
     words.builds(shift.suspects),
     words.from_and_to(shift),
   ]
   if words.flip_change(shift) is some(note) { parts.push(note) }
-  if words.machine_label(analysis.coinciding(shift)) is some(label) { parts.push(label) }
+  if words.machine_label(finding, report) is some(label) { parts.push(label) }
   parts.extend(ending)
   "{words.change(shift.change).pad_start(8)}  {parts.join(", ")}"
 }

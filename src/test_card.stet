@@ -4,29 +4,16 @@ import ./analysis { Analysis }
 import ./axis { BuildAxis }
 import ./flags
 import ./group { Finding }
-import ./marks { Marks }
 import ./plot
 import ./report { Report }
-import ./shift { Shift }
 import ./svg { Card, px }
 import ./words
 
 const plot_height = 150.0
 
-pub fn draw(
-  report: Report,
-  rank: Size,
-  group_positions: Map<Finding, Size>,
-  across: BuildAxis,
-) -> Card {
+pub fn draw(report: Report, rank: Size, across: BuildAxis) -> Card {
   analysis = report.tests[rank]
-  labels = analysis.shifts.map(shift => {
-    finding = Finding { rank, shift }
-    position = group_positions.get(finding) else panic("every shift is in a group")
-    companions = report.groups[position].members.size - 1
-    label(analysis, shift, report.marks_of(finding), position, companions)
-  })
-
+  labels = analysis.shifts.map(shift => label(Finding { rank, shift }, report))
   arranged = flags.arrange(labels, across)
   lanes = arranged.map(flag => flag.end_lane).max() else 0
   top = 42.0 + F64(lanes) * flags.lane_height
@@ -42,14 +29,11 @@ pub fn draw(
   Card { height: bottom + 32.0, contents: Html.join(parts) }
 }
 
-fn label(
-  analysis: Analysis,
-  shift: Shift,
-  marks: Marks,
-  group_position: Size,
-  companions: Int,
-) -> flags.Label {
-  var details = "group {group_position + 1}"
+fn label(finding: Finding, report: Report) -> flags.Label {
+  shift = finding.shift
+  position = report.group_of(finding)
+  companions = report.groups[position].members.size - 1
+  var details = "group {position + 1}"
   if companions > 0 {
     details.add(" with {companions.with_noun("other", "others")}")
   }
@@ -58,8 +42,8 @@ fn label(
   flags.Label {
     shift,
     details,
-    machine_label: words.machine_label(analysis.coinciding(shift)),
-    marks,
+    machine_label: words.machine_label(finding, report),
+    marks: report.marks_of(finding),
   }
 }
 
@@ -121,13 +105,15 @@ fn heading(analysis: Analysis, rank: Size, remarks: Text?, across: BuildAxis) ->
 fn status(analysis: Analysis, remarks: Text?, across: BuildAxis) -> Text {
   latest = analysis.levels.last() else return "too few steady results to judge"
   speeds = "{words.speeds(latest)} ms"
-  flipping = "flips between two speeds, {speeds}"
-  if remarks is some(said) {
-    return "{said}; {if latest.flips() { flipping } else { "was at {speeds}" }}"
-  }
-
   last_member = analysis.samples[latest.ends(analysis.samples).1]
-  if not latest.flips() and last_member.build < across.builds.first { return "was at {speeds}" }
-  state = if latest.flips() { flipping } else { "steady at {speeds}" }
-  "{if analysis.shifts.is_empty() { "" } else { "now " }}{state}"
+  is_past = remarks is not none or last_member.build < across.builds.first
+  lead = if remarks is some(said) { "{said}; " } else { "" }
+  now = if remarks is none and not analysis.shifts.is_empty() { "now " } else { "" }
+  if analysis.flipping_now() is not none {
+    "{lead}{now}flips between two speeds, {speeds}"
+  } else if is_past {
+    "{lead}was at {speeds}"
+  } else {
+    "{now}steady at {speeds}"
+  }
 }

@@ -1,6 +1,6 @@
 // The wording that the summary and the pages share.
+import ./group { Finding }
 import ./level { Level }
-import ./machine
 import ./marks { Marks }
 import ./report { Report }
 import ./shift { Range, Shift }
@@ -52,9 +52,10 @@ pub fn flip_change(shift: Shift) -> Str? {
   }
 }
 
-pub fn machine_label(changes: [machine.Change]) -> Text? {
-  claim (result is none) == changes.is_empty()
+pub fn machine_label(finding: Finding, report: Report) -> Text? {
+  claim (result is none) == report.tests[finding.rank].coinciding(finding.shift).is_empty()
 
+  changes = report.tests[finding.rank].coinciding(finding.shift)
   if changes.is_empty() { return none }
   "machine change: {changes.map(each => each.note).join("; ")}"
 }
@@ -76,7 +77,7 @@ pub fn remarks(given: Remarks) -> Text? {
 }
 
 pub fn totals(report: Report) -> Text {
-  shifts = report.groups.flat_map(group => group.members)
+  shifts = report.groups.flat_map(each => each.members)
   slowdowns = shifts.count(finding => finding.shift.change > 0)
   var parts: List<Text> = [
     report.tests.size.with_noun("test", "tests"),
