@@ -80,6 +80,11 @@ pub spec fn Level.results(self, samples: [Sample]) -> [Sample] {
   samples[@start..@end].filter(each => each.is_at(self))
 }
 
+// Those of them that are at this speed.
+pub spec fn Level.results_at(self, speed: LogTime, samples: [Sample]) -> [Sample] {
+  samples[@start..@end].filter(each => each.is_at_speed(speed, self))
+}
+
 pub fn samples_of(points: [Point], noises: [Noise]) -> List<Sample> {
   require noises.size == points.size
   claim result.size == points.size
@@ -140,6 +145,8 @@ pub fn Level.holds_at(self, speed: LogTime, sample: Sample) -> Bool {
 }
 
 pub fn Level.members_at(self, speed: LogTime, samples: [Sample]) -> List<Sample> {
+  claim result == @results_at(speed, samples)
+
   samples[@start..@end].filter(each => @holds_at(speed, each))
 }
 
@@ -152,7 +159,13 @@ pub fn Level.steady_at(self, speed: LogTime) -> Level { Level { ..self, fast: sp
 
 // Returns the usual noise of the members at a speed, which is the least if there are none.
 pub fn Level.noise_at(self, speed: LogTime, samples: [Sample]) -> Noise {
+  spec results = @results_at(speed, samples)
   claim result <= ceiling(samples)
+  claim if results.size == 0 {
+    result == 1_000
+  } else {
+    2 * results.count(each => each.noise >= result) > results.size
+  }
 
   noises = @members_at(speed, samples).map(member => member.noise)
   if noises.is_empty() { least_noise } else { times.median(noises) }

@@ -44,10 +44,13 @@ pub fn between(levels: [Level], samples: [Sample]) -> List<Shift> {
 }
 
 // The range runs from the build after the last measurement at the old level through the first at
-// the new, unless the test flips on both sides and swaps a speed. The samples are in order of
-// build.
+// the new, unless the test flips on both sides and keeps one of its speeds. The samples are in
+// order of build.
 pub spec fn is_exact(shift: Shift, samples: [Sample]) -> Bool {
-  if shift.swap is not none { return shift.before.flips() and shift.after.flips() }
+  if shift.swap is some(swap) {
+    return swap.keeps_a_speed(shift.before, shift.after, samples)
+  }
+
   old_members = shift.before.results(samples)
   new_members = shift.after.results(samples)
   old_members.size > 0
@@ -56,8 +59,31 @@ pub spec fn is_exact(shift: Shift, samples: [Sample]) -> Bool {
     and shift.suspects.last == new_members[0].build
 }
 
-// The same rule, without trusting where the levels are said to start and end. The build before the
-// range is at the old level, its last is at the new, and no other build in it is at either.
+// Both levels flip, and apart from the lost speed and the gained one, they have the same speed.
+// That means that each has it inside the other's band.
+spec fn Swap.keeps_a_speed(self, before: Level, after: Level, samples: [Sample]) -> Bool {
+  was = if @lost == before.fast { before.slow } else { before.fast }
+  now = if @gained == after.fast { after.slow } else { after.fast }
+  before.flips()
+    and after.flips()
+    and (@lost == before.fast or @lost == before.slow)
+    and (@gained == after.fast or @gained == after.slow)
+    and is_in_band(now, was, before, samples)
+    and is_in_band(was, now, after, samples)
+}
+
+// The time is within three standard deviations of a level's speed, by the noise of most of the
+// results at that speed. If there are none, the noise is the least, 0.1%.
+spec fn is_in_band(time: LogTime, speed: LogTime, own: Level, samples: [Sample]) -> Bool {
+  distance = (time - speed).abs()
+  results = own.results_at(speed, samples)
+  if results.size == 0 { return distance < 3_000 }
+  2 * results.count(each => distance < 3 * each.noise) > results.size
+}
+
+// The rule for ranges again, without trusting where the levels are said to start and end. The build
+// before the range is at the old level, its last is at the new, and no other build in it is at
+// either.
 pub spec fn is_tight(shift: Shift, samples: [Sample]) -> Bool {
   Range { first, last } = shift.suspects
   (any each in samples { each.build == first - 1 and is_old(each, shift) })
@@ -123,12 +149,12 @@ fn locate(before: Level, after: Level, samples: [Sample]) -> Shift {
 
 // Returns none unless both levels flip, and have just one speed in common.
 fn swap_of(before: Level, after: Level, samples: [Sample]) -> Swap? {
-  claim if result is not none { before.flips() and after.flips() }
+  claim if result is some(swap) { swap.keeps_a_speed(before, after, samples) }
 
   if not before.flips() or not after.flips() { return none }
   var shared = before.speeds()
     .map(speed => (speed, after.speed_nearest(speed)))
-    .filter(((was, now)) => Band.at(was, before, samples).is_like(Band.at(now, after, samples)))
+    .filter(((was, now)) => are_alike(was, now, before, after, samples))
 
   // A small shift leaves both speeds inside their old bands.
   if shared.size == 2 {
@@ -140,6 +166,23 @@ fn swap_of(before: Level, after: Level, samples: [Sample]) -> Swap? {
 
   [(kept_before, kept_after)] = shared else return none
   Swap { lost: before.other_speed(kept_before), gained: after.other_speed(kept_after) }
+}
+
+fn are_alike(was: LogTime, now: LogTime, before: Level, after: Level, samples: [Sample]) -> Bool {
+  claim if result {
+    is_in_band(now, was, before, samples) and is_in_band(was, now, after, samples)
+  }
+
+  (earlier, later) = (Band.at(was, before, samples), Band.at(now, after, samples))
+  proof noisier_results_reach(before.results_at(was, samples), earlier.noise, (now - was).abs())
+  proof noisier_results_reach(after.results_at(now, samples), later.noise, (was - now).abs())
+  earlier.is_like(later)
+}
+
+proof fn noisier_results_reach(results: [Sample], noise: Int, distance: Int) {
+  claim if distance < 3 * noise {
+    results.count(each => each.noise >= noise) <= results.count(each => distance < 3 * each.noise)
+  }
 }
 
 // Returns the builds after the last result at the lost speed, through the first at the gained one.

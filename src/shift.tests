@@ -89,6 +89,26 @@ test "if one of two speeds shifts, the suspects run from its last old result to 
   expect wrong == 0
 }
 
+test "if both speeds shift, the suspects run from the last result at either to the first at either" {
+  var rng = random.new(each(0..600))
+  later =
+    one_of([(110.0, 143.0), (200.0, 260.0), (50.0, 65.0), (80.0, 160.0), (115.0, 200.0)], edit rng)
+  (culprit, chance) = (rng.between(150, 250), one_of([0.2, 0.5], edit rng))
+  var speeds = List<F64>(), is_fast = true
+  for at in 0..400 {
+    if rng.chance(chance) { is_fast = not is_fast }
+    (fast, slow) = if at < culprit { (100.0, 130.0) } else { later }
+    ms = if is_fast { fast } else { slow }
+    speeds.push(if rng.chance(0.1) { 0.0 } else if rng.chance(0.02) { 900.0 } else { ms })
+  }
+
+  last_old = speeds.find_last_where(ms => ms == 100.0 or ms == 130.0) else panic("it was there")
+  first_new = speeds.find_where(ms => ms == later.0 or ms == later.1) else panic("it's there")
+  shifts = analyze(history_of(wobbly(speeds, one_of([0.0, 0.2], edit rng), edit rng))).shifts
+  ranges = shifts.map(found => (Int(found.suspects.first), Int(found.suspects.last)))
+  expect ranges == [(last_old + 1, Int(first_new))]
+}
+
 test "a speed that moves less than its band is the one that was lost, if the other stays put" {
   speeds = noisy(flipping(100.0, 150.0) + flipping(102.3, 150.0), 1.0, 1)
   expect analyze(history_of(speeds)).shifts is [only]

@@ -20,9 +20,12 @@ pub fn value_of(time: LogTime) -> F64 { (F64(time) / scale).exp() }
 pub fn median(take numbers: List<Int>) -> Int {
   require numbers.size > 0
   claim (old numbers).has(result)
+  claim 2 * (old numbers).count(each => each >= result) > (old numbers).size
 
   numbers.sort()
-  numbers[(numbers.size - 1) / 2]
+  middle = (numbers.size - 1) / 2
+  prove numbers[middle..].count(each => each >= numbers[middle]) == numbers.size - middle
+  numbers[middle]
 }
 
 // Two times that have no other between them.
