@@ -1,15 +1,11 @@
 import random
+import ./outcomes { suspects }
 import ./samples { history_of, interrupted, noisy, one_of, steady, wobbly, written }
 import ./times
 
-fn suspects(speeds: [F64]) -> List<(Int, Int)> {
-  analyze(history_of(speeds)).shifts
-    .map(found => { (Int(found.suspects.first), Int(found.suspects.last)) })
-}
-
 // Builds 0 to 19 take 100 ms, `middle` starts at build 20, and then 20 builds take 150 ms.
 fn around(middle: [F64]) -> List<(Int, Int)> {
-  suspects(steady([(20, 100.0)]) + middle + steady([(20, 150.0)]))
+  suspects(analyze(history_of(steady([(20, 100.0)]) + middle + steady([(20, 150.0)]))))
 }
 
 test "with no gap, the only suspect is the first build at the new level" {
@@ -38,7 +34,7 @@ test "results that are back at the old level after a wild burst clear the builds
     244.65 435.49 396.70 137.92 137.12 135.81 134.96 63.44 63.60 63.77 63.64 45.31 63.65 45.32
     45.32 45.41 63.81 63.72 45.05 45.41 63.63
     """
-  expect suspects(written(times)) == [(20, 20)]
+  expect suspects(analyze(history_of(written(times)))) == [(20, 20)]
 }
 
 test "a result between two levels doesn't end the old one if more of its own follow" {
@@ -50,7 +46,7 @@ test "a result between two levels doesn't end the old one if more of its own fol
     115.83 114.29 112.04 111.76 113.55 112.74 113.71 113.42 114.13 113.13 111.84 113.66 114.40
     114.94 114.60 115.23 115.64 113.66
     """
-  expect suspects(written(times)) == [(27, 27), (35, 35)]
+  expect suspects(analyze(history_of(written(times)))) == [(27, 27), (35, 35)]
 }
 
 // The model knows which results it spoiled, and works out the range from SPEC.md's words.
@@ -71,7 +67,7 @@ test "a planted shift is found with its exact range, among gaps and strays" (see
     }
   }
 
-  expect suspects(speeds) == [(last_old + 1, first_new)]
+  expect suspects(analyze(history_of(speeds))) == [(last_old + 1, first_new)]
 }
 
 test "a lasting slowdown of any size and noise is found, among gaps and wild results" (seed: u32) {
@@ -90,14 +86,16 @@ test "a lasting slowdown of any size and noise is found, among gaps and wild res
 }
 
 test "a clear shift's range includes the build that caused it" {
-  expect suspects(noisy(steady([(100, 100.0), (100, 115.0)]), 1.0, each(0..100))) is [(first, last)]
-    and first <= 100 <= last
+  expect suspects(
+    analyze(history_of(noisy(steady([(100, 100.0), (100, 115.0)]), 1.0, each(0..100))))
+  ) is [(first, last)] and first <= 100 <= last
 }
 
 test "two strays just before a shift aren't taken for noise, and so for the new level" {
   seed = each(0..30)
   before = noisy(steady([(150, 75.0)]), 2.5, seed) + [149.7, 76.0, 132.8, 74.0]
-  expect suspects(before + noisy(steady([(200, 87.0)]), 1.0, seed + 100)) == [(154, 154)]
+  expect suspects(analyze(history_of(before + noisy(steady([(200, 87.0)]), 1.0, seed + 100))))
+    == [(154, 154)]
 }
 
 test "a shift is labeled with the machine changes in its range, and no others" {

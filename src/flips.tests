@@ -1,31 +1,26 @@
 import random
-import ./analysis { Analysis, analyze }
-import ./samples { history_of, interrupted, noisy, one_of, steady, with_flips, with_strays, wobbly }
-
-fn analyzed(speeds: [F64], seed: Int) -> Analysis {
-  analyze(history_of(with_strays(noisy(speeds, 1.0, seed), 0.01, seed)))
+import ./analysis { analyze }
+import ./outcomes { analyze_with_noise, flip_pattern, is_about }
+import ./samples {
+  alternating, every_fourth_slow, random_stays, history_of, interrupted, noisy, one_of, steady,
+  with_flips, wobbly,
 }
 
 fn flipping(levels: [(Int, F64)], chance: F64, seed: Int) -> List<F64> {
   with_flips(steady(levels), 1.3, chance, seed)
 }
 
-fn Analysis.pattern(self) -> List<Bool> { @levels.map(each => each.flips()) }
-
-fn is_about(time: LogTime, number: F64) -> Bool {
-  (times.value_of(time) / number).is_near(1.0, 0.01)
-}
-
 test "a test that flips has one level with two speeds" {
   seed = each(0..20)
-  found = analyzed(flipping([(300, 100.0)], each(0.2, 0.5, 1.0), seed), seed)
+  found = analyze_with_noise(flipping([(300, 100.0)], each(0.2, 0.5, 1.0), seed), seed)
   expect found.levels is [only] and is_about(only.fast, 100.0) and is_about(only.slow, 130.0)
 }
 
 test "a shift of both speeds is found among the flips" {
   seed = each(0..20)
-  found = analyzed(flipping([(150, 100.0), (150, 110.0)], each(0.2, 0.5, 1.0), seed), seed)
-  expect found.pattern() == [true, true]
+  found =
+    analyze_with_noise(flipping([(150, 100.0), (150, 110.0)], each(0.2, 0.5, 1.0), seed), seed)
+  expect flip_pattern(found) == [true, true]
   expect found.shifts[0].suspects.has(150) and is_about(found.shifts[0].change, 1.1)
 }
 
@@ -50,22 +45,22 @@ test "a brief shift of both speeds is nearly always one shift of that size, at e
 
 test "a test that has stopped flipping can step by as much as it used to flip" {
   size = each(40, 200)
-  speeds = stays(12, 10, 30, each(0..5)) + steady([(size, 60.0), (size, 90.0)])
-  expect analyze(history_of(speeds)).pattern() == [true, false, false]
+  speeds = random_stays(12, 10, 30, each(0..5)) + steady([(size, 60.0), (size, 90.0)])
+  expect flip_pattern(analyze(history_of(speeds))) == [true, false, false]
 }
 
 test "a shift of only the slow speed is found" {
   seed = each(0..20)
   later = with_flips(steady([(150, 100.0)]), 1.6, 0.5, seed + 100)
-  found = analyzed(flipping([(150, 100.0)], 0.5, seed) + later, seed)
+  found = analyze_with_noise(flipping([(150, 100.0)], 0.5, seed) + later, seed)
   expect found.levels is [_, last] and is_about(last.fast, 100.0) and is_about(last.slow, 160.0)
 }
 
 test "starting to flip is a shift, and so is staying slow" {
   seed = each(0..20)
   speeds = steady([(100, 100.0)]) + flipping([(100, 100.0)], 0.5, seed) + steady([(100, 130.0)])
-  found = analyzed(speeds, seed)
-  expect found.pattern() == [false, true, false]
+  found = analyze_with_noise(speeds, seed)
+  expect flip_pattern(found) == [false, true, false]
   expect found.shifts.all(shift => shift.change > 0)
 }
 
@@ -74,51 +69,49 @@ test "a second speed that's rare, or a third, makes no steps" {
   var rng = random.new(seed + 100)
   share = each(0.05, 0.1, 0.15)
   rare = steady([(400, 100.0)]).map(ms => if rng.chance(share) { 130.0 } else { ms })
-  expect analyzed(rare, seed).shifts.is_empty()
+  expect analyze_with_noise(rare, seed).shifts.is_empty()
   three = steady([(400, 100.0)]).map(ms => ms + 30.0 * F64(rng.below(3)))
-  expect analyzed(three, seed).shifts.is_empty()
+  expect analyze_with_noise(three, seed).shifts.is_empty()
 }
 
 test "noise with a long tail isn't flipping" {
   var rng = random.new(each(0..20))
   speeds = steady([(400, 100.0)]).map(ms => ms - 2.0 * (1.0 - rng.float()).ln())
-  expect analyze(history_of(speeds)).pattern() == [false]
+  expect flip_pattern(analyze(history_of(speeds))) == [false]
 }
 
 test "a change that lands, is reverted and lands again is three steps" {
   speeds = steady([(30, 100.0), (10, 130.0), (10, 100.0), (30, 130.0)])
-  expect analyzed(speeds, each(0..20)).pattern() == [false, false, false, false]
+  expect flip_pattern(analyze_with_noise(speeds, each(0..20))) == [false, false, false, false]
 }
 
 test "a test that stays at each speed for dozens of builds still flips" {
-  stays = [40, 55, 35, 60, 45, 38, 52, 41]
-  speeds = steady(List.filled_by(8, at => (stays[at], if at % 2 == 0 { 100.0 } else { 130.0 })))
-  expect analyzed(speeds, each(0..20)).pattern() == [true]
+  speeds = alternating([40, 55, 35, 60, 45, 38, 52, 41], 100.0, 130.0)
+  expect flip_pattern(analyze_with_noise(speeds, each(0..20))) == [true]
 }
 
 test "six changes are flipping, though one stay is too brief to be a level" {
-  lengths = [30, 25, 35, 3, 30, 28, 32]
-  speeds = steady(List.filled_by(7, at => (lengths[at], if at % 2 == 0 { 100.0 } else { 130.0 })))
-  expect analyze(history_of(speeds)).pattern() == [true]
+  speeds = alternating([30, 25, 35, 3, 30, 28, 32], 100.0, 130.0)
+  expect flip_pattern(analyze(history_of(speeds))) == [true]
 }
 
 test "slow flips don't hide a slowdown that then lasts" {
-  flipped = steady(List.filled_by(8, at => (40, if at % 2 == 0 { 100.0 } else { 130.0 })))
-  found = analyzed(flipped + steady([(2_000, 130.0)]), each(0..5))
-  expect found.pattern() == [true, false] and found.shifts[0].change > 0
+  flipped = alternating([40; 8], 100.0, 130.0)
+  found = analyze_with_noise(flipped + steady([(2_000, 130.0)]), each(0..5))
+  expect flip_pattern(found) == [true, false] and found.shifts[0].change > 0
 }
 
 test "a slowdown that lasts isn't hidden by three reverts on the way" {
-  reverts = steady(List.filled_by(6, at => (10, if at % 2 == 0 { 130.0 } else { 100.0 })))
+  reverts = alternating([10; 6], 130.0, 100.0)
   found = analyze(history_of(steady([(200, 100.0)]) + reverts + steady([(200, 130.0)])))
-  expect found.pattern() == List.filled(8, false)
+  expect flip_pattern(found) == List.filled(8, false)
   expect found.shifts[6].suspects.first == 260 and is_about(found.shifts[6].change, 1.3)
 }
 
 test "a test starts flipping and stops, between two long stays that its flips outlast" {
-  flipped = steady(List.filled_by(10, at => (20, if at % 2 == 0 { 130.0 } else { 100.0 })))
-  found = analyzed(steady([(150, 100.0)]) + flipped + steady([(150, 130.0)]), each(0..5))
-  expect found.pattern() == [false, true, false] and found.shifts.all(shift => shift.change > 0)
+  flipped = alternating([20; 10], 130.0, 100.0)
+  found = analyze_with_noise(steady([(150, 100.0)]) + flipped + steady([(150, 130.0)]), each(0..5))
+  expect flip_pattern(found) == [false, true, false] and found.shifts.all(shift => shift.change > 0)
 }
 
 // Gives the results at 120 ms one noise, and those at 180 ms another.
@@ -127,25 +120,17 @@ fn unevenly(speeds: [F64], fast_percent: F64, slow_percent: F64, seed: Int) -> L
   List.filled_by(speeds.size, at => if speeds[at] < 150.0 { fast[at] } else { slow[at] })
 }
 
-// Returns `count` stays that alternate between 120 and 180 ms, each of a length in that range.
-fn stays(count: Int, shortest: Int, longest: Int, seed: Int) -> List<F64> {
-  var rng = random.stream(seed, 3)
-  steady(List.filled_by(count, at => {
-    (rng.between(shortest, longest), if at % 2 == 0 { 120.0 } else { 180.0 })
-  }))
-}
-
 test "a test that ends up slower for good is reported, however it flipped on the way" {
   var missed = 0
   for seed in 0..200 {
     var rng = random.new(seed)
     (shortest, longest) = one_of([(1, 3), (2, 8), (8, 14), (20, 40)], edit rng)
-    flipped = stays(2 * rng.between(1, 6), shortest, longest, seed).reversed()
+    flipped = random_stays(2 * rng.between(1, 6), shortest, longest, seed).reversed()
     [before, after] = [120.0, 180.0].map(ms => {
       steady([(2 * flipped.size + rng.between(30, 100), ms)])
     }) else panic("there are two ends")
 
-    found = analyzed(before + flipped + after, seed)
+    found = analyze_with_noise(before + flipped + after, seed)
     if not is_about(found.shifts.sum(shift => shift.change), 1.5) { missed += 1 }
   }
 
@@ -156,21 +141,18 @@ test "a test with just enough changes flips, wherever its brief stay is" {
   count = each(7, 8)
   (brief, length) = (each(0..count), each(2..6))
   usual = each(15, 40)
-  speeds = steady(List.filled_by(count, at => {
-    (if at == brief { length } else { usual }, if at % 2 == 0 { 120.0 } else { 180.0 })
-  }))
-
-  expect just_flips(noisy(speeds, 1.0, brief))
+  lengths = List.filled_by(count, at => if at == brief { length } else { usual })
+  expect just_flips(noisy(alternating(lengths, 120.0, 180.0), 1.0, brief))
 }
 
 test "lone strays at the other speed don't turn steps into flips" {
   count = each(2..=6)
-  var speeds = stays(count, 40, 40, 0)
+  var speeds = random_stays(count, 40, 40, 0)
   for stay in 0..count {
     speeds[40 * stay + 20] = if stay % 2 == 0 { 180.0 } else { 120.0 }
   }
 
-  expect analyze(history_of(speeds)).pattern() == List.filled(count, false)
+  expect flip_pattern(analyze(history_of(speeds))) == List.filled(count, false)
 }
 
 fn just_flips(speeds: [F64]) -> Bool {
@@ -184,7 +166,9 @@ test "a test nearly always just flips, whichever speed is noisier and however lo
   (count, shortest, longest) = each((80, 1, 3), (19, 4, 22), (8, 8, 14), (8, 30, 60))
   right_count = List
     .filled_by(50, seed => {
-      just_flips(unevenly(stays(count, shortest, longest, seed), fast_percent, slow_percent, seed))
+      just_flips(
+        unevenly(random_stays(count, shortest, longest, seed), fast_percent, slow_percent, seed)
+      )
     })
     .count(is_right => is_right)
   expect right_count >= 47
@@ -194,7 +178,7 @@ test "no test is blamed for each flip, among gaps and wild results" (seed: u32) 
   var rng = random.new(seed)
   count = rng.between(16, 40)
   (shortest, longest) = one_of([(1, 1), (1, 3), (1, 12), (4, 22), (8, 14), (30, 40)], edit rng)
-  flipped = stays(count, shortest, longest, seed)
+  flipped = random_stays(count, shortest, longest, seed)
   slow_ms = 156.0 + 200.0 * rng.float()
   [fast, slow] = [120.0, slow_ms].map(ms => {
     wobbly(steady([(flipped.size, ms)]), one_of([0.5, 1.0, 2.0, 5.0], edit rng), edit rng)
@@ -210,12 +194,12 @@ test "a short history flips, though a few of its results happen to agree closely
     120.1 264.3 119.9 261.9 120.0 274.1 119.4 267.4 119.5 268.9 119.4 13.1 260.8 120.8 268.0 120.8
     271.8
     """)
-  expect analyze(history_of(speeds)).pattern() == [true]
+  expect flip_pattern(analyze(history_of(speeds))) == [true]
 }
 
 test "a test whose two bands overlap is seldom blamed on builds" {
   shift_counts = List.filled_by(400, seed => {
-    speeds = stays(20, 4, 18, seed).map(ms => if ms < 150.0 { 100.0 } else { 104.0 })
+    speeds = random_stays(20, 4, 18, seed).map(ms => if ms < 150.0 { 100.0 } else { 104.0 })
     analyze(history_of(noisy(speeds, 1.0, seed))).shifts.size
   })
 
@@ -225,7 +209,7 @@ test "a test whose two bands overlap is seldom blamed on builds" {
 test "a second speed whose results reach past the middle is seldom blamed on builds" {
   shift_counts = List.filled_by(50, seed => {
     var rng = random.new(seed)
-    speeds = noisy(stays(12, 8, 20, seed), 0.4, seed)
+    speeds = noisy(random_stays(12, 8, 20, seed), 0.4, seed)
       .map(ms => if ms < 150.0 { ms } else { 135.0 * 1.78.pow(rng.float()) })
     analyze(history_of(speeds)).shifts.size
   })
@@ -237,7 +221,8 @@ test "a test goes on flipping when both of its speeds get noisier" {
   right_count = List
     .filled_by(50, seed => {
       just_flips(
-        noisy(stays(50, 1, 3, seed), 0.5, seed) + noisy(stays(14, 1, 3, seed), 3.0, seed + 100)
+        noisy(random_stays(50, 1, 3, seed), 0.5, seed)
+          + noisy(random_stays(14, 1, 3, seed), 3.0, seed + 100)
       )
     })
     .count(is_right => is_right)
@@ -246,10 +231,10 @@ test "a test goes on flipping when both of its speeds get noisier" {
 
 test "a shift is found among flips with a noisier speed" {
   seed = each(0..20)
-  (before, after) = (stays(40, 1, 6, seed), stays(40, 1, 6, seed + 100))
+  (before, after) = (random_stays(40, 1, 6, seed), random_stays(40, 1, 6, seed + 100))
   later = unevenly(after, 0.5, 2.0, seed + 100).map(ms => 1.2 * ms)
   found = analyze(history_of(unevenly(before, 0.5, 2.0, seed) + later))
-  expect found.pattern() == [true, true] and found.shifts[0].suspects.has(before.size)
+  expect flip_pattern(found) == [true, true] and found.shifts[0].suspects.has(before.size)
 }
 
 // Rule 17 in NOTES.md, for stays of these lengths. The last isn't finished.
@@ -267,7 +252,7 @@ fn expect_levels_by_stays(seed: u32) {
     one_of([longest, rng.between(8, longest)], edit rng)
   })
 
-  speeds = steady(List.filled_by(lengths.size, at => (lengths[at], 100.0 + 30.0 * F64(at % 2))))
+  speeds = alternating(lengths, 100.0, 130.0)
   levels = analyze(history_of(wobbly(speeds, one_of([0.0, 0.2], edit rng), edit rng))).levels
   var start = 0
   places = List.filled_by(lengths.size, at => at)
@@ -296,12 +281,11 @@ test "a long stay keeps its first build, though the flips before it had taken th
 test "gaps, wild results and lone results at the other speed don't end a long stay" {
   var rng = random.new(each(0..20)), lasting = steady([(160, 180.0)])
   for at in [45, 48, 110] { lasting[at] = 120.0 }
-  found = analyze(history_of(interrupted(stays(9, 20, 25, 0) + lasting, edit rng)))
-  expect found.pattern() == [true, false] and found.shifts[0].change > 0
+  found = analyze(history_of(interrupted(random_stays(9, 20, 25, 0) + lasting, edit rng)))
+  expect flip_pattern(found) == [true, false] and found.shifts[0].change > 0
 }
 
 test "quick flips aren't a long stay, though they're beside others at nearly the same speeds" {
-  speeds =
-    List.filled_by(240, at => if at % 4 == 2 { 150.0 } else if at < 120 { 100.0 } else { 102.3 })
-  expect analyze(history_of(noisy(speeds, 1.0, each(0..40)))).pattern() == [true, true]
+  speeds = every_fourth_slow(100.0, 150.0) + every_fourth_slow(102.3, 150.0)
+  expect flip_pattern(analyze(history_of(noisy(speeds, 1.0, each(0..40))))) == [true, true]
 }

@@ -1,17 +1,10 @@
 import random
-import ./analysis
-import ./history
-import ./known
-import ./machine
+import ./outcomes { report_of }
 import ./samples { interrupted, jumbled, noisy, one_of, rows, steady, with_flips }
 import ./sheet { Build }
 import ./summary
 
-fn drawn(results: Str, since: Build? = none) -> List<Page> {
-  recorded = machine.read("build,change,tests\n11,new disk,b\n")
-  histories = history.read("build,test,ms\n{results}")
-  draw(Report.new(histories.map(each => analysis.analyze(each, recorded)), since: since))
-}
+const new_disk = "11,new disk,b\n"
 
 fn source_of(name: Str, pages: [Page]) -> Text {
   pages.first_where(page => page.name == name)?.source else panic("there's no such page")
@@ -19,7 +12,7 @@ fn source_of(name: Str, pages: [Page]) -> Text {
 
 test "the pages have every test once, with the largest slowdown first" {
   results = List.filled_by(9, at => rows("t{at}", steady([(10, 100.0), (10, 110.0 + F64(at))])))
-  pages = drawn(results.join(""))
+  pages = draw(report_of(results.join("")))
   expect pages.all(page => page_names.is_page_name(page.name))
   expect source_of("tests-001.svg", pages).count("class='name'") == 8
   expect source_of("tests-001.svg", pages).contains(">1. t8<")
@@ -59,8 +52,7 @@ test "the pages and the summary put any slowdowns in order" (seed: u32) {
     Planted { name: "t/{at}", build: rng.between(10, 50), percent: rng.between(5, 60) }
   })
 
-  histories = history.read("build,test,ms\n{planted.map(each => each.rows()).join("")}")
-  report = Report.new(histories.map(each => analysis.analyze(each)))
+  report = report_of(planted.map(each => each.rows()).join(""))
   pages = draw(report)
   ranked = planted.sorted_by(each => (-each.percent, each.name[..]))
   var charts = List<Text>(), cards = List<Text>(), lines = List<Text>()
@@ -100,7 +92,9 @@ fn names_a_finding(label: Str) -> Bool {
 test "each shift's flag has its size, its suspects, its group and any machine change" {
   a = rows("a", steady([(10, 100.0), (2, 0.0), (10, 120.0), (10, 90.0)]))
   b = rows("b", steady([(11, 100.0), (21, 110.0)]))
-  [_, first, second] = source_of("tests-001.svg", drawn(a + b)).split_text("class='name'").list()
+  [_, first, second] = source_of("tests-001.svg", draw(report_of(a + b, machines: new_disk)))
+      .split_text("class='name'")
+      .list()
     else panic("there are two tests")
   expect first.contains(">+20.0% in builds 10-12<") and first.contains(">group 1 with 1 other<")
   expect first.contains(">-25.0% in build 22<") and not first.contains("machine change")
@@ -110,27 +104,30 @@ test "each shift's flag has its size, its suspects, its group and any machine ch
 test "every result is drawn, and a wild one doesn't flatten the chart" {
   var speeds = noisy(steady([(40, 100.0)]), 1.0, 1)
   speeds[7] = 5000.0
-  source = source_of("tests-001.svg", drawn(rows("t", speeds) + "3,t,100.5\n"))
+  source = source_of("tests-001.svg", draw(report_of(rows("t", speeds) + "3,t,100.5\n")))
   plot = source.cut_text("class='card'").1 else panic("there's a card")
   expect plot.count("h0") + plot.count("a2.5") == 40
   expect source.contains("<title>build 7: 5000 ms</title>") and source.contains(">102<")
 }
 
 test "a name can't add markup" {
-  source = source_of("tests-001.svg", drawn("1,<script>&\u{1},5\n"))
+  source = source_of("tests-001.svg", draw(report_of("1,<script>&\u{1},5\n")))
   expect source.contains("&lt;script&gt;&amp;\u{fffd}") and not source.contains("<script")
 }
 
 test "the overview lists each group, and says when there's none" {
-  source = source_of("overview-001.svg", drawn(rows("b", steady([(11, 100.0), (21, 110.0)]))))
+  source = source_of(
+    "overview-001.svg",
+    draw(report_of(rows("b", steady([(11, 100.0), (21, 110.0)])), machines: new_disk)),
+  )
   expect source.contains(">Group 1: build 11<") and source.contains(">+10.0%<")
   expect source.contains(">build 11, 100.0 to 110.0 ms, machine change: new disk<")
-  expect drawn("") is [only] and only.source.contains("No lasting shifts were found")
+  expect draw(report_of("")) is [only] and only.source.contains("No lasting shifts were found")
 }
 
 test "every link leads to a page, and to a place on it" {
   results = List.filled_by(25, at => rows("t{at}", steady([(10 + at, 100.0), (10, 120.0)])))
-  pages = drawn(results.join(""))
+  pages = draw(report_of(results.join("")))
   expect pages.size == 2 + 4
   for page in pages {
     for link in page.source.split_text("href='./").list()[1..] {
@@ -164,10 +161,12 @@ test "any history can be charted" (stays: List<(Ms, Ms, Length, Bool)>, is_at_th
     results.add("{if is_at_the_end { Int.max_value() - at } else { at }},t,{cell.text}\n")
   }
 
-  var pages = drawn(results)
+  var pages = draw(report_of(results))
   measured = List.filled_by(cells.size, at => at).filter(at => cells[at] is not :gap)
   if measured.get(measured.size / 2) is some(middle) {
-    pages.append(drawn(results, if is_at_the_end { Int.max_value() - middle } else { middle }))
+    pages.append(
+      draw(report_of(results, since: if is_at_the_end { Int.max_value() - middle } else { middle }))
+    )
   }
 
   for page in pages {
@@ -189,7 +188,7 @@ fn band_heights(source: Str) -> List<List<F64>> {
 
 test "a noisier level is drawn with a wider band, and none of its results is off the scale" {
   speeds = noisy(steady([(40, 120.0)]), 0.5, 1) + noisy(steady([(10, 180.0)]), 7.0, 2)
-  source = source_of("tests-001.svg", drawn(rows("t", speeds)))
+  source = source_of("tests-001.svg", draw(report_of(rows("t", speeds))))
   expect source.contains("now steady at") and not source.contains("<title>build 4")
   expect band_heights(source) is [[quiet], [wide]] and wide > 5.0 * quiet
 }
@@ -197,7 +196,8 @@ test "a noisier level is drawn with a wider band, and none of its results is off
 test "each speed of a test that flips has its own band" {
   (fast, slow) = (noisy(steady([(60, 120.0)]), 0.5, 1), noisy(steady([(60, 180.0)]), 4.0, 2))
   speeds = List.filled_by(60, at => if at % 6 < 3 { fast[at] } else { slow[at] })
-  expect band_heights(source_of("tests-001.svg", drawn(rows("t", speeds)))) is [[quiet], [wide]]
+  expect band_heights(source_of("tests-001.svg", draw(report_of(rows("t", speeds)))))
+      is [[quiet], [wide]]
     and wide > 4.0 * quiet
 }
 
@@ -218,8 +218,7 @@ test "the summary lists a test as flipping exactly when its chart's heading says
     rows("t/{at}", if rng.chance(0.2) { jumbled(rng.below(1 << 32)) } else { on_and_off(edit rng) })
   })
 
-  histories = history.read("build,test,ms\n{results.join("")}")
-  report = Report.new(histories.map(each => analysis.analyze(each)))
+  report = report_of(results.join(""))
 
   // A heading is two labels: the rank and name, and then the status.
   labels = labels_of("tests", draw(report))
@@ -236,12 +235,6 @@ test "the summary lists a test as flipping exactly when its chart's heading says
   if section is some(rest) { expect rest.cut_text("\nTests with").0 == listed }
 }
 
-fn triaged(results: Str, known_rows: Str, changes: Str = "") -> Report {
-  recorded = machine.read("build,change,tests\n{changes}")
-  found = history.read("build,test,ms\n{results}").map(each => analysis.analyze(each, recorded))
-  Report.new(found, known.read("build,note,tests\n{known_rows}"))
-}
-
 fn is_mark(label: Str) -> Bool {
   label == "new" or label.starts_with("known: ") or label.starts_with("recovered in ")
 }
@@ -249,7 +242,7 @@ fn is_mark(label: Str) -> Bool {
 test "a chart's labels have their marks, and only a long note is shortened" {
   results = rows("t", steady([(10, 100.0), (10, 150.0), (10, 100.0), (10, 120.0)]))
   note = "<start> {"and so on ".repeat(50)}end"
-  pages = draw(triaged(results, "10,{note},\n"))
+  pages = draw(report_of(results, "10,{note},\n"))
   expect labels_of("tests", pages).filter(is_mark) is [last, first]
     and last == "new"
     and first.starts_with("known: &lt;start&gt; and so on")
@@ -308,7 +301,7 @@ fn any_triaged(edit rng: random.Rng) -> Report {
     "{first}-{first + rng.below(12)},bug {rng.below(3)},{one_of(["", "t/[0-3]"], edit rng)}\n"
   })
 
-  triaged(
+  report_of(
     results.join(""),
     known_rows.join(""),
     "{rng.below(60)},disk,\n{rng.below(60)},rack,t/1\n",
@@ -360,7 +353,7 @@ fn height_of(label_start: Str, source: Str) -> F64 {
 test "a row's marks get a line of their own if they don't fit beside its details" {
   results = rows("t", steady([(10, 100.0), (10, 150.0), (10, 100.0)]))
   (change, drop) = each(("disk", 0.0), ("a much larger disk, ".repeat(9), 22.0))
-  report = triaged(results, "10,bug 12,\n", "10,\"{change}\",\n")
+  report = report_of(results, "10,bug 12,\n", "10,\"{change}\",\n")
   source = source_of("overview-001.svg", draw(report))
   expect source.contains(">known: bug 12, recovered in build 20</text>")
   expect height_of("known: ", source) == height_of("build 10, ", source) + drop
@@ -372,7 +365,7 @@ test "the first overview page opens with the twenty largest new slowdowns, and c
     rows("t/{at}", steady([(10 + at, 100.0), (10, 190.0 - F64(at))]))
   })
 
-  pages = draw(triaged(results.join(""), "10,bug 12,\n"))
+  pages = draw(report_of(results.join(""), "10,bug 12,\n"))
   card = source_of("overview-001.svg", pages).split_text("class='card'").get(1)
     else panic("there's a card")
   var expected: List<Text> = ["New slowdowns: {count}"]
@@ -394,9 +387,9 @@ test "the first overview page opens with the twenty largest new slowdowns, and c
 
 test "the overview says if no slowdown is new, but only with a known file" {
   results = rows("t", steady([(10, 100.0), (10, 150.0)]))
-  expect source_of("overview-001.svg", draw(triaged(results, "10,bug 12,\n")))
+  expect source_of("overview-001.svg", draw(report_of(results, "10,bug 12,\n")))
     .contains(">No new slowdowns<")
-  expect drawn(results).all(page => not page.source.contains("new"))
+  expect draw(report_of(results)).all(page => not page.source.contains("new"))
 }
 
 test "a watched test's heading gives its remarks, and says that it flips but not that it's steady" {
@@ -406,13 +399,14 @@ test "a watched test's heading gives its remarks, and says that it flips but not
     rows("t/c", with_flips(steady([(30, 100.0)]), 1.3, 1.0, 0)),
     rows("t/d", steady([(42, 100.0)])),
   ].join("")
-  expect labels_of("tests", draw(triaged(results, ""))).filter(label => label.ends_with(" ms")) == [
-    "slow since build 40; was at 150.0 ms",
-    "no result since build 29; flips between two speeds, 100.0/130.0 ms",
-    "slow since build 20, no result since build 21; was at 100.0 ms",
-    "steady at 100.0 ms",
-  ]
-  expect drawn(results).all(page => not page.source.contains("since"))
+  expect labels_of("tests", draw(report_of(results, ""))).filter(label => label.ends_with(" ms"))
+    == [
+      "slow since build 40; was at 150.0 ms",
+      "no result since build 29; flips between two speeds, 100.0/130.0 ms",
+      "slow since build 20, no result since build 21; was at 100.0 ms",
+      "steady at 100.0 ms",
+    ]
+  expect draw(report_of(results)).all(page => not page.source.contains("since"))
 }
 
 // Returns each test's card, in order.
@@ -462,24 +456,28 @@ fn edges_of(class: Str, card: Str) -> List<(F64, F64)> {
 test "a chart since a build is that of the recent results alone, if they have the same levels" {
   recent = steady([(10, 100.0), (1, 900.0), (10, 100.0), (10, 110.0)])
   earlier = steady([(20, 5.0), (1, 900.0), (140, 5.0), (19, 100.0)])
-  expect charts_of(drawn(rows("b", earlier + recent), 180))
-    == charts_of(drawn(rows("b", steady([(180, 0.0)]) + recent)))
+  expect charts_of(draw(report_of(rows("b", earlier + recent), machines: new_disk, since: 180)))
+    == charts_of(draw(report_of(rows("b", steady([(180, 0.0)]) + recent), machines: new_disk)))
 }
 
 test "the charts start at the earliest result if that's later than --since" {
   results = rows("b", steady([(5, 0.0), (10, 100.0), (10, 150.0)]))
-  expect charts_of(drawn(results, each(0, 5))) == charts_of(drawn(results))
+  expect charts_of(draw(report_of(results, machines: new_disk, since: each(0, 5))))
+    == charts_of(draw(report_of(results, machines: new_disk)))
 }
 
 test "a chart's scale leaves out a level's earlier noise" {
   speeds = noisy(steady([(60, 100.0)]), 5.0, 1) + noisy(steady([(100, 100.0)]), 0.3, 2)
-  expect band_heights(source_of("tests-001.svg", drawn(rows("t", speeds), 130))) is [heights]
+  expect band_heights(source_of("tests-001.svg", draw(report_of(rows("t", speeds), since: 130))))
+      is [heights]
     and heights.all(height => height > 90.0)
 }
 
 // The eight builds from 12 through 19 have 133 pixels each, from 96 to 1160.
 test "the chart and the timeline start at --since, even in the gap of a suspect range" {
-  pages = drawn(rows("b", steady([(10, 100.0), (3, 0.0), (7, 150.0)])), 12)
+  pages = draw(
+    report_of(rows("b", steady([(10, 100.0), (3, 0.0), (7, 150.0)])), machines: new_disk, since: 12)
+  )
   [chart] = charts_of(pages) else panic("there's one test")
   expect chart.contains(">+50.0% in builds 10-13<") and chart.contains(">machine change: new disk<")
   expect not chart.contains("build 11: new disk")
@@ -501,7 +499,11 @@ fn expect_inside_charts(seed: Int) {
   var rng = random.new(seed)
   speeds = [jumbled(rng.below(1 << 32)), interrupted(on_and_off(edit rng), edit rng)]
   since = Build(rng.below(speeds[1].size))
-  for chart in charts_of(drawn(rows("a", speeds[0], 9) + rows("b", speeds[1]), since)) {
+  for chart in charts_of(
+    draw(
+      report_of(rows("a", speeds[0], 9) + rows("b", speeds[1]), machines: new_disk, since: since)
+    )
+  ) {
     own = speeds[if chart.contains("<title>a<") { 0 } else { 1 }]
     dots = results_on(chart)
     expect dots.size == own[min(since, own.size)..].count(ms => ms > 0.0)
@@ -521,7 +523,7 @@ test "a test whose level ends before --since keeps its chart, but isn't called s
     rows("t/c", with_flips(steady([(20, 100.0)]), 1.3, 1.0, 0)),
     rows("t/d", steady([(10, 100.0), (11, 150.0)])),
   ]
-  pages = drawn(results.join(""), 20)
+  pages = draw(report_of(results.join(""), since: 20))
   expect labels_of("tests", pages).filter(label => label.ends_with(" ms")) == [
     "flips between two speeds, 100.0/130.0 ms",
     "was at 100.0 ms",

@@ -1,11 +1,10 @@
-import ./history
+import ./outcomes { report_of }
 import ./samples { rows, steady, with_flips }
 
 fn stepped(name: Str, speeds: [F64]) -> Text { rows(name, steady(speeds.map(ms => (20, ms)))) }
 
 test "slowdowns come first by ratio, then speedups, flipping tests and the rest" {
-  csv = [
-    "build,test,ms\n",
+  results = [
     stepped("a steady", [100.0]),
     rows("b flips", with_flips(steady([(40, 100.0)]), 1.3, 1.0, 0)),
     stepped("c -5%", [100.0, 95.0]),
@@ -15,7 +14,7 @@ test "slowdowns come first by ratio, then speedups, flipping tests and the rest"
     stepped("g +30%", [1.0, 1.3]),
     stepped("h +30%", [1.0, 1.3]),
   ].join("")
-  report = Report.new(history.read(csv).map(each => analysis.analyze(each)))
+  report = report_of(results)
   expect report.tests.map(each => each.history.name.first_bytes(1)).join("") == "ghfedcba"
   expect "{report.groups.map(each => each.members.map(member => member.rank))}"
     == "[[0, 1, 3, 2, 4, 5], [2]]"
@@ -23,12 +22,11 @@ test "slowdowns come first by ratio, then speedups, flipping tests and the rest"
 
 test "a test that stopped flipping before the report starts is ranked with the steady ones" {
   flipping = with_flips(steady([(40, 100.0)]), 1.3, 1.0, 0)
-  csv = [
-    "build,test,ms\n",
+  results = [
     rows("a steady", steady([(80, 100.0)])),
     rows("b stopped", flipping + steady([(60, 100.0)])),
     rows("c flips", flipping + flipping),
   ].join("")
-  report = Report.new(history.read(csv).map(each => analysis.analyze(each)), since: 60)
+  report = report_of(results, since: 60)
   expect report.tests.map(each => each.history.name.first_bytes(1)).join("") == "cab"
 }

@@ -1,13 +1,10 @@
 import random
 import ./analysis { Analysis, analyze }
+import ./outcomes { suspects }
 import ./samples { history_of, noisy, one_of, steady, wobbly, written }
 import ./times
 
 fn quiet(count: Int, seed: Int) -> List<F64> { noisy(steady([(count, 120.0)]), 0.3, seed) }
-
-fn ranges(found: Analysis) -> List<(Int, Int)> {
-  found.shifts.map(shift => (Int(shift.suspects.first), Int(shift.suspects.last)))
-}
 
 // Draws results that are all clear of 120 ms on one side, and within a factor of two.
 fn draw_row(count: Int, edit rng: random.Rng) -> List<F64> {
@@ -66,7 +63,7 @@ fn Placed.stray_count(self) -> Int {
 
 fn Placed.has_exact_edges(self) -> Bool {
   [Int(@first), Int(@end)].all(edge => {
-    edge == 0 or edge == @found.samples.size or ranges(@found).has((edge, edge))
+    edge == 0 or edge == @found.samples.size or suspects(@found).has((edge, edge))
   })
 }
 
@@ -131,7 +128,7 @@ const widest_row = [125.0, 250.0, 161.0, 205.0, 140.0, 232.0, 183.0, 150.0]
 
 test "a row is a level at its geometric mean, with a band as wide as its scatter" {
   found = analyze(history_of(quiet(40, 1) + widest_row + quiet(40, 2)))
-  expect ranges(found) == [(40, 40), (48, 48)]
+  expect suspects(found) == [(40, 40), (48, 48)]
   members = found.levels[1].members(found.samples)
   mean = (widest_row.sum(ms => ms.ln()) / 8.0).exp()
   expect times.value_of(found.levels[1].fast).is_near(mean, 0.001)
@@ -140,12 +137,12 @@ test "a row is a level at its geometric mean, with a band as wide as its scatter
 
 test "a row is found after a few quiet builds, whose noise it swamps" {
   size = each(5, 10, 20)
-  expect ranges(analyze(history_of(quiet(size, 3) + widest_row + widest_row))) == [(size, size)]
+  expect suspects(analyze(history_of(quiet(size, 3) + widest_row + widest_row))) == [(size, size)]
 }
 
 test "a row is found after three quiet builds that were taken for its strays" {
   speeds = [119.7, 119.4, 120.2, 219.5, 217.5, 234.5, 200.6, 212.4, 139.0, 170.1, 170.2]
-  expect ranges(analyze(history_of(speeds))) == [(3, 3)]
+  expect suspects(analyze(history_of(speeds))) == [(3, 3)]
 }
 
 test "a row isn't taken for flips with the few quiet builds before it" {
@@ -153,7 +150,7 @@ test "a row isn't taken for flips with the few quiet builds before it" {
     119.8 119.9 119.9 119.7 120.2 212.0 140.2 244.2 229.0 134.7 196.1 145.4 178.2 225.4 139.2
     145.3 131.5
     """
-  expect ranges(analyze(history_of(written(times)))) == [(5, 5)]
+  expect suspects(analyze(history_of(written(times)))) == [(5, 5)]
 }
 
 test "a wide row is nearly always a shift beside only a few quiet builds" {
@@ -170,7 +167,7 @@ test "a wide row is nearly always a shift beside only a few quiet builds" {
 }
 
 test "a wild result beside a row is at neither level" {
-  expect ranges(analyze(history_of(quiet(40, 1) + [900.0] + widest_row))) == [(40, 41)]
+  expect suspects(analyze(history_of(quiet(40, 1) + [900.0] + widest_row))) == [(40, 41)]
 }
 
 test "a wild result doesn't cut a noisy level off from its first results, or its last" {
@@ -183,14 +180,14 @@ test "a wild result doesn't cut a noisy level off from its first results, or its
     207.49 190.16 183.08 177.12 193.02 197.08 17.74 184.47 193.23 188.61 197.22 201.42 196.08
     184.06 183.86 179.00
     """
-  expect ranges(analyze(history_of(written(times)))) == [(44, 44)]
-  expect ranges(analyze(history_of(written(times).reversed()))) == [(37, 37)]
+  expect suspects(analyze(history_of(written(times)))) == [(44, 44)]
+  expect suspects(analyze(history_of(written(times).reversed()))) == [(37, 37)]
 }
 
 test "a row is found after a test that flips" {
   flipped = noisy(samples.with_flips(steady([(80, 80.0)]), 1.3, 0.5, 1), 0.3, 1)
   found = analyze(history_of(flipped + widest_row))
-  expect ranges(found) == [(80, 80)] and not found.levels[1].flips()
+  expect suspects(found) == [(80, 80)] and not found.levels[1].flips()
 }
 
 test "a row is found after a test that was drifting" {
@@ -199,7 +196,7 @@ test "a row is found after a test that was drifting" {
     155.6 161.6 164.5 170.7 174.3 180.3 186.9 192.3 196.8 203.0 209.4 214.8 222.5 230.3 234.7
     360.6 506.9 476.9 636.3 473.9 481.8 471.8 418.4
     """
-  expect ranges(analyze(history_of(written(times)))).has((30, 30))
+  expect suspects(analyze(history_of(written(times)))).has((30, 30))
 }
 
 test "a doubling or halving is nearly always found, whatever drift is beside it" {
@@ -335,7 +332,7 @@ test "a result is wild from exactly 20% away, and five times the spread" {
 
 test "a wild result that starts a row isn't taken for the last of the quiet builds" {
   row = [126.8, 238.3, 238.7, 227.0, 239.4, 243.6, 231.2, 245.7]
-  expect ranges(analyze(history_of(quiet(40, 1) + row))) == [(40, 41)]
+  expect suspects(analyze(history_of(quiet(40, 1) + row))) == [(40, 41)]
 }
 
 fn expect_wild_edge_at_no_level(seed: u32) {
@@ -348,7 +345,7 @@ fn expect_wild_edge_at_no_level(seed: u32) {
   build = row.first + wild
   expect row.levels_with([row.found.samples[build]]).is_empty()
   if wild == 0 and row.first > 0 {
-    expect ranges(row.found).any(((first, last)) => first <= build < last)
+    expect suspects(row.found).any(((first, last)) => first <= build < last)
   }
 }
 
@@ -373,7 +370,7 @@ test "a row's wild result isn't a second speed in a test that flips nowhere else
 test "a row is a level though its wild result lands on the next one" {
   row = [131.4, 131.9, 136.2, 124.2, 239.0, 135.5, 129.4, 137.5]
   later = noisy(steady([(30, 239.0)]), 0.3, 2)
-  expect ranges(analyze(history_of(quiet(40, 1) + row + later))) == [(40, 40), (48, 48)]
+  expect suspects(analyze(history_of(quiet(40, 1) + row + later))) == [(40, 40), (48, 48)]
 }
 
 test "a row of eight keeps its seven results, whichever neighbor its wild one lands on" {

@@ -7,6 +7,24 @@ pub fn steady(levels: [(Int, F64)]) -> List<F64> {
   levels.flat_map(((count, ms)) => List.filled(count, ms))
 }
 
+// Returns stays of these lengths, which alternate between two speeds.
+pub fn alternating(lengths: [Int], first: F64, second: F64) -> List<F64> {
+  steady(
+    List.filled_by(lengths.size, at => (lengths[at], if at % 2 == 0 { first } else { second }))
+  )
+}
+
+// Returns `count` stays that alternate between 120 and 180 ms, each of a length in that range.
+pub fn random_stays(count: Int, shortest: Int, longest: Int, seed: Int) -> List<F64> {
+  var rng = random.stream(seed, 3)
+  alternating(List.filled_by(count, _ => rng.between(shortest, longest)), 120.0, 180.0)
+}
+
+// Returns 120 results that flip, of which three in four are fast.
+pub fn every_fourth_slow(fast: F64, slow: F64) -> List<F64> {
+  List.filled_by(120, at => if at % 4 == 2 { slow } else { fast })
+}
+
 // Adds normal noise, whose standard deviation is `percent`.
 pub fn noisy(speeds: [F64], percent: F64, seed: Int) -> List<F64> {
   var rng = random.new(seed)
@@ -48,6 +66,8 @@ pub fn with_flips(speeds: [F64], ratio: F64, chance: F64, seed: Int) -> List<F64
   })
 }
 
+pub const header = "build,test,ms\n"
+
 // Returns a row for each speed, whose build is its index. A speed of 0 is a gap.
 pub fn rows(name: Str, speeds: [F64], places: Int = 3) -> Text {
   var text = ""
@@ -56,9 +76,7 @@ pub fn rows(name: Str, speeds: [F64], places: Int = 3) -> Text {
 }
 
 pub fn history_of(speeds: [F64], places: Int = 3) -> History {
-  histories = history.read("build,test,ms\n{rows("t", speeds, places)}") catch e {
-    panic("{e.problem}")
-  }
+  histories = history.read(header + rows("t", speeds, places)) catch e { panic("{e.problem}") }
 
   histories[0]
 }

@@ -1,6 +1,7 @@
 import random
 import ./analysis { analyze }
-import ./samples { history_of, interrupted, noisy, one_of, steady, wobbly }
+import ./outcomes { suspects }
+import ./samples { every_fourth_slow, history_of, interrupted, noisy, one_of, steady, wobbly }
 import ./times
 import ./words
 
@@ -8,16 +9,11 @@ fn sizes(speeds: [F64]) -> List<Text> {
   analyze(history_of(speeds)).shifts.map(found => words.change(found.change))
 }
 
-// Three results in four are fast.
-fn flipping(fast: F64, slow: F64) -> List<F64> {
-  List.filled_by(120, at => if at % 4 == 2 { slow } else { fast })
-}
-
 expect sizes(steady([(20, 100.0), (20, 125.0), (20, 100.0)])) == ["+25.0%", "-20.0%"]
 
 // This is 1.1 to the power of 3/4, times 2 to the power of 1/4.
 test "each speed of a test that flips counts by how often the test is at it" {
-  expect sizes(flipping(100.0, 150.0) + flipping(110.0, 300.0)) == ["+27.7%"]
+  expect sizes(every_fourth_slow(100.0, 150.0) + every_fourth_slow(110.0, 300.0)) == ["+27.7%"]
 }
 
 fn geometric_mean(speeds: [F64]) -> F64 { (speeds.sum(ms => ms.ln()) / F64(speeds.size)).exp() }
@@ -59,58 +55,53 @@ test "wild results that are all alike hardly ever change a shift's sign or size"
 
 test "a test that really starts or stops flipping is reported so, among timeouts" {
   var rng = random.new(each(0..20))
-  starting = steady([(60, each(100.0, 115.0))]) + flipping(100.0, each(130.0, 300.0))
+  starting = steady([(60, each(100.0, 115.0))]) + every_fourth_slow(100.0, each(130.0, 300.0))
   speeds = with_timeouts(starting, 60_000.0, 15, edit rng)
   (ordered, said) = each((copy speeds, "starts flipping"), (speeds.reversed(), "stops flipping"))
   expect analyze(history_of(ordered)).shifts is [only] and words.flip_change(only) == said
 }
 
-test "if one of two speeds shifts, the suspects run from its last old result to its first new" {
-  var wrong = 0
-  for seed in 0..600 {
-    var rng = random.new(seed), three: List<F64> = [100.0, 130.0, one_of([169.0, 200.0], edit rng)]
-    rng.shuffle(edit three)
-    (kept, lost, gained) = (three[0], three[1], three[2])
-    (culprit, chance) = (rng.between(150, 250), one_of([0.2, 0.5], edit rng))
-    var speeds = List<F64>(), is_at_kept = true
-    for build in 0..400 {
-      if rng.chance(chance) { is_at_kept = not is_at_kept }
-      ms = if is_at_kept { kept } else if build < culprit { lost } else { gained }
-      speeds.push(if rng.chance(0.1) { 0.0 } else if rng.chance(0.02) { 900.0 } else { ms })
-    }
-
-    last_old = speeds.find_last_where(ms => ms == lost) else panic("it was at that speed")
-    first_new = speeds.find(gained) else panic("it's at that speed")
-    shifts = analyze(history_of(wobbly(speeds, one_of([0.0, 0.2], edit rng), edit rng))).shifts
-    ranges = shifts.map(found => (Int(found.suspects.first), Int(found.suspects.last)))
-    if ranges != [(last_old + 1, Int(first_new))] { wrong += 1 }
-  }
-
-  expect wrong == 0
-}
-
-test "if both speeds shift, the suspects run from the last result at either to the first at either" {
-  var rng = random.new(each(0..600))
-  later =
-    one_of([(110.0, 143.0), (200.0, 260.0), (50.0, 65.0), (80.0, 160.0), (115.0, 200.0)], edit rng)
+// Draws 400 builds that flip between one pair of speeds and then another, among gaps and strays.
+fn flips_that_shift(before: (F64, F64), after: (F64, F64), edit rng: random.Rng) -> List<F64> {
   (culprit, chance) = (rng.between(150, 250), one_of([0.2, 0.5], edit rng))
-  var speeds = List<F64>(), is_fast = true
+  var speeds = List<F64>(), is_at_first = true
   for at in 0..400 {
-    if rng.chance(chance) { is_fast = not is_fast }
-    (fast, slow) = if at < culprit { (100.0, 130.0) } else { later }
-    ms = if is_fast { fast } else { slow }
+    if rng.chance(chance) { is_at_first = not is_at_first }
+    (first, second) = if at < culprit { before } else { after }
+    ms = if is_at_first { first } else { second }
     speeds.push(if rng.chance(0.1) { 0.0 } else if rng.chance(0.02) { 900.0 } else { ms })
   }
 
-  last_old = speeds.find_last_where(ms => ms == 100.0 or ms == 130.0) else panic("it was there")
-  first_new = speeds.find_where(ms => ms == later.0 or ms == later.1) else panic("it's there")
-  shifts = analyze(history_of(wobbly(speeds, one_of([0.0, 0.2], edit rng), edit rng))).shifts
-  ranges = shifts.map(found => (Int(found.suspects.first), Int(found.suspects.last)))
-  expect ranges == [(last_old + 1, Int(first_new))]
+  speeds
+}
+
+// Expects one shift, from just after the last result at a lost speed to the first at a gained one.
+fn expect_exact_range(speeds: [F64], lost: [F64], gained: [F64], edit rng: random.Rng) {
+  last_old = speeds.find_last_where(ms => lost.has(ms)) else panic("it was at that speed")
+  first_new = speeds.find_where(ms => gained.has(ms)) else panic("it's at that speed")
+  found = analyze(history_of(wobbly(speeds, one_of([0.0, 0.2], edit rng), edit rng)))
+  expect suspects(found) == [(last_old + 1, Int(first_new))]
+}
+
+test "if one of two speeds shifts, the suspects run from its last old result to its first new" {
+  var rng = random.new(each(0..600))
+  var three: List<F64> = [100.0, 130.0, one_of([169.0, 200.0], edit rng)]
+  rng.shuffle(edit three)
+  (kept, lost, gained) = (three[0], three[1], three[2])
+  speeds = flips_that_shift((kept, lost), (kept, gained), edit rng)
+  expect_exact_range(speeds, [lost], [gained], edit rng)
+}
+
+test "if both speeds shift, the suspects run from the last old result at either to the first new" {
+  var rng = random.new(each(0..600))
+  pairs = [(110.0, 143.0), (200.0, 260.0), (50.0, 65.0), (80.0, 160.0), (115.0, 200.0)]
+  (fast, slow) = one_of(pairs, edit rng)
+  speeds = flips_that_shift((100.0, 130.0), (fast, slow), edit rng)
+  expect_exact_range(speeds, [100.0, 130.0], [fast, slow], edit rng)
 }
 
 test "a speed that moves less than its band is the one that was lost, if the other stays put" {
-  speeds = noisy(flipping(100.0, 150.0) + flipping(102.3, 150.0), 1.0, 1)
+  speeds = noisy(every_fourth_slow(100.0, 150.0) + every_fourth_slow(102.3, 150.0), 1.0, 1)
   expect analyze(history_of(speeds)).shifts is [only]
     and only.swap == Swap { lost: only.before.fast, gained: only.after.fast }
 }

@@ -1,11 +1,10 @@
-import ./history
+import ./outcomes { analyses_of }
 import ./samples { rows, steady }
 
 // Each speed lasts ten builds. Returns the name and build of each new slowdown.
 fn listed(tests: [(Str, List<F64>)]) -> Text {
   results = tests.map(((name, speeds)) => rows(name, steady(speeds.map(ms => (10, ms)))))
-  found = history.read("build,test,ms\n{results.join("")}").map(each => analysis.analyze(each))
-  reversed = found.reversed()
+  reversed = analyses_of(results.join("")).reversed()
   Triage.new(reversed, []).new_slowdowns
     .map(each => "{reversed[each.rank].history.name} {each.shift.suspects.first}")
     .join(", ")

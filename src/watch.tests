@@ -1,12 +1,12 @@
 import random
-import ./history
+import ./outcomes { analyses_of }
 import ./samples { one_of, rows, steady, with_flips }
 import ./words
 
 // Returns each test's remarks in words.
 fn remarks_on(tests: [List<F64>], start: Build = 0) -> List<Text> {
   results = List.filled_by(tests.size, at => rows("t{at}", tests[at]))
-  found = history.read("build,test,ms\n{results.join("")}").map(each => analysis.analyze(each))
+  found = analyses_of(results.join(""))
   remarks(found, start).map(each => words.remarks(each) else "")
 }
 
