@@ -1,31 +1,31 @@
 import random
 import ./outcomes { suspects }
-import ./samples { history_of, interrupted, noisy, one_of, steady, wobbly, written }
+import ./samples { build_at, history_of, interrupted, noisy, one_of, steady, wobbly, written }
 import ./times
 
-// Builds 0 to 19 take 100 ms, `middle` starts at build 20, and then 20 builds take 150 ms.
+// Builds 1 to 20 take 100 ms, `middle` starts at build 21, and then 20 builds take 150 ms.
 fn around(middle: [F64]) -> List<(Int, Int)> {
   suspects(analyze(history_of(steady([(20, 100.0)]) + middle + steady([(20, 150.0)]))))
 }
 
 test "with no gap, the only suspect is the first build at the new level" {
-  expect around([]) == [(20, 20)]
+  expect around([]) == [(21, 21)]
 }
 
-test "builds that weren't measured are suspects" { expect around([0.0, 0.0, 0.0]) == [(20, 23)] }
+test "builds that weren't measured are suspects" { expect around([0.0, 0.0, 0.0]) == [(21, 24)] }
 
 test "a result at neither level clears no build" {
-  expect around([each(900.0, 125.0, 1.0)]) == [(20, 21)]
-  expect around([0.0, 900.0, 0.0, 30.0]) == [(20, 24)]
+  expect around([each(900.0, 125.0, 1.0)]) == [(21, 22)]
+  expect around([0.0, 900.0, 0.0, 30.0]) == [(21, 25)]
 }
 
 test "a stray that lands on the new level doesn't move the range" {
-  expect around([150.0, 100.0, 100.0]) == [(23, 23)]
-  expect around([150.0, 100.0]) == [(22, 22)]
+  expect around([150.0, 100.0, 100.0]) == [(24, 24)]
+  expect around([150.0, 100.0]) == [(23, 23)]
 }
 
 test "a stray that lands on the old level doesn't move the range" {
-  expect around([150.0, 150.0, 100.0]) == [(20, 20)]
+  expect around([150.0, 150.0, 100.0]) == [(21, 21)]
 }
 
 test "results that are back at the old level after a wild burst clear the builds up to them" {
@@ -34,7 +34,7 @@ test "results that are back at the old level after a wild burst clear the builds
     244.65 435.49 396.70 137.92 137.12 135.81 134.96 63.44 63.60 63.77 63.64 45.31 63.65 45.32
     45.32 45.41 63.81 63.72 45.05 45.41 63.63
     """
-  expect suspects(analyze(history_of(written(times)))) == [(20, 20)]
+  expect suspects(analyze(history_of(written(times)))) == [(21, 21)]
 }
 
 test "a result between two levels doesn't end the old one if more of its own follow" {
@@ -46,15 +46,15 @@ test "a result between two levels doesn't end the old one if more of its own fol
     115.83 114.29 112.04 111.76 113.55 112.74 113.71 113.42 114.13 113.13 111.84 113.66 114.40
     114.94 114.60 115.23 115.64 113.66
     """
-  expect suspects(analyze(history_of(written(times)))) == [(27, 27), (35, 35)]
+  expect suspects(analyze(history_of(written(times)))) == [(28, 28), (36, 36)]
 }
 
 // The model knows which results it spoiled, and works out the range from SPEC.md's words.
 test "a planted shift is found with its exact range, among gaps and strays" (seed: u32) {
   var rng = random.new(seed), speeds = List<F64>(), last_old = 0, first_new = Int.max_value()
-  culprit = rng.between(40, 160)
+  culprit = rng.between(41, 161)
   new_ms = if rng.chance(0.5) { 125.0 } else { 80.0 }
-  for build in 0..200 {
+  for build in 1..=200 {
     if rng.chance(0.25) {
       speeds.push(0.0)
     } else if rng.chance(0.04) {
@@ -81,32 +81,32 @@ test "a lasting slowdown of any size and noise is found, among gaps and wild res
   first_new = speeds.find(after[0]) else panic("no result is lost")
   worst = analyze(history_of(speeds)).shifts.max_by(each => each.change)
   expect worst is some(found)
-    and found.suspects.has(first_new)
+    and found.suspects.has(build_at(first_new))
     and (times.value_of(found.change) / ratio).is_near(1.0, (old_percent + new_percent) / 100.0)
 }
 
 test "a clear shift's range includes the build that caused it" {
   expect suspects(
     analyze(history_of(noisy(steady([(100, 100.0), (100, 115.0)]), 1.0, each(0..100))))
-  ) is [(first, last)] and first <= 100 <= last
+  ) is [(first, last)] and first <= 101 <= last
 }
 
 test "two strays just before a shift aren't taken for noise, and so for the new level" {
   seed = each(0..30)
   before = noisy(steady([(150, 75.0)]), 2.5, seed) + [149.7, 76.0, 132.8, 74.0]
   expect suspects(analyze(history_of(before + noisy(steady([(200, 87.0)]), 1.0, seed + 100))))
-    == [(154, 154)]
+    == [(155, 155)]
 }
 
 test "a shift is labeled with the machine changes in its range, and no others" {
   recorded = machine.read("""
     build,change,tests
-    19,too early,
-    20,at the start,
-    21,in the gap,t
-    21,for another test,u
-    22,at the end,
-    23,too late,
+    20,too early,
+    21,at the start,
+    22,in the gap,t
+    22,for another test,u
+    23,at the end,
+    24,too late,
     """)
   found = analyze(history_of(steady([(20, 100.0), (2, 0.0), (20, 150.0)])), recorded)
   expect found.coinciding(found.shifts[0]).map(change => change.note)

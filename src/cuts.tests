@@ -69,7 +69,7 @@ test "a level that's dropped to make room for a row leaves no hole" {
     204.40 202.57 203.56 202.43 202.72 203.21
     """
   expect_covered_with_tight_ranges(written(times))
-  expect analyze(history_of(written(times))).shifts is [only] and only.suspects.last == 18
+  expect analyze(history_of(written(times))).shifts is [only] and only.suspects.last == 19
 }
 
 test "a level that loses all of its results to a noisy spell leaves no hole" {

@@ -2,8 +2,8 @@ import random
 import ./analysis { analyze }
 import ./outcomes { analyze_with_noise, flip_pattern, is_about }
 import ./samples {
-  alternating, every_fourth_slow, random_stays, history_of, interrupted, noisy, one_of, steady,
-  with_flips, wobbly,
+  build_at, alternating, every_fourth_slow, random_stays, history_of, interrupted, noisy, one_of,
+  steady, with_flips, wobbly,
 }
 
 fn flipping(levels: [(Int, F64)], chance: F64, seed: Int) -> List<F64> {
@@ -21,7 +21,7 @@ test "a shift of both speeds is found among the flips" {
   found =
     analyze_with_noise(flipping([(150, 100.0), (150, 110.0)], each(0.2, 0.5, 1.0), seed), seed)
   expect flip_pattern(found) == [true, true]
-  expect found.shifts[0].suspects.has(150) and is_about(found.shifts[0].change, 1.1)
+  expect found.shifts[0].suspects.has(151) and is_about(found.shifts[0].change, 1.1)
 }
 
 test "a recent slowdown of both speeds isn't a speedup" {
@@ -105,7 +105,7 @@ test "a slowdown that lasts isn't hidden by three reverts on the way" {
   reverts = alternating([10; 6], 130.0, 100.0)
   found = analyze(history_of(steady([(200, 100.0)]) + reverts + steady([(200, 130.0)])))
   expect flip_pattern(found) == List.filled(8, false)
-  expect found.shifts[6].suspects.first == 260 and is_about(found.shifts[6].change, 1.3)
+  expect found.shifts[6].suspects.first == 261 and is_about(found.shifts[6].change, 1.3)
 }
 
 test "a test starts flipping and stops, between two long stays that its flips outlast" {
@@ -234,7 +234,7 @@ test "a shift is found among flips with a noisier speed" {
   (before, after) = (random_stays(40, 1, 6, seed), random_stays(40, 1, 6, seed + 100))
   later = unevenly(after, 0.5, 2.0, seed + 100).map(ms => 1.2 * ms)
   found = analyze(history_of(unevenly(before, 0.5, 2.0, seed) + later))
-  expect flip_pattern(found) == [true, true] and found.shifts[0].suspects.has(before.size)
+  expect flip_pattern(found) == [true, true] and found.shifts[0].suspects.has(build_at(before.size))
 }
 
 // Rule 17 in NOTES.md, for stays of these lengths. The last isn't finished.

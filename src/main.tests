@@ -1,6 +1,6 @@
 // These tests run the real main on a simulated machine.
 import server/scenarios { CommandResult, read_file, run_command, write_file }
-import ./samples { rows, steady, with_flips }
+import ./samples { lines_of, steady, with_flips }
 
 fn with_results(results: Str, scene: fn()) {
   scenarios.run(main, autostart: false, () => {
@@ -13,22 +13,22 @@ test "the summary lists each group of shifts, and the tests that flip or have to
     with scenarios {
   results = [
     "build,test,ms\n1,new\u{1b}[2J,5\n",
-    rows("parse", steady([(9, 50.0), (2, 0.0), (19, 60.0)])),
-    rows("sort", steady([(10, 8.0), (10, 6.0), (10, 9.0)])),
-    rows("splay", with_flips(steady([(30, 100.0)]), 1.3, 1.0, 0)),
+    lines_of("parse", steady([(9, 50.0), (2, 0.0), (19, 60.0)])),
+    lines_of("sort", steady([(10, 8.0), (10, 6.0), (10, 9.0)])),
+    lines_of("splay", with_flips(steady([(30, 100.0)]), 1.3, 1.0, 0)),
   ]
   with_results(results.join(""), () => {
-    write_file("machines.csv", "build,change,tests\n10,new kernel,p*\n")
+    write_file("machines.csv", "build,change,tests\n11,new kernel,p*\n")
     expect run_command("in.csv out --machines machines.csv") == CommandResult {
       stdout: """
         4 tests, 2 slowdowns, 1 speedup, 2 groups
 
-        Group 1: build 20
-          +50.0%  sort, build 20, 6.000 to 9.000 ms
+        Group 1: build 21
+          +50.0%  sort, build 21, 6.000 to 9.000 ms
 
-        Group 2: build 10
-          +20.0%  parse, builds 9-11, 50.00 to 60.00 ms, machine change: new kernel
-          -25.0%  sort, build 10, 8.000 to 6.000 ms
+        Group 2: build 11
+          +20.0%  parse, builds 10-12, 50.00 to 60.00 ms, machine change: new kernel
+          -25.0%  sort, build 11, 8.000 to 6.000 ms
 
         Tests that flip between two speeds:
           splay, 100.0/130.0 ms

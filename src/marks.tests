@@ -5,7 +5,7 @@ import ./machine
 import ./samples { history_of, one_of, steady }
 import ./words
 
-// Returns each shift's marks. Each speed lasts ten builds, so the shifts are at 10, 20 and so on.
+// Returns each shift's marks. Each speed lasts ten builds, so the shifts are at 11, 21 and so on.
 fn marked(speeds: [F64], rows: Str = "", changes: Str = "") -> List<Text> {
   history = history_of(steady(speeds.map(ms => (10, ms))), 6)
   marks_of_each(analyze(history, machine.read("build,change\n{changes}")), rows)
@@ -19,27 +19,27 @@ fn marks_of_each(found: Analysis, rows: Str) -> List<Text> {
 test "a slowdown that comes back exactly to its limit has recovered, and one just over hasn't" {
   (slow, limit) = each((1.5, 1.02), (1.1, 1.02), (1.08, 1.016), (1.05, 1.01), (1.02, 1.004))
   ms = 7.0 * F64(each(1..30))
-  expect marked([ms, ms * slow, ms * limit]) == ["recovered in build 20", ""]
+  expect marked([ms, ms * slow, ms * limit]) == ["recovered in build 21", ""]
   expect marked([ms, ms * slow, ms * (limit + 0.000_02)]) == ["new", ""]
 }
 
 test "a slowdown may recover in steps, and a later one is judged separately" {
-  expect marked([100.0, 150.0, 120.0, 90.0, 80.0]) == ["recovered in build 30", "", "", ""]
-  expect marked([100.0, 150.0, 200.0, 150.0]) == ["new", "recovered in build 30", ""]
-  expect marked([100.0, 150.0, 100.0, 150.0]) == ["recovered in build 20", "", "new"]
+  expect marked([100.0, 150.0, 120.0, 90.0, 80.0]) == ["recovered in build 31", "", "", ""]
+  expect marked([100.0, 150.0, 200.0, 150.0]) == ["new", "recovered in build 31", ""]
+  expect marked([100.0, 150.0, 100.0, 150.0]) == ["recovered in build 21", "", "new"]
 }
 
 test "an earlier speedup is no recovery" { expect marked([150.0, 100.0, 150.0]) == ["", "new"] }
 
 test "a machine change neither mends a slowdown nor hides its recovery" {
-  expect marked([100.0, 150.0, 90.0], changes: "20,faster\n") == ["new", ""]
-  expect marked([100.0, 150.0, 300.0, 200.0], changes: "20,slower\n")
-    == ["recovered in build 30", "", ""]
+  expect marked([100.0, 150.0, 90.0], changes: "21,faster\n") == ["new", ""]
+  expect marked([100.0, 150.0, 300.0, 200.0], changes: "21,slower\n")
+    == ["recovered in build 31", "", ""]
 }
 
 test "notes keep the file's order, each once, and a speedup gets none" {
-  rows = "5-25,b,\n10,a,t\n10,b,t*\n10,other test,u\n9,early,\n11,late,\n"
-  expect marked([100.0, 150.0, 100.0], rows) == ["known: b; a, recovered in build 20", ""]
+  rows = "6-26,b,\n11,a,t\n11,b,t*\n11,other test,u\n10,early,\n12,late,\n"
+  expect marked([100.0, 150.0, 100.0], rows) == ["known: b; a, recovered in build 21", ""]
 }
 
 expect allowance(log_of(1e300) - log_of(1e-300)) == allowance(log_of(1.5))

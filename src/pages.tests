@@ -1,17 +1,17 @@
 import random
 import ./outcomes { report_of }
-import ./samples { interrupted, jumbled, noisy, one_of, rows, steady, with_flips }
+import ./samples { build_at, interrupted, jumbled, noisy, one_of, lines_of, steady, with_flips }
 import ./sheet { Build }
 import ./summary
 
-const new_disk = "11,new disk,b\n"
+const new_disk = "12,new disk,b\n"
 
 fn source_of(name: Str, pages: [Page]) -> Text {
   pages.first_where(page => page.name == name)?.source else panic("there's no such page")
 }
 
 test "the pages have every test once, with the largest slowdown first" {
-  results = List.filled_by(9, at => rows("t{at}", steady([(10, 100.0), (10, 110.0 + F64(at))])))
+  results = List.filled_by(9, at => lines_of("t{at}", steady([(10, 100.0), (10, 110.0 + F64(at))])))
   pages = draw(report_of(results.join("")))
   expect pages.all(page => page_names.is_page_name(page.name))
   expect source_of("tests-001.svg", pages).count("class='name'") == 8
@@ -22,11 +22,11 @@ test "the pages have every test once, with the largest slowdown first" {
 // A test that gets `percent` slower at `build`.
 data Planted { name: Text, build: Int, percent: Int }
 
-fn Planted.rows(self) -> Text {
+fn Planted.lines(self) -> Text {
   // Milliseconds would rank these wrongly. Equal slowdowns have equal times, since each logarithm
   // is rounded to a millionth, which would otherwise break their tie.
   ms = F64(70 - @percent).powi(2)
-  rows(@name, steady([(@build, ms), (10, ms * F64(100 + @percent) / 100.0)]))
+  lines_of(@name, steady([(@build - 1, ms), (10, ms * F64(100 + @percent) / 100.0)]))
 }
 
 // Returns the groups, given the tests with the largest slowdown first.
@@ -49,10 +49,10 @@ fn labels_of(series: Str, pages: [Page]) -> List<Text> {
 test "the pages and the summary put any slowdowns in order" (seed: u32) {
   var rng = random.new(seed)
   planted = List.filled_by(rng.between(1, 45), at => {
-    Planted { name: "t/{at}", build: rng.between(10, 50), percent: rng.between(5, 60) }
+    Planted { name: "t/{at}", build: rng.between(11, 51), percent: rng.between(5, 60) }
   })
 
-  report = report_of(planted.map(each => each.rows()).join(""))
+  report = report_of(planted.map(each => each.lines()).join(""))
   pages = draw(report)
   ranked = planted.sorted_by(each => (-each.percent, each.name[..]))
   var charts = List<Text>(), cards = List<Text>(), lines = List<Text>()
@@ -90,24 +90,24 @@ fn names_a_finding(label: Str) -> Bool {
 }
 
 test "each shift's flag has its size, its suspects, its group and any machine change" {
-  a = rows("a", steady([(10, 100.0), (2, 0.0), (10, 120.0), (10, 90.0)]))
-  b = rows("b", steady([(11, 100.0), (21, 110.0)]))
+  a = lines_of("a", steady([(10, 100.0), (2, 0.0), (10, 120.0), (10, 90.0)]))
+  b = lines_of("b", steady([(11, 100.0), (21, 110.0)]))
   [_, first, second] = source_of("tests-001.svg", draw(report_of(a + b, machines: new_disk)))
       .split_text("class='name'")
       .list()
     else panic("there are two tests")
-  expect first.contains(">+20.0% in builds 10-12<") and first.contains(">group 1 with 1 other<")
-  expect first.contains(">-25.0% in build 22<") and not first.contains("machine change")
-  expect second.contains(">+10.0% in build 11<") and second.contains(">machine change: new disk<")
+  expect first.contains(">+20.0% in builds 11-13<") and first.contains(">group 1 with 1 other<")
+  expect first.contains(">-25.0% in build 23<") and not first.contains("machine change")
+  expect second.contains(">+10.0% in build 12<") and second.contains(">machine change: new disk<")
 }
 
 test "every result is drawn, and a wild one doesn't flatten the chart" {
   var speeds = noisy(steady([(40, 100.0)]), 1.0, 1)
   speeds[7] = 5000.0
-  source = source_of("tests-001.svg", draw(report_of(rows("t", speeds) + "3,t,100.5\n")))
+  source = source_of("tests-001.svg", draw(report_of(lines_of("t", speeds) + "4,t,100.5\n")))
   plot = source.cut_text("class='card'").1 else panic("there's a card")
   expect plot.count("h0") + plot.count("a2.5") == 40
-  expect source.contains("<title>build 7: 5000 ms</title>") and source.contains(">102<")
+  expect source.contains("<title>build 8: 5000 ms</title>") and source.contains(">102<")
 }
 
 test "a name can't add markup" {
@@ -118,15 +118,15 @@ test "a name can't add markup" {
 test "the overview lists each group, and says when there's none" {
   source = source_of(
     "overview-001.svg",
-    draw(report_of(rows("b", steady([(11, 100.0), (21, 110.0)])), machines: new_disk)),
+    draw(report_of(lines_of("b", steady([(11, 100.0), (21, 110.0)])), machines: new_disk)),
   )
-  expect source.contains(">Group 1: build 11<") and source.contains(">+10.0%<")
-  expect source.contains(">build 11, 100.0 to 110.0 ms, machine change: new disk<")
+  expect source.contains(">Group 1: build 12<") and source.contains(">+10.0%<")
+  expect source.contains(">build 12, 100.0 to 110.0 ms, machine change: new disk<")
   expect draw(report_of("")) is [only] and only.source.contains("No lasting shifts were found")
 }
 
 test "every link leads to a page, and to a place on it" {
-  results = List.filled_by(25, at => rows("t{at}", steady([(10 + at, 100.0), (10, 120.0)])))
+  results = List.filled_by(25, at => lines_of("t{at}", steady([(10 + at, 100.0), (10, 120.0)])))
   pages = draw(report_of(results.join("")))
   expect pages.size == 2 + 4
   for page in pages {
@@ -188,15 +188,15 @@ fn band_heights(source: Str) -> List<List<F64>> {
 
 test "a noisier level is drawn with a wider band, and none of its results is off the scale" {
   speeds = noisy(steady([(40, 120.0)]), 0.5, 1) + noisy(steady([(10, 180.0)]), 7.0, 2)
-  source = source_of("tests-001.svg", draw(report_of(rows("t", speeds))))
-  expect source.contains("now steady at") and not source.contains("<title>build 4")
+  source = source_of("tests-001.svg", draw(report_of(lines_of("t", speeds))))
+  expect source.contains("now steady at") and not source.contains("<title>build ")
   expect band_heights(source) is [[quiet], [wide]] and wide > 5.0 * quiet
 }
 
 test "each speed of a test that flips has its own band" {
   (fast, slow) = (noisy(steady([(60, 120.0)]), 0.5, 1), noisy(steady([(60, 180.0)]), 4.0, 2))
   speeds = List.filled_by(60, at => if at % 6 < 3 { fast[at] } else { slow[at] })
-  expect band_heights(source_of("tests-001.svg", draw(report_of(rows("t", speeds)))))
+  expect band_heights(source_of("tests-001.svg", draw(report_of(lines_of("t", speeds)))))
       is [[quiet], [wide]]
     and wide > 4.0 * quiet
 }
@@ -215,7 +215,10 @@ fn on_and_off(edit rng: random.Rng) -> List<F64> {
 test "the summary lists a test as flipping exactly when its chart's heading says so" (seed: u32) {
   var rng = random.new(seed)
   results = List.filled_by(rng.between(1, 4), at => {
-    rows("t/{at}", if rng.chance(0.2) { jumbled(rng.below(1 << 32)) } else { on_and_off(edit rng) })
+    lines_of(
+      "t/{at}",
+      if rng.chance(0.2) { jumbled(rng.below(1 << 32)) } else { on_and_off(edit rng) },
+    )
   })
 
   report = report_of(results.join(""))
@@ -240,13 +243,13 @@ fn is_mark(label: Str) -> Bool {
 }
 
 test "a chart's labels have their marks, and only a long note is shortened" {
-  results = rows("t", steady([(10, 100.0), (10, 150.0), (10, 100.0), (10, 120.0)]))
+  results = lines_of("t", steady([(10, 100.0), (10, 150.0), (10, 100.0), (10, 120.0)]))
   note = "<start> {"and so on ".repeat(50)}end"
-  pages = draw(report_of(results, "10,{note},\n"))
+  pages = draw(report_of(results, "11,{note},\n"))
   expect labels_of("tests", pages).filter(is_mark) is [last, first]
     and last == "new"
     and first.starts_with("known: &lt;start&gt; and so on")
-    and first.ends_with("on end, recovered in build 20")
+    and first.ends_with("on end, recovered in build 21")
     and first.size < 120
   expect source_of("tests-001.svg", pages).contains("and so on ".repeat(50))
 }
@@ -293,18 +296,18 @@ fn marks_on_rows(pages: [Page]) -> List<Text> {
 fn any_triaged(edit rng: random.Rng) -> Report {
   results = List.filled_by(rng.between(1, 8), at => {
     stays = List.filled_by(6, _ => (rng.between(8, 12), one_of([100.0, 101.0, 150.0], edit rng)))
-    rows("t/{at}", if rng.chance(0.3) { jumbled(rng.below(1 << 32)) } else { steady(stays) })
+    lines_of("t/{at}", if rng.chance(0.3) { jumbled(rng.below(1 << 32)) } else { steady(stays) })
   })
 
   known_rows = List.filled_by(rng.below(6), _ => {
-    first = rng.below(60)
+    first = build_at(rng.below(60))
     "{first}-{first + rng.below(12)},bug {rng.below(3)},{one_of(["", "t/[0-3]"], edit rng)}\n"
   })
 
   report_of(
     results.join(""),
     known_rows.join(""),
-    "{rng.below(60)},disk,\n{rng.below(60)},rack,t/1\n",
+    "{build_at(rng.below(60))},disk,\n{build_at(rng.below(60))},rack,t/1\n",
   )
 }
 
@@ -351,26 +354,26 @@ fn height_of(label_start: Str, source: Str) -> F64 {
 }
 
 test "a row's marks get a line of their own if they don't fit beside its details" {
-  results = rows("t", steady([(10, 100.0), (10, 150.0), (10, 100.0)]))
+  results = lines_of("t", steady([(10, 100.0), (10, 150.0), (10, 100.0)]))
   (change, drop) = each(("disk", 0.0), ("a much larger disk, ".repeat(9), 22.0))
-  report = report_of(results, "10,bug 12,\n", "10,\"{change}\",\n")
+  report = report_of(results, "11,bug 12,\n", "11,\"{change}\",\n")
   source = source_of("overview-001.svg", draw(report))
-  expect source.contains(">known: bug 12, recovered in build 20</text>")
-  expect height_of("known: ", source) == height_of("build 10, ", source) + drop
+  expect source.contains(">known: bug 12, recovered in build 21</text>")
+  expect height_of("known: ", source) == height_of("build 11, ", source) + drop
 }
 
 test "the first overview page opens with the twenty largest new slowdowns, and counts the rest" {
   count = each(1, 20, 21, 25)
   results = List.filled_by(count + 1, at => {
-    rows("t/{at}", steady([(10 + at, 100.0), (10, 190.0 - F64(at))]))
+    lines_of("t/{at}", steady([(10 + at, 100.0), (10, 190.0 - F64(at))]))
   })
 
-  pages = draw(report_of(results.join(""), "10,bug 12,\n"))
+  pages = draw(report_of(results.join(""), "11,bug 12,\n"))
   card = source_of("overview-001.svg", pages).split_text("class='card'").get(1)
     else panic("there's a card")
   var expected: List<Text> = ["New slowdowns: {count}"]
   for at in 1..=min(count, 20) {
-    details = "build {10 + at}, 100.0 to {190 - at}.0 ms, group {at + 1}"
+    details = "build {11 + at}, 100.0 to {190 - at}.0 ms, group {at + 1}"
     expected.append(["t/{at}", "+{90 - at}.0%", details, "new"])
     chart = "tests-00{at / 8 + 1}.svg"
     expect card.contains("href='./{chart}#test-{at + 1}'><title>t/{at}<")
@@ -386,24 +389,24 @@ test "the first overview page opens with the twenty largest new slowdowns, and c
 }
 
 test "the overview says if no slowdown is new, but only with a known file" {
-  results = rows("t", steady([(10, 100.0), (10, 150.0)]))
-  expect source_of("overview-001.svg", draw(report_of(results, "10,bug 12,\n")))
+  results = lines_of("t", steady([(10, 100.0), (10, 150.0)]))
+  expect source_of("overview-001.svg", draw(report_of(results, "11,bug 12,\n")))
     .contains(">No new slowdowns<")
   expect draw(report_of(results)).all(page => not page.source.contains("new"))
 }
 
 test "a watched test's heading gives its remarks, and says that it flips but not that it's steady" {
   results = [
-    rows("t/a", steady([(20, 100.0), (1, 200.0), (1, 260.0)])),
-    rows("t/b", steady([(20, 100.0), (20, 150.0), (1, 300.0), (1, 400.0)])),
-    rows("t/c", with_flips(steady([(30, 100.0)]), 1.3, 1.0, 0)),
-    rows("t/d", steady([(42, 100.0)])),
+    lines_of("t/a", steady([(20, 100.0), (1, 200.0), (1, 260.0)])),
+    lines_of("t/b", steady([(20, 100.0), (20, 150.0), (1, 300.0), (1, 400.0)])),
+    lines_of("t/c", with_flips(steady([(30, 100.0)]), 1.3, 1.0, 0)),
+    lines_of("t/d", steady([(42, 100.0)])),
   ].join("")
   expect labels_of("tests", draw(report_of(results, ""))).filter(label => label.ends_with(" ms"))
     == [
-      "slow since build 40; was at 150.0 ms",
-      "no result since build 29; flips between two speeds, 100.0/130.0 ms",
-      "slow since build 20, no result since build 21; was at 100.0 ms",
+      "slow since build 41; was at 150.0 ms",
+      "no result since build 30; flips between two speeds, 100.0/130.0 ms",
+      "slow since build 21, no result since build 22; was at 100.0 ms",
       "steady at 100.0 ms",
     ]
   expect draw(report_of(results)).all(page => not page.source.contains("since"))
@@ -456,31 +459,35 @@ fn edges_of(class: Str, card: Str) -> List<(F64, F64)> {
 test "a chart since a build is that of the recent results alone, if they have the same levels" {
   recent = steady([(10, 100.0), (1, 900.0), (10, 100.0), (10, 110.0)])
   earlier = steady([(20, 5.0), (1, 900.0), (140, 5.0), (19, 100.0)])
-  expect charts_of(draw(report_of(rows("b", earlier + recent), machines: new_disk, since: 180)))
-    == charts_of(draw(report_of(rows("b", steady([(180, 0.0)]) + recent), machines: new_disk)))
+  expect charts_of(draw(report_of(lines_of("b", earlier + recent), machines: new_disk, since: 181)))
+    == charts_of(draw(report_of(lines_of("b", steady([(180, 0.0)]) + recent), machines: new_disk)))
 }
 
 test "the charts start at the earliest result if that's later than --since" {
-  results = rows("b", steady([(5, 0.0), (10, 100.0), (10, 150.0)]))
-  expect charts_of(draw(report_of(results, machines: new_disk, since: each(0, 5))))
+  results = lines_of("b", steady([(5, 0.0), (10, 100.0), (10, 150.0)]))
+  expect charts_of(draw(report_of(results, machines: new_disk, since: each(0, 6))))
     == charts_of(draw(report_of(results, machines: new_disk)))
 }
 
 test "a chart's scale leaves out a level's earlier noise" {
   speeds = noisy(steady([(60, 100.0)]), 5.0, 1) + noisy(steady([(100, 100.0)]), 0.3, 2)
-  expect band_heights(source_of("tests-001.svg", draw(report_of(rows("t", speeds), since: 130))))
-      is [heights]
-    and heights.all(height => height > 90.0)
+  expect band_heights(
+    source_of("tests-001.svg", draw(report_of(lines_of("t", speeds), since: 131)))
+  ) is [heights] and heights.all(height => height > 90.0)
 }
 
-// The eight builds from 12 through 19 have 133 pixels each, from 96 to 1160.
+// The eight builds from 13 through 20 have 133 pixels each, from 96 to 1160.
 test "the chart and the timeline start at --since, even in the gap of a suspect range" {
   pages = draw(
-    report_of(rows("b", steady([(10, 100.0), (3, 0.0), (7, 150.0)])), machines: new_disk, since: 12)
+    report_of(
+      lines_of("b", steady([(10, 100.0), (3, 0.0), (7, 150.0)])),
+      machines: new_disk,
+      since: 13,
+    )
   )
   [chart] = charts_of(pages) else panic("there's one test")
-  expect chart.contains(">+50.0% in builds 10-13<") and chart.contains(">machine change: new disk<")
-  expect not chart.contains("build 11: new disk")
+  expect chart.contains(">+50.0% in builds 11-14<") and chart.contains(">machine change: new disk<")
+  expect not chart.contains("build 12: new disk")
   expect edges_of("wash", chart) == [(96.0, 362.0)]
   expect points_of("level dashed", chart) == [(96.0, 216.0), (229.0, 141.0)]
   expect points_of("level", chart) == [(229.0, 141.0), (1160.0, 141.0)]
@@ -498,15 +505,20 @@ test "a ring at the very top of the scale is centered on its chart" {
 fn expect_inside_charts(seed: Int) {
   var rng = random.new(seed)
   speeds = [jumbled(rng.below(1 << 32)), interrupted(on_and_off(edit rng), edit rng)]
-  since = Build(rng.below(speeds[1].size))
+  hidden = rng.below(speeds[1].size)
+  since = Build(build_at(hidden))
   for chart in charts_of(
     draw(
-      report_of(rows("a", speeds[0], 9) + rows("b", speeds[1]), machines: new_disk, since: since)
+      report_of(
+        lines_of("a", speeds[0], 9) + lines_of("b", speeds[1]),
+        machines: new_disk,
+        since: since,
+      )
     )
   ) {
     own = speeds[if chart.contains("<title>a<") { 0 } else { 1 }]
     dots = results_on(chart)
-    expect dots.size == own[min(since, own.size)..].count(ms => ms > 0.0)
+    expect dots.size == own[min(hidden, own.size)..].count(ms => ms > 0.0)
 
     bottom = number_in(chart.cut_text("height='").1?.cut('\'').0) - 32.0
     lines = ["band", "level", "level dashed"].flat_map(class => points_of(class, chart))
@@ -518,12 +530,12 @@ fn expect_inside_charts(seed: Int) {
 
 test "a test whose level ends before --since keeps its chart, but isn't called steady" {
   results = [
-    rows("t/a", steady([(20, 100.0)])),
-    rows("t/b", steady([(20, 100.0), (1, 300.0)])),
-    rows("t/c", with_flips(steady([(20, 100.0)]), 1.3, 1.0, 0)),
-    rows("t/d", steady([(10, 100.0), (11, 150.0)])),
+    lines_of("t/a", steady([(20, 100.0)])),
+    lines_of("t/b", steady([(20, 100.0), (1, 300.0)])),
+    lines_of("t/c", with_flips(steady([(20, 100.0)]), 1.3, 1.0, 0)),
+    lines_of("t/d", steady([(10, 100.0), (11, 150.0)])),
   ]
-  pages = draw(report_of(results.join(""), since: 20))
+  pages = draw(report_of(results.join(""), since: 21))
   expect labels_of("tests", pages).filter(label => label.ends_with(" ms")) == [
     "flips between two speeds, 100.0/130.0 ms",
     "was at 100.0 ms",

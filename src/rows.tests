@@ -1,7 +1,7 @@
 import random
 import ./analysis { Analysis, analyze }
 import ./outcomes { suspects }
-import ./samples { history_of, noisy, one_of, steady, wobbly, written }
+import ./samples { build_at, history_of, noisy, one_of, steady, wobbly, written }
 import ./times
 
 fn quiet(count: Int, seed: Int) -> List<F64> { noisy(steady([(count, 120.0)]), 0.3, seed) }
@@ -20,13 +20,13 @@ test "a clear row of any length and scatter is a shift each way, wherever it is"
   var rng = random.new(seed)
   row = draw_row(if rng.chance(0.5) { 8 } else { rng.between(9, 60) }, edit rng)
   var speeds = if has_before { quiet(rng.between(12, 80), seed) } else { [] }
-  first = speeds.size
+  first = build_at(speeds.size)
   for at, ms in row {
     if at > 0 and rng.chance(0.2) { speeds.push(0.0) }
     speeds.push(ms)
   }
 
-  end = speeds.size
+  end = build_at(speeds.size)
   if has_after { speeds.append(quiet(rng.between(12, 80), seed + 1_000)) }
   shifts = analyze(history_of(speeds)).shifts
   is_slower = row[0] > 120.0
@@ -39,7 +39,7 @@ test "a clear row of any length and scatter is a shift each way, wherever it is"
   }
 }
 
-// A row's analysis, and the builds that the row has.
+// A row's analysis, and the row's positions in the history.
 data Placed { found: Analysis, first: Size, end: Size }
 
 // Puts quiet builds before the row, after it or both. They wobble by up to `percent`.
@@ -58,12 +58,14 @@ fn placed(row: [F64], edit rng: random.Rng, percent: F64 = 0.2) -> Placed {
 
 fn Placed.stray_count(self) -> Int {
   members = @found.levels.flat_map(each => each.members(@found.samples))
-  @end - @first - members.count(member => @first <= member.build < @end)
+  @end - @first - members.count(member => build_at(@first) <= member.build < build_at(@end))
 }
 
 fn Placed.has_exact_edges(self) -> Bool {
   [Int(@first), Int(@end)].all(edge => {
-    edge == 0 or edge == @found.samples.size or suspects(@found).has((edge, edge))
+    edge == 0
+      or edge == @found.samples.size
+      or suspects(@found).has((build_at(edge), build_at(edge)))
   })
 }
 
@@ -128,7 +130,7 @@ const widest_row = [125.0, 250.0, 161.0, 205.0, 140.0, 232.0, 183.0, 150.0]
 
 test "a row is a level at its geometric mean, with a band as wide as its scatter" {
   found = analyze(history_of(quiet(40, 1) + widest_row + quiet(40, 2)))
-  expect suspects(found) == [(40, 40), (48, 48)]
+  expect suspects(found) == [(41, 41), (49, 49)]
   members = found.levels[1].members(found.samples)
   mean = (widest_row.sum(ms => ms.ln()) / 8.0).exp()
   expect times.value_of(found.levels[1].fast).is_near(mean, 0.001)
@@ -137,12 +139,13 @@ test "a row is a level at its geometric mean, with a band as wide as its scatter
 
 test "a row is found after a few quiet builds, whose noise it swamps" {
   size = each(5, 10, 20)
-  expect suspects(analyze(history_of(quiet(size, 3) + widest_row + widest_row))) == [(size, size)]
+  expect suspects(analyze(history_of(quiet(size, 3) + widest_row + widest_row)))
+    == [(size + 1, size + 1)]
 }
 
 test "a row is found after three quiet builds that were taken for its strays" {
   speeds = [119.7, 119.4, 120.2, 219.5, 217.5, 234.5, 200.6, 212.4, 139.0, 170.1, 170.2]
-  expect suspects(analyze(history_of(speeds))) == [(3, 3)]
+  expect suspects(analyze(history_of(speeds))) == [(4, 4)]
 }
 
 test "a row isn't taken for flips with the few quiet builds before it" {
@@ -150,7 +153,7 @@ test "a row isn't taken for flips with the few quiet builds before it" {
     119.8 119.9 119.9 119.7 120.2 212.0 140.2 244.2 229.0 134.7 196.1 145.4 178.2 225.4 139.2
     145.3 131.5
     """
-  expect suspects(analyze(history_of(written(times)))) == [(5, 5)]
+  expect suspects(analyze(history_of(written(times)))) == [(6, 6)]
 }
 
 test "a wide row is nearly always a shift beside only a few quiet builds" {
@@ -167,7 +170,7 @@ test "a wide row is nearly always a shift beside only a few quiet builds" {
 }
 
 test "a wild result beside a row is at neither level" {
-  expect suspects(analyze(history_of(quiet(40, 1) + [900.0] + widest_row))) == [(40, 41)]
+  expect suspects(analyze(history_of(quiet(40, 1) + [900.0] + widest_row))) == [(41, 42)]
 }
 
 test "a wild result doesn't cut a noisy level off from its first results, or its last" {
@@ -180,14 +183,14 @@ test "a wild result doesn't cut a noisy level off from its first results, or its
     207.49 190.16 183.08 177.12 193.02 197.08 17.74 184.47 193.23 188.61 197.22 201.42 196.08
     184.06 183.86 179.00
     """
-  expect suspects(analyze(history_of(written(times)))) == [(44, 44)]
-  expect suspects(analyze(history_of(written(times).reversed()))) == [(37, 37)]
+  expect suspects(analyze(history_of(written(times)))) == [(45, 45)]
+  expect suspects(analyze(history_of(written(times).reversed()))) == [(38, 38)]
 }
 
 test "a row is found after a test that flips" {
   flipped = noisy(samples.with_flips(steady([(80, 80.0)]), 1.3, 0.5, 1), 0.3, 1)
   found = analyze(history_of(flipped + widest_row))
-  expect suspects(found) == [(80, 80)] and not found.levels[1].flips()
+  expect suspects(found) == [(81, 81)] and not found.levels[1].flips()
 }
 
 test "a row is found after a test that was drifting" {
@@ -196,7 +199,7 @@ test "a row is found after a test that was drifting" {
     155.6 161.6 164.5 170.7 174.3 180.3 186.9 192.3 196.8 203.0 209.4 214.8 222.5 230.3 234.7
     360.6 506.9 476.9 636.3 473.9 481.8 471.8 418.4
     """
-  expect suspects(analyze(history_of(written(times)))).has((30, 30))
+  expect suspects(analyze(history_of(written(times)))).has((31, 31))
 }
 
 test "a doubling or halving is nearly always found, whatever drift is beside it" {
@@ -208,7 +211,7 @@ test "a doubling or halving is nearly always found, whatever drift is beside it"
   for seed in 0..50 {
     speeds = noisy(slope, 0.3, seed) + noisy(steady([(8, edge * ratio)]), 10.0, seed + 100)
     shifts = analyze(history_of(if is_first { speeds.reversed() } else { speeds })).shifts
-    if not shifts.any(shift => shift.suspects.has(if is_first { 8 } else { 30 })) { missed += 1 }
+    if not shifts.any(shift => shift.suspects.has(if is_first { 9 } else { 31 })) { missed += 1 }
   }
 
   expect missed <= 2
@@ -257,7 +260,7 @@ fn draw_spoiled(count: Int, percent: F64, edit rng: random.Rng) -> Spoiled {
 
 // Returns the row's samples, apart from the one at `wild`.
 fn Placed.others(self, wild: Size) -> List<Sample> {
-  @found.samples[@first..@end].filter(sample => sample.build != @first + wild)
+  @found.samples[@first..@end].filter(sample => sample.build != build_at(@first + wild))
 }
 
 fn Placed.levels_with(self, results: [Sample]) -> List<Level> {
@@ -332,7 +335,7 @@ test "a result is wild from exactly 20% away, and five times the spread" {
 
 test "a wild result that starts a row isn't taken for the last of the quiet builds" {
   row = [126.8, 238.3, 238.7, 227.0, 239.4, 243.6, 231.2, 245.7]
-  expect suspects(analyze(history_of(quiet(40, 1) + row))) == [(40, 41)]
+  expect suspects(analyze(history_of(quiet(40, 1) + row))) == [(41, 42)]
 }
 
 fn expect_wild_edge_at_no_level(seed: u32) {
@@ -342,8 +345,8 @@ fn expect_wild_edge_at_no_level(seed: u32) {
   wild = one_of([0, spoiled.wild, spoiled.speeds.size - 1], edit rng)
   spoiled.speeds.swap(wild, spoiled.wild)
   row = placed(spoiled.speeds, edit rng, percent)
-  build = row.first + wild
-  expect row.levels_with([row.found.samples[build]]).is_empty()
+  build = build_at(row.first + wild)
+  expect row.levels_with([row.found.samples[row.first + wild]]).is_empty()
   if wild == 0 and row.first > 0 {
     expect suspects(row.found).any(((first, last)) => first <= build < last)
   }
@@ -370,7 +373,7 @@ test "a row's wild result isn't a second speed in a test that flips nowhere else
 test "a row is a level though its wild result lands on the next one" {
   row = [131.4, 131.9, 136.2, 124.2, 239.0, 135.5, 129.4, 137.5]
   later = noisy(steady([(30, 239.0)]), 0.3, 2)
-  expect suspects(analyze(history_of(quiet(40, 1) + row + later))) == [(40, 40), (48, 48)]
+  expect suspects(analyze(history_of(quiet(40, 1) + row + later))) == [(41, 41), (49, 49)]
 }
 
 test "a row of eight keeps its seven results, whichever neighbor its wild one lands on" {
@@ -386,5 +389,5 @@ test "a row of eight keeps its seven results, whichever neighbor its wild one la
   found = analyze(history_of(if is_reversed { speeds.reversed() } else { speeds }))
   members = found.levels.flat_map(each => each.members(found.samples))
   others = Placed { found, first: 30, end: 38 }.others(if is_reversed { 7 - wild } else { wild })
-  expect members.filter(member => 30 <= member.build < 38) == others
+  expect members.filter(member => 31 <= member.build <= 38) == others
 }

@@ -68,15 +68,18 @@ pub fn with_flips(speeds: [F64], ratio: F64, chance: F64, seed: Int) -> List<F64
 
 pub const header = "build,test,ms\n"
 
-// Returns a row for each speed, whose build is its index. A speed of 0 is a gap.
-pub fn rows(name: Str, speeds: [F64], places: Int = 3) -> Text {
+// Every made-up history starts at build 1.
+pub fn build_at(position: Int) -> Int { position + 1 }
+
+// Returns a line of CSV for each speed. A speed of 0 is a gap.
+pub fn lines_of(name: Str, speeds: [F64], places: Int = 3) -> Text {
   var text = ""
-  for build, ms in speeds { text.add("{build},{name},{ms.to_fixed(places)}\n") }
+  for at, ms in speeds { text.add("{build_at(at)},{name},{ms.to_fixed(places)}\n") }
   text
 }
 
 pub fn history_of(speeds: [F64], places: Int = 3) -> History {
-  histories = history.read(header + rows("t", speeds, places)) catch e { panic("{e.problem}") }
+  histories = history.read(header + lines_of("t", speeds, places)) catch e { panic("{e.problem}") }
 
   histories[0]
 }

@@ -1,6 +1,6 @@
 import random
 import ./analysis { Analysis, analyze }
-import ./samples { history_of, noisy, one_of, steady, wobbly }
+import ./samples { build_at, history_of, noisy, one_of, steady, wobbly }
 import ./times
 
 // Analyzes 200 histories, and counts those that `is_wrong` rejects. Each has these stretches of a
@@ -35,14 +35,14 @@ test "more scatter alone is seldom a shift or flipping, wherever it is" {
 test "a slowdown to a noisier level is nearly always just one shift" {
   stretches = [(60, 120.0, 0.5), (each(8, 13, 20, 28), 180.0, each(3.0, 5.0, 10.0))]
   expect mistakes(stretches, found => {
-    not (found.shifts is [only] and only.suspects.has(60) and not found.flips())
+    not (found.shifts is [only] and only.suspects.has(61) and not found.flips())
   }) <= 6
 }
 
 test "a noisier level may be followed by another, or by a brief one" {
   stretches = [(40, 120.0, 0.3), (12, 180.0, 4.0), (each(5, 12), 270.0, 4.0)]
   expect mistakes(stretches, found => {
-    not (found.shifts is [first, second] and first.suspects.has(40) and second.suspects.has(52))
+    not (found.shifts is [first, second] and first.suspects.has(41) and second.suspects.has(53))
   }) <= 6
 }
 
@@ -51,7 +51,7 @@ test "a wild result doesn't break a noisier level, or count toward its speed" {
   after = [175.1, 165.5, 159.0, 203.7, 185.1, 177.6]
   quiet = noisy(steady([(40, 120.0)]), 0.3, 1)
   found = analyze(history_of(quiet + before + [each(700.0, 30.0)] + after))
-  expect found.shifts is [only] and only.suspects.first == 40 and only.suspects.last == 40
+  expect found.shifts is [only] and only.suspects.first == 41 and only.suspects.last == 41
   expect times.value_of(found.levels[1].fast).is_near(180.0, 0.05)
 }
 
@@ -138,7 +138,7 @@ test "twelve quiet builds after a noisy spell are nearly always one shift, at th
     found = analyze(history_of(before + after))
     latest = found.levels[found.levels.size - 1]
     if not times.value_of(latest.fast).is_near(100.0 * ratio, 1.0) { missed += 1 }
-    if not (found.shifts is [only] and only.suspects.last == before.size) { inexact += 1 }
+    if not (found.shifts is [only] and only.suspects.last == build_at(before.size)) { inexact += 1 }
   }
 
   expect missed == 0

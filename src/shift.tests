@@ -1,7 +1,9 @@
 import random
 import ./analysis { analyze }
 import ./outcomes { suspects }
-import ./samples { every_fourth_slow, history_of, interrupted, noisy, one_of, steady, wobbly }
+import ./samples {
+  build_at, every_fourth_slow, history_of, interrupted, noisy, one_of, steady, wobbly,
+}
 import ./times
 import ./words
 
@@ -80,7 +82,7 @@ fn expect_exact_range(speeds: [F64], lost: [F64], gained: [F64], edit rng: rando
   last_old = speeds.find_last_where(ms => lost.has(ms)) else panic("it was at that speed")
   first_new = speeds.find_where(ms => gained.has(ms)) else panic("it's at that speed")
   found = analyze(history_of(wobbly(speeds, one_of([0.0, 0.2], edit rng), edit rng)))
-  expect suspects(found) == [(last_old + 1, Int(first_new))]
+  expect suspects(found) == [(build_at(last_old) + 1, build_at(first_new))]
 }
 
 test "if one of two speeds shifts, the suspects run from its last old result to its first new" {
