@@ -1,10 +1,12 @@
 // These tests run the real main on a simulated machine.
 import server/scenarios { CommandResult, read_file, run_command, write_file }
-import ./samples { lines_of, steady, with_flips }
+import ./samples {
+  alternating, header, no_line, repeated, replaced, written, lines_of, steady, with_flips,
+}
 
 fn with_results(results: Str, scene: fn()) {
   scenarios.run(main, autostart: false, () => {
-    write_file("in.csv", results)
+    write_file("in.csv", header + results)
     scene()
   })
 }
@@ -12,7 +14,7 @@ fn with_results(results: Str, scene: fn()) {
 test "the summary lists each group of shifts, and the tests that flip or have too few results"
     with scenarios {
   results = [
-    "build,test,ms\n1,new\u{1b}[2J,5\n",
+    "1,new\u{1b}[2J,5\n",
     lines_of("parse", steady([(9, 50.0), (2, 0.0), (19, 60.0)])),
     lines_of("sort", steady([(10, 8.0), (10, 6.0), (10, 9.0)])),
     lines_of("splay", with_flips(steady([(30, 100.0)]), 1.3, 1.0, 0)),
@@ -42,7 +44,7 @@ test "the summary lists each group of shifts, and the tests that flip or have to
 }
 
 test "a mistake exits with 1, and a missing file with 2" with scenarios {
-  with_results("build,test,ms\n1,a,fast\n", () => {
+  with_results("1,a,fast\n", () => {
     expect run_command("in.csv out") == CommandResult {
       exit_code: 1,
       stderr: "benchsteps: in.csv:2: ms has to be a number from 0 up, not \"fast\"\n",
@@ -54,7 +56,7 @@ test "a mistake exits with 1, and a missing file with 2" with scenarios {
 }
 
 test "pages from a longer report are removed, and other files are left alone" with scenarios {
-  with_results("build,test,ms\n1,a,5\n", () => {
+  with_results("1,a,5\n", () => {
     for name in ["tests-001.svg", "tests-002.svg", "notes.svg"] { write_file("out/{name}", "old") }
     expect run_command("in.csv out").exit_code == 0
     expect read_file("out/tests-001.svg") is some(page) and page.starts_with("<svg")
@@ -64,9 +66,9 @@ test "pages from a longer report are removed, and other files are left alone" wi
 
 test "results that have a page's name aren't removed" with scenarios {
   with_results("", () => {
-    write_file("out/tests-009.svg", "build,test,ms\n1,a,5\n")
+    write_file("out/tests-009.svg", header + "1,a,5\n")
     _ = run_command("out/tests-009.svg out")
-    expect read_file("out/tests-009.svg") == "build,test,ms\n1,a,5\n"
+    expect read_file("out/tests-009.svg") == header + "1,a,5\n"
   })
 }
 
@@ -81,7 +83,8 @@ test "no input is lost, wherever it is, and only one that's in a page's place is
   )
   command = each("{path} out", "in.csv out --machines {path}", "in.csv out --known {path}")
   either_input = "build,test,ms,change,note,tests\n1,a,5,new disk,bug 12,*\n"
-  with_results(either_input, () => {
+  with_results("", () => {
+    write_file("in.csv", either_input)
     write_file(path, either_input)
     outcome = run_command(command)
     expect read_file(path) == either_input
@@ -90,27 +93,15 @@ test "no input is lost, wherever it is, and only one that's in a page's place is
 }
 
 test "a folder that can't be made exits with 3" with scenarios {
-  with_results("build,test,ms\n1,a,5\n", () => {
+  with_results("1,a,5\n", () => {
     expect run_command("in.csv in.csv").exit_code == 3
-    expect read_file("in.csv") == "build,test,ms\n1,a,5\n"
+    expect read_file("in.csv") == header + "1,a,5\n"
   })
 }
 
-// Writes each test's times as a file whose builds start at 1. A time of "-" has no row.
-fn results_of(tests: [(Str, Str)]) -> Text {
-  var results = "build,test,ms\n"
-  for (name, times) in tests {
-    for at, ms in times.words().list() {
-      if ms != "-" { results.add("{at + 1},{name},{ms}\n") }
-    }
-  }
-
-  results
-}
-
 // Runs the command on a test named parse.
-fn expect_summary(times: Str, stdout: Str, machines: Str = "") {
-  with_results(results_of([("parse", times)]), () => {
+fn expect_summary(speeds: [F64], stdout: Str, machines: Str = "") {
+  with_results(lines_of("parse", speeds), () => {
     write_file("machines.csv", "build,change\n{machines}")
     expect run_command("in.csv out --machines machines.csv") == CommandResult { stdout }
   })
@@ -127,7 +118,7 @@ test "a slowdown is found when the test gets noisier with it" with scenarios {
   times = """
     182.5 172.4 195.8 169.4 191.3 187.9 175.1 165.5 159.0 203.7 185.1 177.6 180.0
     """
-  expect_summary(forty_quiet + " " + times, """
+  expect_summary(written(forty_quiet) + written(times), """
     1 test, 1 slowdown, 0 speedups, 1 group
 
     Group 1: build 41
@@ -141,10 +132,11 @@ test "a noisier level has its range and machine label, despite gaps" with scenar
     120.05 119.92 120.01 119.93 120.04 119.95 120.37 119.88 120.19 120.10 119.87 120.43 120.13
     119.83 120.26 119.85 119.57 119.67 119.74 120.33 700.0 120.54 119.63 119.81 120.12 119.71
     120.15 120.17 119.76 119.46 120.29 120.21 119.79 119.90 120.24 120.02 120.08 119.96 119.99
-    120.07 119.98 - NaN 180.0 194.9 174.8 166.2 - 185.4 171.5 177.5 188.9 182.6
+    120.07 119.98
     """
+  later = [180.0, 194.9, 174.8, 166.2, no_line, 185.4, 171.5, 177.5, 188.9, 182.6]
   expect_summary(
-    times,
+    written(times) + [no_line, F64.nan()] + later,
     """
       1 test, 1 slowdown, 0 speedups, 1 group
 
@@ -163,7 +155,7 @@ test "a noisier level is found in the middle of a history" with scenarios {
     120.43 120.15 120.37 119.63 119.90 120.54 120.17 119.76 120.26 120.19 119.74 119.79 119.67
     120.21 120.13 120.33 119.71 120.10 120.29 119.93 119.98 120.04 120.08 119.99 120.01
     """
-  expect_summary(forty_quiet + " " + times, """
+  expect_summary(written(forty_quiet) + written(times), """
     1 test, 1 slowdown, 1 speedup, 2 groups
 
     Group 1: build 41
@@ -184,7 +176,7 @@ test "a noisier level is found at the start of a history" with scenarios {
     179.85 180.48 179.78 180.23 179.64 180.10 179.48 179.66 179.69 179.90 180.39 180.02 179.92
     180.04 179.99 179.93 179.98
     """
-  expect_summary(times, """
+  expect_summary(written(times), """
     1 test, 1 slowdown, 0 speedups, 1 group
 
     Group 1: build 12
@@ -200,7 +192,7 @@ test "brief bursts of wild results make no step" with scenarios {
     120.26 120.19 119.74 119.79 119.67 120.21 120.13 120.33 119.71 120.10 120.29 119.93 119.98
     120.04 120.08 119.99 120.01 190.0 165.0
     """
-  expect_summary(forty_quiet + " " + times, """
+  expect_summary(written(forty_quiet) + written(times), """
     1 test, 0 slowdowns, 0 speedups, 0 groups
 
     """)
@@ -221,7 +213,7 @@ test "a noisier level's scatter makes no further shifts" with scenarios {
     179.5 179.1 180.5 189.5 183.5 180.0 173.1 182.9 181.9 184.9 176.6 174.3 180.9 185.9 182.4
     177.7 175.9 171.0 184.2 177.1 178.2 187.1 175.2 178.6 181.4
     """
-  expect_summary(eighty_quiet + " " + times, """
+  expect_summary(written(eighty_quiet) + written(times), """
     1 test, 1 slowdown, 0 speedups, 1 group
 
     Group 1: build 81
@@ -235,7 +227,7 @@ test "more scatter around the same speed is no shift" with scenarios {
     118.5 122.6 119.5 121.3 117.0 125.0 121.9 115.2 122.2 120.0 117.4 116.3 121.6 120.5 117.8
     118.2 120.7 119.8 119.0 123.8 123.1 118.7 119.3 121.0 120.2
     """
-  expect_summary(eighty_quiet + " " + times, """
+  expect_summary(written(eighty_quiet) + written(times), """
     1 test, 0 slowdowns, 0 speedups, 0 groups
 
     """)
@@ -259,7 +251,7 @@ test "a test flips even if one of its speeds is noisier" with scenarios {
     119.87 120.23 120.13 119.77 119.37 120.38 119.35 180.1 180.9 176.8 181.8 178.2 180.1 180.0
     178.0 182.0 172.9 179.9 179.9 187.3 179.1 183.3 119.85 119.95 120.15 120.96 120.05 119.04
     """
-  expect_summary(times, """
+  expect_summary(written(times), """
     1 test, 0 slowdowns, 0 speedups, 0 groups
 
     Tests that flip between two speeds:
@@ -274,8 +266,8 @@ test "a wild result in a row of eight doesn't put it ahead of a larger slowdown"
     100.4 99.0 98.3 100.9 100.6 101.4 98.7 101.1 100.1 100.2 99.5 101.2 98.6 99.6 99.2 101.0 101.2
     100.6 100.6 99.8 98.0 100.1 100.3 112.6 110.5 106.7 110.5 195.1 108.4 111.1 106.9
     """
-  splay = "200.0 ".repeat(20) + "226.0 ".repeat(28)
-  with_results(results_of([("parse", parse), ("splay", splay)]), () => {
+  splay = steady([(20, 200.0), (28, 226.0)])
+  with_results(lines_of("parse", written(parse)) + lines_of("splay", splay), () => {
     expect run_command("in.csv out") == CommandResult {
       stdout: """
         2 tests, 2 slowdowns, 0 speedups, 2 groups
@@ -300,7 +292,7 @@ test "a wild result is in neither shift of a row in the middle of a history" wit
     99.6 99.7 99.3 107.6 108.1 195.2 109.0 111.5 111.0 112.2 108.1 99.6 100.8 98.3 100.2 99.8
     102.5 99.3 99.6 100.8 99.6 100.5 99.5 99.3 101.2 100.7 97.9 99.4 100.2 98.1 100.3
     """
-  expect_summary(times, """
+  expect_summary(written(times), """
     1 test, 1 slowdown, 1 speedup, 2 groups
 
     Group 1: build 21
@@ -312,10 +304,8 @@ test "a wild result is in neither shift of a row in the middle of a history" wit
     """)
 }
 
-fn ten_then_ten(before: Str, after: Str) -> Text { "{before} ".repeat(10) + "{after} ".repeat(10) }
-
 test "a machines column named test is a mistake, and no page is saved or removed" with scenarios {
-  with_results(results_of([("linux/parse", ten_then_ten("100.0", "150.0"))]), () => {
+  with_results(lines_of("linux/parse", steady([(10, 100.0), (10, 150.0)])), () => {
     write_file("machines.csv", "build,change,test\n11,Mac replaced,mac/*\n")
     for name in ["tests-001.svg", "tests-002.svg"] { write_file("out/{name}", "old") }
     expect run_command("in.csv out --machines machines.csv") == CommandResult {
@@ -329,8 +319,8 @@ test "a machines column named test is a mistake, and no page is saved or removed
 }
 
 test "a machines column named test is ignored beside tests" with scenarios {
-  (linux, mac) = (ten_then_ten("100.0", "150.0"), ten_then_ten("100.0", "120.0"))
-  with_results(results_of([("linux/parse", linux), ("mac/parse", mac)]), () => {
+  (linux, mac) = (steady([(10, 100.0), (10, 150.0)]), steady([(10, 100.0), (10, 120.0)]))
+  with_results(lines_of("linux/parse", linux) + lines_of("mac/parse", mac), () => {
     write_file("machines.csv", "build,change,test,tests,ticket\n11,Mac replaced,passed,mac/*,77\n")
     expect run_command("in.csv out --machines machines.csv") == CommandResult {
       stdout: """
@@ -345,7 +335,7 @@ test "a machines column named test is ignored beside tests" with scenarios {
   })
 }
 
-const stopped_flipping = "100.0 130.0 ".repeat(20) + "100.0 ".repeat(60)
+const stopped_flipping: List<F64> = alternating([1; 40], 100.0, 130.0) + steady([(60, 100.0)])
 
 test "a test that stopped flipping isn't listed as flipping" with scenarios {
   expect_summary(stopped_flipping, """
@@ -358,7 +348,8 @@ test "a test that stopped flipping isn't listed as flipping" with scenarios {
 }
 
 test "a test that still flips is listed, beside one that stopped" with scenarios {
-  results = results_of([("parse", stopped_flipping), ("splay", "200.0 260.0 ".repeat(50))])
+  results =
+    lines_of("parse", stopped_flipping) + lines_of("splay", alternating([1; 100], 200.0, 260.0))
   with_results(results, () => {
     expect run_command("in.csv out") == CommandResult {
       stdout: """
@@ -376,24 +367,25 @@ test "a test that still flips is listed, beside one that stopped" with scenarios
 }
 
 test "NaN with a sign is a gap" with scenarios {
-  expect_summary("100.0 ".repeat(10) + "-nan +NaN " + "150.0 ".repeat(10), """
+  measured = lines_of("parse", steady([(10, 100.0), (2, no_line), (10, 150.0)]))
+  stdout = """
     1 test, 1 slowdown, 0 speedups, 1 group
 
     Group 1: builds 11-13
       +50.0%  parse, builds 11-13, 100.0 to 150.0 ms
 
-    """)
+    """
+  with_results(measured + "11,parse,-nan\n12,parse,+NaN\n", () => {
+    expect run_command("in.csv out") == CommandResult { stdout }
+  })
 }
 
-// Writes out a test's times, given how many builds each lasts for.
-fn stays(times: [(Int, Str)]) -> Text { times.map(((count, ms)) => "{ms} ".repeat(count)).join("") }
-
 fn three_slowdowns() -> Text {
-  results_of([
-    ("parse", stays([(10, "100.0"), (30, "150.0")])),
-    ("splay", stays([(10, "200.0"), (10, "240.0"), (2, "-"), (18, "200.0")])),
-    ("regexp", stays([(30, "100.0"), (10, "108.0")])),
-  ])
+  [
+    lines_of("parse", steady([(10, 100.0), (30, 150.0)])),
+    lines_of("splay", steady([(10, 200.0), (10, 240.0), (2, no_line), (18, 200.0)])),
+    lines_of("regexp", steady([(30, 100.0), (10, 108.0)])),
+  ].join("")
 }
 
 test "a mistake in the known file exits with 1, and no page is saved or removed" with scenarios {
@@ -463,13 +455,13 @@ test "a new slowdown is listed first, and the run exits with 4" with scenarios {
 }
 
 test "a slowdown has recovered only if little enough of it is left" with scenarios {
-  results = results_of([
-    ("a", stays([(12, "100.0"), (12, "150.0"), (24, "101.5")])),
-    ("b", stays([(12, "100.0"), (12, "160.0"), (24, "103.0")])),
-    ("c", stays([(12, "100.0"), (12, "105.0"), (24, "101.5")])),
-    ("d", stays([(12, "100.0"), (12, "170.0"), (12, "120.0"), (12, "90.0")])),
-    ("e", stays([(12, "100.0"), (12, "130.0"), (12, "100.0"), (12, "140.0")])),
-  ])
+  results = [
+    lines_of("a", steady([(12, 100.0), (12, 150.0), (24, 101.5)])),
+    lines_of("b", steady([(12, 100.0), (12, 160.0), (24, 103.0)])),
+    lines_of("c", steady([(12, 100.0), (12, 105.0), (24, 101.5)])),
+    lines_of("d", steady([(12, 100.0), (12, 170.0), (12, 120.0), (12, 90.0)])),
+    lines_of("e", steady([(12, 100.0), (12, 130.0), (12, 100.0), (12, 140.0)])),
+  ].join("")
   rows_text = "build,note\n"
   stdout = """
     5 tests, 6 slowdowns, 6 speedups, 3 groups
@@ -502,11 +494,11 @@ test "a slowdown has recovered only if little enough of it is left" with scenari
 }
 
 test "a faster machine mends no slowdown" with scenarios {
-  results = results_of([
-    ("mac/parse", stays([(12, "100.0"), (12, "150.0"), (24, "90.0")])),
-    ("mac/splay", stays([(12, "100.0"), (12, "125.0"), (12, "150.0"), (12, "120.0")])),
-    ("linux/parse", stays([(12, "100.0"), (12, "140.0"), (24, "100.0")])),
-  ])
+  results = [
+    lines_of("mac/parse", steady([(12, 100.0), (12, 150.0), (24, 90.0)])),
+    lines_of("mac/splay", steady([(12, 100.0), (12, 125.0), (12, 150.0), (12, 120.0)])),
+    lines_of("linux/parse", steady([(12, 100.0), (12, 140.0), (24, 100.0)])),
+  ].join("")
   rows_text = "build,note\n"
   stdout = """
     3 tests, 4 slowdowns, 3 speedups, 3 groups
@@ -538,7 +530,7 @@ test "a faster machine mends no slowdown" with scenarios {
 
 test "with no new slowdown the list is empty, and the run exits with 0" with scenarios {
   stdout = "0 tests, 0 slowdowns, 0 speedups, 0 groups\n\nNew slowdowns: 0\n"
-  expect_triage("build,test,ms\n", "build,note\n", CommandResult { stdout })
+  expect_triage("", "build,note\n", CommandResult { stdout })
 }
 
 test "a failure keeps its code, even if a slowdown is new" with scenarios {
@@ -575,12 +567,12 @@ test "known slowdowns aren't new, and rows that match no slowdown are listed" wi
 }
 
 test "a known row has to share a build with the suspect range" with scenarios {
-  results = results_of([
-    ("parse", stays([(10, "100.0"), (3, "-"), (10, "150.0")])),
-    ("splay", stays([(10, "100.0"), (3, "-"), (10, "150.0")])),
-    ("json", stays([(10, "100.0"), (3, "-"), (10, "150.0")])),
-    ("regexp", stays([(10, "100.0"), (3, "-"), (10, "120.0")])),
-  ])
+  results = [
+    lines_of("parse", steady([(10, 100.0), (3, no_line), (10, 150.0)])),
+    lines_of("splay", steady([(10, 100.0), (3, no_line), (10, 150.0)])),
+    lines_of("json", steady([(10, 100.0), (3, no_line), (10, 150.0)])),
+    lines_of("regexp", steady([(10, 100.0), (3, no_line), (10, 120.0)])),
+  ].join("")
   rows_text = "build,note,tests\n10,too early,parse\n15-20,too late,json\n12,bug 3,regexp\n"
   stdout = """
     4 tests, 4 slowdowns, 0 speedups, 1 group
@@ -605,15 +597,15 @@ test "a known row has to share a build with the suspect range" with scenarios {
 }
 
 test "tests that end in slow strays or have stopped reporting are watched" with scenarios {
-  results = results_of([
-    ("parse", stays([(38, "100.0"), (1, "200.0"), (1, "260.0")])),
-    ("regexp", stays([(39, "100.0"), (1, "200.0")])),
-    ("splay", stays([(30, "100.0")])),
-    ("crypto", stays([(31, "100.0")])),
-    ("nightly", stays([(8, "100.0"), (12, "-"), (8, "100.0")])),
-    ("deltablue", stays([(18, "100.0"), (1, "180.0"), (1, "250.0")])),
-    ("json", stays([(38, "100.0"), (1, "50.0"), (1, "40.0")])),
-  ])
+  results = [
+    lines_of("parse", steady([(38, 100.0), (1, 200.0), (1, 260.0)])),
+    lines_of("regexp", steady([(39, 100.0), (1, 200.0)])),
+    lines_of("splay", steady([(30, 100.0)])),
+    lines_of("crypto", steady([(31, 100.0)])),
+    lines_of("nightly", steady([(8, 100.0), (12, no_line), (8, 100.0)])),
+    lines_of("deltablue", steady([(18, 100.0), (1, 180.0), (1, 250.0)])),
+    lines_of("json", steady([(38, 100.0), (1, 50.0), (1, 40.0)])),
+  ].join("")
   rows_text = "build,note\n"
   stdout = """
     7 tests, 0 slowdowns, 0 speedups, 0 groups
@@ -630,11 +622,11 @@ test "tests that end in slow strays or have stopped reporting are watched" with 
 }
 
 test "the two new sections end the summary, and watched tests go by name" with scenarios {
-  results = results_of([
-    ("a", "100.0 130.0 ".repeat(15)),
-    ("a b", stays([(10, "100.0"), (30, "150.0"), (1, "300.0"), (1, "400.0")])),
-    ("c", "5"),
-  ])
+  results = [
+    lines_of("a", alternating([1; 30], 100.0, 130.0)),
+    lines_of("a b", steady([(10, 100.0), (30, 150.0), (1, 300.0), (1, 400.0)])),
+    lines_of("c", [5.0], places: 0),
+  ].join("")
   stdout = """
     3 tests, 1 slowdown, 0 speedups, 1 group
 
@@ -661,11 +653,11 @@ test "the two new sections end the summary, and watched tests go by name" with s
 }
 
 test "--since counts, groups and ranks by the shifts that remain" with scenarios {
-  results = results_of([
-    ("parse", stays([(10, "100.0"), (30, "200.0"), (10, "220.0")])),
-    ("regexp", stays([(30, "50.0"), (20, "60.0")])),
-    ("splay", stays([(10, "80.0"), (40, "40.0")])),
-  ])
+  results = [
+    lines_of("parse", steady([(10, 100.0), (30, 200.0), (10, 220.0)])),
+    lines_of("regexp", steady([(30, 50.0), (20, 60.0)])),
+    lines_of("splay", steady([(10, 80.0), (40, 40.0)]), places: 1),
+  ].join("")
   with_results(results, () => {
     expect run_command("in.csv out --since 21") == CommandResult {
       stdout: """
@@ -686,9 +678,7 @@ test "--since counts, groups and ranks by the shifts that remain" with scenarios
   })
 }
 
-fn slower_at_11() -> Text {
-  results_of([("parse", stays([(10, "100.0"), (20, "150.0")]))])
-}
+fn slower_at_11() -> Text { lines_of("parse", steady([(10, 100.0), (20, 150.0)])) }
 
 test "--since keeps a shift that's at its build, or however soon after it" with scenarios {
   since = each(0, 9, 10, 11)
@@ -716,7 +706,7 @@ test "--since leaves out a shift that's before its build, however little" with s
 test "a shift whose suspects straddle --since keeps its whole range and its machine label"
     with scenarios {
   since = each(12, 14)
-  with_results(results_of([("parse", stays([(10, "100.0"), (3, "-"), (10, "150.0")]))]), () => {
+  with_results(lines_of("parse", steady([(10, 100.0), (3, no_line), (10, 150.0)])), () => {
     write_file("machines.csv", "build,change\n11,new disk\n")
     expect run_command("in.csv out --since {since} --machines machines.csv") == CommandResult {
       stdout: """
@@ -741,7 +731,7 @@ test "a wrong --since exits with 2, and no page is saved or removed" with scenar
 }
 
 test "even --since 0 needs a result" with scenarios {
-  with_results(each("build,test,ms\n", "build,test,ms\n1,a,\n"), () => {
+  with_results(each("", "1,a,\n"), () => {
     stderr = "benchsteps: --since: no test has a result at or after build 0\n"
     expect run_command("in.csv out --since 0") == CommandResult { exit_code: 2, stderr }
   })
@@ -749,7 +739,7 @@ test "even --since 0 needs a result" with scenarios {
 
 test "a mistake in any file is refused, even if it's before --since" with scenarios {
   (name, text) = each(
-    ("in.csv", slower_at_11().replace("\n2,parse,100.0", "\n2,parse,fast")),
+    ("in.csv", header + slower_at_11().replace("\n2,parse,100.000", "\n2,parse,fast")),
     ("machines.csv", "build,change\n1,new disk\n2,\n"),
     ("known.csv", "build,note\n1,bug 7\n2,\n"),
   )
@@ -784,7 +774,7 @@ test "a known row that reaches --since is still matched by a slowdown from befor
 test "a slowdown whose suspects straddle --since is new, unless any of them is known"
     with scenarios {
   (build, exit_code) = each((10, 4), (11, 0))
-  with_results(results_of([("parse", stays([(10, "100.0"), (3, "-"), (10, "150.0")]))]), () => {
+  with_results(lines_of("parse", steady([(10, 100.0), (3, no_line), (10, 150.0)])), () => {
     write_file("known.csv", "build,note\n{build},bug 7\n")
     outcome = run_command("in.csv out --since 13 --known known.csv")
     expect Int(outcome.exit_code) == exit_code and not outcome.stdout.contains("Known rows")
@@ -793,11 +783,15 @@ test "a slowdown whose suspects straddle --since is new, unless any of them is k
 
 test "the marks, the new slowdowns and the exit code go by the shifts since a build"
     with scenarios {
-  results = results_of([
-    ("parse", stays([(10, "100.0"), (9, "200.0"), (3, "-"), (18, "200.0"), (10, "220.0")])),
-    ("regexp", stays([(19, "50.0"), (3, "-"), (10, "50.0"), (2, "-"), (16, "60.0")])),
-    ("splay", stays([(10, "80.0"), (9, "40.0"), (3, "-"), (18, "40.0"), (10, "52.0")])),
-  ])
+  results = [
+    lines_of("parse", steady([(10, 100.0), (9, 200.0), (3, no_line), (18, 200.0), (10, 220.0)])),
+    lines_of("regexp", steady([(19, 50.0), (3, no_line), (10, 50.0), (2, no_line), (16, 60.0)])),
+    lines_of(
+      "splay",
+      steady([(10, 80.0), (9, 40.0), (3, no_line), (18, 40.0), (10, 52.0)]),
+      places: 1,
+    ),
+  ].join("")
   stdout = """
     3 tests, 3 slowdowns, 0 speedups, 2 groups, since build 21
 
@@ -824,15 +818,8 @@ test "the marks, the new slowdowns and the exit code go by the shifts since a bu
   })
 }
 
-// Replaces the times of some builds, which start at 1.
-fn except(times: Str, strays: [(Int, Str)]) -> Text {
-  var all = times.words().list()
-  for (build, ms) in strays { all[build - 1] = ms }
-  all.join(" ")
-}
-
 // Expects that a test named parse has just one shift, which is a new slowdown.
-fn expect_new_slowdown(times: Str, size: Str, build: Int, speeds: Str) {
+fn expect_new_slowdown(results: Str, size: Str, build: Int, speeds: Str) {
   line = "{size}  parse, build {build}, {speeds}"
   stdout = """
     1 test, 1 slowdown, 0 speedups, 1 group
@@ -844,14 +831,18 @@ fn expect_new_slowdown(times: Str, size: Str, build: Int, speeds: Str) {
       {line}, new
 
     """
-  results = results_of([("parse", times)])
   expect_triage(results, "build,note\n", CommandResult { exit_code: 4, stdout })
 }
 
 test "four strays don't hide a slowdown in whole milliseconds" with scenarios {
-  parse =
-    except(stays([(40, "100"), (30, "150")]), [(5, "900"), (12, "1700"), (46, "3000"), (53, "350")])
-  splay = except(stays([(40, "20"), (30, "26")]), [(3, "31"), (29, "31"), (43, "44"), (49, "69")])
+  parse = replaced(steady([(40, 100.0), (30, 150.0)]), [
+    (5, 900.0),
+    (12, 1700.0),
+    (46, 3000.0),
+    (53, 350.0),
+  ])
+  splay =
+    replaced(steady([(40, 20.0), (30, 26.0)]), [(3, 31.0), (29, 31.0), (43, 44.0), (49, 69.0)])
   stdout = """
     2 tests, 2 slowdowns, 0 speedups, 1 group
 
@@ -864,18 +855,20 @@ test "four strays don't hide a slowdown in whole milliseconds" with scenarios {
       +30.0%  splay, build 41, 20.00 to 26.00 ms, new
 
     """
-  results = results_of([("parse", parse), ("splay", splay)])
+  results = lines_of("parse", parse, places: 0) + lines_of("splay", splay, places: 0)
   expect_triage(results, "build,note\n", CommandResult { exit_code: 4, stdout })
 }
 
 test "old strays don't hide a recent slowdown in whole milliseconds" with scenarios {
-  strays = [(9, "116"), (46, "57"), (61, "117"), (62, "80"), (64, "60"), (99, "59")]
-  times = except(stays([(100, "40"), (8, "53")]), strays)
-  expect_new_slowdown(times, "+32.5%", 101, "40.00 to 53.00 ms")
+  strays = [(9, 116.0), (46, 57.0), (61, 117.0), (62, 80.0), (64, 60.0), (99, 59.0)]
+  speeds = replaced(steady([(100, 40.0), (8, 53.0)]), strays)
+  results = lines_of("parse", speeds, places: 0)
+  expect_new_slowdown(results, "+32.5%", 101, "40.00 to 53.00 ms")
 }
 
 test "one stray doesn't make a test that flips steady" with scenarios {
-  results = results_of([("parse", except("20 30 30 20 ".repeat(50), [(100, "45")]))])
+  speeds = repeated([20.0, 30.0, 30.0, 20.0], 50)
+  results = lines_of("parse", replaced(speeds, [(100, 45.0)]), places: 0)
   stdout = """
     1 test, 0 slowdowns, 0 speedups, 0 groups
 
@@ -889,9 +882,9 @@ test "one stray doesn't make a test that flips steady" with scenarios {
 }
 
 test "timeouts don't turn a slowdown into a speedup, or the reverse" with scenarios {
-  timeouts: List<(Int, Str)> = [4, 11, 17, 35, 52].map(build => (build, "60000"))
-  parse = except(stays([(20, "100"), (40, "150")]), timeouts)
-  splay = parse.words().list().reversed().join(" ")
+  timeouts = [4, 11, 17, 35, 52].map(build => (build, 60_000.0))
+  parse = replaced(steady([(20, 100.0), (40, 150.0)]), timeouts)
+  splay = parse.reversed()
   stdout = """
     2 tests, 1 slowdown, 1 speedup, 2 groups
 
@@ -905,13 +898,12 @@ test "timeouts don't turn a slowdown into a speedup, or the reverse" with scenar
       -33.3%  splay, build 41, 150.0 to 100.0 ms
 
     """
-  results = results_of([("parse", parse), ("splay", splay)])
+  results = lines_of("parse", parse, places: 0) + lines_of("splay", splay, places: 0)
   expect_triage(results, "build,note\n", CommandResult { exit_code: 4, stdout })
 }
 
 test "old reverts don't hide a lasting slowdown" with scenarios {
-  reverted = stays([(10, "130"), (490, "100")])
-  times = stays([(500, "100")]) + reverted.repeat(3) + stays([(500, "130")])
+  speeds = alternating([500, 10, 490, 10, 490, 10, 490, 500], 100.0, 130.0)
   stdout = """
     1 test, 1 slowdown, 0 speedups, 1 group, since build 1900
 
@@ -922,7 +914,7 @@ test "old reverts don't hide a lasting slowdown" with scenarios {
       +30.0%  parse, build 2001, 100.0 to 130.0 ms, new
 
     """
-  with_results(results_of([("parse", times)]), () => {
+  with_results(lines_of("parse", speeds, places: 0), () => {
     write_file("known.csv", "build,note\n")
     expect run_command("in.csv out --known known.csv --since 1900")
       == CommandResult { exit_code: 4, stdout }
@@ -935,13 +927,15 @@ test "old reverts don't hide a lasting slowdown" with scenarios {
 }
 
 test "a long stay after slow flips is a slowdown" with scenarios {
-  times = stays([(30, "100"), (30, "150")]).repeat(3) + stays([(30, "100"), (300, "150")])
-  expect_new_slowdown(times, "+26.1%", 211, "100.0/150.0 to 150.0 ms, stops flipping")
+  speeds = alternating([30; 7], 100.0, 150.0) + steady([(300, 150.0)])
+  results = lines_of("parse", speeds, places: 0)
+  expect_new_slowdown(results, "+26.1%", 211, "100.0/150.0 to 150.0 ms, stops flipping")
 }
 
 test "results at a speed that didn't shift clear no build, so a machine change is labeled"
     with scenarios {
-  results = results_of([("parse", "100 100 130 130 ".repeat(25) + "100 100 200 200 ".repeat(25))])
+  speeds = alternating([2; 50], 100.0, 130.0) + alternating([2; 50], 100.0, 200.0)
+  results = lines_of("parse", speeds, places: 0)
   stdout = """
     1 test, 1 slowdown, 0 speedups, 1 group
 
@@ -958,7 +952,7 @@ test "results at a speed that didn't shift clear no build, so a machine change i
 }
 
 test "a noisy spell doesn't hide the next slowdown" with scenarios {
-  spell = "80.0 125.0 90.0 111.1 70.0 142.9 95.0 105.3 133.3 75.0 ".repeat(4)
-  times = stays([(100, "100.0")]) + spell + stays([(each(12, 20), "120.0")])
-  expect_new_slowdown(times, "+20.0%", 141, "100.0 to 120.0 ms")
+  spell = repeated([80.0, 125.0, 90.0, 111.1, 70.0, 142.9, 95.0, 105.3, 133.3, 75.0], 4)
+  speeds = steady([(100, 100.0)]) + spell + steady([(each(12, 20), 120.0)])
+  expect_new_slowdown(lines_of("parse", speeds), "+20.0%", 141, "100.0 to 120.0 ms")
 }

@@ -7,6 +7,10 @@ pub fn steady(levels: [(Int, F64)]) -> List<F64> {
   levels.flat_map(((count, ms)) => List.filled(count, ms))
 }
 
+pub fn repeated(speeds: [F64], count: Size) -> List<F64> {
+  List.filled_by(count * speeds.size, at => speeds[at % speeds.size])
+}
+
 // Returns stays of these lengths, which alternate between two speeds.
 pub fn alternating(lengths: [Int], first: F64, second: F64) -> List<F64> {
   steady(
@@ -22,7 +26,7 @@ pub fn random_stays(count: Int, shortest: Int, longest: Int, seed: Int) -> List<
 
 // Returns 120 results that flip, of which three in four are fast.
 pub fn every_fourth_slow(fast: F64, slow: F64) -> List<F64> {
-  List.filled_by(120, at => if at % 4 == 2 { slow } else { fast })
+  repeated([fast, fast, slow, fast], 30)
 }
 
 // Adds normal noise, whose standard deviation is `percent`.
@@ -40,6 +44,12 @@ pub fn wobbly(speeds: [F64], percent: F64, edit rng: random.Rng) -> List<F64> {
 pub fn with_strays(speeds: [F64], share: F64, seed: Int) -> List<F64> {
   var rng = random.stream(seed, 1)
   speeds.map(ms => if rng.chance(share) { ms * (0.5 + 3.5 * rng.float()) } else { ms })
+}
+
+// Replaces the speeds of some builds.
+pub fn replaced(take speeds: List<F64>, replacements: [(Int, F64)]) -> List<F64> {
+  for (build, ms) in replacements { speeds[build - 1] = ms }
+  speeds
 }
 
 // Puts gaps and wild results between the speeds. A wild one is 3 to 30 times outside their range.
@@ -71,10 +81,16 @@ pub const header = "build,test,ms\n"
 // Every made-up history starts at build 1.
 pub fn build_at(position: Int) -> Int { position + 1 }
 
-// Returns a line of CSV for each speed. A speed of 0 is a gap.
+// A speed of 0 is a gap, as in a user's file. This one leaves out the build's line altogether.
+pub const no_line = -1.0
+
+// Returns a line of CSV for each speed. With few `places`, the timer is taken to be coarse.
 pub fn lines_of(name: Str, speeds: [F64], places: Int = 3) -> Text {
   var text = ""
-  for at, ms in speeds { text.add("{build_at(at)},{name},{ms.to_fixed(places)}\n") }
+  for at, ms in speeds {
+    if ms != no_line { text.add("{build_at(at)},{name},{ms.to_fixed(places)}\n") }
+  }
+
   text
 }
 
