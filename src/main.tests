@@ -1,14 +1,69 @@
-// These tests run the real main on a simulated machine.
+// These tests run the real main on a simulated machine, as do all others that use its helpers.
 import server/scenarios { CommandResult, read_file, run_command, write_file }
 import ./samples {
-  alternating, header, no_line, repeated, replaced, written, lines_of, steady, with_flips,
+  alternating, header, lines_of, no_line, repeated, replaced, steady, with_flips, written,
 }
 
-fn with_results(results: Str, scene: fn()) {
+// `results` is the lines of in.csv, without its header.
+pub fn with_results(results: Str, scene: fn()) {
   scenarios.run(main, autostart: false, () => {
     write_file("in.csv", header + results)
     scene()
   })
+}
+
+// Runs the command on a test named parse.
+pub fn expect_summary(speeds: [F64], stdout: Str, machines: Str = "") {
+  with_results(lines_of("parse", speeds), () => {
+    write_file("machines.csv", "build,change\n{machines}")
+    expect run_command("in.csv out --machines machines.csv") == CommandResult { stdout }
+  })
+}
+
+const forty_quiet = """
+  120.05 119.92 120.01 119.93 120.04 119.95 120.37 119.88 120.19 120.10 119.87 120.43 120.13
+  119.83 120.26 119.85 119.57 119.67 119.74 120.33 120.54 119.63 119.81 120.12 119.71 120.15
+  120.17 119.76 119.46 120.29 120.21 119.79 119.90 120.24 120.02 120.08 119.96 119.99 120.07
+  119.98
+  """
+
+const eighty_quiet = """
+  119.97 120.04 120.00 119.97 120.02 120.03 120.27 120.09 119.94 119.50 120.13 120.15 120.22
+  119.90 119.72 119.81 119.77 119.92 120.07 119.90 120.06 119.79 120.50 120.12 119.82 119.89
+  119.91 119.76 120.08 120.14 120.60 119.94 119.40 120.34 119.59 119.84 119.75 120.38 119.88
+  120.17 119.78 119.64 119.86 119.70 119.80 120.18 120.41 120.36 120.19 119.62 120.16 120.10
+  120.24 119.85 120.45 120.20 120.23 119.68 120.32 120.05 119.87 119.93 120.21 120.10 120.30
+  119.73 120.11 119.83 120.26 119.95 119.67 120.28 120.06 119.55 120.01 119.96 119.98 120.00
+  120.03 119.99
+  """
+
+const stopped_flipping: List<F64> = alternating([1; 40], 100.0, 130.0) + steady([(60, 100.0)])
+
+// Runs the command with --known, and with --machines if there are any. Both files need a header.
+pub fn expect_triage(results: Str, known_rows: Str, expected: CommandResult, machines: Str = "") {
+  with_results(results, () => {
+    write_file("known.csv", known_rows)
+    write_file("machines.csv", machines)
+    option = if machines.is_empty() { "" } else { " --machines machines.csv" }
+    expect run_command("in.csv out --known known.csv{option}") == expected
+    expect read_file("out/overview-001.svg") is not none
+  })
+}
+
+// Expects that a test named parse has just one shift, which is a new slowdown.
+pub fn expect_new_slowdown(results: Str, size: Str, build: Int, speeds: Str) {
+  line = "{size}  parse, build {build}, {speeds}"
+  stdout = """
+    1 test, 1 slowdown, 0 speedups, 1 group
+
+    New slowdowns: 1
+      {line}, group 1
+
+    Group 1: build {build}
+      {line}, new
+
+    """
+  expect_triage(results, "build,note\n", CommandResult { exit_code: 4, stdout })
 }
 
 test "the summary lists each group of shifts, and the tests that flip or have too few results"
@@ -99,21 +154,6 @@ test "a folder that can't be made exits with 3" with scenarios {
   })
 }
 
-// Runs the command on a test named parse.
-fn expect_summary(speeds: [F64], stdout: Str, machines: Str = "") {
-  with_results(lines_of("parse", speeds), () => {
-    write_file("machines.csv", "build,change\n{machines}")
-    expect run_command("in.csv out --machines machines.csv") == CommandResult { stdout }
-  })
-}
-
-const forty_quiet = """
-  120.05 119.92 120.01 119.93 120.04 119.95 120.37 119.88 120.19 120.10 119.87 120.43 120.13
-  119.83 120.26 119.85 119.57 119.67 119.74 120.33 120.54 119.63 119.81 120.12 119.71 120.15
-  120.17 119.76 119.46 120.29 120.21 119.79 119.90 120.24 120.02 120.08 119.96 119.99 120.07
-  119.98
-  """
-
 test "a slowdown is found when the test gets noisier with it" with scenarios {
   times = """
     182.5 172.4 195.8 169.4 191.3 187.9 175.1 165.5 159.0 203.7 185.1 177.6 180.0
@@ -197,16 +237,6 @@ test "brief bursts of wild results make no step" with scenarios {
 
     """)
 }
-
-const eighty_quiet = """
-  119.97 120.04 120.00 119.97 120.02 120.03 120.27 120.09 119.94 119.50 120.13 120.15 120.22
-  119.90 119.72 119.81 119.77 119.92 120.07 119.90 120.06 119.79 120.50 120.12 119.82 119.89
-  119.91 119.76 120.08 120.14 120.60 119.94 119.40 120.34 119.59 119.84 119.75 120.38 119.88
-  120.17 119.78 119.64 119.86 119.70 119.80 120.18 120.41 120.36 120.19 119.62 120.16 120.10
-  120.24 119.85 120.45 120.20 120.23 119.68 120.32 120.05 119.87 119.93 120.21 120.10 120.30
-  119.73 120.11 119.83 120.26 119.95 119.67 120.28 120.06 119.55 120.01 119.96 119.98 120.00
-  120.03 119.99
-  """
 
 test "a noisier level's scatter makes no further shifts" with scenarios {
   times = """
@@ -335,8 +365,6 @@ test "a machines column named test is ignored beside tests" with scenarios {
   })
 }
 
-const stopped_flipping: List<F64> = alternating([1; 40], 100.0, 130.0) + steady([(60, 100.0)])
-
 test "a test that stopped flipping isn't listed as flipping" with scenarios {
   expect_summary(stopped_flipping, """
     1 test, 0 slowdowns, 1 speedup, 1 group
@@ -378,460 +406,6 @@ test "NaN with a sign is a gap" with scenarios {
   with_results(measured + "11,parse,-nan\n12,parse,+NaN\n", () => {
     expect run_command("in.csv out") == CommandResult { stdout }
   })
-}
-
-fn three_slowdowns() -> Text {
-  [
-    lines_of("parse", steady([(10, 100.0), (30, 150.0)])),
-    lines_of("splay", steady([(10, 200.0), (10, 240.0), (2, no_line), (18, 200.0)])),
-    lines_of("regexp", steady([(30, 100.0), (10, 108.0)])),
-  ].join("")
-}
-
-test "a mistake in the known file exits with 1, and no page is saved or removed" with scenarios {
-  (rows_text, problem) = each(
-    ("build,note\n11,bug 12\n15-12,bug 13\n", "3: the range 15-12 runs backward"),
-    ("build,note,test\n11,bug 12,parse\n", "1: the column test has to be named tests"),
-  )
-  with_results(three_slowdowns(), () => {
-    write_file("known.csv", rows_text)
-    write_file("out/tests-002.svg", "old")
-    expect run_command("in.csv out --known known.csv")
-      == CommandResult { exit_code: 1, stderr: "benchsteps: known.csv:{problem}\n" }
-    expect read_file("out/tests-002.svg") == "old" and read_file("out/overview-001.svg") is none
-  })
-}
-
-test "a missing known file exits with 2" with scenarios {
-  with_results(three_slowdowns(), () => {
-    expect run_command("in.csv out --known x")
-      == CommandResult { exit_code: 2, stderr: "benchsteps: x: no such file or folder\n" }
-  })
-}
-
-test "a slowdown's line ends with its marks, after any machine label" with scenarios {
-  with_results(three_slowdowns(), () => {
-    write_file("known.csv", "build,note,tests\n11,bug 12,splay\n")
-    write_file("machines.csv", "build,change\n11,new disk\n")
-    stdout = run_command("in.csv out --known known.csv --machines machines.csv").stdout
-    expect stdout.contains("to 150.0 ms, machine change: new disk\n")
-    expect stdout.contains(
-      " ms, machine change: new disk, known: bug 12, recovered in builds 21-23\n"
-    )
-    expect stdout.contains("to 108.0 ms, new\n") and stdout.contains("240.0 to 200.0 ms\n")
-  })
-}
-
-fn expect_triage(results: Str, known_rows: Str, expected: CommandResult, machines: Str = "") {
-  with_results(results, () => {
-    write_file("known.csv", known_rows)
-    write_file("machines.csv", machines)
-    option = if machines.is_empty() { "" } else { " --machines machines.csv" }
-    expect run_command("in.csv out --known known.csv{option}") == expected
-    expect read_file("out/overview-001.svg") is not none
-  })
-}
-
-test "a new slowdown is listed first, and the run exits with 4" with scenarios {
-  rows_text = "build,note,tests\n11,bug 12,parse\n"
-  stdout = """
-    3 tests, 3 slowdowns, 1 speedup, 3 groups
-
-    New slowdowns: 1
-       +8.0%  regexp, build 31, 100.0 to 108.0 ms, group 2
-
-    Group 1: build 11
-      +50.0%  parse, build 11, 100.0 to 150.0 ms, known: bug 12
-      +20.0%  splay, build 11, 200.0 to 240.0 ms, recovered in builds 21-23
-
-    Group 2: build 31
-       +8.0%  regexp, build 31, 100.0 to 108.0 ms, new
-
-    Group 3: builds 21-23
-      -16.7%  splay, builds 21-23, 240.0 to 200.0 ms
-
-    """
-  expect_triage(three_slowdowns(), rows_text, CommandResult { exit_code: 4, stdout })
-}
-
-test "a slowdown has recovered only if little enough of it is left" with scenarios {
-  results = [
-    lines_of("a", steady([(12, 100.0), (12, 150.0), (24, 101.5)])),
-    lines_of("b", steady([(12, 100.0), (12, 160.0), (24, 103.0)])),
-    lines_of("c", steady([(12, 100.0), (12, 105.0), (24, 101.5)])),
-    lines_of("d", steady([(12, 100.0), (12, 170.0), (12, 120.0), (12, 90.0)])),
-    lines_of("e", steady([(12, 100.0), (12, 130.0), (12, 100.0), (12, 140.0)])),
-  ].join("")
-  rows_text = "build,note\n"
-  stdout = """
-    5 tests, 6 slowdowns, 6 speedups, 3 groups
-
-    New slowdowns: 3
-      +60.0%  b, build 13, 100.0 to 160.0 ms, group 1
-      +40.0%  e, build 37, 100.0 to 140.0 ms, group 2
-       +5.0%  c, build 13, 100.0 to 105.0 ms, group 1
-
-    Group 1: build 13
-      +70.0%  d, build 13, 100.0 to 170.0 ms, recovered in build 37
-      +60.0%  b, build 13, 100.0 to 160.0 ms, new
-      +50.0%  a, build 13, 100.0 to 150.0 ms, recovered in build 25
-      +30.0%  e, build 13, 100.0 to 130.0 ms, recovered in build 25
-       +5.0%  c, build 13, 100.0 to 105.0 ms, new
-
-    Group 2: build 37
-      +40.0%  e, build 37, 100.0 to 140.0 ms, new
-      -25.0%  d, build 37, 120.0 to 90.00 ms
-
-    Group 3: build 25
-      -35.6%  b, build 25, 160.0 to 103.0 ms
-      -32.3%  a, build 25, 150.0 to 101.5 ms
-      -29.4%  d, build 25, 170.0 to 120.0 ms
-      -23.1%  e, build 25, 130.0 to 100.0 ms
-       -3.3%  c, build 25, 105.0 to 101.5 ms
-
-    """
-  expect_triage(results, rows_text, CommandResult { exit_code: 4, stdout })
-}
-
-test "a faster machine mends no slowdown" with scenarios {
-  results = [
-    lines_of("mac/parse", steady([(12, 100.0), (12, 150.0), (24, 90.0)])),
-    lines_of("mac/splay", steady([(12, 100.0), (12, 125.0), (12, 150.0), (12, 120.0)])),
-    lines_of("linux/parse", steady([(12, 100.0), (12, 140.0), (24, 100.0)])),
-  ].join("")
-  rows_text = "build,note\n"
-  stdout = """
-    3 tests, 4 slowdowns, 3 speedups, 3 groups
-
-    New slowdowns: 1
-      +50.0%  mac/parse, build 13, 100.0 to 150.0 ms, group 1
-
-    Group 1: build 13
-      +50.0%  mac/parse, build 13, 100.0 to 150.0 ms, new
-      +40.0%  linux/parse, build 13, 100.0 to 140.0 ms, recovered in build 25
-      +25.0%  mac/splay, build 13, 100.0 to 125.0 ms, recovered in build 37
-
-    Group 2: build 25
-      +20.0%  mac/splay, build 25, 125.0 to 150.0 ms, machine change: Mac replaced, recovered in build 37
-      -40.0%  mac/parse, build 25, 150.0 to 90.00 ms, machine change: Mac replaced
-      -28.6%  linux/parse, build 25, 140.0 to 100.0 ms
-
-    Group 3: build 37
-      -20.0%  mac/splay, build 37, 150.0 to 120.0 ms
-
-    """
-  expect_triage(
-    results,
-    rows_text,
-    CommandResult { exit_code: 4, stdout },
-    machines: "build,change,tests\n25,Mac replaced,mac/*\n",
-  )
-}
-
-test "with no new slowdown the list is empty, and the run exits with 0" with scenarios {
-  stdout = "0 tests, 0 slowdowns, 0 speedups, 0 groups\n\nNew slowdowns: 0\n"
-  expect_triage("", "build,note\n", CommandResult { stdout })
-}
-
-test "a failure keeps its code, even if a slowdown is new" with scenarios {
-  with_results(three_slowdowns(), () => {
-    write_file("known.csv", "build,note\n")
-    outcome = run_command("in.csv in.csv --known known.csv")
-    expect outcome.exit_code == 3 and outcome.stdout == ""
-  })
-}
-
-test "known slowdowns aren't new, and rows that match no slowdown are listed" with scenarios {
-  rows_text = "build,note,tests\n9-11,bug 12,\n11,accepted,parse\n11,bug 12,p*\n31-35,bug 14,regexp\n5-6,bug 9,mac/*\n23,a speedup,\n"
-  stdout = """
-    3 tests, 3 slowdowns, 1 speedup, 3 groups
-
-    New slowdowns: 0
-
-    Group 1: build 11
-      +50.0%  parse, build 11, 100.0 to 150.0 ms, known: bug 12; accepted
-      +20.0%  splay, build 11, 200.0 to 240.0 ms, known: bug 12, recovered in builds 21-23
-
-    Group 2: build 31
-       +8.0%  regexp, build 31, 100.0 to 108.0 ms, known: bug 14
-
-    Group 3: builds 21-23
-      -16.7%  splay, builds 21-23, 240.0 to 200.0 ms
-
-    Known rows that match no slowdown:
-      builds 5-6, mac/*, bug 9
-      build 23, *, a speedup
-
-    """
-  expect_triage(three_slowdowns(), rows_text, CommandResult { exit_code: 0, stdout })
-}
-
-test "a known row has to share a build with the suspect range" with scenarios {
-  results = [
-    lines_of("parse", steady([(10, 100.0), (3, no_line), (10, 150.0)])),
-    lines_of("splay", steady([(10, 100.0), (3, no_line), (10, 150.0)])),
-    lines_of("json", steady([(10, 100.0), (3, no_line), (10, 150.0)])),
-    lines_of("regexp", steady([(10, 100.0), (3, no_line), (10, 120.0)])),
-  ].join("")
-  rows_text = "build,note,tests\n10,too early,parse\n15-20,too late,json\n12,bug 3,regexp\n"
-  stdout = """
-    4 tests, 4 slowdowns, 0 speedups, 1 group
-
-    New slowdowns: 3
-      +50.0%  json, builds 11-14, 100.0 to 150.0 ms, group 1
-      +50.0%  parse, builds 11-14, 100.0 to 150.0 ms, group 1
-      +50.0%  splay, builds 11-14, 100.0 to 150.0 ms, group 1
-
-    Group 1: builds 11-14
-      +50.0%  json, builds 11-14, 100.0 to 150.0 ms, new
-      +50.0%  parse, builds 11-14, 100.0 to 150.0 ms, new
-      +50.0%  splay, builds 11-14, 100.0 to 150.0 ms, new
-      +20.0%  regexp, builds 11-14, 100.0 to 120.0 ms, known: bug 3
-
-    Known rows that match no slowdown:
-      build 10, parse, too early
-      builds 15-20, json, too late
-
-    """
-  expect_triage(results, rows_text, CommandResult { exit_code: 4, stdout })
-}
-
-test "tests that end in slow strays or have stopped reporting are watched" with scenarios {
-  results = [
-    lines_of("parse", steady([(38, 100.0), (1, 200.0), (1, 260.0)])),
-    lines_of("regexp", steady([(39, 100.0), (1, 200.0)])),
-    lines_of("splay", steady([(30, 100.0)])),
-    lines_of("crypto", steady([(31, 100.0)])),
-    lines_of("nightly", steady([(8, 100.0), (12, no_line), (8, 100.0)])),
-    lines_of("deltablue", steady([(18, 100.0), (1, 180.0), (1, 250.0)])),
-    lines_of("json", steady([(38, 100.0), (1, 50.0), (1, 40.0)])),
-  ].join("")
-  rows_text = "build,note\n"
-  stdout = """
-    7 tests, 0 slowdowns, 0 speedups, 0 groups
-
-    New slowdowns: 0
-
-    Tests to watch:
-      deltablue, slow since build 19, no result since build 20
-      parse, slow since build 39
-      splay, no result since build 30
-
-    """
-  expect_triage(results, rows_text, CommandResult { exit_code: 0, stdout })
-}
-
-test "the two new sections end the summary, and watched tests go by name" with scenarios {
-  results = [
-    lines_of("a", alternating([1; 30], 100.0, 130.0)),
-    lines_of("a b", steady([(10, 100.0), (30, 150.0), (1, 300.0), (1, 400.0)])),
-    lines_of("c", [5.0], places: 0),
-  ].join("")
-  stdout = """
-    3 tests, 1 slowdown, 0 speedups, 1 group
-
-    New slowdowns: 0
-
-    Group 1: build 11
-      +50.0%  a b, build 11, 100.0 to 150.0 ms, known: two\u{fffd}lines
-
-    Tests that flip between two speeds:
-      a, 100.0/130.0 ms
-
-    Tests with too few steady results to judge:
-      c
-
-    Tests to watch:
-      a, no result since build 30
-      a b, slow since build 41
-
-    Known rows that match no slowdown:
-      build 5, *, bug 9
-
-    """
-  expect_triage(results, "build,note\n11,\"two\nlines\"\n5-5,bug 9\n", CommandResult { stdout })
-}
-
-test "--since counts, groups and ranks by the shifts that remain" with scenarios {
-  results = [
-    lines_of("parse", steady([(10, 100.0), (30, 200.0), (10, 220.0)])),
-    lines_of("regexp", steady([(30, 50.0), (20, 60.0)])),
-    lines_of("splay", steady([(10, 80.0), (40, 40.0)]), places: 1),
-  ].join("")
-  with_results(results, () => {
-    expect run_command("in.csv out --since 21") == CommandResult {
-      stdout: """
-        3 tests, 2 slowdowns, 0 speedups, 2 groups, since build 21
-
-        Group 1: build 31
-          +20.0%  regexp, build 31, 50.00 to 60.00 ms
-
-        Group 2: build 41
-          +10.0%  parse, build 41, 200.0 to 220.0 ms
-
-        """,
-    }
-
-    expect read_file("out/overview-001.svg") is some(overview)
-      and overview.contains(">3 tests, 2 slowdowns, 0 speedups, 2 groups, since build 21<")
-    expect read_file("out/tests-001.svg") is some(charts) and charts.contains(">1. regexp<")
-  })
-}
-
-fn slower_at_11() -> Text { lines_of("parse", steady([(10, 100.0), (20, 150.0)])) }
-
-test "--since keeps a shift that's at its build, or however soon after it" with scenarios {
-  since = each(0, 9, 10, 11)
-  with_results(slower_at_11(), () => {
-    expect run_command("in.csv out --since {since}") == CommandResult {
-      stdout: """
-        1 test, 1 slowdown, 0 speedups, 1 group, since build {since}
-
-        Group 1: build 11
-          +50.0%  parse, build 11, 100.0 to 150.0 ms
-
-        """,
-    }
-  })
-}
-
-test "--since leaves out a shift that's before its build, however little" with scenarios {
-  since = each(12, 30)
-  with_results(slower_at_11(), () => {
-    stdout = "1 test, 0 slowdowns, 0 speedups, 0 groups, since build {since}\n"
-    expect run_command("in.csv out --since {since}") == CommandResult { stdout }
-  })
-}
-
-test "a shift whose suspects straddle --since keeps its whole range and its machine label"
-    with scenarios {
-  since = each(12, 14)
-  with_results(lines_of("parse", steady([(10, 100.0), (3, no_line), (10, 150.0)])), () => {
-    write_file("machines.csv", "build,change\n11,new disk\n")
-    expect run_command("in.csv out --since {since} --machines machines.csv") == CommandResult {
-      stdout: """
-        1 test, 1 slowdown, 0 speedups, 1 group, since build {since}
-
-        Group 1: builds 11-14
-          +50.0%  parse, builds 11-14, 100.0 to 150.0 ms, machine change: new disk
-
-        """,
-    }
-  })
-}
-
-test "a wrong --since exits with 2, and no page is saved or removed" with scenarios {
-  since = each("31", "10-20", "-1", "+5", "1.5", "1e1", "0x10", "last", "", "9223372036854775808")
-  with_results(slower_at_11() + "31,parse,NaN\n", () => {
-    write_file("out/tests-002.svg", "old")
-    outcome = run_command("in.csv out --since {since}")
-    expect outcome.exit_code == 2 and outcome.stdout == "" and outcome.stderr.contains("--since")
-    expect read_file("out/tests-002.svg") == "old" and read_file("out/overview-001.svg") is none
-  })
-}
-
-test "even --since 0 needs a result" with scenarios {
-  with_results(each("", "1,a,\n"), () => {
-    stderr = "benchsteps: --since: no test has a result at or after build 0\n"
-    expect run_command("in.csv out --since 0") == CommandResult { exit_code: 2, stderr }
-  })
-}
-
-test "a mistake in any file is refused, even if it's before --since" with scenarios {
-  (name, text) = each(
-    ("in.csv", header + slower_at_11().replace("\n2,parse,100.000", "\n2,parse,fast")),
-    ("machines.csv", "build,change\n1,new disk\n2,\n"),
-    ("known.csv", "build,note\n1,bug 7\n2,\n"),
-  )
-  since = each(20, 99)
-  with_results(slower_at_11(), () => {
-    write_file("machines.csv", "build,change\n")
-    write_file("known.csv", "build,note\n")
-    write_file(name, text)
-    outcome = run_command("in.csv out --since {since} --machines machines.csv --known known.csv")
-    expect outcome.exit_code == 1 and outcome.stdout == "" and outcome.stderr.contains("{name}:3")
-  })
-}
-
-test "a slowdown before --since isn't new, and a known row that ends before it isn't listed"
-    with scenarios {
-  with_results(slower_at_11(), () => {
-    write_file("known.csv", "build,note\n3-5,bug 7\n")
-    stdout = "1 test, 0 slowdowns, 0 speedups, 0 groups, since build 20\n\nNew slowdowns: 0\n"
-    expect run_command("in.csv out --since 20 --known known.csv") == CommandResult { stdout }
-  })
-}
-
-test "a known row that reaches --since is still matched by a slowdown from before it"
-    with scenarios {
-  with_results(slower_at_11(), () => {
-    write_file("known.csv", "build,note\n11-20,bug 7\n12-20,bug 8\n")
-    expect run_command("in.csv out --since 20 --known known.csv").stdout
-      .ends_with("\nKnown rows that match no slowdown:\n  builds 12-20, *, bug 8\n")
-  })
-}
-
-test "a slowdown whose suspects straddle --since is new, unless any of them is known"
-    with scenarios {
-  (build, exit_code) = each((10, 4), (11, 0))
-  with_results(lines_of("parse", steady([(10, 100.0), (3, no_line), (10, 150.0)])), () => {
-    write_file("known.csv", "build,note\n{build},bug 7\n")
-    outcome = run_command("in.csv out --since 13 --known known.csv")
-    expect Int(outcome.exit_code) == exit_code and not outcome.stdout.contains("Known rows")
-  })
-}
-
-test "the marks, the new slowdowns and the exit code go by the shifts since a build"
-    with scenarios {
-  results = [
-    lines_of("parse", steady([(10, 100.0), (9, 200.0), (3, no_line), (18, 200.0), (10, 220.0)])),
-    lines_of("regexp", steady([(19, 50.0), (3, no_line), (10, 50.0), (2, no_line), (16, 60.0)])),
-    lines_of(
-      "splay",
-      steady([(10, 80.0), (9, 40.0), (3, no_line), (18, 40.0), (10, 52.0)]),
-      places: 1,
-    ),
-  ].join("")
-  stdout = """
-    3 tests, 3 slowdowns, 0 speedups, 2 groups, since build 21
-
-    New slowdowns: 1
-      +10.0%  parse, build 41, 200.0 to 220.0 ms, group 1
-
-    Group 1: build 41
-      +30.0%  splay, build 41, 40.00 to 52.00 ms, machine change: new kernel
-      +10.0%  parse, build 41, 200.0 to 220.0 ms, new
-
-    Group 2: builds 33-35
-      +20.0%  regexp, builds 33-35, 50.00 to 60.00 ms, known: bug 12
-
-    Known rows that match no slowdown:
-      build 21, *, bug 9
-
-    """
-  rows_text = "build,note,tests\n11,bug 3,parse\n18-20,bug 8,\n21,bug 9,\n34,bug 12,regexp\n"
-  with_results(results, () => {
-    write_file("machines.csv", "build,change,tests\n11,new disk,splay\n41,new kernel,splay\n")
-    write_file("known.csv", rows_text)
-    expect run_command("in.csv out --since 21 --machines machines.csv --known known.csv")
-      == CommandResult { exit_code: 4, stdout }
-  })
-}
-
-// Expects that a test named parse has just one shift, which is a new slowdown.
-fn expect_new_slowdown(results: Str, size: Str, build: Int, speeds: Str) {
-  line = "{size}  parse, build {build}, {speeds}"
-  stdout = """
-    1 test, 1 slowdown, 0 speedups, 1 group
-
-    New slowdowns: 1
-      {line}, group 1
-
-    Group 1: build {build}
-      {line}, new
-
-    """
-  expect_triage(results, "build,note\n", CommandResult { exit_code: 4, stdout })
 }
 
 test "four strays don't hide a slowdown in whole milliseconds" with scenarios {
