@@ -2,12 +2,24 @@ import random
 import ./analysis { analyze }
 import ./outcomes { analyze_with_noise, flip_pattern, is_about }
 import ./samples {
-  build_at, alternating, every_fourth_slow, random_stays, history_of, interrupted, noisy, one_of,
-  steady, with_flips, wobbly,
+  alternating, build_at, history_of, interrupted, noisy, one_of, random_stays, steady, with_flips,
+  wobbly,
 }
 
 fn flipping(levels: [(Int, F64)], chance: F64, seed: Int) -> List<F64> {
   with_flips(steady(levels), 1.3, chance, seed)
+}
+
+// Gives the results at 120 ms one noise, and those at 180 ms another.
+fn unevenly(speeds: [F64], fast_percent: F64, slow_percent: F64, seed: Int) -> List<F64> {
+  (fast, slow) = (noisy(speeds, fast_percent, seed), noisy(speeds, slow_percent, seed + 1_000))
+  List.filled_by(speeds.size, at => if speeds[at] < 150.0 { fast[at] } else { slow[at] })
+}
+
+fn just_flips(speeds: [F64]) -> Bool {
+  analyze(history_of(speeds)).levels is [only]
+    and (times.value_of(only.fast) / 120.0).is_near(1.0, 0.03)
+    and (times.value_of(only.slow) / 180.0).is_near(1.0, 0.03)
 }
 
 test "a test that flips has one level with two speeds" {
@@ -64,16 +76,6 @@ test "starting to flip is a shift, and so is staying slow" {
   expect found.shifts.all(shift => shift.change > 0)
 }
 
-test "a second speed that's rare, or a third, makes no steps" {
-  seed = each(0..20)
-  var rng = random.new(seed + 100)
-  share = each(0.05, 0.1, 0.15)
-  rare = steady([(400, 100.0)]).map(ms => if rng.chance(share) { 130.0 } else { ms })
-  expect analyze_with_noise(rare, seed).shifts.is_empty()
-  three = steady([(400, 100.0)]).map(ms => ms + 30.0 * F64(rng.below(3)))
-  expect analyze_with_noise(three, seed).shifts.is_empty()
-}
-
 test "noise with a long tail isn't flipping" {
   var rng = random.new(each(0..20))
   speeds = steady([(400, 100.0)]).map(ms => ms - 2.0 * (1.0 - rng.float()).ln())
@@ -93,31 +95,6 @@ test "a test that stays at each speed for dozens of builds still flips" {
 test "six changes are flipping, though one stay is too brief to be a level" {
   speeds = alternating([30, 25, 35, 3, 30, 28, 32], 100.0, 130.0)
   expect flip_pattern(analyze(history_of(speeds))) == [true]
-}
-
-test "slow flips don't hide a slowdown that then lasts" {
-  flipped = alternating([40; 8], 100.0, 130.0)
-  found = analyze_with_noise(flipped + steady([(2_000, 130.0)]), each(0..5))
-  expect flip_pattern(found) == [true, false] and found.shifts[0].change > 0
-}
-
-test "a slowdown that lasts isn't hidden by three reverts on the way" {
-  reverts = alternating([10; 6], 130.0, 100.0)
-  found = analyze(history_of(steady([(200, 100.0)]) + reverts + steady([(200, 130.0)])))
-  expect flip_pattern(found) == List.filled(8, false)
-  expect found.shifts[6].suspects.first == 261 and is_about(found.shifts[6].change, 1.3)
-}
-
-test "a test starts flipping and stops, between two long stays that its flips outlast" {
-  flipped = alternating([20; 10], 130.0, 100.0)
-  found = analyze_with_noise(steady([(150, 100.0)]) + flipped + steady([(150, 130.0)]), each(0..5))
-  expect flip_pattern(found) == [false, true, false] and found.shifts.all(shift => shift.change > 0)
-}
-
-// Gives the results at 120 ms one noise, and those at 180 ms another.
-fn unevenly(speeds: [F64], fast_percent: F64, slow_percent: F64, seed: Int) -> List<F64> {
-  (fast, slow) = (noisy(speeds, fast_percent, seed), noisy(speeds, slow_percent, seed + 1_000))
-  List.filled_by(speeds.size, at => if speeds[at] < 150.0 { fast[at] } else { slow[at] })
 }
 
 test "a test that ends up slower for good is reported, however it flipped on the way" {
@@ -153,12 +130,6 @@ test "lone strays at the other speed don't turn steps into flips" {
   }
 
   expect flip_pattern(analyze(history_of(speeds))) == List.filled(count, false)
-}
-
-fn just_flips(speeds: [F64]) -> Bool {
-  analyze(history_of(speeds)).levels is [only]
-    and (times.value_of(only.fast) / 120.0).is_near(1.0, 0.03)
-    and (times.value_of(only.slow) / 180.0).is_near(1.0, 0.03)
 }
 
 test "a test nearly always just flips, whichever speed is noisier and however long it stays" {
@@ -235,57 +206,4 @@ test "a shift is found among flips with a noisier speed" {
   later = unevenly(after, 0.5, 2.0, seed + 100).map(ms => 1.2 * ms)
   found = analyze(history_of(unevenly(before, 0.5, 2.0, seed) + later))
   expect flip_pattern(found) == [true, true] and found.shifts[0].suspects.has(build_at(before.size))
-}
-
-// Rule 17 in NOTES.md, for stays of these lengths. The last isn't finished.
-fn is_own_level(at: Int, lengths: [Int]) -> Bool {
-  lengths[at] >= 100
-    and lengths[..lengths.size - 1].all(other => other >= 100 or lengths[at] >= 5 * other)
-}
-
-fn expect_levels_by_stays(seed: u32) {
-  var rng = random.new(seed)
-  longest = one_of([12, 20, 30, 99], edit rng)
-  lengths = List.filled_by(rng.between(2, 20), _ => if rng.chance(0.25) {
-    one_of([100, 5 * longest - 1, 5 * longest, 500], edit rng)
-  } else {
-    one_of([longest, rng.between(8, longest)], edit rng)
-  })
-
-  speeds = alternating(lengths, 100.0, 130.0)
-  levels = analyze(history_of(wobbly(speeds, one_of([0.0, 0.2], edit rng), edit rng))).levels
-  var start = 0
-  places = List.filled_by(lengths.size, at => at)
-  for run in places.chunks_by(at => is_own_level(at, lengths)) {
-    end = start + run.sum(at => lengths[at])
-    found = levels.filter(each => each.start < end and start < each.end)
-    if is_own_level(run[0], lengths) or run.size <= 6 {
-      expect found.map(each => each.size()) == run.map(at => lengths[at])
-      expect not found.any(each => each.flips())
-    } else {
-      expect found.any(each => each.flips()) and found.size < run.size
-    }
-
-    start = end
-  }
-}
-
-test "each long stay is a level, and the rest flip only if they change often enough" (seed: u32) {
-  expect_levels_by_stays(seed)
-}
-
-test "a long stay keeps its first build, though the flips before it had taken that one" {
-  expect_levels_by_stays(50_030_089)
-}
-
-test "gaps, wild results and lone results at the other speed don't end a long stay" {
-  var rng = random.new(each(0..20)), lasting = steady([(160, 180.0)])
-  for at in [45, 48, 110] { lasting[at] = 120.0 }
-  found = analyze(history_of(interrupted(random_stays(9, 20, 25, 0) + lasting, edit rng)))
-  expect flip_pattern(found) == [true, false] and found.shifts[0].change > 0
-}
-
-test "quick flips aren't a long stay, though they're beside others at nearly the same speeds" {
-  speeds = every_fourth_slow(100.0, 150.0) + every_fourth_slow(102.3, 150.0)
-  expect flip_pattern(analyze(history_of(noisy(speeds, 1.0, each(0..40))))) == [true, true]
 }

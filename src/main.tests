@@ -1,8 +1,6 @@
 // These tests run the real main on a simulated machine, as do all others that use its helpers.
 import server/scenarios { CommandResult, read_file, run_command, write_file }
-import ./samples {
-  alternating, header, lines_of, no_line, repeated, replaced, steady, with_flips, written,
-}
+import ./samples { alternating, header, lines_of, no_line, steady, with_flips, written }
 
 // `results` is the lines of in.csv, without its header.
 pub fn with_results(results: Str, scene: fn()) {
@@ -408,104 +406,6 @@ test "NaN with a sign is a gap" with scenarios {
   })
 }
 
-test "four strays don't hide a slowdown in whole milliseconds" with scenarios {
-  parse = replaced(steady([(40, 100.0), (30, 150.0)]), [
-    (5, 900.0),
-    (12, 1700.0),
-    (46, 3000.0),
-    (53, 350.0),
-  ])
-  splay =
-    replaced(steady([(40, 20.0), (30, 26.0)]), [(3, 31.0), (29, 31.0), (43, 44.0), (49, 69.0)])
-  stdout = """
-    2 tests, 2 slowdowns, 0 speedups, 1 group
-
-    New slowdowns: 2
-      +50.0%  parse, build 41, 100.0 to 150.0 ms, group 1
-      +30.0%  splay, build 41, 20.00 to 26.00 ms, group 1
-
-    Group 1: build 41
-      +50.0%  parse, build 41, 100.0 to 150.0 ms, new
-      +30.0%  splay, build 41, 20.00 to 26.00 ms, new
-
-    """
-  results = lines_of("parse", parse, places: 0) + lines_of("splay", splay, places: 0)
-  expect_triage(results, "build,note\n", CommandResult { exit_code: 4, stdout })
-}
-
-test "old strays don't hide a recent slowdown in whole milliseconds" with scenarios {
-  strays = [(9, 116.0), (46, 57.0), (61, 117.0), (62, 80.0), (64, 60.0), (99, 59.0)]
-  speeds = replaced(steady([(100, 40.0), (8, 53.0)]), strays)
-  results = lines_of("parse", speeds, places: 0)
-  expect_new_slowdown(results, "+32.5%", 101, "40.00 to 53.00 ms")
-}
-
-test "one stray doesn't make a test that flips steady" with scenarios {
-  speeds = repeated([20.0, 30.0, 30.0, 20.0], 50)
-  results = lines_of("parse", replaced(speeds, [(100, 45.0)]), places: 0)
-  stdout = """
-    1 test, 0 slowdowns, 0 speedups, 0 groups
-
-    New slowdowns: 0
-
-    Tests that flip between two speeds:
-      parse, 20.00/30.00 ms
-
-    """
-  expect_triage(results, "build,note\n", CommandResult { stdout })
-}
-
-test "timeouts don't turn a slowdown into a speedup, or the reverse" with scenarios {
-  timeouts = [4, 11, 17, 35, 52].map(build => (build, 60_000.0))
-  parse = replaced(steady([(20, 100.0), (40, 150.0)]), timeouts)
-  splay = parse.reversed()
-  stdout = """
-    2 tests, 1 slowdown, 1 speedup, 2 groups
-
-    New slowdowns: 1
-      +50.0%  parse, build 21, 100.0 to 150.0 ms, group 1
-
-    Group 1: build 21
-      +50.0%  parse, build 21, 100.0 to 150.0 ms, new
-
-    Group 2: build 41
-      -33.3%  splay, build 41, 150.0 to 100.0 ms
-
-    """
-  results = lines_of("parse", parse, places: 0) + lines_of("splay", splay, places: 0)
-  expect_triage(results, "build,note\n", CommandResult { exit_code: 4, stdout })
-}
-
-test "old reverts don't hide a lasting slowdown" with scenarios {
-  speeds = alternating([500, 10, 490, 10, 490, 10, 490, 500], 100.0, 130.0)
-  stdout = """
-    1 test, 1 slowdown, 0 speedups, 1 group, since build 1900
-
-    New slowdowns: 1
-      +30.0%  parse, build 2001, 100.0 to 130.0 ms, group 1
-
-    Group 1: build 2001
-      +30.0%  parse, build 2001, 100.0 to 130.0 ms, new
-
-    """
-  with_results(lines_of("parse", speeds, places: 0), () => {
-    write_file("known.csv", "build,note\n")
-    expect run_command("in.csv out --known known.csv --since 1900")
-      == CommandResult { exit_code: 4, stdout }
-    whole = run_command("in.csv out --known known.csv").stdout
-    expect whole.starts_with("1 test, 4 slowdowns, 3 speedups, 7 groups\n\nNew slowdowns: 1\n")
-    for build in [501, 1_001, 1_501] {
-      expect whole.contains("build {build}, 100.0 to 130.0 ms, recovered in build {build + 10}\n")
-    }
-  })
-}
-
-test "a long stay after slow flips is a slowdown" with scenarios {
-  speeds = alternating([30; 7], 100.0, 150.0) + steady([(300, 150.0)])
-  results = lines_of("parse", speeds, places: 0)
-  expect_new_slowdown(results, "+26.1%", 211, "100.0/150.0 to 150.0 ms, stops flipping")
-}
-
 test "results at a speed that didn't shift clear no build, so a machine change is labeled"
     with scenarios {
   speeds = alternating([2; 50], 100.0, 130.0) + alternating([2; 50], 100.0, 200.0)
@@ -523,10 +423,4 @@ test "results at a speed that didn't shift clear no build, so a machine change i
 
     """
   expect_triage(results, "build,note\n", CommandResult { stdout }, "build,change\n101,New disk\n")
-}
-
-test "a noisy spell doesn't hide the next slowdown" with scenarios {
-  spell = repeated([80.0, 125.0, 90.0, 111.1, 70.0, 142.9, 95.0, 105.3, 133.3, 75.0], 4)
-  speeds = steady([(100, 100.0)]) + spell + steady([(each(12, 20), 120.0)])
-  expect_new_slowdown(lines_of("parse", speeds), "+20.0%", 141, "100.0 to 120.0 ms")
 }

@@ -3,6 +3,7 @@ import ./analysis { Analysis, analyze }
 import ./history
 import ./known
 import ./machine
+import ./noise
 import ./report { Report }
 import ./samples { header, history_of, noisy, with_strays }
 import ./sheet { Build }
@@ -40,4 +41,9 @@ pub fn flip_pattern(found: Analysis) -> List<Bool> { found.levels.map(each => ea
 // Whether a time or a ratio is within 1% of a number.
 pub fn is_about(time: LogTime, number: F64) -> Bool {
   (times.value_of(time) / number).is_near(1.0, 0.01)
+}
+
+// Returns the first estimate of the noise at a position, in percent.
+pub fn percent_noise(speeds: [F64], at: Int, places: Int = 3) -> F64 {
+  F64(noise.estimate(history_of(speeds, places).points)[at]) / 10_000.0
 }

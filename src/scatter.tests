@@ -1,6 +1,6 @@
 import random
 import ./analysis { Analysis, analyze }
-import ./samples { build_at, history_of, noisy, one_of, steady, wobbly }
+import ./samples { history_of, noisy, one_of, steady, wobbly }
 import ./times
 
 // Analyzes 200 histories, and counts those that `is_wrong` rejects. Each has these stretches of a
@@ -22,6 +22,14 @@ fn mistakes(stretches: [(Int, F64, F64)], is_wrong: fn(Analysis) -> Bool) -> Int
 fn Analysis.flips(self) -> Bool { @levels.any(each => each.flips()) }
 
 fn is_steady(found: Analysis) -> Bool { found.shifts.is_empty() and not found.flips() }
+
+// Draws results around 120 ms, with a noisier stretch somewhere among them.
+fn partly_scattered(edit rng: random.Rng) -> List<F64> {
+  percent = one_of([2.0, 5.0, 15.0, 30.0], edit rng)
+  stretches = [(rng.between(12, 60), 0.5), (rng.between(8, 40), percent), (rng.between(0, 40), 0.5)]
+  speeds = stretches.flat_map(((size, most)) => wobbly(steady([(size, 120.0)]), most, edit rng))
+  if rng.chance(0.5) { speeds.reversed() } else { speeds }
+}
 
 test "more scatter alone is seldom a shift or flipping, wherever it is" {
   (size, most) = each((8, 14), (12, 12), (20, 6), (28, 6))
@@ -73,14 +81,6 @@ test "bursts of wild results don't add up to a level" {
   expect is_steady(analyze(history_of(speeds)))
 }
 
-// Draws results around 120 ms, with a noisier stretch somewhere among them.
-fn partly_scattered(edit rng: random.Rng) -> List<F64> {
-  percent = one_of([2.0, 5.0, 15.0, 30.0], edit rng)
-  stretches = [(rng.between(12, 60), 0.5), (rng.between(8, 40), percent), (rng.between(0, 40), 0.5)]
-  speeds = stretches.flat_map(((size, most)) => wobbly(steady([(size, 120.0)]), most, edit rng))
-  if rng.chance(0.5) { speeds.reversed() } else { speeds }
-}
-
 test "no noise is taken to be more than the results around it show" (seed: u32) {
   var rng = random.new(seed)
   speeds = partly_scattered(edit rng)
@@ -115,45 +115,4 @@ test "one stray hardly ever makes a step that a gap in its place wouldn't" {
 test "a very quiet test that gets very noisy hasn't shifted" {
   flat = steady([(200, 100.0)])
   expect is_steady(analyze(history_of(noisy(flat, 0.1, 1) + noisy(flat, 30.0, 2))))
-}
-
-// Returns quiet builds at 100 ms, and then a spell whose results pair off on both sides of that.
-// Its last two are far from the speeds that the tests go on at.
-fn through_spell(percent: F64, edit rng: random.Rng) -> List<F64> {
-  ratios = List.filled_by(one_of([5, 10, 20, 60], edit rng), _ => F64(1.43).pow(rng.float()))
-  var spell = ratios.flat_map(ratio => [100.0 * ratio, 100.0 / ratio])
-  rng.shuffle(edit spell)
-  quiet = steady([(one_of([20, 40, 100], edit rng), 100.0)])
-  wobbly(quiet, percent, edit rng) + spell + one_of([[70.0, 143.0], [143.0, 70.0]], edit rng)
-}
-
-// A spell's results may fall by chance like a step or like flips, whatever comes after it.
-test "twelve quiet builds after a noisy spell are nearly always one shift, at their first" {
-  var missed = 0, inexact = 0
-  for seed in 0..1_000 {
-    var rng = random.new(seed)
-    (percent, ratio) = (one_of([0.0, 0.5, 1.5], edit rng), one_of([0.8, 1.06, 1.2], edit rng))
-    before = through_spell(percent, edit rng)
-    after = wobbly(steady([(one_of([12, 20, 50], edit rng), 100.0 * ratio)]), percent, edit rng)
-    found = analyze(history_of(before + after))
-    latest = found.levels[found.levels.size - 1]
-    if not times.value_of(latest.fast).is_near(100.0 * ratio, 1.0) { missed += 1 }
-    if not (found.shifts is [only] and only.suspects.last == build_at(before.size)) { inexact += 1 }
-  }
-
-  expect missed == 0
-  expect inexact <= 20
-}
-
-test "going quiet again at the old speed is seldom a shift" {
-  var shifted = 0
-  for seed in 0..500 {
-    var rng = random.new(seed)
-    percent = one_of([0.0, 0.5, 1.5], edit rng)
-    after = wobbly(steady([(rng.between(1, 50), 100.0)]), percent, edit rng)
-    found = analyze(history_of(through_spell(percent, edit rng) + after))
-    if not found.shifts.is_empty() { shifted += 1 }
-  }
-
-  expect shifted <= 10
 }

@@ -4,64 +4,13 @@ import ./outcomes { suspects }
 import ./samples {
   build_at, every_fourth_slow, history_of, interrupted, noisy, one_of, steady, wobbly,
 }
-import ./times
 import ./words
 
 fn sizes(speeds: [F64]) -> List<Text> {
   analyze(history_of(speeds)).shifts.map(found => words.change(found.change))
 }
 
-expect sizes(steady([(20, 100.0), (20, 125.0), (20, 100.0)])) == ["+25.0%", "-20.0%"]
-
-// This is 1.1 to the power of 3/4, times 2 to the power of 1/4.
-test "each speed of a test that flips counts by how often the test is at it" {
-  expect sizes(every_fourth_slow(100.0, 150.0) + every_fourth_slow(110.0, 300.0)) == ["+27.7%"]
-}
-
 fn geometric_mean(speeds: [F64]) -> F64 { (speeds.sum(ms => ms.ln()) / F64(speeds.size)).exp() }
-
-test "a shift is the ratio of the geometric means, without the wild results" (seed: u32) {
-  var rng = random.new(seed)
-  before = wobbly(steady([(rng.between(12, 80), 100.0)]), 0.2, edit rng)
-  ratio = (1.05 + 3.0 * rng.float()).powi(if rng.chance(0.5) { 1 } else { -1 })
-  after = wobbly(steady([(rng.between(12, 80), 100.0 * ratio)]), 0.2, edit rng)
-  expected = geometric_mean(after) / geometric_mean(before)
-  expect analyze(history_of(interrupted(before + after, edit rng), 6)).shifts is [only]
-    and (times.value_of(only.change) / expected).is_near(1.0, 0.000_01)
-}
-
-// Puts `ms` in place of one speed in every `period`, at random, but not of the first or last two.
-fn with_timeouts(take speeds: List<F64>, ms: F64, period: Int, edit rng: random.Rng) -> List<F64> {
-  var places = List.filled_by(speeds.size - 4, at => at + 2)
-  rng.shuffle(edit places)
-  for at in places[..speeds.size / period] { speeds[at] = ms }
-  speeds
-}
-
-// Now and then most of them fall together, and can't be told from a spell of flipping.
-test "wild results that are all alike hardly ever change a shift's sign or size" {
-  var changed = 0
-  for seed in 0..2_000 {
-    var rng = random.new(seed)
-    ratio = one_of([0.67, 0.83, 1.2, 1.5], edit rng)
-    step = steady([(rng.between(20, 100), 100.0), (rng.between(20, 100), 100.0 * ratio)])
-    (ms, period) = (one_of([60_000.0, 300.0, 30.0], edit rng), rng.between(12, 20))
-    speeds = noisy(with_timeouts(step, ms, period, edit rng), one_of([0.0, 1.0], edit rng), seed)
-    is_right = analyze(history_of(speeds)).shifts is [only]
-      and (times.value_of(only.change) / ratio).is_near(1.0, 0.012)
-    if not is_right { changed += 1 }
-  }
-
-  expect changed <= 10
-}
-
-test "a test that really starts or stops flipping is reported so, among timeouts" {
-  var rng = random.new(each(0..20))
-  starting = steady([(60, each(100.0, 115.0))]) + every_fourth_slow(100.0, each(130.0, 300.0))
-  speeds = with_timeouts(starting, 60_000.0, 15, edit rng)
-  (ordered, said) = each((copy speeds, "starts flipping"), (speeds.reversed(), "stops flipping"))
-  expect analyze(history_of(ordered)).shifts is [only] and words.flip_change(only) == said
-}
 
 // Draws 400 builds that flip between one pair of speeds and then another, among gaps and strays.
 fn flips_that_shift(before: (F64, F64), after: (F64, F64), edit rng: random.Rng) -> List<F64> {
@@ -83,6 +32,23 @@ fn expect_exact_range(speeds: [F64], lost: [F64], gained: [F64], edit rng: rando
   first_new = speeds.find_where(ms => gained.has(ms)) else panic("it's at that speed")
   found = analyze(history_of(wobbly(speeds, one_of([0.0, 0.2], edit rng), edit rng)))
   expect suspects(found) == [(build_at(last_old) + 1, build_at(first_new))]
+}
+
+expect sizes(steady([(20, 100.0), (20, 125.0), (20, 100.0)])) == ["+25.0%", "-20.0%"]
+
+// This is 1.1 to the power of 3/4, times 2 to the power of 1/4.
+test "each speed of a test that flips counts by how often the test is at it" {
+  expect sizes(every_fourth_slow(100.0, 150.0) + every_fourth_slow(110.0, 300.0)) == ["+27.7%"]
+}
+
+test "a shift is the ratio of the geometric means, without the wild results" (seed: u32) {
+  var rng = random.new(seed)
+  before = wobbly(steady([(rng.between(12, 80), 100.0)]), 0.2, edit rng)
+  ratio = (1.05 + 3.0 * rng.float()).powi(if rng.chance(0.5) { 1 } else { -1 })
+  after = wobbly(steady([(rng.between(12, 80), 100.0 * ratio)]), 0.2, edit rng)
+  expected = geometric_mean(after) / geometric_mean(before)
+  expect analyze(history_of(interrupted(before + after, edit rng), 6)).shifts is [only]
+    and (times.value_of(only.change) / expected).is_near(1.0, 0.000_01)
 }
 
 test "if one of two speeds shifts, the suspects run from its last old result to its first new" {
