@@ -56,7 +56,7 @@ test "the levels cover any history, and no range passes over their results" (see
   expect_covered_with_tight_ranges(jumbled(seed))
 }
 
-test "the same holds of a history in which one of two speeds shifts" {
+test "where one of two speeds shifts, no range passes over the lost speed or the gained one" {
   speeds = jumbled(254_309_161)
   expect analyze(history_of(speeds)).shifts.any(shift => shift.swap is not none)
   expect_covered_with_tight_ranges(speeds)

@@ -1,9 +1,11 @@
 import random
+import server/scenarios
 import ./analysis { analyze }
+import ./main { expect_summary }
 import ./outcomes { analyze_with_noise, flip_pattern, is_about }
 import ./samples {
   alternating, build_at, history_of, interrupted, noisy, one_of, random_stays, steady, with_flips,
-  wobbly,
+  wobbly, written,
 }
 
 fn flipping(levels: [(Int, F64)], chance: F64, seed: Int) -> List<F64> {
@@ -206,4 +208,31 @@ test "a shift is found among flips with a noisier speed" {
   later = unevenly(after, 0.5, 2.0, seed + 100).map(ms => 1.2 * ms)
   found = analyze(history_of(unevenly(before, 0.5, 2.0, seed) + later))
   expect flip_pattern(found) == [true, true] and found.shifts[0].suspects.has(build_at(before.size))
+}
+
+test "a test flips even if one of its speeds is noisier" with scenarios {
+  times = """
+    120.22 119.98 120.22 119.78 119.78 120.02 180.0 182.0 178.1 179.2 181.6 175.7 182.2 178.0
+    179.6 178.7 174.3 180.4 177.8 185.9 181.9 180.8 178.5 184.5 181.3 120.95 119.60 119.05 120.60
+    120.00 120.45 119.55 119.40 120.33 120.40 119.67 181.6 172.9 178.4 180.0 187.3 120.96 120.35
+    119.72 119.09 120.12 120.91 119.88 120.27 120.28 119.47 119.04 120.53 119.65 119.73 183.2
+    176.5 180.5 177.6 175.1 180.9 179.0 179.1 176.8 178.6 179.7 178.3 181.0 181.8 180.3 182.4
+    183.6 174.7 185.4 181.4 185.0 179.5 120.28 119.80 119.72 119.97 120.20 120.06 120.03 119.94
+    178.5 179.1 181.5 180.9 179.4 180.0 180.6 120.18 119.39 120.06 120.61 119.94 120.00 119.80
+    120.20 119.66 119.88 119.82 120.34 120.12 180.5 179.9 181.8 179.1 175.7 179.5 178.2 178.9
+    184.5 181.1 180.1 175.2 179.6 177.8 184.9 180.9 182.3 180.4 119.51 120.49 120.00 119.64 120.36
+    184.6 184.6 175.6 176.9 175.5 183.1 120.53 120.38 120.22 119.78 120.25 119.62 119.70 120.23
+    120.04 119.47 119.78 120.41 119.59 120.30 119.96 119.75 178.2 175.2 172.9 187.3 183.8 181.7
+    180.0 175.9 185.0 181.9 176.3 177.9 178.1 178.3 184.2 181.8 182.2 182.9 182.6 177.1 177.4
+    120.09 119.55 120.45 119.91 119.82 120.18 120.00 181.0 179.1 178.5 181.5 120.66 119.62 120.64
+    119.87 120.23 120.13 119.77 119.37 120.38 119.35 180.1 180.9 176.8 181.8 178.2 180.1 180.0
+    178.0 182.0 172.9 179.9 179.9 187.3 179.1 183.3 119.85 119.95 120.15 120.96 120.05 119.04
+    """
+  expect_summary(written(times), """
+    1 test, 0 slowdowns, 0 speedups, 0 groups
+
+    Tests that flip between two speeds:
+      parse, 120.0/180.0 ms
+
+    """)
 }

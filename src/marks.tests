@@ -62,7 +62,7 @@ fn planted(speeds: [F64], changes: Str) -> Analysis {
   Analysis { ..analyze(history_of([100.0]), machine.read("build,change\n{changes}")), shifts }
 }
 
-// The model works from the ticket's words, with ratios and not logarithms.
+// The model follows README.md's rules for the marks, with ratios and not logarithms.
 test "the marks agree with a plain model" (seed: u32) {
   var rng = random.new(seed), speeds: List<F64> = [100.0]
   for _ in 0..rng.between(1, 8) {

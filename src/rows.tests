@@ -1,8 +1,9 @@
 import random
+import server/scenarios { CommandResult, read_file, run_command }
 import ./analysis { Analysis, analyze }
+import ./main { expect_summary, with_results }
 import ./outcomes { suspects }
-import ./samples { build_at, history_of, noisy, one_of, steady, wobbly, written }
-import ./times
+import ./samples { build_at, history_of, lines_of, noisy, one_of, steady, wobbly, written }
 
 fn quiet(count: Int, seed: Int) -> List<F64> { noisy(steady([(count, 120.0)]), 0.3, seed) }
 
@@ -12,31 +13,6 @@ fn draw_row(count: Int, edit rng: random.Rng) -> List<F64> {
   spread = 1.0 + 0.99 * rng.float()
   power = if rng.chance(0.5) { 1.0 } else { -1.0 }
   List.filled_by(count, _ => 120.0 * (nearest * spread.pow(rng.float())).pow(power))
-}
-
-test "a clear row of any length and scatter is a shift each way, wherever it is" {
-  seed = each(0..150)
-  (has_before, has_after) = each((true, false), (false, true), (true, true))
-  var rng = random.new(seed)
-  row = draw_row(if rng.chance(0.5) { 8 } else { rng.between(9, 60) }, edit rng)
-  var speeds = if has_before { quiet(rng.between(12, 80), seed) } else { [] }
-  first = build_at(speeds.size)
-  for at, ms in row {
-    if at > 0 and rng.chance(0.2) { speeds.push(0.0) }
-    speeds.push(ms)
-  }
-
-  end = build_at(speeds.size)
-  if has_after { speeds.append(quiet(rng.between(12, 80), seed + 1_000)) }
-  shifts = analyze(history_of(speeds)).shifts
-  is_slower = row[0] > 120.0
-  if has_before {
-    expect shifts.any(shift => shift.suspects.has(first) and (shift.change > 0) == is_slower)
-  }
-
-  if has_after {
-    expect shifts.any(shift => shift.suspects.has(end) and (shift.change < 0) == is_slower)
-  }
 }
 
 // A row's analysis, and the row's positions in the history.
@@ -78,6 +54,96 @@ fn Placed.is_one_level(self) -> Bool {
   scatter = max((logs.sum(log => (log - mean).powi(2)) / F64(logs.size - 1)).sqrt(), 1_000.0)
   noise = F64(only.noise_at(only.fast, @found.samples))
   not only.flips() and F64(only.fast).is_near(mean, scatter / 4.0) and 0.5 < noise / scatter < 2.0
+}
+
+// These span a factor of exactly two, and the first is far nearer to 120 ms than to their mean.
+const widest_row = [125.0, 250.0, 161.0, 205.0, 140.0, 232.0, 183.0, 150.0]
+
+// A clear row, and the position of its lone wild result.
+data Spoiled { speeds: List<F64>, wild: Size }
+
+// The wild result is anywhere in the row, above or below the others, and often only just far enough
+// from them. The row is clear of builds at 120 ms that wobble by `percent`.
+fn draw_spoiled(count: Int, percent: F64, edit rng: random.Rng) -> Spoiled {
+  spread = one_of([1.0, 1.004, 1.015, 1.037, 1.06, 1.12], edit rng)
+  nearest = 1.0005 * spread * max(1.2, spread.powi(5))
+  ratio = nearest * (1.99 / nearest).pow(if rng.chance(0.3) { 0.0 } else { rng.float() })
+  wild = rng.below(count)
+  var ratios = List.filled_by(count - 1, _ => spread.pow(rng.float()))
+  ratios.insert(wild, ratio)
+  if rng.chance(0.5) { ratios = ratios.map(each => ratio / each) }
+  margin = (1.02 + 0.05 * percent) * one_of([1.0, 1.1, 2.5], edit rng).pow(rng.float())
+  power = one_of([1.0, -1.0], edit rng)
+  Spoiled { speeds: ratios.map(each => 120.0 * (margin * each).pow(power)), wild }
+}
+
+// Returns the row's samples, apart from the one at `wild`.
+fn Placed.others(self, wild: Size) -> List<Sample> {
+  @found.samples[@first..@end].filter(sample => sample.build != build_at(@first + wild))
+}
+
+fn Placed.levels_with(self, results: [Sample]) -> List<Level> {
+  @found.levels.filter(each => each.members(@found.samples).any(member => results.has(member)))
+}
+
+fn expect_wild_left_out(seed: u32) {
+  var rng = random.new(seed)
+  percent = one_of([0.0, 0.2, 1.0, 2.5, 5.0, 20.0], edit rng)
+  spoiled = draw_spoiled(one_of([8, 8, 9, 10, 12, 30], edit rng), percent, edit rng)
+  row = placed(spoiled.speeds, edit rng, percent)
+  (wild, others) = (row.found.samples[row.first + spoiled.wild], row.others(spoiled.wild))
+  (low, high) = extremes(others)
+  levels = row.levels_with(others)
+  expect not levels.is_empty()
+  for each in levels {
+    // The noise beside the row may pass for flips, which the row then carries on.
+    if each.flips() and row.found.levels.any(other => other != each and other.flips()) { continue }
+    expect not each.holds(wild)
+    expect not each.holds(Sample { ..wild, noise: each.noise_at(each.fast, row.found.samples) })
+
+    // A small step may be placed a build off, which gives one of the row to the level beside it.
+    is_beside = each.end <= row.first + 1 or each.start >= row.end - 1
+    expect is_beside or (low <= each.fast and each.slow <= high)
+  }
+}
+
+fn expect_wild_edge_at_no_level(seed: u32) {
+  var rng = random.new(seed)
+  percent = one_of([0.0, 0.2, 1.0, 5.0], edit rng)
+  var spoiled = draw_spoiled(one_of([8, 8, 12, 30], edit rng), percent, edit rng)
+  wild = one_of([0, spoiled.wild, spoiled.speeds.size - 1], edit rng)
+  spoiled.speeds.swap(wild, spoiled.wild)
+  row = placed(spoiled.speeds, edit rng, percent)
+  build = build_at(row.first + wild)
+  expect row.levels_with([row.found.samples[row.first + wild]]).is_empty()
+  if wild == 0 and row.first > 0 {
+    expect suspects(row.found).any(((first, last)) => first <= build < last)
+  }
+}
+
+test "a clear row of any length and scatter is a shift each way, wherever it is" {
+  seed = each(0..150)
+  (has_before, has_after) = each((true, false), (false, true), (true, true))
+  var rng = random.new(seed)
+  row = draw_row(if rng.chance(0.5) { 8 } else { rng.between(9, 60) }, edit rng)
+  var speeds = if has_before { quiet(rng.between(12, 80), seed) } else { [] }
+  first = build_at(speeds.size)
+  for at, ms in row {
+    if at > 0 and rng.chance(0.2) { speeds.push(0.0) }
+    speeds.push(ms)
+  }
+
+  end = build_at(speeds.size)
+  if has_after { speeds.append(quiet(rng.between(12, 80), seed + 1_000)) }
+  shifts = analyze(history_of(speeds)).shifts
+  is_slower = row[0] > 120.0
+  if has_before {
+    expect shifts.any(shift => shift.suspects.has(first) and (shift.change > 0) == is_slower)
+  }
+
+  if has_after {
+    expect shifts.any(shift => shift.suspects.has(end) and (shift.change < 0) == is_slower)
+  }
 }
 
 test "at most a quarter of a clear row is strays, even if some results agree" (seed: u32) {
@@ -124,9 +190,6 @@ test "a row is one level even if eight of its results, or half, agree by chance"
   whole = Placed { found, first: 50, end: 50 + row.size }
   expect whole.has_exact_edges() and whole.stray_count() == 0 and whole.is_one_level()
 }
-
-// These span a factor of exactly two, and the first is far nearer to 120 ms than to their mean.
-const widest_row = [125.0, 250.0, 161.0, 205.0, 140.0, 232.0, 183.0, 150.0]
 
 test "a row is a level at its geometric mean, with a band as wide as its scatter" {
   found = analyze(history_of(quiet(40, 1) + widest_row + quiet(40, 2)))
@@ -230,7 +293,7 @@ test "eight builds at the next tick of a coarse timer aren't a row" {
   expect analyze(history_of(steady([(40, 12.0), (8, 13.0), (40, 12.0)]), 0)).shifts.is_empty()
 }
 
-test "slower results soon after them don't make a coarse timer's next tick a row" {
+test "eight builds at a coarse timer's next tick aren't a row, though far slower results follow" {
   speeds = steady([(40, 12.0), (8, 13.0), (10, 12.0), (1, 100.0), (1, 101.0), (30, 12.0)])
   expect analyze(history_of(speeds, 0)).shifts.is_empty()
 }
@@ -238,54 +301,6 @@ test "slower results soon after them don't make a coarse timer's next tick a row
 test "two brief steps in a quiet test stay two steps" {
   speeds = noisy(steady([(60, 100.0), (4, 110.0), (4, 120.0)]), 1.0, each(0..20))
   expect analyze(history_of(speeds)).shifts.size == 2
-}
-
-// A clear row, and the position of its lone wild result.
-data Spoiled { speeds: List<F64>, wild: Size }
-
-// The wild result is anywhere in the row, above or below the others, and often only just far enough
-// from them. The row is clear of builds at 120 ms that wobble by `percent`.
-fn draw_spoiled(count: Int, percent: F64, edit rng: random.Rng) -> Spoiled {
-  spread = one_of([1.0, 1.004, 1.015, 1.037, 1.06, 1.12], edit rng)
-  nearest = 1.0005 * spread * max(1.2, spread.powi(5))
-  ratio = nearest * (1.99 / nearest).pow(if rng.chance(0.3) { 0.0 } else { rng.float() })
-  wild = rng.below(count)
-  var ratios = List.filled_by(count - 1, _ => spread.pow(rng.float()))
-  ratios.insert(wild, ratio)
-  if rng.chance(0.5) { ratios = ratios.map(each => ratio / each) }
-  margin = (1.02 + 0.05 * percent) * one_of([1.0, 1.1, 2.5], edit rng).pow(rng.float())
-  power = one_of([1.0, -1.0], edit rng)
-  Spoiled { speeds: ratios.map(each => 120.0 * (margin * each).pow(power)), wild }
-}
-
-// Returns the row's samples, apart from the one at `wild`.
-fn Placed.others(self, wild: Size) -> List<Sample> {
-  @found.samples[@first..@end].filter(sample => sample.build != build_at(@first + wild))
-}
-
-fn Placed.levels_with(self, results: [Sample]) -> List<Level> {
-  @found.levels.filter(each => each.members(@found.samples).any(member => results.has(member)))
-}
-
-fn expect_wild_left_out(seed: u32) {
-  var rng = random.new(seed)
-  percent = one_of([0.0, 0.2, 1.0, 2.5, 5.0, 20.0], edit rng)
-  spoiled = draw_spoiled(one_of([8, 8, 9, 10, 12, 30], edit rng), percent, edit rng)
-  row = placed(spoiled.speeds, edit rng, percent)
-  (wild, others) = (row.found.samples[row.first + spoiled.wild], row.others(spoiled.wild))
-  (low, high) = extremes(others)
-  levels = row.levels_with(others)
-  expect not levels.is_empty()
-  for each in levels {
-    // The noise beside the row may pass for flips, which the row then carries on.
-    if each.flips() and row.found.levels.any(other => other != each and other.flips()) { continue }
-    expect not each.holds(wild)
-    expect not each.holds(Sample { ..wild, noise: each.noise_at(each.fast, row.found.samples) })
-
-    // A small step may be placed a build off, which gives one of the row to the level beside it.
-    is_beside = each.end <= row.first + 1 or each.start >= row.end - 1
-    expect is_beside or (low <= each.fast and each.slow <= high)
-  }
 }
 
 test "a lone wild result has no part in the speed or band of a clear row" (seed: u32) {
@@ -338,25 +353,11 @@ test "a wild result that starts a row isn't taken for the last of the quiet buil
   expect suspects(analyze(history_of(quiet(40, 1) + row))) == [(41, 42)]
 }
 
-fn expect_wild_edge_at_no_level(seed: u32) {
-  var rng = random.new(seed)
-  percent = one_of([0.0, 0.2, 1.0, 5.0], edit rng)
-  var spoiled = draw_spoiled(one_of([8, 8, 12, 30], edit rng), percent, edit rng)
-  wild = one_of([0, spoiled.wild, spoiled.speeds.size - 1], edit rng)
-  spoiled.speeds.swap(wild, spoiled.wild)
-  row = placed(spoiled.speeds, edit rng, percent)
-  build = build_at(row.first + wild)
-  expect row.levels_with([row.found.samples[row.first + wild]]).is_empty()
-  if wild == 0 and row.first > 0 {
-    expect suspects(row.found).any(((first, last)) => first <= build < last)
-  }
-}
-
 test "a row's wild result is at no level, so at its edge it widens the range" (seed: u32) {
   expect_wild_edge_at_no_level(seed)
 }
 
-test "that holds though the row's first eight results are spaced like a coarse timer's" {
+test "a row's wild result is at no level, though its first eight are spaced like a coarse timer's" {
   expect_wild_edge_at_no_level(3_527_438_615)
 }
 
@@ -390,4 +391,48 @@ test "a row of eight keeps its seven results, whichever neighbor its wild one la
   members = found.levels.flat_map(each => each.members(found.samples))
   others = Placed { found, first: 30, end: 38 }.others(if is_reversed { 7 - wild } else { wild })
   expect members.filter(member => 31 <= member.build <= 38) == others
+}
+
+test "a wild result in a row of eight doesn't put it ahead of a larger slowdown" with scenarios {
+  parse = """
+    98.5 97.9 100.7 99.4 98.9 100.7 100.2 100.0 101.1 99.8 99.2 100.4 99.2 99.5 100.2 100.5 100.4
+    100.4 99.0 98.3 100.9 100.6 101.4 98.7 101.1 100.1 100.2 99.5 101.2 98.6 99.6 99.2 101.0 101.2
+    100.6 100.6 99.8 98.0 100.1 100.3 112.6 110.5 106.7 110.5 195.1 108.4 111.1 106.9
+    """
+  splay = steady([(20, 200.0), (28, 226.0)])
+  with_results(lines_of("parse", written(parse)) + lines_of("splay", splay), () => {
+    expect run_command("in.csv out") == CommandResult {
+      stdout: """
+        2 tests, 2 slowdowns, 0 speedups, 2 groups
+
+        Group 1: build 21
+          +13.0%  splay, build 21, 200.0 to 226.0 ms
+
+        Group 2: build 41
+           +9.6%  parse, build 41, 99.92 to 109.5 ms
+
+        """,
+    }
+
+    expect read_file("out/tests-001.svg") is some(page)
+      and page.contains("<title>build 45: 195.1 ms</title>")
+  })
+}
+
+test "a wild result is in neither shift of a row in the middle of a history" with scenarios {
+  times = """
+    100.1 99.4 101.3 100.6 100.2 99.6 99.3 99.7 98.6 99.3 99.9 100.3 99.9 100.0 100.2 100.5 100.2
+    99.6 99.7 99.3 107.6 108.1 195.2 109.0 111.5 111.0 112.2 108.1 99.6 100.8 98.3 100.2 99.8
+    102.5 99.3 99.6 100.8 99.6 100.5 99.5 99.3 101.2 100.7 97.9 99.4 100.2 98.1 100.3
+    """
+  expect_summary(written(times), """
+    1 test, 1 slowdown, 1 speedup, 2 groups
+
+    Group 1: build 21
+       +9.8%  parse, build 21, 99.88 to 109.6 ms
+
+    Group 2: build 29
+       -8.9%  parse, build 29, 109.6 to 99.87 ms
+
+    """)
 }
