@@ -78,6 +78,9 @@ pub fn with_flips(speeds: [F64], ratio: F64, chance: F64, seed: Int) -> List<F64
 
 pub const header = "build,test,ms\n"
 
+// A line of a machines file.
+pub const new_disk = "12,new disk,b\n"
+
 // Every made-up history starts at build 1.
 pub fn build_at(position: Int) -> Int { position + 1 }
 
@@ -132,4 +135,15 @@ pub fn jumbled(seed: Int) -> List<F64> {
   }
 
   speeds.map(each => if rng.chance(0.1) { 0.0 } else { each })
+}
+
+// Some of the stretches flip, so a test may start, stop, start again or change both its speeds.
+pub fn on_and_off(edit rng: random.Rng) -> List<F64> {
+  var speeds = List<F64>()
+  for _ in 0..rng.between(1, 4) {
+    stretch = steady([(40, if rng.chance(0.5) { 100.0 } else { 200.0 })])
+    speeds.append(if rng.chance(0.5) { with_flips(stretch, 1.3, 1.0, 0) } else { stretch })
+  }
+
+  speeds
 }
