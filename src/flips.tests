@@ -4,8 +4,8 @@ import ./analysis { analyze }
 import ./main { expect_summary }
 import ./outcomes { analyze_with_noise, flip_pattern, is_about }
 import ./samples {
-  alternating, build_at, history_of, interrupted, noisy, one_of, random_stays, steady, with_flips,
-  wobbly, written,
+  alternating, build_at, history_of, interrupted, lines_of, noisy, one_of, random_stays, steady,
+  with_flips, wobbly, written,
 }
 
 fn flipping(levels: [(Int, F64)], chance: F64, seed: Int) -> List<F64> {
@@ -228,7 +228,7 @@ test "a test flips even if one of its speeds is noisier" with scenarios {
     119.87 120.23 120.13 119.77 119.37 120.38 119.35 180.1 180.9 176.8 181.8 178.2 180.1 180.0
     178.0 182.0 172.9 179.9 179.9 187.3 179.1 183.3 119.85 119.95 120.15 120.96 120.05 119.04
     """
-  expect_summary(written(times), """
+  expect_summary(lines_of("parse", written(times)), """
     1 test, 0 slowdowns, 0 speedups, 0 groups
 
     Tests that flip between two speeds:

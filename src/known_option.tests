@@ -265,3 +265,21 @@ test "the summary ends with the watched tests, by name, and then the unmatched k
     """
   expect_triage(results, "build,note\n11,\"two\nlines\"\n5-5,bug 9\n", CommandResult { stdout })
 }
+
+test "a pattern matches brackets in a name if they have backslashes" with scenarios {
+  results = lines_of("sort[1000]", steady([(10, 100.0), (10, 150.0)]), places: 1)
+    + lines_of("sort1", steady([(10, 100.0), (10, 120.0)]), places: 1)
+  rows_text = "build,note,tests\n11,bug 12,sort\\[1000\\]\n"
+  stdout = """
+    2 tests, 2 slowdowns, 0 speedups, 1 group
+
+    New slowdowns: 1
+      +20.0%  sort1, build 11, 100.0 to 120.0 ms, group 1
+
+    Group 1: build 11
+      +50.0%  sort[1000], build 11, 100.0 to 150.0 ms, known: bug 12
+      +20.0%  sort1, build 11, 100.0 to 120.0 ms, new
+
+    """
+  expect_triage(results, rows_text, CommandResult { exit_code: 4, stdout })
+}

@@ -10,9 +10,9 @@ pub fn with_results(results: Str, scene: fn()) {
   })
 }
 
-// Runs the command on a test named parse.
-pub fn expect_summary(speeds: [F64], stdout: Str, machines: Str = "") {
-  with_results(lines_of("parse", speeds), () => {
+// Runs the command, with these lines in the machines file.
+pub fn expect_summary(results: Str, stdout: Str, machines: Str = "") {
+  with_results(results, () => {
     write_file("machines.csv", "build,change\n{machines}")
     expect run_command("in.csv out --machines machines.csv") == CommandResult { stdout }
   })
@@ -163,4 +163,26 @@ test "results at a speed that didn't shift clear no build, so a machine change i
 
     """
   expect_triage(results, "build,note\n", CommandResult { stdout }, "build,change\n101,New disk\n")
+}
+
+test "lines and columns may come in any order, and several runs count by their median"
+    with scenarios {
+  var results = "ms,test,build\n"
+  for build in reverse 1..25 {
+    runs = if build > 12 { ["120.0", "30.0", "125.0"] } else { ["900.0", "99.0", "100.0"] }
+    for ms in runs { results.add("{ms},parse,{build}\n") }
+    for ms in ["150.0", "100.0"] { results.add("{ms},splay,{build}\n") }
+  }
+
+  stdout = """
+    2 tests, 1 slowdown, 0 speedups, 1 group
+
+    Group 1: build 13
+      +20.0%  parse, build 13, 100.0 to 120.0 ms
+
+    """
+  with_results("", () => {
+    write_file("in.csv", results)
+    expect run_command("in.csv out") == CommandResult { stdout }
+  })
 }

@@ -425,7 +425,7 @@ test "a wild result is in neither shift of a row in the middle of a history" wit
     99.6 99.7 99.3 107.6 108.1 195.2 109.0 111.5 111.0 112.2 108.1 99.6 100.8 98.3 100.2 99.8
     102.5 99.3 99.6 100.8 99.6 100.5 99.5 99.3 101.2 100.7 97.9 99.4 100.2 98.1 100.3
     """
-  expect_summary(written(times), """
+  expect_summary(lines_of("parse", written(times)), """
     1 test, 1 slowdown, 1 speedup, 2 groups
 
     Group 1: build 21

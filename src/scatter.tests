@@ -2,7 +2,7 @@ import random
 import server/scenarios
 import ./analysis { Analysis, analyze }
 import ./main { expect_summary }
-import ./samples { history_of, no_line, noisy, one_of, steady, wobbly, written }
+import ./samples { history_of, lines_of, no_line, noisy, one_of, steady, wobbly, written }
 import ./times
 
 // Analyzes 200 histories, and counts those that `is_wrong` rejects. Each has these stretches of a
@@ -140,7 +140,7 @@ test "a slowdown is found when the test gets noisier with it" with scenarios {
   times = """
     182.5 172.4 195.8 169.4 191.3 187.9 175.1 165.5 159.0 203.7 185.1 177.6 180.0
     """
-  expect_summary(written(forty_quiet) + written(times), """
+  expect_summary(lines_of("parse", written(forty_quiet) + written(times)), """
     1 test, 1 slowdown, 0 speedups, 1 group
 
     Group 1: build 41
@@ -158,7 +158,7 @@ test "a noisier level has its range and machine label, despite gaps" with scenar
     """
   later = [180.0, 194.9, 174.8, 166.2, no_line, 185.4, 171.5, 177.5, 188.9, 182.6]
   expect_summary(
-    written(times) + [no_line, F64.nan()] + later,
+    lines_of("parse", written(times) + [no_line, F64.nan()] + later),
     """
       1 test, 1 slowdown, 0 speedups, 1 group
 
@@ -177,7 +177,7 @@ test "a noisier level is found in the middle of a history" with scenarios {
     120.43 120.15 120.37 119.63 119.90 120.54 120.17 119.76 120.26 120.19 119.74 119.79 119.67
     120.21 120.13 120.33 119.71 120.10 120.29 119.93 119.98 120.04 120.08 119.99 120.01
     """
-  expect_summary(written(forty_quiet) + written(times), """
+  expect_summary(lines_of("parse", written(forty_quiet) + written(times)), """
     1 test, 1 slowdown, 1 speedup, 2 groups
 
     Group 1: build 41
@@ -198,7 +198,7 @@ test "a noisier level is found at the start of a history" with scenarios {
     179.85 180.48 179.78 180.23 179.64 180.10 179.48 179.66 179.69 179.90 180.39 180.02 179.92
     180.04 179.99 179.93 179.98
     """
-  expect_summary(written(times), """
+  expect_summary(lines_of("parse", written(times)), """
     1 test, 1 slowdown, 0 speedups, 1 group
 
     Group 1: build 12
@@ -214,7 +214,7 @@ test "brief bursts of wild results make no step" with scenarios {
     120.26 120.19 119.74 119.79 119.67 120.21 120.13 120.33 119.71 120.10 120.29 119.93 119.98
     120.04 120.08 119.99 120.01 190.0 165.0
     """
-  expect_summary(written(forty_quiet) + written(times), """
+  expect_summary(lines_of("parse", written(forty_quiet) + written(times)), """
     1 test, 0 slowdowns, 0 speedups, 0 groups
 
     """)
@@ -225,7 +225,7 @@ test "a noisier level's scatter makes no further shifts" with scenarios {
     179.5 179.1 180.5 189.5 183.5 180.0 173.1 182.9 181.9 184.9 176.6 174.3 180.9 185.9 182.4
     177.7 175.9 171.0 184.2 177.1 178.2 187.1 175.2 178.6 181.4
     """
-  expect_summary(written(eighty_quiet) + written(times), """
+  expect_summary(lines_of("parse", written(eighty_quiet) + written(times)), """
     1 test, 1 slowdown, 0 speedups, 1 group
 
     Group 1: build 81
@@ -239,7 +239,7 @@ test "more scatter around the same speed is no shift" with scenarios {
     118.5 122.6 119.5 121.3 117.0 125.0 121.9 115.2 122.2 120.0 117.4 116.3 121.6 120.5 117.8
     118.2 120.7 119.8 119.0 123.8 123.1 118.7 119.3 121.0 120.2
     """
-  expect_summary(written(eighty_quiet) + written(times), """
+  expect_summary(lines_of("parse", written(eighty_quiet) + written(times)), """
     1 test, 0 slowdowns, 0 speedups, 0 groups
 
     """)

@@ -1,8 +1,11 @@
 import random
+import server/scenarios
 import ./analysis { analyze }
+import ./main { expect_summary }
 import ./outcomes { suspects }
 import ./samples {
-  build_at, every_fourth_slow, history_of, interrupted, noisy, one_of, steady, wobbly,
+  alternating, build_at, every_fourth_slow, history_of, interrupted, lines_of, no_line, noisy,
+  one_of, steady, wobbly,
 }
 import ./words
 
@@ -72,4 +75,21 @@ test "a speed that moves less than its band is the one that was lost, if the oth
   speeds = noisy(every_fourth_slow(100.0, 150.0) + every_fourth_slow(102.3, 150.0), 1.0, 1)
   expect analyze(history_of(speeds)).shifts is [only]
     and only.swap == Swap { lost: only.before.fast, gained: only.after.fast }
+}
+
+test "when both speeds double, machine changes just outside the gap aren't labeled" with scenarios {
+  speeds =
+    alternating([2; 30], 100.0, 130.0) + [no_line, no_line] + alternating([2; 30], 200.0, 260.0)
+  results = lines_of("parse", speeds, places: 1)
+  stdout = """
+    1 test, 1 slowdown, 0 speedups, 1 group
+
+    Group 1: builds 61-63
+     +100.0%  parse, builds 61-63, 100.0/130.0 to 200.0/260.0 ms
+
+    Tests that flip between two speeds:
+      parse, 200.0/260.0 ms
+
+    """
+  expect_summary(results, stdout, machines: "60,too early\n64,too late\n")
 }

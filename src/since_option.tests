@@ -168,3 +168,29 @@ test "the marks, the new slowdowns and the exit code go by the shifts since a bu
       == CommandResult { exit_code: 4, stdout }
   })
 }
+
+test "a range that reaches --since keeps its marks, and one that ends just before is left out"
+    with scenarios {
+  results = [
+    lines_of("parse", steady([(10, 100.0), (3, no_line), (10, 150.0)]), places: 1),
+    lines_of("splay", steady([(10, 100.0), (3, no_line), (10, 120.0)]), places: 1),
+    lines_of("regexp", steady([(10, 100.0), (1, no_line), (12, 200.0)]), places: 1),
+  ].join("")
+  stdout = """
+    3 tests, 2 slowdowns, 0 speedups, 1 group, since build 13
+
+    New slowdowns: 1
+      +20.0%  splay, builds 11-14, 100.0 to 120.0 ms, group 1
+
+    Group 1: builds 11-14
+      +50.0%  parse, builds 11-14, 100.0 to 150.0 ms, machine change: new disk
+      +20.0%  splay, builds 11-14, 100.0 to 120.0 ms, new
+
+    """
+  with_results(results, () => {
+    write_file("machines.csv", "build,change,tests\n11,new disk,parse\n")
+    write_file("known.csv", "build,note\n")
+    expect run_command("in.csv out --machines machines.csv --known known.csv --since 13")
+      == CommandResult { exit_code: 4, stdout }
+  })
+}

@@ -1,7 +1,7 @@
 import random
 import server/scenarios { CommandResult, run_command, write_file }
 import ./analysis { analyze }
-import ./main { expect_new_slowdown, with_results }
+import ./main { expect_new_slowdown, expect_summary, expect_triage, with_results }
 import ./outcomes { analyze_with_noise, flip_pattern, is_about }
 import ./samples {
   alternating, every_fourth_slow, history_of, interrupted, lines_of, noisy, one_of, random_stays,
@@ -109,4 +109,53 @@ test "a long stay after slow flips is a slowdown" with scenarios {
   speeds = alternating([30; 7], 100.0, 150.0) + steady([(300, 150.0)])
   results = lines_of("parse", speeds, places: 0)
   expect_new_slowdown(results, "+26.1%", 211, "100.0/150.0 to 150.0 ms, stops flipping")
+}
+
+test "a test whose every stay is 100 builds has a shift for each change" with scenarios {
+  results = lines_of("parse", alternating([100; 8], 100.0, 130.0), places: 1)
+  stdout = """
+    1 test, 4 slowdowns, 3 speedups, 7 groups
+
+    New slowdowns: 1
+      +30.0%  parse, build 701, 100.0 to 130.0 ms, group 4
+
+    Group 1: build 101
+      +30.0%  parse, build 101, 100.0 to 130.0 ms, recovered in build 201
+
+    Group 2: build 301
+      +30.0%  parse, build 301, 100.0 to 130.0 ms, recovered in build 401
+
+    Group 3: build 501
+      +30.0%  parse, build 501, 100.0 to 130.0 ms, recovered in build 601
+
+    Group 4: build 701
+      +30.0%  parse, build 701, 100.0 to 130.0 ms, new
+
+    Group 5: build 201
+      -23.1%  parse, build 201, 130.0 to 100.0 ms
+
+    Group 6: build 401
+      -23.1%  parse, build 401, 130.0 to 100.0 ms
+
+    Group 7: build 601
+      -23.1%  parse, build 601, 130.0 to 100.0 ms
+
+    """
+  expect_triage(results, "build,note\n", CommandResult { exit_code: 4, stdout })
+}
+
+test "flips between two long stays are two shifts, which share the change" with scenarios {
+  speeds = steady([(150, 100.0)]) + alternating([20; 10], 130.0, 100.0) + steady([(150, 130.0)])
+  results = lines_of("parse", speeds, places: 1)
+  stdout = """
+    1 test, 2 slowdowns, 0 speedups, 2 groups
+
+    Group 1: build 151
+      +14.0%  parse, build 151, 100.0 to 100.0/130.0 ms, starts flipping
+
+    Group 2: build 351
+      +14.0%  parse, build 351, 100.0/130.0 to 130.0 ms, stops flipping
+
+    """
+  expect_summary(results, stdout)
 }

@@ -1,6 +1,6 @@
 import server/scenarios { CommandResult, run_command, write_file }
 import ./main { expect_summary, with_results }
-import ./samples { alternating, lines_of, steady, with_flips }
+import ./samples { alternating, lines_of, no_line, steady, with_flips }
 
 const stopped_flipping: List<F64> = alternating([1; 40], 100.0, 130.0) + steady([(60, 100.0)])
 
@@ -37,7 +37,7 @@ test "the summary lists each group of shifts, and the tests that flip or have to
 }
 
 test "a test that stopped flipping isn't listed as flipping" with scenarios {
-  expect_summary(stopped_flipping, """
+  expect_summary(lines_of("parse", stopped_flipping), """
     1 test, 0 slowdowns, 1 speedup, 1 group
 
     Group 1: build 41
@@ -63,4 +63,48 @@ test "a test that still flips is listed, beside one that stopped" with scenarios
         """,
     }
   })
+}
+
+test "a huge slowdown is given as a factor, and a tiny one with two decimals" with scenarios {
+  results = [
+    lines_of("parse", steady([(15, 10.0), (15, 250.0)]), places: 2),
+    lines_of("splay", steady([(15, 1000.0), (15, 1008.0)]), places: 2),
+    lines_of("regexp", [5.0, 5.0], places: 1),
+    "1,json,\n2,json,0\n3,json,NaN\n",
+  ].join("")
+  stdout = """
+    4 tests, 2 slowdowns, 0 speedups, 1 group
+
+    Group 1: build 16
+      ×25.00  parse, build 16, 10.00 to 250.0 ms
+      +0.80%  splay, build 16, 1000 to 1008 ms
+
+    Tests with too few steady results to judge:
+      json
+      regexp
+
+    """
+  expect_summary(results, stdout)
+}
+
+test "the build that's in the most suspect ranges makes its group first" with scenarios {
+  results = [
+    lines_of("a", steady([(10, 100.0), (4, no_line), (20, 150.0)]), places: 1),
+    lines_of("b", steady([(14, 100.0), (4, no_line), (16, 140.0)]), places: 1),
+    lines_of("c", steady([(18, 100.0), (3, no_line), (13, 130.0)]), places: 1),
+    lines_of("d", steady([(18, 100.0), (16, 120.0)]), places: 1),
+  ].join("")
+  stdout = """
+    4 tests, 4 slowdowns, 0 speedups, 2 groups
+
+    Group 1: builds 11-15
+      +50.0%  a, builds 11-15, 100.0 to 150.0 ms
+
+    Group 2: build 19
+      +40.0%  b, builds 15-19, 100.0 to 140.0 ms
+      +30.0%  c, builds 19-22, 100.0 to 130.0 ms
+      +20.0%  d, build 19, 100.0 to 120.0 ms
+
+    """
+  expect_summary(results, stdout)
 }
