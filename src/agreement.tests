@@ -2,7 +2,7 @@
 import random
 import ./outcomes { report_of }
 import ./pages { Page, draw }
-import ./readback { labels_of, source_of }
+import ./readback { labels_of, pages_of, source_of }
 import ./report { Report }
 import ./samples { build_at, jumbled, lines_of, on_and_off, one_of, steady }
 import ./sheet { Build }
@@ -127,7 +127,7 @@ test "the summary lists a test as flipping exactly when its chart's heading says
 test "a chart's labels have their marks, and only a long note is shortened" {
   results = lines_of("t", steady([(10, 100.0), (10, 150.0), (10, 100.0), (10, 120.0)]))
   note = "<start> {"and so on ".repeat(50)}end"
-  pages = draw(report_of(results, "11,{note},\n"))
+  pages = pages_of(results, "11,{note},\n")
   expect labels_of("tests", pages).filter(is_mark) is [last, first]
     and last == "new"
     and first.starts_with("known: &lt;start&gt; and so on")

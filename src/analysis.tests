@@ -86,9 +86,8 @@ test "a lasting slowdown of any size and noise is found, among gaps and wild res
 }
 
 test "a clear shift's range includes the build that caused it" {
-  expect suspects(
-    analyze(history_of(noisy(steady([(100, 100.0), (100, 115.0)]), 1.0, each(0..100))))
-  ) is [(first, last)] and first <= 101 <= last
+  speeds = noisy(steady([(100, 100.0), (100, 115.0)]), 1.0, each(0..100))
+  expect suspects(analyze(history_of(speeds))) is [(first, last)] and first <= 101 <= last
 }
 
 test "two strays just before a shift aren't taken for noise, and so for the new level" {

@@ -1,16 +1,16 @@
 import ./outcomes { report_of }
 import ./pages { Page, draw }
-import ./readback { height_of, labels_of, source_of }
+import ./readback { height_of, labels_of, pages_of, source_of }
 import ./samples { lines_of, new_disk, steady }
 
 test "the overview lists each group, and says when there's none" {
   source = source_of(
     "overview-001.svg",
-    draw(report_of(lines_of("b", steady([(11, 100.0), (21, 110.0)])), machines: new_disk)),
+    pages_of(lines_of("b", steady([(11, 100.0), (21, 110.0)])), machines: new_disk),
   )
   expect source.contains(">Group 1: build 12<") and source.contains(">+10.0%<")
   expect source.contains(">build 12, 100.0 to 110.0 ms, machine change: new disk<")
-  expect draw(report_of("")) is [only] and only.source.contains("No lasting shifts were found")
+  expect pages_of("") is [only] and only.source.contains("No lasting shifts were found")
 }
 
 test "a row's marks get a line of their own if they don't fit beside its details" {
@@ -28,7 +28,7 @@ test "the first overview page opens with the twenty largest new slowdowns, and c
     lines_of("t/{at}", steady([(10 + at, 100.0), (10, 190.0 - F64(at))]))
   })
 
-  pages = draw(report_of(results.join(""), "11,bug 12,\n"))
+  pages = pages_of(results.join(""), "11,bug 12,\n")
   card = source_of("overview-001.svg", pages).split_text("class='card'").get(1)
     else panic("there's a card")
   var expected: List<Text> = ["New slowdowns: {count}"]
@@ -50,7 +50,7 @@ test "the first overview page opens with the twenty largest new slowdowns, and c
 
 test "the overview says if no slowdown is new, but only with a known file" {
   results = lines_of("t", steady([(10, 100.0), (10, 150.0)]))
-  expect source_of("overview-001.svg", draw(report_of(results, "11,bug 12,\n")))
+  expect source_of("overview-001.svg", pages_of(results, "11,bug 12,\n"))
     .contains(">No new slowdowns<")
-  expect draw(report_of(results)).all(page => not page.source.contains("new"))
+  expect pages_of(results).all(page => not page.source.contains("new"))
 }

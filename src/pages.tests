@@ -1,6 +1,6 @@
 import random
 import ./outcomes { report_of }
-import ./readback { labels_of, source_of }
+import ./readback { labels_of, pages_of, source_of }
 import ./samples { lines_of, steady }
 import ./summary
 
@@ -37,7 +37,7 @@ type Length = Int where 1 <= it <= 12
 
 test "the pages have every test once, with the largest slowdown first" {
   results = List.filled_by(9, at => lines_of("t{at}", steady([(10, 100.0), (10, 110.0 + F64(at))])))
-  pages = draw(report_of(results.join("")))
+  pages = pages_of(results.join(""))
   expect pages.all(page => page_names.is_page_name(page.name))
   expect source_of("tests-001.svg", pages).count("class='name'") == 8
   expect source_of("tests-001.svg", pages).contains(">1. t8<")
@@ -86,7 +86,7 @@ test "the pages and the summary put any slowdowns in order" (seed: u32) {
 
 test "every link leads to a page, and to a place on it" {
   results = List.filled_by(25, at => lines_of("t{at}", steady([(10 + at, 100.0), (10, 120.0)])))
-  pages = draw(report_of(results.join("")))
+  pages = pages_of(results.join(""))
   expect pages.size == 2 + 4
   for page in pages {
     for link in page.source.split_text("href='./").list()[1..] {
@@ -108,11 +108,11 @@ test "any history can be charted" (stays: List<(Ms, Ms, Length, Bool)>, is_at_th
     results.add("{if is_at_the_end { Int.max_value() - at } else { at }},t,{cell.text}\n")
   }
 
-  var pages = draw(report_of(results))
+  var pages = pages_of(results)
   measured = List.filled_by(cells.size, at => at).filter(at => cells[at] is not :gap)
   if measured.get(measured.size / 2) is some(middle) {
     pages.append(
-      draw(report_of(results, since: if is_at_the_end { Int.max_value() - middle } else { middle }))
+      pages_of(results, since: if is_at_the_end { Int.max_value() - middle } else { middle })
     )
   }
 

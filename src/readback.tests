@@ -1,7 +1,18 @@
-// Reads back what the pages show, for the tests.
-import ./pages { Page }
+// Draws the pages and reads back what they show, for the tests.
+import ./outcomes { report_of }
+import ./pages { Page, draw }
+import ./sheet { Build }
 
 const letters = ascii_set_where(byte => byte.is_letter())
+
+pub fn pages_of(
+  results: Str,
+  known_rows: Str? = none,
+  machines: Str = "",
+  since: Build? = none,
+) -> List<Page> {
+  draw(report_of(results, known_rows, machines, since))
+}
 
 pub fn source_of(name: Str, pages: [Page]) -> Text {
   pages.first_where(page => page.name == name)?.source else panic("there's no such page")

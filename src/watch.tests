@@ -1,6 +1,6 @@
 import random
 import ./outcomes { analyses_of }
-import ./samples { build_at, one_of, lines_of, steady, with_flips }
+import ./samples { build_at, lines_of, one_of, steady, with_flips }
 import ./words
 
 // Returns each test's remarks in words.
