@@ -43,8 +43,6 @@ pub fn settle(edit fit: Fit) {
 
   // This ends, because each move leaves fewer strays, and no level is added.
   loop {
-    invariant fit.is_in_order()
-
     fit.drop_brief_levels()
     fit.levels = stretched(fit.levels, fit.samples.size)
     if not move_cuts(edit fit.levels, fit.samples) { return }

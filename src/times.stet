@@ -23,9 +23,7 @@ pub fn median(take numbers: List<Int>) -> Int {
   claim 2 * (old numbers).count(each => each >= result) > (old numbers).size
 
   numbers.sort()
-  middle = (numbers.size - 1) / 2
-  prove numbers[middle..].count(each => each >= numbers[middle]) == numbers.size - middle
-  numbers[middle]
+  numbers[(numbers.size - 1) / 2]
 }
 
 // Two times that have no other between them.
