@@ -1,5 +1,9 @@
 # Notes
 
+## Open questions
+- Should stays be compared across a stretch of quick flips? Take stays of 12, 60, 12, 12, 10, 12, 11, 9, 12, 12, 500, 8, 100, 9, 10, 9, 100 and 11 builds, at 100 and 130 ms in turn. By rule 10, the 60 keeps the two of 100 from being long, so by rule 5 the last seven should flip. They're reported as steps, because `flips.join_chains` doesn't look at the stays of a level that already flips. Mending that would change answers, which the tidying wasn't allowed to do. Until it's mended, `stet test --for` may draw such a history, and fail the model in stays.tests.
+
+## Terms
 README.md explains the terms. Here a **clear streak** is eight or more measured builds in succession that are within a factor of two of one another, and well clear of the neighboring level on the same side. The code calls it a row. **Well clear** is five standard deviations from that level's speed, or more if its results wander.
 
 ## Rules that must always hold

@@ -159,3 +159,10 @@ test "flips between two long stays are two shifts, which share the change" with 
     """
   expect_summary(results, stdout)
 }
+
+// This records today's answer, which NOTES.md questions. The model would have the last seven flip.
+test "stays of 100 builds are steps, if only a stay among earlier quick flips is over 20" {
+  lengths = [12, 60, 12, 12, 10, 12, 11, 9, 12, 12, 500, 8, 100, 9, 10, 9, 100, 11]
+  found = analyze(history_of(alternating(lengths, 100.0, 130.0)))
+  expect flip_pattern(found) == [true] + List.filled(8, false)
+}
